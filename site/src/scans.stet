@@ -1,0 +1,81 @@
+// The list of scans, in the order in which they were made and with their words as they were typed.
+import json { Json }
+
+pub const max_sheets = 12
+
+pub table Side | letter: Str {
+  recto        | "a"
+  verso        | "b"
+}
+
+pub fn Side.other(self) -> Side {
+  if self == :recto { :verso } else { :recto }
+}
+
+// How many folded sheets a gathering is made of.
+pub type Sheets = Int where 1 <= it <= max_sheets
+
+// `sheets` is given on the first scan of a gathering.
+pub data Scan { name: Text, side: Side, opening: Text, catchword: Text, sheets: Sheets? = none }
+pub Scan is Json
+
+// Everything else refers to a scan by its name, so no two scans may share one.
+pub type ScanList { pub readonly all: List<Scan> }
+  // allow(slow-guard): even the thickest volume has only a couple of thousand scans.
+  claim every later in 0..@all.size {
+    every earlier in 0..later { @all[earlier].name != @all[later].name }
+  }
+
+pub ScanList is Json
+
+pub type Mistake =
+  | no_name
+  | name_taken(Text)
+  | unknown_side(Text)
+  | unknown_sheets(Text)
+  | too_few_cells
+  | too_many_cells
+  | stray_quote
+
+pub fn Mistake.message(self) -> Text {
+  match self {
+    :no_name => "The scan needs a name or a number."
+    :name_taken(name) => "There's already a scan called {name}."
+    :unknown_side(side) => "The side has to be a or b, not “{side}”."
+    :unknown_sheets(sheets) =>
+      "A gathering has from 1 to {max_sheets} sheets, not “{sheets}”. If those are words, put "
+        + "quotes around any cell that has a comma in it."
+    :too_few_cells => "A line needs at least a scan and its side."
+    :too_many_cells => "There are more than five cells. Put quotes around any that has a comma."
+    :stray_quote => "A quotation mark is left open, or has words after it."
+  }
+}
+
+pub fn ScanList.new() -> ScanList { ScanList { all: [] } }
+
+pub fn ScanList.position_of(self, name: Str) -> Size? { @all.find_where(scan => scan.name == name) }
+
+pub fn ScanList.insert(edit self, at: Size, scan: Scan) {
+  require at <= @all.size
+  claim fails == (old @all).any(other => other.name == scan.name)
+  claim if fails { identical(self, old self) }
+  claim if succeeds { @all == (old @all)[..at] + [scan] + (old @all)[at..] }
+
+  if @position_of(scan.name) is not none { fail Mistake.name_taken(scan.name) }
+  @all.insert(at, scan)
+}
+
+pub fn ScanList.correct(edit self, at: Size, scan: Scan) {
+  require at < @all.size
+  claim if fails { identical(self, old self) } else { @all == (old @all).with_item_at(at, scan) }
+
+  if @position_of(scan.name) is some(other) and other != at { fail Mistake.name_taken(scan.name) }
+  @all[at] = scan
+}
+
+pub fn ScanList.remove(edit self, at: Size) {
+  require at < @all.size
+  claim @all == (old @all)[..at] + (old @all)[at + 1..]
+
+  _ = @all.remove(at)
+}

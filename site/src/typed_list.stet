@@ -1,0 +1,93 @@
+// Reads a typed list. Each line has a scan's name, its side, its opening words, its catchword and,
+// where a gathering starts, the number of sheets in that.
+import csv
+import unicode
+import ./scans { Mistake, Scan, ScanList, Sheets, Side }
+
+pub data BadLine { number: Int, mistake: Mistake }
+pub data TypedList { scans: ScanList, bad_lines: List<BadLine> }
+
+// Lines are read one at a time, so that a mistake in one can't hide the next.
+pub fn read_list(text: Str) -> TypedList {
+  var scans = ScanList(), bad_lines = List<BadLine>()
+  for index, line in text.replace("\r\n", "\n").replace("\r", "\n").lines() {
+    add_line(edit scans, line) catch mistake {
+      bad_lines.push(BadLine { number: index + 1, mistake })
+    }
+  }
+
+  TypedList { scans, bad_lines }
+}
+
+fn add_line(edit scans: ScanList, line: Str) {
+  cells = cells_of(line)
+  if cells.is_empty() or is_heading(cells) { return }
+  scans.insert(scans.all.size, read_scan(cells))
+}
+
+// Returns a line's cells, without the empty ones at its end.
+fn cells_of(line: Str) -> List<Text> {
+  separator = separator_of(line)
+  leniency = csv.Leniency { quotes: :allow_bare, trim_around_quotes: true }
+  rows = csv.rows(csv.repair(line, separator, leniency), separator) catch _ {
+    fail Mistake.stray_quote
+  }
+
+  var cells = rows.flatten()
+  while cells.last() is some(last) and unicode.trim(last).is_empty() { _ = cells.pop() }
+
+  cells
+}
+
+// A tab is never part of a cell. Otherwise the separator is whichever ends the scan's name.
+fn separator_of(line: Str) -> csv.Separator {
+  if line.has('\t') { return '\t' }
+  match line.bytes.first_where(byte => byte is '|' | ';' | ',') {
+    some('|') => '|'
+    some(';') => ';'
+    else => ','
+  }
+}
+
+fn is_heading(cells: [Text]) -> Bool {
+  cells.get(1) is some(cell) and unicode.trim(cell).lower_ascii() is "side" | "الوجه"
+}
+
+pub fn read_scan(cells: [Text]) -> Scan {
+  if cells.size < 2 { fail Mistake.too_few_cells }
+  if cells.size > 5 { fail Mistake.too_many_cells }
+  name = cell_at(cells, 0)
+  if name.is_empty() { fail Mistake.no_name }
+  Scan {
+    name,
+    side: read_side(cell_at(cells, 1)),
+    opening: cell_at(cells, 2),
+    catchword: cell_at(cells, 3),
+    sheets: read_sheets(cell_at(cells, 4)),
+  }
+}
+
+fn cell_at(cells: [Text], index: Int) -> Text {
+  cell = cells.get(index) else return ""
+  unicode.trim(cell)
+}
+
+fn read_side(cell: Str) -> Side {
+  match cell.lower_ascii() {
+    "a" | "r" | "recto" | "أ" | "ا" | "و" | "وجه" => :recto
+    "b" | "v" | "verso" | "ب" | "ظ" | "ظهر" => :verso
+    else => fail Mistake.unknown_side(cell)
+  }
+}
+
+// The digits may be of any script, such as ٥.
+fn read_sheets(cell: Str) -> Sheets? {
+  if cell.is_empty() { return none }
+  var digits = ""
+  for c in cell.chars {
+    digits.add("{unicode.digit_value(c) else fail Mistake.unknown_sheets(cell)}")
+  }
+
+  number = digits.to_int() else fail Mistake.unknown_sheets(cell)
+  some(Sheets.of(number) else fail Mistake.unknown_sheets(cell))
+}

@@ -1,0 +1,43 @@
+test "cells may be separated by tabs, bars, commas or semicolons" {
+  separator = each("\t", " | ", ",", "; ")
+  list = read_list(["001", "a", "قَالَ دمنة", "ثُمَّ", "5"].join(separator))
+  expect list.bad_lines == []
+  expect list.scans.all
+    == [Scan { name: "001", side: :recto, opening: "قَالَ دمنة", catchword: "ثُمَّ", sheets: 5 }]
+}
+
+test "a heading, blank lines and empty cells at the end are passed over" {
+  list = read_list("\u{feff}Scan,Side,Opening\r\n\r\n1,R,one\r,,,\n2,ظ,,,,,\n3,و,,x,٤")
+  expect list.bad_lines == []
+  expect list.scans.all.map(scan => scan.side) == [Side.recto, :verso, :recto]
+  expect list.scans.all.map(scan => scan.sheets) == [none, none, some(4)]
+}
+
+test "punctuation stays in its cell" {
+  list = read_list("1 | a | yes, no; \"maybe\" | x\n2, b, \"one, two\", three")
+  expect list.scans.all.map(scan => scan.opening) == ["yes, no; \"maybe\"", "one, two"]
+}
+
+test "each bad line is reported with its number, even the first" {
+  list = read_list("1,x\n2,a\n\n2,b\n,a,word\n5\n6,a,\"open\n7,a,,,13\n8,a,,,1,more\n9,b")
+  expect list.scans.all.map(scan => scan.name) == ["2", "9"]
+  expect list.bad_lines.map(line => (line.number, line.mistake)) == [
+    (1, Mistake.unknown_side("x")),
+    (4, :name_taken("2")),
+    (5, :no_name),
+    (6, :too_few_cells),
+    (7, :stray_quote),
+    (8, :unknown_sheets("13")),
+    (9, :too_many_cells),
+  ]
+}
+
+test "no line is dropped without a word" (endings: List<Text>) {
+  var text = ""
+  for index, ending in endings {
+    text.add("{index}|a|{ending.replace("\n", "").replace("\r", "")}\n")
+  }
+
+  list = read_list(text)
+  expect list.scans.all.size + list.bad_lines.size == endings.size
+}
