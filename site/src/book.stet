@@ -1,0 +1,155 @@
+// The leaves of a manuscript, each either in the reading order or set aside, and the three steps
+// that can rearrange them.
+import json { Json }
+import ./leaves { Leaf, pair, scans_of, sides_of }
+import ./scans { Scan, ScanList }
+
+// Leaves are given by name. A move takes the leaves from `first` to `last`, and puts them at the
+// start of the book if there's no `after`.
+pub type Step =
+  | turn(leaf: Text)
+  | set_aside(leaf: Text)
+  | move(first: Text, last: Text, after: Text?)
+
+pub Step is Json
+
+// A step names a leaf that isn't in the reading order, or moves some leaves to among themselves.
+pub data CannotApply {}
+
+pub type Book {
+  pub readonly paired: List<Leaf>,
+  pub readonly reading: List<Leaf>,
+  pub readonly set_aside: List<Leaf>,
+}
+  // The leaves are always the ones that were paired, though they may have been turned over.
+  claim every leaf: Leaf {
+    copies(@reading, leaf) + copies(@set_aside, leaf) == copies(@paired, leaf)
+  }
+  // No scan is lost, repeated or altered.
+  claim every scan: Scan {
+    occurrences(@reading, scan) + occurrences(@set_aside, scan) == occurrences(@paired, scan)
+  }
+
+spec fn copies(leaves: [Leaf], leaf: Leaf) -> Int {
+  leaves.count(other => other.first == leaf.first and other.second == leaf.second)
+}
+
+spec fn occurrences(leaves: [Leaf], scan: Scan) -> Int {
+  leaves.sum(leaf => Int(leaf.first.scan == scan) + Int(leaf.second?.scan == scan))
+}
+
+pub fn Book.new(scans: ScanList) -> Book {
+  claim scans_of(result.paired) == scans.all
+  claim result.reading == result.paired and result.set_aside.is_empty()
+
+  paired = pair(scans.all)
+  Book { paired, reading: paired, set_aside: [] }
+}
+
+// Returns the book after all of the steps, or none if any of them can't be taken.
+pub fn Book.after(self, steps: [Step]) -> Book? {
+  claim if result is some(book) { book.paired == @paired }
+
+  var book = self
+  for step in steps {
+    book.apply(step) catch _ { return none }
+  }
+
+  book
+}
+
+fn Book.apply(edit self, step: Step) {
+  claim @paired == old @paired
+
+  match step {
+    :turn(name) => @turn(@position_of(name))
+    :set_aside(name) => @put_aside(@position_of(name))
+    :move(first, last, after) => {
+      (from, to) = (@position_of(first), @position_of(last) + 1)
+      place = if after is some(name) { @position_of(name) + 1 } else { 0 }
+      if to <= from or from < place <= to { fail CannotApply {} }
+      if place <= from { @exchange(place, from, to) } else { @exchange(from, to, place) }
+    }
+  }
+}
+
+fn Book.position_of(self, name: Str) -> Size {
+  @reading.find_where(leaf => leaf.name() == name) else fail CannotApply {}
+}
+
+fn Book.turn(edit self, at: Size) {
+  require at < @reading.size
+
+  @reading[at] = @reading[at].turned()
+}
+
+fn Book.put_aside(edit self, at: Size) {
+  require at < @reading.size
+
+  @set_aside.push(@reading.remove(at))
+}
+
+// Exchanges two stretches of leaves that meet at `middle`.
+fn Book.exchange(edit self, start: Size, middle: Size, end: Size) {
+  require start <= middle <= end <= @reading.size
+
+  @reading = @reading[..start] + @reading[middle..end] + @reading[start..middle] + @reading[end..]
+}
+
+// Each scan of the list is in the reading order or is set aside, just once, and no other scan is.
+pub proof fn every_scan_appears_once(list: ScanList, book: Book, scan: Scan) {
+  require scans_of(book.paired) == list.all
+  claim scans_of(book.reading).count_of(scan) + scans_of(book.set_aside).count_of(scan)
+    == Int(list.all.has(scan))
+
+  occurrences_are_counts(book.paired, scan)
+  occurrences_are_counts(book.reading, scan)
+  occurrences_are_counts(book.set_aside, scan)
+  listed_once(list, list.all.size, scan)
+}
+
+proof fn occurrences_are_counts(leaves: [Leaf], scan: Scan) {
+  claim occurrences(leaves, scan) == scans_of(leaves).count_of(scan)
+
+  if leaves.size > 0 { occurrences_are_counts(leaves[..leaves.size - 1], scan) }
+}
+
+proof fn listed_once(list: ScanList, count: Size, scan: Scan) {
+  require count <= list.all.size
+  claim list.all[..count].count_of(scan) == Int(list.all[..count].has(scan))
+
+  if count > 0 { listed_once(list, count - 1, scan) }
+}
+
+// The two sides of a leaf are next to each other, in the reading order or among the set-aside
+// scans.
+pub proof fn sides_stay_together(book: Book, leaf: Leaf) {
+  require book.paired.has(leaf)
+  claim if leaf.second is some(second) {
+    are_neighbors(scans_of(book.reading), leaf.first.scan, second.scan)
+      or are_neighbors(scans_of(book.set_aside), leaf.first.scan, second.scan)
+  }
+
+  prove copies(book.paired, leaf) > 0
+
+  copy_has_neighbors(book.reading, leaf)
+  copy_has_neighbors(book.set_aside, leaf)
+}
+
+proof fn copy_has_neighbors(leaves: [Leaf], leaf: Leaf) {
+  claim if copies(leaves, leaf) > 0 and leaf.second is some(second) {
+    are_neighbors(scans_of(leaves), leaf.first.scan, second.scan)
+  }
+
+  if leaves.size > 0 {
+    earlier = leaves[..leaves.size - 1]
+    copy_has_neighbors(earlier, leaf)
+    prove scans_of(leaves) == scans_of(earlier) + sides_of(leaves[leaves.size - 1])
+  }
+}
+
+spec fn are_neighbors(scans: [Scan], a: Scan, b: Scan) -> Bool {
+  any at in 1..scans.size {
+    (scans[at - 1] == a and scans[at] == b) or (scans[at - 1] == b and scans[at] == a)
+  }
+}

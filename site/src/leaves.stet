@@ -1,0 +1,113 @@
+// Pairs scans into leaves. From here on it's leaves that are turned, moved and set aside, and never
+// single scans, which is what keeps the two sides of a leaf together.
+import ./scans { Scan, Sheets, Side }
+import ./words { Key, Match, compare }
+
+// A scan, with the keys by which its words are compared.
+pub data Page { scan: Scan, opening: Key, catchword: Key }
+
+pub fn Page.new(scan: Scan) -> Page {
+  claim result.scan == scan
+
+  Page { scan, opening: Key(scan.opening), catchword: Key(scan.catchword) }
+}
+
+// Whether this page's catchword announces the other page.
+pub fn Page.link_to(self, next: Page) -> Match { compare(@catchword, next.opening) }
+
+pub fn Page.leads_to(self, next: Page) -> Bool { @link_to(next) == :agrees }
+
+// Whether the two look like scans of the same page.
+pub fn Page.repeats(self, other: Page) -> Bool {
+  compare(@opening, other.opening) == :agrees and @catchword == other.catchword
+}
+
+// `first` and `second` are in the order of scanning. There's no second if only one side was
+// scanned.
+pub data Leaf { first: Page, second: Page?, is_turned: Bool = false }
+
+// A leaf goes by the name of its first scan.
+pub fn Leaf.name(self) -> Str { @first.scan.name }
+
+pub fn Leaf.turned(self) -> Leaf { Leaf { ..self, is_turned: not @is_turned } }
+
+// The leaf's pages, in the order in which they're read.
+pub fn Leaf.pages(self) -> List<Page> {
+  second = @second else return [@first]
+  if @is_turned { [second, @first] } else { [@first, second] }
+}
+
+// The page that's read first. It's the same as `last_page` if only one side was scanned.
+pub fn Leaf.first_page(self) -> read Page {
+  if @is_turned and @second is some(second) { second } else { @first }
+}
+
+pub fn Leaf.last_page(self) -> read Page {
+  if not @is_turned and @second is some(second) { second } else { @first }
+}
+
+pub fn Leaf.missing_side(self) -> Side? {
+  if @second is not none { return none }
+  if @is_turned { @first.scan.side } else { @first.scan.side.other() }
+}
+
+pub fn Leaf.sheets(self) -> Sheets? { @first.scan.sheets else @second?.scan.sheets }
+
+// Whether the text runs from the front of this leaf to its back.
+pub fn Leaf.inner_link(self) -> Match {
+  if @second is none { :unchecked } else { @first_page().link_to(@last_page()) }
+}
+
+// Whether the text runs from this leaf to the other. That can't be checked across a missing side.
+pub fn Leaf.link_to(self, next: Leaf) -> Match {
+  if @missing_side() == Side.verso or next.missing_side() == Side.recto { return :unchecked }
+  @last_page().link_to(next.first_page())
+}
+
+// The scans of some leaves, in the order in which they're read. The claims are written in its
+// terms.
+pub spec fn scans_of(leaves: [Leaf]) -> [Scan] { leaves.flat_map(leaf => sides_of(leaf)) }
+
+pub spec fn sides_of(leaf: Leaf) -> [Scan] {
+  second = leaf.second else return [leaf.first.scan]
+  if leaf.is_turned { [second.scan, leaf.first.scan] } else { [leaf.first.scan, second.scan] }
+}
+
+pub fn pair(scans: [Scan]) -> List<Leaf> {
+  claim scans_of(result) == scans
+  claim every leaf in result { not leaf.is_turned }
+  claim every leaf in result {
+    if leaf.second is some(second) { second.scan.side != leaf.first.scan.side }
+  }
+
+  pages = scans.map(scan => Page(scan))
+  var leaves = List<Leaf>(), at = 0
+  while at < pages.size {
+    invariant 0 <= at <= scans.size and scans_of(leaves) == scans[..at]
+
+    if starts_with_whole_leaf(pages[at..]) {
+      leaves.push(Leaf { first: pages[at], second: pages[at + 1] })
+      at += 2
+    } else {
+      leaves.push(Leaf { first: pages[at], second: none })
+      at += 1
+    }
+  }
+
+  leaves
+}
+
+fn starts_with_whole_leaf(pages: [Page]) -> Bool {
+  [first, second, ..] = pages else return false
+  if first.scan.side == second.scan.side { return false }
+  first.scan.side == :recto or is_back_first(first, second, pages[2..])
+}
+
+// A verso and then a recto usually belong to two leaves. They're one leaf, scanned back first, if
+// the words say so, or if the recto would otherwise be left without a verso too.
+fn is_back_first(verso: Page, recto: Page, later: [Page]) -> Bool {
+  if verso.leads_to(recto) { return false }
+  recto.leads_to(verso)
+    or later.first()?.scan.side != Side.verso
+    or later.get(1) is some(next_recto) and verso.leads_to(next_recto)
+}

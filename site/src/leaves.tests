@@ -1,0 +1,27 @@
+import ./notation { Habit, listed, written }
+
+fn paired(notation: Str, habit: Habit) -> Text { written(pair(listed(notation, habit).all)) }
+
+test "a recto and the verso after it are a leaf" (habit: Habit) {
+  expect paired("", habit) == ""
+  expect paired("1a 1b 2a 2b", habit) == "1a 1b | 2a 2b"
+}
+
+test "a missing side doesn't put the later leaves out of step" (habit: Habit) {
+  expect paired("1b 2a 2b 3a", habit) == "1b | 2a 2b | 3a"
+  expect paired("1a 2a 2b 3b 4a 4b", habit) == "1a | 2a 2b | 3b | 4a 4b"
+  expect paired("1a 1b 2b 3a 4a 4b", habit) == "1a 1b | 2b | 3a | 4a 4b"
+  expect paired("1a 1b 2b 4a 4b", habit) == "1a 1b | 2b | 4a 4b"
+}
+
+test "a leaf that was scanned back first is still one leaf" (habit: Habit) {
+  expect paired("1a 1b 2b 2a 3a 3b", habit) == "1a 1b | 2b 2a | 3a 3b"
+  expect paired("1a 1b 2b 2a", habit) == "1a 1b | 2b 2a"
+  expect paired("1a 1b 2b 2a 3b 3a 4a 4b", habit) == "1a 1b | 2b 2a | 3b 3a | 4a 4b"
+}
+
+test "a leaf's first and last pages follow its turning" (leaf: Leaf) {
+  expect leaf.pages().first() == leaf.first_page()
+  expect leaf.pages().last() == leaf.last_page()
+  expect leaf.turned().pages() == leaf.pages().reversed()
+}

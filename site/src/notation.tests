@@ -1,0 +1,45 @@
+// A short way for tests to write a list of scans.
+//
+// "3a" is the front of the third leaf of a book whose every page has the right catchword, and "3a'"
+// is a second scan of it. "3b:a" is the back of that leaf, typed as side a. "3a*4" starts a
+// gathering of four sheets. "3a=word" has that word as its catchword.
+import ./leaves { Leaf }
+import ./scans { ScanList }
+import ./typed_list { read_list }
+
+// Most scribes wrote a catchword only on the back of each leaf.
+pub type Habit = every_page | backs_only
+
+pub fn typed(notation: Str, habit: Habit = :every_page) -> Text {
+  notation.words().list().map(token => line_for(token, habit)).join("\n")
+}
+
+fn line_for(token: Str, habit: Habit) -> Text {
+  (marked, own_catchword) = token.cut('=')
+  (labeled, sheets) = marked.cut('*')
+  (name, typed_side) = labeled.cut(':')
+  page = name.trim_suffix("'")
+  number = page[..page.size - 1].to_int() else panic("a page starts with its leaf's number")
+  side = page[page.size - 1..]
+  right_catchword = if side == "b" {
+    "p{number + 1}a"
+  } else if habit == :every_page {
+    "p{number}b"
+  } else {
+    ""
+  }
+
+  catchword = own_catchword else right_catchword[..]
+  "{name}|{typed_side else side}|p{page} and so on|{catchword}|{sheets else ""}"
+}
+
+pub fn listed(notation: Str, habit: Habit = :every_page) -> ScanList {
+  list = read_list(typed(notation, habit))
+  if not list.bad_lines.is_empty() { panic("the notation is wrong") }
+  list.scans
+}
+
+// Writes some leaves as in "1a 1b | 2a".
+pub fn written(leaves: [Leaf]) -> Text {
+  leaves.map(leaf => leaf.pages().map(page => page.scan.name).join(" ")).join(" | ")
+}
