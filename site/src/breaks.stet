@@ -1,0 +1,83 @@
+// Finds the places where a reading order looks wrong.
+import json { Json }
+import ./leaves { Leaf }
+
+pub type Kind =
+  | between_leaves  // A leaf's catchword doesn't open the next leaf.
+  | within_leaf     // The catchword on a leaf's front doesn't open its back.
+  | back_first      // Side b comes before side a.
+  | no_front
+  | no_back
+  | seen_twice       // Both pages repeat their neighbors, though no catchword fails.
+  | short_gathering  // A gathering lacks leaves, though no catchword fails.
+
+// A break lies between two scans. They're the same scan if its other side is missing.
+pub data Break { kind: Kind, from: Text, to: Text }
+pub Break is Json
+
+// Seam `at` is the place just before the leaf with that index, so there's one at each end too.
+pub fn break_at_seam(leaves: [Leaf], at: Int) -> Break? {
+  if not 0 < at < leaves.size or leaves[at - 1].link_to(leaves[at]) != :differs { return none }
+  Break {
+    kind: :between_leaves,
+    from: leaves[at - 1].last_page().scan.name,
+    to: leaves[at].first_page().scan.name,
+  }
+}
+
+pub fn break_in_leaf(leaves: [Leaf], at: Size) -> Break? {
+  leaf = leaves[at]
+  kind = flaw_of(leaf) else if is_seen_twice(leaves, at) { Kind.seen_twice } else { return none }
+  Break { kind, from: leaf.first_page().scan.name, to: leaf.last_page().scan.name }
+}
+
+// What's wrong with a leaf, whatever its neighbors are.
+pub fn flaw_of(leaf: Leaf) -> Kind? {
+  if leaf.missing_side() is some(side) {
+    return if side == :recto { :no_front } else { :no_back }
+  }
+
+  if leaf.first.scan.side == :verso and not leaf.is_turned { return :back_first }
+  if leaf.inner_link() == :differs { return :within_leaf }
+  none
+}
+
+// Where pages lack catchwords, a repeat can leave every link intact. It may be of the leaf before,
+// or of an opening, which is the back of the leaf before and the front of the leaf after.
+fn is_seen_twice(leaves: [Leaf], at: Size) -> Bool {
+  if at == 0 or break_at_seam(leaves, at) is not none { return false }
+  (before, leaf) = (leaves[at - 1], leaves[at])
+  leaf.last_page().repeats(before.last_page())
+    and (leaf.first_page().repeats(before.first_page())
+      or leaves.get(at + 1) is some(after) and leaf.first_page().repeats(after.first_page()))
+}
+
+// Returns the breaks in reading order.
+pub fn find_breaks(leaves: [Leaf]) -> List<Break> {
+  // No catchword that fails is passed over, whether it's between two leaves or inside one.
+  claim every at in 1..leaves.size {
+    if leaves[at - 1].link_to(leaves[at]) == :differs {
+      result.has(Break {
+        kind: :between_leaves,
+        from: leaves[at - 1].last_page().scan.name,
+        to: leaves[at].first_page().scan.name,
+      })
+    }
+  }
+
+  claim every leaf in leaves {
+    if leaf.second is none or leaf.inner_link() == :differs {
+      any found in result {
+        found.from == leaf.first_page().scan.name and found.to == leaf.last_page().scan.name
+      }
+    }
+  }
+
+  var found = List<Break>()
+  for at in 0..leaves.size {
+    if break_at_seam(leaves, at) is some(before) { found.push(before) }
+    if break_in_leaf(leaves, at) is some(inside) { found.push(inside) }
+  }
+
+  found
+}

@@ -1,0 +1,32 @@
+import ./leaves { pair }
+import ./notation { Habit, listed }
+
+fn breaks_in(notation: Str, habit: Habit) -> List<Text> {
+  find_breaks(pair(listed(notation, habit).all)).map(it => "{it.from} {it.kind.name} {it.to}")
+}
+
+test "a sound book has no breaks" (habit: Habit) {
+  expect breaks_in("", habit) == []
+  expect breaks_in("1a 1b 2a 2b 3a 3b", habit) == []
+}
+
+test "a missing leaf breaks the link between its neighbors" (habit: Habit) {
+  expect breaks_in("1a 1b 3a 3b", habit) == ["1b between_leaves 3a"]
+}
+
+test "two leaves turned at once break the link inside a leaf" {
+  expect breaks_in("1a 2b 3a 3b", :every_page) == ["1a within_leaf 2b"]
+}
+
+test "a missing side is one break, and not two" (habit: Habit) {
+  expect breaks_in("1a 2a 2b 3b", habit) == ["1a no_back 1a", "3b no_front 3b"]
+}
+
+test "sides in the wrong order are a break, even with no catchwords" {
+  expect breaks_in("1b= 1a=", :every_page) == ["1b back_first 1a"]
+}
+
+test "a repeat is found even where no catchword fails" {
+  expect breaks_in("1a 1b 2a 1b' 2a' 2b", :backs_only) == ["2a seen_twice 1b'"]
+  expect breaks_in("1a 1b= 1a' 1b'=", :backs_only) == ["1a' seen_twice 1b'"]
+}
