@@ -1,0 +1,52 @@
+// A repair, and how to weigh one without carrying it out.
+import json { Json }
+import ./book { Step }
+import ./breaks { Break, break_at_seam, break_in_leaf }
+import ./leaves { Leaf }
+import ./words { Match }
+
+// Two leaves are exchanged if each is in the other's place.
+pub type Fault = repeated | reversed | misplaced | exchanged
+
+pub data Repair { fault: Fault, steps: List<Step> }
+pub Repair is Json
+
+// A repair that might be proposed. It undoes the links at some `seams` and inside the `reworked`
+// leaves, which are those that it turns or sets aside, and it makes `new_links` in their place.
+pub data Candidate {
+  repair: Repair,
+  seams: List<Int>,
+  reworked: List<Int> = [],
+  new_links: List<Match>,
+}
+
+// The link that two leaves would have if one followed the other. Past either end of the book,
+// there's nothing to check.
+pub fn link(leaves: [Leaf], from: Int, to: Int) -> Match {
+  if from < 0 or to >= leaves.size { :unchecked } else { leaves[from].link_to(leaves[to]) }
+}
+
+pub fn name_at(leaves: [Leaf], at: Int) -> Text? { (try leaves.get(at)).name() }
+
+// The breaks that this would undo, in reading order.
+pub fn Candidate.breaks(self, leaves: [Leaf]) -> List<Break> {
+  var found = List<Break>()
+  for at in @seams.sorted() {
+    if break_at_seam(leaves, at) is some(before) { found.push(before) }
+    if @reworked.has(at) and break_in_leaf(leaves, at) is some(inside) { found.push(inside) }
+  }
+
+  found
+}
+
+// How many fewer breaks there would be.
+pub fn Candidate.breaks_mended(self, leaves: [Leaf]) -> Int {
+  @breaks(leaves).size - @new_links.count(it => it == :differs)
+}
+
+// How many more catchwords would agree.
+pub fn Candidate.links_gained(self, leaves: [Leaf]) -> Int {
+  @new_links.count(it => it == :agrees)
+    - @seams.count(at => link(leaves, at - 1, at) == :agrees)
+    - @reworked.count(at => leaves[at].inner_link() == :agrees)
+}

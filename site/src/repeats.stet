@@ -1,0 +1,85 @@
+// Finds leaves that were scanned twice.
+import ./book { Step }
+import ./breaks { break_at_seam, break_in_leaf }
+import ./leaves { Leaf, Page }
+import ./repair { Candidate, Repair, link }
+import ./words { Key }
+
+// The positions of the leaves that have a page with this first word and this catchword.
+type Index = Map<(Text, Key), List<Int>>
+
+fn index_key(page: Page) -> (Text, Key) { (page.opening.first_word(), page.catchword) }
+
+// A run of repeats starts at a break, or else at the start of the book. Later runs come first, so
+// that where nothing else decides, it's the earlier scans that are kept.
+pub fn find_repeats(leaves: [Leaf]) -> List<Candidate> {
+  var index = Index(), found = List<Candidate>()
+  for at, leaf in leaves {
+    for page in leaf.pages() { index.get_or_insert(index_key(page), []).push(at) }
+  }
+
+  for start in reverse 0..leaves.size {
+    is_suspect =
+      break_at_seam(leaves, start) is not none or break_in_leaf(leaves, start) is not none
+    if start > 0 and not is_suspect { continue }
+    end = end_of_run(leaves, index, start)
+    if end > start { found.push(setting_aside(leaves, start, end)) }
+  }
+
+  found.filter(candidate => candidate.breaks_mended(leaves) > 0)
+}
+
+// A run goes on until the text joins up without it, for as long as each of its pages has a twin
+// that's outside it.
+fn end_of_run(leaves: [Leaf], index: Index, start: Int) -> Int {
+  var limit = leaves.size
+  for at in start..leaves.size {
+    for page in leaves[at].pages() {
+      holders = index.get(index_key(page)) else panic("every page is in the index")
+      if holders.any(it => it < start and holds_twin(leaves[it], page)) { continue }
+      limit = min(limit, holders.last_where(it => holds_twin(leaves[it], page)) else at)
+    }
+
+    if at >= limit { return at }
+    if link(leaves, start - 1, at + 1) == :agrees { return at + 1 }
+  }
+
+  leaves.size
+}
+
+fn holds_twin(leaf: Leaf, page: Page) -> Bool {
+  leaf.first_page().repeats(page) or leaf.last_page().repeats(page)
+}
+
+fn setting_aside(leaves: [Leaf], start: Int, end: Int) -> Candidate {
+  steps = leaves[start..end].map(leaf => Step.set_aside(leaf.name()))
+  Candidate {
+    repair: Repair { fault: :repeated, steps },
+    seams: List.filled_by(end - start + 1, offset => start + offset),
+    reworked: List.filled_by(end - start, offset => start + offset),
+    new_links: [link(leaves, start - 1, end)],
+  }
+}
+
+// A second scan is often the better one. So if a repair sets aside whole copies of other leaves,
+// this returns the repair that keeps those copies in place of the others.
+pub fn keeping_other_copies(leaves: [Leaf], repair: Repair) -> Repair? {
+  var steps = List<Step>()
+  for step in repair.steps {
+    :set_aside(name) = step else return none
+    spare = try leaves.first_where(leaf => leaf.name() == name)
+    twin = try leaves.first_where(
+      leaf => are_twins(leaf, spare) and not repair.steps.has(:set_aside(leaf.name()))
+    )
+
+    steps.append([:move(name, name, twin.name()), :set_aside(twin.name())])
+  }
+
+  Repair { fault: :repeated, steps }
+}
+
+pub fn are_twins(a: Leaf, b: Leaf) -> Bool {
+  a.missing_side() == b.missing_side()
+    and a.first_page().repeats(b.first_page())
+    and a.last_page().repeats(b.last_page())
+}

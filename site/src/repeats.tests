@@ -1,0 +1,46 @@
+import ./book { Book }
+import ./notation { Habit, listed, written }
+import ./scans
+
+// What the first repair that's found would set aside.
+fn repeats_in(notation: Str, habit: Habit) -> Text? {
+  book = Book(listed(notation, habit))
+  candidate = try find_repeats(book.reading).max_by(it => it.breaks_mended(book.reading))
+  written((try book.after(candidate.repair.steps)).set_aside)
+}
+
+test "the second scans of a leaf, or of a run of leaves, are set aside" (habit: Habit) {
+  expect repeats_in("1a 1b 2a 2b 2a' 2b' 3a 3b", habit) == "2a' 2b'"
+  expect repeats_in("1a 1b 1a' 1b' 2a 2b", habit) == "1a' 1b'"
+  expect repeats_in("1a 1b 2a 2b 3a 3b 2a' 2b' 3a' 3b' 4a 4b", habit) == "2a' 2b' | 3a' 3b'"
+  expect repeats_in("1a 1b 2a 2b 3a 3b 2a' 2b'", habit) == "2a' 2b'"
+}
+
+test "a copy that's out of place is the one to go, even if it came first" (habit: Habit) {
+  expect repeats_in("1a 1b 3a' 3b' 2a 2b 3a 3b", habit) == "3a' 3b'"
+  expect repeats_in("3a' 3b' 1a 1b 2a 2b 3a 3b", habit) == "3a' 3b'"
+}
+
+test "a repeated opening, or a single side, is set aside" (habit: Habit) {
+  expect repeats_in("1a 1b 2a 1b' 2a' 2b", habit) == "2a 1b'"
+  expect repeats_in("1a 1b 1b' 2a 2b", habit) == "1b'"
+  expect repeats_in("1a 1b 2a 2a' 2b", habit) == "2a"
+}
+
+test "a leaf with a page of its own is never set aside, nor are blank leaves" (habit: Habit) {
+  expect repeats_in("1a 1b 2a 2b 2a' 5b 6a 6b", habit) is none
+  expect not Page(blank("1")).repeats(Page(blank("2")))
+}
+
+fn blank(name: Str) -> scans.Scan {
+  scans.Scan { name, side: :recto, opening: "", catchword: "" }
+}
+
+test "the other copy can be kept instead, in the right place" {
+  book = Book(listed("1a 1b 2a 2b 3a 3b 2a' 2b'"))
+  other =
+    keeping_other_copies(book.reading, find_repeats(book.reading)[0].repair) else panic("none")
+  repaired = book.after(other.steps) else panic("the steps can be taken")
+  expect written(repaired.reading) == "1a 1b | 2a' 2b' | 3a 3b"
+  expect written(repaired.set_aside) == "2a 2b"
+}
