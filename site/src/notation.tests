@@ -18,7 +18,7 @@ fn line_for(token: Str, habit: Habit) -> Text {
   (marked, own_catchword) = token.cut('=')
   (labeled, sheets) = marked.cut('*')
   (name, typed_side) = labeled.cut(':')
-  page = name.trim_suffix("'")
+  page = name.cut('\'').0
   number = page[..page.size - 1].to_int() else panic("a page starts with its leaf's number")
   side = page[page.size - 1..]
   right_catchword = if side == "b" {

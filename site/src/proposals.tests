@@ -1,0 +1,98 @@
+import ./book { Book }
+import ./breaks { find_breaks }
+import ./notation { Habit, listed, written }
+
+// Says what's proposed, and which leaves result if it's all accepted.
+fn outcome(notation: Str, habit: Habit) -> Text {
+  book = Book(listed(notation, habit))
+  repairs = propose(book.reading, []).map(proposal => proposal.repair)
+  repaired = book.after(repairs.flat_map(repair => repair.steps)) else panic("a repair is unusable")
+  "{repairs.map(repair => Text(repair.fault.name)).join(", ")}: {written(repaired.reading)}"
+}
+
+const three = "1a 1b | 2a 2b | 3a 3b"
+const five = "1a 1b | 2a 2b | 3a 3b | 4a 4b | 5a 5b"
+
+test "a reversed leaf is turned, however its sides were typed" (habit: Habit) {
+  expect outcome("1a 1b 2b:a 2a:b 3a 3b", habit) == "reversed: {three}"
+  expect outcome("1a 1b 2b 2a 3a 3b", habit) == "reversed: {three}"
+  expect outcome("1b:a 1a:b 2a 2b 3a 3b", habit) == "reversed: {three}"
+  expect outcome("1a 1b 2a 2b 3b:a 3a:b", habit) == "reversed: {three}"
+}
+
+test "a misplaced leaf goes back, from anywhere in the book" (habit: Habit) {
+  expect outcome("1a 1b 4a 4b 2a 2b 3a 3b 5a 5b", habit) == "misplaced: {five}"
+  expect outcome("1a 1b 3a 3b 4a 4b 5a 5b 2a 2b", habit) == "misplaced: {five}"
+  expect outcome("2a 2b 3a 3b 1a 1b 4a 4b 5a 5b", habit) == "misplaced: {five}"
+  expect outcome("1a 1b 4a 4b 5a 5b 2a 2b 3a 3b", habit) == "misplaced: {five}"
+  expect outcome("1a 1b 4b:a 4a:b 2a 2b 3a 3b 5a 5b", habit) == "misplaced: {five}"
+  expect outcome("5a 5b 1a 1b 2a 2b 3a 3b 4a 4b", habit) == "misplaced: {five}"
+  expect outcome("5b:a 5a:b 1a 1b 2a 2b 3a 3b 4a 4b", habit) == "misplaced: {five}"
+}
+
+test "it's the one stray leaf that moves, and not the leaves that it passes" (habit: Habit) {
+  proposals = propose(Book(listed("1a 1b 4a 4b 2a 2b 3a 3b 5a 5b", habit)).reading, [])
+  expect proposals.map(it => it.repair.steps) == [[:move("4a", "4a", "3a")]]
+  expect proposals[0].breaks.map(it => it.from) == ["1b", "4b", "3b"]
+}
+
+test "two leaves that are in each other's places are exchanged" (habit: Habit) {
+  expect outcome("1a 1b 4a 4b 3a 3b 2a 2b 5a 5b", habit) == "exchanged: {five}"
+}
+
+test "nothing is moved for a gap, or for one word that happens to fit" (habit: Habit) {
+  expect outcome("1a 1b 3a 3b 5a 5b", habit) == ": 1a 1b | 3a 3b | 5a 5b"
+  expect outcome("1a 1b=p5a 3a 3b 5a 5b", habit) == ": 1a 1b | 3a 3b | 5a 5b"
+}
+
+test "a repair that was declined isn't proposed again" {
+  leaves = Book(listed("1a 1b 2b:a 2a:b 3a 3b")).reading
+  expect propose(leaves, [propose(leaves, [])[0].repair]) == []
+}
+
+type Place = Int where 0 <= it < 8
+type Slip = repeat(Place, Place) | flip(Place) | shift(Place, Place) | shift_flipped(Place, Place)
+
+// Eight leaves, spoiled by some slips.
+fn spoiled(slips: [Slip]) -> Text {
+  var leaves = List.filled_by(8, at => (at + 1, false, Text("")))
+  for count, slip in slips {
+    match slip {
+      :repeat(from, to) => leaves.insert(to, (leaves[from].0, false, "'".repeat(count + 1)))
+      :flip(at) => leaves[at].1 = not leaves[at].1
+      :shift(from, to) => leaves.insert(to, leaves.remove(from))
+      :shift_flipped(from, to) => {
+        leaves[from].1 = not leaves[from].1
+        leaves.insert(to, leaves.remove(from))
+      }
+    }
+  }
+
+  leaves
+    .map(((number, is_flipped, mark)) => {
+      (front, back) = ("{number}a{mark}", "{number}b{mark}")
+      if is_flipped { "{back}:a {front}:b" } else { "{front} {back}" }
+    })
+    .join(" ")
+}
+
+test "any one slip is put right" (slip: Slip, habit: Habit) {
+  sound = written(Book(listed(spoiled([]))).reading)
+  expect outcome(spoiled([slip]), habit).replace("'", "").ends_with(": {sound}")
+}
+
+test "every proposal leaves fewer breaks, and keeps a scan of each page" (
+  slips: List<Slip>,
+  habit: Habit,
+) {
+  book = Book(listed(spoiled(slips.first_items(6)), habit))
+  for proposal in propose(book.reading, []) {
+    repaired = book.after(proposal.repair.steps) else panic("a repair is unusable")
+    expect failing_catchwords(repaired) < find_breaks(book.reading).size
+    for number in 1..=8 { expect written(repaired.reading).contains("{number}a") }
+  }
+}
+
+fn failing_catchwords(book: Book) -> Int {
+  find_breaks(book.reading).count(it => it.kind != :seen_twice)
+}

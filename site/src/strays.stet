@@ -1,0 +1,167 @@
+// Finds leaves that are the wrong way round, or in the wrong place.
+import ./book { Step }
+import ./breaks { flaw_of }
+import ./leaves { Leaf }
+import ./repair { Candidate, Repair, link, name_at }
+import ./words { Match }
+
+// A catchword that would fit more places than this is too common to be evidence.
+const max_places = 8
+
+pub fn find_reversed(leaves: [Leaf]) -> List<Candidate> {
+  seams = loose_seams(leaves)
+  var found = List<Candidate>()
+  for at, leaf in leaves {
+    flaw = flaw_of(leaf)
+    if flaw is not some(:back_first | :within_leaf) and not is_loose_at(leaves, at) { continue }
+    if leaf.second is none { continue }
+    turn = turning(leaves, at)
+    is_better = turn.breaks_mended(leaves) > 0 and turn.links_gained(leaves) > 0
+    if is_better or flaw is some(:back_first) { found.push(turn) }
+    if flaw is not none { found.append(turning_and_moving(leaves, at, seams)) }
+  }
+
+  found
+}
+
+fn is_loose_at(leaves: [Leaf], at: Int) -> Bool {
+  link(leaves, at - 1, at) == :differs or link(leaves, at, at + 1) == :differs
+}
+
+// The seams where the text isn't known to run on, which are the only places for a stray leaf.
+fn loose_seams(leaves: [Leaf]) -> List<Int> {
+  List.filled_by(leaves.size + 1, at => at).filter(at => link(leaves, at - 1, at) != :agrees)
+}
+
+// The links that a leaf would have between two others, including the one inside it.
+fn links_between(leaves: [Leaf], before: Int, leaf: Leaf, after: Int) -> List<Match> {
+  [
+    leaves.get(before)?.link_to(leaf) else :unchecked,
+    leaf.inner_link(),
+    if leaves.get(after) is some(next) { leaf.link_to(next) } else { :unchecked },
+  ]
+}
+
+fn turning(leaves: [Leaf], at: Int) -> Candidate {
+  Candidate {
+    repair: Repair { fault: :reversed, steps: [:turn(leaves[at].name())] },
+    seams: [at, at + 1],
+    reworked: [at],
+    new_links: links_between(leaves, at - 1, leaves[at].turned(), at + 1),
+  }
+}
+
+// A loose leaf may have been put back both in the wrong place and the wrong way round.
+fn turning_and_moving(leaves: [Leaf], at: Int, seams: [Int]) -> List<Candidate> {
+  (name, turned) = (leaves[at].name(), leaves[at].turned())
+  var found = List<Candidate>()
+  for seam in seams {
+    links = links_between(leaves, seam - 1, turned, seam)
+    if seam == at or seam == at + 1 or links.has(:differs) { continue }
+    if links[0] != :agrees and links[2] != :agrees { continue }
+    steps: List<Step> = [:turn(name), :move(name, name, name_at(leaves, seam - 1))]
+    found.push(Candidate {
+      repair: Repair { fault: :misplaced, steps },
+      seams: [at, at + 1, seam],
+      reworked: [at],
+      new_links: links + [link(leaves, at - 1, at + 1)],
+    })
+  }
+
+  // At the ends of the book there may be just one link to go by. That's enough if no break is left.
+  found.filter(it => is_convincing(leaves, it, if it.new_links.has(:differs) { 2 } else { 1 }))
+}
+
+// One catchword can fit by chance, so moving a leaf takes the word of several.
+fn is_convincing(leaves: [Leaf], candidate: Candidate, links_needed: Int) -> Bool {
+  candidate.links_gained(leaves) >= links_needed and candidate.breaks_mended(leaves) > 0
+}
+
+// Moving a stretch of leaves cuts three seams, and joins the near side of each to the far side of
+// the next. So it shows up as a chain of seams, in which each one's catchword fits the next.
+pub fn find_misplaced(leaves: [Leaf]) -> List<Candidate> {
+  fits = places_that_fit(leaves)
+  var found = List<Candidate>()
+  for first, places in fits {
+    for second in places {
+      if (first - second).abs() > 1 and first < leaves.size {
+        exchange = exchanging(leaves, min(first, second), max(first, second))
+        if is_convincing(leaves, exchange, 3) { found.push(exchange) }
+      }
+
+      for third in fits.get(second) else continue {
+        if Int(first < second) + Int(second < third) + Int(third < first) < 2 { continue }
+        cuts = [first, second, third].sorted()
+        move = moving(leaves, cuts[0], cuts[1], cuts[2])
+        if is_convincing(leaves, move, 2) { found.push(move) }
+      }
+    }
+  }
+
+  if rotating(leaves) is some(rotation) { found.push(rotation) }
+  found
+}
+
+// If the last catchword opens the first leaf, the book really starts at its one broken seam.
+fn rotating(leaves: [Leaf]) -> Candidate? {
+  broken = loose_seams(leaves).filter(at => link(leaves, at - 1, at) == :differs)
+  if broken.size != 1 or link(leaves, leaves.size - 1, 0) != :agrees { return none }
+  moving(leaves, 0, broken[0], leaves.size)
+}
+
+// For each loose seam, the other loose seams at which its catchword opens the next leaf.
+fn places_that_fit(leaves: [Leaf]) -> Map<Int, List<Int>> {
+  seams = loose_seams(leaves)
+  by_opening = seams
+    .filter(at => at < leaves.size)
+    .group_by(at => Text(leaves[at].first_page().opening.first_word()))
+
+  var fits = Map<Int, List<Int>>()
+  for seam in seams {
+    before = leaves.get(seam - 1) else continue
+    same_word = by_opening.get(before.last_page().catchword.first_word()) else continue
+    places = same_word.filter(at => before.link_to(leaves[at]) == :agrees)
+    if places.size <= max_places { fits[seam] = places }
+  }
+
+  fits
+}
+
+// The stretches on either side of `middle` change places. It's the shorter that's said to move.
+fn moving(leaves: [Leaf], start: Int, middle: Int, end: Int) -> Candidate {
+  step: Step = if middle - start < end - middle {
+    :move(leaves[start].name(), leaves[middle - 1].name(), name_at(leaves, end - 1))
+  } else {
+    :move(leaves[middle].name(), leaves[end - 1].name(), name_at(leaves, start - 1))
+  }
+
+  Candidate {
+    repair: Repair { fault: :misplaced, steps: [step] },
+    seams: [start, middle, end],
+    new_links: [
+      link(leaves, start - 1, middle),
+      link(leaves, end - 1, start),
+      link(leaves, middle - 1, end),
+    ],
+  }
+}
+
+// Two leaves change places, as they do when their sheet is folded the wrong way.
+fn exchanging(leaves: [Leaf], early: Int, late: Int) -> Candidate {
+  (early_name, late_name) = (leaves[early].name(), leaves[late].name())
+  steps: List<Step> = [
+    :move(late_name, late_name, name_at(leaves, early - 1)),
+    :move(early_name, early_name, name_at(leaves, late - 1)),
+  ]
+
+  Candidate {
+    repair: Repair { fault: :exchanged, steps },
+    seams: [early, early + 1, late, late + 1],
+    new_links: [
+      link(leaves, early - 1, late),
+      link(leaves, late, early + 1),
+      link(leaves, late - 1, early),
+      link(leaves, early, late + 1),
+    ],
+  }
+}
