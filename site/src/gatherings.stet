@@ -1,0 +1,177 @@
+// Lays the leaves out in gatherings of folded sheets, and works out where absent leaves would be.
+import ./book { Book }
+import ./breaks { Break, break_at_seam, break_in_leaf }
+import ./leaves { Leaf }
+import ./repeats { are_twins }
+import ./scans { Sheets }
+import ./shortfall { Opening, share_out }
+
+// Most Arabic books are made of gatherings of five sheets.
+const usual_sheets = 5
+
+// A slot is one half of a folded sheet. It's `unused` if the book ends before it.
+pub type Slot = scanned(front: Text?, back: Text?) | missing(Break) | unused
+
+// Only a counted gathering is evidence. An overfull one has more leaves than its sheets can hold,
+// and an assumed one wasn't marked in the list.
+pub type Basis = counted | overfull | assumed
+
+pub data Gathering { number: Int, sheets: Sheets, basis: Basis, slots: List<Slot> }
+
+// The other half of the same sheet. A leaf that's too many for its gathering has none.
+pub fn Gathering.partner(self, slot: Int) -> Int? {
+  if slot >= 2 * @sheets { none } else { 2 * @sheets - 1 - slot }
+}
+
+pub fn Slot.holds(self, scan: Str) -> Bool {
+  self is :scanned(front, back) and (front == scan or back == scan)
+}
+
+// The leaves from one mark in the list to the next.
+data Stretch { start: Int, end: Int, sheets: Sheets, is_marked: Bool }
+
+// `gaps` are the breaks at which leaves may be absent.
+pub fn gather(book: Book, gaps: Set<Break>) -> List<Gathering> {
+  var gatherings = List<Gathering>()
+  for stretch in stretches(book) {
+    // A gap between two gatherings may already have been put down to the earlier one.
+    is_start_explained = gatherings.last()?.slots.last() is some(:missing(_))
+    (basis, groups) = lay_out(book.reading, stretch, gaps, is_start_explained)
+    for slots in groups {
+      gatherings.push(Gathering {
+        number: gatherings.size + 1,
+        sheets: stretch.sheets,
+        basis,
+        slots,
+      })
+    }
+  }
+
+  gatherings
+}
+
+fn stretches(book: Book) -> List<Stretch> {
+  marks = book.reading.map(leaf => mark_of(leaf, book.set_aside))
+  first_mark = marks.filter_map(mark => mark).first() else usual_sheets
+  var found = List<Stretch>()
+  for at, mark in marks {
+    if mark is none and edit found.last() is some(current) {
+      current.end += 1
+    } else {
+      found.push(Stretch {
+        start: at,
+        end: at + 1,
+        sheets: mark else first_mark,
+        is_marked: mark is not none,
+      })
+    }
+  }
+
+  found
+}
+
+// The mark may have been typed on a copy of the leaf that has since been set aside.
+fn mark_of(leaf: Leaf, set_aside: [Leaf]) -> Sheets? {
+  leaf.sheets()
+    else set_aside.first_where(it => it.sheets() is not none and are_twins(it, leaf))?.sheets()
+}
+
+fn lay_out(
+  leaves: [Leaf],
+  stretch: Stretch,
+  gaps: Set<Break>,
+  is_start_explained: Bool,
+) -> (Basis, List<List<Slot>>) {
+  size = 2 * stretch.sheets
+  room = size - (stretch.end - stretch.start)
+  if stretch.is_marked and room >= 0 {
+    var (present, openings) = survey(leaves, stretch, gaps, room, is_start_explained)
+    openings.append(edge_openings(leaves, stretch, gaps, present.size, openings.is_empty()))
+    openings.sort_by(opening => opening.before)
+    return (:counted, [filled(present, openings, share_out(openings, present.size, size))])
+  }
+
+  // One or two single leaves may have been tipped in. Any more, and a mark has been left out.
+  if stretch.is_marked and room >= -2 {
+    return (:overfull, [survey(leaves, stretch, gaps, 0, is_start_explained).0])
+  }
+
+  (present, openings) = survey(leaves, stretch, gaps, leaves.size, is_start_explained)
+  slots = filled(present, openings, openings.map(opening => opening.least))
+  padded = slots + List.filled(slots.size.ceil_div(size) * size - slots.size, Slot.unused)
+  (:assumed, padded.chunks(size).list().map(chunk => chunk.list()))
+}
+
+// Returns the slots of the leaves that were scanned, and the gaps before them. Two scans with a gap
+// between them aren't one leaf after all, so they take a slot each while there's `room`.
+fn survey(
+  leaves: [Leaf],
+  stretch: Stretch,
+  gaps: Set<Break>,
+  room: Int,
+  is_start_explained: Bool,
+) -> (List<Slot>, List<Opening>) {
+  var present = List<Slot>(), openings = List<Opening>(), splits = 0
+  for at in stretch.start..stretch.end {
+    if break_at_seam(leaves, at) is some(gap) and gaps.has(gap) {
+      least = if at == stretch.start and is_start_explained { 0 } else { 1 }
+      openings.push(Opening { before: present.size, gap, least })
+    }
+
+    if splits < room and break_in_leaf(leaves, at) is some(gap) and gaps.has(gap) {
+      present.append([:scanned(gap.from, none), :scanned(none, gap.to)])
+      splits += 1
+    } else {
+      present.push(slot_of(leaves[at]))
+    }
+  }
+
+  (present, openings)
+}
+
+fn slot_of(leaf: Leaf) -> Slot {
+  (first, last) = (leaf.first_page().scan.name, leaf.last_page().scan.name)
+  match leaf.missing_side() {
+    some(:recto) => :scanned(none, last)
+    some(:verso) => :scanned(first, none)
+    none => :scanned(first, last)
+  }
+}
+
+// Leaves may also be absent from a gathering's end, or from the very start of the book. If no
+// catchword fails anywhere, the shortfall is itself a break.
+fn edge_openings(
+  leaves: [Leaf],
+  stretch: Stretch,
+  gaps: Set<Break>,
+  count: Int,
+  has_no_gap: Bool,
+) -> List<Opening> {
+  short = Break {
+    kind: :short_gathering,
+    from: leaves[stretch.start].first_page().scan.name,
+    to: leaves[stretch.end - 1].last_page().scan.name,
+  }
+
+  var openings = List<Opening>()
+  if stretch.start == 0 { openings.push(Opening { before: 0, gap: short }) }
+  if stretch.end == leaves.size {
+    openings.push(Opening { before: count, gap: none })
+  } else if break_at_seam(leaves, stretch.end) is some(gap) and gaps.has(gap) {
+    openings.push(Opening { before: count, gap })
+  } else if has_no_gap and stretch.start > 0 {
+    openings.push(Opening { before: count, gap: short })
+  }
+
+  openings
+}
+
+fn filled(present: [Slot], openings: [Opening], counts: [Int]) -> List<Slot> {
+  var slots = present.list()
+  for index, opening in reverse openings {
+    slot: Slot = if opening.gap is some(gap) { :missing(gap) } else { :unused }
+    for _ in 0..counts[index] { slots.insert(opening.before, slot) }
+  }
+
+  slots
+}

@@ -1,0 +1,54 @@
+// Shares out the leaves that a gathering lacks among the places where they could have been.
+import ./breaks { Break }
+
+// A place for absent leaves, `before` the scanned leaf with that index. The one with no gap is the
+// end of the book. `least` is 1 if a catchword shows that something is absent here.
+pub data Opening { before: Int, gap: Break?, least: Int = 0 }
+
+// Returns how many leaves are absent at each opening, by the account that takes the fewest
+// accidents.
+pub fn share_out(openings: [Opening], present: Int, size: Int) -> List<Int> {
+  var spare = size - present
+  least = openings.map(opening => {
+    count = min(opening.least, spare)
+    spare -= count
+    count
+  })
+
+  ways = ways_to_add(spare, least)
+  ways.min_by(counts => unlikelihood(openings, counts, size)) else panic("there's always one way")
+}
+
+fn ways_to_add(spare: Int, counts: [Int]) -> List<List<Int>> {
+  if counts.size <= 1 { return [counts.map(count => count + spare)] }
+  var ways = List<List<Int>>()
+  for extra in 0..=spare {
+    for rest in ways_to_add(spare - extra, counts[1..]) { ways.push([counts[0] + extra] + rest) }
+  }
+
+  ways
+}
+
+// Both halves of a sheet go in one accident, so each counts half as much as a single leaf. A book
+// that ends early is commoner than either. The small weights only settle ties.
+const single_leaf = 4
+const half_sheet = 2
+const early_end = 3
+const unexplained = 1
+
+fn unlikelihood(openings: [Opening], counts: [Int], size: Int) -> Int {
+  var total = 0, absent = List<Int>()
+  for index, opening in openings {
+    count = counts[index]
+    gap = opening.gap else {
+      if count > 0 { total += early_end }
+      continue
+    }
+
+    first_slot = opening.before + absent.size
+    for offset in 0..count { absent.push(first_slot + offset) }
+    total += unexplained * if gap.kind == :short_gathering { count } else { Int(count == 0) }
+  }
+
+  total + absent.sum(slot => if absent.has(size - 1 - slot) { half_sheet } else { single_leaf })
+}
