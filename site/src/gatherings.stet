@@ -23,6 +23,10 @@ pub fn Gathering.partner(self, slot: Int) -> Int? {
   if slot >= 2 * @sheets { none } else { 2 * @sheets - 1 - slot }
 }
 
+pub fn Gathering.slots_missing_at(self, gap: Break) -> List<Int> {
+  List.filled_by(@slots.size, at => at).filter(at => @slots[at] == :missing(gap))
+}
+
 pub fn Slot.holds(self, scan: Str) -> Bool {
   self is :scanned(front, back) and (front == scan or back == scan)
 }

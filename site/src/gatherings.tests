@@ -1,16 +1,5 @@
 import ./breaks { find_breaks }
-import ./notation { listed }
-
-// Lists whole leaves by their numbers, as in "1*2 2 4", where the first starts a gathering.
-fn whole(numbers: Str) -> Text {
-  numbers.words()
-    .list()
-    .map(word => {
-      (number, sheets) = word.cut('*')
-      "{number}a*{sheets else ""} {number}b"
-    })
-    .join(" ")
-}
+import ./notation { listed, whole }
 
 fn gathered(book: Book) -> List<Gathering> {
   gather(book, Set.of(find_breaks(book.reading).filter(it => it.from != it.to)))

@@ -39,6 +39,17 @@ pub fn listed(notation: Str, habit: Habit = :every_page) -> ScanList {
   list.scans
 }
 
+// Lists whole leaves by their numbers, as in "1*2 2 4", where the first starts a gathering.
+pub fn whole(numbers: Str) -> Text {
+  numbers.words()
+    .list()
+    .map(word => {
+      (number, sheets) = word.cut('*')
+      "{number}a*{sheets else ""} {number}b"
+    })
+    .join(" ")
+}
+
 // Writes some leaves as in "1a 1b | 2a".
 pub fn written(leaves: [Leaf]) -> Text {
   leaves.map(leaf => leaf.pages().map(page => page.scan.name).join(" ")).join(" | ")

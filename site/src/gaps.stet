@@ -1,0 +1,102 @@
+// Tells scanning slips from old losses, for the breaks that no rearranging would mend.
+import json { Json }
+import ./breaks { Break, Kind }
+import ./gatherings { Gathering }
+import ./leaves { Leaf, Page }
+import ./words { look_alike }
+
+// A gap was `skipped` in scanning, was `lost` before the book was scanned, or is no gap at all.
+pub type Verdict = skipped | lost | no_fault
+
+// A lost leaf takes both of its sides with it, so no break inside a leaf can be an old loss.
+pub table can_be(kind: Kind, verdict: Verdict) -> Bool {
+  :between_leaves or :short_gathering | _     => true
+  _                                   | :lost => false
+  _                                   | _     => true
+}
+
+pub data Finding { gap: Break, verdict: Verdict } where can_be(gap.kind, verdict)
+pub Finding is Json
+
+// Where the evidence is unclear, the advice is to rescan, since that sends someone to the book.
+pub table Reason  | verdict: Verdict {
+  partner_present | :skipped
+  opening_skipped | :skipped
+  side_skipped    | :skipped
+  uncounted       | :skipped
+  unclear         | :skipped
+  whole_sheet     | :lost
+  whole_gathering | :lost
+  spelling        | :no_fault
+  no_room         | :no_fault
+  text_runs_on    | :no_fault
+  left_as_scanned | :no_fault
+}
+
+pub fn page_named(leaves: [Leaf], name: Str) -> read Page {
+  for leaf in leaves {
+    if leaf.first.scan.name == name { return leaf.first }
+    if leaf.second is some(second) and second.scan.name == name { return second }
+  }
+
+  panic("no leaf has this scan")
+}
+
+pub fn is_misspelling(leaves: [Leaf], gap: Break) -> Bool {
+  look_alike(page_named(leaves, gap.from).catchword, page_named(leaves, gap.to).opening)
+}
+
+pub fn diagnose(leaves: [Leaf], gatherings: [Gathering], gap: Break) -> Reason {
+  // The advice is always a verdict that the cataloger is allowed to give.
+  claim can_be(gap.kind, result.verdict)
+
+  match gap.kind {
+    :back_first | :seen_twice => :left_as_scanned
+    :no_front | :no_back => if does_text_run_on(leaves, gap) {
+      :text_runs_on
+    } else {
+      :side_skipped
+    }
+    :within_leaf => {
+      if is_misspelling(leaves, gap) { return :spelling }
+      if is_complete(gathering_of(gatherings, gap.from)) { :no_room } else { :opening_skipped }
+    }
+    :between_leaves => {
+      if is_misspelling(leaves, gap) { :spelling } else { weigh_sheets(gatherings, gap) }
+    }
+    :short_gathering => weigh_sheets(gatherings, gap)
+  }
+}
+
+// Whether a catchword carries straight over the side that's missing.
+fn does_text_run_on(leaves: [Leaf], gap: Break) -> Bool {
+  at = leaves.find_where(leaf => leaf.name() == gap.from) else panic("a lone side names its leaf")
+  next = if gap.kind == :no_back { at + 1 } else { at }
+  0 < next < leaves.size and leaves[next - 1].last_page().leads_to(leaves[next].first_page())
+}
+
+pub fn gathering_of(gatherings: [Gathering], scan: Str) -> read Gathering {
+  gatherings.first_where(it => it.slots.any(slot => slot.holds(scan)))
+    else panic("every scan in the reading order has a slot")
+}
+
+fn is_complete(gathering: Gathering) -> Bool {
+  gathering.basis == :counted and gathering.slots.all(slot => slot is :scanned(some(_), some(_)))
+}
+
+// A sheet falls out whole, but whoever turns the pages has no reason to skip just its two halves.
+fn weigh_sheets(gatherings: [Gathering], gap: Break) -> Reason {
+  (before, after) = (gathering_of(gatherings, gap.from), gathering_of(gatherings, gap.to))
+  if before.basis != :counted or after.basis != :counted { return :uncounted }
+  partners = gatherings.flat_map(it => {
+    it.slots_missing_at(gap).filter_map(slot => it.partner(slot)).map(slot => it.slots[slot])
+  })
+
+  if partners.is_empty() {
+    if not is_complete(before) or not is_complete(after) { return :unclear }
+    return if before.number == after.number { :no_room } else { :whole_gathering }
+  }
+
+  if partners.all(slot => slot is :missing(_)) { return :whole_sheet }
+  if partners.all(slot => slot is :scanned(_, _)) { :partner_present } else { :unclear }
+}
