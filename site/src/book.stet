@@ -50,7 +50,7 @@ pub fn Book.new(scans: ScanList) -> Book {
 pub fn Book.after(self, steps: [Step]) -> Book? {
   claim if result is some(book) { book.paired == @paired }
 
-  var book = self
+  var book = copy self
   for step in steps {
     book.apply(step) catch _ { return none }
   }

@@ -1,6 +1,6 @@
 // Finds leaves that are the wrong way round, or in the wrong place.
 import ./book { Step }
-import ./breaks { flaw_of }
+import ./breaks { Kind, flaw_of }
 import ./leaves { Leaf }
 import ./repair { Candidate, Repair, link, name_at }
 import ./words { Match }
@@ -16,12 +16,17 @@ pub fn find_reversed(leaves: [Leaf]) -> List<Candidate> {
     if flaw is not some(:back_first | :within_leaf) and not is_loose_at(leaves, at) { continue }
     if leaf.second is none { continue }
     turn = turning(leaves, at)
-    is_better = turn.breaks_mended(leaves) > 0 and turn.links_gained(leaves) > 0
-    if is_better or flaw is some(:back_first) { found.push(turn) }
+    if is_worth_turning(leaves, turn, flaw) { found.push(turn) }
     if flaw is not none { found.append(turning_and_moving(leaves, at, seams)) }
   }
 
   found
+}
+
+// Side letters in the wrong order are reason enough, unless the catchwords speak against them.
+fn is_worth_turning(leaves: [Leaf], turn: Candidate, flaw: Kind?) -> Bool {
+  if flaw is some(:back_first) { return turn.breaks_mended(leaves) >= 0 }
+  turn.breaks_mended(leaves) > 0 and turn.links_gained(leaves) > 0
 }
 
 fn is_loose_at(leaves: [Leaf], at: Int) -> Bool {
@@ -37,7 +42,7 @@ fn loose_seams(leaves: [Leaf]) -> List<Int> {
 fn links_between(leaves: [Leaf], before: Int, leaf: Leaf, after: Int) -> List<Match> {
   [
     leaves.get(before)?.link_to(leaf) else :unchecked,
-    leaf.inner_link(),
+    if flaw_of(leaf) is none { leaf.inner_link() } else { :differs },
     if leaves.get(after) is some(next) { leaf.link_to(next) } else { :unchecked },
   ]
 }

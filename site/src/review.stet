@@ -1,0 +1,138 @@
+// Replays the cataloger's judgments on the scans, and works out what's left to judge.
+import ./book { Book }
+import ./breaks { Break, find_breaks }
+import ./gaps { Finding, Reason, Verdict, diagnose, is_misspelling }
+import ./gatherings { Gathering, gather }
+import ./leaves { scans_of }
+import ./manuscript { Judgment, Manuscript }
+import ./proposals { Proposal, propose }
+import ./repair { Repair }
+
+pub type Advice = repair(Proposal) | judge(Reason)
+
+// An item in the queue. One slip can cause several breaks, which are then judged together, and
+// `first` is the earliest that's still open.
+pub data Case { first: Break, advice: Advice }
+
+pub fn Case.covers(self, found: Break) -> Bool {
+  @first == found or (@advice is :repair(proposal) and proposal.breaks.has(found))
+}
+
+// `book` has only the repairs that were accepted. The gatherings are those of the book as it would
+// be with the proposed repairs too, since a repeated or misplaced leaf would spoil their counts.
+pub data Review {
+  book: Book,
+  gatherings: List<Gathering>,
+  queue: List<Case>,
+  in_force: List<Judgment>,
+}
+
+pub fn review(manuscript: Manuscript) -> Review {
+  // These are the manuscript's own leaves, so what book.stet proves holds for its scans.
+  claim scans_of(result.book.paired) == manuscript.scans.all
+
+  // Nothing is rearranged until the cataloger says so.
+  claim if manuscript.judgments.is_empty() { scans_of(result.book.reading) == manuscript.scans.all }
+
+  // A break leaves the queue only by being mended or judged.
+  claim every found in find_breaks(result.book.reading) {
+    verdict_on(manuscript.judgments, found) is not none
+      or result.queue.any(case => case.covers(found))
+  }
+
+  (book, applied) = replay(manuscript)
+  breaks = find_breaks(book.reading)
+  open = breaks.filter(found => verdict_on(manuscript.judgments, found) is none)
+  proposals = propose(book.reading, declined(applied))
+    .filter(proposal => proposal.breaks.any(found => open.has(found)))
+
+  gatherings = gather_as_proposed(book, proposals, applied)
+  shortfalls = shortfalls_of(gatherings)
+  standing = breaks + shortfalls
+  open_shortfalls = shortfalls.filter(found => verdict_on(applied, found) is none)
+  Review {
+    book,
+    gatherings,
+    queue: cases(book, gatherings, proposals, open + open_shortfalls),
+    in_force: applied.filter(judgment => is_about(judgment, standing)),
+  }
+}
+
+// Returns the book, and the judgments that could be applied to it. One whose leaves have gone is
+// passed over but not forgotten, so it applies again if they come back.
+fn replay(manuscript: Manuscript) -> (Book, List<Judgment>) {
+  claim scans_of(result.0.paired) == manuscript.scans.all
+  claim if manuscript.judgments.is_empty() { result.0.reading == result.0.paired }
+
+  var book = Book(manuscript.scans), applied = List<Judgment>()
+  for judgment in manuscript.judgments {
+    steps = judgment.ruling.steps()
+    if not steps.is_empty() { book = book.after(steps) else continue }
+    applied.push(judgment)
+  }
+
+  (book, applied)
+}
+
+pub fn finding_of(judgment: Judgment) -> Finding? {
+  if judgment.ruling is :settled(finding) { finding } else { none }
+}
+
+pub fn verdict_on(judgments: [Judgment], gap: Break) -> Verdict? {
+  for judgment in judgments {
+    if judgment.ruling is :settled(finding) and finding.gap == gap { return finding.verdict }
+  }
+
+  none
+}
+
+fn declined(judgments: [Judgment]) -> List<Repair> {
+  judgments.filter_map(it => if it.ruling is :declined(repair) { repair } else { none })
+}
+
+// A verdict lapses while its break is gone, as it is once the missing scans have been added.
+fn is_about(judgment: Judgment, breaks: [Break]) -> Bool {
+  judgment.ruling is not :settled(finding) or breaks.has(finding.gap)
+}
+
+fn gather_as_proposed(book: Book, proposals: [Proposal], judgments: [Judgment]) -> List<Gathering> {
+  var proposed = book
+  for proposal in proposals {
+    proposed = proposed.after(proposal.repair.steps) else continue
+  }
+
+  gaps = find_breaks(proposed.reading).filter(gap => {
+    if gap.kind is not :between_leaves | :within_leaf { return false }
+    verdict = verdict_on(judgments, gap) else return not is_misspelling(proposed.reading, gap)
+    verdict != :no_fault
+  })
+
+  gather(proposed, Set.of(gaps))
+}
+
+fn shortfalls_of(gatherings: [Gathering]) -> List<Break> {
+  gatherings.filter_map(gathering => {
+    for slot in gathering.slots {
+      if slot is :missing(gap) and gap.kind == :short_gathering { return some(gap) }
+    }
+
+    none
+  })
+}
+
+fn cases(book: Book, gatherings: [Gathering], proposals: [Proposal], open: [Break]) -> List<Case> {
+  claim every found in open { result.any(case => case.covers(found)) }
+
+  var queue = List<Case>()
+  for found in open {
+    if queue.any(case => case.covers(found)) { continue }
+    advice: Advice = match proposals.first_where(proposal => proposal.breaks.has(found)) {
+      some(proposal) => :repair(proposal)
+      none => :judge(diagnose(book.reading, gatherings, found))
+    }
+
+    queue.push(Case { first: found, advice })
+  }
+
+  queue
+}

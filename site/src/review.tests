@@ -1,0 +1,118 @@
+import ./manuscript { Ruling }
+import ./notation { Habit, listed, whole, written }
+
+fn fresh(notation: Str) -> Manuscript { Manuscript { title: "", scans: listed(notation) } }
+
+fn queue_of(manuscript: Manuscript) -> List<Text> {
+  review(manuscript).queue.map(case => {
+    match case.advice {
+      :repair(proposal) => "{case.first.from} {proposal.repair.fault.name}"
+      :judge(reason) => "{case.first.from} {reason.name}"
+    }
+  })
+}
+
+fn advised(case: Case) -> Ruling {
+  match case.advice {
+    :repair(proposal) => :accepted(proposal.repair)
+    :judge(reason) => :settled(Finding { gap: case.first, verdict: reason.verdict })
+  }
+}
+
+fn Manuscript.rule(edit self, ruling: Ruling) { @judgments.push(Judgment { ruling }) }
+
+fn Manuscript.settle_first(edit self, verdict: Verdict) {
+  @rule(:settled(Finding { gap: review(self).queue[0].first, verdict }))
+}
+
+test "a repeated leaf doesn't hide a skipped one from its gathering's count" {
+  manuscript = fresh("1a*2 1b 1a' 1b' 2a 2b 4a 4b 5a*1 5b")
+  expect queue_of(manuscript) == ["1b repeated", "2b partner_present"]
+}
+
+test "the gap that a misplaced leaf leaves is part of its case" {
+  var manuscript = fresh(whole("1 3 4 5 2 6"))
+  expect queue_of(manuscript) == ["1b misplaced"]
+  manuscript.rule(advised(review(manuscript).queue[0]))
+  expect queue_of(manuscript) == []
+  expect written(review(manuscript).book.reading).starts_with("1a 1b | 2a 2b | 3a")
+  manuscript.reopen(copy manuscript.judgments[0])
+  expect queue_of(manuscript) == ["1b misplaced"]
+}
+
+test "once a repair is declined, its breaks are judged one by one" {
+  var manuscript = fresh(whole("1 3 4 5 2 6"))
+  :accepted(repair) = advised(review(manuscript).queue[0]) else panic("it's a repair")
+  manuscript.rule(:declined(repair))
+  expect queue_of(manuscript) == ["1b uncounted", "5b uncounted", "2b uncounted"]
+}
+
+test "if a gap is judged no fault, its gathering's shortfall is asked about" {
+  var manuscript = fresh(whole("1*1 2 3*2 5 6 7*1"))
+  manuscript.settle_first(:no_fault)
+  expect queue_of(manuscript) == ["3a partner_present"]
+  expect review(manuscript).queue[0].first.kind == :short_gathering
+  manuscript.settle_first(:lost)
+  expect queue_of(manuscript) == []
+  expect review(manuscript).in_force.size == 2
+}
+
+test "a rescan that's added at the end is moved into its gap, and the verdict lapses" {
+  var manuscript = fresh(whole("1 3 4"))
+  manuscript.settle_first(:skipped)
+  manuscript.scans = listed(whole("1 3 4 2"))
+  expect queue_of(manuscript) == ["4b misplaced"]
+  manuscript.rule(advised(review(manuscript).queue[0]))
+  expect review(manuscript).in_force.map(judgment => finding_of(judgment)) == [none]
+}
+
+test "a repair whose leaf has been taken off the list is passed over" {
+  var manuscript = fresh("1a 1b 1a' 1b' 2a 2b")
+  manuscript.rule(advised(review(manuscript).queue[0]))
+  manuscript.scans = listed("1a 1b 2a 2b")
+  expect review(manuscript).in_force == []
+}
+
+test "a turn that would add breaks isn't proposed, or the next advice would be to undo it" {
+  expect queue_of(fresh("1a:b 2b:a 3a")) == ["1a left_as_scanned", "3a side_skipped"]
+}
+
+test "side letters that were typed the wrong way round don't outweigh the catchwords" {
+  expect queue_of(fresh("1a 1b 2a:b 2b:a 3a 3b")) == ["2a text_runs_on", "2b text_runs_on"]
+}
+
+type Small = Int where 1 <= it <= 5
+type Choice = agree | refuse | set_aside | turn
+
+// Any pages in any order, with any sides typed for them and gatherings marked anywhere.
+fn jumble(pages: [(Small, Bool, Bool, Small?)]) -> Text {
+  var notation = ""
+  for index, (leaf, is_back, is_typed_back, sheets) in pages {
+    (side, typed) = (if is_back { "b" } else { "a" }, if is_typed_back { "b" } else { "a" })
+    notation.add("{leaf}{side}'{index}:{typed}*{sheets.map(it => "{it}") else ""} ")
+  }
+
+  notation
+}
+
+test "whatever the list and the choices, following the advice empties the queue" (
+  pages: List<(Small, Bool, Bool, Small?)>,
+  habit: Habit,
+  choices: List<Choice>,
+) {
+  var manuscript = Manuscript { title: "", scans: listed(jumble(pages.first_items(20)), habit) }
+  for turn in 0..200 {
+    current = review(manuscript)
+    case = current.queue.first() else break
+    leaf = Text(current.book.reading[turn % current.book.reading.size].name())
+    manuscript.rule(match (choices.first_items(10).get(turn) else Choice.agree, case.advice) {
+      (:refuse, :repair(proposal)) => :declined(proposal.repair)
+      (:refuse, :judge(_)) => :settled(Finding { gap: case.first, verdict: :no_fault })
+      (:set_aside, _) => :by_hand(:set_aside(leaf))
+      (:turn, _) => :by_hand(:turn(leaf))
+      (:agree, _) => advised(case)
+    })
+  }
+
+  expect review(manuscript).queue == []
+}
