@@ -1,0 +1,20 @@
+.case {
+  display: grid;
+  grid-template-columns: minmax(0, 1fr) minmax(0, 1fr);
+  gap: 1rem 2rem;
+  padding: clamp(0.9rem, 2vw, 1.5rem);
+  border: 1px solid var(--rule);
+  border-top: 3px solid var(--tone);
+  border-radius: var(--radius);
+  background: var(--sheet);
+}
+
+.ruling { display: flex; flex-direction: column; gap: 0.6rem }
+.ruling > * { margin: 0 }
+.eyebrow { font-size: 0.75rem; font-weight: 700; letter-spacing: 0.06em; text-transform: uppercase; color: var(--tone) }
+h2 { font-size: 1.55rem; font-weight: 500; line-height: 1.2 }
+.choices { display: flex; flex-wrap: wrap; gap: 0.5rem; margin-top: auto }
+
+@media (width < 68rem) {
+  .case { grid-template-columns: minmax(0, 1fr) }
+}

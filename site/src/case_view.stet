@@ -1,0 +1,55 @@
+// One case: what's suspicious, what's proposed, and the buttons that judge it.
+import ./desk
+import ./gaps { Finding, Reason, Verdict, can_be }
+import ./breaks { Break }
+import ./manuscript { Ruling }
+import ./repair { Repair }
+import ./repeats { keeping_other_copies }
+import ./review { Case }
+import ./wording
+
+pub view CaseView(case: Case) {
+  <article class="case tone-{wording.tone_of(case).name}">
+    <div class="ruling">
+      <p class="eyebrow">"Proposed: {wording.label_of(case)}"</p>
+      <h2 aria-live="polite">{wording.question_of(case)}</h2>
+      <div class="choices" role="group" aria-label="Your judgment">
+        match case.advice {
+          :repair(proposal) => <RepairChoices repair={proposal.repair}/>
+          :judge(reason) => <VerdictChoices gap={case.first} reason={reason}/>
+        }
+      </div>
+      <input
+        aria-label="Note"
+        placeholder="A note to keep with your judgment"
+        dir="auto"
+        value={desk.note}
+        on.input={desk.write_note(value)}
+      />
+    </div>
+  </article>
+}
+
+view RepairChoices(repair: Repair) {
+  <Choice ruling={:accepted(repair)} is_proposed>{wording.accept_label(repair.fault)}</Choice>
+  if keeping_other_copies(desk.checked.book.reading, repair) is some(other) {
+    <Choice ruling={:accepted(other)}>"Keep this copy instead"</Choice>
+  }
+  <Choice ruling={:declined(repair)}>"No, leave it"</Choice>
+}
+
+view VerdictChoices(gap: Break, reason: Reason) {
+  for verdict in Verdict.all {
+    if not can_be(gap.kind, verdict) { continue }
+    <Choice ruling={:settled(Finding { gap, verdict })} is_proposed={verdict == reason.verdict}>
+      {wording.verdict_label(verdict)}
+    </Choice>
+  }
+}
+
+// The next case appears under the pointer, so the second half of a double click mustn't judge it.
+view Choice(ruling: Ruling, is_proposed: Bool = false, children: view()) {
+  <button class.primary={is_proposed} on.click={if event.click_count < 2 { desk.judge(ruling) }}>
+    children()
+  </button>
+}

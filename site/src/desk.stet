@@ -1,0 +1,83 @@
+// The manuscript that's being checked, which is saved in the browser, and the cataloger's place in
+// its queue. Other files change these only by calling the functions here.
+import storage
+import extra/undo
+import ./breaks { Break }
+import ./manuscript { Judgment, Manuscript, Ruling }
+import ./review { Case }
+import ./sample { sample }
+
+var history = undo.History<Manuscript>.new(max_steps: 200)
+var position = 0
+
+// Notes that are still being typed. Each is kept while the cataloger looks at other cases.
+var drafts = Map<Break, Text>()
+
+// Undo would erase another tab's work, so the history ends whenever that tab saves.
+live store = storage.slot("manuscript", sample(), on.outside_change: @history.clear())
+
+pub live manuscript = @store.value
+pub live checked = review.review(@manuscript)
+pub live queue = @checked.queue
+pub live can_undo = @history.can_undo()
+pub live can_redo = @history.can_redo()
+
+// When a case is judged, the next one takes its position.
+pub live current_position = min(@position, @queue.size - 1)
+pub live current: Case? = @queue.get(@current_position)
+pub live note: Text = if @current is some(case) { @drafts.get(case.first) else "" } else { "" }
+
+pub fn go_to(at: Int) { @position = at.clamp(0, max(0, @queue.size - 1)) }
+
+pub fn write_note(text: Str) {
+  if @current is some(case) { @drafts[case.first] = text }
+}
+
+// Rules on the current case.
+pub fn judge(ruling: Ruling) {
+  case = @current else return
+  judgment = Judgment { ruling, note: @note.trim() }
+  _ = @drafts.swap_remove(case.first)
+  @position = @current_position
+  var next = copy @manuscript
+  next.judgments.push(judgment)
+  save(next)
+}
+
+pub fn reopen(judgment: Judgment) {
+  earlier = copy @queue
+  var next = copy @manuscript
+  next.reopen(judgment)
+  save(next)
+  go_to_new_case(earlier)
+  if not judgment.note.is_empty() and @current is some(case) and not earlier.has(case) {
+    write_note(judgment.note)
+  }
+}
+
+pub fn undo_change() {
+  var next = copy @manuscript
+  if @history.undo(edit next) { travel_to(next) }
+}
+
+pub fn redo_change() {
+  var next = copy @manuscript
+  if @history.redo(edit next) { travel_to(next) }
+}
+
+fn save(next: Manuscript) {
+  if next == @manuscript { return }
+  @history.record(@manuscript)
+  @store.set(next)
+}
+
+fn travel_to(version: Manuscript) {
+  earlier = copy @queue
+  @store.set(version)
+  go_to_new_case(earlier)
+}
+
+fn go_to_new_case(earlier: [Case]) {
+  known = Set.of(earlier.map(case => case.first))
+  if @queue.find_where(case => not known.has(case.first)) is some(at) { @position = at }
+}
