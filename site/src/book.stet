@@ -46,6 +46,11 @@ pub fn Book.new(scans: ScanList) -> Book {
   Book { paired, reading: paired, set_aside: [] }
 }
 
+pub fn Book.reads_right_to_left(self) -> Bool {
+  written = @paired.filter(leaf => not leaf.first.opening.is_blank())
+  2 * written.count(leaf => leaf.first.opening.is_right_to_left()) >= written.size
+}
+
 // Returns the book after all of the steps, or none if any of them can't be taken.
 pub fn Book.after(self, steps: [Step]) -> Book? {
   claim if result is some(book) { book.paired == @paired }

@@ -14,6 +14,7 @@
 .eyebrow { font-size: 0.75rem; font-weight: 700; letter-spacing: 0.06em; text-transform: uppercase; color: var(--tone) }
 h2 { font-size: 1.55rem; font-weight: 500; line-height: 1.2 }
 .choices { display: flex; flex-wrap: wrap; gap: 0.5rem; margin-top: auto }
+.diagrams { display: grid; align-content: center; gap: 1rem }
 
 @media (width < 68rem) {
   .case { grid-template-columns: minmax(0, 1fr) }

@@ -1,7 +1,10 @@
 // One case: what's suspicious, what's proposed, and the buttons that judge it.
-import ./desk
-import ./gaps { Finding, Reason, Verdict, can_be }
 import ./breaks { Break }
+import ./desk
+import ./diagram { Diagram }
+import ./explanation { explain }
+import ./focus { gatherings_in_question }
+import ./gaps { Finding, Reason, Verdict, can_be }
 import ./manuscript { Ruling }
 import ./repair { Repair }
 import ./repeats { keeping_other_copies }
@@ -13,6 +16,7 @@ pub view CaseView(case: Case) {
     <div class="ruling">
       <p class="eyebrow">"Proposed: {wording.label_of(case)}"</p>
       <h2 aria-live="polite">{wording.question_of(case)}</h2>
+      <p class="reasoning">{explain(desk.checked, case)}</p>
       <div class="choices" role="group" aria-label="Your judgment">
         match case.advice {
           :repair(proposal) => <RepairChoices repair={proposal.repair}/>
@@ -26,6 +30,12 @@ pub view CaseView(case: Case) {
         value={desk.note}
         on.input={desk.write_note(value)}
       />
+    </div>
+    <div class="diagrams">
+      for gathering in gatherings_in_question(desk.checked, case).first_items(2)
+          key gathering.number {
+        <Diagram gathering={gathering}/>
+      }
     </div>
   </article>
 }

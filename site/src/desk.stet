@@ -4,6 +4,7 @@ import storage
 import extra/undo
 import ./breaks { Break }
 import ./manuscript { Judgment, Manuscript, Ruling }
+import ./marks { marks_of }
 import ./review { Case }
 import ./sample { sample }
 
@@ -19,6 +20,8 @@ live store = storage.slot("manuscript", sample(), on.outside_change: @history.cl
 pub live manuscript = @store.value
 pub live checked = review.review(@manuscript)
 pub live queue = @checked.queue
+pub live marks = marks_of(@checked)
+pub live is_right_to_left = @checked.book.reads_right_to_left()
 pub live can_undo = @history.can_undo()
 pub live can_redo = @history.can_redo()
 

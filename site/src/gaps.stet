@@ -98,5 +98,8 @@ fn weigh_sheets(gatherings: [Gathering], gap: Break) -> Reason {
   }
 
   if partners.all(slot => slot is :missing(_)) { return :whole_sheet }
+
+  // With no catchword to place them, the absent leaves could be on any of the sheets.
+  if gap.kind == :short_gathering { return :unclear }
   if partners.all(slot => slot is :scanned(_, _)) { :partner_present } else { :unclear }
 }

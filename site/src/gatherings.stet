@@ -27,6 +27,10 @@ pub fn Gathering.slots_missing_at(self, gap: Break) -> List<Int> {
   List.filled_by(@slots.size, at => at).filter(at => @slots[at] == :missing(gap))
 }
 
+pub fn Slot.scans(self) -> List<Text> {
+  if self is :scanned(front, back) { [front, back].filter_map(name => name) } else { [] }
+}
+
 pub fn Slot.holds(self, scan: Str) -> Bool {
   self is :scanned(front, back) and (front == scan or back == scan)
 }

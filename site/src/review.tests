@@ -50,7 +50,7 @@ test "once a repair is declined, its breaks are judged one by one" {
 test "if a gap is judged no fault, its gathering's shortfall is asked about" {
   var manuscript = fresh(whole("1*1 2 3*2 5 6 7*1"))
   manuscript.settle_first(:no_fault)
-  expect queue_of(manuscript) == ["3a partner_present"]
+  expect queue_of(manuscript) == ["3a unclear"]
   expect review(manuscript).queue[0].first.kind == :short_gathering
   manuscript.settle_first(:lost)
   expect queue_of(manuscript) == []

@@ -59,6 +59,11 @@ pub fn Key.is_blank(self) -> Bool { @letters.is_empty() }
 
 pub fn Key.first_word(self) -> Str { @letters.cut(' ').0 }
 
+// Whether the words start in Hebrew, Arabic, Syriac or another script that's read from the right.
+pub fn Key.is_right_to_left(self) -> Bool {
+  @letters.char_list().first() is some('\u{590}'..='\u{8ff}')
+}
+
 // A catchword may be several words, and a typist may give any number of opening words, so the two
 // are compared as far as the shorter one goes.
 pub fn compare(a: Key, b: Key) -> Match {

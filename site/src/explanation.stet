@@ -1,0 +1,93 @@
+// Says why the page proposes what it does.
+import ./breaks { Break }
+import ./focus { twins }
+import ./gaps { Reason, gathering_of }
+import ./gatherings { Gathering }
+import ./proposals { Proposal }
+import ./review { Case, Review }
+import ./wording { describe_repair, place_of }
+
+pub fn explain(review: Review, case: Case) -> Text {
+  match case.advice {
+    :repair(proposal) => explain_repair(review, proposal)
+    :judge(reason) => "{symptom(case.first)} {weighing(review.gatherings, case.first, reason)}"
+  }
+}
+
+fn explain_repair(review: Review, proposal: Proposal) -> Text {
+  repair = proposal.repair
+  evidence = match repair.fault {
+    :repeated => "The same words are on {listing(twins(review.book.reading, repair))}."
+    :reversed => "The back of this leaf seems to have been scanned before its front."
+    :misplaced => "The catchwords fail where this stands, and call for it somewhere else."
+    :exchanged => "Each leaf fits the other's place, as when a sheet is folded the wrong way."
+  }
+
+  breaks = proposal.breaks.size.with_noun("break", "breaks")
+  "{evidence} To mend {breaks}, {describe_repair(review.book.paired, repair)}. The diagram shows "
+    + "the result."
+}
+
+fn symptom(gap: Break) -> Text {
+  match gap.kind {
+    :between_leaves => "The catchword on {gap.from} doesn't open {gap.to}."
+    :within_leaf =>
+      "The catchword on {gap.from} doesn't open {gap.to}, which should be its own back."
+    :no_front | :no_back => "The list has no scan of {place_of(gap)}."
+    :back_first => "{gap.from} is listed as side b, and comes before {gap.to}, which is side a."
+    :seen_twice => "{gap.from} and {gap.to} have the same words as the scans beside them."
+    :short_gathering => "There are too few leaves {place_of(gap)}, and no catchword shows where."
+  }
+}
+
+fn weighing(gatherings: [Gathering], gap: Break, reason: Reason) -> Text {
+  match reason {
+    :partner_present =>
+      "{absent_leaves(gatherings, gap)} The other half of each sheet was scanned, so a slip is "
+        + "likelier than a loss, unless the book shows a stub."
+    :whole_sheet =>
+      "{absent_leaves(gatherings, gap)} Both halves of a sheet are gone. Loose sheets fall out "
+        + "whole, and a scanner would hardly skip just those two leaves."
+    :whole_gathering =>
+      "The gatherings on both sides are complete, so a whole one may have dropped out between them."
+    :opening_skipped =>
+      "A lost leaf takes both sides with it, so this can't be an old loss. Two leaves probably "
+        + "stuck together, and the pages between them weren't scanned."
+    :side_skipped => "Its other side was scanned, so the leaf is still in the book."
+    :uncounted =>
+      "The size of this gathering isn't known, so its sheets can't tell a slip from a loss. Look "
+        + "in the book, or mark where the gatherings start under Scans."
+    :unclear =>
+      "The count of leaves doesn't settle whether it's a slip or a loss. Look in the book."
+    :spelling => "But they differ only in dots, hamza or spacing, so it's probably the same word."
+    :no_room =>
+      "But gathering {gathering_of(gatherings, gap.from).number} has all of its leaves, so the "
+        + "scribe or the typist probably got a word wrong."
+    :text_runs_on =>
+      "But the text runs on without it, so it may be blank, or a side may have been mistyped."
+    :left_as_scanned => "No other order is proposed, so check how the scans were typed."
+  }
+}
+
+fn absent_leaves(gatherings: [Gathering], gap: Break) -> Text {
+  gatherings.filter_map(gathering => absent_from(gathering, gap)).join(" ")
+}
+
+fn absent_from(gathering: Gathering, gap: Break) -> Text? {
+  slots = gathering.slots_missing_at(gap)
+  if slots.is_empty() { return none }
+  lacking = "Gathering {gathering.number} lacks {numbered(slots)}"
+  partners = slots.filter_map(slot => gathering.partner(slot)).filter(slot => not slots.has(slot))
+  if partners.is_empty() { return "{lacking}." }
+  "{lacking}, which would be joined to {numbered(partners.sorted())}."
+}
+
+fn numbered(slots: [Int]) -> Text {
+  "{if slots.size == 1 { "leaf" } else { "leaves" }} {listing(slots.map(slot => "{slot + 1}"))}"
+}
+
+pub fn listing(items: [Text]) -> Text {
+  [first, .., last] = items else return items.join("")
+  if items.size > 6 { return "{first} to {last}" }
+  "{items[..items.size - 1].join(", ")} and {last}"
+}

@@ -1,0 +1,53 @@
+// Works out which scans and gatherings a case is about.
+import ./book { Step }
+import ./gatherings { Gathering }
+import ./leaves { Leaf, Page }
+import ./repair { Repair }
+import ./review { Case, Review }
+
+pub fn pages_of(leaves: [Leaf]) -> List<Page> { leaves.flat_map(leaf => leaf.pages()) }
+
+// The pages that a repair would turn, move or set aside.
+pub fn pages_reworked(leaves: [Leaf], repair: Repair) -> List<Page> {
+  repair.steps.flat_map(step => pages_of(leaves_in(leaves, step)))
+}
+
+fn leaves_in(leaves: [Leaf], step: Step) -> [Leaf] {
+  match step {
+    :turn(name) | :set_aside(name) => leaves[position(leaves, name)..=position(leaves, name)]
+    :move(first, last, _) => leaves[position(leaves, first)..=position(leaves, last)]
+  }
+}
+
+fn position(leaves: [Leaf], name: Str) -> Size {
+  leaves.find_where(leaf => leaf.name() == name) else panic("a proposal names its own leaves")
+}
+
+// The scans that stay, of the pages that a repair would set aside as repeats.
+pub fn twins(leaves: [Leaf], repair: Repair) -> List<Text> {
+  if repair.fault != :repeated { return [] }
+  spares = pages_reworked(leaves, repair)
+  spare_names = Set.of(spares.map(page => page.scan.name))
+  others = pages_of(leaves).filter(page => not spare_names.has(page.scan.name))
+  spares.filter_map(spare => others.first_where(page => page.repeats(spare))?.scan.name)
+}
+
+// The scans to point at in a diagram. There are none if it has absent leaves to point at instead.
+pub fn scans_in_question(review: Review, case: Case) -> List<Text> {
+  :repair(proposal) = case.advice else {
+    has_slot = review.gatherings.any(it => it.slots.has(:missing(case.first)))
+    return if has_slot { [] } else { [case.first.from, case.first.to] }
+  }
+
+  if proposal.repair.fault == :repeated { return twins(review.book.reading, proposal.repair) }
+  pages_reworked(review.book.reading, proposal.repair).map(page => page.scan.name)
+}
+
+pub fn gatherings_in_question(review: Review, case: Case) -> List<Gathering> {
+  scans = Set.of(scans_in_question(review, case))
+  review.gatherings.filter(gathering => {
+    gathering.slots.any(
+      slot => slot == :missing(case.first) or slot.scans().any(it => scans.has(it))
+    )
+  })
+}

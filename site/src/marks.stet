@@ -1,0 +1,35 @@
+// Which leaves the diagrams color, and for which case.
+import ./breaks { Break }
+import ./focus { scans_in_question }
+import ./gatherings { Slot }
+import ./review { Review, finding_of }
+import ./wording { Tone, tone_of, tone_of_verdict }
+
+// `case` is a position in the queue. There's none for a gap that has been judged.
+pub data Mark { tone: Tone, case: Int? }
+
+pub type Marks { on_scans: Map<Text, List<Mark>>, on_gaps: Map<Break, Mark> }
+
+pub fn marks_of(review: Review) -> Marks {
+  var marks = Marks { on_scans: Map(), on_gaps: Map() }
+  for finding in review.in_force.filter_map(judgment => finding_of(judgment)) {
+    marks.on_gaps[finding.gap] = Mark { tone: tone_of_verdict(finding.verdict), case: none }
+  }
+
+  for at, case in review.queue {
+    mark = Mark { tone: tone_of(case), case: at }
+    marks.on_gaps[case.first] = mark
+    for scan in scans_in_question(review, case) {
+      marks.on_scans.get_or_insert(scan, []).push(mark)
+    }
+  }
+
+  marks
+}
+
+// A leaf may be in several cases, and then the `preferred` one is shown.
+pub fn Marks.on(self, slot: Slot, preferred: Int) -> Mark? {
+  if slot is :missing(gap) { return @on_gaps.get(gap) }
+  all = slot.scans().flat_map(scan => @on_scans.get(scan) else [])
+  all.first_where(mark => mark.case == preferred) else all.first()
+}
