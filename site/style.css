@@ -24,7 +24,7 @@
 .tone-loss { --tone: var(--loss) }
 .tone-calm { --tone: var(--calm) }
 
-body { background: var(--desk); color: var(--ink) }
+html, body { background: var(--desk); color: var(--ink) }
 
 .page { max-width: 88rem; margin-inline: auto; padding: 0 clamp(0.75rem, 2vw, 1.75rem) 2rem }
 

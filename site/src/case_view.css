@@ -12,9 +12,12 @@
 .ruling { display: flex; flex-direction: column; gap: 0.6rem }
 .ruling > * { margin: 0 }
 .eyebrow { font-size: 0.75rem; font-weight: 700; letter-spacing: 0.06em; text-transform: uppercase; color: var(--tone) }
-h2 { font-size: 1.55rem; font-weight: 500; line-height: 1.2 }
+h2 { font: 500 1.5rem / 1.2 var(--font-heading) }
 .choices { display: flex; flex-wrap: wrap; gap: 0.5rem; margin-top: auto }
 .diagrams { display: grid; align-content: center; gap: 1rem }
+
+.evidence { display: grid; grid-column: 1 / -1; gap: 0.5rem; padding-top: 1rem; border-top: 1px solid var(--rule) }
+.evidence.roomy { --folio-width: 10.5rem; --folio-height: 12.5rem }
 
 @media (width < 68rem) {
   .case { grid-template-columns: minmax(0, 1fr) }

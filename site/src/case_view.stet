@@ -2,13 +2,16 @@
 import ./breaks { Break }
 import ./desk
 import ./diagram { Diagram }
+import ./excerpt { excerpt, scans_near_gap, scans_near_repair }
 import ./explanation { explain }
-import ./focus { gatherings_in_question }
+import ./focus { gatherings_in_question, pages_reworked }
 import ./gaps { Finding, Reason, Verdict, can_be }
 import ./manuscript { Ruling }
+import ./proposals { Proposal }
 import ./repair { Repair }
 import ./repeats { keeping_other_copies }
 import ./review { Case }
+import ./strip { Strip }
 import ./wording
 
 pub view CaseView(case: Case) {
@@ -37,7 +40,32 @@ pub view CaseView(case: Case) {
         <Diagram gathering={gathering}/>
       }
     </div>
+    match case.advice {
+      :repair(proposal) => <BeforeAndAfter proposal={proposal}/>
+      :judge(_) => <AroundGap gap={case.first}/>
+    }
   </article>
+}
+
+view BeforeAndAfter(proposal: Proposal) {
+  book = desk.checked.book
+  scans = scans_near_repair(book.reading, proposal)
+  subject = pages_reworked(book.reading, proposal.repair).map(page => page.scan.name)
+
+  <div class="evidence">
+    <Strip label="As it stands" pieces={excerpt(book.reading, scans)} subject={subject}/>
+    if book.after(proposal.repair.steps) is some(repaired) {
+      <Strip label="As proposed" pieces={excerpt(repaired.reading, scans)} subject={subject}/>
+    }
+  </div>
+}
+
+view AroundGap(gap: Break) {
+  leaves = desk.checked.book.reading
+
+  <div class="evidence roomy">
+    <Strip label="As it stands" pieces={excerpt(leaves, scans_near_gap(leaves, gap))}/>
+  </div>
 }
 
 view RepairChoices(repair: Repair) {

@@ -51,6 +51,11 @@ pub fn Leaf.missing_side(self) -> Side? {
   if @is_turned { @first.scan.side } else { @first.scan.side.other() }
 }
 
+// The side that one of `pages` is read as.
+pub fn Leaf.side_at(self, index: Int) -> Side {
+  if index == 0 and @missing_side() != Side.recto { :recto } else { :verso }
+}
+
 pub fn Leaf.sheets(self) -> Sheets? { @first.scan.sheets else @second?.scan.sheets }
 
 // Whether the text runs from the front of this leaf to its back.
