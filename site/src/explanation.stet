@@ -82,11 +82,11 @@ fn absent_from(gathering: Gathering, gap: Break) -> Text? {
   "{lacking}, which would be joined to {numbered(partners.sorted())}."
 }
 
-fn numbered(slots: [Int]) -> Text {
+pub fn numbered(slots: [Int]) -> Text {
   "{if slots.size == 1 { "leaf" } else { "leaves" }} {listing(slots.map(slot => "{slot + 1}"))}"
 }
 
-pub fn listing(items: [Text]) -> Text {
+fn listing(items: [Text]) -> Text {
   [first, .., last] = items else return items.join("")
   if items.size > 6 { return "{first} to {last}" }
   "{items[..items.size - 1].join(", ")} and {last}"

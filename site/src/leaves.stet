@@ -29,6 +29,8 @@ pub data Leaf { first: Page, second: Page?, is_turned: Bool = false }
 // A leaf goes by the name of its first scan.
 pub fn Leaf.name(self) -> Str { @first.scan.name }
 
+pub fn Leaf.has_scan(self, name: Str) -> Bool { @name() == name or @second?.scan.name == name }
+
 pub fn Leaf.turned(self) -> Leaf { Leaf { ..self, is_turned: not @is_turned } }
 
 // The leaf's pages, in the order in which they're read.

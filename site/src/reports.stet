@@ -1,0 +1,191 @@
+// The two things that come out of a review: the reading order and the rescan list.
+import csv
+import fields
+import ./breaks { Break, Kind }
+import ./explanation { numbered }
+import ./gaps { Verdict, page_named }
+import ./leaves { Leaf, scans_of }
+import ./review { Review, finding_of }
+import ./scans { Scan }
+import ./wording { describe_ruling, place_of }
+
+// `page` counts the leaves that were scanned, as in "12b". `leaf` is the name of the scan's leaf.
+pub data Line { page: Text, scan: Text, opening: Text, catchword: Text, remark: Text, leaf: Text }
+pub Line is fields.Fields
+
+pub data Rescan { what: Text, place: Text, starts_with: Text, leads_to: Text, note: Text }
+pub Rescan is fields.Fields
+
+spec fn shows(lines: [Line], scans: [Scan]) -> Bool {
+  lines.map(line => (line.scan, line.opening, line.catchword))
+    == scans.map(scan => (scan.name, scan.opening, scan.catchword))
+}
+
+pub fn reading_order(review: Review) -> List<Line> {
+  claim shows(result, scans_of(review.book.reading))
+
+  lines_of(review.book.reading, remarks_of(review))
+}
+
+pub fn set_aside(review: Review) -> List<Line> {
+  claim shows(result, scans_of(review.book.set_aside))
+
+  lines_of(review.book.set_aside, remarks_of(review))
+}
+
+fn lines_of(leaves: [Leaf], remarks: Remarks) -> List<Line> {
+  claim shows(result, scans_of(leaves))
+
+  var lines = List<Line>()
+  for at, leaf in leaves {
+    invariant shows(lines, scans_of(leaves[..at]))
+
+    lines.push(line_of(leaf.first_page().scan, leaf, "{at + 1}{leaf.side_at(0).letter}", remarks))
+    if leaf.second is not none {
+      lines.push(line_of(leaf.last_page().scan, leaf, "{at + 1}b", remarks))
+    }
+  }
+
+  lines
+}
+
+fn line_of(scan: Scan, leaf: Leaf, page: Str, remarks: Remarks) -> Line {
+  var said: List<Text> = remarks.get(scan.name) else []
+  if leaf.is_turned { said.insert(0, "Turned over.") }
+  Line {
+    page,
+    scan: scan.name,
+    opening: scan.opening,
+    catchword: scan.catchword,
+    remark: said.join(" "),
+    leaf: leaf.name(),
+  }
+}
+
+// What there is to say about each scan, by its name.
+type Remarks = Map<Text, List<Text>>
+
+fn remarks_of(review: Review) -> Remarks {
+  var remarks = Remarks()
+  for judgment in review.in_force {
+    note = if judgment.note.is_empty() { "" } else { " ({judgment.note})" }
+    if judgment.ruling is :settled(finding) {
+      remark = gap_remark(finding.gap.kind, finding.verdict)
+      remarks.get_or_insert(finding.gap.from, []).push("{remark}{note}.")
+    }
+
+    for step in judgment.ruling.steps() {
+      match step {
+        :move(first, _, _) => remarks.get_or_insert(first, []).push("Moved here{note}.")
+        :set_aside(leaf) => {
+          (why, _) = describe_ruling([], judgment.ruling)
+          remarks.get_or_insert(leaf, []).push("{why}{note}.")
+        }
+        :turn(leaf) => if not note.is_empty() {
+          remarks.get_or_insert(leaf, []).push(judgment.note)
+        }
+      }
+    }
+  }
+
+  for case in review.queue {
+    remarks.get_or_insert(case.first.from, []).push("Not yet judged.")
+  }
+
+  remarks
+}
+
+table gap_remark(kind: Kind, verdict: Verdict) -> Str {
+  _                          | :no_fault => "Checked, and nothing is missing"
+  :short_gathering           | :lost     => "This gathering has an old loss"
+  :short_gathering           | :skipped  => "This gathering has leaves to rescan"
+  _                          | :lost     => "An old loss follows"
+  :no_front or :no_back      | :skipped  => "The other side is to be rescanned"
+  :back_first or :seen_twice | :skipped  => "This leaf is to be rescanned"
+  _                          | :skipped  => "Pages to rescan follow"
+}
+
+// There's one entry for each gap that was judged to be skipped, in reading order.
+pub fn rescan_list(review: Review) -> List<Rescan> {
+  claim result.size == review.in_force.count(it => finding_of(it)?.verdict == Verdict.skipped)
+
+  var entries = List<(Int?, Rescan)>()
+  for judgment in review.in_force {
+    if judgment.ruling is :settled(finding) and finding.verdict == :skipped {
+      position = review.book.reading.find_where(leaf => leaf.has_scan(finding.gap.from))
+      entries.push((position, rescan_of(review, finding.gap, judgment.note)))
+    }
+  }
+
+  entries.sorted_by(entry => entry.0 else 0).map(entry => entry.1)
+}
+
+fn rescan_of(review: Review, gap: Break, note: Str) -> Rescan {
+  leaves = review.book.reading
+  (before, after) = (page_named(leaves, gap.from).scan, page_named(leaves, gap.to).scan)
+  Rescan {
+    what: wanted(review, gap),
+    place: place_of(gap),
+    starts_with: if gap.kind is :between_leaves | :within_leaf | :no_back {
+      before.catchword
+    } else {
+      ""
+    },
+    leads_to: if gap.kind is :between_leaves | :within_leaf | :no_front {
+      after.opening
+    } else {
+      ""
+    },
+    note,
+  }
+}
+
+fn wanted(review: Review, gap: Break) -> Text {
+  match gap.kind {
+    :within_leaf => "The back of {gap.from}, the front of {gap.to}, and anything between"
+    :no_front | :no_back => "One side"
+    :back_first | :seen_twice => "Both sides of the leaf"
+    :short_gathering => "Any leaf that has no scan"
+    :between_leaves => {
+      places = review.gatherings.filter_map(gathering => {
+        slots = gathering.slots_missing_at(gap)
+        if slots.is_empty() or gathering.basis != :counted { return none }
+        some("{numbered(slots)} of gathering {gathering.number}")
+      })
+
+      if places.is_empty() {
+        "Any leaf that has no scan"
+      } else {
+        "Both sides of {places.join(", and ")}"
+      }
+    }
+  }
+}
+
+// Excel only reads Arabic from a CSV file that starts with this.
+const byte_order_mark = "\u{feff}"
+
+// The set-aside scans come last, so that the one file accounts for every scan.
+pub fn reading_order_csv(review: Review) -> Text {
+  var sheet = csv.Writer.for_people(',')
+  sheet.write_row(["Page", "Scan", "Opening words", "Catchword", "Remark"])
+  for line in reading_order(review) {
+    sheet.write_row([line.page, line.scan, line.opening, line.catchword, line.remark])
+  }
+
+  for line in set_aside(review) {
+    sheet.write_row(["set aside", line.scan, line.opening, line.catchword, line.remark])
+  }
+
+  byte_order_mark + sheet.take_text()
+}
+
+pub fn rescan_list_csv(review: Review) -> Text {
+  var sheet = csv.Writer.for_people(',')
+  sheet.write_row(["Scan again", "Where", "It should start with", "It should lead to", "Note"])
+  for it in rescan_list(review) {
+    sheet.write_row([it.what, it.place, it.starts_with, it.leads_to, it.note])
+  }
+
+  byte_order_mark + sheet.take_text()
+}
