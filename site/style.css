@@ -9,6 +9,7 @@
   --font-script: Amiri, "Scheherazade New", "Noto Naskh Arabic", "Geeza Pro", "DejaVu Sans", serif;
   --desk: light-dark(#f5efe3, #191612);
   --sheet: light-dark(#fffdf8, #231f19);
+  --background: var(--sheet);
   --paper: light-dark(#f6e9cb, #3b3222);
   --rule: light-dark(#ddd0b6, #453c2e);
   --ink: light-dark(#33261a, #efe4cf);
@@ -33,6 +34,44 @@ html, body { background: var(--desk); color: var(--ink) }
 .masthead h1::after { content: "؟"; margin-inline-start: 0.15em; color: var(--rescan) }
 .shelfmark { flex: 1 1 10rem; margin: 0; color: var(--faded-ink); text-align: left; overflow-wrap: anywhere }
 .tools { display: flex; align-items: center; gap: 0.25rem }
+
+.contents { display: flex; flex-wrap: wrap; align-items: center; justify-content: space-between; gap: 0.25rem 1.5rem; margin-bottom: 0.75rem }
+.contents > [role="tablist"] { flex: none; max-width: 100% }
+.contents > [role="group"] { flex: 1 1 16rem }
+.contents .badge { margin-inline-start: 0.4em }
+[role="tabpanel"] { padding: 0 }
+
+.report, .finished {
+  display: grid;
+  grid-template-columns: minmax(0, 1fr);
+  gap: 0.9rem;
+  padding: clamp(0.9rem, 2vw, 1.5rem);
+  border: 1px solid var(--rule);
+  border-radius: var(--radius);
+  background: var(--sheet);
+}
+
+:is(.report, .finished) :is(h2, h3) { margin: 0; font-family: var(--font-heading); font-weight: 500 }
+:is(.report, .finished) h2 { font-size: 1.5rem }
+:is(.report, .finished) p { margin: 0 }
+.report > header { display: flex; flex-wrap: wrap; align-items: center; gap: 0.5rem }
+.report > header > hgroup { flex: 1 1 18rem }
+.right-to-left .words { padding-right: 2.5rem; text-align: right }
+.script { font: 1.1rem / 1.5 var(--font-script) }
+
+.finished { place-items: center; padding-block: 4.5rem; text-align: center }
+.finished > svg { width: 3rem; height: 3rem; color: var(--calm) }
+.finished .row { justify-content: center }
+
+@media screen {
+  .report .long { max-height: max(22rem, 100dvh - 19rem) }
+}
+
+@media print {
+  html, body { background: none }
+  .contents, .tools, .report button, .report input { display: none }
+  .report { padding: 0; border: 0 }
+}
 
 .bench { display: grid; grid-template-columns: 16rem minmax(0, 1fr); gap: 1.25rem; align-items: start }
 

@@ -1,46 +1,91 @@
 // Is a Leaf Missing checks the scans of a manuscript against its catchwords and its gatherings.
 import icons { Icon }
+import widgets/tabs
 import widgets/tooltips
 import ./case_view { CaseView }
 import ./desk
+import ./masthead { Masthead }
+import ./overview { Overview }
 import ./queue_view { Queue }
+import ./report_views { ReadingOrder, RescanList }
+
+table Screen | label: Str {
+  breaks     | "Breaks"
+  order      | "Reading order"
+  rescans    | "Rescan list"
+}
+
+var screen = Screen.breaks
 
 view Page() {
-  <div class="page">
+  <div class="page" class.right-to-left={desk.is_right_to_left}>
     <Masthead/>
+    <div class="contents">
+      <tabs.Tabs
+        id="screens"
+        aria-label="Screens"
+        items={Screen.all}
+        selected={@screen}
+        on.select={@screen = value}
+      >
+        view label(tab) {
+          {tab.label}
+          if count_on(tab) > 0 {
+            <span class="badge" aria-hidden="true">"{count_on(tab)}"</span>
+          }
+        }
+      </tabs.Tabs>
+      <Overview on.choose={@screen = :breaks}/>
+    </div>
     <main>
-      <div class="bench">
-        <Queue/>
-        if desk.current is some(case) { <CaseView case={case}/> }
-      </div>
+      <tabs.Panel id="screens">
+        match @screen {
+          :breaks => <Bench/>
+          :order => <ReadingOrder/>
+          :rescans => <RescanList/>
+        }
+      </tabs.Panel>
     </main>
     <tooltips.Tooltips/>
   </div>
 }
 
-view Masthead() {
-  <header class="masthead">
-    <h1>"Is a Leaf Missing"</h1>
-    <p class="shelfmark" dir="auto">{desk.manuscript.title}</p>
-    <div class="tools">
-      <button
-        class="ghost icon"
-        aria-label="Undo"
-        data-tip="Undo"
-        disabled={not desk.can_undo}
-        on.click={desk.undo_change()}
-      >
-        <Icon name={icons.undo_2}/>
-      </button>
-      <button
-        class="ghost icon"
-        aria-label="Redo"
-        data-tip="Redo"
-        disabled={not desk.can_redo}
-        on.click={desk.redo_change()}
-      >
-        <Icon name={icons.redo_2}/>
-      </button>
+fn count_on(tab: Screen) -> Int {
+  match tab {
+    :breaks => desk.queue.size
+    :rescans => desk.rescans.size
+    else => 0
+  }
+}
+
+view Bench() {
+  <div class="bench">
+    <Queue/>
+    if desk.current is some(case) { <CaseView case={case}/> } else { <AllJudged/> }
+  </div>
+}
+
+view AllJudged() {
+  (checked, links) = desk.checked.book.links_checked()
+
+  <section class="finished">
+    <Icon name={icons.book_open_check}/>
+    <h2>
+      if desk.checked.in_force.is_empty() {
+        "No breaks were found"
+      } else {
+        "Every break has been judged"
+      }
+    </h2>
+    <p>
+      "Catchwords could check {checked} of the {links.with_noun("link", "links")} from one page to the next."
+      if checked < links { " A leaf could be missing unnoticed at the others." }
+    </p>
+    <div class="row">
+      <button class="primary" on.click={@screen = :order}>"See the reading order"</button>
+      if not desk.rescans.is_empty() {
+        <button on.click={@screen = :rescans}>"See the rescan list"</button>
+      }
     </div>
-  </header>
+  </section>
 }

@@ -51,6 +51,15 @@ pub fn Book.reads_right_to_left(self) -> Bool {
   2 * written.count(leaf => leaf.first.opening.is_right_to_left()) >= written.size
 }
 
+// Of the links from one page of the reading order to the next, returns how many have words to
+// compare, and how many there are.
+pub fn Book.links_checked(self) -> (Int, Int) {
+  var links = @reading.filter(leaf => leaf.second is not none).map(leaf => leaf.inner_link())
+  for at in 1..@reading.size { links.push(@reading[at - 1].link_to(@reading[at])) }
+
+  (links.count(link => link != :unchecked), links.size)
+}
+
 // Returns the book after all of the steps, or none if any of them can't be taken.
 pub fn Book.after(self, steps: [Step]) -> Book? {
   claim if result is some(book) { book.paired == @paired }

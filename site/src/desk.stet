@@ -5,6 +5,7 @@ import extra/undo
 import ./breaks { Break }
 import ./manuscript { Judgment, Manuscript, Ruling }
 import ./marks { marks_of }
+import ./reports { rescan_list }
 import ./review { Case }
 import ./sample { sample }
 
@@ -20,6 +21,7 @@ live store = storage.slot("manuscript", sample(), on.outside_change: @history.cl
 pub live manuscript = @store.value
 pub live checked = review.review(@manuscript)
 pub live queue = @checked.queue
+pub live rescans = rescan_list(@checked)
 pub live marks = marks_of(@checked)
 pub live is_right_to_left = @checked.book.reads_right_to_left()
 pub live can_undo = @history.can_undo()

@@ -27,9 +27,22 @@ pub fn marks_of(review: Review) -> Marks {
   marks
 }
 
+fn Marks.all_on(self, slot: Slot) -> List<Mark> {
+  if slot is :missing(gap) {
+    return if @on_gaps.get(gap) is some(mark) { [mark] } else { [] }
+  }
+
+  slot.scans().flat_map(scan => @on_scans.get(scan) else [])
+}
+
 // A leaf may be in several cases, and then the `preferred` one is shown.
 pub fn Marks.on(self, slot: Slot, preferred: Int) -> Mark? {
-  if slot is :missing(gap) { return @on_gaps.get(gap) }
-  all = slot.scans().flat_map(scan => @on_scans.get(scan) else [])
+  all = @all_on(slot)
   all.first_where(mark => mark.case == preferred) else all.first()
+}
+
+// The open cases that touch any of these slots, in the queue's order.
+pub fn Marks.cases_on(self, slots: [Slot]) -> List<Int> {
+  cases = slots.flat_map(slot => @all_on(slot)).filter_map(mark => mark.case)
+  Set.of(cases).keys().sorted()
 }

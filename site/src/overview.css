@@ -1,0 +1,18 @@
+.overview { --leaf-width: 1.6px; display: flex; gap: 2px; min-width: 0; overflow-x: auto; scrollbar-width: thin }
+
+button {
+  display: flex;
+  flex: none;
+  align-items: end;
+  gap: 0.15rem;
+  width: auto;
+  padding: 0.3rem 0.45rem;
+  border-radius: var(--radius);
+  font-size: 0.7rem;
+  color: var(--faded-ink);
+  outline-offset: -2px;
+}
+
+button:disabled { opacity: 1 }
+button:enabled:hover, button[aria-current="true"] { background: var(--sheet) }
+svg { flex: none; height: 2.1rem }

@@ -1,0 +1,115 @@
+// The reading order and the rescan list, as tables to read, download and print.
+import browser
+import icons { Icon }
+import extra/data_table { column }
+import ./desk
+import ./reports
+
+const line_columns: List<data_table.Column> = [
+  column("scan", "Scan", sortable: false, width: 150),
+  column("opening", "Opening words", sortable: false, cell_class: "words"),
+  column("catchword", "Catchword", sortable: false, cell_class: "words"),
+  column("remark", "Remark", sortable: false),
+]
+
+const rescan_columns = [
+  column("what", "Scan again", sortable: false),
+  column("place", "Where", sortable: false),
+  column("starts_with", "It should start with", sortable: false, cell_class: "words"),
+  column("leads_to", "It should lead to", sortable: false, cell_class: "words"),
+  column("note", "Note", sortable: false),
+]
+
+pub view ReadingOrder() {
+  live lines = reports.reading_order(desk.checked)
+  live aside = reports.set_aside(desk.checked)
+  live columns = [column("page", "Page", sortable: false, width: 80)] + line_columns
+  live order_table = data_table.table(@lines, line => line.scan, @columns, is_paged: false)
+  live aside_table = data_table.table(@aside, line => line.scan, line_columns, is_paged: false)
+
+  <section class="report">
+    <header>
+      <hgroup>
+        <h2>"Reading order"</h2>
+        <p class="tally">
+          "{desk.manuscript.scans.all.size.with_noun("scan", "scans")}: "
+          "{@lines.size} in the reading order, and {@aside.size} set aside."
+        </p>
+      </hgroup>
+      <data_table.Search table={@order_table}/>
+      <button on.click={download("reading order.csv", reports.reading_order_csv(desk.checked))}>
+        <Icon name={icons.download}/>"Download"
+      </button>
+    </header>
+    <Provisional/>
+    <data_table.Table
+      table={@order_table}
+      label="Reading order"
+      class="long order"
+      empty="There are no scans to read."
+    >
+      view cell(line, field) {
+        <Cell field={field} text={@order_table.cell_text(line, field)}/>
+      }
+    </data_table.Table>
+    if not @aside.is_empty() {
+      <h3>"Set aside"</h3>
+      <data_table.Table table={@aside_table} label="Set aside" class="aside">
+        view cell(line, field) {
+          <Cell field={field} text={@aside_table.cell_text(line, field)}/>
+        }
+      </data_table.Table>
+    }
+  </section>
+}
+
+pub view RescanList() {
+  live table =
+    data_table.table(desk.rescans, it => it.place + it.what, rescan_columns, is_paged: false)
+
+  <section class="report">
+    <header>
+      <hgroup>
+        <h2>"Rescan list"</h2>
+        <p>"When the new scans arrive, insert them under Scans, and they'll leave this list."</p>
+      </hgroup>
+      <button disabled={desk.rescans.is_empty()} on.click={Window.print()}>
+        <Icon name={icons.printer}/>"Print"
+      </button>
+      <button
+        disabled={desk.rescans.is_empty()}
+        on.click={download("rescan list.csv", reports.rescan_list_csv(desk.checked))}
+      >
+        <Icon name={icons.download}/>"Download"
+      </button>
+    </header>
+    <Provisional/>
+    <data_table.Table
+      table={@table}
+      label="Rescan list"
+      empty="Nothing needs scanning again. A break comes here when you judge it to be skipped."
+    >
+      view cell(rescan, field) {
+        <Cell field={field} text={@table.cell_text(rescan, field)}/>
+      }
+    </data_table.Table>
+  </section>
+}
+
+view Provisional() {
+  if not desk.queue.is_empty() {
+    <p class="alert warning">
+      "This may still change, with {desk.queue.size.with_noun("case", "cases")} left to judge."
+    </p>
+  }
+}
+
+// The manuscript's own words are set in its script, and run in their own direction.
+pub view Cell(field: Str, text: Str) {
+  <bdi class.script={field is "opening" | "catchword" | "starts_with" | "leads_to"}>{text}</bdi>
+}
+
+pub fn download(what: Str, text: Str) {
+  title = desk.manuscript.title.trim()
+  Files.download(File([text], if title.is_empty() { what } else { "{title}, {what}" }))
+}
