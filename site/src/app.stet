@@ -8,11 +8,14 @@ import ./masthead { Masthead }
 import ./overview { Overview }
 import ./queue_view { Queue }
 import ./report_views { ReadingOrder, RescanList }
+import ./scan_form { ScanDialog }
+import ./scans_view { Scans }
 
 table Screen | label: Str {
   breaks     | "Breaks"
   order      | "Reading order"
   rescans    | "Rescan list"
+  scans      | "Scans"
 }
 
 var screen = Screen.breaks
@@ -43,9 +46,11 @@ view Page() {
           :breaks => <Bench/>
           :order => <ReadingOrder/>
           :rescans => <RescanList/>
+          :scans => <Scans/>
         }
       </tabs.Panel>
     </main>
+    <ScanDialog/>
     <tooltips.Tooltips/>
   </div>
 }

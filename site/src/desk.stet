@@ -8,6 +8,7 @@ import ./marks { marks_of }
 import ./reports { rescan_list }
 import ./review { Case }
 import ./sample { sample }
+import ./scans { Mistake, Scan }
 
 var history = undo.History<Manuscript>.new(max_steps: 200)
 var position = 0
@@ -58,6 +59,29 @@ pub fn reopen(judgment: Judgment) {
   if not judgment.note.is_empty() and @current is some(case) and not earlier.has(case) {
     write_note(judgment.note)
   }
+}
+
+pub fn add_scan(after: Text?, scan: Scan) {
+  var next = copy @manuscript
+  next.scans.insert(if after is some(name) { position_of(name) + 1 } else { 0 }, scan)
+  save(next)
+}
+
+pub fn correct_scan(name: Str, scan: Scan) {
+  var next = copy @manuscript
+  next.scans.correct(position_of(name), scan)
+  save(next)
+}
+
+pub fn remove_scan(name: Str) {
+  var next = copy @manuscript
+  next.scans.remove(next.scans.position_of(name) else return)
+  save(next)
+}
+
+// Another tab may have removed the scan while a form was open.
+fn position_of(name: Str) -> Size {
+  @manuscript.scans.position_of(name) else fail Mistake.gone(name)
 }
 
 pub fn undo_change() {

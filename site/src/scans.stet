@@ -31,6 +31,7 @@ pub ScanList is Json
 pub type Mistake =
   | no_name
   | name_taken(Text)
+  | gone(Text)
   | unknown_side(Text)
   | unknown_sheets(Text)
   | too_few_cells
@@ -41,10 +42,9 @@ pub fn Mistake.message(self) -> Text {
   match self {
     :no_name => "The scan needs a name or a number."
     :name_taken(name) => "There's already a scan called {name}."
+    :gone(name) => "{name} is no longer in the list."
     :unknown_side(side) => "The side has to be a or b, not “{side}”."
-    :unknown_sheets(sheets) =>
-      "A gathering has from 1 to {max_sheets} sheets, not “{sheets}”. If those are words, put "
-        + "quotes around any cell that has a comma in it."
+    :unknown_sheets(sheets) => "A gathering has from 1 to {max_sheets} sheets, not “{sheets}”."
     :too_few_cells => "A line needs at least a scan and its side."
     :too_many_cells => "There are more than five cells. Put quotes around any that has a comma."
     :stray_quote => "A quotation mark is left open, or has words after it."
@@ -78,4 +78,16 @@ pub fn ScanList.remove(edit self, at: Size) {
   claim @all == (old @all)[..at] + (old @all)[at + 1..]
 
   _ = @all.remove(at)
+}
+
+// Suggests a name for a new scan, by counting on from the last number in another's.
+pub fn ScanList.free_name(self, previous: Str) -> Text {
+  end = (previous.bytes.find_last_where(byte => byte.is_digit()) else return "") + 1
+  start = (previous.bytes[..end].find_last_where(byte => not byte.is_digit()) else -1) + 1
+  var number = previous[start..end].to_int() else return ""
+  loop {
+    number = number.checked_add(1) else return ""
+    name = "{previous[..start]}{number.zero_pad(end - start)}{previous[end..]}"
+    if @position_of(name) is none { return name }
+  }
 }

@@ -49,8 +49,10 @@ h3 small { margin-inline-start: 0.75em; font-size: 1em; font-weight: 400; letter
 /* An underline would hide the dots below the letters. */
 .word.differs { margin-inline: -0.2em; padding-inline: 0.2em; border-radius: 3px; background: var(--sheet); box-shadow: 0 0 0 1px var(--link) }
 
-.name { padding-top: 0.2rem; font-size: 0.8rem; text-align: center; font-variant-numeric: tabular-nums }
-.name small { margin-inline-start: 0.4em; font: italic 1em var(--font-heading); color: var(--faded-ink) }
+.name { display: flex; align-items: center; justify-content: center; gap: 0.4em; padding: 0.25rem 0 0; font-size: 0.8rem; overflow-wrap: anywhere }
+.name small { font: italic 1em var(--font-heading); color: var(--faded-ink) }
+.name :global(svg) { flex: none; width: 0.85em; height: 0.85em; opacity: 0.45 }
+.name:hover { color: var(--rearrange) }
 
 .joint, .jump { flex: none; align-self: center; margin: 0 0.45rem 1.4rem }
 .jump { color: var(--faded-ink) }

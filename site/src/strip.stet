@@ -2,6 +2,7 @@
 import icons { Icon }
 import ./desk
 import ./excerpt { Piece }
+import ./scan_form
 import ./scans { Scan, Side }
 import ./words { Match }
 
@@ -45,7 +46,17 @@ view PageCard(scan: Scan, side: Side, is_subject: Bool, arriving: Match, leaving
       <div class="lines"></div>
       <p class="catchword" dir="auto"><span class="word {leaving.name}">{scan.catchword}</span></p>
     </div>
-    <p class="name" dir="ltr"><bdi>{scan.name}</bdi> <small>{side.letter}</small></p>
+    <button
+      class="plain name"
+      dir="ltr"
+      aria-label="Correct {scan.name}"
+      data-tip="Correct what was typed"
+      on.click={scan_form.open_correction(scan.name)}
+    >
+      <bdi>{scan.name}</bdi>
+      <small>{side.letter}</small>
+      <Icon name={icons.pencil}/>
+    </button>
   </div>
 }
 

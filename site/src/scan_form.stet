@@ -1,0 +1,144 @@
+// The dialog in which a scan is corrected, or new ones are typed in one after another.
+import widgets/dialog
+import ./desk
+import ./scans { Scan, Side }
+import ./typed_list { read_scan }
+
+// New scans go at the start of the list if there's no `after`.
+pub type Errand = correct(Scan) | add(after: Text?)
+
+var errand: Errand? = none
+
+pub fn open(what: Errand) { @errand = what }
+
+pub fn open_correction(name: Str) {
+  if desk.manuscript.scans.all.first_where(scan => scan.name == name) is some(scan) {
+    open(:correct(scan))
+  }
+}
+
+fn close() { @errand = none }
+
+pub view ScanDialog() {
+  if @errand is some(what) {
+    title = if what is :correct(scan) { "Correct scan {scan.name}" } else { "Add scans" }
+    <dialog.AlertDialog aria-label={title} on.close={close()}>
+      <h2>{title}</h2>
+      match what {
+        :correct(scan) => <Correction scan={scan}/>
+        :add(after) => <Addition first_after={after}/>
+      }
+    </dialog.AlertDialog>
+  }
+}
+
+// A scan as it stands in the form, where it may still be wrong.
+data Draft { name: Text, side: Side, opening: Text = "", catchword: Text = "", sheets: Text = "" }
+
+fn Draft.read(self) -> Scan {
+  read_scan([@name, @side.name, @opening, @catchword, @sheets])
+}
+
+view Correction(scan: Scan) {
+  var draft = Draft {
+    name: scan.name,
+    side: scan.side,
+    opening: scan.opening,
+    catchword: scan.catchword,
+    sheets: scan.sheets.map(count => "{count}") else "",
+  }
+
+  var problem = ""
+
+  fn save() {
+    desk.correct_scan(scan.name, @draft.read()) catch mistake {
+      @problem = mistake.message()
+      return
+    }
+
+    close()
+  }
+
+  fn remove() {
+    desk.remove_scan(scan.name)
+    close()
+  }
+
+  <form on.submit={save()}>
+    <Fields draft={edit @draft} problem={@problem}/>
+    <footer>
+      <button type="button" class="ghost danger" on.click={remove()}>"Remove"</button>
+      <button type="button" on.click={close()}>"Cancel"</button>
+      <button class="primary">"Save"</button>
+    </footer>
+  </form>
+}
+
+fn draft_after(name: Text?) -> Draft {
+  scans = desk.manuscript.scans
+  previous = scans.all.first_where(scan => scan.name == name)
+  Draft { name: scans.free_name(name else "000"), side: previous?.side.other() else :recto }
+}
+
+view Addition(first_after: Text?) {
+  var after = first_after else ""
+  var draft = draft_after(first_after)
+  var problem = ""
+  var news = ""
+
+  fn add() {
+    added = {
+      scan = @draft.read()
+      desk.add_scan(if @after.is_empty() { none } else { @after }, scan)
+      scan.name
+    } catch mistake {
+      @problem = mistake.message()
+      return
+    }
+
+    (@after, @draft, @problem, @news) = (added, draft_after(added), "", "Added {added}.")
+    Window.focus("opening")
+  }
+
+  <form on.submit={add()}>
+    <label>
+      "Place in the list"
+      <select value={edit @after}>
+        <option value="">"At the start"</option>
+        for scan in desk.manuscript.scans.all key scan.name {
+          <option value={scan.name}>"After {scan.name}"</option>
+        }
+      </select>
+    </label>
+    <Fields draft={edit @draft} problem={@problem}/>
+    <footer>
+      <p class="muted" role="status">{@news}</p>
+      <button type="button" on.click={close()}>"Close"</button>
+      <button class="primary">"Add"</button>
+    </footer>
+  </form>
+}
+
+view Fields(edit draft: Draft, problem: Str) {
+  <div class="pair">
+    <label>"Scan" <input value={edit @draft.name}/></label>
+    <label>
+      "Side"
+      <select value={edit @draft.side}>
+        for side in Side.all {
+          <option value={side.name}>"{side.letter} ({side.name})"</option>
+        }
+      </select>
+    </label>
+  </div>
+  <label>
+    "Opening words"
+    <input id="opening" class="script" dir="auto" autofocus value={edit @draft.opening}/>
+  </label>
+  <label>"Catchword" <input class="script" dir="auto" value={edit @draft.catchword}/></label>
+  <label>
+    "Sheets, if a gathering starts here"
+    <input inputmode="numeric" value={edit @draft.sheets}/>
+  </label>
+  if not problem.is_empty() { <p class="alert danger" role="alert">{problem}</p> }
+}

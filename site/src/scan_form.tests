@@ -1,0 +1,66 @@
+import test_tabs { BrowserTab, css, open_tab, role }
+
+with test_tabs
+
+fn waiting(tab: BrowserTab) -> List<Text> { tab.texts(css(".cases small")) }
+
+test "correcting a catchword from its page takes its case off the queue" {
+  tab = open_tab("/")
+  tab.click(css("#case-6"))
+  tab.click("Correct 042")
+  expect tab.value("Catchword") == "الى"
+  tab.type("Catchword", "إِلَى")
+  tab.click("Save")
+  expect waiting(tab).size == 7 and not waiting(tab).has("between 042 and 043")
+  tab.click("Undo")
+  expect waiting(tab).has("between 042 and 043")
+}
+
+test "a wrong correction is explained, and canceling it changes nothing" {
+  tab = open_tab("/")
+  tab.click("Correct 004")
+  tab.type("Scan", "005")
+  tab.click("Save")
+  expect tab.texts(role(:alert)) == ["There's already a scan called 005."]
+  tab.type("Scan", "004")
+  tab.type("Sheets, if a gathering starts here", "0")
+  tab.click("Save")
+  expect tab.texts(role(:alert)) == ["A gathering has from 1 to 12 sheets, not “0”."]
+  tab.click("Cancel")
+  expect tab.is_disabled("Undo")
+  tab.click("Correct 004")
+  expect tab.value("Sheets, if a gathering starts here") == ""
+}
+
+test "inserting the rescans takes them off the rescan list" {
+  tab = open_tab("/")
+  tab.click("Skipped: rescan")
+  tab.click(role(:tab, "Scans"))
+  tab.click("Insert after 004")
+  expect (tab.value("Scan"), tab.value("Side")) == ("059", "recto")
+  tab.type("Opening words", "فلما بلغوا")
+  tab.type("Catchword", "صاحب")
+  tab.press_in("Catchword", "enter")
+  expect (tab.value("Scan"), tab.value("Side")) == ("060", "verso")
+  expect tab.is_focused("Opening words") and tab.value("Catchword") == ""
+  tab.type("Opening words", "صاحب الدنيا")
+  tab.type("Catchword", "ثم")
+  tab.click("Add")
+  tab.click("Close")
+  tab.click(role(:tab, "Rescan list"))
+  expect tab.is_disabled("Download")
+  tab.click(role(:tab, "Breaks"))
+  expect waiting(tab).size == 7
+  expect tab.texts(css(".diagram .scan"))[..8].join(" ") == "001 002 003 004 059 060 005 006"
+}
+
+test "a scan that another tab has removed can't be corrected" {
+  tab = open_tab("/")
+  tab.click("Correct 004")
+  other = open_tab("/")
+  other.click("Correct 004")
+  other.click("Remove")
+  expect waiting(other)[0] == "the back of 003"
+  tab.click("Save")
+  expect tab.texts(role(:alert)) == ["004 is no longer in the list."]
+}
