@@ -32,7 +32,8 @@ html, body { background: var(--desk); color: var(--ink) }
 .masthead { display: flex; flex-wrap: wrap; align-items: center; gap: 0.25rem 1rem; padding-block: 0.9rem }
 .masthead h1 { margin: 0; font-size: 1.45rem; font-weight: 600 }
 .masthead h1::after { content: "؟"; margin-inline-start: 0.15em; color: var(--rescan) }
-.shelfmark { flex: 1 1 10rem; margin: 0; color: var(--faded-ink); text-align: left; overflow-wrap: anywhere }
+.shelfmark { flex: 1 1 10rem; width: auto; min-width: 0; color: var(--faded-ink); text-align: left; text-overflow: ellipsis }
+.shelfmark:not(:hover, :focus) { border-color: transparent; background: none; box-shadow: none }
 .tools { display: flex; align-items: center; gap: 0.25rem }
 
 .contents { display: flex; flex-wrap: wrap; align-items: center; justify-content: space-between; gap: 0.25rem 1.5rem; margin-bottom: 0.75rem }

@@ -1,5 +1,6 @@
 // Is a Leaf Missing checks the scans of a manuscript against its catchwords and its gatherings.
 import icons { Icon }
+import widgets/dialog
 import widgets/tabs
 import widgets/tooltips
 import ./case_view { CaseView }
@@ -22,7 +23,7 @@ var screen = Screen.breaks
 
 view Page() {
   <div class="page" class.right-to-left={desk.is_right_to_left}>
-    <Masthead/>
+    <Masthead on.start={@screen = :breaks}/>
     <div class="contents">
       <tabs.Tabs
         id="screens"
@@ -43,7 +44,7 @@ view Page() {
     <main>
       <tabs.Panel id="screens">
         match @screen {
-          :breaks => <Bench/>
+          :breaks => if desk.manuscript.scans.all.is_empty() { <NoScans/> } else { <Bench/> }
           :order => <ReadingOrder/>
           :rescans => <RescanList/>
           :scans => <Scans/>
@@ -51,6 +52,7 @@ view Page() {
       </tabs.Panel>
     </main>
     <ScanDialog/>
+    <dialog.ConfirmDialog/>
     <tooltips.Tooltips/>
   </div>
 }
@@ -68,6 +70,15 @@ view Bench() {
     <Queue/>
     if desk.current is some(case) { <CaseView case={case}/> } else { <AllJudged/> }
   </div>
+}
+
+view NoScans() {
+  <section class="finished">
+    <Icon name={icons.book_dashed}/>
+    <h2>"There are no scans yet"</h2>
+    <p>"Type each page's opening words and its catchword, and any breaks will be listed here."</p>
+    <button class="primary" on.click={scan_form.open(:add(none))}>"Type the first scan"</button>
+  </section>
 }
 
 view AllJudged() {

@@ -25,6 +25,7 @@ pub live queue = @checked.queue
 pub live rescans = rescan_list(@checked)
 pub live marks = marks_of(@checked)
 pub live is_right_to_left = @checked.book.reads_right_to_left()
+pub live has_own_work = not @manuscript.scans.all.is_empty() and @manuscript.scans != sample().scans
 pub live can_undo = @history.can_undo()
 pub live can_redo = @history.can_redo()
 
@@ -60,6 +61,14 @@ pub fn reopen(judgment: Judgment) {
     write_note(judgment.note)
   }
 }
+
+pub fn start(next: Manuscript) {
+  save(next)
+  @position = 0
+  @drafts.clear()
+}
+
+pub fn rename(title: Str) { save(Manuscript { ..@manuscript, title: title.trim() }) }
 
 pub fn add_scan(after: Text?, scan: Scan) {
   var next = copy @manuscript

@@ -1,11 +1,31 @@
 // The top of the page, with the manuscript's name and the tools that apply to all of it.
 import icons { Icon }
+import json
+import widgets/menus
 import ./desk
+import ./list_form { ListDialog, replace_if_confirmed }
+import ./report_views { download }
+import ./sample { sample }
 
-pub view Masthead() {
+pub view Masthead(on.start) {
+  var is_starting = false
+
+  action load_sample() {
+    skip if running
+
+    if await replace_if_confirmed(sample()) { await on.start() }
+  }
+
   <header class="masthead">
     <h1>"Is a Leaf Missing"</h1>
-    <p class="shelfmark" dir="auto">{desk.manuscript.title}</p>
+    <input
+      class="shelfmark"
+      aria-label="Title"
+      placeholder="Untitled manuscript"
+      dir="auto"
+      value={desk.manuscript.title}
+      on.change={desk.rename(value)}
+    />
     <div class="tools">
       <button
         class="ghost icon"
@@ -25,6 +45,25 @@ pub view Masthead() {
       >
         <Icon name={icons.redo_2}/>
       </button>
+      <button on.click={@is_starting = true}>
+        <Icon name={icons.file_plus}/>"Check your own list"
+      </button>
+      <menus.Menu class="ghost icon" aria-label="More">
+        view label() { <Icon name={icons.ellipsis}/> }
+        <menus.MenuItem on.click={download("work.json", json.encode(desk.manuscript))}>
+          "Save this work to a file"
+        </menus.MenuItem>
+        <menus.MenuItem on.click={load_sample()}>"Start the sample afresh"</menus.MenuItem>
+      </menus.Menu>
     </div>
   </header>
+  if @is_starting {
+    <ListDialog
+      on.close={@is_starting = false}
+      on.start={
+        @is_starting = false
+        on.start()
+      }
+    />
+  }
 }

@@ -1,0 +1,99 @@
+import test_tabs { BrowserTab, css, open_tab, role, wait }
+import ./notation { typed, whole }
+
+with test_tabs
+
+fn check_list(tab: BrowserTab, list: Str) {
+  tab.click("Check your own list")
+  tab.type("List of scans", list)
+  tab.click(css("dialog .primary"))
+}
+
+fn open_file(tab: BrowserTab, name: Str, contents: [u8]) {
+  tab.add_file(name, "text/plain", contents)
+  tab.drop_files("List of scans", [name])
+  wait(1s)
+}
+
+test "a pasted list is checked, and a Latin one is drawn from the left" {
+  tab = open_tab("/")
+  check_list(tab, typed(whole("1*2 3 4 5*1 6"), :backs_only))
+  expect tab.texts(css(".cases small")) == ["between 1b and 3a"]
+  expect tab.attribute(css(".pages"), "dir") == "ltr"
+  expect tab.attribute(css(".diagram .leaf:nth-of-type(1) path"), "d") is some(path)
+    and path.ends_with("-81 50")
+  tab.click("Old loss")
+  expect tab.has_text(css(".finished"), "could check 4 of the 9 links")
+  expect tab.has_text(css(".finished"), "could be missing unnoticed")
+}
+
+test "a list with a bad line is refused until it's mended, and isn't lost by canceling" {
+  tab = open_tab("/")
+  tab.click("Check your own list")
+  tab.type("List of scans", "1|a|قال|ثم\n2|c|ثم")
+  expect tab.texts(css("dialog li")) == ["Line 2: The side has to be a or b, not “c”."]
+  expect tab.is_disabled("Check 1 scan")
+  tab.click("Cancel")
+  tab.click("Check your own list")
+  expect tab.value("List of scans") == "1|a|قال|ثم\n2|c|ثم"
+  tab.type("List of scans", "1|a|قال|ثم\n2|b|ثُمَّ")
+  tab.click("Check 2 scans")
+  expect tab.is_visible("No breaks were found")
+}
+
+test "one's own work is only replaced after asking" {
+  tab = open_tab("/")
+  check_list(tab, typed(whole("1 3")))
+  check_list(tab, typed(whole("1 4")))
+  tab.click(css("dialog.confirm button", text: "Cancel"))
+  expect tab.texts(css(".cases small")) == ["between 1b and 3a"]
+  wait(1s)
+  tab.click("Check 4 scans")
+  tab.click("Replace it")
+  expect tab.texts(css(".cases small")) == ["between 1b and 4a"]
+  tab.click("More")
+  tab.click("Start the sample afresh")
+  tab.click("Replace it")
+  expect tab.count(css(".cases small")) == 8
+}
+
+test "work that's saved to a file opens in another browser" {
+  tab = open_tab("/")
+  tab.type("Title", "Adab 71")
+  tab.click("Old loss")
+  tab.click("Keep this copy instead")
+  tab.click("More")
+  tab.click("Save this work to a file")
+  file = tab.downloads()[0]
+  expect file.name == "Adab 71, work.json"
+
+  other = open_tab("/", browser: "colleague")
+  other.click("Check your own list")
+  open_file(other, "work.json", file.body)
+  expect other.value("Title") == "Adab 71"
+  expect other.texts(css(".judged small"))
+    == ["between 004 and 005", "put 011–012 after 009–010, and set 009–010 aside"]
+}
+
+test "a file's list is shown before it's checked, and a file that's unreadable is refused" {
+  tab = open_tab("/")
+  tab.click("Check your own list")
+  open_file(tab, "old.csv", [0xc7, 0xe1, 0xff])
+  expect tab.has_text(role(:alert), "isn't UTF-8")
+  open_file(tab, "cut.json", `{"title":"`)
+  expect tab.has_text(role(:alert), "damaged")
+  open_file(tab, "Adab 9.csv", "\u{feff}1,a,قال\r\n2,b,ثم\r\n")
+  expect tab.value("Title or shelfmark") == "Adab 9" and tab.is_visible("Check 2 scans")
+}
+
+test "an empty manuscript can be typed in, and each of its screens has something to say" {
+  tab = open_tab("/")
+  check_list(tab, "")
+  tab.click(role(:tab, "Reading order"))
+  expect tab.is_visible("There are no scans to read.")
+  tab.click(role(:tab, "Breaks"))
+  tab.click("Type the first scan")
+  tab.click("Add")
+  tab.click("Close")
+  expect tab.texts(css(".cases small")) == ["the back of 001"]
+}
