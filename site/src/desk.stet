@@ -2,6 +2,7 @@
 // its queue. Other files change these only by calling the functions here.
 import storage
 import extra/undo
+import ./book { Step }
 import ./breaks { Break }
 import ./manuscript { Judgment, Manuscript, Ruling }
 import ./marks { marks_of }
@@ -46,9 +47,21 @@ pub fn judge(ruling: Ruling) {
   judgment = Judgment { ruling, note: @note.trim() }
   _ = @drafts.swap_remove(case.first)
   @position = @current_position
+  record(judgment)
+}
+
+pub fn rearrange(step: Step) { record(Judgment { ruling: :by_hand(step) }) }
+
+fn record(judgment: Judgment) {
   var next = copy @manuscript
   next.judgments.push(judgment)
   save(next)
+}
+
+// Reopens whichever judgment set this leaf aside.
+pub fn put_back(leaf: Str) {
+  judgment = @checked.in_force.first_where(it => it.ruling.steps().has(:set_aside(leaf)))
+  if judgment is some(found) { reopen(found) }
 }
 
 pub fn reopen(judgment: Judgment) {

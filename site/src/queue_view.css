@@ -43,4 +43,4 @@ button.entry:hover { background: var(--sheet) }
 
 .judged .entry { padding-inline-end: 2.4rem }
 .judged .entry::before { background: var(--tone) }
-.judged button { position: absolute; inset: 0.5rem 0.25rem auto auto }
+.judged :global(button) { position: absolute; inset: 0.5rem 0.25rem auto auto }

@@ -1,6 +1,7 @@
 // The list of cases that are waiting, and under it the judgments that have been made.
-import icons { Icon }
+import icons
 import ./desk
+import ./icon_button { IconButton }
 import ./manuscript { Judgment }
 import ./wording
 
@@ -40,13 +41,11 @@ view Judged(judgment: Judgment) {
     <strong>{heading}</strong>
     <small>{subject}</small>
     if not judgment.note.is_empty() { <q dir="auto">{judgment.note}</q> }
-    <button
-      class="ghost icon small"
-      aria-label="Reopen: {subject}"
-      data-tip="Reopen"
-      on.click={if event.click_count < 2 { desk.reopen(judgment) }}
-    >
-      <Icon name={icons.rotate_ccw}/>
-    </button>
+    <IconButton
+      icon={icons.rotate_ccw}
+      label="Reopen: {subject}"
+      tip="Reopen"
+      on.click={desk.reopen(judgment)}
+    />
   </li>
 }

@@ -3,13 +3,17 @@ import browser
 import icons { Icon }
 import extra/data_table { column }
 import ./desk
+import ./icon_button { IconButton }
+import ./leaf_form { LeafDialog }
 import ./reports
+import ./scan_form
 
 const line_columns: List<data_table.Column> = [
   column("scan", "Scan", sortable: false, width: 150),
   column("opening", "Opening words", sortable: false, cell_class: "words"),
   column("catchword", "Catchword", sortable: false, cell_class: "words"),
   column("remark", "Remark", sortable: false),
+  data_table.actions_column("Changes"),
 ]
 
 const rescan_columns = [
@@ -18,9 +22,11 @@ const rescan_columns = [
   column("starts_with", "It should start with", sortable: false, cell_class: "words"),
   column("leads_to", "It should lead to", sortable: false, cell_class: "words"),
   column("note", "Note", sortable: false),
+  data_table.actions_column("Changes"),
 ]
 
 pub view ReadingOrder() {
+  var chosen_leaf: Text? = none
   live lines = reports.reading_order(desk.checked)
   live aside = reports.set_aside(desk.checked)
   live columns = [column("page", "Page", sortable: false, width: 80)] + line_columns
@@ -49,18 +55,37 @@ pub view ReadingOrder() {
       empty="There are no scans to read."
     >
       view cell(line, field) {
-        <Cell field={field} text={@order_table.cell_text(line, field)}/>
+        if field != "actions" {
+          <Cell field={field} text={@order_table.cell_text(line, field)}/>
+        } else {
+          <IconButton
+            icon={icons.arrow_up_down}
+            label="Rearrange {line.scan}"
+            tip="Rearrange this leaf"
+            on.click={@chosen_leaf = line.leaf}
+          />
+        }
       }
     </data_table.Table>
     if not @aside.is_empty() {
       <h3>"Set aside"</h3>
       <data_table.Table table={@aside_table} label="Set aside" class="aside">
         view cell(line, field) {
-          <Cell field={field} text={@aside_table.cell_text(line, field)}/>
+          if field != "actions" {
+            <Cell field={field} text={@aside_table.cell_text(line, field)}/>
+          } else {
+            <IconButton
+              icon={icons.archive_restore}
+              label="Put back {line.scan}"
+              tip="Put this leaf back"
+              on.click={desk.put_back(line.leaf)}
+            />
+          }
         }
       </data_table.Table>
     }
   </section>
+  if @chosen_leaf is some(name) { <LeafDialog name={name} on.close={@chosen_leaf = none}/> }
 }
 
 pub view RescanList() {
@@ -71,7 +96,9 @@ pub view RescanList() {
     <header>
       <hgroup>
         <h2>"Rescan list"</h2>
-        <p>"When the new scans arrive, insert them under Scans, and they'll leave this list."</p>
+        <p>
+          "When the new scans arrive, insert them from here. An entry goes once its gap is filled."
+        </p>
       </hgroup>
       <button disabled={desk.rescans.is_empty()} on.click={Window.print()}>
         <Icon name={icons.printer}/>"Print"
@@ -90,7 +117,16 @@ pub view RescanList() {
       empty="Nothing needs scanning again. A break comes here when you judge it to be skipped."
     >
       view cell(rescan, field) {
-        <Cell field={field} text={@table.cell_text(rescan, field)}/>
+        if field != "actions" {
+          <Cell field={field} text={@table.cell_text(rescan, field)}/>
+        } else {
+          <IconButton
+            icon={icons.list_plus}
+            label="Insert the new scans: {rescan.place}"
+            tip="Insert the new scans"
+            on.click={scan_form.open(:add(rescan.insert_after))}
+          />
+        }
       }
     </data_table.Table>
   </section>

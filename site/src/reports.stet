@@ -13,7 +13,16 @@ import ./wording { describe_ruling, place_of }
 pub data Line { page: Text, scan: Text, opening: Text, catchword: Text, remark: Text, leaf: Text }
 pub Line is fields.Fields
 
-pub data Rescan { what: Text, place: Text, starts_with: Text, leads_to: Text, note: Text }
+// `insert_after` is the scan that the new ones should follow in the typed list.
+pub data Rescan {
+  what: Text,
+  place: Text,
+  starts_with: Text,
+  leads_to: Text,
+  note: Text,
+  insert_after: Text?,
+}
+
 pub Rescan is fields.Fields
 
 spec fn shows(lines: [Line], scans: [Scan]) -> Bool {
@@ -137,6 +146,17 @@ fn rescan_of(review: Review, gap: Break, note: Str) -> Rescan {
       ""
     },
     note,
+    insert_after: place_in_list(review.book.paired, gap),
+  }
+}
+
+// A new leaf goes after both scans of the leaf before it, even if that one has been turned over.
+fn place_in_list(paired: [Leaf], gap: Break) -> Text? {
+  at = paired.find_where(leaf => leaf.has_scan(gap.from)) else panic("every scan has a leaf")
+  match gap.kind {
+    :within_leaf => paired[at].name()
+    :no_front => paired.get(at - 1)?.last_page().scan.name
+    else => paired[at].last_page().scan.name
   }
 }
 

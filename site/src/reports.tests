@@ -37,6 +37,18 @@ test "rescans are listed in reading order, with the words to look for" {
   ]
 }
 
+test "new scans are inserted where they'll pair up, and never between the sides of a leaf" {
+  rulings = [
+    Ruling.by_hand(:turn("1b")),
+    skipped(:between_leaves, "1b", "3a"),
+    skipped(:within_leaf, "3a", "4b"),
+    skipped(:no_front, "5b", "5b"),
+  ]
+
+  list = rescan_list(reviewed("1b:a 1a:b 3a 4b 5b", rulings))
+  expect list.map(it => it.insert_after) == ["1a", "3a", "4b"]
+}
+
 test "a guessed gathering doesn't tell the scanner which leaf to fetch" {
   list = rescan_list(reviewed("1a 1b 3a 3b", [skipped(:between_leaves, "1b", "3a")]))
   expect list.map(it => it.what) == ["Any leaf that has no scan"]

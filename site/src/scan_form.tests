@@ -36,7 +36,11 @@ test "inserting the rescans takes them off the rescan list" {
   tab = open_tab("/")
   tab.click("Skipped: rescan")
   tab.click(role(:tab, "Scans"))
-  tab.click("Insert after 004")
+  tab.click("Insert after 002")
+  expect tab.value("Place in the list") == "002"
+  tab.click("Close")
+  tab.click(role(:tab, "Rescan list"))
+  tab.click("Insert the new scans: between 004 and 005")
   expect (tab.value("Scan"), tab.value("Side")) == ("059", "recto")
   tab.type("Opening words", "فلما بلغوا")
   tab.type("Catchword", "صاحب")

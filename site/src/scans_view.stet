@@ -3,6 +3,7 @@ import fields
 import icons { Icon }
 import extra/data_table { column }
 import ./desk
+import ./icon_button { IconButton }
 import ./report_views { Cell }
 import ./scan_form
 import ./scans { Scan }
@@ -57,20 +58,16 @@ pub view Scans() {
 }
 
 view RowButtons(name: Str) {
-  <button
-    class="ghost icon small"
-    aria-label="Correct {name}"
-    data-tip="Correct"
+  <IconButton
+    icon={icons.pencil}
+    label="Correct {name}"
+    tip="Correct"
     on.click={scan_form.open_correction(name)}
-  >
-    <Icon name={icons.pencil}/>
-  </button>
-  <button
-    class="ghost icon small"
-    aria-label="Insert after {name}"
-    data-tip="Insert after this"
+  />
+  <IconButton
+    icon={icons.list_plus}
+    label="Insert after {name}"
+    tip="Insert after this"
     on.click={scan_form.open(:add(name))}
-  >
-    <Icon name={icons.list_plus}/>
-  </button>
+  />
 }
