@@ -1,10 +1,12 @@
 // Is a Leaf Missing checks the scans of a manuscript against its catchwords and its gatherings.
 import icons { Icon }
 import widgets/dialog
+import widgets/shortcuts
 import widgets/tabs
 import widgets/tooltips
 import ./case_view { CaseView }
 import ./desk
+import ./help { HelpDialog }
 import ./masthead { Masthead }
 import ./overview { Overview }
 import ./queue_view { Queue }
@@ -22,7 +24,22 @@ table Screen | label: Str {
 var screen = Screen.breaks
 
 view Page() {
-  <div class="page" class.right-to-left={desk.is_right_to_left}>
+  var listener = shortcuts.Listener()
+
+  fn hear(key: KeyEvent) {
+    commands = if @screen == :breaks {
+      help.case_commands + help.page_commands
+    } else {
+      help.page_commands
+    }
+
+    command = @listener.press(key, commands) else return
+
+    // A key that's held down mustn't agree to cases that nobody has seen.
+    if not (command == :agree and key.repeat) { help.run(command) }
+  }
+
+  <div class="page" class.right-to-left={desk.is_right_to_left} on.keydown={hear(event)}>
     <Masthead on.start={@screen = :breaks}/>
     <div class="contents">
       <tabs.Tabs
@@ -51,6 +68,7 @@ view Page() {
         }
       </tabs.Panel>
     </main>
+    <HelpDialog/>
     <ScanDialog/>
     <dialog.ConfirmDialog/>
     <tooltips.Tooltips/>

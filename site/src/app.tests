@@ -1,4 +1,4 @@
-import test_tabs { BrowserTab, css, open_tab }
+import test_tabs { BrowserTab, css, open_tab, role }
 
 with test_tabs
 
@@ -87,4 +87,43 @@ test "undo and redo step through the judgments, but not over another tab's" {
   other.click("Set the repeat aside")
   expect judged(tab) == ["Skipped: rescan", "Repeated leaf"]
   expect tab.is_disabled("Undo")
+}
+
+test "the keys move through the queue and agree, once for each press" {
+  tab = open_tab("/")
+  for key in ["k", "j", "j", "j", "k"] { tab.press(key) }
+
+  tab.key_down("y")
+  tab.key_repeat("y")
+  tab.key_up("y")
+  expect tab.texts(css(".judged small")) == ["between 018 and 019"]
+  tab.press("ctrl+z")
+  expect judged(tab) == []
+}
+
+test "no key judges a case from a note, from a dialog or from another screen" {
+  tab = open_tab("/")
+  tab.press_in("Note", "y")
+  tab.click("How it works")
+  tab.press("y")
+  tab.click("Close")
+  tab.click(role(:tab, "Rescan list"))
+  tab.press("y")
+  expect tab.is_disabled("Undo")
+}
+
+test "the page survives someone who presses things at random" {
+  set_time_limit(120s)
+  tab = open_tab("/")
+  tab.run_random_steps(80)
+}
+
+test "every screen fits a phone" {
+  tab = open_tab("/")
+  tab.resize(360, 740)
+  tab.click(css("#case-5"))
+  for screen in ["Breaks", "Reading order", "Rescan list", "Scans"] {
+    tab.click(role(:tab, screen))
+    expect not tab.overflows_horizontally(css("html"))
+  }
 }

@@ -3,6 +3,7 @@ import icons { Icon }
 import json
 import widgets/menus
 import ./desk
+import ./help
 import ./list_form { ListDialog, replace_if_confirmed }
 import ./report_views { download }
 import ./sample { sample }
@@ -44,6 +45,14 @@ pub view Masthead(on.start) {
         on.click={desk.redo_change()}
       >
         <Icon name={icons.redo_2}/>
+      </button>
+      <button
+        class="ghost icon"
+        aria-label="How it works"
+        data-tip="How it works"
+        on.click={help.run(:help)}
+      >
+        <Icon name={icons.circle_question_mark}/>
       </button>
       <button on.click={@is_starting = true}>
         <Icon name={icons.file_plus}/>"Check your own list"

@@ -4,7 +4,7 @@ import ./breaks { Break, find_breaks }
 import ./gaps { Finding, Reason, Verdict, diagnose, is_misspelling }
 import ./gatherings { Gathering, gather }
 import ./leaves { scans_of }
-import ./manuscript { Judgment, Manuscript }
+import ./manuscript { Judgment, Manuscript, Ruling }
 import ./proposals { Proposal, propose }
 import ./repair { Repair }
 
@@ -16,6 +16,14 @@ pub data Case { first: Break, advice: Advice }
 
 pub fn Case.covers(self, found: Break) -> Bool {
   @first == found or (@advice is :repair(proposal) and proposal.breaks.has(found))
+}
+
+// The ruling that agrees with the advice.
+pub fn Case.advised(self) -> Ruling {
+  match @advice {
+    :repair(proposal) => :accepted(proposal.repair)
+    :judge(reason) => :settled(Finding { gap: @first, verdict: reason.verdict })
+  }
 }
 
 // `book` has only the repairs that were accepted. The gatherings are those of the book as it would

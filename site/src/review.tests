@@ -1,4 +1,3 @@
-import ./manuscript { Ruling }
 import ./notation { Habit, listed, whole, written }
 
 fn fresh(notation: Str) -> Manuscript { Manuscript { title: "", scans: listed(notation) } }
@@ -10,13 +9,6 @@ fn queue_of(manuscript: Manuscript) -> List<Text> {
       :judge(reason) => "{case.first.from} {reason.name}"
     }
   })
-}
-
-fn advised(case: Case) -> Ruling {
-  match case.advice {
-    :repair(proposal) => :accepted(proposal.repair)
-    :judge(reason) => :settled(Finding { gap: case.first, verdict: reason.verdict })
-  }
 }
 
 fn Manuscript.rule(edit self, ruling: Ruling) { @judgments.push(Judgment { ruling }) }
@@ -33,7 +25,7 @@ test "a repeated leaf doesn't hide a skipped one from its gathering's count" {
 test "the gap that a misplaced leaf leaves is part of its case" {
   var manuscript = fresh(whole("1 3 4 5 2 6"))
   expect queue_of(manuscript) == ["1b misplaced"]
-  manuscript.rule(advised(review(manuscript).queue[0]))
+  manuscript.rule(review(manuscript).queue[0].advised())
   expect queue_of(manuscript) == []
   expect written(review(manuscript).book.reading).starts_with("1a 1b | 2a 2b | 3a")
   manuscript.reopen(copy manuscript.judgments[0])
@@ -42,7 +34,7 @@ test "the gap that a misplaced leaf leaves is part of its case" {
 
 test "once a repair is declined, its breaks are judged one by one" {
   var manuscript = fresh(whole("1 3 4 5 2 6"))
-  :accepted(repair) = advised(review(manuscript).queue[0]) else panic("it's a repair")
+  :accepted(repair) = review(manuscript).queue[0].advised() else panic("it's a repair")
   manuscript.rule(:declined(repair))
   expect queue_of(manuscript) == ["1b uncounted", "5b uncounted", "2b uncounted"]
 }
@@ -62,13 +54,13 @@ test "a rescan that's added at the end is moved into its gap, and the verdict la
   manuscript.settle_first(:skipped)
   manuscript.scans = listed(whole("1 3 4 2"))
   expect queue_of(manuscript) == ["4b misplaced"]
-  manuscript.rule(advised(review(manuscript).queue[0]))
+  manuscript.rule(review(manuscript).queue[0].advised())
   expect review(manuscript).in_force.map(judgment => finding_of(judgment)) == [none]
 }
 
 test "a repair whose leaf has been taken off the list is passed over" {
   var manuscript = fresh("1a 1b 1a' 1b' 2a 2b")
-  manuscript.rule(advised(review(manuscript).queue[0]))
+  manuscript.rule(review(manuscript).queue[0].advised())
   manuscript.scans = listed("1a 1b 2a 2b")
   expect review(manuscript).in_force == []
 }
@@ -110,7 +102,7 @@ test "whatever the list and the choices, following the advice empties the queue"
       (:refuse, :judge(_)) => :settled(Finding { gap: case.first, verdict: :no_fault })
       (:set_aside, _) => :by_hand(:set_aside(leaf))
       (:turn, _) => :by_hand(:turn(leaf))
-      (:agree, _) => advised(case)
+      (:agree, _) => case.advised()
     })
   }
 
