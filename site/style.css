@@ -10,6 +10,7 @@
   --desk: light-dark(#f5efe3, #191612);
   --sheet: light-dark(#fffdf8, #231f19);
   --background: var(--sheet);
+  --secondary: light-dark(#ebe1cc, #3a3226);
   --paper: light-dark(#f6e9cb, #3b3222);
   --rule: light-dark(#ddd0b6, #453c2e);
   --ink: light-dark(#33261a, #efe4cf);
@@ -57,11 +58,23 @@ html, body { background: var(--desk); color: var(--ink) }
 :is(.report, .finished) p { margin: 0 }
 .report > header { display: flex; flex-wrap: wrap; align-items: center; gap: 0.5rem }
 .report > header > hgroup { flex: 1 1 18rem }
-.right-to-left .words { padding-right: 2.5rem; text-align: right }
+.report td { white-space: normal; overflow-wrap: anywhere }
+
+/* Arabic words line up on the right, and so do the headings of their two columns. */
+@media (width >= 48rem) {
+  .right-to-left .words,
+  .right-to-left .aside th:is(:nth-child(2), :nth-child(3)),
+  .right-to-left :is(.long, .rescans) th:is(:nth-child(3), :nth-child(4)) {
+    padding-right: 2.5rem;
+    text-align: right;
+  }
+}
+
 .script { font: 1.1rem / 1.5 var(--font-script) }
 
-.finished { place-items: center; padding-block: 4.5rem; text-align: center }
+.finished { place-items: center; padding-block: 2.5rem; text-align: center }
 .finished > svg { width: 3rem; height: 3rem; color: var(--calm) }
+.collation { display: grid; grid-template-columns: repeat(auto-fit, minmax(min(100%, 22rem), 1fr)); gap: 1.5rem 3rem; width: 100%; margin-top: 1.25rem }
 .finished .row { justify-content: center }
 
 @media screen {
@@ -74,9 +87,10 @@ html, body { background: var(--desk); color: var(--ink) }
   .report { padding: 0; border: 0 }
 }
 
+.welcome { margin: 0 0 0.75rem; color: var(--faded-ink) }
 .bench { display: grid; grid-template-columns: 16rem minmax(0, 1fr); gap: 1.25rem; align-items: start }
 
 @media (width < 56rem) {
-  .bench { grid-template-columns: minmax(0, 1fr) }
-  .bench > aside { order: 1 }
+  .bench { grid-template-columns: minmax(0, 1fr); gap: 0.5rem }
+  .welcome { font-size: 0.85rem }
 }

@@ -6,6 +6,7 @@ import widgets/tabs
 import widgets/tooltips
 import ./case_view { CaseView }
 import ./desk
+import ./diagram { Diagram }
 import ./help { HelpDialog }
 import ./masthead { Masthead }
 import ./overview { Overview }
@@ -84,6 +85,12 @@ fn count_on(tab: Screen) -> Int {
 }
 
 view Bench() {
+  if not desk.has_own_work and not desk.queue.is_empty() {
+    <p class="welcome">
+      "A scribe wrote each page's first word at the foot of the page before. Where that catchword "
+      "fails, was it a slip in scanning, or an old loss? Judge the breaks in this sample."
+    </p>
+  }
   <div class="bench">
     <Queue/>
     if desk.current is some(case) { <CaseView case={case}/> } else { <AllJudged/> }
@@ -119,6 +126,11 @@ view AllJudged() {
       <button class="primary" on.click={@screen = :order}>"See the reading order"</button>
       if not desk.rescans.is_empty() {
         <button on.click={@screen = :rescans}>"See the rescan list"</button>
+      }
+    </div>
+    <div class="collation">
+      for gathering in desk.checked.gatherings key gathering.number {
+        <Diagram gathering={gathering}/>
       }
     </div>
   </section>

@@ -1,6 +1,6 @@
 .case {
   display: grid;
-  grid-template-columns: minmax(0, 1fr) minmax(0, 1fr);
+  grid-template-columns: minmax(0, 4fr) minmax(0, 5fr);
   gap: 1rem 2rem;
   padding: clamp(0.9rem, 2vw, 1.5rem);
   border: 1px solid var(--rule);
@@ -18,6 +18,9 @@ h2 { font: 500 1.5rem / 1.2 var(--font-heading) }
 
 .evidence { display: grid; grid-column: 1 / -1; gap: 0.5rem; padding-top: 1rem; border-top: 1px solid var(--rule) }
 .evidence.roomy { --folio-width: 10.5rem; --folio-height: 12.5rem }
+
+/* A thick gathering needs the whole width, or its labels would be too small to read. */
+.case:has(.diagrams.thick) { grid-template-columns: minmax(0, 1fr) }
 
 @media (width < 68rem) {
   .case { grid-template-columns: minmax(0, 1fr) }

@@ -34,9 +34,9 @@ pub view CaseView(case: Case) {
         on.input={desk.write_note(value)}
       />
     </div>
-    <div class="diagrams">
-      for gathering in gatherings_in_question(desk.checked, case).first_items(2)
-          key gathering.number {
+    gatherings = gatherings_in_question(desk.checked, case).first_items(2)
+    <div class="diagrams" class.thick={gatherings.any(it => it.sheets > 6)}>
+      for gathering in gatherings key gathering.number {
         <Diagram gathering={gathering}/>
       }
     </div>

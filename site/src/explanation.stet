@@ -23,9 +23,8 @@ fn explain_repair(review: Review, proposal: Proposal) -> Text {
     :exchanged => "Each leaf fits the other's place, as when a sheet is folded the wrong way."
   }
 
-  breaks = proposal.breaks.size.with_noun("break", "breaks")
-  "{evidence} To mend {breaks}, {describe_repair(review.book.paired, repair)}. The diagram shows "
-    + "the result."
+  steps = describe_repair(review.book.paired, repair)
+  "{evidence} The proposal is to {steps}, and the diagram shows the result."
 }
 
 fn symptom(gap: Break) -> Text {
@@ -42,9 +41,8 @@ fn symptom(gap: Break) -> Text {
 
 fn weighing(gatherings: [Gathering], gap: Break, reason: Reason) -> Text {
   match reason {
-    :partner_present =>
-      "{absent_leaves(gatherings, gap)} The other half of each sheet was scanned, so a slip is "
-        + "likelier than a loss, unless the book shows a stub."
+    :partner_present => "{absent_leaves(gatherings, gap)} The other half was scanned, so a slip is "
+      + "likelier than a loss, unless the book shows a stub."
     :whole_sheet =>
       "{absent_leaves(gatherings, gap)} Both halves of a sheet are gone. Loose sheets fall out "
         + "whole, and a scanner would hardly skip just those two leaves."

@@ -6,6 +6,7 @@ import extra/code_view { CodeField, Mark }
 import widgets/dialog
 import ./desk
 import ./manuscript { Manuscript }
+import ./scans { Scan }
 import ./typed_list { BadLine, read_list }
 
 const max_file_size = 5_000_000
@@ -59,6 +60,7 @@ pub view ListDialog(on.close, on.start) {
           value={edit @text}
         />
       </uploads.DropZone>
+      if @list.scans.all.first() is some(scan) { <FirstScan scan={scan}/> }
       <Mistakes bad_lines={@list.bad_lines}/>
       if not @problem.is_empty() { <p class="alert danger" role="alert">{@problem}</p> }
       <footer>
@@ -109,6 +111,15 @@ view Instructions() {
     ". Where a gathering starts, add a fifth cell with its number of "
     <strong>"sheets"</strong>
     ". Tabs, commas and semicolons also separate cells."
+  </p>
+}
+
+// A browser reorders the cells of a line that mixes Arabic and Latin, so this says which is which.
+view FirstScan(scan: Scan) {
+  <p class="muted first-scan">
+    "The first scan is " <bdi>{scan.name}</bdi> ", side {scan.side.letter}. It opens with “"
+    <bdi class="script">{scan.opening}</bdi> "”, and its catchword is “"
+    <bdi class="script">{scan.catchword}</bdi> "”."
   </p>
 }
 

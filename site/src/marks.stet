@@ -13,18 +13,24 @@ pub type Marks { on_scans: Map<Text, List<Mark>>, on_gaps: Map<Break, Mark> }
 pub fn marks_of(review: Review) -> Marks {
   var marks = Marks { on_scans: Map(), on_gaps: Map() }
   for finding in review.in_force.filter_map(judgment => finding_of(judgment)) {
-    marks.on_gaps[finding.gap] = Mark { tone: tone_of_verdict(finding.verdict), case: none }
+    mark = Mark { tone: tone_of_verdict(finding.verdict), case: none }
+    marks.on_gaps[finding.gap] = mark
+    if finding.verdict == :skipped and finding.gap.kind is not :between_leaves | :short_gathering {
+      marks.add([finding.gap.from, finding.gap.to], mark)
+    }
   }
 
   for at, case in review.queue {
     mark = Mark { tone: tone_of(case), case: at }
     marks.on_gaps[case.first] = mark
-    for scan in scans_in_question(review, case) {
-      marks.on_scans.get_or_insert(scan, []).push(mark)
-    }
+    marks.add(scans_in_question(review, case), mark)
   }
 
   marks
+}
+
+fn Marks.add(edit self, scans: [Text], mark: Mark) {
+  for scan in scans { @on_scans.get_or_insert(scan, []).push(mark) }
 }
 
 fn Marks.all_on(self, slot: Slot) -> List<Mark> {

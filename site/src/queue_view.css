@@ -44,3 +44,11 @@ button.entry:hover { background: var(--sheet) }
 .judged .entry { padding-inline-end: 2.4rem }
 .judged .entry::before { background: var(--tone) }
 .judged :global(button) { position: absolute; inset: 0.5rem 0.25rem auto auto }
+
+/* On a narrow screen the queue is a row above the case, and the judgments go below it. */
+@media (width < 56rem) {
+  .queue { display: contents }
+  .cases { display: flex; margin: 0; overflow-x: auto }
+  .cases li { flex: none; max-width: 80vw }
+  h2:has(+ .judged), .judged { order: 1 }
+}

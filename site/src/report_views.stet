@@ -114,6 +114,7 @@ pub view RescanList() {
     <data_table.Table
       table={@table}
       label="Rescan list"
+      class="rescans"
       empty="Nothing needs scanning again. A break comes here when you judge it to be skipped."
     >
       view cell(rescan, field) {

@@ -27,6 +27,8 @@ test "following the advice gives the sample's true reading order" {
   follow_advice(tab)
   expect tab.is_visible("Every break has been judged")
   expect tab.has_text(css(".finished"), "could check 55 of the 55 links")
+  expect tab.texts(css(".collation .tone-loss .number")) == ["2", "7"]
+  expect tab.texts(css(".collation .tone-rescan .number")) == ["3", "3", "4"]
   tab.click("See the reading order")
   expect tab.texts(css(".tally")) == ["58 scans: 56 in the reading order, and 2 set aside."]
   expect tab.count(css(".alert")) == 0

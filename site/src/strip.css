@@ -47,7 +47,7 @@ h3 small { margin-inline-start: 0.75em; font-size: 1em; font-weight: 400; letter
 .word.agrees, .word.differs { color: var(--link) }
 
 /* An underline would hide the dots below the letters. */
-.word.differs { margin-inline: -0.2em; padding-inline: 0.2em; border-radius: 3px; background: var(--sheet); box-shadow: 0 0 0 1px var(--link) }
+.word.differs { padding-inline: 0.15em; border-radius: 3px; background: var(--sheet); box-shadow: 0 0 0 1px var(--link) }
 
 .name { display: flex; align-items: center; justify-content: center; gap: 0.4em; padding: 0.25rem 0 0; font-size: 0.8rem; overflow-wrap: anywhere }
 .name small { font: italic 1em var(--font-heading); color: var(--faded-ink) }
