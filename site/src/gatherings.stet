@@ -2,7 +2,6 @@
 import ./book { Book }
 import ./breaks { Break, break_at_seam, break_in_leaf }
 import ./leaves { Leaf }
-import ./repeats { are_twins }
 import ./scans { Sheets }
 import ./shortfall { Opening, share_out }
 
@@ -80,8 +79,14 @@ fn stretches(book: Book) -> List<Stretch> {
 
 // The mark may have been typed on a copy of the leaf that has since been set aside.
 fn mark_of(leaf: Leaf, set_aside: [Leaf]) -> Sheets? {
-  leaf.sheets()
-    else set_aside.first_where(it => it.sheets() is not none and are_twins(it, leaf))?.sheets()
+  if leaf.sheets() is some(sheets) { return sheets }
+  for spare in set_aside {
+    if spare.sheets() is none { continue }
+    marked = spare.pages().first_where(page => page.scan.sheets is not none) else continue
+    if leaf.has_twin_of(marked) { return marked.scan.sheets }
+  }
+
+  none
 }
 
 fn lay_out(

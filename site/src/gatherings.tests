@@ -65,6 +65,12 @@ test "a gathering's mark outlives the copy that it was typed on" {
   expect gathered(book).map(gathering => gathering.basis) == [Basis.counted]
 }
 
+test "so does a mark in an opening that was scanned twice" {
+  book =
+    Book(listed("1a*1 1b 2a 2b 3a*1 2b' 3a' 3b")).after([:set_aside("3a")]) else panic("it's there")
+  expect gathered(book).map(gathering => gathering.basis) == [Basis.counted, :counted]
+}
+
 type Few = Int where 1 <= it <= 4
 
 test "every scan gets one slot, in order, and every sheet has both halves" (

@@ -48,6 +48,10 @@ pub fn Leaf.last_page(self) -> read Page {
   if not @is_turned and @second is some(second) { second } else { @first }
 }
 
+pub fn Leaf.has_twin_of(self, page: Page) -> Bool {
+  @first_page().repeats(page) or @last_page().repeats(page)
+}
+
 pub fn Leaf.missing_side(self) -> Side? {
   if @second is not none { return none }
   if @is_turned { @first.scan.side } else { @first.scan.side.other() }

@@ -36,8 +36,8 @@ fn end_of_run(leaves: [Leaf], index: Index, start: Int) -> Int {
   for at in start..leaves.size {
     for page in leaves[at].pages() {
       holders = index.get(index_key(page)) else panic("every page is in the index")
-      if holders.any(it => it < start and holds_twin(leaves[it], page)) { continue }
-      limit = min(limit, holders.last_where(it => holds_twin(leaves[it], page)) else at)
+      if holders.any(it => it < start and leaves[it].has_twin_of(page)) { continue }
+      limit = min(limit, holders.last_where(it => leaves[it].has_twin_of(page)) else at)
     }
 
     if at >= limit { return at }
@@ -45,10 +45,6 @@ fn end_of_run(leaves: [Leaf], index: Index, start: Int) -> Int {
   }
 
   leaves.size
-}
-
-fn holds_twin(leaf: Leaf, page: Page) -> Bool {
-  leaf.first_page().repeats(page) or leaf.last_page().repeats(page)
 }
 
 fn setting_aside(leaves: [Leaf], start: Int, end: Int) -> Candidate {
@@ -78,7 +74,7 @@ pub fn keeping_other_copies(leaves: [Leaf], repair: Repair) -> Repair? {
   Repair { fault: :repeated, steps }
 }
 
-pub fn are_twins(a: Leaf, b: Leaf) -> Bool {
+fn are_twins(a: Leaf, b: Leaf) -> Bool {
   a.missing_side() == b.missing_side()
     and a.first_page().repeats(b.first_page())
     and a.last_page().repeats(b.last_page())
