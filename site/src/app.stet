@@ -119,7 +119,7 @@ view AllJudged() {
       }
     </h2>
     <p>
-      "Catchwords could check {checked} of the {links.with_noun("link", "links")} from one page to the next."
+      "Catchwords could check {checked.with_commas()} of the {links.with_noun("link", "links")} from one page to the next."
       if checked < links { " A leaf could be missing unnoticed at the others." }
     </p>
     <div class="row">

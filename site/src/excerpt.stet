@@ -12,7 +12,8 @@ pub type Piece =
   | link(Match, is_within_leaf: Bool)
   | jump  // Some pages are left out here.
 
-// The pages on both sides of each seam that a repair cuts, and those that it says are repeated.
+// The pages on both sides of each seam or break that a repair undoes, and those that it says are
+// repeated.
 pub fn scans_near_repair(leaves: [Leaf], proposal: Proposal) -> Set<Text> {
   is_repeat = proposal.repair.fault == :repeated
   seams = if is_repeat {
@@ -25,6 +26,11 @@ pub fn scans_near_repair(leaves: [Leaf], proposal: Proposal) -> Set<Text> {
   for seam in seams {
     if leaves.get(seam - 1) is some(before) { scans.add(before.last_page().scan.name) }
     if leaves.get(seam) is some(after) { scans.add(after.first_page().scan.name) }
+  }
+
+  for found in proposal.breaks {
+    scans.add(found.from)
+    scans.add(found.to)
   }
 
   for page in pages_reworked(leaves, proposal.repair).first_items(2) { scans.add(page.scan.name) }

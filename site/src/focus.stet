@@ -28,8 +28,11 @@ pub fn twins(leaves: [Leaf], repair: Repair) -> List<Text> {
   if repair.fault != :repeated { return [] }
   spares = pages_reworked(leaves, repair)
   spare_names = Set.of(spares.map(page => page.scan.name))
-  others = pages_of(leaves).filter(page => not spare_names.has(page.scan.name))
-  spares.filter_map(spare => others.first_where(page => page.repeats(spare))?.scan.name)
+  pages_of(leaves)
+    .filter(
+      page => not spare_names.has(page.scan.name) and spares.any(spare => page.repeats(spare))
+    )
+    .map(page => page.scan.name)
 }
 
 // The scans to point at in a diagram. There are none if it has absent leaves to point at instead.

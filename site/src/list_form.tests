@@ -5,7 +5,7 @@ with test_tabs
 
 fn check_list(tab: BrowserTab, list: Str) {
   tab.click("Check your own list")
-  tab.type("List of scans", list)
+  tab.paste("List of scans", list)
   tab.click(css("dialog .primary"))
 }
 
@@ -85,6 +85,35 @@ test "a file's list is shown before it's checked, and a file that's unreadable i
   expect tab.has_text(role(:alert), "damaged")
   open_file(tab, "Adab 9.csv", "\u{feff}1,a,قال\r\n2,b,ثم\r\n")
   expect tab.value("Title or shelfmark") == "Adab 9" and tab.is_visible("Check 2 scans")
+}
+
+// Sixty gatherings of five sheets. In every tenth, leaf 3 is skipped and leaves 6 and 7 are
+// swapped.
+fn thick_volume() -> Text {
+  var leaves = List<Text>()
+  for gathering in 0..60 {
+    order: List<Int> = if gathering % 10 == 0 {
+      [2, 4, 5, 7, 6, 8, 9, 10]
+    } else {
+      [2, 3, 4, 5, 6, 7, 8, 9, 10]
+    }
+
+    leaves.push("{gathering * 10 + 1}*5")
+    for leaf in order { leaves.push("{gathering * 10 + leaf}") }
+  }
+
+  typed(whole(leaves.join(" ")))
+}
+
+test "a volume of six hundred leaves can be checked" {
+  set_time_limit(120s)
+  tab = open_tab("/")
+  check_list(tab, thick_volume())
+  each_time: List<Text> = ["Skipped leaf", "Misplaced leaf"]
+  expect tab.texts(css(".cases strong")) == each_time.repeat(6)
+  for _ in 0..12 { tab.press("y") }
+
+  expect tab.has_text(css(".finished"), "1,187 of the 1,187 links")
 }
 
 test "an empty manuscript can be typed in, and each of its screens has something to say" {

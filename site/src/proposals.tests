@@ -45,6 +45,10 @@ test "nothing is moved for a gap, or for one word that happens to fit" (habit: H
   expect outcome("1a 1b=p5a 3a 3b 5a 5b", habit) == ": 1a 1b | 3a 3b | 5a 5b"
 }
 
+test "two copies of a page are never both proposed as repeats" (habit: Habit) {
+  expect outcome("1a 1b:a 1a'", habit) == "repeated: 1a | 1b"
+}
+
 test "a repair that was declined isn't proposed again" {
   leaves = Book(listed("1a 1b 2b:a 2a:b 3a 3b")).reading
   expect propose(leaves, [propose(leaves, [])[0].repair]) == []

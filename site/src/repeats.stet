@@ -57,6 +57,15 @@ fn setting_aside(leaves: [Leaf], start: Int, end: Int) -> Candidate {
   }
 }
 
+// Whether each page of the leaves at these positions would still have a scan without them.
+pub fn are_all_spare(leaves: [Leaf], positions: [Int]) -> Bool {
+  spare = Set.of(positions)
+  kept = List.filled_by(leaves.size, at => at).filter(at => not spare.has(at))
+  positions.all(at => {
+    leaves[at].pages().all(page => kept.any(other => leaves[other].has_twin_of(page)))
+  })
+}
+
 // A second scan is often the better one. So if a repair sets aside whole copies of other leaves,
 // this returns the repair that keeps those copies in place of the others.
 pub fn keeping_other_copies(leaves: [Leaf], repair: Repair) -> Repair? {

@@ -39,7 +39,7 @@ pub view ReadingOrder() {
         <h2>"Reading order"</h2>
         <p class="tally">
           "{desk.manuscript.scans.all.size.with_noun("scan", "scans")}: "
-          "{@lines.size} in the reading order, and {@aside.size} set aside."
+          "{@lines.size.with_commas()} in the reading order, and {@aside.size.with_commas()} set aside."
         </p>
       </hgroup>
       <data_table.Search table={@order_table}/>

@@ -1,3 +1,8 @@
+import csv
+import ./excerpt { scans_near_gap, scans_near_repair }
+import ./explanation { explain }
+import ./focus { gatherings_in_question }
+import ./reports
 import ./notation { Habit, listed, whole, written }
 
 fn fresh(notation: Str) -> Manuscript { Manuscript { title: "", scans: listed(notation) } }
@@ -87,6 +92,25 @@ fn jumble(pages: [(Small, Bool, Bool, Small?)]) -> Text {
   notation
 }
 
+// Every case can be explained and drawn, and the file that comes out has each scan just once.
+fn expect_presentable(manuscript: Manuscript, current: Review) {
+  leaves = current.book.reading
+  for case in current.queue {
+    expect not explain(current, case).is_blank()
+    expect not gatherings_in_question(current, case).is_empty()
+    shown = match case.advice {
+      :repair(proposal) => scans_near_repair(leaves, proposal)
+      :judge(_) => scans_near_gap(leaves, case.first)
+    }
+
+    expect shown.has(case.first.from) and shown.has(case.first.to)
+  }
+
+  expect reports.rescan_list(current).all(rescan => not rescan.what.is_blank())
+  exported = csv.rows(reports.reading_order_csv(current), ',')[1..].map(row => row[1])
+  expect exported.sorted() == manuscript.scans.all.map(scan => scan.name).sorted()
+}
+
 test "whatever the list and the choices, following the advice empties the queue" (
   pages: List<(Small, Bool, Bool, Small?)>,
   habit: Habit,
@@ -95,6 +119,7 @@ test "whatever the list and the choices, following the advice empties the queue"
   var manuscript = Manuscript { title: "", scans: listed(jumble(pages.first_items(20)), habit) }
   for turn in 0..200 {
     current = review(manuscript)
+    expect_presentable(manuscript, current)
     case = current.queue.first() else break
     leaf = Text(current.book.reading[turn % current.book.reading.size].name())
     manuscript.rule(match (choices.first_items(10).get(turn) else Choice.agree, case.advice) {
