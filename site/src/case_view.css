@@ -13,7 +13,7 @@
 .ruling > * { margin: 0 }
 .eyebrow { font-size: 0.75rem; font-weight: 700; letter-spacing: 0.06em; text-transform: uppercase; color: var(--tone) }
 h2 { font: 500 1.5rem / 1.2 var(--font-heading) }
-.choices { display: flex; flex-wrap: wrap; gap: 0.5rem; margin-top: auto }
+.choices { display: flex; flex-wrap: wrap; gap: 0.5rem; margin-top: 0.25rem }
 .diagrams { display: grid; align-content: center; gap: 1rem }
 
 .evidence { display: grid; grid-column: 1 / -1; gap: 0.5rem; padding-top: 1rem; border-top: 1px solid var(--rule) }

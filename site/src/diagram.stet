@@ -107,7 +107,7 @@ fn shortened(scan: Text?) -> Text {
   name = scan else return "?"
   if name.char_count() <= 6 { return name }
   (stem, extension) = name.cut_last('.')
-  is_extension = extension is some(ending) and not ending.bytes.any(byte => byte.is_digit())
+  is_extension = extension is some(ending) and ending.to_int() is none
   unicode.truncate_start(if is_extension { stem } else { name[..] }, 6)
 }
 

@@ -66,5 +66,6 @@ test "a skipped opening is drawn as two leaves with one side each" {
 test "a long file name is cut down to its number" {
   expect shortened(some("0042")) == "0042"
   expect shortened(some("dar_1187_0042.tif")) == "…_0042"
+  expect shortened(some("dar_1187_0042.jp2")) == "…_0042"
   expect shortened(some("ms1187.0042")) == "….0042"
 }

@@ -1,12 +1,12 @@
-.overview { --leaf-width: 1.6px; display: flex; gap: 2px; min-width: 0; overflow-x: auto; scrollbar-width: thin }
+.overview { --leaf-width: 1.6px; display: flex; min-width: 0; overflow-x: auto; scrollbar-width: thin }
 
 button {
   display: flex;
   flex: none;
   align-items: end;
   gap: 0.15rem;
-  width: auto;
-  padding: 0.3rem 0.45rem;
+  justify-content: center;
+  padding: 0.3rem 0;
   border-radius: var(--radius);
   font-size: 0.7rem;
   color: var(--faded-ink);

@@ -1,4 +1,4 @@
-.queue { position: sticky; top: 0.5rem; max-height: calc(100dvh - 1rem); overflow-y: auto; outline: none }
+.queue { position: sticky; top: 0.5rem; max-height: max(20rem, 100dvh - 10rem); overflow-y: auto; outline: none }
 
 h2 {
   margin: 0.25rem 0 0.4rem;
