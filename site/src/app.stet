@@ -28,11 +28,7 @@ view Page() {
   var listener = shortcuts.Listener()
 
   fn hear(key: KeyEvent) {
-    commands = if @screen == :breaks {
-      help.case_commands + help.page_commands
-    } else {
-      help.page_commands
-    }
+    commands = if @screen == :breaks { help.all_commands } else { help.page_commands }
 
     command = @listener.press(key, commands) else return
 

@@ -60,8 +60,9 @@ fn record(judgment: Judgment) {
 
 // Reopens whichever judgment set this leaf aside.
 pub fn put_back(leaf: Str) {
-  judgment = @checked.in_force.first_where(it => it.ruling.steps().has(:set_aside(leaf)))
-  if judgment is some(found) { reopen(found) }
+  judgment =
+    @checked.in_force.first_where(it => it.ruling.steps().has(:set_aside(leaf))) else return
+  reopen(copy judgment)
 }
 
 pub fn reopen(judgment: Judgment) {

@@ -15,6 +15,12 @@ pub table can_be(kind: Kind, verdict: Verdict) -> Bool {
   _                                   | _     => true
 }
 
+claim not can_be(:within_leaf, :lost)
+  and not can_be(:no_front, :lost)
+  and not can_be(:no_back, :lost)
+
+claim every kind: Kind { can_be(kind, :skipped) }
+
 pub data Finding { gap: Break, verdict: Verdict } where can_be(gap.kind, verdict)
 pub Finding is Json
 
@@ -49,6 +55,12 @@ pub fn is_misspelling(leaves: [Leaf], gap: Break) -> Bool {
 pub fn diagnose(leaves: [Leaf], gatherings: [Gathering], gap: Break) -> Reason {
   // The advice is always a verdict that the cataloger is allowed to give.
   claim can_be(gap.kind, result.verdict)
+
+  // Nobody is told to give up on a leaf on the word of a gathering whose size was only guessed.
+  claim if result.verdict == :lost {
+    gathering_of(gatherings, gap.from).basis == :counted
+      and gathering_of(gatherings, gap.to).basis == :counted
+  }
 
   match gap.kind {
     :back_first | :seen_twice => :left_as_scanned

@@ -5,7 +5,7 @@ import ./desk
 
 pub type Action = agree | next | previous | undo | redo | help
 
-pub const case_commands: List<Command<Action>> = [
+const case_commands: List<Command<Action>> = [
   Command { id: Action.agree, label: "Agree with the proposal", keys: "y" },
   Command { id: Action.next, label: "Next case", keys: "j" },
   Command { id: Action.previous, label: "Previous case", keys: "k" },
@@ -16,6 +16,8 @@ pub const page_commands: List<Command<Action>> = [
   Command { id: Action.redo, label: "Redo", keys: "mod+shift+z" },
   Command { id: Action.help, label: "How it works", keys: "?" },
 ]
+
+pub const all_commands = case_commands + page_commands
 
 var is_open = false
 
@@ -63,7 +65,7 @@ pub view HelpDialog() {
           "and your work is kept in this browser alone."
         </dd>
       </dl>
-      <shortcuts.Sheet commands={case_commands + page_commands}/>
+      <shortcuts.Sheet commands={all_commands}/>
       <footer><button class="primary" on.click={@is_open = false}>"Close"</button></footer>
     </dialog.Dialog>
   }

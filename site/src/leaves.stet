@@ -8,6 +8,7 @@ pub data Page { scan: Scan, opening: Key, catchword: Key }
 
 pub fn Page.new(scan: Scan) -> Page {
   claim result.scan == scan
+  claim result.opening == Key(scan.opening) and result.catchword == Key(scan.catchword)
 
   Page { scan, opening: Key(scan.opening), catchword: Key(scan.catchword) }
 }
@@ -71,6 +72,10 @@ pub fn Leaf.inner_link(self) -> Match {
 
 // Whether the text runs from this leaf to the other. That can't be checked across a missing side.
 pub fn Leaf.link_to(self, next: Leaf) -> Match {
+  claim if @second is not none and next.second is not none {
+    result == compare(@last_page().catchword, next.first_page().opening)
+  }
+
   if @missing_side() == Side.verso or next.missing_side() == Side.recto { return :unchecked }
   @last_page().link_to(next.first_page())
 }
@@ -91,10 +96,20 @@ pub fn pair(scans: [Scan]) -> List<Leaf> {
     if leaf.second is some(second) { second.scan.side != leaf.first.scan.side }
   }
 
+  // A recto that's left by itself isn't followed by a verso.
+  claim every at in 1..result.size {
+    if result[at - 1].second is none and result[at - 1].first.scan.side == :recto {
+      result[at].first.scan.side == :recto
+    }
+  }
+
   pages = scans.map(scan => Page(scan))
   var leaves = List<Leaf>(), at = 0
   while at < pages.size {
     invariant 0 <= at <= scans.size and scans_of(leaves) == scans[..at]
+    invariant if leaves.last() is some(last) and last.second is none and at < scans.size {
+      last.first.scan.side == :verso or scans[at].side == :recto
+    }
 
     if starts_with_whole_leaf(pages[at..]) {
       leaves.push(Leaf { first: pages[at], second: pages[at + 1] })

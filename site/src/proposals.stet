@@ -19,7 +19,7 @@ pub fn propose(leaves: [Leaf], declined: [Repair]) -> List<Proposal> {
     if declined.has(candidate.repair) or candidate.seams.any(seam => taken.has(seam)) { continue }
     if candidate.repair.fault == :repeated {
       // Two stray copies would each be proposed as a repeat of the other.
-      if not are_all_spare(leaves, spares + candidate.reworked) { continue }
+      if not are_all_spare(leaves, copy spares + candidate.reworked) { continue }
       spares.extend(candidate.reworked)
     }
 
