@@ -10,7 +10,7 @@
   --desk: light-dark(#f5efe3, #191612);
   --sheet: light-dark(#fffdf8, #231f19);
   --background: var(--sheet);
-  --secondary: light-dark(#f0e7d5, #3a3226);
+  --secondary: light-dark(#f0e7d5, #332c21);
   --paper: light-dark(#f6e9cb, #3b3222);
   --rule: light-dark(#ddd0b6, #453c2e);
   --ink: light-dark(#33261a, #efe4cf);

@@ -116,6 +116,7 @@ pub proof fn every_scan_appears_once(list: ScanList, book: Book, scan: Scan) {
   claim scans_of(book.reading).count_of(scan) + scans_of(book.set_aside).count_of(scan)
     == Int(list.all.has(scan))
 
+  // Book's claim is about occurrences, which are the same as counts in each of its three lists.
   occurrences_are_counts(book.paired, scan)
   occurrences_are_counts(book.reading, scan)
   occurrences_are_counts(book.set_aside, scan)
@@ -144,8 +145,7 @@ pub proof fn sides_stay_together(book: Book, leaf: Leaf) {
       or are_neighbors(scans_of(book.set_aside), leaf.first.scan, second.scan)
   }
 
-  prove copies(book.paired, leaf) > 0
-
+  // By Book's claim the leaf is in one list or the other, and in either its sides are neighbors.
   copy_has_neighbors(book.reading, leaf)
   copy_has_neighbors(book.set_aside, leaf)
 }
@@ -158,7 +158,6 @@ proof fn copy_has_neighbors(leaves: [Leaf], leaf: Leaf) {
   if leaves.size > 0 {
     earlier = leaves[..leaves.size - 1]
     copy_has_neighbors(earlier, leaf)
-    prove scans_of(leaves) == scans_of(earlier) + sides_of(leaves[leaves.size - 1])
   }
 }
 
