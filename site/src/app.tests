@@ -31,6 +31,13 @@ test "judging a case brings up the next, and is remembered" {
   expect tab.texts(css(".judged q")) == ["a stub is visible"]
 }
 
+test "the tabs count the open cases and the rescans" {
+  tab = open_tab("/")
+  for _ in 0..3 { tab.press("y") }
+
+  expect tab.texts(css("[role=tab] .badge")) == ["5", "1"]
+}
+
 test "a double click judges one case" {
   tab = open_tab("/")
   tab.click(css("#case-2"))

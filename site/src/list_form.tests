@@ -27,6 +27,16 @@ test "a pasted list is checked, and a Latin one is drawn from the left" {
   expect tab.has_text(css(".finished"), "could be missing unnoticed")
 }
 
+test "a new manuscript starts at its first case, with no note left over" {
+  tab = open_tab("/")
+  tab.type("Note", "about the sample")
+  tab.click(css("#case-3"))
+  tab.click("More")
+  tab.click("Start the sample afresh")
+  expect tab.texts(css(".cases [aria-current=true] small")) == ["between 004 and 005"]
+  expect tab.value("Note") == ""
+}
+
 test "a list with a bad line is refused until it's mended, and isn't lost by canceling" {
   tab = open_tab("/")
   tab.click("Check your own list")
