@@ -4,11 +4,17 @@ import widgets/dialog
 import ./book { Step }
 import ./desk
 import ./leaves { Leaf }
+import ./place_picker { Place, PlacePicker }
 
 fn scans_on(leaf: Leaf) -> Text { leaf.pages().map(page => page.scan.name).join(" and ") }
 
+fn places_for(leaves: [Leaf], name: Str) -> List<Place> {
+  others = leaves.filter(leaf => leaf.name() != name)
+  [place_picker.start] + others.map(it => Place { after: it.name(), label: "After {scans_on(it)}" })
+}
+
 pub view LeafDialog(name: Str, on.close) {
-  var after = ""
+  var place: Place? = none
 
   fn take_step(step: Step) {
     desk.rearrange(step)
@@ -16,7 +22,7 @@ pub view LeafDialog(name: Str, on.close) {
   }
 
   fn move() {
-    take_step(:move(name, name, if @after.is_empty() { none } else { @after }))
+    if @place is some(chosen) { take_step(:move(name, name, chosen.after)) }
   }
 
   leaves = desk.checked.book.reading
@@ -34,20 +40,10 @@ pub view LeafDialog(name: Str, on.close) {
       </button>
     </div>
     <form on.submit={move()}>
-      <label>
-        "Or move it"
-        <select value={edit @after}>
-          <option value="">"To the start"</option>
-          for other in leaves key other.name() {
-            if other.name() != name {
-              <option value={other.name()}>"After {scans_on(other)}"</option>
-            }
-          }
-        </select>
-      </label>
+      <PlacePicker label="Or move it" places={places_for(leaves, name)} chosen={edit @place}/>
       <footer>
         <button type="button" on.click={on.close()}>"Cancel"</button>
-        <button class="primary">"Move"</button>
+        <button class="primary" disabled={@place is none}>"Move"</button>
       </footer>
     </form>
   </dialog.Dialog>

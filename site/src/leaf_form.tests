@@ -18,10 +18,14 @@ test "turning or moving a leaf by either of its scans takes the other along" {
   tab.click("Turn it over")
   expect scans_in(tab, ".order") == "001 002 004 003 005 006"
   tab.click("Rearrange 004")
-  tab.type("Or move it", "After 005 and 006")
+  tab.type("Or move it", "006")
+  expect tab.is_disabled("Move")
+  tab.press("enter")
   tab.click("Move")
   expect scans_in(tab, ".order") == "001 002 005 006 004 003"
   tab.click("Rearrange 006")
+  tab.type("Or move it", "start")
+  tab.click("At the start")
   tab.click("Move")
   expect scans_in(tab, ".order") == "005 006 001 002 004 003"
 }

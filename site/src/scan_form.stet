@@ -1,6 +1,7 @@
 // The dialog in which a scan is corrected, or new ones are typed in one after another.
 import widgets/dialog
 import ./desk
+import ./place_picker { Place, PlacePicker }
 import ./scans { Scan, Side }
 import ./typed_list { read_scan }
 
@@ -80,41 +81,40 @@ fn draft_after(name: Text?) -> Draft {
   Draft { name: scans.free_name(name else "000"), side: previous?.side.other() else :recto }
 }
 
+fn place_after(name: Text?) -> Place {
+  if name is some(scan) { Place { after: scan, label: "After {scan}" } } else { place_picker.start }
+}
+
 view Addition(first_after: Text?) {
-  var after = first_after else ""
+  live places = [place_picker.start] + desk.manuscript.scans.all.map(scan => place_after(scan.name))
+  var place: Place? = place_after(first_after)
   var draft = draft_after(first_after)
   var problem = ""
   var news = ""
 
   fn add() {
+    chosen = @place else return
     added = {
       scan = @draft.read()
-      desk.add_scan(if @after.is_empty() { none } else { @after }, scan)
+      desk.add_scan(chosen.after, scan)
       scan.name
     } catch mistake {
       @problem = mistake.message()
       return
     }
 
-    (@after, @draft, @problem, @news) = (added, draft_after(added), "", "Added {added}.")
+    (@place, @draft) = (place_after(added), draft_after(added))
+    (@problem, @news) = ("", "Added {added}.")
     Window.focus("opening")
   }
 
   <form on.submit={add()}>
-    <label>
-      "Place in the list"
-      <select value={edit @after}>
-        <option value="">"At the start"</option>
-        for scan in desk.manuscript.scans.all key scan.name {
-          <option value={scan.name}>"After {scan.name}"</option>
-        }
-      </select>
-    </label>
+    <PlacePicker label="Place in the list" places={@places} chosen={edit @place}/>
     <Fields draft={edit @draft} problem={@problem}/>
     <footer>
       <p class="muted" role="status">{@news}</p>
       <button type="button" on.click={close()}>"Close"</button>
-      <button class="primary">"Add"</button>
+      <button class="primary" disabled={@place is none}>"Add"</button>
     </footer>
   </form>
 }

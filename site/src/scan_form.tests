@@ -37,7 +37,10 @@ test "inserting the rescans takes them off the rescan list" {
   tab.click("Skipped: rescan")
   tab.click(role(:tab, "Scans"))
   tab.click("Insert after 002")
-  expect tab.value("Place in the list") == "002"
+  expect tab.value("Place in the list") == "After 002"
+  tab.type("Place in the list", "nowhere")
+  expect tab.is_disabled("Add")
+  tab.focus("Scan")
   tab.click("Close")
   tab.click(role(:tab, "Rescan list"))
   tab.click("Insert the new scans: between 004 and 005")
