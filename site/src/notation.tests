@@ -50,6 +50,30 @@ pub fn whole(numbers: Str) -> Text {
     .join(" ")
 }
 
+// Types a list as a cataloger would, with its scans named 001, 002 and so on. "3" is both scans of
+// the third leaf, and "3a" is just its front, which opens with "w3a". "3*4" starts a gathering of
+// four sheets, and "3." has no catchword on its back.
+pub fn scanned(notation: Str, habit: Habit = :every_page) -> Text {
+  var lines = List<Text>()
+  for token in notation.words() {
+    (pages, mark) = token.replace(".", "").cut('*')
+    number = pages.replace("a", "").replace("b", "").to_int() else panic("a leaf has a number")
+    var sheets: Text = mark else ""
+    if not pages.ends_with("b") {
+      catchword = if habit == :every_page { "w{number}b" } else { "" }
+      lines.push("a|w{number}a|{catchword}|{sheets}")
+      sheets = ""
+    }
+
+    if not pages.ends_with("a") {
+      catchword = if token.has('.') { "" } else { "w{number + 1}a" }
+      lines.push("b|w{number}b|{catchword}|{sheets}")
+    }
+  }
+
+  List.filled_by(lines.size, at => "{(at + 1).zero_pad(3)}|{lines[at]}").join("\n")
+}
+
 // Writes some leaves as in "1a 1b | 2a".
 pub fn written(leaves: [Leaf]) -> Text {
   leaves.map(leaf => leaf.pages().map(page => page.scan.name).join(" ")).join(" | ")

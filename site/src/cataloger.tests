@@ -1,0 +1,41 @@
+// What a cataloger does on the page and reads from it, for tests that follow one through a job.
+import test_tabs { BrowserTab, css, open_tab, role, wait }
+
+pub fn open_list(list: Str) -> BrowserTab {
+  tab = open_tab("/")
+  tab.click("Check your own list")
+  tab.paste("List of scans", list)
+  tab.click(css("dialog .primary"))
+  wait(1s)
+  tab
+}
+
+// Each case, as in "Skipped leaf: between 004 and 005".
+pub fn cases(tab: BrowserTab) -> List<Text> {
+  tab.click(role(:tab, "Breaks"))
+  (labels, subjects) = (tab.texts(css(".cases strong")), tab.texts(css(".cases small")))
+  List.filled_by(labels.size, at => "{labels[at]}: {subjects[at]}")
+}
+
+pub fn agree(tab: BrowserTab) {
+  tab.click(css(".choices .primary"))
+  wait(1s)
+}
+
+// The tips of the leaves in the diagrams.
+pub fn drawn(tab: BrowserTab) -> Text { tab.texts(css(".diagram .scan")).join(" ") }
+
+// Each entry of the rescan list, without its note.
+pub fn rescans(tab: BrowserTab) -> List<Text> {
+  tab.click(role(:tab, "Rescan list"))
+  tab.texts(css("td bdi")).chunks(5).list().map(cells => cells[..4].join("|"))
+}
+
+// Types a scan into the open form, which suggests its side.
+pub fn add_scan(tab: BrowserTab, name: Str, opening: Str, catchword: Str) {
+  tab.type("Scan", name)
+  tab.type("Opening words", opening)
+  tab.type("Catchword", catchword)
+  tab.click("Add")
+  wait(1s)
+}

@@ -1,0 +1,39 @@
+// Books whose scans stop before their text does.
+import test_tabs { css }
+import ./cataloger { add_scan, agree, cases, drawn, open_list, rescans }
+import ./notation { scanned }
+
+test "a last catchword in a short gathering is a skipped leaf, until it's inserted" with test_tabs {
+  tab = open_list(scanned("1*2 2 3"))
+  expect cases(tab) == ["Skipped leaf: after 006"]
+  expect drawn(tab) == "001 002 003 004 005 006 absent"
+  expect tab.texts(css(".word.differs")) == ["w4a"]
+  expect tab.texts(css(".choices button")) == ["Skipped: rescan", "Old loss", "Nothing missing"]
+  agree(tab)
+  expect rescans(tab) == ["Both sides of leaf 4 of gathering 1|after 006|w4a|"]
+  tab.click("Insert the new scans: after 006")
+  add_scan(tab, "007", "w4a", "w4b")
+  add_scan(tab, "008", "w4b", "")
+  tab.click("Close")
+  expect rescans(tab) == [] and cases(tab) == []
+}
+
+test "a book that ends with no catchword may end inside a gathering" with test_tabs {
+  expect open_list(scanned("1*2 2 3.")).is_visible("No breaks were found")
+}
+
+test "after a complete gathering a rescan is proposed, but nothing may be missing" with test_tabs {
+  tab = open_list(scanned("1*2 2 3 4"))
+  expect cases(tab) == ["Missing ending: after 008"]
+  expect tab.texts(css(".choices .primary")) == ["Skipped: rescan"]
+  tab.click("Nothing missing")
+  expect cases(tab) == [] and rescans(tab) == []
+}
+
+test "the last leaf can be half of a lost sheet" with test_tabs {
+  tab = open_list(scanned("1*2 2 3 4 6*2 7"))
+  expect cases(tab) == ["Lost sheet: between 008 and 009", "Lost sheet: after 012"]
+  tab.click(css("#case-1"))
+  expect tab.texts(css(".choices .primary")) == ["Old loss"]
+  expect drawn(tab) == "absent 009 010 011 012 absent"
+}
