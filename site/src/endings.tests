@@ -1,7 +1,10 @@
 // Books whose scans stop before their text does.
 import test_tabs { css }
 import ./cataloger { add_scan, agree, cases, drawn, open_list, rescans }
-import ./notation { scanned }
+import ./manuscript { Manuscript }
+import ./notation { Habit, scanned }
+import ./review { review }
+import ./typed_list { read_list }
 
 test "a last catchword in a short gathering is a skipped leaf, until it's inserted" with test_tabs {
   tab = open_list(scanned("1*2 2 3"))
@@ -36,4 +39,24 @@ test "the last leaf can be half of a lost sheet" with test_tabs {
   tab.click(css("#case-1"))
   expect tab.texts(css(".choices .primary")) == ["Old loss"]
   expect drawn(tab) == "absent 009 010 011 012 absent"
+}
+
+type Few = Int where 1 <= it <= 4
+type Leaves = Int where 0 <= it <= 20
+
+test "wherever the scans stop, a rescan is proposed, and the gathering's last leaves are absent" (
+  sheets: Few,
+  more_leaves: Leaves,
+  habit: Habit,
+) {
+  (size, count) = (2 * sheets, 2 * sheets + more_leaves)
+  leaves = List.filled_by(count, at => "{at + 1}{if at % size == 0 { "*{sheets}" } else { "" }}")
+  scans = read_list(scanned(leaves.join(" "), habit)).scans
+  checked = review(Manuscript { title: "", scans })
+  expect checked.queue.map(case => case.first.from) == [scans.all[2 * count - 1].name]
+  case = checked.queue[0]
+  expect case.advice is :judge(reason) and reason.verdict == :skipped
+  slots = checked.gatherings.flat_map(gathering => gathering.slots)
+  expect slots.size == count.ceil_div(size) * size
+  expect slots[count..].all(slot => slot == :missing(case.first))
 }

@@ -48,6 +48,13 @@ pub fn review(manuscript: Manuscript) -> Review {
       or result.queue.any(case => case.covers(found))
   }
 
+  // The queue is never empty while the last leaf's catchword leads nowhere and hasn't been judged.
+  claim if result.queue.is_empty() and result.book.reading.last() is some(last) {
+    page = last.last_page()
+    page.catchword.is_blank()
+      or manuscript.judgments.any(it => finding_of(it)?.gap.from == page.scan.name)
+  }
+
   (book, applied) = replay(manuscript)
   breaks = find_breaks(book.reading)
   open = breaks.filter(found => verdict_on(manuscript.judgments, found) is none)
