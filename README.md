@@ -44,6 +44,7 @@ one manuscript at a time, so save your work to a file before starting another. `
 | A break between the two sides of a leaf, or a side with no scan | A scanning slip |
 | A break inside a complete gathering, or words that differ only in dots or hamza | Nothing missing |
 | A gap that the count of leaves can't settle | A rescan, so that someone looks at the book |
+| A catchword on the back of the last leaf | As for any gap, but a rescan if the last gathering is complete or uncounted |
 
 These are likelihoods, and a single leaf can be cut out too. Where a page has no catchword, a gap
 only shows if its gathering comes up short. The last screen says how many links could be checked.
@@ -76,6 +77,8 @@ These are proved, for every list and every series of judgments.
 - **No failing catchword is passed over.** One that fails inside a leaf, or between two whole
   leaves, is in the queue until it's mended or judged. Deciding that a catchword fails is only
   tested. Nothing is rearranged before the first judgment. (breaks.stet, review.stet)
+- **A book doesn't end on a catchword unnoticed.** The queue is never empty while the last page of
+  the reading order has a catchword, unless that break has been judged. (breaks.stet, review.stet)
 - **An old loss** is never proposed or recorded for a break inside a leaf or for a missing side, and
   is only proposed between counted gatherings. Deciding which are counted is only tested.
   (gaps.stet)

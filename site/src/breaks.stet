@@ -1,6 +1,7 @@
 // Finds the places where a reading order looks wrong.
 import json { Json }
 import ./leaves { Leaf }
+import ./scans { Side }
 
 pub type Kind =
   | between_leaves  // A leaf's catchword doesn't open the next leaf.
@@ -10,19 +11,29 @@ pub type Kind =
   | no_back
   | seen_twice       // Both pages repeat their neighbors, though no catchword fails.
   | short_gathering  // A gathering lacks leaves, though no catchword fails.
+  | past_the_end     // The back of the last leaf has a catchword.
 
-// A break lies between two scans. They're the same scan if its other side is missing.
+// A break lies between two scans. They're the same scan if its other side is missing, or if it's
+// the last.
 pub data Break { kind: Kind, from: Text, to: Text }
 pub Break is Json
 
 // Seam `at` is the place just before the leaf with that index, so there's one at each end too.
 pub fn break_at_seam(leaves: [Leaf], at: Int) -> Break? {
+  if at == leaves.size { return break_at_end(leaves) }
   if not 0 < at < leaves.size or leaves[at - 1].link_to(leaves[at]) != :differs { return none }
   Break {
     kind: :between_leaves,
     from: leaves[at - 1].last_page().scan.name,
     to: leaves[at].first_page().scan.name,
   }
+}
+
+pub fn break_at_end(leaves: [Leaf]) -> Break? {
+  leaf = try leaves.last()
+  back = leaf.last_page()
+  if leaf.missing_side() == Side.verso or back.catchword.is_blank() { return none }
+  Break { kind: :past_the_end, from: back.scan.name, to: back.scan.name }
 }
 
 pub fn break_in_leaf(leaves: [Leaf], at: Size) -> Break? {
@@ -73,11 +84,25 @@ pub fn find_breaks(leaves: [Leaf]) -> List<Break> {
     }
   }
 
+  // Nor is one on the last page, which has nothing to open.
+  claim if leaves.last() is some(last) and not last.last_page().catchword.is_blank() {
+    result.has(loose_end_of(last))
+  }
+
   var found = List<Break>()
   for at in 0..leaves.size {
     if break_at_seam(leaves, at) is some(before) { found.push(before) }
     if break_in_leaf(leaves, at) is some(inside) { found.push(inside) }
   }
 
+  if break_at_end(leaves) is some(after) { found.push(after) }
   found
+}
+
+// The break that stands for a last leaf's catchword. If the leaf's back wasn't scanned, it's the
+// front that has the catchword.
+pub spec fn loose_end_of(last: Leaf) -> Break {
+  name = last.last_page().scan.name
+  kind = if last.missing_side() == Side.verso { Kind.no_back } else { Kind.past_the_end }
+  Break { kind, from: name, to: name }
 }

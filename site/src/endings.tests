@@ -1,6 +1,7 @@
 // Books whose scans stop before their text does.
 import test_tabs { css }
 import ./cataloger { add_scan, agree, cases, drawn, open_list, rescans }
+import ./gaps { Reason }
 import ./manuscript { Manuscript }
 import ./notation { Habit, scanned }
 import ./review { review }
@@ -39,6 +40,27 @@ test "the last leaf can be half of a lost sheet" with test_tabs {
   tab.click(css("#case-1"))
   expect tab.texts(css(".choices .primary")) == ["Old loss"]
   expect drawn(tab) == "absent 009 010 011 012 absent"
+}
+
+test "a last catchword that a repair would take away is part of its case" with test_tabs {
+  tab = open_list(scanned("1*2 2 3 3"))
+  expect cases(tab) == ["Repeated leaf: set 007–008 aside"]
+  agree(tab)
+  expect cases(tab) == ["Skipped leaf: after 006"]
+}
+
+fn reasons(list: Str) -> List<Reason> {
+  review(Manuscript { title: "", scans: read_list(list).scans }).queue
+    .filter_map(case => if case.advice is :judge(reason) { reason } else { none })
+}
+
+test "a rescan is proposed after a gathering that isn't counted" {
+  expect reasons(scanned("1 2 3")) == [:uncounted]
+  expect reasons(scanned("1*1 2 3")) == [:uncounted]
+}
+
+test "a last catchword isn't taken for a misspelling of its own page's first word" {
+  expect reasons("1|a|قال|إلى|1\n2|b|إلى الملك|الى") == [:partner_present]
 }
 
 type Few = Int where 1 <= it <= 4

@@ -1,5 +1,5 @@
 // Picks out the few pages on which a case turns, with the links between them.
-import ./breaks { Break }
+import ./breaks { Break, break_at_end }
 import ./focus { pages_reworked, twins }
 import ./leaves { Leaf }
 import ./proposals { Proposal }
@@ -11,6 +11,7 @@ pub type Piece =
   | page(scan: Scan, side: Side)
   | link(Match, is_within_leaf: Bool)
   | jump  // Some pages are left out here.
+  | end   // The last catchword calls for a page here.
 
 // The pages on both sides of each seam or break that a repair undoes, and those that it says are
 // repeated.
@@ -67,6 +68,10 @@ pub fn excerpt(leaves: [Leaf], scans: Set<Text>) -> List<Piece> {
       if is_shown { pieces.push(:page(page.scan, leaf.side_at(index))) }
       is_next_to_last = is_shown
     }
+  }
+
+  if is_next_to_last and break_at_end(leaves) is not none {
+    pieces.append([:link(:differs, false), :end])
   }
 
   pieces

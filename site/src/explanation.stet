@@ -30,6 +30,7 @@ fn explain_repair(review: Review, proposal: Proposal) -> Text {
 fn symptom(gap: Break) -> Text {
   match gap.kind {
     :between_leaves => "The catchword on {gap.from} doesn't open {gap.to}."
+    :past_the_end => "{gap.from} ends with a catchword, and no scan follows it."
     :within_leaf =>
       "The catchword on {gap.from} doesn't open {gap.to}, which should be its own back."
     :no_front | :no_back => "The list has no scan of {place_of(gap)}."
@@ -57,6 +58,9 @@ fn weighing(gatherings: [Gathering], gap: Break, reason: Reason) -> Text {
         + "in the book, or mark where the gatherings start under Scans."
     :unclear =>
       "The count of leaves doesn't settle whether it's a slip or a loss. Look in the book."
+    :text_goes_on =>
+      "Gathering {gathering_of(gatherings, gap.from).number} has no room for more leaves, so the "
+        + "next may not have been scanned, unless the text goes on in another volume."
     :spelling => "But they differ only in dots, hamza or spacing, so it's probably the same word."
     :no_room =>
       "But gathering {gathering_of(gatherings, gap.from).number} has all of its leaves, so the "

@@ -10,9 +10,9 @@ pub type Verdict = skipped | lost | no_fault
 
 // A lost leaf takes both of its sides with it, so no break inside a leaf can be an old loss.
 pub table can_be(kind: Kind, verdict: Verdict) -> Bool {
-  :between_leaves or :short_gathering | _     => true
-  _                                   | :lost => false
-  _                                   | _     => true
+  :between_leaves or :short_gathering or :past_the_end | _ => true
+  _ | :lost => false
+  _ | _     => true
 }
 
 claim not can_be(:within_leaf, :lost)
@@ -31,6 +31,7 @@ pub table Reason  | verdict: Verdict {
   side_skipped    | :skipped
   uncounted       | :skipped
   unclear         | :skipped
+  text_goes_on    | :skipped
   whole_sheet     | :lost
   whole_gathering | :lost
   spelling        | :no_fault
@@ -49,7 +50,8 @@ pub fn page_named(leaves: [Leaf], name: Str) -> read Page {
 }
 
 pub fn is_misspelling(leaves: [Leaf], gap: Break) -> Bool {
-  look_alike(page_named(leaves, gap.from).catchword, page_named(leaves, gap.to).opening)
+  gap.kind != :past_the_end
+    and look_alike(page_named(leaves, gap.from).catchword, page_named(leaves, gap.to).opening)
 }
 
 pub fn diagnose(leaves: [Leaf], gatherings: [Gathering], gap: Break) -> Reason {
@@ -76,7 +78,7 @@ pub fn diagnose(leaves: [Leaf], gatherings: [Gathering], gap: Break) -> Reason {
     :between_leaves => {
       if is_misspelling(leaves, gap) { :spelling } else { weigh_sheets(gatherings, gap) }
     }
-    :short_gathering => weigh_sheets(gatherings, gap)
+    :short_gathering | :past_the_end => weigh_sheets(gatherings, gap)
   }
 }
 
@@ -105,6 +107,7 @@ fn weigh_sheets(gatherings: [Gathering], gap: Break) -> Reason {
   })
 
   if partners.is_empty() {
+    if gap.kind == :past_the_end { return :text_goes_on }
     if not is_complete(before) or not is_complete(after) { return :unclear }
     return if before.number == after.number { :no_room } else { :whole_gathering }
   }

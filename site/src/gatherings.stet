@@ -1,6 +1,6 @@
 // Lays the leaves out in gatherings of folded sheets, and works out where absent leaves would be.
 import ./book { Book }
-import ./breaks { Break, break_at_seam, break_in_leaf }
+import ./breaks { Break, break_at_end, break_at_seam, break_in_leaf }
 import ./leaves { Leaf }
 import ./scans { Sheets }
 import ./shortfall { Opening, share_out }
@@ -115,8 +115,9 @@ fn lay_out(
   (:assumed, padded.chunks(size).list().map(chunk => chunk.list()))
 }
 
-// Returns the slots of the leaves that were scanned, and the gaps before them. Two scans with a gap
-// between them aren't one leaf after all, so they take a slot each while there's `room`.
+// Returns the slots of the leaves that were scanned, and the gaps before them or after the book's
+// last. Two scans with a gap between them aren't one leaf after all, so they take a slot each while
+// there's `room`.
 fn survey(
   leaves: [Leaf],
   stretch: Stretch,
@@ -139,7 +140,16 @@ fn survey(
     }
   }
 
+  if stretch.end == leaves.size and gap_at_end(leaves, gaps) is some(gap) {
+    openings.push(Opening { before: present.size, gap, least: 1 })
+  }
+
   (present, openings)
+}
+
+fn gap_at_end(leaves: [Leaf], gaps: Set<Break>) -> Break? {
+  gap = try break_at_end(leaves)
+  if gaps.has(gap) { gap } else { none }
 }
 
 fn slot_of(leaf: Leaf) -> Slot {
@@ -169,7 +179,7 @@ fn edge_openings(
   var openings = List<Opening>()
   if stretch.start == 0 { openings.push(Opening { before: 0, gap: short }) }
   if stretch.end == leaves.size {
-    openings.push(Opening { before: count, gap: none })
+    if gap_at_end(leaves, gaps) is none { openings.push(Opening { before: count, gap: none }) }
   } else if break_at_seam(leaves, stretch.end) is some(gap) and gaps.has(gap) {
     openings.push(Opening { before: count, gap })
   } else if has_no_gap and stretch.start > 0 {

@@ -45,7 +45,8 @@ pub view HelpDialog() {
         <dt>"Catchwords"</dt>
         <dd>
           "A scribe wrote the next page's first word at the foot of a page. Where the next scan "
-          "opens with another word, there's a break. Vowel marks don't count."
+          "opens with another word, or there is no next scan, there's a break. Vowel marks don't "
+          "count."
         </dd>
         <dt>"Sides"</dt>
         <dd>

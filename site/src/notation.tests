@@ -39,13 +39,14 @@ pub fn listed(notation: Str, habit: Habit = :every_page) -> ScanList {
   list.scans
 }
 
-// Lists whole leaves by their numbers, as in "1*2 2 4", where the first starts a gathering.
+// Lists whole leaves by their numbers, as in "1*2 2 4.", where the first starts a gathering and the
+// last has no catchword on its back.
 pub fn whole(numbers: Str) -> Text {
   numbers.words()
     .list()
     .map(word => {
-      (number, sheets) = word.cut('*')
-      "{number}a*{sheets else ""} {number}b"
+      (number, sheets) = word.replace(".", "").cut('*')
+      "{number}a*{sheets else ""} {number}b{if word.has('.') { "=" } else { "" }}"
     })
     .join(" ")
 }

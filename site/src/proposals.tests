@@ -92,11 +92,13 @@ test "every proposal leaves fewer breaks, and keeps a scan of each page" (
   book = Book(listed(spoiled(slips.first_items(6)), habit))
   for proposal in propose(book.reading, []) {
     repaired = book.after(proposal.repair.steps) else panic("a repair is unusable")
-    expect failing_catchwords(repaired) < find_breaks(book.reading).size
+    expect failing_catchwords(repaired) < inner_breaks(book).size
     for number in 1..=8 { expect written(repaired.reading).contains("{number}a") }
   }
 }
 
-fn failing_catchwords(book: Book) -> Int {
-  find_breaks(book.reading).count(it => it.kind != :seen_twice)
+fn inner_breaks(book: Book) -> List<Break> {
+  find_breaks(book.reading).filter(it => it.kind != :past_the_end)
 }
+
+fn failing_catchwords(book: Book) -> Int { inner_breaks(book).count(it => it.kind != :seen_twice) }

@@ -39,9 +39,10 @@ pub fn Candidate.breaks(self, leaves: [Leaf]) -> List<Break> {
   found
 }
 
-// How many fewer breaks there would be.
+// How many fewer breaks there would be. One past the end doesn't count, before or after, since the
+// scans may stop early whichever leaf is last.
 pub fn Candidate.breaks_mended(self, leaves: [Leaf]) -> Int {
-  @breaks(leaves).size - @new_links.count(it => it == :differs)
+  @breaks(leaves).count(it => it.kind != :past_the_end) - @new_links.count(it => it == :differs)
 }
 
 // How many more catchwords would agree.

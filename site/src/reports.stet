@@ -135,7 +135,7 @@ fn rescan_of(review: Review, gap: Break, note: Str) -> Rescan {
   Rescan {
     what: wanted(review, gap),
     place: place_of(gap),
-    starts_with: if gap.kind is :between_leaves | :within_leaf | :no_back {
+    starts_with: if gap.kind is :between_leaves | :within_leaf | :no_back | :past_the_end {
       before.catchword
     } else {
       ""
@@ -166,7 +166,7 @@ fn wanted(review: Review, gap: Break) -> Text {
     :no_front | :no_back => "One side"
     :back_first | :seen_twice => "Both sides of the leaf"
     :short_gathering => "Any leaf that has no scan"
-    :between_leaves => {
+    :between_leaves | :past_the_end => {
       places = review.gatherings.filter_map(gathering => {
         slots = gathering.slots_missing_at(gap)
         if slots.is_empty() or gathering.basis != :counted { return none }

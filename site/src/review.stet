@@ -1,6 +1,6 @@
 // Replays the cataloger's judgments on the scans, and works out what's left to judge.
 import ./book { Book }
-import ./breaks { Break, find_breaks }
+import ./breaks { Break, find_breaks, loose_end_of }
 import ./gaps { Finding, Reason, Verdict, diagnose, is_misspelling }
 import ./gatherings { Gathering, gather }
 import ./leaves { scans_of }
@@ -50,9 +50,8 @@ pub fn review(manuscript: Manuscript) -> Review {
 
   // The queue is never empty while the last leaf's catchword leads nowhere and hasn't been judged.
   claim if result.queue.is_empty() and result.book.reading.last() is some(last) {
-    page = last.last_page()
-    page.catchword.is_blank()
-      or manuscript.judgments.any(it => finding_of(it)?.gap.from == page.scan.name)
+    last.last_page().catchword.is_blank()
+      or verdict_on(manuscript.judgments, loose_end_of(last)) is not none
   }
 
   (book, applied) = replay(manuscript)
@@ -117,7 +116,7 @@ fn gather_as_proposed(book: Book, proposals: [Proposal], judgments: [Judgment]) 
   }
 
   gaps = find_breaks(proposed.reading).filter(gap => {
-    if gap.kind is not :between_leaves | :within_leaf { return false }
+    if gap.kind is not :between_leaves | :within_leaf | :past_the_end { return false }
     verdict = verdict_on(judgments, gap) else return not is_misspelling(proposed.reading, gap)
     verdict != :no_fault
   })

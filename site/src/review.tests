@@ -23,12 +23,12 @@ fn Manuscript.settle_first(edit self, verdict: Verdict) {
 }
 
 test "a repeated leaf doesn't hide a skipped one from its gathering's count" {
-  manuscript = fresh("1a*2 1b 1a' 1b' 2a 2b 4a 4b 5a*1 5b")
+  manuscript = fresh("1a*2 1b 1a' 1b' 2a 2b 4a 4b 5a*1 5b=")
   expect queue_of(manuscript) == ["1b repeated", "2b partner_present"]
 }
 
 test "the gap that a misplaced leaf leaves is part of its case" {
-  var manuscript = fresh(whole("1 3 4 5 2 6"))
+  var manuscript = fresh(whole("1 3 4 5 2 6."))
   expect queue_of(manuscript) == ["1b misplaced"]
   manuscript.rule(review(manuscript).queue[0].advised())
   expect queue_of(manuscript) == []
@@ -38,14 +38,14 @@ test "the gap that a misplaced leaf leaves is part of its case" {
 }
 
 test "once a repair is declined, its breaks are judged one by one" {
-  var manuscript = fresh(whole("1 3 4 5 2 6"))
+  var manuscript = fresh(whole("1 3 4 5 2 6."))
   :accepted(repair) = review(manuscript).queue[0].advised() else panic("it's a repair")
   manuscript.rule(:declined(repair))
   expect queue_of(manuscript) == ["1b uncounted", "5b uncounted", "2b uncounted"]
 }
 
 test "if a gap is judged no fault, its gathering's shortfall is asked about" {
-  var manuscript = fresh(whole("1*1 2 3*2 5 6 7*1"))
+  var manuscript = fresh(whole("1*1 2 3*2 5 6 7*1."))
   manuscript.settle_first(:no_fault)
   expect queue_of(manuscript) == ["3a unclear"]
   expect review(manuscript).queue[0].first.kind == :short_gathering
@@ -75,7 +75,7 @@ test "a turn that would add breaks isn't proposed, or the next advice would be t
 }
 
 test "side letters that were typed the wrong way round don't outweigh the catchwords" {
-  expect queue_of(fresh("1a 1b 2a:b 2b:a 3a 3b")) == ["2a text_runs_on", "2b text_runs_on"]
+  expect queue_of(fresh("1a 1b 2a:b 2b:a 3a 3b=")) == ["2a text_runs_on", "2b text_runs_on"]
 }
 
 type Small = Int where 1 <= it <= 5

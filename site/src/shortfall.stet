@@ -2,7 +2,7 @@
 import ./breaks { Break }
 
 // A place for absent leaves, `before` the scanned leaf with that index. The one with no gap is the
-// end of the book. `least` is 1 if a catchword shows that something is absent here.
+// end of the text. `least` is 1 if a catchword shows that something is absent here.
 pub data Opening { before: Int, gap: Break?, least: Int = 0 }
 
 // Returns how many leaves are absent at each opening, by the account that takes the fewest

@@ -54,8 +54,9 @@ h3 small { margin-inline-start: 0.75em; font-size: 1em; font-weight: 400; letter
 .name :global(svg) { flex: none; width: 0.85em; height: 0.85em; opacity: 0.45 }
 .name:hover { color: var(--rearrange) }
 
-.joint, .jump { flex: none; align-self: center; margin: 0 0.45rem 1.4rem }
-.jump { color: var(--faded-ink) }
+.joint, .jump, .end { flex: none; align-self: center; margin: 0 0.45rem 1.4rem }
+.jump, .end { color: var(--faded-ink) }
+.end { font: italic 0.85rem var(--font-heading) }
 
 .joint {
   z-index: 1;

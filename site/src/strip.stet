@@ -24,6 +24,7 @@ pub view Strip(label: Str, pieces: [Piece], subject: [Text] = []) {
           />
           :link(link, is_within_leaf) => <Link link={link} is_within_leaf={is_within_leaf}/>
           :jump => <span class="jump" role="img" aria-label="Further on">"⋯"</span>
+          :end => <span class="end">"No more scans"</span>
         }
       }
     </div>

@@ -53,6 +53,7 @@ table reason_label(reason: Reason) -> Str {
   :opening_skipped       => "Skipped opening"
   :side_skipped          => "Skipped side"
   :uncounted or :unclear => "Skipped or lost"
+  :text_goes_on          => "Missing ending"
   :whole_sheet           => "Lost sheet"
   :whole_gathering       => "Lost gathering"
   :spelling              => "Spelling"
@@ -77,6 +78,7 @@ table fault_question(fault: Fault) -> Str {
 
 table break_question(kind: Kind) -> Str {
   :between_leaves or :short_gathering => "Is a leaf missing?"
+  :past_the_end                       => "Does the text go on?"
   :within_leaf                        => "Were two leaves turned at once?"
   :no_front or :no_back               => "Is a side missing?"
   :back_first                         => "Why does side b come first?"
@@ -93,6 +95,7 @@ pub fn question_of(case: Case) -> Str {
 pub fn place_of(gap: Break) -> Text {
   match gap.kind {
     :between_leaves | :within_leaf => "between {gap.from} and {gap.to}"
+    :past_the_end => "after {gap.from}"
     :no_front => "the front of {gap.from}"
     :no_back => "the back of {gap.from}"
     :back_first | :seen_twice => "at {gap.from} and {gap.to}"
