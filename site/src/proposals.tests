@@ -1,5 +1,5 @@
 import ./book { Book }
-import ./breaks { find_breaks }
+import ./breaks { break_at_end, find_breaks }
 import ./notation { Habit, listed, written }
 
 // Says what's proposed, and which leaves result if it's all accepted.
@@ -85,6 +85,13 @@ test "any one slip is put right" (slip: Slip, habit: Habit) {
   expect outcome(spoiled([slip]), habit).replace("'", "").ends_with(": {sound}")
 }
 
+test "leaves after the end of the text go to the start, or are set aside" (habit: Habit) {
+  expect outcome("2a 2b 3a 3b= 1a 1b", habit) == "misplaced: {three}"
+  expect outcome("3a 3b= 1a 1b 2a 2b", habit) == "misplaced: {three}"
+  expect outcome("1a 1b 2a 2b 3a 3b= 1a' 1b' 2a' 2b'", habit) == "repeated: {three}"
+  expect outcome("2a 2b= 3a 3b= 1a 1b", habit) == ": 2a 2b | 3a 3b | 1a 1b"
+}
+
 test "every proposal leaves fewer breaks, and keeps a scan of each page" (
   slips: List<Slip>,
   habit: Habit,
@@ -92,7 +99,8 @@ test "every proposal leaves fewer breaks, and keeps a scan of each page" (
   book = Book(listed(spoiled(slips.first_items(6)), habit))
   for proposal in propose(book.reading, []) {
     repaired = book.after(proposal.repair.steps) else panic("a repair is unusable")
-    expect failing_catchwords(repaired) < inner_breaks(book).size
+    mends_end = break_at_end(book.reading) is not none and break_at_end(repaired.reading) is none
+    expect failing_catchwords(repaired) < inner_breaks(book).size + Int(mends_end)
     for number in 1..=8 { expect written(repaired.reading).contains("{number}a") }
   }
 }

@@ -1,6 +1,6 @@
 // Finds leaves that were scanned twice.
 import ./book { Step }
-import ./breaks { break_at_seam, break_in_leaf }
+import ./breaks { break_at_end, break_at_seam, break_in_leaf }
 import ./leaves { Leaf, Page }
 import ./repair { Candidate, Repair, link }
 import ./words { Key }
@@ -10,23 +10,30 @@ type Index = Map<(Text, Key), List<Int>>
 
 fn index_key(page: Page) -> (Text, Key) { (page.opening.first_word(), page.catchword) }
 
-// A run of repeats starts at a break, or else at the start of the book. Later runs come first, so
-// that where nothing else decides, it's the earlier scans that are kept.
+// A run of repeats starts at a break, or else at the start of the book or after the end of its
+// text. Later runs come first, so that where nothing else decides, it's the earlier scans that are
+// kept.
 pub fn find_repeats(leaves: [Leaf]) -> List<Candidate> {
   var index = Index(), found = List<Candidate>()
   for at, leaf in leaves {
     for page in leaf.pages() { index.get_or_insert(index_key(page), []).push(at) }
   }
 
+  has_loose_end = break_at_end(leaves) is not none
   for start in reverse 0..leaves.size {
-    is_suspect =
-      break_at_seam(leaves, start) is not none or break_in_leaf(leaves, start) is not none
-    if start > 0 and not is_suspect { continue }
+    is_suspect = start == 0
+      or break_at_seam(leaves, start) is not none
+      or break_in_leaf(leaves, start) is not none
+    may_follow_text = has_loose_end and break_at_end(leaves[..start]) is none
+    if not is_suspect and not may_follow_text { continue }
     end = end_of_run(leaves, index, start)
-    if end > start { found.push(setting_aside(leaves, start, end)) }
+    if end == start { continue }
+    run = setting_aside(leaves, start, end)
+    is_mend = is_suspect and run.breaks_mended(leaves) > 0
+    if is_mend or (may_follow_text and end == leaves.size) { found.push(run) }
   }
 
-  found.filter(candidate => candidate.breaks_mended(leaves) > 0)
+  found
 }
 
 // A run goes on until the text joins up without it, for as long as each of its pages has a twin

@@ -1,6 +1,6 @@
 // Finds leaves that are the wrong way round, or in the wrong place.
 import ./book { Step }
-import ./breaks { Kind, flaw_of }
+import ./breaks { Kind, break_at_end, flaw_of }
 import ./leaves { Leaf }
 import ./repair { Candidate, Repair, link, name_at }
 import ./words { Match }
@@ -107,11 +107,15 @@ pub fn find_misplaced(leaves: [Leaf]) -> List<Candidate> {
   found
 }
 
-// If the last catchword opens the first leaf, the book really starts at its one broken seam.
+// If the last catchword opens the first leaf, the book really starts at its one broken seam. If
+// none is broken, it ends with its one leaf that has no catchword.
 fn rotating(leaves: [Leaf]) -> Candidate? {
-  broken = loose_seams(leaves).filter(at => link(leaves, at - 1, at) == :differs)
-  if broken.size != 1 or link(leaves, leaves.size - 1, 0) != :agrees { return none }
-  moving(leaves, 0, broken[0], leaves.size)
+  seams = loose_seams(leaves).filter(at => 0 < at < leaves.size)
+  broken = seams.filter(at => link(leaves, at - 1, at) == :differs)
+  after_ends = seams.filter(at => break_at_end(leaves[..at]) is none)
+  starts = if broken.is_empty() { after_ends } else { broken }
+  if starts.size != 1 or link(leaves, leaves.size - 1, 0) != :agrees { return none }
+  moving(leaves, 0, starts[0], leaves.size)
 }
 
 // For each loose seam, the other loose seams at which its catchword opens the next leaf.
