@@ -25,6 +25,12 @@ pub fn agree(tab: BrowserTab) {
 // The tips of the leaves in the diagrams.
 pub fn drawn(tab: BrowserTab) -> Text { tab.texts(css(".diagram .scan")).join(" ") }
 
+// The scans of the reading order.
+pub fn order(tab: BrowserTab) -> Text {
+  tab.click(role(:tab, "Reading order"))
+  tab.texts(css(".order td bdi")).chunks(5).list().map(cells => cells[1]).join(" ")
+}
+
 // Each entry of the rescan list, without its note.
 pub fn rescans(tab: BrowserTab) -> List<Text> {
   tab.click(role(:tab, "Rescan list"))
