@@ -1,7 +1,12 @@
 // Leaves that were skipped, and then scanned at the end of the job.
 import test_tabs { css, open_tab, role }
 import ./cataloger { add_scan, agree, cases, open_list, order, rescans }
-import ./notation { scanned }
+import ./gaps { Finding, Verdict }
+import ./manuscript { Judgment, Manuscript }
+import ./notation { Habit, listed, scanned, typed, whole }
+import ./reports { rescan_list }
+import ./review { review }
+import ./typed_list { read_list }
 
 test "a leaf that's added after the colophon is moved into its judged gap" with test_tabs {
   tab = open_tab("/")
@@ -46,4 +51,91 @@ test "two leaves at the end are both moved, and no verdict is proposed first" wi
   agree(tab)
   expect cases(tab) == [] and rescans(tab) == []
   expect order(tab) == "001 002 015 016 003 004 005 006 013 014 007 008 009 010 011 012"
+}
+
+type Inner = Int where 2 <= it <= 23
+type Pick = Int where 0 <= it < 11
+
+// Some leaves of a book of 24, of which no two are neighbors, so each fits its gap on both sides.
+fn apart(numbers: [Inner]) -> List<Int> {
+  var kept = List<Int>()
+  for number in numbers {
+    if kept.all(other => (other - number).abs() > 1) { kept.push(number) }
+  }
+
+  kept
+}
+
+fn leaves_numbered(numbers: [Int]) -> Text {
+  whole(
+    numbers.map(n => "{n}{if n % 8 == 1 { "*4" } else if n == 24 { "." } else { "" }}").join(" ")
+  )
+}
+
+const all_leaves = List.filled_by(24, at => at + 1)
+
+// The book is scanned without the `late` leaves, some of its gaps are judged, and then those leaves
+// are scanned, perhaps with a blank one after them.
+fn caught_up(late: [Int], verdicts: [Verdict?], has_blank: Bool, habit: Habit) -> Manuscript {
+  early = all_leaves.filter(number => not late.has(number))
+  var manuscript = Manuscript { title: "", scans: listed(leaves_numbered(early), habit) }
+  for at, case in review(manuscript).queue {
+    verdict = verdicts.get(at) else break
+    finding = Finding { gap: case.first, verdict: verdict else continue }
+    manuscript.judgments.push(Judgment { ruling: :settled(finding) })
+  }
+
+  var list = typed(leaves_numbered(early + late), habit)
+  if has_blank { list.add("\nfront|a\nback|b") }
+  Manuscript { ..manuscript, scans: read_list(list).scans }
+}
+
+test "any leaves at the end are moved into their gaps, in any order, whatever was judged" (
+  numbers: List<Inner>,
+  verdicts: List<Verdict?>,
+  has_blank: Bool,
+  picks: List<Pick>,
+  habit: Habit,
+) {
+  late = apart(numbers)
+  var manuscript = caught_up(late, verdicts, has_blank, habit)
+  for turn in 0..late.size {
+    queue = review(manuscript).queue
+    expect queue.size == late.size - turn
+    for case in queue {
+      expect case.advice is :repair(proposal)
+        and late.any(it => proposal.repair.steps == [:move("{it}a", "{it}a", "{it - 1}a")])
+    }
+
+    case = queue[(picks.get(turn) else 0) % queue.size]
+    manuscript.judgments.push(Judgment { ruling: case.advised() })
+  }
+
+  checked = review(manuscript)
+  expect checked.queue == [] and rescan_list(checked) == []
+  expect checked.in_force.all(judgment => judgment.ruling is :accepted(_))
+  expect checked.book.reading[..24].map(leaf => Text(leaf.name())) == all_leaves.map(it => "{it}a")
+}
+
+test "a move that was declined isn't proposed again, while the others are made" (
+  numbers: List<Inner>,
+  verdicts: List<Verdict?>,
+  pick: Pick,
+  habit: Habit,
+) {
+  late = apart(numbers)
+  if late.is_empty() { return }
+  var manuscript = caught_up(late, verdicts, false, habit)
+  queue = review(manuscript).queue
+  :accepted(refused) = queue[pick % queue.size].advised() else panic("only moves are proposed")
+  manuscript.judgments.push(Judgment { ruling: :declined(refused) })
+  for _ in 0..30 {
+    case = review(manuscript).queue.first() else break
+    manuscript.judgments.push(Judgment { ruling: case.advised() })
+  }
+
+  checked = review(manuscript)
+  expect checked.queue == []
+  expect checked.in_force.count(judgment => judgment.ruling is :accepted(_)) == late.size - 1
+  expect refused.steps is [:move(name, _, _)] and checked.book.reading[23].name() == name
 }
