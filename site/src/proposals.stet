@@ -1,22 +1,27 @@
 // Chooses which repairs to put to the cataloger.
-import ./breaks { Break }
+import ./breaks { Break, break_at_seam }
 import ./leaves { Leaf }
-import ./repair { Repair }
+import ./repair { Candidate, Repair }
 import ./repeats { are_all_spare, find_repeats }
-import ./strays { find_misplaced, find_reversed }
+import ./strays { Filler, find_fillers, find_misplaced, find_reversed }
 
-// A repair, with the breaks that it would undo and the seams that it would cut.
-pub data Proposal { repair: Repair, breaks: List<Break>, seams: List<Int> }
+// A repair, with the breaks that it would undo and the seams that it would cut. If it moves a leaf
+// into the one gap that fits it, it `fills` that gap.
+pub data Proposal { repair: Repair, breaks: List<Break>, seams: List<Int>, fills: Break? }
 
-// The repairs that mend the most are chosen first. No two touch the same seam, so each can be
-// accepted or declined without the others.
+// Gaps are filled first. Of the other repairs, those that mend the most are chosen first, and no
+// two touch the same seam. So each can be accepted or declined without the others.
 pub fn propose(leaves: [Leaf], declined: [Repair]) -> List<Proposal> {
-  candidates = find_repeats(leaves) + find_reversed(leaves) + find_misplaced(leaves)
+  repeats = find_repeats(leaves)
+  fillers = choose_fillers(leaves, declined, repeats)
+  candidates = repeats + find_reversed(leaves) + find_misplaced(leaves)
   merits = candidates.map(it => (it.breaks_mended(leaves), it.links_gained(leaves)))
-  var taken = Set<Int>(), spares = List<Int>(), chosen = List<Proposal>()
+  var taken = Set<Int>(), spares = List<Int>()
+  var chosen = fillers.map(it => proposing(leaves, it.move, break_at_seam(leaves, it.gap)))
   for index in merits.sorted_indexes((a, b) => a > b) {
     candidate = candidates[index]
     if declined.has(candidate.repair) or candidate.seams.any(seam => taken.has(seam)) { continue }
+    if fillers.any(filler => is_in_the_way(candidate, filler)) { continue }
     if candidate.repair.fault == :repeated {
       // Two stray copies would each be proposed as a repeat of the other.
       if not are_all_spare(leaves, copy spares + candidate.reworked) { continue }
@@ -25,12 +30,46 @@ pub fn propose(leaves: [Leaf], declined: [Repair]) -> List<Proposal> {
 
     for seam in candidate.seams { taken.add(seam) }
 
-    chosen.push(Proposal {
-      repair: candidate.repair,
-      breaks: candidate.breaks(leaves),
-      seams: candidate.seams,
-    })
+    chosen.push(proposing(leaves, candidate, none))
   }
 
   chosen
+}
+
+fn proposing(leaves: [Leaf], candidate: Candidate, fills: Break?) -> Proposal {
+  Proposal {
+    repair: candidate.repair,
+    breaks: candidate.breaks(leaves),
+    seams: candidate.seams,
+    fills,
+  }
+}
+
+// Leaves that were scanned one after another may each go to a gap of their own, so fillers can
+// share the seams that they leave. But no gap is filled twice, or loses a leaf at its side. Later
+// leaves have the first claim, since an earlier one may seem to fit the gap between two of them.
+fn choose_fillers(leaves: [Leaf], declined: [Repair], repeats: [Candidate]) -> List<Filler> {
+  var cut = Set<Int>(), filled = Set<Int>(), chosen = List<Filler>()
+  for filler in find_fillers(leaves) {
+    if declined.has(filler.move.repair) { continue }
+    if cut.has(filler.gap) or filler.move.seams.any(seam => filled.has(seam)) { continue }
+
+    // A stray copy of a leaf makes a false gap, which that leaf's own neighbor fits.
+    if filler.is_joined and repeats.any(it => it.seams.has(filler.gap)) { continue }
+    for seam in filler.move.seams { cut.add(seam) }
+
+    filled.add(filler.gap)
+    chosen.push(filler)
+  }
+
+  chosen
+}
+
+// Setting a neighbor aside doesn't change where a filler belongs.
+fn is_in_the_way(candidate: Candidate, filler: Filler) -> Bool {
+  if candidate.repair.fault == :repeated and filler.move.repair.steps is [:move(moved, _, _)] {
+    return candidate.repair.steps.has(:set_aside(moved))
+  }
+
+  candidate.seams.any(seam => filler.move.seams.has(seam))
 }

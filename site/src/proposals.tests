@@ -1,6 +1,7 @@
 import ./book { Book }
 import ./breaks { break_at_end, find_breaks }
-import ./notation { Habit, listed, written }
+import ./notation { Habit, listed, scanned, written }
+import ./typed_list { read_list }
 
 // Says what's proposed, and which leaves result if it's all accepted.
 fn outcome(notation: Str, habit: Habit) -> Text {
@@ -110,3 +111,30 @@ fn inner_breaks(book: Book) -> List<Break> {
 }
 
 fn failing_catchwords(book: Book) -> Int { inner_breaks(book).count(it => it.kind != :seen_twice) }
+
+test "leaves at the end are moved even if they join on to each other by chance" {
+  list = scanned("1 3 4 6 7 9 10. 8 5 2").replace("w9a", "w5a").replace("w6a", "w2a")
+  expect propose(Book(read_list(list).scans).reading, []).map(it => it.repair.steps)
+    == [[:move("019", "019", "001")], [:move("017", "017", "005")], [:move("015", "015", "009")]]
+}
+
+test "a leaf that's in its place isn't moved to a gap that it happens to fit" {
+  list = scanned("1 3 4 5 6 7.").replace("w2a", "w5a").replace("w3a", "w6a")
+  expect propose(Book(read_list(list).scans).reading, []) == []
+}
+
+test "a gap is filled though a repeat is beside it, or beside its leaf" (habit: Habit) {
+  expect outcome("1a 1b 1a' 1b' 3a 3b= 2a 2b", habit) == "misplaced, repeated: {three}"
+  expect outcome("1a 1b 3a 3b 4a 4b= 2a 2b 3a' 3b'", habit)
+    == "misplaced: {three} | 4a 4b | 3a' 3b'"
+}
+
+test "a leaf that was caught up on twice fills its gap once" (habit: Habit) {
+  expect outcome("1a 1b 3a 3b= 2a 2b 2a' 2b'", habit)
+    == "misplaced: 1a 1b | 2a' 2b' | 3a 3b | 2a 2b"
+}
+
+test "a declined swap isn't proposed again as a move of the other leaf" (habit: Habit) {
+  leaves = Book(listed("1a 1b 3a 3b 2a 2b 4a 4b", habit)).reading
+  expect propose(leaves, [propose(leaves, [])[0].repair]) == []
+}

@@ -11,7 +11,7 @@ import ./repair { Repair }
 pub type Advice = repair(Proposal) | judge(Reason)
 
 // An item in the queue. One slip can cause several breaks, which are then judged together, and
-// `first` is the earliest that's still open.
+// `first` is the earliest that's still open, or else the judged gap that a leaf would fill.
 pub data Case { first: Break, advice: Advice }
 
 pub fn Case.covers(self, found: Break) -> Bool {
@@ -58,7 +58,7 @@ pub fn review(manuscript: Manuscript) -> Review {
   breaks = find_breaks(book.reading)
   open = breaks.filter(found => verdict_on(manuscript.judgments, found) is none)
   proposals = propose(book.reading, declined(applied))
-    .filter(proposal => proposal.breaks.any(found => open.has(found)))
+    .filter(proposal => proposal.fills is not none or proposal.breaks.any(found => open.has(found)))
 
   gatherings = gather_as_proposed(book, proposals, applied)
   shortfalls = shortfalls_of(gatherings)
@@ -146,6 +146,13 @@ fn cases(book: Book, gatherings: [Gathering], proposals: [Proposal], open: [Brea
     }
 
     queue.push(Case { first: found, advice })
+  }
+
+  // A verdict on a gap doesn't stand in the way of a leaf that turns up for it.
+  for proposal in proposals {
+    if proposal.fills is some(gap) and not queue.any(case => case.covers(gap)) {
+      queue.push(Case { first: gap, advice: :repair(proposal) })
+    }
   }
 
   queue

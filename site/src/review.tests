@@ -78,6 +78,11 @@ test "side letters that were typed the wrong way round don't outweigh the catchw
   expect queue_of(fresh("1a 1b 2a:b 2b:a 3a 3b=")) == ["2a text_runs_on", "2b text_runs_on"]
 }
 
+test "a leaf isn't both moved and set aside, which would leave its move with no diagram" {
+  manuscript = fresh("1a 1b:a 3b 1a':b 1a'' 4a")
+  expect_presentable(manuscript, review(manuscript))
+}
+
 type Small = Int where 1 <= it <= 5
 type Choice = agree | refuse | set_aside | turn
 

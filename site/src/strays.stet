@@ -3,7 +3,7 @@ import ./book { Step }
 import ./breaks { Kind, break_at_end, flaw_of }
 import ./leaves { Leaf }
 import ./repair { Candidate, Repair, link, name_at }
-import ./words { Match }
+import ./words { Key, Match }
 
 // A catchword that would fit more places than this is too common to be evidence.
 const max_places = 8
@@ -81,6 +81,40 @@ fn turning_and_moving(leaves: [Leaf], at: Int, seams: [Int]) -> List<Candidate> 
 fn is_convincing(leaves: [Leaf], candidate: Candidate, links_needed: Int) -> Bool {
   candidate.links_gained(leaves) >= links_needed and candidate.breaks_mended(leaves) > 0
 }
+
+// A whole leaf that fits just one gap, on both sides. `is_joined` if the text also runs into it or
+// on from it where it stands.
+pub data Filler { gap: Int, is_joined: Bool, move: Candidate }
+
+// Works back from the end of the book. A leaf that's joined to both of its neighbors is in its
+// place, unless all the leaves after it are fillers too.
+pub fn find_fillers(leaves: [Leaf]) -> List<Filler> {
+  gaps = loose_seams(leaves)
+    .filter(at => link(leaves, at - 1, at) == :differs)
+    .group_by(at => {
+      first_words(leaves[at - 1].last_page().catchword, leaves[at].first_page().opening)
+    })
+
+  var found = List<Filler>()
+  for at, leaf in reverse leaves {
+    alike = gaps.get(first_words(leaf.first_page().opening, leaf.last_page().catchword))
+      else continue
+    [gap] = alike.filter(it => fits_at(leaves, at, it)) else continue
+    joins = [link(leaves, at - 1, at), link(leaves, at, at + 1)].count(it => it == :agrees)
+    if joins == 2 and at + 1 + found.size < leaves.size { continue }
+    cuts = [gap, at, at + 1].sorted()
+    move = moving(leaves, cuts[0], cuts[1], cuts[2])
+    found.push(Filler { gap, is_joined: joins > 0, move })
+  }
+
+  found
+}
+
+fn fits_at(leaves: [Leaf], at: Int, seam: Int) -> Bool {
+  link(leaves, seam - 1, at) == :agrees and link(leaves, at, seam) == :agrees
+}
+
+fn first_words(a: Key, b: Key) -> (Text, Text) { (a.first_word(), b.first_word()) }
 
 // Moving a stretch of leaves cuts three seams, and joins the near side of each to the far side of
 // the next. So it shows up as a chain of seams, in which each one's catchword fits the next.
