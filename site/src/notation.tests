@@ -7,8 +7,9 @@ import ./leaves { Leaf }
 import ./scans { ScanList }
 import ./typed_list { read_list }
 
-// Most scribes wrote a catchword only on the back of each leaf.
-pub type Habit = every_page | backs_only
+// Most scribes wrote a catchword only on the back of each leaf. A typist may then leave out the
+// backs' opening words, which makes them bare.
+pub type Habit = every_page | backs_only | bare_backs
 
 pub fn typed(notation: Str, habit: Habit = :every_page) -> Text {
   notation.words().list().map(token => line_for(token, habit)).join("\n")
@@ -30,7 +31,8 @@ fn line_for(token: Str, habit: Habit) -> Text {
   }
 
   catchword = own_catchword else right_catchword[..]
-  "{name}|{typed_side else side}|p{page} and so on|{catchword}|{sheets else ""}"
+  opening = if side == "b" and habit == :bare_backs { "" } else { "p{page} and so on" }
+  "{name}|{typed_side else side}|{opening}|{catchword}|{sheets else ""}"
 }
 
 pub fn listed(notation: Str, habit: Habit = :every_page) -> ScanList {
@@ -68,7 +70,8 @@ pub fn scanned(notation: Str, habit: Habit = :every_page) -> Text {
 
     if not pages.ends_with("a") {
       catchword = if token.has('.') { "" } else { "w{number + 1}a" }
-      lines.push("b|w{number}b|{catchword}|{sheets}")
+      opening = if habit == :bare_backs { "" } else { "w{number}b" }
+      lines.push("b|{opening}|{catchword}|{sheets}")
     }
   }
 

@@ -89,16 +89,14 @@ pub data Filler { gap: Int, is_joined: Bool, move: Candidate }
 // Works back from the end of the book. A leaf that's joined to both of its neighbors is in its
 // place, unless all the leaves after it are fillers too.
 pub fn find_fillers(leaves: [Leaf]) -> List<Filler> {
-  gaps = loose_seams(leaves)
-    .filter(at => link(leaves, at - 1, at) == :differs)
-    .group_by(at => {
-      first_words(leaves[at - 1].last_page().catchword, leaves[at].first_page().opening)
-    })
+  gaps = loose_seams(leaves).filter(at => link(leaves, at - 1, at) == :differs).group_by(at => {
+    first_words(leaves[at - 1].last_page().catchword, leaves[at].first_page().opening)
+  })
 
   var found = List<Filler>()
   for at, leaf in reverse leaves {
-    alike = gaps.get(first_words(leaf.first_page().opening, leaf.last_page().catchword))
-      else continue
+    alike =
+      gaps.get(first_words(leaf.first_page().opening, leaf.last_page().catchword)) else continue
     [gap] = alike.filter(it => fits_at(leaves, at, it)) else continue
     joins = [link(leaves, at - 1, at), link(leaves, at, at + 1)].count(it => it == :agrees)
     if joins == 2 and at + 1 + found.size < leaves.size { continue }
