@@ -1,7 +1,13 @@
 // Repeats in lists that give only each front's opening words and each back's catchword.
 import test_tabs { css }
 import ./cataloger { agree, cases, open_list, order, rescans }
-import ./notation { scanned }
+import ./focus { pages_of }
+import ./manuscript { Judgment, Manuscript }
+import ./notation { Habit, scanned }
+import ./repair { Repair }
+import ./repeats { keeping_other_copies }
+import ./review { Review, review }
+import ./typed_list { read_list }
 
 test "a repeated leaf is set aside, and doesn't hide a skipped one" with test_tabs {
   tab = open_list(scanned("1*3 2 2 3 5 6.", :bare_backs))
@@ -24,4 +30,86 @@ test "a repeated opening is set aside" with test_tabs {
 test "leaves with no words at all aren't repeats" with test_tabs {
   tab = open_list(scanned("1*2 2.", :bare_backs) + "\n005|a\n006|b\n007|a\n008|b")
   expect tab.is_visible("No breaks were found")
+}
+
+fn reviewed(list: Str, judgments: [Judgment] = []) -> Review {
+  review(Manuscript { title: "", scans: read_list(list).scans, judgments })
+}
+
+// Every way of agreeing to each repeat that's proposed.
+fn choices(checked: Review) -> List<Repair> {
+  var found = List<Repair>()
+  for case in checked.queue {
+    if case.advice is :repair(proposal) and proposal.repair.fault == :repeated {
+      found.push(proposal.repair)
+      if keeping_other_copies(checked.book.reading, proposal.repair) is some(other) {
+        found.push(other)
+      }
+    }
+  }
+
+  found
+}
+
+type Place = Int where 0 <= it <= 16
+type Count = Int where 1 <= it <= 3
+
+// The pages of eight leaves, which a last one follows that has no catchword.
+const sound: List<Text> =
+  List.filled_by(16, at => "{at / 2 + 1}{if at % 2 == 0 { "a" } else { "b" }}")
+
+fn expect_same_choices(pages: [Text]) {
+  in_full = reviewed(scanned(pages.join(" ")))
+  bare = reviewed(scanned(pages.join(" "), :bare_backs))
+  expect not choices(in_full).is_empty()
+  expect choices(bare) == choices(in_full) and bare.queue.size == in_full.queue.size
+}
+
+test "going back any number of leaves or openings is proposed as with every word typed" (
+  at: Place,
+  count: Count,
+) {
+  from = at - 2 * count
+  if from >= 0 { expect_same_choices(sound[..at] + sound[from..] + ["9."]) }
+}
+
+test "so is a copy of any leaf, anywhere, and either way round" (
+  of: Place,
+  at: Place,
+  is_back_first: Bool,
+) {
+  leaves = sound.chunks(2).list().map(sides => sides.join(" ")) + ["9."]
+  number = of % 8 + 1
+  spare = if is_back_first { "{number}b {number}a" } else { "{number}" }
+  expect_same_choices(leaves[..at % 10] + [spare] + leaves[at % 10..])
+}
+
+// With so few words, many pages are alike by chance.
+type Word = blank | said | then | king
+type Sides = both | front_only | back_only
+
+fn typed_word(word: Word) -> Str {
+  if word == :blank { "" } else { word.name }
+}
+
+test "agreeing to a repeat leaves another scan with the words of each that's set aside" (
+  leaves: List<(Word, Word, Word?, Sides)>,
+) {
+  var list = ""
+  for at, (opening, catchword, on_back, sides) in leaves.first_items(8) {
+    if sides != :back_only { list.add("{at}a|a|{typed_word(opening)}|\n") }
+    if sides != :front_only {
+      list.add("{at}b|b|{typed_word(on_back else Word.blank)}|{typed_word(catchword)}\n")
+    }
+  }
+
+  for repair in choices(reviewed(list)) {
+    book = reviewed(list, [Judgment { ruling: :accepted(repair) }]).book
+    kept = pages_of(book.reading).map(page => (page.scan.opening, page.scan.catchword))
+    spares = pages_of(book.set_aside).map(page => (page.scan.opening, page.scan.catchword))
+    expect spares.all(words => kept.has(words) and words != ("", ""))
+
+    // Catchwords alone show nothing.
+    expect spares.any(words => words.0 != "")
+  }
 }
