@@ -50,6 +50,11 @@ one manuscript at a time, so save your work to a file before starting another. `
 These are likelihoods, and a single leaf can be cut out too. Where a page has no catchword, a gap
 only shows if its gathering comes up short. The last screen says how many links could be checked.
 
+A list may give only each front's opening words and each back's catchword. A leaf or an opening is
+then a repeat if both of its scans match, the front by its opening words and the back by its
+catchword. One catchword can't show that a single back was scanned twice, so that's queued as a back
+with no front. A scan with no words at all is never a repeat.
+
 The brief left these open, and they were decided as follows.
 
 - Hamza and dots are spelling, and not vowel marks, so الى and إلى make a break. Tatweel,

@@ -54,13 +54,31 @@ pub fn flaw_of(leaf: Leaf) -> Kind? {
 }
 
 // Where pages lack catchwords, a repeat can leave every link intact. It may be of the leaf before,
-// or of an opening, which is the back of the leaf before and the front of the leaf after.
+// or of some openings, each of which is the back of one leaf and the front of the next.
 fn is_seen_twice(leaves: [Leaf], at: Size) -> Bool {
   if at == 0 or break_at_seam(leaves, at) is not none { return false }
   (before, leaf) = (leaves[at - 1], leaves[at])
-  leaf.last_page().repeats(before.last_page())
-    and (leaf.first_page().repeats(before.first_page())
-      or leaves.get(at + 1) is some(after) and leaf.first_page().repeats(after.first_page()))
+  if leaf.last_page().has_words_of(before.last_page())
+      and leaf.first_page().repeats(before.first_page()) {
+    return true
+  }
+
+  reach = if leaf.inner_link() == :agrees { 1 } else { at }
+  for openings in 1..=min(reach, leaves.size - 1 - at) {
+    if goes_back(leaves, at, openings) { return true }
+  }
+
+  false
+}
+
+// Whether the scanning went back by some openings, between the two scans of the leaf at `at`.
+fn goes_back(leaves: [Leaf], at: Size, openings: Int) -> Bool {
+  if not leaves[at].last_page().has_words_of(leaves[at - openings].last_page()) { return false }
+  for again in at + 1..at + openings {
+    if not leaves[again].repeats(leaves[again - openings]) { return false }
+  }
+
+  leaves[at].first_page().repeats(leaves[at + openings].first_page())
 }
 
 // Returns the breaks in reading order.

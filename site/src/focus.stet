@@ -3,6 +3,7 @@ import ./book { Step }
 import ./gatherings { Gathering }
 import ./leaves { Leaf, Page }
 import ./repair { Repair }
+import ./repeats { is_scanned_again }
 import ./review { Case, Review }
 
 pub fn pages_of(leaves: [Leaf]) -> List<Page> { leaves.flat_map(leaf => leaf.pages()) }
@@ -26,13 +27,23 @@ fn position(leaves: [Leaf], name: Str) -> Size {
 // The scans that stay, of the pages that a repair would set aside as repeats.
 pub fn twins(leaves: [Leaf], repair: Repair) -> List<Text> {
   if repair.fault != :repeated { return [] }
-  spares = pages_reworked(leaves, repair)
-  spare_names = Set.of(spares.map(page => page.scan.name))
-  pages_of(leaves)
-    .filter(
-      page => not spare_names.has(page.scan.name) and spares.any(spare => page.repeats(spare))
-    )
-    .map(page => page.scan.name)
+  spares = repair.steps.filter_map(step => if step is :set_aside(name) {
+    Int(position(leaves, name))
+  } else {
+    none
+  })
+
+  var names = List<Text>()
+  for at, leaf in leaves {
+    if spares.has(at) { continue }
+    for page in leaf.pages() {
+      if spares.any(spare => is_scanned_again(leaves, spares, page, at, spare)) {
+        names.push(page.scan.name)
+      }
+    }
+  }
+
+  names
 }
 
 // The scans to point at in a diagram. There are none if it has absent leaves to point at instead.

@@ -1,7 +1,7 @@
 // Lays the leaves out in gatherings of folded sheets, and works out where absent leaves would be.
 import ./book { Book }
 import ./breaks { Break, break_at_end, break_at_seam, break_in_leaf }
-import ./leaves { Leaf }
+import ./leaves { Leaf, Page }
 import ./scans { Sheets }
 import ./shortfall { Opening, share_out }
 
@@ -40,7 +40,7 @@ data Stretch { start: Int, end: Int, sheets: Sheets, is_marked: Bool }
 // `gaps` are the breaks at which leaves may be absent.
 pub fn gather(book: Book, gaps: Set<Break>) -> List<Gathering> {
   var gatherings = List<Gathering>()
-  for stretch in stretches(book) {
+  for stretch in stretches(book.reading, marks_in(book)) {
     // A gap between two gatherings may already have been put down to the earlier one.
     is_start_explained = gatherings.last()?.slots.last() is some(:missing(_))
     (basis, groups) = lay_out(book.reading, stretch, gaps, is_start_explained)
@@ -57,11 +57,11 @@ pub fn gather(book: Book, gaps: Set<Break>) -> List<Gathering> {
   gatherings
 }
 
-fn stretches(book: Book) -> List<Stretch> {
-  marks = book.reading.map(leaf => mark_of(leaf, book.set_aside))
-  first_mark = marks.filter_map(mark => mark).first() else usual_sheets
+fn stretches(leaves: [Leaf], marks: Marks) -> List<Stretch> {
+  on_leaves = leaves.map(leaf => mark_of(leaf, marks))
+  first_mark = on_leaves.filter_map(mark => mark).first() else usual_sheets
   var found = List<Stretch>()
-  for at, mark in marks {
+  for at, mark in on_leaves {
     if mark is none and edit found.last() is some(current) {
       current.end += 1
     } else {
@@ -77,16 +77,45 @@ fn stretches(book: Book) -> List<Stretch> {
   found
 }
 
-// The mark may have been typed on a copy of the leaf that has since been set aside.
-fn mark_of(leaf: Leaf, set_aside: [Leaf]) -> Sheets? {
-  if leaf.sheets() is some(sheets) { return sheets }
-  for spare in set_aside {
-    if spare.sheets() is none { continue }
-    marked = spare.pages().first_where(page => page.scan.sheets is not none) else continue
-    if leaf.has_twin_of(marked) { return marked.scan.sheets }
+// The number of sheets on each scan that starts a gathering, by the scan's name.
+type Marks = Map<Text, Sheets>
+
+// A mark may have been typed on a copy that has since been set aside.
+fn marks_in(book: Book) -> Marks {
+  var marks = Marks()
+  for leaf in book.reading {
+    for page in leaf.pages() {
+      if page.scan.sheets is some(sheets) { marks[page.scan.name] = sheets }
+    }
   }
 
-  none
+  for spare in book.set_aside {
+    for page in spare.pages() {
+      sheets = page.scan.sheets else continue
+      heir = heir_of(book, spare, page) else continue
+      _ = marks.get_or_insert(heir, sheets)
+    }
+  }
+
+  marks
+}
+
+// The scan that stands for a page that's set aside. Several fronts may open with the same word, and
+// then it's the one on a copy of the whole leaf, or else the one that was scanned nearest to it.
+fn heir_of(book: Book, spare: Leaf, page: Page) -> Text? {
+  leaves = book.paired
+  own = leaves.find_where(leaf => leaf.name() == spare.name()) else panic("every leaf was paired")
+  at = try List
+    .filled_by(leaves.size, at => at)
+    .filter(at => leaves[at].has_twin_of(page) or leaves[at].repeats(spare))
+    .filter(at => book.set_aside.all(other => other.name() != leaves[at].name()))
+    .min_by(at => (not leaves[at].repeats(spare), (at - own).abs()))
+
+  leaves[at].pages().first_where(it => it.has_words_of(page))?.scan.name
+}
+
+fn mark_of(leaf: Leaf, marks: Marks) -> Sheets? {
+  marks.get(leaf.name()) else marks.get(try leaf.second?.scan.name)
 }
 
 fn lay_out(

@@ -1,5 +1,6 @@
 import ./breaks { find_breaks }
-import ./notation { listed, whole }
+import ./notation { listed, scanned, whole }
+import ./typed_list { read_list }
 
 fn gathered(book: Book) -> List<Gathering> {
   gather(book, Set.of(find_breaks(book.reading).filter(it => it.from != it.to)))
@@ -69,6 +70,13 @@ test "so does a mark in an opening that was scanned twice" {
   book =
     Book(listed("1a*1 1b 2a 2b 3a*1 2b' 3a' 3b")).after([:set_aside("3a")]) else panic("it's there")
   expect gathered(book).map(gathering => gathering.basis) == [Basis.counted, :counted]
+}
+
+test "and it goes to that page alone, though other fronts open with the same word" {
+  list =
+    scanned("1*1 2 3 4a*2 3b 4 5 6 7.", :bare_backs).replace("w2a", "w4a").replace("w6a", "w4a")
+  book = Book(read_list(list).scans).after([:set_aside("007")]) else panic("it's there")
+  expect gathered(book).map(gathering => gathering.slots[0].scans()[0]) == ["001", "009"]
 }
 
 type Few = Int where 1 <= it <= 4

@@ -23,6 +23,14 @@ pub fn Page.repeats(self, other: Page) -> Bool {
   compare(@opening, other.opening) == :agrees and @catchword == other.catchword
 }
 
+// Whether a catchword is all that was typed for this page, as it often is for a back.
+pub fn Page.is_bare(self) -> Bool { @opening.is_blank() and not @catchword.is_blank() }
+
+// Many pages end with the same catchword, so for bare ones this alone doesn't show a repeat.
+pub fn Page.has_words_of(self, other: Page) -> Bool {
+  @catchword == other.catchword and (@repeats(other) or (@is_bare() and other.is_bare()))
+}
+
 // `first` and `second` are in the order of scanning. There's no second if only one side was
 // scanned.
 pub data Leaf { first: Page, second: Page?, is_turned: Bool = false }
@@ -51,6 +59,17 @@ pub fn Leaf.last_page(self) -> read Page {
 
 pub fn Leaf.has_twin_of(self, page: Page) -> Bool {
   @first_page().repeats(page) or @last_page().repeats(page)
+}
+
+pub fn Leaf.has_words_of(self, page: Page) -> Bool {
+  @first_page().has_words_of(page) or @last_page().has_words_of(page)
+}
+
+// Whether the two look like scans of the same leaf, the same way round.
+pub fn Leaf.repeats(self, other: Leaf) -> Bool {
+  @missing_side() == other.missing_side()
+    and @first_page().repeats(other.first_page())
+    and @last_page().has_words_of(other.last_page())
 }
 
 pub fn Leaf.missing_side(self) -> Side? {

@@ -10,6 +10,10 @@ type Index = Map<(Text, Key), List<Int>>
 
 fn index_key(page: Page) -> (Text, Key) { (page.opening.first_word(), page.catchword) }
 
+fn holders_of(index: Index, page: Page) -> [Int] {
+  index.get(index_key(page)) else panic("every page is in the index")
+}
+
 // A run of repeats starts at a break, or else at the start of the book or after the end of its
 // text. Later runs come first, so that where nothing else decides, it's the earlier scans that are
 // kept.
@@ -26,7 +30,7 @@ pub fn find_repeats(leaves: [Leaf]) -> List<Candidate> {
       or break_in_leaf(leaves, start) is not none
     may_follow_text = has_loose_end and break_at_end(leaves[..start]) is none
     if not is_suspect and not may_follow_text { continue }
-    end = end_of_run(leaves, index, start)
+    end = end_of_evidence(leaves, index, start, end_of_run(leaves, index, start))
     if end == start { continue }
     run = setting_aside(leaves, start, end)
     is_mend = is_suspect and run.breaks_mended(leaves) > 0
@@ -36,15 +40,15 @@ pub fn find_repeats(leaves: [Leaf]) -> List<Candidate> {
   found
 }
 
-// A run goes on until the text joins up without it, for as long as each of its pages has a twin
-// that's outside it.
+// A run goes on until the text joins up without it, for as long as each of its pages has its
+// words on a leaf that's outside it.
 fn end_of_run(leaves: [Leaf], index: Index, start: Int) -> Int {
   var limit = leaves.size
   for at in start..leaves.size {
     for page in leaves[at].pages() {
-      holders = index.get(index_key(page)) else panic("every page is in the index")
-      if holders.any(it => it < start and leaves[it].has_twin_of(page)) { continue }
-      limit = min(limit, holders.last_where(it => leaves[it].has_twin_of(page)) else at)
+      holders = holders_of(index, page)
+      if holders.any(it => it < start and leaves[it].has_words_of(page)) { continue }
+      limit = min(limit, holders.last_where(it => leaves[it].has_words_of(page)) else at)
     }
 
     if at >= limit { return at }
@@ -52,6 +56,30 @@ fn end_of_run(leaves: [Leaf], index: Index, start: Int) -> Int {
   }
 
   leaves.size
+}
+
+// Cuts a run short before any bare back that has only its catchword to show that it's a repeat.
+fn end_of_evidence(leaves: [Leaf], index: Index, start: Int, end: Int) -> Int {
+  run = List.filled_by(end - start, offset => start + offset)
+  doubtful = run.first_where(at => {
+    leaves[at].pages().any(page => {
+      page.is_bare()
+        and holders_of(index, page)
+          .all(it => start <= it < end or not is_scanned_again(leaves, run, page, at, it))
+    })
+  })
+
+  if doubtful is some(at) { end_of_evidence(leaves, index, start, at) } else { end }
+}
+
+// Whether a page of the leaf `at` is on the `other` leaf too. For a bare back, a front has to have
+// been scanned twice with it: its own, or the one that faces it, of which one copy is `spare`.
+pub fn is_scanned_again(leaves: [Leaf], spare: [Int], page: Page, at: Int, other: Int) -> Bool {
+  if not leaves[other].has_words_of(page) { return false }
+  if leaves[at].pages().any(side => leaves[other].has_twin_of(side)) { return true }
+  max(at, other) + 1 < leaves.size
+    and leaves[at + 1].first_page().repeats(leaves[other + 1].first_page())
+    and (spare.has(at + 1) or spare.has(other + 1))
 }
 
 fn setting_aside(leaves: [Leaf], start: Int, end: Int) -> Candidate {
@@ -69,7 +97,7 @@ pub fn are_all_spare(leaves: [Leaf], positions: [Int]) -> Bool {
   spare = Set.of(positions)
   kept = List.filled_by(leaves.size, at => at).filter(at => not spare.has(at))
   positions.all(at => {
-    leaves[at].pages().all(page => kept.any(other => leaves[other].has_twin_of(page)))
+    leaves[at].pages().all(page => kept.any(other => leaves[other].has_words_of(page)))
   })
 }
 
@@ -81,17 +109,11 @@ pub fn keeping_other_copies(leaves: [Leaf], repair: Repair) -> Repair? {
     :set_aside(name) = step else return none
     spare = try leaves.first_where(leaf => leaf.name() == name)
     twin = try leaves.first_where(
-      leaf => are_twins(leaf, spare) and not repair.steps.has(:set_aside(leaf.name()))
+      leaf => leaf.repeats(spare) and not repair.steps.has(:set_aside(leaf.name()))
     )
 
     steps.append([:move(name, name, twin.name()), :set_aside(twin.name())])
   }
 
   Repair { fault: :repeated, steps }
-}
-
-fn are_twins(a: Leaf, b: Leaf) -> Bool {
-  a.missing_side() == b.missing_side()
-    and a.first_page().repeats(b.first_page())
-    and a.last_page().repeats(b.last_page())
 }

@@ -23,13 +23,23 @@ test "a copy that's out of place is the one to go, even if it came first" (habit
 
 test "a repeated opening, or a single side, is set aside" (habit: Habit) {
   expect repeats_in("1a 1b 2a 1b' 2a' 2b", habit) == "2a 1b'"
-  expect repeats_in("1a 1b 1b' 2a 2b", habit) == "1b'"
+  expect repeats_in("1a 1b 1b' 2a 2b", habit)
+    == if habit == :bare_backs { none } else { some("1b'") }
   expect repeats_in("1a 1b 2a 2a' 2b", habit) == "2a"
 }
 
 test "a leaf with a page of its own is never set aside, nor are blank leaves" (habit: Habit) {
   expect repeats_in("1a 1b 2a 2b 2a' 5b 6a 6b", habit) is none
   expect not Page(blank("1")).repeats(Page(blank("2")))
+}
+
+test "a bare back isn't taken for a repeat on the word of its catchword alone" {
+  expect repeats_in("1a 1b 2a 2b 3a 3b 2a' 5b=p2a 7a 7b", :bare_backs) is none
+  expect repeats_in("1a 1b 2a 2b 2a' 2b' 2b'' 3a 3b", :bare_backs) == "2a' 2b'"
+}
+
+test "a bare opening that was scanned again later is set aside whole" {
+  expect repeats_in("1a 1b 2a 2b 1b' 2a' 3a 3b", :bare_backs) == "1b' | 2a'"
 }
 
 fn blank(name: Str) -> scans.Scan {
