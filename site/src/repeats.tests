@@ -54,3 +54,10 @@ test "the other copy can be kept instead, in the right place" {
   expect written(repaired.reading) == "1a 1b | 2a' 2b' | 3a 3b"
   expect written(repaired.set_aside) == "2a 2b"
 }
+
+test "of several later copies, the last is kept instead" (habit: Habit) {
+  book = Book(listed("1a 1b 1a' 1b' 1a'' 1b'' 2a 2b", habit))
+  repair = Repair { fault: :repeated, steps: [:set_aside("1a'"), :set_aside("1a''")] }
+  other = keeping_other_copies(book.reading, repair) else panic("they're whole copies")
+  expect book.after(other.steps).map(it => written(it.reading)) == "1a'' 1b'' | 2a 2b"
+}
