@@ -102,9 +102,10 @@ pub fn are_all_spare(leaves: [Leaf], positions: [Int]) -> Bool {
 }
 
 // A second scan is often the better one. So if a repair sets aside whole copies of other leaves,
-// this returns the repair that keeps those copies in place of the others.
+// this returns the repair that keeps those copies in place of the others. Of several copies of one
+// leaf, it keeps the last.
 pub fn keeping_other_copies(leaves: [Leaf], repair: Repair) -> Repair? {
-  var steps = List<Step>()
+  var steps = List<Step>(), replaced_by = Map<Text, Text>()
   for step in repair.steps {
     :set_aside(name) = step else return none
     spare = try leaves.first_where(leaf => leaf.name() == name)
@@ -112,7 +113,9 @@ pub fn keeping_other_copies(leaves: [Leaf], repair: Repair) -> Repair? {
       leaf => leaf.repeats(spare) and not repair.steps.has(:set_aside(leaf.name()))
     )
 
-    steps.append([:move(name, name, twin.name()), :set_aside(twin.name())])
+    earlier: Text = replaced_by.get(twin.name()) else twin.name()
+    steps.append([:move(name, name, earlier), :set_aside(earlier)])
+    replaced_by[twin.name()] = name
   }
 
   Repair { fault: :repeated, steps }
