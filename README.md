@@ -85,6 +85,10 @@ These are proved, for every list and every series of judgments.
   tested. Nothing is rearranged before the first judgment. (breaks.stet, review.stet)
 - **A book doesn't end on a catchword unnoticed.** The queue is never empty while the last page of
   the reading order has a catchword, unless that break has been judged. (breaks.stet, review.stet)
+- **Agreeing to a repeat never sets aside the only scan that has those words,** whichever copy is
+  kept. Another scan stays that has the same catchword, and the same opening words as far as the
+  shorter opening goes. That's checked on every proposal, and the check is proved. It isn't made
+  again if scans are corrected or removed later. (repeats.stet, review.stet, book.stet)
 - **An old loss** is never proposed or recorded for a break inside a leaf or for a missing side, and
   is only proposed between counted gatherings. Deciding which are counted is only tested.
   (gaps.stet)

@@ -64,6 +64,11 @@ pub fn Book.links_checked(self) -> (Int, Int) {
 pub fn Book.after(self, steps: [Step]) -> Book? {
   claim if result is some(book) { book.paired == @paired }
 
+  // A leaf is only set aside by a step that names it.
+  claim if result is some(book) {
+    every leaf in book.set_aside { @set_aside.has(leaf) or steps.has(:set_aside(leaf.name())) }
+  }
+
   var book = copy self
   for step in steps {
     book.apply(step) catch _ { return none }
@@ -74,6 +79,9 @@ pub fn Book.after(self, steps: [Step]) -> Book? {
 
 fn Book.apply(edit self, step: Step) {
   claim @paired == old @paired
+  claim every leaf in @set_aside {
+    (old @set_aside).has(leaf) or step == :set_aside(leaf.name())
+  }
 
   match step {
     :turn(name) => @turn(@position_of(name))

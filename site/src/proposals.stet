@@ -1,8 +1,9 @@
 // Chooses which repairs to put to the cataloger.
+import ./book { Step }
 import ./breaks { Break, break_at_seam }
 import ./leaves { Leaf }
 import ./repair { Candidate, Repair }
-import ./repeats { are_all_spare, find_repeats }
+import ./repeats { are_all_spare, fewer_steps_lose_no_words, find_repeats, loses_no_words }
 import ./strays { Filler, find_fillers, find_misplaced, find_reversed }
 
 // A repair, with the breaks that it would undo and the seams that it would cut. If it moves a leaf
@@ -12,11 +13,15 @@ pub data Proposal { repair: Repair, breaks: List<Break>, seams: List<Int>, fills
 // Gaps are filled first. Of the other repairs, those that mend the most are chosen first, and no
 // two touch the same seam. So each can be accepted or declined without the others.
 pub fn propose(leaves: [Leaf], declined: [Repair]) -> List<Proposal> {
+  claim every proposal in result {
+    if proposal.repair.fault == :repeated { loses_no_words(leaves, proposal.repair.steps) }
+  }
+
   repeats = find_repeats(leaves)
   fillers = choose_fillers(leaves, declined, repeats)
   candidates = repeats + find_reversed(leaves) + find_misplaced(leaves)
   merits = candidates.map(it => (it.breaks_mended(leaves), it.links_gained(leaves)))
-  var taken = Set<Int>(), spares = List<Int>()
+  var taken = Set<Int>(), spares = List<Step>()
   var chosen = fillers.map(it => proposing(leaves, it.move, break_at_seam(leaves, it.gap)))
   for index in merits.sorted_indexes((a, b) => a > b) {
     candidate = candidates[index]
@@ -24,8 +29,9 @@ pub fn propose(leaves: [Leaf], declined: [Repair]) -> List<Proposal> {
     if fillers.any(filler => is_in_the_way(candidate, filler)) { continue }
     if candidate.repair.fault == :repeated {
       // Two stray copies would each be proposed as a repeat of the other.
-      if not are_all_spare(leaves, copy spares + candidate.reworked) { continue }
-      spares.extend(candidate.reworked)
+      if not are_all_spare(leaves, copy spares + candidate.repair.steps) { continue }
+      proof fewer_steps_lose_no_words(leaves, spares, candidate.repair.steps)
+      spares.extend(candidate.repair.steps)
     }
 
     for seam in candidate.seams { taken.add(seam) }

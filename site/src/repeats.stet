@@ -3,7 +3,7 @@ import ./book { Step }
 import ./breaks { break_at_end, break_at_seam, break_in_leaf }
 import ./leaves { Leaf, Page }
 import ./repair { Candidate, Repair, link }
-import ./words { Key }
+import ./words { Key, compare }
 
 // The positions of the leaves that have a page with this first word and this catchword.
 type Index = Map<(Text, Key), List<Int>>
@@ -92,19 +92,56 @@ fn setting_aside(leaves: [Leaf], start: Int, end: Int) -> Candidate {
   }
 }
 
-// Whether each page of the leaves at these positions would still have a scan without them.
-pub fn are_all_spare(leaves: [Leaf], positions: [Int]) -> Bool {
-  spare = Set.of(positions)
-  kept = List.filled_by(leaves.size, at => at).filter(at => not spare.has(at))
-  positions.all(at => {
-    leaves[at].pages().all(page => kept.any(other => leaves[other].has_words_of(page)))
+// Each page that the steps set aside has its words on a leaf that they don't.
+pub spec fn loses_no_words(leaves: [Leaf], steps: [Step]) -> Bool {
+  every spare in leaves {
+    if steps.has(:set_aside(spare.name())) {
+      is_kept(leaves, steps, spare.first_page()) and is_kept(leaves, steps, spare.last_page())
+    }
+  }
+}
+
+spec fn is_kept(leaves: [Leaf], steps: [Step], page: Page) -> Bool {
+  any leaf in leaves {
+    not steps.has(:set_aside(leaf.name()))
+      and (reads_alike(leaf.first_page(), page) or reads_alike(leaf.last_page(), page))
+  }
+}
+
+// The catchwords are the same, and so are the openings, as far as the shorter one goes. A page
+// with no opening is only like another that has none, and one with no words is like no other.
+spec fn reads_alike(a: Page, b: Page) -> Bool {
+  a.catchword == b.catchword
+    and if a.opening.is_blank() or b.opening.is_blank() {
+      a.opening.is_blank() and b.opening.is_blank() and not a.catchword.is_blank()
+    } else {
+      compare(a.opening, b.opening) == :agrees
+    }
+}
+
+// Whether each page that the steps set aside would still have a scan.
+pub fn are_all_spare(leaves: [Leaf], steps: [Step]) -> Bool {
+  claim result == loses_no_words(leaves, steps)
+
+  spares = leaves.filter(leaf => steps.has(:set_aside(leaf.name())))
+  kept = leaves.filter(leaf => not steps.has(:set_aside(leaf.name())))
+  spares.all(spare => {
+    kept.any(leaf => leaf.has_words_of(spare.first_page()))
+      and kept.any(leaf => leaf.has_words_of(spare.last_page()))
   })
+}
+
+pub proof fn fewer_steps_lose_no_words(leaves: [Leaf], others: [Step], steps: [Step]) {
+  require loses_no_words(leaves, others + steps)
+  claim loses_no_words(leaves, steps)
 }
 
 // A second scan is often the better one. So if a repair sets aside whole copies of other leaves,
 // this returns the repair that keeps those copies in place of the others. Of several copies of one
 // leaf, it keeps the last.
 pub fn keeping_other_copies(leaves: [Leaf], repair: Repair) -> Repair? {
+  claim if result is some(other) { loses_no_words(leaves, other.steps) }
+
   var steps = List<Step>(), replaced_by = Map<Text, Text>()
   for step in repair.steps {
     :set_aside(name) = step else return none
@@ -118,5 +155,5 @@ pub fn keeping_other_copies(leaves: [Leaf], repair: Repair) -> Repair? {
     replaced_by[twin.name()] = name
   }
 
-  Repair { fault: :repeated, steps }
+  if are_all_spare(leaves, steps) { Repair { fault: :repeated, steps } } else { none }
 }

@@ -7,6 +7,7 @@ import ./leaves { scans_of }
 import ./manuscript { Judgment, Manuscript, Ruling }
 import ./proposals { Proposal, propose }
 import ./repair { Repair }
+import ./repeats { loses_no_words }
 
 pub type Advice = repair(Proposal) | judge(Reason)
 
@@ -52,6 +53,13 @@ pub fn review(manuscript: Manuscript) -> Review {
   claim if result.queue.is_empty() and result.book.reading.last() is some(last) {
     last.last_page().catchword.is_blank()
       or verdict_on(manuscript.judgments, loose_end_of(last)) is not none
+  }
+
+  // Agreeing to a repeat never sets aside the only scan that has those words.
+  claim every case in result.queue {
+    if case.advice is :repair(proposal) and proposal.repair.fault == :repeated {
+      loses_no_words(result.book.reading, proposal.repair.steps)
+    }
   }
 
   (book, applied) = replay(manuscript)
@@ -136,6 +144,9 @@ fn shortfalls_of(gatherings: [Gathering]) -> List<Break> {
 
 fn cases(book: Book, gatherings: [Gathering], proposals: [Proposal], open: [Break]) -> List<Case> {
   claim every found in open { result.any(case => case.covers(found)) }
+  claim every case in result {
+    if case.advice is :repair(proposal) { proposals.has(proposal) }
+  }
 
   var queue = List<Case>()
   for found in open {

@@ -84,7 +84,7 @@ fn is_convincing(leaves: [Leaf], candidate: Candidate, links_needed: Int) -> Boo
 
 // A whole leaf that fits just one gap, on both sides. `is_joined` if the text also runs into it or
 // on from it where it stands.
-pub data Filler { gap: Int, is_joined: Bool, move: Candidate }
+pub data Filler { gap: Int, is_joined: Bool, move: Candidate } where move.repair.fault == :misplaced
 
 // Works back from the end of the book. A leaf that's joined to both of its neighbors is in its
 // place, unless all the leaves after it are fillers too.
