@@ -61,7 +61,9 @@ The brief left these open, and they were decided as follows.
   punctuation and letter case are ignored, and so are Hebrew and Syriac points.
 - Words are compared whole, for as many as both the catchword and the opening have.
 - When two leaves are turned at once, the scans on each side look like one leaf. They move together
-  until the pages between them are inserted.
+  until the pages between them are inserted. If **Sheets** is on the side b, each is drawn and
+  counted in its own gathering, unless the earlier one is complete without its scan. Where the side
+  a has no catchword, that mark shows the skipped opening if the earlier gathering comes up short.
 - Page numbers in the reading order count the leaves that were scanned, and aren't a foliation.
 - Judgments refer to scans by name. One lapses while its scans or its break are gone.
 - In a downloaded file, a cell that a spreadsheet would run as a formula gets a `'` in front.

@@ -1,8 +1,9 @@
 // Says why the page proposes what it does.
 import ./breaks { Break }
 import ./focus { twins }
-import ./gaps { Reason, gathering_of }
+import ./gaps { Reason, gathering_of, page_named }
 import ./gatherings { Gathering }
+import ./leaves { Leaf }
 import ./proposals { Proposal }
 import ./review { Case, Review }
 import ./wording { describe_repair, place_of }
@@ -10,7 +11,8 @@ import ./wording { describe_repair, place_of }
 pub fn explain(review: Review, case: Case) -> Text {
   match case.advice {
     :repair(proposal) => explain_repair(review, proposal)
-    :judge(reason) => "{symptom(case.first)} {weighing(review.gatherings, case.first, reason)}"
+    :judge(reason) =>
+      "{symptom(review.book.reading, case.first)} {weighing(review.gatherings, case.first, reason)}"
   }
 }
 
@@ -27,10 +29,13 @@ fn explain_repair(review: Review, proposal: Proposal) -> Text {
   "{evidence} The proposal is to {steps}, and the diagram shows the result."
 }
 
-fn symptom(gap: Break) -> Text {
+fn symptom(leaves: [Leaf], gap: Break) -> Text {
   match gap.kind {
     :between_leaves => "The catchword on {gap.from} doesn't open {gap.to}."
     :past_the_end => "{gap.from} ends with a catchword, and no scan follows it."
+    :within_leaf
+      if page_named(leaves, gap.from).link_to(page_named(leaves, gap.to)) == :unchecked =>
+        "A gathering starts at {gap.to}, which should be the back of {gap.from}."
     :within_leaf =>
       "The catchword on {gap.from} doesn't open {gap.to}, which should be its own back."
     :no_front | :no_back => "The list has no scan of {place_of(gap)}."

@@ -37,13 +37,18 @@ pub fn Slot.holds(self, scan: Str) -> Bool {
 // The leaves from one mark in the list to the next.
 data Stretch { start: Int, end: Int, sheets: Sheets, is_marked: Bool }
 
+// How many more leaves its sheets could hold.
+fn Stretch.room(self) -> Int { 2 * @sheets - (@end - @start) }
+
 // `gaps` are the breaks at which leaves may be absent.
 pub fn gather(book: Book, gaps: Set<Break>) -> List<Gathering> {
+  marks = marks_in(book)
+  leaves = parted_at_marks(book.reading, marks, gaps)
   var gatherings = List<Gathering>()
-  for stretch in stretches(book.reading, marks_in(book)) {
+  for stretch in stretches(leaves, marks) {
     // A gap between two gatherings may already have been put down to the earlier one.
     is_start_explained = gatherings.last()?.slots.last() is some(:missing(_))
-    (basis, groups) = lay_out(book.reading, stretch, gaps, is_start_explained)
+    (basis, groups) = lay_out(leaves, stretch, gaps, is_start_explained)
     for slots in groups {
       gatherings.push(Gathering {
         number: gatherings.size + 1,
@@ -55,6 +60,45 @@ pub fn gather(book: Book, gaps: Set<Break>) -> List<Gathering> {
   }
 
   gatherings
+}
+
+// If a gathering starts at a side b with a gap before it, the side a that was scanned with it is on
+// the last leaf of the gathering before, unless that's complete without it.
+fn parted_at_marks(leaves: [Leaf], marks: Marks, gaps: Set<Break>) -> List<Leaf> {
+  var parted = List<Leaf>(), is_after_full = false
+  for stretch in stretches(leaves, marks) {
+    leaf = leaves[stretch.start]
+    if not is_after_full and break_at_mark(leaf, marks) is some(gap) and gaps.has(gap) {
+      parted.append(leaf.pages().map(page => Leaf { first: page, second: none }))
+    } else {
+      parted.push(leaf)
+    }
+
+    parted.extend(leaves[stretch.start + 1..stretch.end])
+    is_after_full = stretch.is_marked and stretch.room() == 0
+  }
+
+  parted
+}
+
+// The break that a leaf would have, if it's marked on its side b alone.
+fn break_at_mark(leaf: Leaf, marks: Marks) -> Break? {
+  (from, back) = (leaf.name(), (try leaf.second).scan)
+  if leaf.is_turned or back.side != :verso or marks.has(from) or not marks.has(back.name) {
+    return none
+  }
+
+  Break { kind: :within_leaf, from, to: back.name }
+}
+
+// Where a front has no catchword, an opening that was skipped between two gatherings only shows as
+// a shortfall in one and a mark on a side b in the next.
+pub fn breaks_at_marks(book: Book, shortfalls: [Break]) -> List<Break> {
+  (leaves, marks) = (book.reading, marks_in(book))
+  shortfalls.filter_map(short => {
+    next = try leaves.get((try leaves.find_where(leaf => leaf.has_scan(short.to))) + 1)
+    if next.inner_link() == :unchecked { break_at_mark(next, marks) } else { none }
+  })
 }
 
 fn stretches(leaves: [Leaf], marks: Marks) -> List<Stretch> {
@@ -124,8 +168,7 @@ fn lay_out(
   gaps: Set<Break>,
   is_start_explained: Bool,
 ) -> (Basis, List<List<Slot>>) {
-  size = 2 * stretch.sheets
-  room = size - (stretch.end - stretch.start)
+  (size, room) = (2 * stretch.sheets, stretch.room())
   if stretch.is_marked and room >= 0 {
     var (present, openings) = survey(leaves, stretch, gaps, room, is_start_explained)
     openings.append(edge_openings(leaves, stretch, gaps, present.size, openings.is_empty()))

@@ -51,6 +51,13 @@ test "two scans with a gap between them are halves of two leaves, if there's roo
   expect drawn("1a*1 1b 2a=slip 2b") == ["counted: 1a 2a"]
 }
 
+test "a mark on a side b parts it from the side a before, unless the leaves add up without that" {
+  expect drawn("1a*1 1b 2a 3b*1 4a 4b") == ["counted: 1a 2a", "counted: /3b 4a"]
+  expect drawn("2a 3b*1 4a 4b") == ["assumed: 2a .", "counted: /3b 4a"]
+  expect drawn("1a*1 1b 2a 2b 3a=slip 3b*1 4a 4b") == ["counted: 1a 2a", "counted: 3a 4a"]
+  expect drawn("1a*1 1b 3a 3b*1 4a 4b") == ["counted: 1a ?", "counted: 3a 4a"]
+}
+
 test "a gathering can be short with no catchword to show where" {
   expect drawn("1a*1 1b 2a 2b 3a*1 3b= 5a*1 5b")[1] == "counted: 3a !"
 }

@@ -2,7 +2,7 @@
 import ./book { Book }
 import ./breaks { Break, find_breaks, loose_end_of }
 import ./gaps { Finding, Reason, Verdict, diagnose, is_misspelling }
-import ./gatherings { Gathering, gather }
+import ./gatherings { Gathering, breaks_at_marks, gather }
 import ./leaves { scans_of }
 import ./manuscript { Judgment, Manuscript, Ruling }
 import ./proposals { Proposal, propose }
@@ -68,8 +68,7 @@ pub fn review(manuscript: Manuscript) -> Review {
   proposals = propose(book.reading, declined(applied))
     .filter(proposal => proposal.fills is not none or proposal.breaks.any(found => open.has(found)))
 
-  gatherings = gather_as_proposed(book, proposals, applied)
-  shortfalls = shortfalls_of(gatherings)
+  (gatherings, shortfalls) = gather_as_proposed(book, proposals, applied)
   standing = breaks + shortfalls
   open_shortfalls = shortfalls.filter(found => verdict_on(applied, found) is none)
   Review {
@@ -117,7 +116,12 @@ fn is_about(judgment: Judgment, breaks: [Break]) -> Bool {
   judgment.ruling is not :settled(finding) or breaks.has(finding.gap)
 }
 
-fn gather_as_proposed(book: Book, proposals: [Proposal], judgments: [Judgment]) -> List<Gathering> {
+// Returns the gatherings, and the breaks that only their counts show.
+fn gather_as_proposed(
+  book: Book,
+  proposals: [Proposal],
+  judgments: [Judgment],
+) -> (List<Gathering>, List<Break>) {
   var proposed = book
   for proposal in proposals {
     proposed = proposed.after(proposal.repair.steps) else continue
@@ -129,7 +133,12 @@ fn gather_as_proposed(book: Book, proposals: [Proposal], judgments: [Judgment]) 
     verdict != :no_fault
   })
 
-  gather(proposed, Set.of(gaps))
+  var gatherings = gather(proposed, Set.of(gaps))
+  at_marks = breaks_at_marks(proposed, shortfalls_of(gatherings))
+  more_gaps = at_marks.filter(gap => verdict_on(judgments, gap) != Verdict.no_fault)
+  if not more_gaps.is_empty() { gatherings = gather(proposed, Set.of(gaps + more_gaps)) }
+  shortfalls = at_marks + shortfalls_of(gatherings)
+  (gatherings, shortfalls)
 }
 
 fn shortfalls_of(gatherings: [Gathering]) -> List<Break> {
