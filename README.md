@@ -64,6 +64,8 @@ The brief left these open, and they were decided as follows.
   until the pages between them are inserted. If **Sheets** is on the side b, each is drawn and
   counted in its own gathering, unless the earlier one is complete without its scan. Where the side
   a has no catchword, that mark shows the skipped opening if the earlier gathering comes up short.
+- A leaf that joins on to both of its neighbors isn't moved to a gap that it happens to fit, unless
+  it's among the leaves that are being moved from the end.
 - Page numbers in the reading order count the leaves that were scanned, and aren't a foliation.
 - Judgments refer to scans by name. One lapses while its scans or its break are gone.
 - In a downloaded file, a cell that a spreadsheet would run as a formula gets a `'` in front.
@@ -100,8 +102,9 @@ These are proved, for every list and every series of judgments.
 The rest is only tested: which repair or verdict is proposed, where absent leaves are drawn, the CSV
 files, saving, undo, and all that's on the screen. Generated tests check that any one repeated,
 reversed or misplaced leaf in a sound book is put right, and that following the advice empties the
-queue for a jumbled list. The largest list that's tested has 1,188 scans. None of it has been tried
-on a real manuscript.
+queue for a jumbled list. They also stop the scans at any leaf, put any leaves at the end, skip
+openings anywhere, and compare repeats with and without the backs' opening words. The largest list
+that's tested has 1,188 scans. None of it has been tried on a real manuscript.
 
 ## The code
 

@@ -86,6 +86,16 @@ test "work that's saved to a file opens in another browser" {
     == ["between 004 and 005", "put 011–012 after 009–010, and set 009–010 aside"]
 }
 
+const first_release: [u8] = embed "first_release.json"
+
+test "work from the first release opens with its judgments, and a declined move stays so" {
+  tab = open_tab("/")
+  tab.click("Check your own list")
+  open_file(tab, "work.json", first_release)
+  expect tab.texts(css(".judged strong")) == ["Declined", "Old loss", "Nothing missing"]
+  expect tab.texts(css(".cases small")) == ["after 2b"]
+}
+
 test "a file's list is shown before it's checked, and a file that's unreadable is refused" {
   tab = open_tab("/")
   tab.click("Check your own list")
