@@ -27,11 +27,9 @@ fn position(leaves: [Leaf], name: Str) -> Size {
 // The scans that stay, of the pages that a repair would set aside as repeats.
 pub fn twins(leaves: [Leaf], repair: Repair) -> List<Text> {
   if repair.fault != :repeated { return [] }
-  spares = repair.steps.filter_map(step => if step is :set_aside(name) {
-    Int(position(leaves, name))
-  } else {
-    none
-  })
+  spares = List
+    .filled_by(leaves.size, at => at)
+    .filter(at => repair.steps.has(:set_aside(leaves[at].name())))
 
   var names = List<Text>()
   for at, leaf in leaves {

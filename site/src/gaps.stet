@@ -10,9 +10,10 @@ pub type Verdict = skipped | lost | no_fault
 
 // A lost leaf takes both of its sides with it, so no break inside a leaf can be an old loss.
 pub table can_be(kind: Kind, verdict: Verdict) -> Bool {
-  :between_leaves or :short_gathering or :past_the_end | _ => true
-  _ | :lost => false
-  _ | _     => true
+  :between_leaves or :short_gathering | _     => true
+  :past_the_end                       | _     => true
+  _                                   | :lost => false
+  _                                   | _     => true
 }
 
 claim not can_be(:within_leaf, :lost)

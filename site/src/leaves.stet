@@ -1,6 +1,6 @@
 // Pairs scans into leaves. From here on it's leaves that are turned, moved and set aside, and never
 // single scans, which is what keeps the two sides of a leaf together.
-import ./scans { Scan, Sheets, Side }
+import ./scans { Scan, Side }
 import ./words { Key, Match, compare }
 
 // A scan, with the keys by which its words are compared.
@@ -81,8 +81,6 @@ pub fn Leaf.missing_side(self) -> Side? {
 pub fn Leaf.side_at(self, index: Int) -> Side {
   if index == 0 and @missing_side() != Side.recto { :recto } else { :verso }
 }
-
-pub fn Leaf.sheets(self) -> Sheets? { @first.scan.sheets else @second?.scan.sheets }
 
 // Whether the text runs from the front of this leaf to its back.
 pub fn Leaf.inner_link(self) -> Match {
