@@ -2,11 +2,21 @@
 // themselves are never changed.
 import unicode
 
+part proofs/words
+
 // A comparison is unchecked if one side has no words, as when a page has no catchword.
 pub type Match = agrees | differs | unchecked
 
 // The letters of some words, with a space after each word.
 pub type Key { letters: Text }
+  claim @letters.is_empty() or @letters.bytes.last() == ' '
+
+pub spec fn Key.words(self) -> [[u8]] { words_in(@letters) }
+
+spec fn words_in(letters: [u8]) -> [[u8]] {
+  parts = letters.parts(' ')
+  parts[..parts.size - 1]
+}
 
 const tatweel = '\u{640}'
 const alef_with_wasla = '\u{671}'
@@ -29,18 +39,69 @@ pub fn is_vowel_mark(c: Char) -> Bool {
 }
 
 pub fn Key.new(written: Str) -> Key {
+  claim if is_plain(written) { result.words() == written.word_list() }
+
+  proof plain_letters_are_kept(written)
+  proof utf8_back(text_of(written.char_list()), written)
   key_of_letters(written.char_list().filter(c => not is_vowel_mark(c)))
 }
 
+// Words that have nothing to ignore: just spaces, and letters that Unicode has no simpler form for.
+pub spec fn is_plain(written: Str) -> Bool {
+  unicode.fold_simple(unicode.nfkc(written)) == written
+    and every c in written.char_list() { c == ' ' or plain_letters.has(c) }
+}
+
+pub const plain_letters =
+  "ءآأؤإئابةتثجحخدذرزسشصضطظعغفقكلمنهوىيabcdefghijklmnopqrstuvwxyz".char_list()
+
 fn key_of_letters(chars: [Char]) -> Key {
-  var bare = "", spaced = "", letters = ""
-  for c in chars { bare.push_char(c) }
-  for c in unicode.fold_simple(unicode.nfkc(bare)).chars {
-    if is_ornament(c) { continue }
-    spaced.push_char(if c == alef_with_wasla { 'ا' } else if is_in_word(c) { c } else { ' ' })
+  key_of_spaced(spaced(unicode.fold_simple(unicode.nfkc(text_of(chars)))))
+}
+
+fn text_of(chars: [Char]) -> Text {
+  claim result.char_list() == chars
+
+  var text = ""
+  for c in chars { text.push_char(c) }
+
+  text
+}
+
+// Leaves out the ornaments, and puts a space for whatever else isn't part of a word.
+fn spaced(normal: Str) -> Text {
+  claim if normal.char_list().all(c => is_kept(c)) { result == normal }
+
+  var text = ""
+  for c in normal.chars {
+    invariant if normal.char_list().all(it => is_kept(it)) {
+      text.char_list() + _rest.char_list() == normal.char_list()
+    }
+
+    if not is_ornament(c) { text.push_char(as_compared(c)) }
   }
 
-  for word in spaced.words() { letters.add("{word} ") }
+  proof utf8_back(text, normal)
+  text
+}
+
+fn as_compared(c: Char) -> Char {
+  if c == alef_with_wasla { 'ا' } else if is_in_word(c) { c } else { ' ' }
+}
+
+spec fn is_kept(c: Char) -> Bool { not is_ornament(c) and as_compared(c) == c }
+
+fn key_of_spaced(text: Str) -> Key {
+  claim result.words() == text.word_list()
+
+  var letters = ""
+  for word in text.words() {
+    invariant letters.is_empty() or letters.bytes.last() == ' '
+    invariant words_in(letters) + _rest.remaining() == text.word_list()
+
+    proof word_is_added(letters, word)
+    letters.add("{word} ")
+  }
 
   Key { letters }
 }
@@ -67,16 +128,32 @@ pub fn Key.is_right_to_left(self) -> Bool {
 // A catchword may be several words, and a typist may give any number of opening words, so the two
 // are compared as far as the shorter one goes.
 pub fn compare(a: Key, b: Key) -> Match {
-  if a.is_blank() or b.is_blank() { return :unchecked }
-  if a.letters.starts_with(b.letters) or b.letters.starts_with(a.letters) { return :agrees }
+  claim (result == :unchecked) == (a.words().is_empty() or b.words().is_empty())
+  claim (result == :differs) == have_different_words(a, b)
+
+  proof blank_has_no_words(a)
+  proof blank_has_no_words(b)
+  proof letters_follow_words(a, b)
+  proof letters_follow_words(b, a)
+  compare_letters(a.letters, b.letters)
+}
+
+// Whether the first words aren't the same, or the second words aren't, and so on.
+pub spec fn have_different_words(a: Key, b: Key) -> Bool {
+  any at in 0..min(a.words().size, b.words().size) { a.words()[at] != b.words()[at] }
+}
+
+fn compare_letters(a: Str, b: Str) -> Match {
+  if a.is_empty() or b.is_empty() { return :unchecked }
+  if a.starts_with(b) or b.starts_with(a) { return :agrees }
   :differs
 }
 
 // Whether two keys differ only in ways that scribes and typists are loose about: dots, hamza, and
 // the space after "and".
-pub fn look_alike(a: Key, b: Key) -> Bool { compare(a.skeleton(), b.skeleton()) == :agrees }
+pub fn look_alike(a: Key, b: Key) -> Bool { compare_letters(a.skeleton(), b.skeleton()) == :agrees }
 
-fn Key.skeleton(self) -> Key {
+fn Key.skeleton(self) -> Text {
   var letters = ""
   for word in @letters.words() {
     for c in word.chars {
@@ -86,7 +163,7 @@ fn Key.skeleton(self) -> Key {
     if word != "و" { letters.push(' ') }
   }
 
-  Key { letters }
+  letters
 }
 
 fn undotted(letter: Char) -> Char {
@@ -119,4 +196,12 @@ pub proof fn vowel_marks_never_matter(marked: Str, bare: Str, at: Size, mark: Ch
 // A word that's written the same way in both places is never reported as a break.
 pub proof fn the_same_words_never_differ(key: Key) {
   claim compare(key, key) == if key.is_blank() { Match.unchecked } else { Match.agrees }
+}
+
+// A catchword fails if any of its words isn't the one in the same place in the opening.
+pub proof fn different_words_differ(catchword: Str, opening: Str, at: Size) {
+  require is_plain(catchword) and is_plain(opening)
+  require at < catchword.word_list().size and at < opening.word_list().size
+  require catchword.word_list()[at] != opening.word_list()[at]
+  claim compare(Key(catchword), Key(opening)) == :differs
 }

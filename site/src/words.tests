@@ -38,3 +38,53 @@ test "words look alike if only their dots, hamza or spacing differ" {
   expect not look_alike(Key("قال"), Key("كان"))
   expect not look_alike(Key(""), Key("كان"))
 }
+
+// The proof that different words differ takes this on trust, since it can't see inside NFKC.
+test "Unicode has no simpler form for a plain letter, or for any two together" {
+  for first in plain_letters {
+    for second in plain_letters {
+      text = "{first}{second} {second}"
+      expect unicode.fold_simple(unicode.nfkc(text)) == text
+    }
+  }
+}
+
+test "every letter and digit of these scripts differs from every other" {
+  letters = plain_letters
+    + "پچژگکیאבגדהוזחטיךכלםמןנסעףפץצקרשתܐܒܓܕܗܘܙܚܛܝܟܠܡܢܣܥܦܨܩܪܫܬαβγéñ0123٠١٢٣".char_list()
+  keys = letters.map(letter => Key("ق{letter}ل"))
+  for at, key in keys {
+    expect compare(key, Key("قل")) == :differs
+    expect keys[..at].all(other => compare(key, other) == :differs)
+  }
+}
+
+// Some of these start with others, and one is two others run together.
+table Word | bare: Str | voweled: Str {
+  wa       | "و"       | "وَ"
+  said     | "قال"     | "قَالَ"
+  she_said | "قالت"    | "قَالَتْ"
+  and_said | "وقال"    | "وَقَالَ"
+}
+
+table Gap | text: Str {
+  space   | " "
+  comma   | "، "
+  dash    | "—"
+}
+
+fn spelled(words: [(Word, Bool, Gap)]) -> Text {
+  words
+    .map(((word, has_marks, gap)) => "{if has_marks { word.voweled } else { word.bare }}{gap.text}")
+    .join("")
+}
+
+test "words are compared one by one, however they're voweled and spaced" (
+  catchword: List<(Word, Bool, Gap)>,
+  opening: List<(Word, Bool, Gap)>,
+) {
+  shared = min(catchword.size, opening.size)
+  are_same = catchword[..shared].map(it => it.0) == opening[..shared].map(it => it.0)
+  expect compared(spelled(catchword), spelled(opening))
+    == if shared == 0 { Match.unchecked } else if are_same { Match.agrees } else { Match.differs }
+}
