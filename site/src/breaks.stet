@@ -1,7 +1,10 @@
 // Finds the places where a reading order looks wrong.
 import json { Json }
-import ./leaves { Leaf }
+import ./leaves { Leaf, Page, pages_in }
 import ./scans { Side }
+import ./words { have_different_words }
+
+part proofs/breaks
 
 pub type Kind =
   | between_leaves  // A leaf's catchword doesn't open the next leaf.
@@ -102,6 +105,16 @@ pub fn find_breaks(leaves: [Leaf]) -> List<Break> {
     }
   }
 
+  claim every leaf in leaves {
+    if leaf.missing_side() is some(side) {
+      result.has(Break {
+        kind: if side == :recto { :no_front } else { :no_back },
+        from: leaf.name(),
+        to: leaf.name(),
+      })
+    }
+  }
+
   // Nor is one on the last page, which has nothing to open.
   claim if leaves.last() is some(last) and not last.last_page().catchword.is_blank() {
     result.has(loose_end_of(last))
@@ -123,4 +136,23 @@ pub spec fn loose_end_of(last: Leaf) -> Break {
   name = last.last_page().scan.name
   kind = if last.missing_side() == Side.verso { Kind.no_back } else { Kind.past_the_end }
   Break { kind, from: name, to: name }
+}
+
+// A break between two pages names both, unless it's that the side between them has no scan.
+pub spec fn lies_between(found: Break, from: Page, to: Page) -> Bool {
+  (found.from == from.scan.name and found.to == to.scan.name)
+    or found == Break { kind: :no_back, from: from.scan.name, to: from.scan.name }
+    or found == Break { kind: :no_front, from: to.scan.name, to: to.scan.name }
+}
+
+// However the pages were paired, there's a break wherever a catchword isn't the next one's opening.
+pub proof fn different_words_make_a_break(leaves: [Leaf], breaks: [Break], at: Int) {
+  spec pages = pages_in(leaves)
+
+  require breaks == find_breaks(leaves)
+  require 0 < at < pages.size and have_different_words(pages[at - 1].catchword, pages[at].opening)
+
+  claim any found in breaks { lies_between(found, pages[at - 1], pages[at]) }
+
+  neighbors_meet(leaves, at)
 }

@@ -4,11 +4,11 @@ import ./scans { Scan, Side }
 import ./words { Key, Match, compare }
 
 // A scan, with the keys by which its words are compared.
-pub data Page { scan: Scan, opening: Key, catchword: Key }
+pub type Page { pub readonly scan: Scan, pub readonly opening: Key, pub readonly catchword: Key }
+  claim @opening == Key(@scan.opening) and @catchword == Key(@scan.catchword)
 
 pub fn Page.new(scan: Scan) -> Page {
   claim result.scan == scan
-  claim result.opening == Key(scan.opening) and result.catchword == Key(scan.catchword)
 
   Page { scan, opening: Key(scan.opening), catchword: Key(scan.catchword) }
 }
@@ -104,6 +104,19 @@ pub spec fn scans_of(leaves: [Leaf]) -> [Scan] { leaves.flat_map(leaf => sides_o
 pub spec fn sides_of(leaf: Leaf) -> [Scan] {
   second = leaf.second else return [leaf.first.scan]
   if leaf.is_turned { [second.scan, leaf.first.scan] } else { [leaf.first.scan, second.scan] }
+}
+
+// The same scans, each with its keys.
+pub spec fn pages_in(leaves: [Leaf]) -> [Page] {
+  leaves.flat_map(leaf => {
+    if leaf.second is none { [leaf.first] } else { [leaf.first_page(), leaf.last_page()] }
+  })
+}
+
+pub proof fn pages_are_the_scans(leaves: [Leaf]) {
+  claim pages_in(leaves).map(page => page.scan) == scans_of(leaves)
+
+  if leaves.size > 0 { pages_are_the_scans(leaves[..leaves.size - 1]) }
 }
 
 pub fn pair(scans: [Scan]) -> List<Leaf> {

@@ -1,13 +1,14 @@
 // Replays the cataloger's judgments on the scans, and works out what's left to judge.
 import ./book { Book }
-import ./breaks { Break, find_breaks, loose_end_of }
+import ./breaks { Break, different_words_make_a_break, find_breaks, lies_between, loose_end_of }
 import ./gaps { Finding, Reason, Verdict, diagnose, is_misspelling }
 import ./gatherings { Gathering, breaks_at_marks, gather }
-import ./leaves { scans_of }
+import ./leaves { pages_in, scans_of }
 import ./manuscript { Judgment, Manuscript, Ruling }
 import ./proposals { Proposal, propose }
 import ./repair { Repair }
 import ./repeats { loses_no_words }
+import ./words { have_different_words }
 
 pub type Advice = repair(Proposal) | judge(Reason)
 
@@ -49,6 +50,18 @@ pub fn review(manuscript: Manuscript) -> Review {
       or result.queue.any(case => case.covers(found))
   }
 
+  // So wherever a catchword isn't the next scan's opening, there's a case or a verdict.
+  spec order = pages_in(result.book.reading)
+  claim every at in 1..order.size {
+    if have_different_words(order[at - 1].catchword, order[at].opening) {
+      any found: Break {
+        lies_between(found, order[at - 1], order[at])
+          and (verdict_on(manuscript.judgments, found) is not none
+            or result.queue.any(case => case.covers(found)))
+      }
+    }
+  }
+
   // The queue is never empty while the last leaf's catchword leads nowhere and hasn't been judged.
   claim if result.queue.is_empty() and result.book.reading.last() is some(last) {
     last.last_page().catchword.is_blank()
@@ -64,6 +77,15 @@ pub fn review(manuscript: Manuscript) -> Review {
 
   (book, applied) = replay(manuscript)
   breaks = find_breaks(book.reading)
+  spec pages = pages_in(book.reading)
+  prove every at in 1..pages.size {
+    if have_different_words(pages[at - 1].catchword, pages[at].opening) {
+      any found in breaks { lies_between(found, pages[at - 1], pages[at]) }
+    }
+  } by {
+    different_words_make_a_break(book.reading, breaks, at)
+  }
+
   open = breaks.filter(found => verdict_on(manuscript.judgments, found) is none)
   proposals = propose(book.reading, declined(applied))
     .filter(proposal => proposal.fills is not none or proposal.breaks.any(found => open.has(found)))
@@ -100,6 +122,13 @@ pub fn finding_of(judgment: Judgment) -> Finding? {
 }
 
 pub fn verdict_on(judgments: [Judgment], gap: Break) -> Verdict? {
+  claim (result is none) == judgments.all(it => finding_of(it)?.gap != gap)
+  claim if result is some(verdict) {
+    any judgment in judgments {
+      judgment.ruling is :settled(it) and it.gap == gap and it.verdict == verdict
+    }
+  }
+
   for judgment in judgments {
     if judgment.ruling is :settled(finding) and finding.gap == gap { return finding.verdict }
   }
