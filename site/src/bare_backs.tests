@@ -39,6 +39,19 @@ test "a repeat isn't said to be of another back that has the same catchword" wit
   expect cases(tab) == [] and order(tab) == "001 002 003 004 005 006 009 010 011 012 013 014"
 }
 
+test "a repeated opening doesn't cost the next back, though that has the same catchword"
+    with test_tabs {
+  list = scanned("1*2 2a 1b 2 3 4.", :bare_backs)
+    .replace("a|w2a", "a|said he")
+    .replace("a|w3a", "a|said she")
+  tab = open_list(list.replace("w2a", "said").replace("w3a", "said"))
+
+  // 005–006 look like a copy of 003–004 too, until those are set aside.
+  expect cases(tab) == ["Repeated leaf: set 003–004 aside", "Odd sides: at 005 and 006"]
+  agree(tab)
+  expect cases(tab) == [] and order(tab) == "001 002 005 006 007 008 009 010"
+}
+
 fn reviewed(list: Str, judgments: [Judgment] = []) -> Review {
   review(Manuscript { title: "", scans: read_list(list).scans, judgments })
 }

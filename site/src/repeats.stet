@@ -37,7 +37,19 @@ pub fn find_repeats(leaves: [Leaf]) -> List<Candidate> {
     if is_mend or (may_follow_text and end == leaves.size) { found.push(run) }
   }
 
-  found
+  found.filter(run => not found.any(earlier => is_safer(leaves, earlier, run)))
+}
+
+// If a bare back has the same catchword as the one before it, a repeated opening looks just like a
+// repeated leaf one place later, whose back may be the only scan of its page. Setting the earlier
+// run aside is right either way.
+fn is_safer(leaves: [Leaf], earlier: Candidate, run: Candidate) -> Bool {
+  ([start, .., end], [earlier_start, .., earlier_end]) =
+    (run.seams, earlier.seams) else return false
+  (earlier_start, earlier_end) == (start - 1, end - 1)
+    and link(leaves, start - 1, start) == :agrees
+    and leaves[end - 1].last_page().is_bare()
+    and leaves[end - 1].repeats(leaves[start - 1])
 }
 
 // A run goes on until the text joins up without it, for as long as each of its pages has its
@@ -52,10 +64,32 @@ fn end_of_run(leaves: [Leaf], index: Index, start: Int) -> Int {
     }
 
     if at >= limit { return at }
-    if link(leaves, start - 1, at + 1) == :agrees { return at + 1 }
+    if link(leaves, start - 1, at + 1) == :agrees {
+      return past_chance_join(leaves, index, start, at + 1)
+    }
   }
 
   leaves.size
+}
+
+// A common word can join the text up in the middle of a run. The leaves after that still repeat the
+// ones just before the run, in order, and then the text joins up again.
+fn past_chance_join(leaves: [Leaf], index: Index, start: Int, end: Int) -> Int {
+  next = leaves.get(end) else return end
+  for original in holders_of(index, next.first_page()) {
+    later = end + start - original
+    if original >= start or later >= leaves.size or link(leaves, start - 1, later) != :agrees {
+      continue
+    }
+
+    if List
+        .filled_by(later - end, at => at)
+        .all(at => leaves[end + at].repeats(leaves[original + at])) {
+      return later
+    }
+  }
+
+  end
 }
 
 // Cuts a run short before any bare back that has only its catchword to show that it's a repeat.

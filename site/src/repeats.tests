@@ -1,6 +1,7 @@
 import ./book { Book }
-import ./notation { Habit, listed, written }
+import ./notation { Habit, listed, typed, written }
 import ./scans
+import ./typed_list { read_list }
 
 // What the first repair that's found would set aside.
 fn repeats_in(notation: Str, habit: Habit) -> Text? {
@@ -14,6 +15,14 @@ test "the second scans of a leaf, or of a run of leaves, are set aside" (habit: 
   expect repeats_in("1a 1b 1a' 1b' 2a 2b", habit) == "1a' 1b'"
   expect repeats_in("1a 1b 2a 2b 3a 3b 2a' 2b' 3a' 3b' 4a 4b", habit) == "2a' 2b' | 3a' 3b'"
   expect repeats_in("1a 1b 2a 2b 3a 3b 2a' 2b'", habit) == "2a' 2b'"
+}
+
+test "a run doesn't end early where a common word happens to join the text up" (habit: Habit) {
+  list = typed("1a 1b 2a 2b 3a 3b 2a' 2b' 3a' 3b' 4a 4b", habit)
+    .replace("|p4a", "|p3a")
+    .replace("4a|a|p3a and", "4a|a|p3a or")
+  leaves = Book(read_list(list).scans).reading
+  expect find_repeats(leaves)[0].repair.steps == [:set_aside("2a'"), :set_aside("3a'")]
 }
 
 test "a copy that's out of place is the one to go, even if it came first" (habit: Habit) {

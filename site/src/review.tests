@@ -1,7 +1,9 @@
 import csv
+import random
 import ./excerpt { scans_near_gap, scans_near_repair }
 import ./explanation { explain }
 import ./focus { gatherings_in_question }
+import ./likely_books { Typist, manuscript_of, spoiled_book }
 import ./reports
 import ./notation { Habit, listed, whole, written }
 
@@ -121,7 +123,20 @@ test "whatever the list and the choices, following the advice empties the queue"
   habit: Habit,
   choices: List<Choice>,
 ) {
-  var manuscript = Manuscript { title: "", scans: listed(jumble(pages.first_items(20)), habit) }
+  scans = listed(jumble(pages.first_items(20)), habit)
+  expect_queue_to_empty(Manuscript { title: "", scans }, choices)
+}
+
+test "so it does where the words are common, and some cells are blank" (
+  seed: u32,
+  typist: Typist,
+  choices: List<Choice>,
+) {
+  var rng = random.new(seed)
+  expect_queue_to_empty(manuscript_of(spoiled_book(edit rng, typist)), choices)
+}
+
+fn expect_queue_to_empty(take manuscript: Manuscript, choices: [Choice]) {
   for turn in 0..200 {
     current = review(manuscript)
     expect_presentable(manuscript, current)

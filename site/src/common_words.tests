@@ -1,0 +1,113 @@
+// Books in which a few common words open many pages, and some cells are left blank.
+import random
+import ./focus { pages_of }
+import ./likely_books {
+  Slip, TruePage, Typist, make_slip, manuscript_of, sound_book, spoiled_book, true_page,
+}
+import ./manuscript { Judgment, Manuscript }
+import ./notation { Habit }
+import ./review { Review, review }
+
+test "a sound book has no cases, and all of its gatherings are complete" (
+  seed: u32,
+  habit: Habit,
+  leaves_blanks: Bool,
+) {
+  var rng = random.new(seed)
+  checked = review(manuscript_of(sound_book(edit rng, Typist { habit, leaves_blanks })))
+  expect checked.queue == []
+  for gathering in checked.gatherings {
+    expect gathering.basis == :counted and gathering.slots.all(slot => slot.scans().size == 2)
+  }
+}
+
+// This goes by the words that the book was made from, and not by comparing what was typed.
+fn is_failing(from: TruePage, to: TruePage) -> Bool {
+  from.catchword is some(catchword) and to.opens_with is some(word) and catchword != word
+}
+
+test "each catchword that fails has a case, and no other is said to fail" (
+  seed: u32,
+  typist: Typist,
+) {
+  var rng = random.new(seed)
+  pages = spoiled_book(edit rng, typist)
+  found = review(manuscript_of(pages)).queue.flat_map(case => {
+    [case.first] + if case.advice is :repair(proposal) { proposal.breaks } else { [] }
+  })
+
+  for at in 1..pages.size {
+    (from, to) = ("{at - 1}", "{at}")
+    if is_failing(pages[at - 1], pages[at]) {
+      expect found.any(it => {
+        (it.from == from and it.to == to)
+          or (it.kind == :no_back and it.from == from)
+          or (it.kind == :no_front and it.to == to)
+      })
+    } else {
+      expect not found.any(it => it.kind == :between_leaves and it.from == from)
+    }
+  }
+}
+
+// The real pages, in the order that comes of agreeing with every case.
+fn as_advised(pages: [TruePage]) -> List<Int> {
+  var manuscript = manuscript_of(pages)
+  for _ in 0..100 {
+    checked = review(manuscript)
+    case = checked.queue.first() else return pages_of(checked.book.reading)
+      .map(page => true_page(pages, page.scan.name).number)
+
+    manuscript.judgments.push(Judgment { ruling: case.advised() })
+  }
+
+  panic("the advice goes round in circles")
+}
+
+// Gives a word of its own to each page at which the scans jump, or which they jump over.
+fn with_rare_words_at_jumps(pages: [TruePage]) -> List<TruePage> {
+  var rare = Set.of([0, pages[0].number, pages[pages.size - 1].number + 1])
+  for at in 1..pages.size {
+    if pages[at].number == pages[at - 1].number + 1 { continue }
+    rare.add(pages[at - 1].number + 1)
+    rare.add(pages[at].number)
+  }
+
+  var changed = pages.list()
+  for edit page in changed {
+    (own, next) = (page.number, page.number + 1)
+    if rare.has(own) and page.opens_with is not none { page.scan.opening = "w{own} page{own}" }
+    if rare.has(next) and page.catchword is not none { page.scan.catchword = "w{next}" }
+  }
+
+  changed
+}
+
+test "one slip between rare words is put right, however common the book's other words are" (
+  seed: u32,
+  habit: Habit,
+  slip: Slip,
+) {
+  var rng = random.new(seed)
+  var pages = sound_book(edit rng, Typist { habit })
+  last = pages.size - 1
+  make_slip(edit rng, edit pages, slip)
+
+  // The last page has no catchword, so nothing need fail where it's out of place.
+  if pages[..pages.size - 1].any(page => page.number == last) { return }
+  numbers = Set.of(pages.map(page => page.number)).keys().sorted()
+  expect as_advised(with_rare_words_at_jumps(pages)) == numbers
+}
+
+test "wherever one slip falls, the advice keeps a scan of every real page" (
+  seed: u32,
+  habit: Habit,
+  leaves_blanks: Bool,
+  slip: Slip,
+) {
+  var rng = random.new(seed)
+  var pages = sound_book(edit rng, Typist { habit, leaves_blanks })
+  make_slip(edit rng, edit pages, slip)
+  order = as_advised(pages)
+  expect pages.all(page => order.has(page.number))
+}
