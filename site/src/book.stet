@@ -30,9 +30,9 @@ pub type Book {
     occurrences(@reading, scan) + occurrences(@set_aside, scan) == occurrences(@paired, scan)
   }
 
-spec fn copies(leaves: [Leaf], leaf: Leaf) -> Int {
-  leaves.count(other => other.first == leaf.first and other.second == leaf.second)
-}
+pub spec fn is_same_leaf(a: Leaf, b: Leaf) -> Bool { a.first == b.first and a.second == b.second }
+
+spec fn copies(leaves: [Leaf], leaf: Leaf) -> Int { leaves.count(other => is_same_leaf(other, leaf)) }
 
 spec fn occurrences(leaves: [Leaf], scan: Scan) -> Int {
   leaves.sum(leaf => Int(leaf.first.scan == scan) + Int(leaf.second?.scan == scan))
@@ -64,9 +64,10 @@ pub fn Book.links_checked(self) -> (Int, Int) {
 pub fn Book.after(self, steps: [Step]) -> Book? {
   claim if result is some(book) { book.paired == @paired }
 
-  // A leaf is only set aside by a step that names it.
+  // What was set aside stays so, and another leaf is only set aside by a step that names it.
+  claim if result is some(book) { @set_aside.is_prefix_of(book.set_aside) }
   claim if result is some(book) {
-    every leaf in book.set_aside { @set_aside.has(leaf) or steps.has(:set_aside(leaf.name())) }
+    every at in @set_aside.size..book.set_aside.size { steps.has(:set_aside(book.set_aside[at].name())) }
   }
 
   var book = copy self
@@ -79,9 +80,8 @@ pub fn Book.after(self, steps: [Step]) -> Book? {
 
 fn Book.apply(edit self, step: Step) {
   claim @paired == old @paired
-  claim every leaf in @set_aside {
-    (old @set_aside).has(leaf) or step == :set_aside(leaf.name())
-  }
+  claim (old @set_aside).is_prefix_of(@set_aside)
+  claim every at in (old @set_aside).size..@set_aside.size { step == :set_aside(@set_aside[at].name()) }
 
   match step {
     :turn(name) => @turn(@position_of(name))
@@ -116,6 +116,18 @@ fn Book.exchange(edit self, start: Size, middle: Size, end: Size) {
   require start <= middle <= end <= @reading.size
 
   @reading = @reading[..start] + @reading[middle..end] + @reading[start..middle] + @reading[end..]
+}
+
+// A leaf only goes from the reading order by being set aside.
+pub proof fn stays_or_is_set_aside(before: Book, after: Book, leaf: Leaf) {
+  require after.paired == before.paired and before.set_aside.is_prefix_of(after.set_aside)
+  require before.reading.has(leaf)
+  claim after.reading.any(it => is_same_leaf(it, leaf))
+    or after.set_aside[before.set_aside.size..].any(it => is_same_leaf(it, leaf))
+
+  removed = after.set_aside[before.set_aside.size..]
+  prove after.set_aside == before.set_aside + removed
+  prove copies(after.reading, leaf) + copies(removed, leaf) == copies(before.reading, leaf)
 }
 
 // Each scan of the list is in the reading order or is set aside, just once, and no other scan is.

@@ -70,7 +70,7 @@ view AroundGap(gap: Break) {
 
 view RepairChoices(repair: Repair) {
   <Choice ruling={:accepted(repair)} is_proposed>{wording.accept_label(repair.fault)}</Choice>
-  if keeping_other_copies(desk.checked.book.reading, repair) is some(other) {
+  if keeping_other_copies(desk.checked.book, repair) is some(other) {
     <Choice ruling={:accepted(other)}>"Keep this copy instead"</Choice>
   }
   <Choice ruling={:declined(repair)}>"No, leave it"</Choice>

@@ -1,8 +1,9 @@
 // Chooses which repairs to put to the cataloger.
-import ./book { Step }
+import ./book { Book, Step }
 import ./breaks { Break, break_at_seam }
 import ./leaves { Leaf }
 import ./repair { Candidate, Repair }
+import ./repairing { repaired }
 import ./repeats { are_all_spare, fewer_steps_lose_no_words, find_repeats, loses_no_words }
 import ./strays { Filler, find_fillers, find_misplaced, find_reversed }
 
@@ -12,11 +13,12 @@ pub data Proposal { repair: Repair, breaks: List<Break>, seams: List<Int>, fills
 
 // Gaps are filled first. Of the other repairs, those that mend the most are chosen first, and no
 // two touch the same seam. So each can be accepted or declined without the others.
-pub fn propose(leaves: [Leaf], declined: [Repair]) -> List<Proposal> {
+pub fn propose(book: Book, declined: [Repair]) -> List<Proposal> {
   claim every proposal in result {
-    if proposal.repair.fault == :repeated { loses_no_words(leaves, proposal.repair.steps) }
+    if proposal.repair.fault == :repeated { loses_no_words(book.reading, proposal.repair.steps) }
   }
 
+  leaves = book.reading
   repeats = find_repeats(leaves)
   fillers = choose_fillers(leaves, declined, repeats)
   candidates = repeats + find_reversed(leaves) + find_misplaced(leaves)
@@ -28,6 +30,8 @@ pub fn propose(leaves: [Leaf], declined: [Repair]) -> List<Proposal> {
     if declined.has(candidate.repair) or candidate.seams.any(seam => taken.has(seam)) { continue }
     if fillers.any(filler => is_in_the_way(candidate, filler)) { continue }
     if candidate.repair.fault == :repeated {
+      if repaired(book, candidate.repair) is none { continue }
+
       // Two stray copies would each be proposed as a repeat of the other.
       if not are_all_spare(leaves, copy spares + candidate.repair.steps) { continue }
       proof fewer_steps_lose_no_words(leaves, spares, candidate.repair.steps)

@@ -6,7 +6,7 @@ import ./typed_list { read_list }
 // Says what's proposed, and which leaves result if it's all accepted.
 fn outcome(notation: Str, habit: Habit) -> Text {
   book = Book(listed(notation, habit))
-  repairs = propose(book.reading, []).map(proposal => proposal.repair)
+  repairs = propose(book, []).map(proposal => proposal.repair)
   repaired = book.after(repairs.flat_map(repair => repair.steps)) else panic("a repair is unusable")
   "{repairs.map(repair => Text(repair.fault.name)).join(", ")}: {written(repaired.reading)}"
 }
@@ -32,7 +32,7 @@ test "a misplaced leaf goes back, from anywhere in the book" (habit: Habit) {
 }
 
 test "it's the one stray leaf that moves, and not the leaves that it passes" (habit: Habit) {
-  proposals = propose(Book(listed("1a 1b 4a 4b 2a 2b 3a 3b 5a 5b", habit)).reading, [])
+  proposals = propose(Book(listed("1a 1b 4a 4b 2a 2b 3a 3b 5a 5b", habit)), [])
   expect proposals.map(it => it.repair.steps) == [[:move("4a", "4a", "3a")]]
   expect proposals[0].breaks.map(it => it.from) == ["1b", "4b", "3b"]
 }
@@ -51,8 +51,8 @@ test "two copies of a page are never both proposed as repeats" (habit: Habit) {
 }
 
 test "a repair that was declined isn't proposed again" {
-  leaves = Book(listed("1a 1b 2b:a 2a:b 3a 3b")).reading
-  expect propose(leaves, [propose(leaves, [])[0].repair]) == []
+  book = Book(listed("1a 1b 2b:a 2a:b 3a 3b"))
+  expect propose(book, [propose(book, [])[0].repair]) == []
 }
 
 type Place = Int where 0 <= it < 8
@@ -98,7 +98,7 @@ test "every proposal leaves fewer breaks, and keeps a scan of each page" (
   habit: Habit,
 ) {
   book = Book(listed(spoiled(slips.first_items(6)), habit))
-  for proposal in propose(book.reading, []) {
+  for proposal in propose(book, []) {
     repaired = book.after(proposal.repair.steps) else panic("a repair is unusable")
     mends_end = break_at_end(book.reading) is not none and break_at_end(repaired.reading) is none
     expect failing_catchwords(repaired) < inner_breaks(book).size + Int(mends_end)
@@ -114,13 +114,13 @@ fn failing_catchwords(book: Book) -> Int { inner_breaks(book).count(it => it.kin
 
 test "leaves at the end are moved even if they join on to each other by chance" {
   list = scanned("1 3 4 6 7 9 10. 8 5 2").replace("w9a", "w5a").replace("w6a", "w2a")
-  expect propose(Book(read_list(list).scans).reading, []).map(it => it.repair.steps)
+  expect propose(Book(read_list(list).scans), []).map(it => it.repair.steps)
     == [[:move("019", "019", "001")], [:move("017", "017", "005")], [:move("015", "015", "009")]]
 }
 
 test "a leaf that's in its place isn't moved to a gap that it happens to fit" {
   list = scanned("1 3 4 5 6 7.").replace("w2a", "w5a").replace("w3a", "w6a")
-  expect propose(Book(read_list(list).scans).reading, []) == []
+  expect propose(Book(read_list(list).scans), []) == []
 }
 
 test "a gap is filled though a repeat is beside it, or beside its leaf" (habit: Habit) {
@@ -135,6 +135,6 @@ test "a leaf that was caught up on twice fills its gap once" (habit: Habit) {
 }
 
 test "a declined swap isn't proposed again as a move of the other leaf" (habit: Habit) {
-  leaves = Book(listed("1a 1b 3a 3b 2a 2b 4a 4b", habit)).reading
-  expect propose(leaves, [propose(leaves, [])[0].repair]) == []
+  book = Book(listed("1a 1b 3a 3b 2a 2b 4a 4b", habit))
+  expect propose(book, [propose(book, [])[0].repair]) == []
 }

@@ -1,9 +1,10 @@
 // Finds leaves that were scanned twice.
-import ./book { Step }
+import ./book { Book, Step }
 import ./breaks { break_at_end, break_at_seam, break_in_leaf }
 import ./leaves { Leaf, Page }
 import ./repair { Candidate, Repair, link }
-import ./words { Key, compare }
+import ./repairing { reads_alike, repaired }
+import ./words { Key }
 
 // The positions of the leaves that have a page with this first word and this catchword.
 type Index = Map<(Text, Key), List<Int>>
@@ -142,17 +143,6 @@ spec fn is_kept(leaves: [Leaf], steps: [Step], page: Page) -> Bool {
   }
 }
 
-// The catchwords are the same, and so are the openings, as far as the shorter one goes. A page
-// with no opening is only like another that has none, and one with no words is like no other.
-spec fn reads_alike(a: Page, b: Page) -> Bool {
-  a.catchword == b.catchword
-    and if a.opening.is_blank() or b.opening.is_blank() {
-      a.opening.is_blank() and b.opening.is_blank() and not a.catchword.is_blank()
-    } else {
-      compare(a.opening, b.opening) == :agrees
-    }
-}
-
 // Whether each page that the steps set aside would still have a scan.
 pub fn are_all_spare(leaves: [Leaf], steps: [Step]) -> Bool {
   claim result == loses_no_words(leaves, steps)
@@ -173,9 +163,11 @@ pub proof fn fewer_steps_lose_no_words(leaves: [Leaf], others: [Step], steps: [S
 // A second scan is often the better one. So if a repair sets aside whole copies of other leaves,
 // this returns the repair that keeps those copies in place of the others. Of several copies of one
 // leaf, it keeps the last.
-pub fn keeping_other_copies(leaves: [Leaf], repair: Repair) -> Repair? {
-  claim if result is some(other) { loses_no_words(leaves, other.steps) }
+pub fn keeping_other_copies(book: Book, repair: Repair) -> Repair? {
+  claim if result is some(other) { loses_no_words(book.reading, other.steps) }
+  claim if result is some(other) { repaired(book, other) is not none }
 
+  leaves = book.reading
   var steps = List<Step>(), replaced_by = Map<Text, Text>()
   for step in repair.steps {
     :set_aside(name) = step else return none
@@ -189,5 +181,6 @@ pub fn keeping_other_copies(leaves: [Leaf], repair: Repair) -> Repair? {
     replaced_by[twin.name()] = name
   }
 
-  if are_all_spare(leaves, steps) { Repair { fault: :repeated, steps } } else { none }
+  other = Repair { fault: :repeated, steps }
+  if are_all_spare(leaves, steps) and repaired(book, other) is not none { other } else { none }
 }

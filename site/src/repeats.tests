@@ -57,8 +57,7 @@ fn blank(name: Str) -> scans.Scan {
 
 test "the other copy can be kept instead, in the right place" {
   book = Book(listed("1a 1b 2a 2b 3a 3b 2a' 2b'"))
-  other =
-    keeping_other_copies(book.reading, find_repeats(book.reading)[0].repair) else panic("none")
+  other = keeping_other_copies(book, find_repeats(book.reading)[0].repair) else panic("none")
   repaired = book.after(other.steps) else panic("the steps can be taken")
   expect written(repaired.reading) == "1a 1b | 2a' 2b' | 3a 3b"
   expect written(repaired.set_aside) == "2a 2b"
@@ -67,6 +66,6 @@ test "the other copy can be kept instead, in the right place" {
 test "of several later copies, the last is kept instead" (habit: Habit) {
   book = Book(listed("1a 1b 1a' 1b' 1a'' 1b'' 2a 2b", habit))
   repair = Repair { fault: :repeated, steps: [:set_aside("1a'"), :set_aside("1a''")] }
-  other = keeping_other_copies(book.reading, repair) else panic("they're whole copies")
+  other = keeping_other_copies(book, repair) else panic("they're whole copies")
   expect book.after(other.steps).map(it => written(it.reading)) == "1a'' 1b'' | 2a 2b"
 }

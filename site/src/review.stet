@@ -3,12 +3,17 @@ import ./book { Book }
 import ./breaks { Break, different_words_make_a_break, find_breaks, lies_between, loose_end_of }
 import ./gaps { Finding, Reason, Verdict, diagnose, is_misspelling }
 import ./gatherings { Gathering, breaks_at_marks, gather }
-import ./leaves { pages_in, scans_of }
+import ./leaves { Leaf, Page, pages_in, scans_of }
 import ./manuscript { Judgment, Manuscript, Ruling }
 import ./proposals { Proposal, propose }
 import ./repair { Repair }
+import ./repairing {
+  bears_words, have_words, is_side_of, keeps_words, repaired, words_stay_or_are_set_aside,
+}
 import ./repeats { loses_no_words }
 import ./words { have_different_words }
+
+part proofs/review
 
 pub type Advice = repair(Proposal) | judge(Reason)
 
@@ -75,6 +80,9 @@ pub fn review(manuscript: Manuscript) -> Review {
     }
   }
 
+  // That's still so of the reading order, whatever has been corrected, removed or reopened since.
+  claim has_words_of_repeats(result.book, result.in_force)
+
   (book, applied) = replay(manuscript)
   breaks = find_breaks(book.reading)
   spec pages = pages_in(book.reading)
@@ -87,7 +95,7 @@ pub fn review(manuscript: Manuscript) -> Review {
   }
 
   open = breaks.filter(found => verdict_on(manuscript.judgments, found) is none)
-  proposals = propose(book.reading, declined(applied))
+  proposals = propose(book, declined(applied))
     .filter(proposal => proposal.fills is not none or proposal.breaks.any(found => open.has(found)))
 
   (gatherings, shortfalls) = gather_as_proposed(book, proposals, applied)
@@ -101,16 +109,44 @@ pub fn review(manuscript: Manuscript) -> Review {
   }
 }
 
-// Returns the book, and the judgments that could be applied to it. One whose leaves have gone is
-// passed over but not forgotten, so it applies again if they come back.
+// Each page that's set aside has its words in the reading order, unless the cataloger has set it or
+// its other copy aside by hand.
+pub spec fn has_words_of_repeats(book: Book, judgments: [Judgment]) -> Bool {
+  every spare in book.set_aside {
+    every page: Page {
+      if is_side_of(page, spare) and not is_aside_by_hand(judgments, spare) {
+        have_words(book.reading, page) or any other in book.set_aside {
+          bears_words(other, page) and is_aside_by_hand(judgments, other)
+        }
+      }
+    }
+  }
+}
+
+spec fn is_aside_by_hand(judgments: [Judgment], leaf: Leaf) -> Bool {
+  any judgment in judgments { judgment.ruling == :by_hand(:set_aside(leaf.name())) }
+}
+
+// Returns the book, and the judgments that could be applied to it. One whose leaves have gone, or
+// a repeat whose other copy has, is passed over but not forgotten. It applies again if they come
+// back.
 fn replay(manuscript: Manuscript) -> (Book, List<Judgment>) {
   claim scans_of(result.0.paired) == manuscript.scans.all
   claim if manuscript.judgments.is_empty() { result.0.reading == result.0.paired }
+  claim has_words_of_repeats(result.0, result.1)
 
   var book = Book(manuscript.scans), applied = List<Judgment>()
   for judgment in manuscript.judgments {
-    steps = judgment.ruling.steps()
-    if not steps.is_empty() { book = book.after(steps) else continue }
+    invariant has_words_of_repeats(book, applied)
+
+    spec before = book
+    match judgment.ruling {
+      :accepted(repair) => book = repaired(book, repair) else continue
+      :by_hand(step) => book = book.after([step]) else continue
+      :declined(_) | :settled(_) => {}
+    }
+
+    proof judgment_keeps_words(before, book, applied, judgment)
     applied.push(judgment)
   }
 
