@@ -51,10 +51,34 @@ pub fn flaw_of(leaf: Leaf) -> Kind? {
     return if side == :recto { :no_front } else { :no_back }
   }
 
-  if leaf.first.scan.side == :verso and not leaf.is_turned { return :back_first }
+  if is_back_first(leaf) { return :back_first }
   if leaf.inner_link() == :differs { return :within_leaf }
   none
 }
+
+pub fn is_back_first(leaf: Leaf) -> Bool {
+  leaf.second is not none and leaf.first.scan.side == :verso and not leaf.is_turned
+}
+
+// Counts each catchword that fails, even past the end, and each leaf that lacks a side or is back
+// first.
+pub spec fn flaws_in(leaves: [Leaf]) -> Int {
+  flaws_before(leaves, leaves.size) + Int(break_at_end(leaves) is not none)
+}
+
+pub spec fn flaws_before(leaves: [Leaf], end: Int) -> Int {
+  require 0 <= end <= leaves.size
+
+  if end == 0 { return 0 }
+  leaf = leaves[end - 1]
+  flaws_before(leaves, end - 1)
+    + Int(end > 1 and leaves[end - 2].link_to(leaf) == :differs)
+    + Int(leaf.inner_link() == :differs)
+    + Int(leaf.second is none or is_back_first(leaf))
+}
+
+// Such a leaf is just one break.
+pub spec fn has_two_flaws(leaf: Leaf) -> Bool { is_back_first(leaf) and leaf.inner_link() == :differs }
 
 // Where pages lack catchwords, a repeat can leave every link intact. It may be of the leaf before,
 // or of some openings, each of which is the back of one leaf and the front of the next.
@@ -120,8 +144,13 @@ pub fn find_breaks(leaves: [Leaf]) -> List<Break> {
     result.has(loose_end_of(last))
   }
 
+  // And nothing else is a break, apart from words that come twice.
+  claim result.count(it => it.kind != :seen_twice) + leaves.count(has_two_flaws) == flaws_in(leaves)
+
   var found = List<Break>()
   for at in 0..leaves.size {
+    invariant found.count(it => it.kind != :seen_twice) + leaves[..at].count(has_two_flaws) == flaws_before(leaves, at)
+
     if break_at_seam(leaves, at) is some(before) { found.push(before) }
     if break_in_leaf(leaves, at) is some(inside) { found.push(inside) }
   }

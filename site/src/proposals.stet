@@ -1,7 +1,8 @@
 // Chooses which repairs to put to the cataloger.
 import ./book { Book, Step }
-import ./breaks { Break, break_at_seam }
+import ./breaks { Break, break_at_seam, flaws_in }
 import ./leaves { Leaf }
+import ./progress { is_better, is_progress }
 import ./repair { Candidate, Repair }
 import ./repairing { repaired }
 import ./repeats { are_all_spare, fewer_steps_lose_no_words, find_repeats, loses_no_words }
@@ -11,9 +12,18 @@ import ./strays { Filler, find_fillers, find_misplaced, find_reversed }
 // into the one gap that fits it, it `fills` that gap.
 pub data Proposal { repair: Repair, breaks: List<Break>, seams: List<Int>, fills: Break? }
 
+// The repair can be carried out, and leaves the book better, or at least no worse if it fills a
+// gap.
+pub spec fn is_sound(book: Book, proposal: Proposal) -> Bool {
+  next = repaired(book, proposal.repair) else return false
+  is_better(book.reading, next.reading)
+    or (proposal.fills is not none and flaws_in(next.reading) == flaws_in(book.reading))
+}
+
 // Gaps are filled first. Of the other repairs, those that mend the most are chosen first, and no
 // two touch the same seam. So each can be accepted or declined without the others.
 pub fn propose(book: Book, declined: [Repair]) -> List<Proposal> {
+  claim every proposal in result { is_sound(book, proposal) }
   claim every proposal in result {
     if proposal.repair.fault == :repeated { loses_no_words(book.reading, proposal.repair.steps) }
   }
@@ -24,14 +34,13 @@ pub fn propose(book: Book, declined: [Repair]) -> List<Proposal> {
   candidates = repeats + find_reversed(leaves) + find_misplaced(leaves)
   merits = candidates.map(it => (it.breaks_mended(leaves), it.links_gained(leaves)))
   var taken = Set<Int>(), spares = List<Step>()
-  var chosen = fillers.map(it => proposing(leaves, it.move, break_at_seam(leaves, it.gap)))
+  var chosen = fillers.filter_map(it => proposing(book, it.move, break_at_seam(leaves, it.gap)))
   for index in merits.sorted_indexes((a, b) => a > b) {
     candidate = candidates[index]
     if declined.has(candidate.repair) or candidate.seams.any(seam => taken.has(seam)) { continue }
     if fillers.any(filler => is_in_the_way(candidate, filler)) { continue }
+    proposal = proposing(book, candidate, none) else continue
     if candidate.repair.fault == :repeated {
-      if repaired(book, candidate.repair) is none { continue }
-
       // Two stray copies would each be proposed as a repeat of the other.
       if not are_all_spare(leaves, copy spares + candidate.repair.steps) { continue }
       proof fewer_steps_lose_no_words(leaves, spares, candidate.repair.steps)
@@ -40,16 +49,23 @@ pub fn propose(book: Book, declined: [Repair]) -> List<Proposal> {
 
     for seam in candidate.seams { taken.add(seam) }
 
-    chosen.push(proposing(leaves, candidate, none))
+    chosen.push(proposal)
   }
 
   chosen
 }
 
-fn proposing(leaves: [Leaf], candidate: Candidate, fills: Break?) -> Proposal {
+// Tries the repair on the book, and returns none if it doesn't work.
+fn proposing(book: Book, candidate: Candidate, fills: Break?) -> Proposal? {
+  claim if result is some(proposal) {
+    proposal.repair == candidate.repair and is_sound(book, proposal)
+  }
+
+  next = try repaired(book, candidate.repair)
+  if not is_progress(book.reading, next.reading, fills is not none) { return none }
   Proposal {
     repair: candidate.repair,
-    breaks: candidate.breaks(leaves),
+    breaks: candidate.breaks(book.reading),
     seams: candidate.seams,
     fills,
   }

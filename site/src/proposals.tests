@@ -1,6 +1,7 @@
-import ./book { Book }
-import ./breaks { break_at_end, find_breaks }
-import ./notation { Habit, listed, scanned, written }
+import random
+import ./breaks { Kind, break_at_end, find_breaks, flaw_of }
+import ./likely_books { Typist, manuscript_of, spoiled_book }
+import ./notation { Habit, listed, scanned, typed, written }
 import ./typed_list { read_list }
 
 // Says what's proposed, and which leaves result if it's all accepted.
@@ -93,24 +94,77 @@ test "leaves after the end of the text go to the start, or are set aside" (habit
   expect outcome("2a 2b= 3a 3b= 1a 1b", habit) == ": 2a 2b | 3a 3b | 1a 1b"
 }
 
-test "every proposal leaves fewer breaks, and keeps a scan of each page" (
+test "every proposal leaves fewer breaks, or trades one for the ending, and keeps each page" (
   slips: List<Slip>,
   habit: Habit,
+  has_ending: Bool,
 ) {
-  book = Book(listed(spoiled(slips.first_items(6)), habit))
+  list = typed(spoiled(slips.first_items(6)), habit)
+  book = Book(read_list(if has_ending { list.replace("p9a", "") } else { list }).scans)
   for proposal in propose(book, []) {
     repaired = book.after(proposal.repair.steps) else panic("a repair is unusable")
-    mends_end = break_at_end(book.reading) is not none and break_at_end(repaired.reading) is none
-    expect failing_catchwords(repaired) < inner_breaks(book).size + Int(mends_end)
+    left = find_breaks(repaired.reading).count(it => it.kind != :seen_twice)
+    found = find_breaks(book.reading).size
+    expect left < found or (left == found and uncovers_end(book, repaired))
     for number in 1..=8 { expect written(repaired.reading).contains("{number}a") }
   }
 }
 
-fn inner_breaks(book: Book) -> List<Break> {
-  find_breaks(book.reading).filter(it => it.kind != :past_the_end)
+test "a last leaf is turned even if its catchword then leads nowhere, so that it's asked about" {
+  expect outcome("1a 1b 2b:a 2a:b", :bare_backs) == "reversed: 1a 1b | 2a 2b"
+  expect outcome("1a 1b 3b 3a", :bare_backs) == "reversed: 1a 1b | 3a 3b"
 }
 
-fn failing_catchwords(book: Book) -> Int { inner_breaks(book).count(it => it.kind != :seen_twice) }
+fn uncovers_end(before: Book, after: Book) -> Bool {
+  break_at_end(before.reading) is none and break_at_end(after.reading) is not none
+}
+
+fn failing_catchwords(book: Book) -> Int {
+  find_breaks(book.reading).count(it => it.kind is not :seen_twice | :past_the_end)
+}
+
+// The flaws that the queue would show, with those that a leaf's own break hides.
+fn flaws_shown(book: Book) -> Int {
+  find_breaks(book.reading).count(it => it.kind != :seen_twice)
+    + book.reading.count(leaf => flaw_of(leaf) == Kind.back_first and leaf.inner_link() == :differs)
+}
+
+// A repair that didn't work would just not be proposed, so this tries all that the searches find.
+test "every repair that's found can be carried out, and mends as many breaks as was reckoned" (
+  seed: u32,
+  typist: Typist,
+) {
+  var rng = random.new(seed)
+  book = Book(manuscript_of(spoiled_book(edit rng, typist)).scans)
+  leaves = book.reading
+  fillers = find_fillers(leaves).map(filler => filler.move)
+  for candidate in find_repeats(leaves) + find_reversed(leaves) + find_misplaced(leaves) + fillers {
+    next = book.after(candidate.repair.steps) else panic("a repair is unusable")
+    repeated = candidate.breaks(leaves).count(it => it.kind == :seen_twice)
+    expect failing_catchwords(book) - failing_catchwords(next)
+      == candidate.breaks_mended(leaves) - repeated
+
+    // The searches don't count a break past the end, and do count words that come twice.
+    if repeated == 0 and not uncovers_end(book, next) {
+      expect is_progress(leaves, next.reading, fillers.has(candidate))
+    }
+  }
+}
+
+test "no proposal leaves more flaws, counting one past the end, and all can be made together" (
+  seed: u32,
+  typist: Typist,
+) {
+  var rng = random.new(seed)
+  book = Book(manuscript_of(spoiled_book(edit rng, typist)).scans)
+  proposals = propose(book, [])
+  for proposal in proposals {
+    next = book.after(proposal.repair.steps) else panic("a repair is unusable")
+    expect flaws_shown(next) <= flaws_shown(book)
+  }
+
+  expect book.after(proposals.flat_map(proposal => proposal.repair.steps)) is not none
+}
 
 test "leaves at the end are moved even if they join on to each other by chance" {
   list = scanned("1 3 4 6 7 9 10. 8 5 2").replace("w9a", "w5a").replace("w6a", "w2a")

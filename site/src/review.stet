@@ -5,7 +5,7 @@ import ./gaps { Finding, Reason, Verdict, diagnose, is_misspelling }
 import ./gatherings { Gathering, breaks_at_marks, gather }
 import ./leaves { Leaf, Page, pages_in, scans_of }
 import ./manuscript { Judgment, Manuscript, Ruling }
-import ./proposals { Proposal, propose }
+import ./proposals { Proposal, is_sound, propose }
 import ./repair { Repair }
 import ./repairing {
   bears_words, have_words, is_side_of, keeps_words, repaired, words_stay_or_are_set_aside,
@@ -71,6 +71,11 @@ pub fn review(manuscript: Manuscript) -> Review {
   claim if result.queue.is_empty() and result.book.reading.last() is some(last) {
     last.last_page().catchword.is_blank()
       or verdict_on(manuscript.judgments, loose_end_of(last)) is not none
+  }
+
+  // Each repair that's proposed can be carried out, and leaves fewer flaws, or at worst as many.
+  claim every case in result.queue {
+    if case.advice is :repair(proposal) { is_sound(result.book, proposal) }
   }
 
   // Agreeing to a repeat never sets aside the only scan that has those words.
