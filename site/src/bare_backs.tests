@@ -62,9 +62,7 @@ fn choices(checked: Review) -> List<Repair> {
   for case in checked.queue {
     if case.advice is :repair(proposal) and proposal.repair.fault == :repeated {
       found.push(proposal.repair)
-      if keeping_other_copies(checked.book, proposal.repair) is some(other) {
-        found.push(other)
-      }
+      if keeping_other_copies(checked.book, proposal.repair) is some(other) { found.push(other) }
     }
   }
 

@@ -32,7 +32,9 @@ pub type Book {
 
 pub spec fn is_same_leaf(a: Leaf, b: Leaf) -> Bool { a.first == b.first and a.second == b.second }
 
-spec fn copies(leaves: [Leaf], leaf: Leaf) -> Int { leaves.count(other => is_same_leaf(other, leaf)) }
+spec fn copies(leaves: [Leaf], leaf: Leaf) -> Int {
+  leaves.count(other => is_same_leaf(other, leaf))
+}
 
 spec fn occurrences(leaves: [Leaf], scan: Scan) -> Int {
   leaves.sum(leaf => Int(leaf.first.scan == scan) + Int(leaf.second?.scan == scan))
@@ -67,7 +69,9 @@ pub fn Book.after(self, steps: [Step]) -> Book? {
   // What was set aside stays so, and another leaf is only set aside by a step that names it.
   claim if result is some(book) { @set_aside.is_prefix_of(book.set_aside) }
   claim if result is some(book) {
-    every at in @set_aside.size..book.set_aside.size { steps.has(:set_aside(book.set_aside[at].name())) }
+    every at in @set_aside.size..book.set_aside.size {
+      steps.has(:set_aside(book.set_aside[at].name()))
+    }
   }
 
   var book = copy self
@@ -81,7 +85,9 @@ pub fn Book.after(self, steps: [Step]) -> Book? {
 fn Book.apply(edit self, step: Step) {
   claim @paired == old @paired
   claim (old @set_aside).is_prefix_of(@set_aside)
-  claim every at in (old @set_aside).size..@set_aside.size { step == :set_aside(@set_aside[at].name()) }
+  claim every at in (old @set_aside).size..@set_aside.size {
+    step == :set_aside(@set_aside[at].name())
+  }
 
   match step {
     :turn(name) => @turn(@position_of(name))

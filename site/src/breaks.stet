@@ -78,7 +78,9 @@ pub spec fn flaws_before(leaves: [Leaf], end: Int) -> Int {
 }
 
 // Such a leaf is just one break.
-pub spec fn has_two_flaws(leaf: Leaf) -> Bool { is_back_first(leaf) and leaf.inner_link() == :differs }
+pub spec fn has_two_flaws(leaf: Leaf) -> Bool {
+  is_back_first(leaf) and leaf.inner_link() == :differs
+}
 
 // Where pages lack catchwords, a repeat can leave every link intact. It may be of the leaf before,
 // or of some openings, each of which is the back of one leaf and the front of the next.
@@ -149,7 +151,8 @@ pub fn find_breaks(leaves: [Leaf]) -> List<Break> {
 
   var found = List<Break>()
   for at in 0..leaves.size {
-    invariant found.count(it => it.kind != :seen_twice) + leaves[..at].count(has_two_flaws) == flaws_before(leaves, at)
+    invariant found.count(it => it.kind != :seen_twice) + leaves[..at].count(has_two_flaws)
+      == flaws_before(leaves, at)
 
     if break_at_seam(leaves, at) is some(before) { found.push(before) }
     if break_in_leaf(leaves, at) is some(inside) { found.push(inside) }

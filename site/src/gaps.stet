@@ -2,7 +2,7 @@
 import json { Json }
 import ./breaks { Break, Kind }
 import ./gatherings { Gathering }
-import ./leaves { Leaf, Page }
+import ./leaves { Leaf, Page, has_page }
 import ./words { look_alike }
 
 // A gap was `skipped` in scanning, was `lost` before the book was scanned, or is no gap at all.
@@ -42,6 +42,8 @@ pub table Reason  | verdict: Verdict {
 }
 
 pub fn page_named(leaves: [Leaf], name: Str) -> read Page {
+  claim result.scan.name == name and has_page(leaves, result)
+
   for leaf in leaves {
     if leaf.first.scan.name == name { return leaf.first }
     if leaf.second is some(second) and second.scan.name == name { return second }

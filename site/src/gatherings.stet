@@ -94,6 +94,8 @@ fn break_at_mark(leaf: Leaf, marks: Marks) -> Break? {
 // Where a front has no catchword, an opening that was skipped between two gatherings only shows as
 // a shortfall in one and a mark on a side b in the next.
 pub fn breaks_at_marks(book: Book, shortfalls: [Break]) -> List<Break> {
+  claim every found in result { found.kind == :within_leaf }
+
   (leaves, marks) = (book.reading, marks_in(book))
   shortfalls.filter_map(short => {
     next = try leaves.get((try leaves.find_where(leaf => leaf.has_scan(short.to))) + 1)

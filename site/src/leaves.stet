@@ -119,6 +119,12 @@ pub proof fn pages_are_the_scans(leaves: [Leaf]) {
   if leaves.size > 0 { pages_are_the_scans(leaves[..leaves.size - 1]) }
 }
 
+pub spec fn is_side_of(page: Page, leaf: Leaf) -> Bool { page == leaf.first or page == leaf.second }
+
+pub spec fn has_page(leaves: [Leaf], page: Page) -> Bool {
+  any leaf in leaves { is_side_of(page, leaf) }
+}
+
 pub fn pair(scans: [Scan]) -> List<Leaf> {
   claim scans_of(result) == scans
   claim every leaf in result { not leaf.is_turned }

@@ -2,7 +2,7 @@
 // is checked here when it's proposed, and again each time that its judgment is replayed, since the
 // scans may have been corrected or removed by then.
 import ./book { Book, stays_or_is_set_aside }
-import ./leaves { Leaf, Page }
+import ./leaves { Leaf, Page, is_side_of }
 import ./repair { Repair }
 import ./words { compare }
 
@@ -17,8 +17,6 @@ pub spec fn reads_alike(a: Page, b: Page) -> Bool {
     }
 }
 
-pub spec fn is_side_of(page: Page, leaf: Leaf) -> Bool { page == leaf.first or page == leaf.second }
-
 pub spec fn bears_words(leaf: Leaf, page: Page) -> Bool {
   reads_alike(leaf.first, page) or (leaf.second is some(second) and reads_alike(second, page))
 }
@@ -32,7 +30,8 @@ pub spec fn have_words(leaves: [Leaf], page: Page) -> Bool {
 pub spec fn keeps_words(before: Book, after: Book) -> Bool {
   every at, spare in after.set_aside {
     every page: Page {
-      if is_side_of(page, spare) and (at >= before.set_aside.size or have_words(before.reading, page)) {
+      if is_side_of(page, spare)
+          and (at >= before.set_aside.size or have_words(before.reading, page)) {
         have_words(after.reading, page)
       }
     }
@@ -43,18 +42,26 @@ pub fn repaired(book: Book, repair: Repair) -> Book? {
   claim if result is some(next) { book.after(repair.steps) == next and keeps_words(book, next) }
 
   // A repair that sets nothing aside is only refused if its steps can't be taken.
-  claim if book.after(repair.steps) is some(next) and next.set_aside == book.set_aside { result is not none }
+  claim if book.after(repair.steps) is some(next) and next.set_aside == book.set_aside {
+    result is not none
+  }
 
   next = try book.after(repair.steps)
   removed = next.set_aside[book.set_aside.size..]
   prove every page: Page {
-    if have_words(book.reading, page) { have_words(next.reading, page) or have_words(removed, page) }
-  } by { words_stay_or_are_set_aside(book, next, page) }
+    if have_words(book.reading, page) {
+      have_words(next.reading, page) or have_words(removed, page)
+    }
+  } by {
+    words_stay_or_are_set_aside(book, next, page)
+  }
 
   for at, spare in next.set_aside {
     is_new = at >= book.set_aside.size
     if is_lost(spare.first, is_new, removed, next.reading) { return none }
-    if spare.second is some(second) and is_lost(second, is_new, removed, next.reading) { return none }
+    if spare.second is some(second) and is_lost(second, is_new, removed, next.reading) {
+      return none
+    }
   }
 
   next

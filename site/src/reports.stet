@@ -1,10 +1,12 @@
 // The two things that come out of a review: the reading order and the rescan list.
 import csv
 import fields
+import ./book { Book }
 import ./breaks { Break, Kind }
 import ./explanation { numbered }
 import ./gaps { Verdict, page_named }
-import ./leaves { Leaf, scans_of }
+import ./leaves { Leaf, Page, has_page, scans_of }
+import ./manuscript { Judgment }
 import ./review { Review, finding_of }
 import ./scans { Scan }
 import ./wording { describe_ruling, place_of }
@@ -114,22 +116,110 @@ table gap_remark(kind: Kind, verdict: Verdict) -> Str {
   _                          | :skipped  => "Pages to rescan follow"
 }
 
+// The entry names this gap, has the words that are on either side of it, and puts the new scans
+// there.
+pub spec fn asks_for(entry: Rescan, book: Book, gap: Break) -> Bool {
+  has_start = gap.kind is not :no_front | :back_first | :seen_twice | :short_gathering
+  has_end = gap.kind is :between_leaves | :within_leaf | :no_front
+  entry.place == place_of(gap)
+    and (any page: Page {
+      has_page(book.reading, page)
+        and page.scan.name == gap.from
+        and entry.starts_with == if has_start { page.scan.catchword } else { "" }
+    })
+    and (any page: Page {
+      has_page(book.reading, page)
+        and page.scan.name == gap.to
+        and entry.leads_to == if has_end { page.scan.opening } else { "" }
+    })
+    and inserts_at(entry.insert_after, book.paired, gap)
+}
+
+// New scans go between the sides of a leaf only if the gap is there. A missing front goes before
+// its leaf, and anything else goes after it.
+spec fn inserts_at(after: Text?, paired: [Leaf], gap: Break) -> Bool {
+  any at, leaf in paired {
+    leaf.has_scan(gap.from) and match gap.kind {
+      :within_leaf => after == leaf.first.scan.name
+      :no_front => if at == 0 {
+        after is none
+      } else {
+        after == paired[at - 1].last_page().scan.name
+      }
+      else => after == leaf.last_page().scan.name
+    }
+  }
+}
+
+spec fn is_entry_for(entry: Rescan, book: Book, judgment: Judgment) -> Bool {
+  judgment.ruling is :settled(finding)
+    and finding.verdict == :skipped
+    and asks_for(entry, book, finding.gap)
+    and entry.note == judgment.note
+}
+
 // There's one entry for each gap that was judged to be skipped, in reading order.
 pub fn rescan_list(review: Review) -> List<Rescan> {
   claim result.size == review.in_force.count(it => finding_of(it)?.verdict == Verdict.skipped)
-
-  var entries = List<(Int?, Rescan)>()
-  for judgment in review.in_force {
-    if judgment.ruling is :settled(finding) and finding.verdict == :skipped {
-      position = review.book.reading.find_where(leaf => leaf.has_scan(finding.gap.from))
-      entries.push((position, rescan_of(review, finding.gap, judgment.note)))
+  claim every judgment in review.in_force {
+    if finding_of(judgment)?.verdict == Verdict.skipped {
+      any entry in result { is_entry_for(entry, review.book, judgment) }
     }
   }
 
-  entries.sorted_by(entry => entry.0 else 0).map(entry => entry.1)
+  claim every entry in result {
+    any judgment in review.in_force { is_entry_for(entry, review.book, judgment) }
+  }
+
+  skipped = skipped_gaps(review)
+  entries = skipped.map(it => rescan_of(review, it.gap, it.note))
+  prove every at in 0..skipped.size {
+    asks_for(entries[at], review.book, skipped[at].gap) and entries[at].note == skipped[at].note
+  }
+
+  entries
+}
+
+data Skipped { gap: Break, note: Text }
+
+spec fn is_verdict_of(judgment: Judgment, skipped: Skipped) -> Bool {
+  judgment.ruling is :settled(finding)
+    and finding.verdict == :skipped
+    and skipped.gap == finding.gap
+    and skipped.note == judgment.note
+}
+
+fn skipped_gaps(review: Review) -> List<Skipped> {
+  claim result.size == review.in_force.count(it => finding_of(it)?.verdict == Verdict.skipped)
+  claim every it in result {
+    any judgment in review.in_force { is_verdict_of(judgment, it) }
+  }
+
+  claim every judgment in review.in_force {
+    if finding_of(judgment)?.verdict == Verdict.skipped {
+      any it in result { is_verdict_of(judgment, it) }
+    }
+  }
+
+  var found = List<Skipped>()
+  for judgment in review.in_force {
+    if judgment.ruling is :settled(finding) and finding.verdict == :skipped {
+      found.push(Skipped { gap: finding.gap, note: judgment.note })
+    }
+  }
+
+  found.sorted_by(it => position_of(review.book.reading, it.gap))
+}
+
+// A gap in a leaf comes before one that follows that leaf.
+fn position_of(leaves: [Leaf], gap: Break) -> (Int, Bool) {
+  at = leaves.find_where(leaf => leaf.has_scan(gap.from)) else 0
+  (at, gap.kind is :between_leaves | :past_the_end)
 }
 
 fn rescan_of(review: Review, gap: Break, note: Str) -> Rescan {
+  claim asks_for(result, review.book, gap) and result.note == note
+
   leaves = review.book.reading
   (before, after) = (page_named(leaves, gap.from).scan, page_named(leaves, gap.to).scan)
   Rescan {

@@ -1,7 +1,11 @@
+import random
+import ./breaks { find_breaks }
 import ./gaps { Finding }
-import ./manuscript { Judgment, Manuscript, Ruling }
-import ./notation { listed }
+import ./likely_books { Typist, manuscript_of, sound_book, true_page }
+import ./manuscript { Manuscript, Ruling }
+import ./notation { Habit, listed }
 import ./review { review }
+import ./words { Key, compare }
 
 fn skipped(kind: Kind, from: Str, to: Str) -> Ruling {
   :settled(Finding { gap: Break { kind, from, to }, verdict: :skipped })
@@ -61,4 +65,47 @@ test "the file has the set-aside scans too, and nothing that a spreadsheet would
     `"1b","1b","p1b and so on","'=2+2","Not yet judged."`,
     "set aside,1b',p1b and so on,p2a,By hand.",
   ]
+}
+
+test "a gap in a leaf is listed before the gap after it, whichever was judged first" {
+  rulings = [skipped(:between_leaves, "2b", "4a"), skipped(:within_leaf, "1a", "2b")]
+  list = rescan_list(reviewed("1a 2b 4a 4b=", rulings))
+  expect list.map(it => it.place) == ["between 1a and 2b", "between 2b and 4a"]
+}
+
+// This reads each entry as the operator would, and fetches the real pages that lie in its place.
+test "scanning what each entry asks for, and inserting it where it says, empties the list" (
+  seed: u32,
+  habit: Habit,
+) {
+  var rng = random.new(seed)
+  pages = sound_book(edit rng, Typist { habit })
+  whole = manuscript_of(pages).scans.all
+  var manuscript = manuscript_of(pages)
+  for leaf in reverse 1..whole.size / 2 - 1 {
+    if not rng.chance(0.3) { continue }
+    for _ in 0..2 { manuscript.scans.remove(2 * leaf) }
+  }
+
+  gaps = find_breaks(review(manuscript).book.reading).filter(it => it.kind == :between_leaves)
+  for gap in rng.sample(gaps, gaps.size) {
+    manuscript.judgments.push(Judgment {
+      ruling: skipped(gap.kind, gap.from, gap.to),
+      note: gap.to,
+    })
+  }
+
+  entries = rescan_list(review(manuscript))
+  expect entries.map(entry => entry.note) == gaps.map(gap => gap.to)
+  for entry in entries {
+    ["between", from, "and", to] = entry.place.words().list() else panic("it names two scans")
+    (first, next) = (true_page(pages, from).number + 1, true_page(pages, to).number)
+    expect entry.note == to and entry.insert_after == from
+    expect compare(Key(entry.starts_with), Key(whole[first].opening)) == :agrees
+    expect compare(Key(whole[next - 1].catchword), Key(entry.leads_to)) == :agrees
+    at = manuscript.scans.position_of(from) else panic("it's in the list")
+    for scan in reverse whole[first..next] { manuscript.scans.insert(at + 1, scan) }
+  }
+
+  expect rescan_list(review(manuscript)) == []
 }

@@ -3,13 +3,11 @@ import ./book { Book }
 import ./breaks { Break, different_words_make_a_break, find_breaks, lies_between, loose_end_of }
 import ./gaps { Finding, Reason, Verdict, diagnose, is_misspelling }
 import ./gatherings { Gathering, breaks_at_marks, gather }
-import ./leaves { Leaf, Page, pages_in, scans_of }
+import ./leaves { Leaf, Page, is_side_of, pages_in, scans_of }
 import ./manuscript { Judgment, Manuscript, Ruling }
 import ./proposals { Proposal, is_sound, propose }
 import ./repair { Repair }
-import ./repairing {
-  bears_words, have_words, is_side_of, keeps_words, repaired, words_stay_or_are_set_aside,
-}
+import ./repairing { bears_words, have_words, keeps_words, repaired, words_stay_or_are_set_aside }
 import ./repeats { loses_no_words }
 import ./words { have_different_words }
 
@@ -64,6 +62,23 @@ pub fn review(manuscript: Manuscript) -> Review {
           and (verdict_on(manuscript.judgments, found) is not none
             or result.queue.any(case => case.covers(found)))
       }
+    }
+  }
+
+  // A verdict is in force while its break stands, and only the cataloger's own judgments are.
+  claim every judgment in manuscript.judgments {
+    if finding_of(judgment) is some(finding) and find_breaks(result.book.reading).has(finding.gap) {
+      result.in_force.has(judgment)
+    }
+  }
+
+  claim every judgment in result.in_force { manuscript.judgments.has(judgment) }
+
+  // It lapses once that break is gone. These two kinds can also be shown by a count of leaves.
+  claim every judgment in result.in_force {
+    if finding_of(judgment) is some(finding)
+        and finding.gap.kind is not :short_gathering | :within_leaf {
+      find_breaks(result.book.reading).has(finding.gap)
     }
   }
 
@@ -139,6 +154,10 @@ fn replay(manuscript: Manuscript) -> (Book, List<Judgment>) {
   claim scans_of(result.0.paired) == manuscript.scans.all
   claim if manuscript.judgments.is_empty() { result.0.reading == result.0.paired }
   claim has_words_of_repeats(result.0, result.1)
+  claim every judgment in result.1 { manuscript.judgments.has(judgment) }
+  claim every judgment in manuscript.judgments {
+    judgment.ruling is not :settled(_) or result.1.has(judgment)
+  }
 
   var book = Book(manuscript.scans), applied = List<Judgment>()
   for judgment in manuscript.judgments {
@@ -192,6 +211,8 @@ fn gather_as_proposed(
   proposals: [Proposal],
   judgments: [Judgment],
 ) -> (List<Gathering>, List<Break>) {
+  claim every found in result.1 { found.kind is :short_gathering | :within_leaf }
+
   var proposed = book
   for proposal in proposals {
     proposed = proposed.after(proposal.repair.steps) else continue
@@ -212,6 +233,8 @@ fn gather_as_proposed(
 }
 
 fn shortfalls_of(gatherings: [Gathering]) -> List<Break> {
+  claim every found in result { found.kind == :short_gathering }
+
   gatherings.filter_map(gathering => {
     for slot in gathering.slots {
       if slot is :missing(gap) and gap.kind == :short_gathering { return some(gap) }

@@ -93,6 +93,9 @@ pub fn question_of(case: Case) -> Str {
 }
 
 pub fn place_of(gap: Break) -> Text {
+  claim result.contains(gap.from)
+  claim result.contains(gap.to) or gap.kind is :past_the_end | :no_front | :no_back
+
   match gap.kind {
     :between_leaves | :within_leaf => "between {gap.from} and {gap.to}"
     :past_the_end => "after {gap.from}"
