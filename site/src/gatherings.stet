@@ -1,7 +1,7 @@
 // Lays the leaves out in gatherings of folded sheets, and works out where absent leaves would be.
 import ./book { Book }
 import ./breaks { Break, break_at_end, break_at_seam, break_in_leaf }
-import ./leaves { Leaf, Page }
+import ./leaves { Leaf, Page, names_in }
 import ./scans { Sheets }
 import ./shortfall { Opening, share_out }
 
@@ -34,6 +34,19 @@ pub fn Slot.holds(self, scan: Str) -> Bool {
   self is :scanned(front, back) and (front == scan or back == scan)
 }
 
+// The scans that the diagrams show, from the front of the first leaf to the back of the last.
+pub spec fn drawn_in(gatherings: [Gathering]) -> [Text] {
+  gatherings.flat_map(gathering => drawn_on(gathering.slots))
+}
+
+spec fn drawn_on(slots: [Slot]) -> [Text] {
+  slots.flat_map(slot => match slot {
+    :scanned(some(front), some(back)) => [front, back]
+    :scanned(some(only), none) | :scanned(none, some(only)) => [only]
+    else => []
+  })
+}
+
 // The leaves from one mark in the list to the next.
 data Stretch { start: Int, end: Int, sheets: Sheets, is_marked: Bool }
 
@@ -42,14 +55,22 @@ fn Stretch.room(self) -> Int { 2 * @sheets - (@end - @start) }
 
 // `gaps` are the breaks at which leaves may be absent.
 pub fn gather(book: Book, gaps: Set<Break>) -> List<Gathering> {
+  claim drawn_in(result) == names_in(book.reading)
+
   marks = marks_in(book)
   leaves = parted_at_marks(book.reading, marks, gaps)
   var gatherings = List<Gathering>()
-  for stretch in stretches(leaves, marks) {
+  all = stretches(leaves, marks)
+  for index, stretch in all {
+    invariant drawn_in(gatherings) == names_in(leaves[..covered_by(all[..index])])
+
     // A gap between two gatherings may already have been put down to the earlier one.
     is_start_explained = gatherings.last()?.slots.last() is some(:missing(_))
     (basis, groups) = lay_out(leaves, stretch, gaps, is_start_explained)
-    for slots in groups {
+    spec earlier = drawn_in(gatherings)
+    for at, slots in groups {
+      invariant drawn_in(gatherings) == earlier + groups[..at].flat_map(it => drawn_on(it))
+
       gatherings.push(Gathering {
         number: gatherings.size + 1,
         sheets: stretch.sheets,
@@ -65,20 +86,38 @@ pub fn gather(book: Book, gaps: Set<Break>) -> List<Gathering> {
 // If a gathering starts at a side b with a gap before it, the side a that was scanned with it is on
 // the last leaf of the gathering before, unless that's complete without it.
 fn parted_at_marks(leaves: [Leaf], marks: Marks, gaps: Set<Break>) -> List<Leaf> {
-  var parted = List<Leaf>(), is_after_full = false
-  for stretch in stretches(leaves, marks) {
-    leaf = leaves[stretch.start]
-    if not is_after_full and break_at_mark(leaf, marks) is some(gap) and gaps.has(gap) {
-      parted.append(leaf.pages().map(page => Leaf { first: page, second: none }))
-    } else {
-      parted.push(leaf)
-    }
+  claim names_in(result) == names_in(leaves)
 
-    parted.extend(leaves[stretch.start + 1..stretch.end])
+  var parted = List<Leaf>(), is_after_full = false
+  all = stretches(leaves, marks)
+  for index, stretch in all {
+    invariant names_in(parted) == names_in(leaves[..covered_by(all[..index])])
+
+    leaf = leaves[stretch.start]
+    is_parted = not is_after_full and break_at_mark(leaf, marks) is some(gap) and gaps.has(gap)
+    parted.append(
+      if is_parted {
+        with_first_parted(leaves[stretch.start..stretch.end])
+      } else {
+        leaves[stretch.start..stretch.end].list()
+      }
+    )
+    prove leaves[..stretch.end] == leaves[..stretch.start] + leaves[stretch.start..stretch.end]
     is_after_full = stretch.is_marked and stretch.room() == 0
   }
 
   parted
+}
+
+// The same leaves, with each side of the first as a leaf of its own.
+fn with_first_parted(leaves: [Leaf]) -> List<Leaf> {
+  require not leaves.is_empty()
+  claim names_in(result) == names_in(leaves)
+
+  sides = leaves[0].pages().map(page => Leaf { first: page, second: none })
+  prove names_in(sides) == names_in(leaves[..1])
+  prove leaves == leaves[..1] + leaves[1..]
+  sides + leaves[1..]
 }
 
 // The break that a leaf would have, if it's marked on its side b alone.
@@ -103,11 +142,26 @@ pub fn breaks_at_marks(book: Book, shortfalls: [Break]) -> List<Break> {
   })
 }
 
+spec fn covered_by(stretches: [Stretch]) -> Int { stretches.last()?.end else 0 }
+
 fn stretches(leaves: [Leaf], marks: Marks) -> List<Stretch> {
+  // Each starts where the one before it ends, and the last ends with the book.
+  claim every at, it in result {
+    0 <= it.start < it.end <= leaves.size and it.start == covered_by(result[..at])
+  }
+
+  claim covered_by(result) == leaves.size
+
   on_leaves = leaves.map(leaf => mark_of(leaf, marks))
   first_mark = on_leaves.filter_map(mark => mark).first() else usual_sheets
   var found = List<Stretch>()
   for at, mark in on_leaves {
+    invariant every i, it in found {
+      0 <= it.start < it.end <= at and it.start == covered_by(found[..i])
+    }
+
+    invariant covered_by(found) == at
+
     if mark is none and edit found.last() is some(current) {
       current.end += 1
     } else {
@@ -170,6 +224,9 @@ fn lay_out(
   gaps: Set<Break>,
   is_start_explained: Bool,
 ) -> (Basis, List<List<Slot>>) {
+  require 0 <= stretch.start < stretch.end <= leaves.size
+  claim result.1.flat_map(slots => drawn_on(slots)) == names_in(leaves[stretch.start..stretch.end])
+
   (size, room) = (2 * stretch.sheets, stretch.room())
   if stretch.is_marked and room >= 0 {
     var (present, openings) = survey(leaves, stretch, gaps, room, is_start_explained)
@@ -185,8 +242,29 @@ fn lay_out(
 
   (present, openings) = survey(leaves, stretch, gaps, leaves.size, is_start_explained)
   slots = filled(present, openings, openings.map(opening => opening.least))
-  padded = slots + List.filled(slots.size.ceil_div(size) * size - slots.size, Slot.unused)
-  (:assumed, padded.chunks(size).list().map(chunk => chunk.list()))
+  (:assumed, in_groups(slots, size))
+}
+
+// The last group is made up with unused slots.
+fn in_groups(slots: [Slot], size: Int) -> List<List<Slot>> {
+  require size > 0
+  claim result.flat_map(group => drawn_on(group)) == drawn_on(slots)
+  claim every group in result { group.size == size }
+
+  var groups = List<List<Slot>>(), start = 0
+  while start < slots.size {
+    invariant 0 <= start <= slots.size
+      and groups.flat_map(it => drawn_on(it)) == drawn_on(slots[..start])
+
+    end = min(start + size, slots.size)
+    padding = List.filled(size - (end - start), Slot.unused)
+    prove drawn_on(padding) == []
+    prove slots[..end] == slots[..start] + slots[start..end]
+    groups.push(slots[start..end] + padding)
+    start = end
+  }
+
+  groups
 }
 
 // Returns the slots of the leaves that were scanned, and the gaps before them or after the book's
@@ -199,14 +277,20 @@ fn survey(
   room: Int,
   is_start_explained: Bool,
 ) -> (List<Slot>, List<Opening>) {
+  require 0 <= stretch.start < stretch.end <= leaves.size
+  claim drawn_on(result.0) == names_in(leaves[stretch.start..stretch.end])
+
   var present = List<Slot>(), openings = List<Opening>(), splits = 0
   for at in stretch.start..stretch.end {
+    invariant drawn_on(present) == names_in(leaves[stretch.start..at])
+
     if break_at_seam(leaves, at) is some(gap) and gaps.has(gap) {
       least = if at == stretch.start and is_start_explained { 0 } else { 1 }
       openings.push(Opening { before: present.size, gap, least })
     }
 
-    if splits < room and break_in_leaf(leaves, at) is some(gap) and gaps.has(gap) {
+    is_whole = leaves[at].second is not none
+    if is_whole and splits < room and break_in_leaf(leaves, at) is some(gap) and gaps.has(gap) {
       present.append([:scanned(gap.from, none), :scanned(none, gap.to)])
       splits += 1
     } else {
@@ -264,8 +348,12 @@ fn edge_openings(
 }
 
 fn filled(present: [Slot], openings: [Opening], counts: [Int]) -> List<Slot> {
+  claim drawn_on(result) == drawn_on(present)
+
   var slots = present.list()
   for index, opening in reverse openings {
+    invariant drawn_on(slots) == drawn_on(present)
+
     slot: Slot = if opening.gap is some(gap) { :missing(gap) } else { :unused }
     for _ in 0..counts[index] { slots.insert(opening.before, slot) }
   }

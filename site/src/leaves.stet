@@ -119,6 +119,10 @@ pub proof fn pages_are_the_scans(leaves: [Leaf]) {
   if leaves.size > 0 { pages_are_the_scans(leaves[..leaves.size - 1]) }
 }
 
+pub spec fn names_in(leaves: [Leaf]) -> [Text] {
+  leaves.flat_map(leaf => sides_of(leaf).map(scan => scan.name))
+}
+
 pub spec fn is_side_of(page: Page, leaf: Leaf) -> Bool { page == leaf.first or page == leaf.second }
 
 pub spec fn has_page(leaves: [Leaf], page: Page) -> Bool {
