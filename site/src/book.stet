@@ -1,8 +1,10 @@
 // The leaves of a manuscript, each either in the reading order or set aside, and the three steps
 // that can rearrange them.
 import json { Json }
-import ./leaves { Leaf, pair, scans_of, sides_of }
+import ./leaves { Leaf, names_in, pair, scans_of, sides_of }
 import ./scans { Scan, ScanList }
+
+part proofs/book
 
 // Leaves are given by name. A move takes the leaves from `first` to `last`, and puts them at the
 // start of the book if there's no `after`.
@@ -29,6 +31,14 @@ pub type Book {
   claim every scan: Scan {
     occurrences(@reading, scan) + occurrences(@set_aside, scan) == occurrences(@paired, scan)
   }
+  // Steps and breaks go by name, so no two scans may share one.
+  claim every name: Text {
+    bearing(@reading, name) + bearing(@set_aside, name) == bearing(@paired, name) <= 1
+  }
+
+spec fn bearing(leaves: [Leaf], name: Text) -> Int {
+  leaves.sum(leaf => Int(leaf.first.scan.name == name) + Int(leaf.second?.scan.name == name))
+}
 
 pub spec fn is_same_leaf(a: Leaf, b: Leaf) -> Bool { a.first == b.first and a.second == b.second }
 
@@ -45,6 +55,11 @@ pub fn Book.new(scans: ScanList) -> Book {
   claim result.reading == result.paired and result.set_aside.is_empty()
 
   paired = pair(scans.all)
+  prove every name: Text { bearing(paired, name) <= 1 } by {
+    bearing_is_a_count(paired, name)
+    named_once(scans, scans.all.size, name)
+  }
+
   Book { paired, reading: paired, set_aside: [] }
 }
 
@@ -122,6 +137,26 @@ fn Book.exchange(edit self, start: Size, middle: Size, end: Size) {
   require start <= middle <= end <= @reading.size
 
   @reading = @reading[..start] + @reading[middle..end] + @reading[start..middle] + @reading[end..]
+}
+
+// No scan joins the reading order, or comes to be there twice.
+pub proof fn no_scan_is_added(before: Book, after: Book, name: Text) {
+  require after.paired == before.paired and before.set_aside.is_prefix_of(after.set_aside)
+  claim names_in(after.reading).count_of(name) <= Int(names_in(before.reading).has(name))
+
+  prove after.set_aside == before.set_aside + after.set_aside[before.set_aside.size..]
+  prove bearing(after.reading, name) <= bearing(before.reading, name) <= 1
+
+  bearing_is_a_count(before.reading, name)
+  bearing_is_a_count(after.reading, name)
+}
+
+pub proof fn leaf_names_differ(book: Book) {
+  claim every later in 0..book.reading.size {
+    every earlier in 0..later { book.reading[earlier].name() != book.reading[later].name() }
+  } by {
+    two_bear_the_name(book.reading, earlier, later)
+  }
 }
 
 // A leaf only goes from the reading order by being set aside.

@@ -110,6 +110,15 @@ fn goes_back(leaves: [Leaf], at: Size, openings: Int) -> Bool {
   leaves[at].first_page().repeats(leaves[at + openings].first_page())
 }
 
+// Whether the break is in this leaf, or at the seam on either side of it.
+pub spec fn is_at(found: Break, leaves: [Leaf], at: Int) -> Bool {
+  require 0 <= at < leaves.size
+
+  break_at_seam(leaves, at) == found
+    or break_in_leaf(leaves, at) == found
+    or break_at_seam(leaves, at + 1) == found
+}
+
 // Returns the breaks in reading order.
 pub fn find_breaks(leaves: [Leaf]) -> List<Break> {
   // No catchword that fails is passed over, whether it's between two leaves or inside one.
@@ -144,6 +153,12 @@ pub fn find_breaks(leaves: [Leaf]) -> List<Break> {
   // Nor is one on the last page, which has nothing to open.
   claim if leaves.last() is some(last) and not last.last_page().catchword.is_blank() {
     result.has(loose_end_of(last))
+  }
+
+  // Each break is at the leaves that have its scans.
+  claim every it in result {
+    (any at in 0..leaves.size { is_at(it, leaves, at) and leaves[at].has_scan(it.from) })
+      and any at in 0..leaves.size { is_at(it, leaves, at) and leaves[at].has_scan(it.to) }
   }
 
   // And nothing else is a break, apart from words that come twice.

@@ -111,3 +111,20 @@ test "wherever one slip falls, the advice keeps a scan of every real page" (
   order = as_advised(pages)
   expect pages.all(page => order.has(page.number))
 }
+
+test "the diagrams have each scan once, but for the repeats that are proposed" (
+  seed: u32,
+  typist: Typist,
+) {
+  var rng = random.new(seed)
+  var manuscript = manuscript_of(spoiled_book(edit rng, typist))
+  for _ in 0..100 {
+    checked = review(manuscript)
+    drawn = checked.gatherings.flat_map(it => it.slots).flat_map(slot => slot.scans())
+    order = pages_of(checked.book.reading).map(page => page.scan.name)
+    expect Set.of(drawn).size == drawn.size and drawn.all(scan => order.has(scan))
+    if checked.queue.all(case => case.advice is :judge(_)) { expect drawn == order }
+    case = rng.choice(checked.queue) else break
+    manuscript.judgments.push(Judgment { ruling: case.advised() })
+  }
+}

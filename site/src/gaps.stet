@@ -1,7 +1,7 @@
 // Tells scanning slips from old losses, for the breaks that no rearranging would mend.
 import json { Json }
 import ./breaks { Break, Kind }
-import ./gatherings { Gathering }
+import ./gatherings { Gathering, drawn_in }
 import ./leaves { Leaf, Page, has_page }
 import ./words { look_alike }
 
@@ -57,7 +57,14 @@ pub fn is_misspelling(leaves: [Leaf], gap: Break) -> Bool {
     and look_alike(page_named(leaves, gap.from).catchword, page_named(leaves, gap.to).opening)
 }
 
+// Both of a break's scans have a slot, which the verdicts can't do without.
+pub spec fn is_drawn(gatherings: [Gathering], gap: Break) -> Bool {
+  drawn_in(gatherings).has(gap.from) and drawn_in(gatherings).has(gap.to)
+}
+
 pub fn diagnose(leaves: [Leaf], gatherings: [Gathering], gap: Break) -> Reason {
+  proved require is_drawn(gatherings, gap)
+
   // The advice is always a verdict that the cataloger is allowed to give.
   claim can_be(gap.kind, result.verdict)
 

@@ -1,7 +1,7 @@
 // Lays the leaves out in gatherings of folded sheets, and works out where absent leaves would be.
 import ./book { Book }
 import ./breaks { Break, break_at_end, break_at_seam, break_in_leaf }
-import ./leaves { Leaf, Page, names_in }
+import ./leaves { Leaf, Page, names_in, scans_are_named }
 import ./scans { Sheets }
 import ./shortfall { Opening, share_out }
 
@@ -47,6 +47,16 @@ spec fn drawn_on(slots: [Slot]) -> [Text] {
   })
 }
 
+spec fn is_known(gap: Break, names: [Text], gaps: Set<Break>) -> Bool {
+  gaps.has(gap) or (names.has(gap.from) and names.has(gap.to))
+}
+
+pub spec fn are_explained(slots: [Slot], names: [Text], gaps: Set<Break>) -> Bool {
+  every slot in slots {
+    if slot is :missing(gap) { is_known(gap, names, gaps) }
+  }
+}
+
 // The leaves from one mark in the list to the next.
 data Stretch { start: Int, end: Int, sheets: Sheets, is_marked: Bool }
 
@@ -56,6 +66,9 @@ fn Stretch.room(self) -> Int { 2 * @sheets - (@end - @start) }
 // `gaps` are the breaks at which leaves may be absent.
 pub fn gather(book: Book, gaps: Set<Break>) -> List<Gathering> {
   claim drawn_in(result) == names_in(book.reading)
+
+  // The break at which a leaf is absent was either given, or is between two of the book's scans.
+  claim every gathering in result { are_explained(gathering.slots, names_in(book.reading), gaps) }
 
   marks = marks_in(book)
   leaves = parted_at_marks(book.reading, marks, gaps)
@@ -134,6 +147,9 @@ fn break_at_mark(leaf: Leaf, marks: Marks) -> Break? {
 // a shortfall in one and a mark on a side b in the next.
 pub fn breaks_at_marks(book: Book, shortfalls: [Break]) -> List<Break> {
   claim every found in result { found.kind == :within_leaf }
+  claim every found in result {
+    any leaf in book.reading { leaf.has_scan(found.from) and leaf.has_scan(found.to) }
+  }
 
   (leaves, marks) = (book.reading, marks_in(book))
   shortfalls.filter_map(short => {
@@ -225,6 +241,7 @@ fn lay_out(
   is_start_explained: Bool,
 ) -> (Basis, List<List<Slot>>) {
   require 0 <= stretch.start < stretch.end <= leaves.size
+  claim every slots in result.1 { are_explained(slots, names_in(leaves), gaps) }
   claim result.1.flat_map(slots => drawn_on(slots)) == names_in(leaves[stretch.start..stretch.end])
 
   (size, room) = (2 * stretch.sheets, stretch.room())
@@ -250,6 +267,9 @@ fn in_groups(slots: [Slot], size: Int) -> List<List<Slot>> {
   require size > 0
   claim result.flat_map(group => drawn_on(group)) == drawn_on(slots)
   claim every group in result { group.size == size }
+  claim every group in result {
+    every slot in group { slot == :unused or slots.has(slot) }
+  }
 
   var groups = List<List<Slot>>(), start = 0
   while start < slots.size {
@@ -279,6 +299,8 @@ fn survey(
 ) -> (List<Slot>, List<Opening>) {
   require 0 <= stretch.start < stretch.end <= leaves.size
   claim drawn_on(result.0) == names_in(leaves[stretch.start..stretch.end])
+  claim every slot in result.0 { slot is :scanned(_, _) }
+  claim every opening in result.1 { opening.gap is some(gap) and gaps.has(gap) }
 
   var present = List<Slot>(), openings = List<Opening>(), splits = 0
   for at in stretch.start..stretch.end {
@@ -328,6 +350,13 @@ fn edge_openings(
   count: Int,
   has_no_gap: Bool,
 ) -> List<Opening> {
+  require 0 <= stretch.start < stretch.end <= leaves.size
+  claim every opening in result {
+    if opening.gap is some(gap) { is_known(gap, names_in(leaves), gaps) }
+  }
+
+  proof scans_are_named(leaves, stretch.start)
+  proof scans_are_named(leaves, stretch.end - 1)
   short = Break {
     kind: :short_gathering,
     from: leaves[stretch.start].first_page().scan.name,
@@ -349,6 +378,11 @@ fn edge_openings(
 
 fn filled(present: [Slot], openings: [Opening], counts: [Int]) -> List<Slot> {
   claim drawn_on(result) == drawn_on(present)
+  claim every slot in result {
+    if slot is :missing(gap) {
+      present.has(slot) or openings.any(opening => opening.gap == gap)
+    }
+  }
 
   var slots = present.list()
   for index, opening in reverse openings {

@@ -123,6 +123,15 @@ pub spec fn names_in(leaves: [Leaf]) -> [Text] {
   leaves.flat_map(leaf => sides_of(leaf).map(scan => scan.name))
 }
 
+pub proof fn scans_are_named(leaves: [Leaf], at: Int) {
+  require 0 <= at < leaves.size
+  claim every name: Text {
+    if leaves[at].has_scan(name) { names_in(leaves).has(name) }
+  }
+
+  prove leaves == leaves[..at] + [leaves[at]] + leaves[at + 1..]
+}
+
 pub spec fn is_side_of(page: Page, leaf: Leaf) -> Bool { page == leaf.first or page == leaf.second }
 
 pub spec fn has_page(leaves: [Leaf], page: Page) -> Bool {

@@ -1,6 +1,6 @@
 // Chooses which repairs to put to the cataloger.
-import ./book { Book, Step }
-import ./breaks { Break, break_at_seam, flaws_in }
+import ./book { Book, Step, leaf_names_differ }
+import ./breaks { Break, break_at_seam, flaws_in, is_at }
 import ./leaves { Leaf }
 import ./progress { is_better, is_progress }
 import ./repair { Candidate, Repair }
@@ -20,10 +20,26 @@ pub spec fn is_sound(book: Book, proposal: Proposal) -> Bool {
     or (proposal.fills is not none and flaws_in(next.reading) == flaws_in(book.reading))
 }
 
+// Every break at a leaf that it sets aside is among its own, so none of them gets a verdict.
+pub spec fn answers_for_spares(leaves: [Leaf], proposal: Proposal) -> Bool {
+  every at in 0..leaves.size {
+    if proposal.repair.steps.has(:set_aside(leaves[at].name())) {
+      every found: Break {
+        if is_at(found, leaves, at) { proposal.breaks.has(found) }
+      }
+    }
+  }
+}
+
 // Gaps are filled first. Of the other repairs, those that mend the most are chosen first, and no
 // two touch the same seam. So each can be accepted or declined without the others.
 pub fn propose(book: Book, declined: [Repair]) -> List<Proposal> {
   claim every proposal in result { is_sound(book, proposal) }
+  claim every proposal in result { answers_for_spares(book.reading, proposal) }
+  claim every proposal in result {
+    proposal.fills is none or proposal.repair.steps.all(step => step is not :set_aside(_))
+  }
+
   claim every proposal in result {
     if proposal.repair.fault == :repeated { loses_no_words(book.reading, proposal.repair.steps) }
   }
@@ -57,10 +73,13 @@ pub fn propose(book: Book, declined: [Repair]) -> List<Proposal> {
 
 // Tries the repair on the book, and returns none if it doesn't work.
 fn proposing(book: Book, candidate: Candidate, fills: Break?) -> Proposal? {
+  proved require candidate.undoes_spares(book.reading)
+  claim if result is some(proposal) { answers_for_spares(book.reading, proposal) }
   claim if result is some(proposal) {
-    proposal.repair == candidate.repair and is_sound(book, proposal)
+    proposal.repair == candidate.repair and proposal.fills == fills and is_sound(book, proposal)
   }
 
+  proof leaf_names_differ(book)
   next = try repaired(book, candidate.repair)
   if not is_progress(book.reading, next.reading, fills is not none) { return none }
   Proposal {
@@ -75,6 +94,8 @@ fn proposing(book: Book, candidate: Candidate, fills: Break?) -> Proposal? {
 // share the seams that they leave. But no gap is filled twice, or loses a leaf at its side. Later
 // leaves have the first claim, since an earlier one may seem to fit the gap between two of them.
 fn choose_fillers(leaves: [Leaf], declined: [Repair], repeats: [Candidate]) -> List<Filler> {
+  claim every it in result { it.move.sets_nothing_aside() }
+
   var cut = Set<Int>(), filled = Set<Int>(), chosen = List<Filler>()
   for filler in find_fillers(leaves) {
     if declined.has(filler.move.repair) { continue }

@@ -28,10 +28,44 @@ pub fn link(leaves: [Leaf], from: Int, to: Int) -> Match {
 
 pub fn name_at(leaves: [Leaf], at: Int) -> Text? { (try leaves.get(at)).name() }
 
+pub spec fn Candidate.sets_nothing_aside(self) -> Bool {
+  every step in @repair.steps { step is not :set_aside(_) }
+}
+
+// It undoes the links in and around each leaf that it sets aside.
+pub spec fn Candidate.undoes_spares(self, leaves: [Leaf]) -> Bool {
+  every step in @repair.steps {
+    if step is :set_aside(name) {
+      any at in 0..leaves.size {
+        leaves[at].name() == name and @reworked.has(at) and @seams.has(at) and @seams.has(at + 1)
+      }
+    }
+  }
+}
+
 // The breaks that this would undo, in reading order.
 pub fn Candidate.breaks(self, leaves: [Leaf]) -> List<Break> {
+  claim every at in @seams {
+    if break_at_seam(leaves, at) is some(before) { result.has(before) }
+  }
+
+  claim every at in 0..leaves.size {
+    if @seams.has(at) and @reworked.has(at) and break_in_leaf(leaves, at) is some(inside) {
+      result.has(inside)
+    }
+  }
+
   var found = List<Break>()
-  for at in @seams.sorted() {
+  seams = @seams.sorted()
+  for index, at in seams {
+    invariant every done in seams[..index] {
+      if 0 <= done < leaves.size
+          and @reworked.has(done)
+          and break_in_leaf(leaves, done) is some(inside) {
+        found.has(inside)
+      }
+    }
+
     if break_at_seam(leaves, at) is some(before) { found.push(before) }
     if @reworked.has(at) and break_in_leaf(leaves, at) is some(inside) { found.push(inside) }
   }

@@ -19,6 +19,8 @@ fn holders_of(index: Index, page: Page) -> [Int] {
 // text. Later runs come first, so that where nothing else decides, it's the earlier scans that are
 // kept.
 pub fn find_repeats(leaves: [Leaf]) -> List<Candidate> {
+  claim every it in result { it.undoes_spares(leaves) }
+
   var index = Index(), found = List<Candidate>()
   for at, leaf in leaves {
     for page in leaf.pages() { index.get_or_insert(index_key(page), []).push(at) }
@@ -26,6 +28,8 @@ pub fn find_repeats(leaves: [Leaf]) -> List<Candidate> {
 
   has_loose_end = break_at_end(leaves) is not none
   for start in reverse 0..leaves.size {
+    invariant every it in found { it.undoes_spares(leaves) }
+
     is_suspect = start == 0
       or break_at_seam(leaves, start) is not none
       or break_in_leaf(leaves, start) is not none
@@ -118,11 +122,22 @@ pub fn is_scanned_again(leaves: [Leaf], spare: [Int], page: Page, at: Int, other
 }
 
 fn setting_aside(leaves: [Leaf], start: Int, end: Int) -> Candidate {
+  claim result.undoes_spares(leaves)
+
   steps = leaves[start..end].map(leaf => Step.set_aside(leaf.name()))
+  reworked = List.filled_by(end - start, offset => start + offset)
+  seams = reworked + [end]
+  prove every offset in 0..steps.size {
+    steps[offset] == :set_aside(leaves[start + offset].name())
+      and reworked[offset] == start + offset
+      and seams[offset] == start + offset
+      and seams[offset + 1] == start + offset + 1
+  }
+
   Candidate {
     repair: Repair { fault: :repeated, steps },
-    seams: List.filled_by(end - start + 1, offset => start + offset),
-    reworked: List.filled_by(end - start, offset => start + offset),
+    seams,
+    reworked,
     new_links: [link(leaves, start - 1, end)],
   }
 }

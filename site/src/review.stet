@@ -1,11 +1,13 @@
 // Replays the cataloger's judgments on the scans, and works out what's left to judge.
-import ./book { Book }
-import ./breaks { Break, different_words_make_a_break, find_breaks, lies_between, loose_end_of }
-import ./gaps { Finding, Reason, Verdict, diagnose, is_misspelling }
-import ./gatherings { Gathering, breaks_at_marks, gather }
-import ./leaves { Leaf, Page, is_side_of, pages_in, scans_of }
+import ./book { Book, no_scan_is_added, stays_or_is_set_aside }
+import ./breaks {
+  Break, different_words_make_a_break, find_breaks, is_at, lies_between, loose_end_of,
+}
+import ./gaps { Finding, Reason, Verdict, diagnose, is_drawn, is_misspelling }
+import ./gatherings { Gathering, breaks_at_marks, drawn_in, gather }
+import ./leaves { Leaf, Page, is_side_of, names_in, pages_in, scans_are_named, scans_of }
 import ./manuscript { Judgment, Manuscript, Ruling }
-import ./proposals { Proposal, is_sound, propose }
+import ./proposals { Proposal, answers_for_spares, is_sound, propose }
 import ./repair { Repair }
 import ./repairing { bears_words, have_words, keeps_words, repaired, words_stay_or_are_set_aside }
 import ./repeats { loses_no_words }
@@ -103,6 +105,25 @@ pub fn review(manuscript: Manuscript) -> Review {
   // That's still so of the reading order, whatever has been corrected, removed or reopened since.
   claim has_words_of_repeats(result.book, result.in_force)
 
+  // Each scan of the reading order has a slot in the diagrams, unless it's a repeat and a repair
+  // is still to be judged. None has two, and no other scan has one.
+  spec drawn = drawn_in(result.gatherings)
+  claim every name: Text {
+    drawn.count_of(name) <= Int(names_in(result.book.reading).has(name))
+  }
+
+  claim every case in result.queue {
+    if case.advice is :judge(_) { is_drawn(result.gatherings, case.first) }
+  }
+
+  claim every leaf in result.book.reading {
+    every name: Text {
+      if leaf.has_scan(name) and not drawn.has(name) {
+        is_spare(result.book, leaf) and result.queue.any(case => case.advice is :repair(_))
+      }
+    }
+  }
+
   (book, applied) = replay(manuscript)
   breaks = find_breaks(book.reading)
   spec pages = pages_in(book.reading)
@@ -119,13 +140,33 @@ pub fn review(manuscript: Manuscript) -> Review {
     .filter(proposal => proposal.fills is not none or proposal.breaks.any(found => open.has(found)))
 
   (gatherings, shortfalls) = gather_as_proposed(book, proposals, applied)
+  prove every found in breaks {
+    is_drawn(gatherings, found) or proposals.any(it => it.breaks.has(found))
+  } by {
+    drawn_unless_proposed(book, proposals, drawn_in(gatherings), found, found.from)
+    drawn_unless_proposed(book, proposals, drawn_in(gatherings), found, found.to)
+  }
+
   standing = breaks + shortfalls
   open_shortfalls = shortfalls.filter(found => verdict_on(applied, found) is none)
+  queue = cases(book, gatherings, proposals, open + open_shortfalls)
+  prove every proposal in proposals { repaired(book, proposal.repair) is not none }
+  prove every proposal in proposals {
+    proposal.fills is not none or queue.any(case => case.advice is :repair(_))
+  }
+
   Review {
     book,
     gatherings,
-    queue: cases(book, gatherings, proposals, open + open_shortfalls),
+    queue,
     in_force: applied.filter(judgment => is_about(judgment, standing)),
+  }
+}
+
+// The leaf could be set aside without any words being lost.
+pub spec fn is_spare(book: Book, leaf: Leaf) -> Bool {
+  any repair: Repair {
+    repair.steps.has(:set_aside(leaf.name())) and repaired(book, repair) is not none
   }
 }
 
@@ -212,12 +253,10 @@ fn gather_as_proposed(
   judgments: [Judgment],
 ) -> (List<Gathering>, List<Break>) {
   claim every found in result.1 { found.kind is :short_gathering | :within_leaf }
+  claim every found in result.1 { is_drawn(result.0, found) }
+  claim shows_as_proposed(drawn_in(result.0), book, proposals)
 
-  var proposed = book
-  for proposal in proposals {
-    proposed = proposed.after(proposal.repair.steps) else continue
-  }
-
+  proposed = as_proposed(book, proposals)
   gaps = find_breaks(proposed.reading).filter(gap => {
     if gap.kind is not :between_leaves | :within_leaf | :past_the_end { return false }
     verdict = verdict_on(judgments, gap) else return not is_misspelling(proposed.reading, gap)
@@ -229,11 +268,54 @@ fn gather_as_proposed(
   more_gaps = at_marks.filter(gap => verdict_on(judgments, gap) != Verdict.no_fault)
   if not more_gaps.is_empty() { gatherings = gather(proposed, Set.of(gaps + more_gaps)) }
   shortfalls = at_marks + shortfalls_of(gatherings)
+  prove every at in 0..proposed.reading.size {
+    every name: Text {
+      if proposed.reading[at].has_scan(name) { names_in(proposed.reading).has(name) }
+    }
+  } by {
+    scans_are_named(proposed.reading, at)
+  }
+
   (gatherings, shortfalls)
+}
+
+spec fn is_proposed_aside(proposals: [Proposal], leaf: Leaf) -> Bool {
+  any proposal in proposals { proposal.repair.steps.has(:set_aside(leaf.name())) }
+}
+
+spec fn shows_as_proposed(names: [Text], book: Book, proposals: [Proposal]) -> Bool {
+  (every name: Text {
+    names.count_of(name) <= Int(names_in(book.reading).has(name))
+  })
+    and (every leaf in book.reading {
+      every name: Text {
+        if leaf.has_scan(name) and not is_proposed_aside(proposals, leaf) { names.has(name) }
+      }
+    })
+}
+
+fn as_proposed(book: Book, proposals: [Proposal]) -> Book {
+  claim shows_as_proposed(names_in(result.reading), book, proposals)
+
+  var proposed = book
+  for proposal in proposals {
+    invariant proposed.paired == book.paired and book.set_aside.is_prefix_of(proposed.set_aside)
+    invariant every at in book.set_aside.size..proposed.set_aside.size {
+      is_proposed_aside(proposals, proposed.set_aside[at])
+    }
+
+    proposed = proposed.after(proposal.repair.steps) else continue
+  }
+
+  proof only_spares_go(book, proposed, proposals)
+  proposed
 }
 
 fn shortfalls_of(gatherings: [Gathering]) -> List<Break> {
   claim every found in result { found.kind == :short_gathering }
+  claim every found in result {
+    any gathering in gatherings { gathering.slots.has(:missing(found)) }
+  }
 
   gatherings.filter_map(gathering => {
     for slot in gathering.slots {
@@ -245,7 +327,21 @@ fn shortfalls_of(gatherings: [Gathering]) -> List<Break> {
 }
 
 fn cases(book: Book, gatherings: [Gathering], proposals: [Proposal], open: [Break]) -> List<Case> {
+  proved require every found in open {
+    is_drawn(gatherings, found) or proposals.any(it => it.breaks.has(found))
+  }
+
+  claim every case in result {
+    if case.advice is :judge(_) { is_drawn(gatherings, case.first) }
+  }
+
   claim every found in open { result.any(case => case.covers(found)) }
+
+  // No verdict is proposed for a break that a repair would mend.
+  claim every case in result {
+    if case.advice is :judge(_) { proposals.all(it => not it.breaks.has(case.first)) }
+  }
+
   claim every case in result {
     if case.advice is :repair(proposal) { proposals.has(proposal) }
   }

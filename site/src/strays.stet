@@ -9,6 +9,8 @@ import ./words { Key, Match }
 const max_places = 8
 
 pub fn find_reversed(leaves: [Leaf]) -> List<Candidate> {
+  claim every it in result { it.sets_nothing_aside() }
+
   seams = loose_seams(leaves)
   var found = List<Candidate>()
   for at, leaf in leaves {
@@ -58,9 +60,13 @@ fn turning(leaves: [Leaf], at: Int) -> Candidate {
 
 // A loose leaf may have been put back both in the wrong place and the wrong way round.
 fn turning_and_moving(leaves: [Leaf], at: Int, seams: [Int]) -> List<Candidate> {
+  claim every it in result { it.sets_nothing_aside() }
+
   (name, turned) = (leaves[at].name(), leaves[at].turned())
   var found = List<Candidate>()
   for seam in seams {
+    invariant every it in found { it.sets_nothing_aside() }
+
     links = links_between(leaves, seam - 1, turned, seam)
     if seam == at or seam == at + 1 or links.has(:differs) { continue }
     if links[0] != :agrees and links[2] != :agrees { continue }
@@ -89,6 +95,8 @@ pub data Filler { gap: Int, is_joined: Bool, move: Candidate } where move.repair
 // Works back from the end of the book. A leaf that's joined to both of its neighbors is in its
 // place, unless all the leaves after it are fillers too.
 pub fn find_fillers(leaves: [Leaf]) -> List<Filler> {
+  claim every it in result { it.move.sets_nothing_aside() }
+
   gaps = loose_seams(leaves).filter(at => link(leaves, at - 1, at) == :differs).group_by(at => {
     first_words(leaves[at - 1].last_page().catchword, leaves[at].first_page().opening)
   })
@@ -117,6 +125,8 @@ fn first_words(a: Key, b: Key) -> (Text, Text) { (a.first_word(), b.first_word()
 // Moving a stretch of leaves cuts three seams, and joins the near side of each to the far side of
 // the next. So it shows up as a chain of seams, in which each one's catchword fits the next.
 pub fn find_misplaced(leaves: [Leaf]) -> List<Candidate> {
+  claim every it in result { it.sets_nothing_aside() }
+
   fits = places_that_fit(leaves)
   var found = List<Candidate>()
   for first, places in fits {

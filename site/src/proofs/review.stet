@@ -19,3 +19,53 @@ proof fn judgment_keeps_words(before: Book, after: Book, applied: [Judgment], ju
     words_stay_or_are_set_aside(before, after, page)
   }
 }
+
+proof fn only_spares_go(book: Book, proposed: Book, proposals: [Proposal]) {
+  require proposed.paired == book.paired and book.set_aside.is_prefix_of(proposed.set_aside)
+  require every at in book.set_aside.size..proposed.set_aside.size {
+    is_proposed_aside(proposals, proposed.set_aside[at])
+  }
+
+  claim shows_as_proposed(names_in(proposed.reading), book, proposals)
+
+  names = names_in(proposed.reading)
+  prove every name: Text {
+    names.count_of(name) <= Int(names_in(book.reading).has(name))
+  } by {
+    no_scan_is_added(book, proposed, name)
+  }
+
+  prove every at in 0..proposed.reading.size {
+    every name: Text {
+      if proposed.reading[at].has_scan(name) { names.has(name) }
+    }
+  } by {
+    scans_are_named(proposed.reading, at)
+  }
+
+  prove every leaf in book.reading {
+    every name: Text {
+      if leaf.has_scan(name) and not is_proposed_aside(proposals, leaf) { names.has(name) }
+    }
+  } by {
+    stays_or_is_set_aside(book, proposed, leaf)
+  }
+}
+
+// A break's scan can only lack a slot if a proposal sets it aside, and then that takes in the
+// break.
+proof fn drawn_unless_proposed(
+  book: Book,
+  proposals: [Proposal],
+  drawn: [Text],
+  found: Break,
+  scan: Text,
+) {
+  require shows_as_proposed(drawn, book, proposals)
+  require every proposal in proposals { answers_for_spares(book.reading, proposal) }
+  require any at in 0..book.reading.size {
+    is_at(found, book.reading, at) and book.reading[at].has_scan(scan)
+  }
+
+  claim drawn.has(scan) or proposals.any(it => it.breaks.has(found))
+}
