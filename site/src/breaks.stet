@@ -155,6 +155,10 @@ pub fn find_breaks(leaves: [Leaf]) -> List<Break> {
     result.has(loose_end_of(last))
   }
 
+  claim every it in result {
+    it.kind is not :no_front | :no_back or leaves.any(leaf => leaf.name() == it.from)
+  }
+
   // Each break is at the leaves that have its scans.
   claim every it in result {
     (any at in 0..leaves.size { is_at(it, leaves, at) and leaves[at].has_scan(it.from) })

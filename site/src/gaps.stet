@@ -1,7 +1,7 @@
 // Tells scanning slips from old losses, for the breaks that no rearranging would mend.
 import json { Json }
 import ./breaks { Break, Kind }
-import ./gatherings { Gathering, drawn_in }
+import ./gatherings { Gathering, drawn_in, drawn_scans_have_slots }
 import ./leaves { Leaf, Page, has_page }
 import ./words { look_alike }
 
@@ -62,8 +62,16 @@ pub spec fn is_drawn(gatherings: [Gathering], gap: Break) -> Bool {
   drawn_in(gatherings).has(gap.from) and drawn_in(gatherings).has(gap.to)
 }
 
+// The leaves have both of a break's scans, and one that lacks its other side is a leaf by itself.
+pub spec fn is_in(leaves: [Leaf], gap: Break) -> Bool {
+  leaves.any(leaf => leaf.has_scan(gap.from))
+    and leaves.any(leaf => leaf.has_scan(gap.to))
+    and (gap.kind is not :no_front | :no_back or leaves.any(leaf => leaf.name() == gap.from))
+}
+
 pub fn diagnose(leaves: [Leaf], gatherings: [Gathering], gap: Break) -> Reason {
-  proved require is_drawn(gatherings, gap)
+  proved require is_drawn(gatherings, gap) and is_in(leaves, gap)
+  claim never panics
 
   // The advice is always a verdict that the cataloger is allowed to give.
   claim can_be(gap.kind, result.verdict)
@@ -74,6 +82,8 @@ pub fn diagnose(leaves: [Leaf], gatherings: [Gathering], gap: Break) -> Reason {
       and gathering_of(gatherings, gap.to).basis == :counted
   }
 
+  proof drawn_scans_have_slots(gatherings, gap.from)
+  proof drawn_scans_have_slots(gatherings, gap.to)
   match gap.kind {
     :back_first | :seen_twice => :left_as_scanned
     :no_front | :no_back => if does_text_run_on(leaves, gap) {

@@ -15,7 +15,18 @@ pub type Slot = scanned(front: Text?, back: Text?) | missing(Break) | unused
 // and an assumed one wasn't marked in the list.
 pub type Basis = counted | overfull | assumed
 
-pub data Gathering { number: Int, sheets: Sheets, basis: Basis, slots: List<Slot> }
+pub type Gathering {
+  pub readonly number: Int,
+  pub readonly sheets: Sheets,
+  pub readonly basis: Basis,
+  pub readonly slots: List<Slot>,
+}
+  claim fits(@slots.size, @sheets, @basis)
+
+// Every sheet has a slot for each half, and only an overfull gathering has any others.
+pub spec fn fits(slots: Int, sheets: Int, basis: Basis) -> Bool {
+  if basis == :overfull { slots > 2 * sheets } else { slots == 2 * sheets }
+}
 
 // The other half of the same sheet. A leaf that's too many for its gathering has none.
 pub fn Gathering.partner(self, slot: Int) -> Int? {
@@ -45,6 +56,25 @@ spec fn drawn_on(slots: [Slot]) -> [Text] {
     :scanned(some(only), none) | :scanned(none, some(only)) => [only]
     else => []
   })
+}
+
+pub spec fn has_slot(gatherings: [Gathering], scan: Str) -> Bool {
+  gatherings.any(gathering => gathering.slots.any(slot => slot.holds(scan)))
+}
+
+pub proof fn drawn_scans_have_slots(gatherings: [Gathering], scan: Text) {
+  claim if drawn_in(gatherings).has(scan) { has_slot(gatherings, scan) }
+
+  if gatherings.last() is some(last) {
+    drawn_scans_have_slots(gatherings[..gatherings.size - 1], scan)
+    some_slot_holds(last.slots, scan)
+  }
+}
+
+proof fn some_slot_holds(slots: [Slot], scan: Text) {
+  claim if drawn_on(slots).has(scan) { slots.any(slot => slot.holds(scan)) }
+
+  if slots.size > 0 { some_slot_holds(slots[..slots.size - 1], scan) }
 }
 
 spec fn is_known(gap: Break, names: [Text], gaps: Set<Break>) -> Bool {
@@ -241,6 +271,7 @@ fn lay_out(
   is_start_explained: Bool,
 ) -> (Basis, List<List<Slot>>) {
   require 0 <= stretch.start < stretch.end <= leaves.size
+  claim every slots in result.1 { fits(slots.size, stretch.sheets, result.0) }
   claim every slots in result.1 { are_explained(slots, names_in(leaves), gaps) }
   claim result.1.flat_map(slots => drawn_on(slots)) == names_in(leaves[stretch.start..stretch.end])
 
@@ -300,10 +331,17 @@ fn survey(
   require 0 <= stretch.start < stretch.end <= leaves.size
   claim drawn_on(result.0) == names_in(leaves[stretch.start..stretch.end])
   claim every slot in result.0 { slot is :scanned(_, _) }
+  claim 0 <= result.0.size - (stretch.end - stretch.start) <= max(room, 0)
+  claim every opening in result.1 { opening.least >= 0 }
+  claim if stretch.end == leaves.size and gap_at_end(leaves, gaps) is not none {
+    not result.1.is_empty()
+  }
+
   claim every opening in result.1 { opening.gap is some(gap) and gaps.has(gap) }
 
   var present = List<Slot>(), openings = List<Opening>(), splits = 0
   for at in stretch.start..stretch.end {
+    invariant 0 <= splits <= max(room, 0) and present.size == at - stretch.start + splits
     invariant drawn_on(present) == names_in(leaves[stretch.start..at])
 
     if break_at_seam(leaves, at) is some(gap) and gaps.has(gap) {
@@ -351,6 +389,13 @@ fn edge_openings(
   has_no_gap: Bool,
 ) -> List<Opening> {
   require 0 <= stretch.start < stretch.end <= leaves.size
+  claim every opening in result { opening.least == 0 }
+
+  // There's always somewhere for a shortfall to go.
+  claim if has_no_gap and (stretch.end < leaves.size or gap_at_end(leaves, gaps) is none) {
+    not result.is_empty()
+  }
+
   claim every opening in result {
     if opening.gap is some(gap) { is_known(gap, names_in(leaves), gaps) }
   }
@@ -377,6 +422,8 @@ fn edge_openings(
 }
 
 fn filled(present: [Slot], openings: [Opening], counts: [Int]) -> List<Slot> {
+  proved require counts.size == openings.size and counts.all(count => count >= 0)
+  claim result.size == present.size + counts.sum()
   claim drawn_on(result) == drawn_on(present)
   claim every slot in result {
     if slot is :missing(gap) {
@@ -386,6 +433,7 @@ fn filled(present: [Slot], openings: [Opening], counts: [Int]) -> List<Slot> {
 
   var slots = present.list()
   for index, opening in reverse openings {
+    invariant slots.size == present.size + counts[index..].sum()
     invariant drawn_on(slots) == drawn_on(present)
 
     slot: Slot = if opening.gap is some(gap) { :missing(gap) } else { :unused }

@@ -132,6 +132,12 @@ pub proof fn scans_are_named(leaves: [Leaf], at: Int) {
   prove leaves == leaves[..at] + [leaves[at]] + leaves[at + 1..]
 }
 
+pub proof fn names_are_scans(leaves: [Leaf], name: Text) {
+  claim if names_in(leaves).has(name) { leaves.any(leaf => leaf.has_scan(name)) }
+
+  if leaves.size > 0 { names_are_scans(leaves[..leaves.size - 1], name) }
+}
+
 pub spec fn is_side_of(page: Page, leaf: Leaf) -> Bool { page == leaf.first or page == leaf.second }
 
 pub spec fn has_page(leaves: [Leaf], page: Page) -> Bool {

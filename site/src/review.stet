@@ -3,9 +3,11 @@ import ./book { Book, no_scan_is_added, stays_or_is_set_aside }
 import ./breaks {
   Break, different_words_make_a_break, find_breaks, is_at, lies_between, loose_end_of,
 }
-import ./gaps { Finding, Reason, Verdict, diagnose, is_drawn, is_misspelling }
+import ./gaps { Finding, Reason, Verdict, diagnose, is_drawn, is_in, is_misspelling }
 import ./gatherings { Gathering, breaks_at_marks, drawn_in, gather }
-import ./leaves { Leaf, Page, is_side_of, names_in, pages_in, scans_are_named, scans_of }
+import ./leaves {
+  Leaf, Page, is_side_of, names_are_scans, names_in, pages_in, scans_are_named, scans_of,
+}
 import ./manuscript { Judgment, Manuscript, Ruling }
 import ./proposals { Proposal, answers_for_spares, is_sound, propose }
 import ./repair { Repair }
@@ -147,10 +149,20 @@ pub fn review(manuscript: Manuscript) -> Review {
     drawn_unless_proposed(book, proposals, drawn_in(gatherings), found, found.to)
   }
 
+  prove every found in shortfalls { is_in(book.reading, found) } by {
+    names_are_scans(book.reading, found.from)
+    names_are_scans(book.reading, found.to)
+  }
+
   standing = breaks + shortfalls
   open_shortfalls = shortfalls.filter(found => verdict_on(applied, found) is none)
   queue = cases(book, gatherings, proposals, open + open_shortfalls)
-  prove every proposal in proposals { repaired(book, proposal.repair) is not none }
+  prove every leaf in book.reading {
+    if is_proposed_aside(proposals, leaf) { is_spare(book, leaf) }
+  } by {
+    proposed_aside_is_spare(book, proposals, leaf)
+  }
+
   prove every proposal in proposals {
     proposal.fills is not none or queue.any(case => case.advice is :repair(_))
   }
@@ -327,6 +339,7 @@ fn shortfalls_of(gatherings: [Gathering]) -> List<Break> {
 }
 
 fn cases(book: Book, gatherings: [Gathering], proposals: [Proposal], open: [Break]) -> List<Case> {
+  proved require every found in open { is_in(book.reading, found) }
   proved require every found in open {
     is_drawn(gatherings, found) or proposals.any(it => it.breaks.has(found))
   }

@@ -8,18 +8,29 @@ pub data Opening { before: Int, gap: Break?, least: Int = 0 }
 // Returns how many leaves are absent at each opening, by the account that takes the fewest
 // accidents.
 pub fn share_out(openings: [Opening], present: Int, size: Int) -> List<Int> {
-  var spare = size - present
-  least = openings.map(opening => {
+  proved require present <= size and not openings.is_empty() and openings.all(it => it.least >= 0)
+  claim result.size == openings.size and result.all(count => count >= 0)
+  claim present + result.sum() == size
+
+  var spare = size - present, least = List<Int>()
+  for opening in openings {
+    invariant spare >= 0 and present + least.sum() + spare == size
+
     count = min(opening.least, spare)
     spare -= count
-    count
-  })
+    least.push(count)
+  }
 
   ways = ways_to_add(spare, least)
   ways.min_by(counts => unlikelihood(openings, counts, size)) else panic("there's always one way")
 }
 
 fn ways_to_add(spare: Int, counts: [Int]) -> List<List<Int>> {
+  proved require spare >= 0 and not counts.is_empty() and counts.all(count => count >= 0)
+  claim every way in result {
+    way.size == counts.size and way.all(count => count >= 0) and way.sum() == counts.sum() + spare
+  }
+
   if counts.size <= 1 { return [counts.map(count => count + spare)] }
   var ways = List<List<Int>>()
   for extra in 0..=spare {

@@ -69,3 +69,8 @@ proof fn drawn_unless_proposed(
 
   claim drawn.has(scan) or proposals.any(it => it.breaks.has(found))
 }
+
+proof fn proposed_aside_is_spare(book: Book, proposals: [Proposal], leaf: Leaf) {
+  require every proposal in proposals { is_sound(book, proposal) }
+  claim if is_proposed_aside(proposals, leaf) { is_spare(book, leaf) }
+}
