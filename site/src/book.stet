@@ -145,7 +145,6 @@ pub proof fn no_scan_is_added(before: Book, after: Book, name: Text) {
   claim names_in(after.reading).count_of(name) <= Int(names_in(before.reading).has(name))
 
   prove after.set_aside == before.set_aside + after.set_aside[before.set_aside.size..]
-  prove bearing(after.reading, name) <= bearing(before.reading, name) <= 1
 
   bearing_is_a_count(before.reading, name)
   bearing_is_a_count(after.reading, name)
@@ -167,7 +166,6 @@ pub proof fn stays_or_is_set_aside(before: Book, after: Book, leaf: Leaf) {
     or after.set_aside[before.set_aside.size..].any(it => is_same_leaf(it, leaf))
 
   removed = after.set_aside[before.set_aside.size..]
-  prove after.set_aside == before.set_aside + removed
   prove copies(after.reading, leaf) + copies(removed, leaf) == copies(before.reading, leaf)
 }
 
@@ -180,7 +178,7 @@ pub proof fn every_scan_appears_once(list: ScanList, book: Book, scan: Scan) {
   // Book's claim is about occurrences, which are the same as counts in each of its three lists.
   occurrences_are_counts(book.paired, scan)
   occurrences_are_counts(book.reading, scan)
-  occurrences_are_counts(book.set_aside, scan)
+  occurrences_are_counts(book.set_aside, scan)  // The prover could find this one by itself.
   listed_once(list, list.all.size, scan)
 }
 

@@ -119,6 +119,10 @@ pub spec fn is_at(found: Break, leaves: [Leaf], at: Int) -> Bool {
     or break_at_seam(leaves, at + 1) == found
 }
 
+pub spec fn touches(found: Break, leaves: [Leaf], scan: Text) -> Bool {
+  any at in 0..leaves.size { is_at(found, leaves, at) and leaves[at].has_scan(scan) }
+}
+
 // Returns the breaks in reading order.
 pub fn find_breaks(leaves: [Leaf]) -> List<Break> {
   // No catchword that fails is passed over, whether it's between two leaves or inside one.
@@ -160,10 +164,7 @@ pub fn find_breaks(leaves: [Leaf]) -> List<Break> {
   }
 
   // Each break is at the leaves that have its scans.
-  claim every it in result {
-    (any at in 0..leaves.size { is_at(it, leaves, at) and leaves[at].has_scan(it.from) })
-      and any at in 0..leaves.size { is_at(it, leaves, at) and leaves[at].has_scan(it.to) }
-  }
+  claim every it in result { touches(it, leaves, it.from) and touches(it, leaves, it.to) }
 
   // And nothing else is a break, apart from words that come twice.
   claim result.count(it => it.kind != :seen_twice) + leaves.count(has_two_flaws) == flaws_in(leaves)
@@ -197,13 +198,15 @@ pub spec fn lies_between(found: Break, from: Page, to: Page) -> Bool {
 }
 
 // However the pages were paired, there's a break wherever a catchword isn't the next one's opening.
-pub proof fn different_words_make_a_break(leaves: [Leaf], breaks: [Break], at: Int) {
-  spec pages = pages_in(leaves)
-
+pub proof fn different_words_make_a_break(leaves: [Leaf], breaks: [Break]) {
   require breaks == find_breaks(leaves)
-  require 0 < at < pages.size and have_different_words(pages[at - 1].catchword, pages[at].opening)
 
-  claim any found in breaks { lies_between(found, pages[at - 1], pages[at]) }
-
-  neighbors_meet(leaves, at)
+  spec pages = pages_in(leaves)
+  claim every at in 1..pages.size {
+    if have_different_words(pages[at - 1].catchword, pages[at].opening) {
+      any found in breaks { lies_between(found, pages[at - 1], pages[at]) }
+    }
+  } by {
+    neighbors_meet(leaves, at)
+  }
 }

@@ -67,14 +67,7 @@ pub proof fn drawn_scans_have_slots(gatherings: [Gathering], scan: Text) {
 
   if gatherings.last() is some(last) {
     drawn_scans_have_slots(gatherings[..gatherings.size - 1], scan)
-    some_slot_holds(last.slots, scan)
   }
-}
-
-proof fn some_slot_holds(slots: [Slot], scan: Text) {
-  claim if drawn_on(slots).has(scan) { slots.any(slot => slot.holds(scan)) }
-
-  if slots.size > 0 { some_slot_holds(slots[..slots.size - 1], scan) }
 }
 
 spec fn is_known(gap: Break, names: [Text], gaps: Set<Break>) -> Bool {
@@ -136,16 +129,13 @@ fn parted_at_marks(leaves: [Leaf], marks: Marks, gaps: Set<Break>) -> List<Leaf>
   for index, stretch in all {
     invariant names_in(parted) == names_in(leaves[..covered_by(all[..index])])
 
-    leaf = leaves[stretch.start]
-    is_parted = not is_after_full and break_at_mark(leaf, marks) is some(gap) and gaps.has(gap)
-    parted.append(
-      if is_parted {
-        with_first_parted(leaves[stretch.start..stretch.end])
-      } else {
-        leaves[stretch.start..stretch.end].list()
-      }
-    )
-    prove leaves[..stretch.end] == leaves[..stretch.start] + leaves[stretch.start..stretch.end]
+    own = leaves[stretch.start..stretch.end]
+    if not is_after_full and break_at_mark(own[0], marks) is some(gap) and gaps.has(gap) {
+      parted.append(with_first_parted(own))
+    } else {
+      parted.extend(own)
+    }
+
     is_after_full = stretch.is_marked and stretch.room() == 0
   }
 
@@ -202,10 +192,6 @@ fn stretches(leaves: [Leaf], marks: Marks) -> List<Stretch> {
   first_mark = on_leaves.filter_map(mark => mark).first() else usual_sheets
   var found = List<Stretch>()
   for at, mark in on_leaves {
-    invariant every i, it in found {
-      0 <= it.start < it.end <= at and it.start == covered_by(found[..i])
-    }
-
     invariant covered_by(found) == at
 
     if mark is none and edit found.last() is some(current) {
@@ -304,13 +290,9 @@ fn in_groups(slots: [Slot], size: Int) -> List<List<Slot>> {
 
   var groups = List<List<Slot>>(), start = 0
   while start < slots.size {
-    invariant 0 <= start <= slots.size
-      and groups.flat_map(it => drawn_on(it)) == drawn_on(slots[..start])
-
     end = min(start + size, slots.size)
     padding = List.filled(size - (end - start), Slot.unused)
     prove drawn_on(padding) == []
-    prove slots[..end] == slots[..start] + slots[start..end]
     groups.push(slots[start..end] + padding)
     start = end
   }
@@ -433,9 +415,6 @@ fn filled(present: [Slot], openings: [Opening], counts: [Int]) -> List<Slot> {
 
   var slots = present.list()
   for index, opening in reverse openings {
-    invariant slots.size == present.size + counts[index..].sum()
-    invariant drawn_on(slots) == drawn_on(present)
-
     slot: Slot = if opening.gap is some(gap) { :missing(gap) } else { :unused }
     for _ in 0..counts[index] { slots.insert(opening.before, slot) }
   }

@@ -32,8 +32,6 @@ fn count_flaws(leaves: [Leaf]) -> Int {
 
   var count = 0
   for at, leaf in leaves {
-    invariant count == flaws_before(leaves, at)
-
     if at > 0 and leaves[at - 1].link_to(leaf) == :differs { count += 1 }
     if leaf.inner_link() == :differs { count += 1 }
     if leaf.second is none or is_back_first(leaf) { count += 1 }

@@ -171,13 +171,7 @@ pub fn rescan_list(review: Review) -> List<Rescan> {
     any judgment in review.in_force { is_entry_for(entry, review.book, judgment) }
   }
 
-  skipped = skipped_gaps(review)
-  entries = skipped.map(it => rescan_of(review, it.gap, it.note))
-  prove every at in 0..skipped.size {
-    asks_for(entries[at], review.book, skipped[at].gap) and entries[at].note == skipped[at].note
-  }
-
-  entries
+  skipped_gaps(review).map(it => rescan_of(review, it.gap, it.note))
 }
 
 data Skipped { gap: Break, note: Text }

@@ -1,7 +1,7 @@
 // Replays the cataloger's judgments on the scans, and works out what's left to judge.
 import ./book { Book, no_scan_is_added, stays_or_is_set_aside }
 import ./breaks {
-  Break, different_words_make_a_break, find_breaks, is_at, lies_between, loose_end_of,
+  Break, different_words_make_a_break, find_breaks, lies_between, loose_end_of, touches,
 }
 import ./gaps { Finding, Reason, Verdict, diagnose, is_drawn, is_in, is_misspelling }
 import ./gatherings { Gathering, breaks_at_marks, drawn_in, gather }
@@ -128,41 +128,18 @@ pub fn review(manuscript: Manuscript) -> Review {
 
   (book, applied) = replay(manuscript)
   breaks = find_breaks(book.reading)
-  spec pages = pages_in(book.reading)
-  prove every at in 1..pages.size {
-    if have_different_words(pages[at - 1].catchword, pages[at].opening) {
-      any found in breaks { lies_between(found, pages[at - 1], pages[at]) }
-    }
-  } by {
-    different_words_make_a_break(book.reading, breaks, at)
-  }
-
+  proof different_words_make_a_break(book.reading, breaks)
   open = breaks.filter(found => verdict_on(manuscript.judgments, found) is none)
   proposals = propose(book, declined(applied))
     .filter(proposal => proposal.fills is not none or proposal.breaks.any(found => open.has(found)))
 
   (gatherings, shortfalls) = gather_as_proposed(book, proposals, applied)
-  prove every found in breaks {
-    is_drawn(gatherings, found) or proposals.any(it => it.breaks.has(found))
-  } by {
-    drawn_unless_proposed(book, proposals, drawn_in(gatherings), found, found.from)
-    drawn_unless_proposed(book, proposals, drawn_in(gatherings), found, found.to)
-  }
-
-  prove every found in shortfalls { is_in(book.reading, found) } by {
-    names_are_scans(book.reading, found.from)
-    names_are_scans(book.reading, found.to)
-  }
-
+  proof drawn_unless_proposed(book, proposals, gatherings)
+  proof drawn_breaks_are_in_the_book(book, proposals, gatherings)
+  proof proposed_aside_is_spare(book, proposals)
   standing = breaks + shortfalls
   open_shortfalls = shortfalls.filter(found => verdict_on(applied, found) is none)
   queue = cases(book, gatherings, proposals, open + open_shortfalls)
-  prove every leaf in book.reading {
-    if is_proposed_aside(proposals, leaf) { is_spare(book, leaf) }
-  } by {
-    proposed_aside_is_spare(book, proposals, leaf)
-  }
-
   prove every proposal in proposals {
     proposal.fills is not none or queue.any(case => case.advice is :repair(_))
   }
@@ -311,7 +288,7 @@ fn as_proposed(book: Book, proposals: [Proposal]) -> Book {
 
   var proposed = book
   for proposal in proposals {
-    invariant proposed.paired == book.paired and book.set_aside.is_prefix_of(proposed.set_aside)
+    // Only the leaves that a proposal names have been set aside.
     invariant every at in book.set_aside.size..proposed.set_aside.size {
       is_proposed_aside(proposals, proposed.set_aside[at])
     }

@@ -96,9 +96,6 @@ fn key_of_spaced(text: Str) -> Key {
 
   var letters = ""
   for word in text.words() {
-    invariant letters.is_empty() or letters.bytes.last() == ' '
-    invariant words_in(letters) + _rest.remaining() == text.word_list()
-
     proof word_is_added(letters, word)
     letters.add("{word} ")
   }
@@ -131,8 +128,6 @@ pub fn compare(a: Key, b: Key) -> Match {
   claim (result == :unchecked) == (a.words().is_empty() or b.words().is_empty())
   claim (result == :differs) == have_different_words(a, b)
 
-  proof blank_has_no_words(a)
-  proof blank_has_no_words(b)
   proof letters_follow_words(a, b)
   proof letters_follow_words(b, a)
   compare_letters(a.letters, b.letters)

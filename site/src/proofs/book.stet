@@ -19,8 +19,4 @@ proof fn two_bear_the_name(leaves: [Leaf], earlier: Int, later: Int) {
 
   spec name = leaves[later].first.scan.name
   claim if leaves[earlier].name() == name { bearing(leaves, name) >= 2 }
-
-  prove leaves == leaves[..later] + leaves[later..]
-  prove bearing(leaves[later..], name) >= 1
-  prove if leaves[earlier].name() == name { bearing(leaves[..later], name) >= 1 }
 }

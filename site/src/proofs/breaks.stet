@@ -9,11 +9,7 @@ proof fn neighbors_meet(leaves: [Leaf], at: Int) {
   claim any index in 0..leaves.size { meet_at(leaves, index, pages[at - 1], pages[at]) }
 
   earlier = leaves[..leaves.size - 1]
-  if at < pages_in(earlier).size {
-    neighbors_meet(earlier, at)
-  } else {
-    prove meet_at(leaves, leaves.size - 1, pages[at - 1], pages[at])
-  }
+  if at < pages_in(earlier).size { neighbors_meet(earlier, at) }
 }
 
 spec fn meet_at(leaves: [Leaf], index: Int, from: Page, to: Page) -> Bool {

@@ -54,23 +54,33 @@ proof fn only_spares_go(book: Book, proposed: Book, proposals: [Proposal]) {
 
 // A break's scan can only lack a slot if a proposal sets it aside, and then that takes in the
 // break.
-proof fn drawn_unless_proposed(
-  book: Book,
-  proposals: [Proposal],
-  drawn: [Text],
-  found: Break,
-  scan: Text,
-) {
-  require shows_as_proposed(drawn, book, proposals)
+proof fn drawn_unless_proposed(book: Book, proposals: [Proposal], gatherings: [Gathering]) {
+  require shows_as_proposed(drawn_in(gatherings), book, proposals)
   require every proposal in proposals { answers_for_spares(book.reading, proposal) }
-  require any at in 0..book.reading.size {
-    is_at(found, book.reading, at) and book.reading[at].has_scan(scan)
+  claim every found: Break {
+    every scan: Text {
+      if touches(found, book.reading, scan) {
+        drawn_in(gatherings).has(scan) or proposals.any(it => it.breaks.has(found))
+      }
+    }
   }
-
-  claim drawn.has(scan) or proposals.any(it => it.breaks.has(found))
 }
 
-proof fn proposed_aside_is_spare(book: Book, proposals: [Proposal], leaf: Leaf) {
+proof fn drawn_breaks_are_in_the_book(book: Book, proposals: [Proposal], gatherings: [Gathering]) {
+  require shows_as_proposed(drawn_in(gatherings), book, proposals)
+  claim every found: Break {
+    if is_drawn(gatherings, found) and found.kind is :short_gathering | :within_leaf {
+      is_in(book.reading, found)
+    }
+  } by {
+    names_are_scans(book.reading, found.from)
+    names_are_scans(book.reading, found.to)
+  }
+}
+
+proof fn proposed_aside_is_spare(book: Book, proposals: [Proposal]) {
   require every proposal in proposals { is_sound(book, proposal) }
-  claim if is_proposed_aside(proposals, leaf) { is_spare(book, leaf) }
+  claim every leaf in book.reading {
+    if is_proposed_aside(proposals, leaf) { is_spare(book, leaf) }
+  }
 }

@@ -1,18 +1,9 @@
 part of words
 
-proof fn blank_has_no_words(key: Key) {
-  claim key.words().is_empty() == key.letters.is_empty()
-
-  if not key.letters.is_empty() {
-    parts_join(key.letters.bytes[..key.letters.size - 1], ' ', [])
-  }
-}
-
 // A space follows every word, so one key's letters can't stop in the middle of another's word.
 proof fn letters_follow_words(short: Key, long: Key) {
   claim long.letters.starts_with(short.letters) == short.words().is_prefix_of(long.words())
 
-  spelled_from_words(short)
   spelled_from_words(long)
   if long.letters.starts_with(short.letters) and not short.letters.is_empty() {
     head = short.letters.bytes[..short.letters.size - 1]
@@ -33,7 +24,6 @@ proof fn spelled_from_words(key: Key) {
     parts_join(key.letters.bytes[..key.letters.size - 1], ' ', [])
   }
 
-  prove key.letters.parts(' ') == key.words() + [[]]
   joined_with_last(key.words(), [])
 }
 
@@ -50,11 +40,7 @@ proof fn word_is_added(letters: [u8], word: [u8]) {
   require not word.has(' ')
   claim words_in(letters + word + " ") == words_in(letters) + [word]
 
-  parts_join(word, ' ', [])
-  if not letters.is_empty() {
-    parts_join(letters[..letters.size - 1], ' ', [])
-    parts_join(letters[..letters.size - 1], ' ', word + " ")
-  }
+  if not letters.is_empty() { parts_join(letters[..letters.size - 1], ' ', []) }
 }
 
 proof fn plain_letters_are_kept(written: Str) {
