@@ -1,4 +1,5 @@
 // Books in which a few common words open many pages, and some cells are left blank.
+import csv
 import random
 import ./focus { pages_of }
 import ./likely_books {
@@ -6,7 +7,9 @@ import ./likely_books {
 }
 import ./manuscript { Judgment, Manuscript }
 import ./notation { Habit }
-import ./review { Review, review }
+import ./reports { reading_order_csv }
+import ./review { review }
+import ./typed_list { read_list }
 
 test "a sound book has no cases, and all of its gatherings are complete" (
   seed: u32,
@@ -127,4 +130,22 @@ test "the diagrams have each scan once, but for the repeats that are proposed" (
     case = rng.choice(checked.queue) else break
     manuscript.judgments.push(Judgment { ruling: case.advised() })
   }
+}
+
+test "the words come out in the file as they were typed in the list, vowels and blanks and all" (
+  seed: u32,
+  typist: Typist,
+) {
+  var rng = random.new(seed)
+  scans = manuscript_of(spoiled_book(edit rng, typist)).scans.all
+  separator = rng.choice(["\t", " | ", ",", ";"]) else ","
+  lines = scans.map(it => [it.name, it.side.letter, it.opening, it.catchword].join(separator))
+  var manuscript = Manuscript { title: "", scans: read_list(lines.join("\n")).scans }
+  if review(manuscript).queue.first() is some(case) {
+    manuscript.judgments.push(Judgment { ruling: case.advised() })
+  }
+
+  rows = csv.rows(reading_order_csv(review(manuscript)), ',')[1..]
+  expect rows.map(row => row[1..4].join("|")).sorted()
+    == scans.map(it => "{it.name}|{it.opening}|{it.catchword}").sorted()
 }
