@@ -50,6 +50,9 @@ one manuscript at a time, so save your work to a file before starting another. `
 These are likelihoods, and a single leaf can be cut out too. Where a page has no catchword, a gap
 only shows if its gathering comes up short. The last screen says how many links could be checked.
 
+A common word can fit by chance. A slip at such a word may go unseen, or get the wrong repair, and
+pages that are typed with just that word can look like repeats. Typing a few opening words helps.
+
 A list may give only each front's opening words and each back's catchword. A leaf or an opening is
 then a repeat if both of its scans match, the front by its opening words and the back by its
 catchword. One catchword can't show that a single back was scanned twice, so that's queued as a back
@@ -68,6 +71,13 @@ The brief left these open, and they were decided as follows.
   it's among the leaves that are being moved from the end.
 - Page numbers in the reading order count the leaves that were scanned, and aren't a foliation.
 - Judgments refer to scans by name. One lapses while its scans or its break are gone.
+- A repeat lapses too, and comes back into the reading order, while the copy that was kept is
+  removed, or either is corrected so that their words differ. Setting that copy aside by hand is
+  taken as meant, and leaves both aside.
+- With bare backs, two backs in a row may have the same catchword, and then a repeated opening
+  can't be told from a repeated leaf. The earlier scans are set aside, which is right either way.
+- A repair is still proposed if it only uncovers as many flaws as it mends, in the cases listed
+  below. Otherwise a reversed last leaf, for one, would hide that the ending is missing.
 - In a downloaded file, a cell that a spreadsheet would run as a formula gets a `'` in front.
 
 ## The rules it keeps
@@ -81,37 +91,65 @@ These are proved, for every list and every series of judgments.
   Whether a side b and then a side a are one leaf is a guess from their words, which is only tested.
   (book.stet, leaves.stet)
 - **Vowel marks never matter.** Adding or removing one anywhere leaves the letters that are compared
-  as they were. That different words do differ is only tested. (words.stet)
+  as they were. (words.stet)
+- **Different words differ.** A catchword fails exactly when one of its words isn't the one in the
+  same place in the opening. Words in plain Arabic letters or a to z are compared just as they were
+  typed, given that Unicode's normalizing leaves them alone. That it does is only tested, and so are
+  other letters, punctuation and case. (words.stet, leaves.stet)
 - **The original spelling is kept.** Each line of the reading order has its scan's words exactly as
   they are in the list of scans. Reading that list from text is only tested. (reports.stet)
-- **No failing catchword is passed over.** One that fails inside a leaf, or between two whole
-  leaves, is in the queue until it's mended or judged. Deciding that a catchword fails is only
-  tested. Nothing is rearranged before the first judgment. (breaks.stet, review.stet)
+- **No failing catchword is passed over.** Wherever a scan's catchword isn't the next one's opening,
+  there's a case in the queue until it's mended or judged. Beside a side with no scan, the case is
+  about that side. Nothing is rearranged before the first judgment. (breaks.stet, review.stet)
 - **A book doesn't end on a catchword unnoticed.** The queue is never empty while the last page of
   the reading order has a catchword, unless that break has been judged. (breaks.stet, review.stet)
 - **Agreeing to a repeat never sets aside the only scan that has those words,** whichever copy is
-  kept. Another scan stays that has the same catchword, and the same opening words as far as the
-  shorter opening goes. That's checked on every proposal, and the check is proved. It isn't made
-  again if scans are corrected or removed later. (repeats.stet, review.stet, book.stet)
+  kept, and whatever is corrected, removed or reopened later. The reading order has a scan with the
+  same catchword, and the same opening words as far as the shorter opening goes, unless the
+  cataloger has set such a scan aside by hand. That's checked on every proposal and every time that
+  the judgments are replayed, and the check is proved. (repeats.stet, repairing.stet, review.stet)
+- **A proposed repair can be carried out, and never leaves more flaws.** A flaw is a catchword that
+  fails, even past the end, or a leaf that lacks a side or is back first. Words that merely come
+  twice don't count. It leaves fewer, unless it sets a repeat aside, turns a leaf that was back
+  first, fills a gap, or trades a flaw inside the book for one past the end. That's checked on every
+  proposal, by trying it, and the check is proved. One that fails isn't proposed, so it's only tested
+  that the right repairs are, and that agreeing to one takes effect. "Keep this copy instead" can be
+  carried out too, but its flaws aren't counted. (progress.stet, proposals.stet, review.stet)
+- **Each scan of the reading order has one slot in the gatherings,** and no other scan has one. They
+  show the book as proposed, so a repeat may have none while a repair is still to be judged. Every
+  sheet has a slot for each half. Both scans of a break that's up for a verdict have a slot, and
+  working out that verdict never panics. (gatherings.stet, gaps.stet, review.stet)
 - **An old loss** is never proposed or recorded for a break inside a leaf or for a missing side, and
   is only proposed between counted gatherings. Deciding which are counted is only tested.
   (gaps.stet)
-- **The rescan list** has as many entries as there are standing verdicts of "skipped". What they say
-  is only tested. (reports.stet)
+- **The rescan list** has an entry for each standing verdict of "skipped", and no others. Each names
+  its own gap, has that verdict's note and the words on either side, and inserts the new scans
+  there. A verdict stands while the reading order has its break, and lapses when that's gone. That's
+  only tested for a break that a gathering's count shows, and so is the lapsing of one inside a leaf.
+  The list's order and its leaf numbers are only tested too. (reports.stet, review.stet)
+
+Apart from the one about verdicts, these say nothing of a call that panics, and it's only tested that
+none does.
 
 The rest is only tested: which repair or verdict is proposed, where absent leaves are drawn, the CSV
 files, saving, undo, and all that's on the screen. Generated tests check that any one repeated,
 reversed or misplaced leaf in a sound book is put right, and that following the advice empties the
 queue for a jumbled list. They also stop the scans at any leaf, put any leaves at the end, skip
-openings anywhere, and compare repeats with and without the backs' opening words. The largest list
-that's tested has 1,188 scans. None of it has been tried on a real manuscript.
+openings anywhere, and compare repeats with and without the backs' opening words.
+
+Others make up books in which four words open many pages and some cells are blank, and scan them
+with slips of ten kinds. Where openings have a second word, a sound book has no cases, and the advice
+for one slip never costs a real page. It puts that slip right if no cell is blank, the words at it
+are rare, and the last page is still last. The largest list that's tested has 1,188 scans. None of it
+has been tried on a real manuscript.
 
 ## The code
 
 In site/src, the rules have no vars or views. They build on each other in this order: `words`,
-`scans`, `typed_list`, `leaves`, `book`, `breaks`, then `repeats`, `strays` and `proposals` for
-repairs, `gatherings`, `shortfall` and `gaps` for losses, and `review` and `reports`. The state is
-in `desk`, and the page starts in `app`.
+`scans`, `typed_list`, `leaves`, `book`, `breaks`, then `repairing`, `progress`, `repeats`, `strays`
+and `proposals` for repairs, `gatherings`, `shortfall` and `gaps` for losses, and `review` and
+`reports`. Some of their lemmas are in site/src/proofs. The state is in `desk`, and the page starts
+in `app`.
 
 It uses Stet's look, data_table, CodeField, uploads, undo, icons, dialog, tabs, menus, combobox,
 tooltips and shortcuts. These parts might have fitted, and were left.
