@@ -9,6 +9,7 @@ pub type Page { pub readonly scan: Scan, pub readonly opening: Key, pub readonly
 
 pub fn Page.new(scan: Scan) -> Page {
   claim result.scan == scan
+  claim result.opening == Key(scan.opening) and result.catchword == Key(scan.catchword)
 
   Page { scan, opening: Key(scan.opening), catchword: Key(scan.catchword) }
 }
