@@ -41,3 +41,9 @@ test "no line is dropped without a word" (endings: List<Text>) {
   list = read_list(text)
   expect list.scans.all.size + list.bad_lines.size == endings.size
 }
+
+test "a scan whose side is typed as الوجه, which also heads that column, isn't dropped" {
+  list = read_list("001|الوجه|بسم الله|قال\n002|ب|قال|ثم\nغلاف|الوجه|ثم|")
+  expect list.scans.all.map(scan => scan.name) == ["002"]
+  expect list.bad_lines.map(line => line.number) == [1, 3]
+}
