@@ -47,3 +47,30 @@ test "a scan whose side is typed as الوجه, which also heads that column, is
   expect list.scans.all.map(scan => scan.name) == ["002"]
   expect list.bad_lines.map(line => line.number) == [1, 3]
 }
+
+table SideCell | typed: Str {
+  letter       | "a"
+  arabic       | "وجه"
+  heading      | " Side"
+  the_front    | "الوجه"
+  the_back     | "الظهر"
+}
+
+test "whatever is typed for the sides, every line but the heading is a scan or is reported" (
+  heading: SideCell?,
+  lines: List<(SideCell, Bool)>,
+) {
+  var text = if heading is some(:heading | :the_front) {
+    "Scan|{heading?.typed else ""}\n"
+  } else {
+    ""
+  }
+
+  for at, (side, is_numbered) in lines {
+    name = if is_numbered or text.is_empty() { "{at}" } else { "cover{"x".repeat(at)}" }
+    text.add("{name}|{side.typed}|word\n")
+  }
+
+  list = read_list(text)
+  expect list.scans.all.size + list.bad_lines.size == lines.size
+}
