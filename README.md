@@ -24,7 +24,8 @@ into a form.
 | 002 | b | قال دبشليم | اضرب | |
 
 - Cells are separated by tabs, bars, commas or semicolons. A side is a or b, r or v, أ or ب, or و
-  or ظ. The words may be left blank.
+  or ظ. The words may be left blank. The first line may be a heading, with Side or الوجه in its
+  second cell and no digit in its first.
 - **Sheets** goes on the first scan of each gathering, and is the number of folded sheets that it
   was made of, from 1 to 12. Without it, breaks are still found, but no old loss is proposed.
 

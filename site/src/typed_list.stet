@@ -9,20 +9,22 @@ pub data TypedList { scans: ScanList, bad_lines: List<BadLine> }
 
 // Lines are read one at a time, so that a mistake in one can't hide the next.
 pub fn read_list(text: Str) -> TypedList {
-  var scans = ScanList(), bad_lines = List<BadLine>()
+  var scans = ScanList(), bad_lines = List<BadLine>(), heading = List<Text>()
   for index, line in text.replace("\r\n", "\n").replace("\r", "\n").lines() {
-    add_line(edit scans, line) catch mistake {
+    {
+      cells = cells_of(line)
+      is_first = scans.all.is_empty() and bad_lines.is_empty() and heading.is_empty()
+      if is_first and is_heading(cells) { heading = copy cells }
+
+      // Lists that were pasted one after another may each have the heading.
+      if cells.is_empty() or cells == heading { continue }
+      scans.insert(scans.all.size, read_scan(cells))
+    } catch mistake {
       bad_lines.push(BadLine { number: index + 1, mistake })
     }
   }
 
   TypedList { scans, bad_lines }
-}
-
-fn add_line(edit scans: ScanList, line: Str) {
-  cells = cells_of(line)
-  if cells.is_empty() or is_heading(cells) { return }
-  scans.insert(scans.all.size, read_scan(cells))
 }
 
 // Returns a line's cells, without the empty ones at its end.
@@ -49,8 +51,10 @@ fn separator_of(line: Str) -> csv.Separator {
   }
 }
 
+// The Arabic word also means "the front", so a line that starts with a scan's number is a scan.
 fn is_heading(cells: [Text]) -> Bool {
-  cells.get(1) is some(cell) and unicode.trim(cell).lower_ascii() is "side" | "الوجه"
+  cell_at(cells, 1).lower_ascii() is "side" | "الوجه"
+    and not cells[0].char_list().any(unicode.is_digit)
 }
 
 pub fn read_scan(cells: [Text]) -> Scan {

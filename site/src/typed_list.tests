@@ -13,6 +13,11 @@ test "a heading, blank lines and empty cells at the end are passed over" {
   expect list.scans.all.map(scan => scan.sheets) == [none, none, some(4)]
 }
 
+test "a heading may come again, and may be in Arabic" {
+  list = read_list("اللقطة,الوجه\n1,و\nاللقطة,الوجه\n2,ظ")
+  expect list.bad_lines == [] and list.scans.all.size == 2
+}
+
 test "punctuation stays in its cell" {
   list = read_list("1 | a | yes, no; \"maybe\" | x\n2, b, \"one, two\", three")
   expect list.scans.all.map(scan => scan.opening) == ["yes, no; \"maybe\"", "one, two"]
