@@ -57,3 +57,8 @@ test "a catchword that lacks only its dots or hamza is a matter of spelling" {
   scans = read_list("1|a|قال|\n2|b|ثم|الى\n3|a|إلى الملك|\n4|b|كان|").scans
   expect reasons_for(Book(scans)) == [:spelling]
 }
+
+test "a skipped leaf isn't put down to spelling where the last letters have different shapes" {
+  scans = read_list("1|a|قال||2\n2|b|ثم|ابن\n3|a|أبي هريرة|\n4|b\n5|a\n6|b\n7|a|||1\n8|b").scans
+  expect reasons_for(Book(scans)) == [:partner_present]
+}
