@@ -39,6 +39,29 @@ test "words look alike if only their dots, hamza or spacing differ" {
   expect not look_alike(Key(""), Key("كان"))
 }
 
+// The letters that look the same without their dots and hamza, as a table of the script has them.
+const shapes_anywhere = "اأإآ جحخ دذ رز سش صض طظ عغ كک ل م هة وؤ"
+const shapes_before_a_letter = "{shapes_anywhere} بتثنيىیئ فق"
+const shapes_at_the_end = "{shapes_anywhere} بتث ن يىیئ ف ق"
+
+test "two letters look alike just where they have the same shape, in any part of a word" {
+  (shapes, word) = each(
+    (shapes_before_a_letter, "_لم"),
+    (shapes_before_a_letter, "ل_م"),
+    (shapes_at_the_end, "لم_"),
+    (shapes_at_the_end, "لم_ء"),
+  )
+
+  letters = shapes.replace(" ", "").char_list()
+  for a in letters {
+    for b in letters {
+      (catchword, opening) = (word.replace("_", "{a}"), word.replace("_", "{b}") + " له")
+      expect look_alike(Key(catchword), Key(opening))
+        == shapes.words().list().any(shape => shape.contains("{a}") and shape.contains("{b}"))
+    }
+  }
+}
+
 // The proof that different words differ takes this on trust, since it can't see inside NFKC.
 test "Unicode has no simpler form for a plain letter, or for any two together" {
   for first in plain_letters {
