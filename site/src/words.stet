@@ -151,14 +151,24 @@ pub fn look_alike(a: Key, b: Key) -> Bool { compare_letters(a.skeleton(), b.skel
 fn Key.skeleton(self) -> Text {
   var letters = ""
   for word in @letters.words() {
-    for c in word.chars {
-      if c != 'ء' { letters.push_char(undotted(c)) }
+    written = word.char_list().filter(c => c != 'ء')
+    for at, c in written {
+      letters.push_char(if at == written.size - 1 { undotted_at_end(c) } else { undotted(c) })
     }
 
     if word != "و" { letters.push(' ') }
   }
 
   letters
+}
+
+// At the end of a word these have bowls of their own, so ابن can't be mistaken for أبي.
+fn undotted_at_end(letter: Char) -> Char {
+  match letter {
+    'ن' | 'ق' => letter
+    'ي' | 'ى' | 'ئ' | 'ی' => 'ى'
+    else => undotted(letter)
+  }
 }
 
 fn undotted(letter: Char) -> Char {
