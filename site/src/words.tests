@@ -9,6 +9,12 @@ test "vowel marks are ignored on either side" {
   expect compared("בְּרֵאשִׁית", "בראשית ברא") == :agrees
 }
 
+test "so are the Quran's rarer signs, a madda that only lengthens, and a Syriac vowel letter" {
+  expect compared("قَ\u{8ca}الَ", "قال") == :agrees
+  expect compared("سُو\u{653}ءَ", "سوء") == :agrees
+  expect compared("ܡ\u{711}ܠܟ", "ܡܠܟ") == :agrees
+}
+
 test "so are stretched letters, punctuation, invisible marks, case and other encodings" {
   expect compared("قـــال", "«قال»: نعم") == :agrees
   expect compared("ال[ملك]", "\u{200f}الملك") == :agrees
