@@ -23,6 +23,18 @@ test "so are stretched letters, punctuation, invisible marks, case and other enc
   expect compared("Dixit", "dixit autem") == :agrees
 }
 
+// This goes by Unicode's tables, and not by the list that the proof shares with the code.
+test "no mark of the Arabic, Hebrew or Syriac scripts counts, apart from hamza" {
+  blocks = each((0x590, 0x8ff), (0xfb1d, 0xfdff), (0x10ec0, 0x10eff))
+  for code in blocks.0..=blocks.1 {
+    mark = Char.of(code) else continue
+    is_in_script = unicode.script(mark) is :arabic | :hebrew | :syriac | :inherited
+    is_spelling = mark is '\u{654}' | '\u{655}'
+    if unicode.mark_category(mark) is none or not is_in_script or is_spelling { continue }
+    expect compared("ق{mark}ال", "قال") == :agrees
+  }
+}
+
 test "letters count, and so do whole words" {
   expect compared("قال", "قالت الحمامة") == :differs
   expect compared("قال", "ثم قال") == :differs
