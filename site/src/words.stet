@@ -19,6 +19,7 @@ spec fn words_in(letters: [u8]) -> [[u8]] {
 }
 
 const tatweel = '\u{640}'
+const madda = '\u{653}'
 const alef_with_wasla = '\u{671}'
 
 // These are the signs that a scribe may write or leave out without changing the word.
@@ -30,10 +31,11 @@ pub fn is_vowel_mark(c: Char) -> Bool {
     // The same marks, as older fonts and PDF files encode them.
     '\u{fc5e}'..='\u{fc63}' | '\u{fcf2}'..='\u{fcf4}' | '\u{fe70}'..='\u{fe7f}' => true
     // Signs for reciting the Quran.
-    '\u{610}'..='\u{61a}' | '\u{6d6}'..='\u{6ed}' | '\u{8d3}'..='\u{8ff}' => true
+    '\u{610}'..='\u{61a}' | '\u{6d6}'..='\u{6ed}' | '\u{897}'..='\u{89f}' => true
+    '\u{8ca}'..='\u{8ff}' | '\u{10efa}'..='\u{10eff}' => true
     // Hebrew points and accents, and Syriac vowels.
-    '\u{591}'..='\u{5bd}' | '\u{5bf}' | '\u{5c1}' | '\u{5c2}' | '\u{5c7}' => true
-    '\u{730}'..='\u{74a}' => true
+    '\u{591}'..='\u{5bd}' | '\u{5bf}' | '\u{5c1}' | '\u{5c2}' | '\u{5c4}' | '\u{5c5}' => true
+    '\u{5c7}' | '\u{fb1e}' | '\u{711}' | '\u{730}'..='\u{74a}' => true
     else => false
   }
 }
@@ -104,9 +106,13 @@ fn key_of_spaced(text: Str) -> Key {
 }
 
 // These can stand inside a word without being part of it. Brackets enclose letters that a typist
-// has restored.
+// has restored. A madda on an alef has become آ by now, and any other only lengthens a vowel.
 fn is_ornament(c: Char) -> Bool {
-  c == tatweel or c is '[' | ']' or is_vowel_mark(c) or unicode.is_default_ignorable(c)
+  c == tatweel
+    or c == madda
+    or c is '[' | ']'
+    or is_vowel_mark(c)
+    or unicode.is_default_ignorable(c)
 }
 
 fn is_in_word(c: Char) -> Bool {
