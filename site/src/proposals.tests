@@ -192,3 +192,7 @@ test "a declined swap isn't proposed again as a move of the other leaf" (habit: 
   book = Book(listed("1a 1b 3a 3b 2a 2b 4a 4b", habit))
   expect propose(book, [propose(book, [])[0].repair]) == []
 }
+
+test "a leaf before a gap isn't turned just because its catchword is its own first word" {
+  expect outcome("1a 1b=p1a 3a 3b=", each(Habit.backs_only, :bare_backs)) == ": 1a 1b | 3a 3b"
+}
