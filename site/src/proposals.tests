@@ -2,6 +2,7 @@ import random
 import ./breaks { Kind, break_at_end, find_breaks, flaw_of }
 import ./likely_books { Typist, manuscript_of, spoiled_book }
 import ./notation { Habit, listed, scanned, typed, written }
+import ./repair { link }
 import ./typed_list { read_list }
 
 // Says what's proposed, and which leaves result if it's all accepted.
@@ -195,4 +196,23 @@ test "a declined swap isn't proposed again as a move of the other leaf" (habit: 
 
 test "a leaf before a gap isn't turned just because its catchword is its own first word" {
   expect outcome("1a 1b=p1a 3a 3b=", each(Habit.backs_only, :bare_backs)) == ": 1a 1b | 3a 3b"
+}
+
+fn leaves_joined(book: Book) -> Int {
+  List.filled_by(book.reading.size, at => at).count(at => link(book.reading, at - 1, at) == :agrees)
+}
+
+// Otherwise the turn only moves a failing catchword to where it can't be checked.
+test "a leaf with no flaw of its own is only turned if that joins it to a neighbor" (
+  seed: u32,
+  typist: Typist,
+) {
+  var rng = random.new(seed)
+  book = Book(manuscript_of(spoiled_book(edit rng, typist)).scans)
+  for proposal in propose(book, []) {
+    [:turn(name)] = proposal.repair.steps else continue
+    if book.reading.any(leaf => leaf.name() == name and flaw_of(leaf) is not none) { continue }
+    turned = book.after(proposal.repair.steps) else panic("a repair is unusable")
+    expect leaves_joined(turned) > leaves_joined(book)
+  }
 }
