@@ -17,6 +17,7 @@ pub fn find_reversed(leaves: [Leaf]) -> List<Candidate> {
     flaw = flaw_of(leaf)
     if flaw is not some(:back_first | :within_leaf) and not is_loose_at(leaves, at) { continue }
     if leaf.second is none { continue }
+    if flaw is none and not joins_more_if_turned(leaves, at) { continue }
     turn = turning(leaves, at)
     if is_worth_turning(leaves, turn, flaw) { found.push(turn) }
     if flaw is not none { found.append(turning_and_moving(leaves, at, seams)) }
@@ -29,6 +30,18 @@ pub fn find_reversed(leaves: [Leaf]) -> List<Candidate> {
 fn is_worth_turning(leaves: [Leaf], turn: Candidate, flaw: Kind?) -> Bool {
   if flaw is some(:back_first) { return turn.breaks_mended(leaves) >= 0 }
   turn.breaks_mended(leaves) > 0 and turn.links_gained(leaves) > 0
+}
+
+// A back's catchword may be its own front's first word by chance. Turning the leaf for that alone
+// would hide a gap behind a front that has no catchword.
+fn joins_more_if_turned(leaves: [Leaf], at: Int) -> Bool {
+  joins_of(leaves, at, leaves[at].turned()) > joins_of(leaves, at, leaves[at])
+}
+
+// How many of its two neighbors a leaf would join on to, in the place `at`.
+fn joins_of(leaves: [Leaf], at: Int, leaf: Leaf) -> Int {
+  links = links_between(leaves, at - 1, leaf, at + 1)
+  Int(links[0] == :agrees) + Int(links[2] == :agrees)
 }
 
 fn is_loose_at(leaves: [Leaf], at: Int) -> Bool {
@@ -106,7 +119,7 @@ pub fn find_fillers(leaves: [Leaf]) -> List<Filler> {
     alike =
       gaps.get(first_words(leaf.first_page().opening, leaf.last_page().catchword)) else continue
     [gap] = alike.filter(it => fits_at(leaves, at, it)) else continue
-    joins = [link(leaves, at - 1, at), link(leaves, at, at + 1)].count(it => it == :agrees)
+    joins = joins_of(leaves, at, leaf)
     if joins == 2 and at + 1 + found.size < leaves.size { continue }
     cuts = [gap, at, at + 1].sorted()
     move = moving(leaves, cuts[0], cuts[1], cuts[2])
