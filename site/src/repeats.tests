@@ -1,7 +1,10 @@
 import ./book { Book }
+import ./manuscript { Manuscript }
 import ./notation { Habit, listed, typed, written }
+import ./review { review }
 import ./scans
 import ./typed_list { read_list }
+import ./wording { label_of, subject_of }
 
 // What the first repair that's found would set aside.
 fn repeats_in(notation: Str, habit: Habit) -> Text? {
@@ -68,4 +71,30 @@ test "of several later copies, the last is kept instead" (habit: Habit) {
   repair = Repair { fault: :repeated, steps: [:set_aside("1a'"), :set_aside("1a''")] }
   other = keeping_other_copies(book, repair) else panic("they're whole copies")
   expect book.after(other.steps).map(it => written(it.reading)) == "1a'' 1b'' | 2a 2b"
+}
+
+fn queue_for(notation: Str, habit: Habit) -> List<Text> {
+  checked = review(Manuscript { title: "", scans: listed(notation, habit) })
+  checked.queue.map(case => "{label_of(case)}: {subject_of(checked.book.paired, case)}")
+}
+
+test "leaves that were scanned again are found where there are no catchwords" {
+  expect queue_for("1a 1b= 2a 2b= 3a 3b= 2a' 2b'= 3a' 3b'= 4a 4b=", :backs_only)
+    == ["Repeated leaf: set 2a'–3b' aside"]
+}
+
+test "a copy doesn't pass for the skipped leaf whose place it has" {
+  expect queue_for("1a*2 1b= 2a 2b= 1a' 1b'= 4a 4b 5a*1 5b=", :backs_only)
+    == ["Repeated leaf: set 1a'–1b' aside", "Skipped or lost: in the gathering from 1a to 4b"]
+}
+
+test "the last leaf's copy is found at the start, and so is a run that goes back from it" {
+  expect queue_for("3a' 3b'= 1a 1b 2a 2b 3a 3b=", :every_page)
+    == ["Repeated leaf: set 3a'–3b' aside"]
+  expect queue_for("1a 1b 2a 2b 3a 3b= 2a' 2b' 3a' 3b'=", :every_page)
+    == ["Repeated leaf: set 2a'–3b' aside"]
+}
+
+test "a leaf whose back has no words is asked about, if its front is the one before it again" {
+  expect queue_for("1a 1b 2a 2b= 2a' 2b'=", :bare_backs) == ["Odd sides: at 2a' and 2b'"]
 }
