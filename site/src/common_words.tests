@@ -102,6 +102,23 @@ test "one slip between rare words is put right, however common the book's other 
   expect as_advised(with_rare_words_at_jumps(pages)) == numbers
 }
 
+test "however few catchwords a book has, the advice leaves one scan of each page that has words" (
+  seed: u32,
+  has_front_catchwords: Bool,
+  has_gone_back: Bool,
+) {
+  var rng = random.new(seed)
+  habit: Habit = if has_front_catchwords { :every_page } else { :backs_only }
+  var pages = sound_book(edit rng, Typist { habit })
+  (count, share_blank) = (pages.size, rng.choice([0.0, 0.5, 1.0]) else 1.0)
+  for edit page in pages {
+    if rng.chance(share_blank) { (page.catchword, page.scan.catchword) = (none, "") }
+  }
+
+  make_slip(edit rng, edit pages, if has_gone_back { :went_back } else { :repeated_leaf })
+  expect as_advised(with_rare_words_at_jumps(pages)).sorted() == List.filled_by(count, at => at)
+}
+
 test "wherever one slip falls, the advice keeps a scan of every real page" (
   seed: u32,
   habit: Habit,
