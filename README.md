@@ -57,7 +57,10 @@ pages that are typed with just that word can look like repeats. Typing a few ope
 A list may give only each front's opening words and each back's catchword. A leaf or an opening is
 then a repeat if both of its scans match, the front by its opening words and the back by its
 catchword. One catchword can't show that a single back was scanned twice, so that's queued as a back
-with no front. A scan with no words at all is never a repeat.
+with no front. A scan with no words at all is never a repeat, but its leaf may be asked about.
+
+Where no catchword fails, a copy of any leaf is found if both of its sides have opening words, and
+the front has at least two. With less than that typed, a copy can go unseen.
 
 The brief left these open, and they were decided as follows.
 

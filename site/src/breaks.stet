@@ -12,7 +12,7 @@ pub type Kind =
   | back_first      // Side b comes before side a.
   | no_front
   | no_back
-  | seen_twice       // Both pages repeat their neighbors, though no catchword fails.
+  | seen_twice       // Both pages repeat others, though no catchword fails.
   | short_gathering  // A gathering lacks leaves, though no catchword fails.
   | past_the_end     // The back of the last leaf has a catchword.
 
@@ -82,10 +82,12 @@ pub spec fn has_two_flaws(leaf: Leaf) -> Bool {
   is_back_first(leaf) and leaf.inner_link() == :differs
 }
 
-// Where pages lack catchwords, a repeat can leave every link intact. It may be of the leaf before,
-// or of some openings, each of which is the back of one leaf and the front of the next.
+// Where pages lack catchwords, a repeat can leave every link intact. It may be of any leaf, or of
+// some openings, each of which is the back of one leaf and the front of the next.
 fn is_seen_twice(leaves: [Leaf], at: Size) -> Bool {
-  if at == 0 or break_at_seam(leaves, at) is not none { return false }
+  if break_at_seam(leaves, at) is not none { return false }
+  if is_stray_copy(leaves, at) { return true }
+  if at == 0 { return false }
   (before, leaf) = (leaves[at - 1], leaves[at])
   if leaf.last_page().has_words_of(before.last_page())
       and leaf.first_page().repeats(before.first_page()) {
@@ -98,6 +100,26 @@ fn is_seen_twice(leaves: [Leaf], at: Size) -> Bool {
   }
 
   false
+}
+
+// No catchword calls for this leaf, and its words are on another. A back with no opening words says
+// little, so then that other has to be the one before, or one that is called for.
+fn is_stray_copy(leaves: [Leaf], at: Size) -> Bool {
+  if is_called_for(leaves, at) { return false }
+  (front, back) = (leaves[at].first_page(), leaves[at].last_page())
+  for other, leaf in leaves {
+    if not leaf.first_page().surely_repeats(front) { continue }
+    if other < at and leaf.last_page().repeats(back) { return true }
+    could_be_same =
+      leaf.last_page().has_words_of(back) or (leaf.last_page().is_blank() and back.is_blank())
+    if could_be_same and (other == at - 1 or is_called_for(leaves, other)) { return true }
+  }
+
+  false
+}
+
+fn is_called_for(leaves: [Leaf], at: Size) -> Bool {
+  at > 0 and leaves[at - 1].link_to(leaves[at]) == :agrees
 }
 
 // Whether the scanning went back by some openings, between the two scans of the leaf at `at`.

@@ -40,7 +40,7 @@ fn symptom(leaves: [Leaf], gap: Break) -> Text {
       "The catchword on {gap.from} doesn't open {gap.to}, which should be its own back."
     :no_front | :no_back => "The list has no scan of {place_of(gap)}."
     :back_first => "{gap.from} is listed as side b, and comes before {gap.to}, which is side a."
-    :seen_twice => "{gap.from} and {gap.to} have the same words as the scans beside them."
+    :seen_twice => "The words on {gap.from} and {gap.to} are on other scans too."
     :short_gathering => "There are too few leaves {place_of(gap)}, and no catchword shows where."
   }
 }

@@ -24,6 +24,13 @@ pub fn Page.repeats(self, other: Page) -> Bool {
   compare(@opening, other.opening) == :agrees and @catchword == other.catchword
 }
 
+// One common word opens many pages, so it takes more to match two with nothing else to go by.
+pub fn Page.surely_repeats(self, other: Page) -> Bool {
+  @repeats(other) and @opening.has_several_words() and other.opening.has_several_words()
+}
+
+pub fn Page.is_blank(self) -> Bool { @opening.is_blank() and @catchword.is_blank() }
+
 // Whether a catchword is all that was typed for this page, as it often is for a back.
 pub fn Page.is_bare(self) -> Bool { @opening.is_blank() and not @catchword.is_blank() }
 

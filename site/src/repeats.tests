@@ -98,3 +98,16 @@ test "the last leaf's copy is found at the start, and so is a run that goes back
 test "a leaf whose back has no words is asked about, if its front is the one before it again" {
   expect queue_for("1a 1b 2a 2b= 2a' 2b'=", :bare_backs) == ["Odd sides: at 2a' and 2b'"]
 }
+
+test "a bare back isn't set aside because its front was scanned before, with another back" {
+  list = typed("1a 1b 2a 2b= 3a 1b' 2a' 2b'= 3a' 3b 4a 4b=", :bare_backs)
+    .replace("|p4a and", "|p2a or")
+    .replace("|p4a", "|p2a")
+  leaves = Book(read_list(list).scans).reading
+  expect find_repeats(leaves).all(run => not run.repair.steps.has(:set_aside("3a'")))
+}
+
+test "nor is a leaf taken for a copy on the strength of one word a page" {
+  list = "1|a|قال\n2|b|ثم\n3|a|كان\n4|b|في\n5|a|قال\n6|b|ثم"
+  expect review(Manuscript { title: "", scans: read_list(list).scans }).queue == []
+}

@@ -123,6 +123,8 @@ pub fn Key.is_blank(self) -> Bool { @letters.is_empty() }
 
 pub fn Key.first_word(self) -> Str { @letters.cut(' ').0 }
 
+pub fn Key.has_several_words(self) -> Bool { @letters.size > @first_word().size + 1 }
+
 // Whether the words start in Hebrew, Arabic, Syriac or another script that's read from the right.
 pub fn Key.is_right_to_left(self) -> Bool {
   @letters.char_list().first() is some('\u{590}'..='\u{8ff}')
