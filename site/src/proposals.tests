@@ -216,3 +216,7 @@ test "a leaf with no flaw of its own is only turned if that joins it to a neighb
     expect leaves_joined(turned) > leaves_joined(book)
   }
 }
+
+test "two sheets that were folded the wrong way together are put in order" (habit: Habit) {
+  expect outcome("1a 1b 5a 5b 4a 4b 3a 3b 2a 2b 6a 6b=", habit) == "misplaced: {five} | 6a 6b"
+}
