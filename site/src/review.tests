@@ -85,6 +85,28 @@ test "a leaf isn't both moved and set aside, which would leave its move with no 
   expect_presentable(manuscript, review(manuscript))
 }
 
+test "however the leaves between the first and the last are shuffled, the advice orders them" (
+  seed: u32,
+  habit: Habit,
+) {
+  var rng = random.new(seed)
+  var inner = List.filled_by(rng.between(2, 10), at => "{at + 2}")
+  ending = "{inner.size + 2}."
+  in_order = written(Book(listed(whole("1 {inner.join(" ")} {ending}"))).reading)
+  rng.shuffle(edit inner)
+  var manuscript = Manuscript {
+    title: "",
+    scans: listed(whole("1 {inner.join(" ")} {ending}"), habit),
+  }
+
+  for _ in 0..20 {
+    case = review(manuscript).queue.first() else break
+    manuscript.rule(case.advised())
+  }
+
+  expect written(review(manuscript).book.reading) == in_order
+}
+
 type Small = Int where 1 <= it <= 5
 type Choice = agree | refuse | set_aside | turn
 
