@@ -74,6 +74,8 @@ The brief left these open, and they were decided as follows.
 - A leaf that joins on to both of its neighbors isn't moved to a gap that it happens to fit, unless
   it's among the leaves that are being moved from the end.
 - A leaf with no flaw of its own is only turned if that joins it to a neighbor.
+- Leaves that are shuffled, so that no one move mends two catchwords, are put in order in one case.
+  That takes a catchword at each join, and a leaf that's in its place on either side of them.
 - Page numbers in the reading order count the leaves that were scanned, and aren't a foliation.
 - Judgments refer to scans by name. One lapses while its scans or its break are gone.
 - A repeat lapses too, and comes back into the reading order, while the copy that was kept is

@@ -159,7 +159,45 @@ pub fn find_misplaced(leaves: [Leaf]) -> List<Candidate> {
   }
 
   if rotating(leaves) is some(rotation) { found.push(rotation) }
+
+  // A simpler repair comes first, and if it's declined, it mustn't come back as part of a shuffle.
+  explained = Set.of(found.flat_map(it => it.seams))
+  broken = loose_seams(leaves)
+    .filter(at => link(leaves, at - 1, at) == :differs and not explained.has(at))
+  for start in broken {
+    if unshuffling(leaves, fits, broken, start) is some(shuffle) { found.push(shuffle) }
+  }
+
   found
+}
+
+// No one move may mend much, as when two sheets are folded the wrong way together. So this follows
+// the catchwords from `start`, from each `broken` seam to the one that it fits, until it has taken
+// in all the leaves up to some later seam and joins on there.
+fn unshuffling(leaves: [Leaf], fits: Map<Int, List<Int>>, broken: [Int], start: Int) -> Candidate? {
+  claim if result is some(shuffle) { shuffle.sets_nothing_aside() }
+
+  var seams: List<Int> = [start], steps = List<Step>(), taken = 0
+  loop {
+    invariant every step in steps { step is not :set_aside(_) }
+
+    seam = seams[seams.size - 1]
+    [next] = try fits.get(seam) else return none
+    if next == start + taken and next == seams.max() { break }
+    end = try broken.get((try broken.find(next)) + 1)
+    if next < start or seams.has(end) { return none }
+    steps.push(:move(leaves[next].name(), leaves[end - 1].name(), leaves[seam - 1].name()))
+    seams.push(end)
+    taken += end - next
+  }
+
+  // The last stretch is in its place once the others have moved.
+  _ = steps.pop()
+  Candidate {
+    repair: Repair { fault: :misplaced, steps },
+    seams: seams.sorted(),
+    new_links: List.filled(seams.size, Match.agrees),
+  }
 }
 
 // If the last catchword opens the first leaf, the book really starts at its one broken seam. If
