@@ -1,7 +1,10 @@
 // Gatherings whose first leaves were skipped, so that Sheets was typed on a later one.
 import test_tabs { css }
 import ./cataloger { add_scan, agree, cases, open_list, rescans }
-import ./notation { scanned }
+import ./gaps { Finding }
+import ./manuscript { Judgment, Manuscript }
+import ./notation { Habit, listed, whole, scanned }
+import ./review { review }
 
 test "a gathering's first leaf is counted in that gathering once it's rescanned" with test_tabs {
   tab = open_list(scanned("1*2 2 3 4 6*2 7 8 9*1 10."))
@@ -13,4 +16,57 @@ test "a gathering's first leaf is counted in that gathering once it's rescanned"
   tab.click("Close")
   expect cases(tab) == []
   expect tab.texts(css(".diagram .scan"))[6..12].join(" ") == "007 008 019 020 009 010"
+}
+
+type Few = Int where 1 <= it <= 3
+type Return = inserted | inserted_with_sheets | at_the_end
+
+fn manuscript_of(leaves: [Text], habit: Habit, judgments: [Judgment] = []) -> Manuscript {
+  Manuscript { title: "", scans: listed(whole(leaves.join(" ")), habit), judgments }
+}
+
+// Each gathering has some sheets, and any of its leaves but the last may be skipped.
+test "whichever leaves are skipped, once they're scanned the gatherings are the book's own" (
+  plan: List<(Few, List<Bool>)>,
+  how: Return,
+  habit: Habit,
+) {
+  var sound = List<Text>(), first_pass = List<Text>(), inserted = List<Text>(), late = List<Text>()
+  for (sheets, skips) in [(Few(1), List<Bool>())] + plan.first_items(4) + [(Few(1), List<Bool>())] {
+    var unmarked: Text = "*{sheets}"
+    for at in 0..2 * sheets {
+      (number, true_mark) = (sound.size + 1, if at == 0 { "*{sheets}" } else { "" })
+      sound.push("{number}{true_mark}")
+      if skips.get(at) == true and at < 2 * sheets - 1 {
+        late.push("{number}")
+        inserted.push("{number}{if how == :inserted_with_sheets { true_mark } else { "" }}")
+      } else {
+        first_pass.push("{number}{unmarked}")
+        inserted.push("{number}{unmarked}")
+        unmarked = ""
+      }
+    }
+  }
+
+  verdicts = review(manuscript_of(ended(first_pass), habit)).queue.map(case => {
+    Judgment { ruling: :settled(Finding { gap: case.first, verdict: :skipped }) }
+  })
+
+  var manuscript = if how == :at_the_end {
+    manuscript_of(ended(first_pass) + late, habit)
+  } else {
+    manuscript_of(ended(inserted), habit, verdicts)
+  }
+
+  while review(manuscript).queue.first_where(case => case.advice is :repair(_)) is some(case) {
+    manuscript.judgments.push(Judgment { ruling: case.advised() })
+  }
+
+  expect review(manuscript).queue == []
+  expect review(manuscript).gatherings == review(manuscript_of(ended(sound), habit)).gatherings
+}
+
+// The same leaves, with no catchword on the last.
+fn ended(leaves: [Text]) -> List<Text> {
+  leaves[..leaves.size - 1] + [leaves[leaves.size - 1] + "."]
 }
