@@ -71,6 +71,9 @@ The brief left these open, and they were decided as follows.
   until the pages between them are inserted. If **Sheets** is on the side b, each is drawn and
   counted in its own gathering, unless the earlier one is complete without its scan. Where the side
   a has no catchword, that mark shows the skipped opening if the earlier gathering comes up short.
+- If a gathering's first leaves were skipped, **Sheets** can stay where it was typed. Once they fill
+  that gap, the gathering starts with those that the one before has no room for. If they're inserted
+  before the gap is judged, or at the very start of the book, **Sheets** has to be moved to them.
 - A leaf that joins on to both of its neighbors isn't moved to a gap that it happens to fit, unless
   it's among the leaves that are being moved from the end.
 - A leaf with no flaw of its own is only turned if that joins it to a neighbor.

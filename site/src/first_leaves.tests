@@ -18,6 +18,15 @@ test "a gathering's first leaf is counted in that gathering once it's rescanned"
   expect tab.texts(css(".diagram .scan"))[6..12].join(" ") == "007 008 019 020 009 010"
 }
 
+test "so it is if it's scanned last, and the gathering before has lost a sheet" with test_tabs {
+  tab = open_list(scanned("1*3 3 4 6 8*2 9 10 11*1 12. 7"))
+  expect cases(tab) == [
+    "Lost sheet: between 002 and 003",
+    "Lost sheet: between 006 and 007",
+    "Misplaced leaf: put 019–020 after 007–008",
+  ]
+}
+
 type Few = Int where 1 <= it <= 3
 type Return = inserted | inserted_with_sheets | at_the_end
 

@@ -86,14 +86,15 @@ data Stretch { start: Int, end: Int, sheets: Sheets, is_marked: Bool }
 // How many more leaves its sheets could hold.
 fn Stretch.room(self) -> Int { 2 * @sheets - (@end - @start) }
 
-// `gaps` are the breaks at which leaves may be absent.
-pub fn gather(book: Book, gaps: Set<Break>) -> List<Gathering> {
+// `gaps` are the breaks at which leaves may be absent. The `judged` ones may have been filled
+// since.
+pub fn gather(book: Book, gaps: Set<Break>, judged: [Break] = []) -> List<Gathering> {
   claim drawn_in(result) == names_in(book.reading)
 
   // The break at which a leaf is absent was either given, or is between two of the book's scans.
   claim every gathering in result { are_explained(gathering.slots, names_in(book.reading), gaps) }
 
-  marks = marks_in(book)
+  marks = marks_in(book, gaps, judged)
   leaves = parted_at_marks(book.reading, marks, gaps)
   var gatherings = List<Gathering>()
   all = stretches(leaves, marks)
@@ -165,13 +166,18 @@ fn break_at_mark(leaf: Leaf, marks: Marks) -> Break? {
 
 // Where a front has no catchword, an opening that was skipped between two gatherings only shows as
 // a shortfall in one and a mark on a side b in the next.
-pub fn breaks_at_marks(book: Book, shortfalls: [Break]) -> List<Break> {
+pub fn breaks_at_marks(
+  book: Book,
+  shortfalls: [Break],
+  gaps: Set<Break>,
+  judged: [Break],
+) -> List<Break> {
   claim every found in result { found.kind == :within_leaf }
   claim every found in result {
     any leaf in book.reading { leaf.has_scan(found.from) and leaf.has_scan(found.to) }
   }
 
-  (leaves, marks) = (book.reading, marks_in(book))
+  (leaves, marks) = (book.reading, marks_in(book, gaps, judged))
   shortfalls.filter_map(short => {
     next = try leaves.get((try leaves.find_where(leaf => leaf.has_scan(short.to))) + 1)
     if next.inner_link() == :unchecked { break_at_mark(next, marks) } else { none }
@@ -212,8 +218,9 @@ fn stretches(leaves: [Leaf], marks: Marks) -> List<Stretch> {
 // The number of sheets on each scan that starts a gathering, by the scan's name.
 type Marks = Map<Text, Sheets>
 
-// A mark may have been typed on a copy that has since been set aside.
-fn marks_in(book: Book) -> Marks {
+// A mark may have been typed on a copy that has since been set aside, or just after a gap that has
+// since been filled.
+fn marks_in(book: Book, gaps: Set<Break>, judged: [Break]) -> Marks {
   var marks = Marks()
   for leaf in book.reading {
     for page in leaf.pages() {
@@ -229,7 +236,41 @@ fn marks_in(book: Book) -> Marks {
     }
   }
 
+  as_scanned = List.filled_by(book.paired.size, at => break_at_seam(book.paired, at))
+  former_gaps = judged + as_scanned.filter_map(gap => gap)
+  for at, leaf in book.reading {
+    if mark_of(leaf, marks) is none { continue }
+    for gap in former_gaps {
+      if gap.kind != :between_leaves or not leaf.has_scan(gap.to) { continue }
+      from = book.reading.find_where(it => it.has_scan(gap.from)) else continue
+      take_in_new_leaves(edit marks, book.reading, gaps, from + 1, at)
+    }
+  }
+
   marks
+}
+
+// The leaves from `start` to `end` have been put into a gap, and a mark follows them. Its gathering
+// starts with the ones that the gathering before has no room for, or with one that has its mark
+// too.
+fn take_in_new_leaves(edit marks: Marks, leaves: [Leaf], gaps: Set<Break>, start: Int, end: Int) {
+  [.., earlier, own] = stretches(leaves, marks).filter(it => it.start <= end) else return
+  if own.start != end or not earlier.is_marked { return }
+  is_same_gathering = earlier.start >= start
+    and earlier.sheets == own.sheets
+    and end - earlier.start <= own.room()
+    and earlier.room() > 0
+
+  // Each gap that it still has takes up at least a leaf of its room.
+  var room = earlier.room()
+  for at in earlier.start + 1..start {
+    if break_at_seam(leaves, at) is some(gap) and gaps.has(gap) { room -= 1 }
+  }
+
+  first = if is_same_gathering { earlier.start } else { end + room }
+  if not start <= first < end { return }
+  marks.retain((name, _) => not leaves[end].has_scan(name))
+  marks[leaves[first].name()] = own.sheets
 }
 
 // The scan that stands for a page that's set aside. Several fronts may open with the same word, and

@@ -252,10 +252,14 @@ fn gather_as_proposed(
     verdict != :no_fault
   })
 
-  var gatherings = gather(proposed, Set.of(gaps))
-  at_marks = breaks_at_marks(proposed, shortfalls_of(gatherings))
+  judged = judgments.filter_map(judgment => finding_of(judgment)?.gap)
+  var gatherings = gather(proposed, Set.of(gaps), judged)
+  at_marks = breaks_at_marks(proposed, shortfalls_of(gatherings), Set.of(gaps), judged)
   more_gaps = at_marks.filter(gap => verdict_on(judgments, gap) != Verdict.no_fault)
-  if not more_gaps.is_empty() { gatherings = gather(proposed, Set.of(gaps + more_gaps)) }
+  if not more_gaps.is_empty() {
+    gatherings = gather(proposed, Set.of(gaps + more_gaps), judged)
+  }
+
   shortfalls = at_marks + shortfalls_of(gatherings)
   prove every at in 0..proposed.reading.size {
     every name: Text {
