@@ -15,6 +15,14 @@ pub type Step =
 
 pub Step is Json
 
+pub fn Step.scans(self) -> List<Text> {
+  match self {
+    :turn(leaf) | :set_aside(leaf) => [leaf]
+    :move(first, last, none) => [first, last]
+    :move(first, last, some(after)) => [first, last, after]
+  }
+}
+
 // A step names a leaf that isn't in the reading order, or moves some leaves to among themselves.
 pub data CannotApply {}
 

@@ -86,13 +86,13 @@ pub fn rename(title: Str) { save(Manuscript { ..@manuscript, title: title.trim()
 
 pub fn add_scan(after: Text?, scan: Scan) {
   var next = copy @manuscript
-  next.scans.insert(if after is some(name) { position_of(name) + 1 } else { 0 }, scan)
+  next.insert(if after is some(name) { position_of(name) + 1 } else { 0 }, scan)
   save(next)
 }
 
 pub fn correct_scan(name: Str, scan: Scan) {
   var next = copy @manuscript
-  next.scans.correct(position_of(name), scan)
+  next.correct(position_of(name), scan)
   save(next)
 }
 

@@ -4,7 +4,7 @@ import json { Json }
 import ./book { Step }
 import ./gaps { Finding }
 import ./repair { Repair }
-import ./scans { ScanList }
+import ./scans { Scan, ScanList }
 
 pub type Ruling = accepted(Repair) | declined(Repair) | by_hand(Step) | settled(Finding)
 
@@ -24,4 +24,30 @@ pub fn Ruling.steps(self) -> List<Step> {
 
 pub fn Manuscript.reopen(edit self, judgment: Judgment) {
   if @judgments.find_last(judgment) is some(at) { _ = @judgments.remove(at) }
+}
+
+// The names of the scans that a ruling is about.
+pub fn Ruling.scans(self) -> List<Text> {
+  match self {
+    :accepted(repair) | :declined(repair) => repair.steps.flat_map(step => step.scans())
+    :by_hand(step) => step.scans()
+    :settled(finding) => [finding.gap.from, finding.gap.to]
+  }
+}
+
+pub fn Manuscript.insert(edit self, at: Size, scan: Scan) {
+  require at <= @scans.all.size
+
+  // Nothing has been decided about a new scan, and what was decided about the others stays.
+  claim if succeeds {
+    @judgments == (old @judgments).filter(it => not it.ruling.scans().has(scan.name))
+  }
+
+  @scans.insert(at, scan)
+}
+
+pub fn Manuscript.correct(edit self, at: Size, scan: Scan) {
+  require at < @scans.all.size
+
+  @scans.correct(at, scan)
 }

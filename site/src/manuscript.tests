@@ -1,7 +1,12 @@
 // What becomes of the judgments when the list of scans changes under them.
+import random { Rng }
 import test_tabs { role }
 import ./cataloger { add_scan, agree, cases, open_list, order, rescans }
-import ./notation { scanned }
+import ./focus { pages_of }
+import ./likely_books { Typist, manuscript_of, spoiled_book }
+import ./notation { Habit, listed, scanned, whole }
+import ./reports { reading_order_csv, rescan_list_csv }
+import ./review { review }
 
 test "a verdict and its note outlast a correction of a scan's name" with test_tabs {
   tab = open_list(scanned("1*2 3 4."))
@@ -48,4 +53,68 @@ test "a back that was moved by hand stays there when its front is rescanned" wit
   add_scan(tab, "3", "", "")
   tab.click("Close")
   expect order(tab) == "3 4 1 2 5 6"
+}
+
+// Agrees with some cases, declines some repairs, and rearranges some leaves by hand.
+fn judge_at_random(edit rng: Rng, edit manuscript: Manuscript) {
+  for turn in 0..6 {
+    checked = review(manuscript)
+    leaves = checked.book.reading.map(leaf => Text(leaf.name()))
+    leaf = rng.choice(leaves) else return
+    var rulings: List<Ruling> = [
+      :by_hand(:turn(leaf)),
+      :by_hand(:set_aside(leaf)),
+      :by_hand(:move(leaf, leaf, rng.choice(leaves.filter(it => it != leaf)))),
+    ]
+
+    for case in checked.queue {
+      rulings.push(case.advised())
+      if case.advice is :repair(proposal) { rulings.push(:declined(proposal.repair)) }
+    }
+
+    ruling = rng.choice(rulings) else panic("there are some")
+    manuscript.judgments.push(Judgment { ruling, note: "note {turn}" })
+  }
+}
+
+fn outcome(manuscript: Manuscript) -> Text {
+  checked = review(manuscript)
+  notes = checked.in_force.map(judgment => judgment.note).join(",")
+  "{reading_order_csv(checked)}{rescan_list_csv(checked)}{notes} {checked.queue.size}"
+}
+
+test "whatever has been judged, renaming a scan changes nothing but its name" (
+  seed: u32,
+  typist: Typist,
+) {
+  var rng = random.new(seed)
+  var manuscript = manuscript_of(spoiled_book(edit rng, typist))
+  judge_at_random(edit rng, edit manuscript)
+  before = outcome(manuscript)
+  at = rng.below(manuscript.scans.all.size)
+  scan = manuscript.scans.all[at]
+  manuscript.correct(at, Scan { ..scan, name: "renamed" })
+  expect outcome(manuscript).replace("renamed", scan.name) == before
+}
+
+type Number = Int where 1 <= it <= 5
+
+test "however the leaves were moved, inserting a missing front leaves them in that order" (
+  lone: Number,
+  moves: List<(Number, Number?)>,
+  habit: Habit,
+) {
+  sound = listed(whole("1 2 3 4 5."), habit)
+  var manuscript = Manuscript { title: "", scans: sound }
+  manuscript.scans.remove(2 * lone - 2)
+  names = review(manuscript).book.reading.map(leaf => Text(leaf.name()))
+  for (moved, after) in moves.first_items(4) {
+    (name, place) = (names[moved - 1], after.map(it => names[it - 1]))
+    manuscript.judgments.push(Judgment { ruling: :by_hand(:move(name, name, place)) })
+  }
+
+  before = pages_of(review(manuscript).book.reading).map(page => page.scan.name).join(" ")
+  manuscript.insert(2 * lone - 2, sound.all[2 * lone - 2])
+  expect pages_of(review(manuscript).book.reading).map(page => page.scan.name).join(" ")
+    == before.replace("{lone}b", "{lone}a {lone}b")
 }
