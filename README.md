@@ -80,7 +80,8 @@ The brief left these open, and they were decided as follows.
 - Leaves that are shuffled, so that no one move mends two catchwords, are put in order in one case.
   That takes a catchword at each join, and a leaf that's in its place on either side of them.
 - Page numbers in the reading order count the leaves that were scanned, and aren't a foliation.
-- Judgments refer to scans by name. One lapses while its scans or its break are gone.
+- A judgment lapses while its scans or its break are gone, and follows a scan that's renamed. A scan
+  that's added has no judgments, even if it has the name of one that was removed. Undo keeps them.
 - A repeat lapses too, and comes back into the reading order, while the copy that was kept is
   removed, or either is corrected so that their words differ. Setting that copy aside by hand is
   taken as meant, and leaves both aside.

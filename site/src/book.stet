@@ -2,7 +2,7 @@
 // that can rearrange them.
 import json { Json }
 import ./leaves { Leaf, names_in, pair, scans_of, sides_of }
-import ./scans { Scan, ScanList }
+import ./scans { Scan, ScanList, renamed }
 
 part proofs/book
 
@@ -20,6 +20,18 @@ pub fn Step.scans(self) -> List<Text> {
     :turn(leaf) | :set_aside(leaf) => [leaf]
     :move(first, last, none) => [first, last]
     :move(first, last, some(after)) => [first, last, after]
+  }
+}
+
+pub fn Step.renamed(self, from: Str, to: Str) -> Step {
+  match self {
+    :turn(leaf) => :turn(renamed(leaf, from, to))
+    :set_aside(leaf) => :set_aside(renamed(leaf, from, to))
+    :move(first, last, after) => :move(
+      renamed(first, from, to),
+      renamed(last, from, to),
+      after.map(it => renamed(it, from, to)),
+    )
   }
 }
 
@@ -116,8 +128,8 @@ fn Book.apply(edit self, step: Step) {
     :turn(name) => @turn(@position_of(name))
     :set_aside(name) => @put_aside(@position_of(name))
     :move(first, last, after) => {
-      (from, to) = (@position_of(first), @position_of(last) + 1)
-      place = if after is some(name) { @position_of(name) + 1 } else { 0 }
+      (from, to) = (@position_with(first), @position_with(last) + 1)
+      place = if after is some(name) { @position_with(name) + 1 } else { 0 }
       if to <= from or from < place <= to { fail CannotApply {} }
       if place <= from { @exchange(place, from, to) } else { @exchange(from, to, place) }
     }
@@ -126,6 +138,11 @@ fn Book.apply(edit self, step: Step) {
 
 fn Book.position_of(self, name: Str) -> Size {
   @reading.find_where(leaf => leaf.name() == name) else fail CannotApply {}
+}
+
+// A lone back's leaf takes the name of a front that's inserted, and should stay where it was moved.
+fn Book.position_with(self, scan: Str) -> Size {
+  @reading.find_where(leaf => leaf.has_scan(scan)) else fail CannotApply {}
 }
 
 fn Book.turn(edit self, at: Size) {

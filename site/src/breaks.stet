@@ -1,7 +1,7 @@
 // Finds the places where a reading order looks wrong.
 import json { Json }
 import ./leaves { Leaf, Page, pages_in }
-import ./scans { Side }
+import ./scans { Side, renamed }
 import ./words { have_different_words }
 
 part proofs/breaks
@@ -20,6 +20,10 @@ pub type Kind =
 // the last.
 pub data Break { kind: Kind, from: Text, to: Text }
 pub Break is Json
+
+pub fn Break.renamed(self, from: Str, to: Str) -> Break {
+  Break { ..self, from: renamed(@from, from, to), to: renamed(@to, from, to) }
+}
 
 // Seam `at` is the place just before the leaf with that index, so there's one at each end too.
 pub fn break_at_seam(leaves: [Leaf], at: Int) -> Break? {

@@ -35,6 +35,15 @@ pub fn Ruling.scans(self) -> List<Text> {
   }
 }
 
+fn Ruling.renamed(self, from: Str, to: Str) -> Ruling {
+  match self {
+    :accepted(repair) => :accepted(repair.renamed(from, to))
+    :declined(repair) => :declined(repair.renamed(from, to))
+    :by_hand(step) => :by_hand(step.renamed(from, to))
+    :settled(finding) => :settled(Finding { ..finding, gap: finding.gap.renamed(from, to) })
+  }
+}
+
 pub fn Manuscript.insert(edit self, at: Size, scan: Scan) {
   require at <= @scans.all.size
 
@@ -44,10 +53,22 @@ pub fn Manuscript.insert(edit self, at: Size, scan: Scan) {
   }
 
   @scans.insert(at, scan)
+  @forget(scan.name)
 }
 
 pub fn Manuscript.correct(edit self, at: Size, scan: Scan) {
   require at < @scans.all.size
 
+  earlier = copy @scans.all[at].name
   @scans.correct(at, scan)
+  if scan.name == earlier { return }
+  @forget(scan.name)
+  for edit judgment in @judgments {
+    judgment.ruling = judgment.ruling.renamed(earlier, scan.name)
+  }
+}
+
+// Judgments that have a name that's free were about a scan that has been removed.
+fn Manuscript.forget(edit self, name: Str) {
+  @judgments.retain(it => not it.ruling.scans().has(name))
 }

@@ -11,6 +11,10 @@ pub type Fault = repeated | reversed | misplaced | exchanged
 pub data Repair { fault: Fault, steps: List<Step> }
 pub Repair is Json
 
+pub fn Repair.renamed(self, from: Str, to: Str) -> Repair {
+  Repair { ..self, steps: @steps.map(step => step.renamed(from, to)) }
+}
+
 // A repair that might be proposed. It undoes the links at some `seams` and inside the `reworked`
 // leaves, which are those that it turns or sets aside, and it makes `new_links` in their place.
 pub data Candidate {

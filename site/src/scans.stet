@@ -28,6 +28,11 @@ pub type ScanList { pub readonly all: List<Scan> }
 
 pub ScanList is Json
 
+// A scan's name, once the one that was called `from` is called `to`.
+pub fn renamed(name: Str, from: Str, to: Str) -> Text {
+  if name == from { to } else { name }
+}
+
 pub type Mistake =
   | no_name
   | name_taken(Text)
