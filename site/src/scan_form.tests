@@ -1,4 +1,5 @@
 import test_tabs { BrowserTab, css, open_tab, role }
+import ./cataloger { open_list }
 
 with test_tabs
 
@@ -70,4 +71,18 @@ test "a scan that another tab has removed can't be corrected" {
   expect waiting(other)[0] == "the back of 003"
   tab.click("Save")
   expect tab.texts(role(:alert)) == ["004 is no longer in the list."]
+}
+
+test "a form that was left open doesn't write into the manuscript that another tab has started" {
+  tab = open_list("001|a|one\n002|b|two")
+  tab.click(role(:tab, "Scans"))
+  tab.click("Correct 002")
+  other = open_tab("/")
+  other.click("More")
+  other.click("Start the sample afresh")
+  other.click("Replace it")
+  tab.click("Save")
+  expect tab.texts(role(:alert)) == ["002 has been changed in another tab."]
+  other.click(role(:tab, "Scans"))
+  expect other.texts(css("td bdi"))[5..8] == ["002", "b", "قال دبشليم الملك"]
 }
