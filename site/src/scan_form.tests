@@ -86,3 +86,23 @@ test "a form that was left open doesn't write into the manuscript that another t
   other.click(role(:tab, "Scans"))
   expect other.texts(css("td bdi"))[5..8] == ["002", "b", "قال دبشليم الملك"]
 }
+
+test "whatever another tab has corrected, neither Save nor Remove loses it" {
+  (field, typed) = each(
+    ("Side", "recto"),
+    ("Opening words", "كان"),
+    ("Catchword", "ثم"),
+    ("Sheets, if a gathering starts here", "3"),
+  )
+
+  tab = open_tab("/")
+  tab.click("Correct 004")
+  other = open_tab("/")
+  other.click("Correct 004")
+  other.type(field, typed)
+  other.click("Save")
+  corrected = other.stored(:local, "manuscript")
+  expect corrected is not none
+  tab.click(each("Save", "Remove"))
+  expect other.stored(:local, "manuscript") == corrected and tab.count(role(:alert)) == 1
+}
