@@ -90,21 +90,28 @@ pub fn add_scan(after: Text?, scan: Scan) {
   save(next)
 }
 
-pub fn correct_scan(name: Str, scan: Scan) {
+pub fn correct_scan(shown: Scan, scan: Scan) {
   var next = copy @manuscript
-  next.correct(position_of(name), scan)
+  next.correct(position_if_unchanged(shown), scan)
   save(next)
 }
 
-pub fn remove_scan(name: Str) {
+pub fn remove_scan(shown: Scan) {
   var next = copy @manuscript
-  next.scans.remove(next.scans.position_of(name) else return)
+  next.scans.remove(position_if_unchanged(shown))
   save(next)
 }
 
 // Another tab may have removed the scan while a form was open.
 fn position_of(name: Str) -> Size {
   @manuscript.scans.position_of(name) else fail Mistake.gone(name)
+}
+
+// Or it may have corrected the scan, or started a manuscript that has another by that name.
+fn position_if_unchanged(shown: Scan) -> Size {
+  at = position_of(shown.name)
+  if @manuscript.scans.all[at] != shown { fail Mistake.changed(shown.name) }
+  at
 }
 
 pub fn undo_change() {

@@ -52,7 +52,7 @@ view Correction(scan: Scan) {
   var problem = ""
 
   fn save() {
-    desk.correct_scan(scan.name, @draft.read()) catch mistake {
+    desk.correct_scan(scan, @draft.read()) catch mistake {
       @problem = mistake.message()
       return
     }
@@ -61,7 +61,11 @@ view Correction(scan: Scan) {
   }
 
   fn remove() {
-    desk.remove_scan(scan.name)
+    desk.remove_scan(scan) catch mistake {
+      @problem = mistake.message()
+      return
+    }
+
     close()
   }
 

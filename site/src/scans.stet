@@ -37,6 +37,7 @@ pub type Mistake =
   | no_name
   | name_taken(Text)
   | gone(Text)
+  | changed(Text)
   | unknown_side(Text)
   | unknown_sheets(Text)
   | too_few_cells
@@ -48,6 +49,7 @@ pub fn Mistake.message(self) -> Text {
     :no_name => "The scan needs a name or a number."
     :name_taken(name) => "There's already a scan called {name}."
     :gone(name) => "{name} is no longer in the list."
+    :changed(name) => "{name} has been changed in another tab."
     :unknown_side(side) => "The side has to be a or b, not “{side}”."
     :unknown_sheets(sheets) => "A gathering has from 1 to {max_sheets} sheets, not “{sheets}”."
     :too_few_cells => "A line needs at least a scan and its side."
