@@ -12,6 +12,25 @@ It's written in Stet, whose pages are experimental. It has only been tried in Ch
     stet prove          # proves the claims
     stet release        # writes the site to site/dist
 
+## Open questions
+
+The brief doesn't settle these, and each can give a wrong result. They're for the owner.
+
+1. **Should a short last gathering be a case?** It isn't, since books often end inside one. But with
+   catchwords on the backs alone, two leaves that were turned at once there go unseen. The alternative
+   is one more case for every book that ends early.
+2. **Should one common word be enough for a repeat?** It is for neighboring leaves, so two real ones
+   that are typed as just قال can be proposed as a repeat, though every catchword agrees and their
+   gathering is complete. Asking for two words would miss real repeats in such lists.
+3. **Should single pages that were rescanned at the end of the job join their leaves?** Sides are
+   paired by their places in the list, so a late side or opening stays apart, and is asked for again.
+   It has to be inserted at its gap. A late leaf that fits a gap on just one side stays apart too.
+4. **Should setting the kept copy aside by hand bring its repeat back?** Both stay aside, so a rescan
+   is proposed for that leaf until one is put back.
+5. **Should unfinished typing be saved?** A note before its judgment, or a list before it's checked, is
+   lost on a reload, and opening a file replaces that list. A browser that's killed can lose the last
+   minute's work, and saved work that can't be read gives way to the sample without a word.
+
 ## Using it
 
 It opens on a made-up sample with eight cases. **Check your own list** takes a pasted list or a
@@ -49,7 +68,8 @@ one manuscript at a time, so save your work to a file before starting another. `
 | A catchword on the back of the last leaf | As for any gap, but a rescan if the last gathering is complete or uncounted |
 
 These are likelihoods, and a single leaf can be cut out too. Where a page has no catchword, a gap
-only shows if its gathering comes up short. The last screen says how many links could be checked.
+only shows if its gathering comes up short, and isn't the last. The last screen says how many links
+could be checked. One repair can bring the next to light, so judge the repairs before the gaps.
 
 A common word can fit by chance. A slip at such a word may go unseen, or get the wrong repair, and
 pages that are typed with just that word can look like repeats. Typing a few opening words helps.
@@ -59,13 +79,15 @@ then a repeat if both of its scans match, the front by its opening words and the
 catchword. One catchword can't show that a single back was scanned twice, so that's queued as a back
 with no front. A scan with no words at all is never a repeat, but its leaf may be asked about.
 
-Where no catchword fails, a copy of any leaf is found if both of its sides have opening words, and
-the front has at least two. With less than that typed, a copy can go unseen.
+Where no catchword fails, a copy of any leaf is found if the two are typed alike, with opening words
+on both sides and at least two on the front. With less than that, it can go unseen. If no catchword
+calls for either, it's the later that's proposed as the repeat.
 
 The brief left these open, and they were decided as follows.
 
 - Hamza and dots are spelling, and not vowel marks, so الى and إلى make a break. Tatweel,
-  punctuation and letter case are ignored, and so are Hebrew and Syriac points.
+  punctuation and letter case are ignored, and so are Hebrew and Syriac points, and a madda that
+  isn't on an alef. Dots that Unicode shares among scripts, such as Syriac's seyame, do count.
 - Words are compared whole, for as many as both the catchword and the opening have.
 - When two leaves are turned at once, the scans on each side look like one leaf. They move together
   until the pages between them are inserted. If **Sheets** is on the side b, each is drawn and
@@ -96,13 +118,15 @@ The brief left these open, and they were decided as follows.
 These are proved, for every list and every series of judgments.
 
 - **Every scan appears once,** in the reading order or among the set-aside scans, and no other scan
-  does. (book.stet, review.stet, reports.stet)
+  does. That each typed line becomes a scan, or is reported, is only tested. (book.stet, review.stet,
+  reports.stet)
 - **The two sides of a leaf always move together.** They stay next to each other in one list or the
   other. When the list is paired into leaves, a side a is never left by itself just before a side b.
   Whether a side b and then a side a are one leaf is a guess from their words, which is only tested.
   (book.stet, leaves.stet)
 - **Vowel marks never matter.** Adding or removing one anywhere leaves the letters that are compared
-  as they were. (words.stet)
+  as they were. That the page's list of marks is complete is only tested, against Unicode's.
+  (words.stet)
 - **Different words differ.** A catchword fails exactly when one of its words isn't the one in the
   same place in the opening. Words in plain Arabic letters or a to z are compared just as they were
   typed, given that Unicode's normalizing leaves them alone. That it does is only tested, and so are
@@ -121,11 +145,12 @@ These are proved, for every list and every series of judgments.
   the judgments are replayed, and the check is proved. (repeats.stet, repairing.stet, review.stet)
 - **A proposed repair can be carried out, and never leaves more flaws.** A flaw is a catchword that
   fails, even past the end, or a leaf that lacks a side or is back first. Words that merely come
-  twice don't count. It leaves fewer, unless it sets a repeat aside, turns a leaf that was back
-  first, fills a gap, or trades a flaw inside the book for one past the end. That's checked on every
-  proposal, by trying it, and the check is proved. One that fails isn't proposed, so it's only tested
-  that the right repairs are, and that agreeing to one takes effect. "Keep this copy instead" can be
-  carried out too, but its flaws aren't counted. (progress.stet, proposals.stet, review.stet)
+  twice don't count, nor does a link that can't be checked, so a wrong repair can still hide a gap.
+  It leaves fewer, unless it sets a repeat aside, turns a leaf that was back first, fills a gap, or
+  trades a flaw inside the book for one past the end. That's checked on every proposal, by trying it,
+  and the check is proved. One that fails isn't proposed, so it's only tested that the right repairs
+  are, and that agreeing to one takes effect. "Keep this copy instead" can be carried out too, but
+  its flaws aren't counted. (progress.stet, proposals.stet, review.stet)
 - **Each scan of the reading order has one slot in the gatherings,** and no other scan has one. They
   show the book as proposed, so a repeat may have none while a repair is still to be judged. Every
   sheet has a slot for each half. Both scans of a break that's up for a verdict have a slot, and
@@ -134,10 +159,14 @@ These are proved, for every list and every series of judgments.
   is only proposed between counted gatherings. Deciding which are counted is only tested.
   (gaps.stet)
 - **The rescan list** has an entry for each standing verdict of "skipped", and no others. Each names
-  its own gap, has that verdict's note and the words on either side, and inserts the new scans
-  there. A verdict stands while the reading order has its break, and lapses when that's gone. That's
-  only tested for a break that a gathering's count shows, and so is the lapsing of one inside a leaf.
-  The list's order and its leaf numbers are only tested too. (reports.stet, review.stet)
+  its own gap, has that verdict's note and the words on either side, and inserts the new scans beside
+  the gap's first scan in the typed list. If that leaf has been moved, they have to be moved after
+  it, and for a short gathering the place is only a guess. A verdict stands while the reading order
+  has its break, and lapses when that's gone. That's only tested for a break that a gathering's count
+  shows, and so is the lapsing of one inside a leaf. The list's order and its leaf numbers are only
+  tested too. (reports.stet, review.stet)
+- **A new scan starts with no judgments,** and adding it drops none but those that had its name. That
+  judgments follow a scan that's renamed is only tested. (manuscript.stet)
 
 Apart from the one about verdicts, these say nothing of a call that panics, and it's only tested that
 none does.
@@ -145,8 +174,9 @@ none does.
 The rest is only tested: which repair or verdict is proposed, where absent leaves are drawn, the CSV
 files, saving, undo, and all that's on the screen. Generated tests check that any one repeated,
 reversed or misplaced leaf in a sound book is put right, and that following the advice empties the
-queue for a jumbled list. They also stop the scans at any leaf, put any leaves at the end, skip
-openings anywhere, and compare repeats with and without the backs' opening words.
+queue for a jumbled list. They also stop the scans at any leaf, put any leaves at the end, shuffle
+the inner leaves, skip a gathering's first leaves, skip any opening that a catchword or a mark would
+show, and compare repeats with and without the backs' opening words.
 
 Others make up books in which four words open many pages and some cells are blank, and scan them
 with slips of ten kinds. Where openings have a second word, a sound book has no cases, and the advice
