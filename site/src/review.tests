@@ -65,6 +65,14 @@ test "a rescan that's added at the end is moved into its gap, and the verdict la
   expect review(manuscript).in_force.map(judgment => finding_of(judgment)) == [none]
 }
 
+test "a move is proposed even if it only comes to light after its breaks were judged" {
+  var manuscript = fresh(whole("1 4 3 6 9 8 7 5 2 11 10 12."))
+  while review(manuscript).queue.first() is some(case) { manuscript.rule(case.advised()) }
+
+  expect written(review(manuscript).book.reading).starts_with("1a 1b | 2a 2b | 3a 3b | 4a 4b | 5a")
+  expect reports.rescan_list(review(manuscript)) == []
+}
+
 test "a repair whose leaf has been taken off the list is passed over" {
   var manuscript = fresh("1a 1b 1a' 1b' 2a 2b")
   manuscript.rule(review(manuscript).queue[0].advised())
