@@ -115,6 +115,25 @@ test "however the leaves between the first and the last are shuffled, the advice
   expect written(review(manuscript).book.reading) == in_order
 }
 
+fn repairs_in(manuscript: Manuscript) -> List<Ruling> {
+  review(manuscript).queue.filter(case => case.advice is :repair(_)).map(case => case.advised())
+}
+
+test "no verdicts leave the queue without a repair, while there's one to propose" (
+  seed: u32,
+  typist: Typist,
+) {
+  var rng = random.new(seed)
+  var manuscript = manuscript_of(spoiled_book(edit rng, typist))
+  has_repair = not repairs_in(manuscript).is_empty()
+  for gap in find_breaks(review(manuscript).book.reading) {
+    verdict: Verdict = if rng.chance(0.5) { :skipped } else { :no_fault }
+    manuscript.rule(:settled(Finding { gap, verdict }))
+  }
+
+  expect repairs_in(manuscript).is_empty() != has_repair
+}
+
 type Small = Int where 1 <= it <= 5
 type Choice = agree | refuse | set_aside | turn
 
