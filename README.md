@@ -58,7 +58,7 @@ one manuscript at a time, so save your work to a file before starting another. `
 | What it sees | What it proposes |
 |-|-|
 | Pages whose words are on other scans too | Set the repeat aside, or keep it in place of the first |
-| Catchwords that would agree if leaves were turned, moved or exchanged | That repair |
+| Catchwords that would agree if leaves were turned, moved or exchanged | That repair, even if its breaks were judged before it came to light |
 | A whole leaf that fits just one gap on both sides, even a gap that's been judged | Move it there, unless that move was declined |
 | A gap whose leaf is joined to one that was scanned | A skipped leaf |
 | Gaps that take both halves of a sheet, or one between two complete gatherings | An old loss |

@@ -20,7 +20,7 @@ part proofs/review
 pub type Advice = repair(Proposal) | judge(Reason)
 
 // An item in the queue. One slip can cause several breaks, which are then judged together, and
-// `first` is the earliest that's still open, or else the judged gap that a leaf would fill.
+// `first` is the earliest that's still open, or else a judged one that the repair would mend.
 pub data Case { first: Break, advice: Advice }
 
 pub fn Case.covers(self, found: Break) -> Bool {
@@ -130,9 +130,7 @@ pub fn review(manuscript: Manuscript) -> Review {
   breaks = find_breaks(book.reading)
   proof different_words_make_a_break(book.reading, breaks)
   open = breaks.filter(found => verdict_on(manuscript.judgments, found) is none)
-  proposals = propose(book, declined(applied))
-    .filter(proposal => proposal.fills is not none or proposal.breaks.any(found => open.has(found)))
-
+  proposals = propose(book, declined(applied)).filter(it => not it.breaks.is_empty())
   (gatherings, shortfalls) = gather_as_proposed(book, proposals, applied)
   proof drawn_unless_proposed(book, proposals, gatherings)
   proof drawn_breaks_are_in_the_book(book, proposals, gatherings)
@@ -140,10 +138,6 @@ pub fn review(manuscript: Manuscript) -> Review {
   standing = breaks + shortfalls
   open_shortfalls = shortfalls.filter(found => verdict_on(applied, found) is none)
   queue = cases(book, gatherings, proposals, open + open_shortfalls)
-  prove every proposal in proposals {
-    proposal.fills is not none or queue.any(case => case.advice is :repair(_))
-  }
-
   Review {
     book,
     gatherings,
@@ -340,6 +334,10 @@ fn cases(book: Book, gatherings: [Gathering], proposals: [Proposal], open: [Brea
     if case.advice is :repair(proposal) { proposals.has(proposal) }
   }
 
+  claim every proposal in proposals {
+    proposal.breaks.is_empty() or result.any(case => case.advice is :repair(_))
+  }
+
   var queue = List<Case>()
   for found in open {
     if queue.any(case => case.covers(found)) { continue }
@@ -351,10 +349,12 @@ fn cases(book: Book, gatherings: [Gathering], proposals: [Proposal], open: [Brea
     queue.push(Case { first: found, advice })
   }
 
-  // A verdict on a gap doesn't stand in the way of a leaf that turns up for it.
+  // Verdicts don't stand in the way of a repair that has come to light since they were given.
   for proposal in proposals {
-    if proposal.fills is some(gap) and not queue.any(case => case.covers(gap)) {
-      queue.push(Case { first: gap, advice: :repair(proposal) })
+    // A leaf that fills a gap is asked about at that gap.
+    first = proposal.breaks.min_by(found => found != proposal.fills) else continue
+    if not queue.any(case => case.covers(first)) {
+      queue.push(Case { first, advice: :repair(proposal) })
     }
   }
 

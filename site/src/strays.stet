@@ -162,8 +162,8 @@ pub fn find_misplaced(leaves: [Leaf]) -> List<Candidate> {
 
   // A simpler repair comes first, and if it's declined, it mustn't come back as part of a shuffle.
   explained = Set.of(found.flat_map(it => it.seams))
-  broken = loose_seams(leaves)
-    .filter(at => link(leaves, at - 1, at) == :differs and not explained.has(at))
+  broken =
+    loose_seams(leaves).filter(at => link(leaves, at - 1, at) == :differs and not explained.has(at))
   for start in broken {
     if unshuffling(leaves, fits, broken, start) is some(shuffle) { found.push(shuffle) }
   }
