@@ -16,18 +16,15 @@ It's written in Stet, whose pages are experimental. It has only been tried in Ch
 
 The brief doesn't settle these, and each can give a wrong result. They're for the owner.
 
-1. **Should a short last gathering be a case?** It isn't, since books often end inside one. But with
-   catchwords on the backs alone, two leaves that were turned at once there go unseen. The alternative
-   is one more case for every book that ends early.
-2. **Should one common word be enough for a repeat?** It is for neighboring leaves, so two real ones
+1. **Should one common word be enough for a repeat?** It is for neighboring leaves, so two real ones
    that are typed as just قال can be proposed as a repeat, though every catchword agrees and their
    gathering is complete. Asking for two words would miss real repeats in such lists.
-3. **Should single pages that were rescanned at the end of the job join their leaves?** Sides are
+2. **Should single pages that were rescanned at the end of the job join their leaves?** Sides are
    paired by their places in the list, so a late side or opening stays apart, and is asked for again.
    It has to be inserted at its gap. A late leaf that fits a gap on just one side stays apart too.
-4. **Should setting the kept copy aside by hand bring its repeat back?** Both stay aside, so a rescan
+3. **Should setting the kept copy aside by hand bring its repeat back?** Both stay aside, so a rescan
    is proposed for that leaf until one is put back.
-5. **Should unfinished typing be saved?** A note before its judgment, or a list before it's checked, is
+4. **Should unfinished typing be saved?** A note before its judgment, or a list before it's checked, is
    lost on a reload, and opening a file replaces that list. A browser that's killed can lose the last
    minute's work, and saved work that can't be read gives way to the sample without a word.
 
@@ -66,10 +63,11 @@ one manuscript at a time, so save your work to a file before starting another. `
 | A break inside a complete gathering, or words that differ only in dots or hamza | Nothing missing |
 | A gap that the count of leaves can't settle | A rescan, so that someone looks at the book |
 | A catchword on the back of the last leaf | As for any gap, but a rescan if the last gathering is complete or uncounted |
+| A short last gathering in which no catchword fails, but a link in it or into it can't be checked | A rescan, though the book may just end early |
 
 These are likelihoods, and a single leaf can be cut out too. Where a page has no catchword, a gap
-only shows if its gathering comes up short, and isn't the last. The last screen says how many links
-could be checked. One repair can bring the next to light, so judge the repairs before the gaps.
+only shows if its gathering comes up short. The last screen says how many links could be checked.
+One repair can bring the next to light, so judge the repairs before the gaps.
 
 A common word can fit by chance. A slip at such a word may go unseen, or get the wrong repair, and
 pages that are typed with just that word can look like repeats. Typing a few opening words helps.

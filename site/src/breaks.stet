@@ -2,7 +2,7 @@
 import json { Json }
 import ./leaves { Leaf, Page, pages_in }
 import ./scans { Side, renamed }
-import ./words { have_different_words }
+import ./words { Match, have_different_words }
 
 part proofs/breaks
 
@@ -41,6 +41,25 @@ pub fn break_at_end(leaves: [Leaf]) -> Break? {
   back = leaf.last_page()
   if leaf.missing_side() == Side.verso or back.catchword.is_blank() { return none }
   Break { kind: :past_the_end, from: back.scan.name, to: back.scan.name }
+}
+
+// The links from scan to scan in some leaves, with those that lead into them and out of them. A
+// catchword on the book's last page fails.
+pub fn links_around(leaves: [Leaf], start: Int, end: Int) -> List<Match> {
+  var links = List<Match>()
+  for at in start..=end {
+    if leaves.get(at - 1)?.last_page() is some(before) {
+      if leaves.get(at) is some(next) {
+        links.push(before.link_to(next.first_page()))
+      } else if not before.catchword.is_blank() {
+        links.push(:differs)
+      }
+    }
+
+    if at < end and leaves[at].second is not none { links.push(leaves[at].inner_link()) }
+  }
+
+  links
 }
 
 pub fn break_in_leaf(leaves: [Leaf], at: Size) -> Break? {

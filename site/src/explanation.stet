@@ -66,6 +66,9 @@ fn weighing(gatherings: [Gathering], gap: Break, reason: Reason) -> Text {
     :text_goes_on =>
       "Gathering {gathering_of(gatherings, gap.from).number} has no room for more leaves, so the "
         + "next may not have been scanned, unless the text goes on in another volume."
+    :may_end_early =>
+      "The book may just end early, but pages could have been skipped where there's no catchword "
+        + "to check. Look in the book."
     :spelling => "But they differ only in dots, hamza or spacing, so it's probably the same word."
     :no_room =>
       "But gathering {gathering_of(gatherings, gap.from).number} has all of its leaves, so the "

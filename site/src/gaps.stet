@@ -1,7 +1,7 @@
 // Tells scanning slips from old losses, for the breaks that no rearranging would mend.
 import json { Json }
 import ./breaks { Break, Kind }
-import ./gatherings { Gathering, drawn_in, drawn_scans_have_slots }
+import ./gatherings { Gathering, Slot, drawn_in, drawn_scans_have_slots }
 import ./leaves { Leaf, Page, has_page }
 import ./words { look_alike }
 
@@ -33,6 +33,7 @@ pub table Reason  | verdict: Verdict {
   uncounted       | :skipped
   unclear         | :skipped
   text_goes_on    | :skipped
+  may_end_early   | :skipped
   whole_sheet     | :lost
   whole_gathering | :lost
   spelling        | :no_fault
@@ -98,6 +99,7 @@ pub fn diagnose(leaves: [Leaf], gatherings: [Gathering], gap: Break) -> Reason {
     :between_leaves => {
       if is_misspelling(leaves, gap) { :spelling } else { weigh_sheets(gatherings, gap) }
     }
+    :short_gathering if gatherings.last()?.slots.last() == Slot.missing(gap) => :may_end_early
     :short_gathering | :past_the_end => weigh_sheets(gatherings, gap)
   }
 }

@@ -1,6 +1,6 @@
 // Lays the leaves out in gatherings of folded sheets, and works out where absent leaves would be.
 import ./book { Book }
-import ./breaks { Break, break_at_end, break_at_seam, break_in_leaf }
+import ./breaks { Break, break_at_end, break_at_seam, break_in_leaf, links_around }
 import ./leaves { Leaf, Page, names_in, scans_are_named }
 import ./scans { Sheets }
 import ./shortfall { Opening, share_out }
@@ -403,7 +403,7 @@ fn slot_of(leaf: Leaf) -> Slot {
 }
 
 // Leaves may also be absent from a gathering's end, or from the very start of the book. If no
-// catchword fails anywhere, the shortfall is itself a break.
+// catchword fails anywhere, the shortfall is itself a break, unless it's the book that ends early.
 fn edge_openings(
   leaves: [Leaf],
   stretch: Stretch,
@@ -431,6 +431,10 @@ fn edge_openings(
     to: leaves[stretch.end - 1].last_page().scan.name,
   }
 
+  if stretch.end == leaves.size and could_hide_a_gap(leaves, stretch) {
+    return [Opening { before: count, gap: short }]
+  }
+
   var openings = List<Opening>()
   if stretch.start == 0 { openings.push(Opening { before: 0, gap: short }) }
   if stretch.end == leaves.size {
@@ -442,6 +446,11 @@ fn edge_openings(
   }
 
   openings
+}
+
+fn could_hide_a_gap(leaves: [Leaf], stretch: Stretch) -> Bool {
+  links = links_around(leaves, stretch.start, stretch.end)
+  links.has(:unchecked) and not links.has(:differs)
 }
 
 fn filled(present: [Slot], openings: [Opening], counts: [Int]) -> List<Slot> {

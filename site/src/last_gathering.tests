@@ -17,6 +17,7 @@ test "an opening that's skipped in the last gathering is asked about" with test_
   tab.click("Insert the new scans: in the gathering from 009 to 014")
   tab.type("Place in the list", "011")
   tab.click("After 011")
+  tab.type("Side", "b (verso)")
   add_scan(tab, "015", "", "w7a")
   add_scan(tab, "016", "w7a", "")
   tab.click("Close")

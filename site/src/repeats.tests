@@ -84,8 +84,11 @@ test "leaves that were scanned again are found where there are no catchwords" {
 }
 
 test "a copy doesn't pass for the skipped leaf whose place it has" {
-  expect queue_for("1a*2 1b= 2a 2b= 1a' 1b'= 4a 4b 5a*1 5b=", :backs_only)
-    == ["Repeated leaf: set 1a'–1b' aside", "Skipped or lost: in the gathering from 1a to 4b"]
+  expect queue_for("1a*2 1b= 2a 2b= 1a' 1b'= 4a 4b 5a*1 5b=", :backs_only) == [
+    "Repeated leaf: set 1a'–1b' aside",
+    "Skipped or lost: in the gathering from 1a to 4b",
+    "Short last gathering: in the gathering from 5a to 5b",
+  ]
 }
 
 test "the last leaf's copy is found at the start, and so is a run that goes back from it" {

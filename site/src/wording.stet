@@ -54,6 +54,7 @@ table reason_label(reason: Reason) -> Str {
   :side_skipped          => "Skipped side"
   :uncounted or :unclear => "Skipped or lost"
   :text_goes_on          => "Missing ending"
+  :may_end_early         => "Short last gathering"
   :whole_sheet           => "Lost sheet"
   :whole_gathering       => "Lost gathering"
   :spelling              => "Spelling"
