@@ -13,11 +13,10 @@ import ./typed_list { read_list }
 
 test "a sound book has no cases, and all of its gatherings are complete" (
   seed: u32,
-  habit: Habit,
-  leaves_blanks: Bool,
+  typist: Typist,
 ) {
   var rng = random.new(seed)
-  checked = review(manuscript_of(sound_book(edit rng, Typist { habit, leaves_blanks })))
+  checked = review(manuscript_of(sound_book(edit rng, typist)))
   expect checked.queue == []
   for gathering in checked.gatherings {
     expect gathering.basis == :counted and gathering.slots.all(slot => slot.scans().size == 2)

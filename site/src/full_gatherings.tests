@@ -1,7 +1,11 @@
 // Leaves that look alike in a gathering that has just its number of leaves.
+import random
 import test_tabs
+import ./breaks { Kind }
 import ./cataloger { agree, cases, open_list, order }
-import ./notation { scanned }
+import ./likely_books { manuscript_of, sound_book, Typist }
+import ./notation { Habit, scanned }
+import ./review { review }
 
 const said_twice = """
   001|a|in||2
@@ -28,4 +32,25 @@ test "one word is enough where the gathering has a leaf too many" with test_tabs
   expect cases(tab) == ["Repeated leaf: set 003–004 aside"]
   agree(tab)
   expect cases(tab) == [] and order(tab) == "001 002 005 006 007 008 009 010"
+}
+
+// A side with no scan is a break, and one that setting its leaf aside would mend.
+test "however alike its first words are, a full gathering has no repeat, even with a side skipped" (
+  seed: u32,
+  habit: Habit,
+  leaves_blanks: Bool,
+  skips_a_back: Bool,
+) {
+  var rng = random.new(seed)
+  var pages = sound_book(edit rng, Typist { habit, leaves_blanks })
+  words = List.filled_by(pages.size + 1, _ => if rng.chance(0.7) { "said" } else { "then" })
+  if skips_a_back { _ = pages.remove(2 * rng.below(pages.size / 2 - 1) + 1) }
+  for at in 0..pages.size {
+    if pages[at].opens_with is not none { pages[at].scan.opening = words[at] }
+    if pages[at].catchword is not none { pages[at].scan.catchword = words[at + 1] }
+  }
+
+  queue = review(manuscript_of(pages)).queue
+  expect queue.map(case => case.first.kind) == if skips_a_back { [Kind.no_back] } else { [] }
+  expect queue.all(case => case.advice is :judge(_))
 }
