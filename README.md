@@ -16,15 +16,12 @@ It's written in Stet, whose pages are experimental. It has only been tried in Ch
 
 The brief doesn't settle these, and each can give a wrong result. They're for the owner.
 
-1. **Should one common word be enough for a repeat?** It is for neighboring leaves, so two real ones
-   that are typed as just قال can be proposed as a repeat, though every catchword agrees and their
-   gathering is complete. Asking for two words would miss real repeats in such lists.
-2. **Should single pages that were rescanned at the end of the job join their leaves?** Sides are
+1. **Should single pages that were rescanned at the end of the job join their leaves?** Sides are
    paired by their places in the list, so a late side or opening stays apart, and is asked for again.
    It has to be inserted at its gap. A late leaf that fits a gap on just one side stays apart too.
-3. **Should setting the kept copy aside by hand bring its repeat back?** Both stay aside, so a rescan
+2. **Should setting the kept copy aside by hand bring its repeat back?** Both stay aside, so a rescan
    is proposed for that leaf until one is put back.
-4. **Should unfinished typing be saved?** A note before its judgment, or a list before it's checked, is
+3. **Should unfinished typing be saved?** A note before its judgment, or a list before it's checked, is
    lost on a reload, and opening a file replaces that list. A browser that's killed can lose the last
    minute's work, and saved work that can't be read gives way to the sample without a word.
 
@@ -80,6 +77,13 @@ with no front. A scan with no words at all is never a repeat, but its leaf may b
 Where no catchword fails, a copy of any leaf is found if the two are typed alike, with opening words
 on both sides and at least two on the front. With less than that, it can go unseen. If no catchword
 calls for either, it's the later that's proposed as the repeat.
+
+In a gathering that has just its number of leaves, and no failing catchword in it or at either end,
+one opening word isn't enough for a repeat. It takes a page on which two or more are the same. So if
+one leaf there was skipped and another was scanned twice, and each page is typed with one word, both
+slips go unseen. Elsewhere one word is enough for neighboring leaves, so two real ones that are typed
+as just قال can still be proposed as a repeat. A run of repeats that starts or ends at a failing
+catchword may take in a full gathering too.
 
 The brief left these open, and they were decided as follows.
 
@@ -177,7 +181,7 @@ the inner leaves, skip a gathering's first leaves, skip any opening that a catch
 show, and compare repeats with and without the backs' opening words.
 
 Others make up books in which four words open many pages and some cells are blank, and scan them
-with slips of ten kinds. Where openings have a second word, a sound book has no cases, and the advice
+with slips of ten kinds. A sound book has no cases. Where openings have a second word, the advice
 for one slip never costs a real page. It puts that slip right if no cell is blank, the words at it
 are rare, and the last page is still last. The largest list that's tested has 1,188 scans. None of it
 has been tried on a real manuscript.

@@ -86,6 +86,17 @@ data Stretch { start: Int, end: Int, sheets: Sheets, is_marked: Bool }
 // How many more leaves its sheets could hold.
 fn Stretch.room(self) -> Int { 2 * @sheets - (@end - @start) }
 
+// The leaves of a gathering that has its sheets typed, and no failing catchword in it or at either
+// end. It has `extra` leaves more than those sheets can hold.
+pub data Count { start: Int, end: Int, extra: Int }
+
+// Counts the book as it stands, since the counts help to decide which repairs are proposed.
+pub fn count_leaves(book: Book, gaps: Set<Break>, judged: [Break]) -> List<Count> {
+  stretches(book.reading, marks_in(book, gaps, judged))
+    .filter(it => it.is_marked and not links_around(book.reading, it.start, it.end).has(:differs))
+    .map(it => Count { start: it.start, end: it.end, extra: -it.room() })
+}
+
 // `gaps` are the breaks at which leaves may be absent. The `judged` ones may have been filled
 // since.
 pub fn gather(book: Book, gaps: Set<Break>, judged: [Break] = []) -> List<Gathering> {

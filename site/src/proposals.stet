@@ -1,6 +1,7 @@
 // Chooses which repairs to put to the cataloger.
 import ./book { Book, Step, leaf_names_differ }
 import ./breaks { Break, break_at_seam, flaws_in, is_at }
+import ./gatherings { Count }
 import ./leaves { Leaf }
 import ./progress { is_better, is_progress }
 import ./repair { Candidate, Repair }
@@ -33,7 +34,7 @@ pub spec fn answers_for_spares(leaves: [Leaf], proposal: Proposal) -> Bool {
 
 // Gaps are filled first. Of the other repairs, those that mend the most are chosen first, and no
 // two touch the same seam. So each can be accepted or declined without the others.
-pub fn propose(book: Book, declined: [Repair]) -> List<Proposal> {
+pub fn propose(book: Book, declined: [Repair], counts: [Count] = []) -> List<Proposal> {
   claim every proposal in result { is_sound(book, proposal) }
   claim every proposal in result { answers_for_spares(book.reading, proposal) }
   claim every proposal in result {
@@ -45,7 +46,7 @@ pub fn propose(book: Book, declined: [Repair]) -> List<Proposal> {
   }
 
   leaves = book.reading
-  repeats = find_repeats(leaves)
+  repeats = find_repeats(leaves, counts)
   fillers = choose_fillers(leaves, declined, repeats)
   candidates = repeats + find_reversed(leaves) + find_misplaced(leaves)
   merits = candidates.map(it => (it.breaks_mended(leaves), it.links_gained(leaves)))

@@ -1,6 +1,7 @@
 // Finds leaves that were scanned twice.
 import ./book { Book, Step }
-import ./breaks { break_at_end, break_at_seam, break_in_leaf }
+import ./breaks { break_at_end, break_at_seam, break_in_leaf, links_around }
+import ./gatherings { Count }
 import ./leaves { Leaf, Page }
 import ./repair { Candidate, Repair, link }
 import ./repairing { reads_alike, repaired }
@@ -18,7 +19,7 @@ fn holders_of(index: Index, page: Page) -> [Int] {
 // A run of repeats starts at a break, or else at the start of the book or after the end of its
 // text. Later runs come first, so that where nothing else decides, it's the earlier scans that are
 // kept.
-pub fn find_repeats(leaves: [Leaf]) -> List<Candidate> {
+pub fn find_repeats(leaves: [Leaf], counts: [Count] = []) -> List<Candidate> {
   claim every it in result { it.undoes_spares(leaves) }
 
   var index = Index(), found = List<Candidate>()
@@ -35,7 +36,8 @@ pub fn find_repeats(leaves: [Leaf]) -> List<Candidate> {
       or break_in_leaf(leaves, start) is not none
     may_follow_text = has_loose_end and break_at_end(leaves[..start]) is none
     if not is_suspect and not may_follow_text { continue }
-    end = end_of_evidence(leaves, index, start, end_of_run(leaves, index, start))
+    reach = end_by_counts(leaves, counts, start, end_of_run(leaves, index, start))
+    end = end_of_evidence(leaves, index, start, reach)
     if end == start { continue }
     run = setting_aside(leaves, start, end)
     is_mend = is_suspect and run.breaks_mended(leaves) > 0
@@ -95,6 +97,35 @@ fn past_chance_join(leaves: [Leaf], index: Index, start: Int, end: Int) -> Int {
   }
 
   end
+}
+
+// Cuts a run short before any leaf that its gathering needs, unless a catchword fails at the run,
+// as it does when the scanning goes back over several gatherings.
+fn end_by_counts(leaves: [Leaf], counts: [Count], start: Int, end: Int) -> Int {
+  if links_around(leaves, start, end).has(:differs) { return end }
+  for at in start..end {
+    if is_needed(leaves, counts, at) { return at }
+  }
+
+  end
+}
+
+// In a gathering that has just its number of leaves, one opening word isn't enough for a repeat.
+pub fn is_needed(leaves: [Leaf], counts: [Count], at: Int) -> Bool {
+  counts.any(it => it.extra == 0 and it.start <= at < it.end) and not has_sure_twin(leaves, at)
+}
+
+fn has_sure_twin(leaves: [Leaf], at: Int) -> Bool {
+  for page in leaves[at].pages() {
+    for other, leaf in leaves {
+      if other == at { continue }
+      if leaf.first_page().surely_repeats(page) or leaf.last_page().surely_repeats(page) {
+        return true
+      }
+    }
+  }
+
+  false
 }
 
 // Cuts a run short before any bare back that has only its catchword to show that it's a repeat.

@@ -4,7 +4,7 @@ import ./breaks {
   Break, different_words_make_a_break, find_breaks, lies_between, loose_end_of, touches,
 }
 import ./gaps { Finding, Reason, Verdict, diagnose, is_drawn, is_in, is_misspelling }
-import ./gatherings { Gathering, breaks_at_marks, drawn_in, gather }
+import ./gatherings { Count, Gathering, breaks_at_marks, count_leaves, drawn_in, gather }
 import ./leaves {
   Leaf, Page, is_side_of, names_are_scans, names_in, pages_in, scans_are_named, scans_of,
 }
@@ -12,7 +12,7 @@ import ./manuscript { Judgment, Manuscript, Ruling }
 import ./proposals { Proposal, answers_for_spares, is_sound, propose }
 import ./repair { Repair }
 import ./repairing { bears_words, have_words, keeps_words, repaired, words_stay_or_are_set_aside }
-import ./repeats { loses_no_words }
+import ./repeats { is_needed, loses_no_words }
 import ./words { have_different_words }
 
 part proofs/review
@@ -51,10 +51,14 @@ pub fn review(manuscript: Manuscript) -> Review {
   // Nothing is rearranged until the cataloger says so.
   claim if manuscript.judgments.is_empty() { scans_of(result.book.reading) == manuscript.scans.all }
 
-  // A break leaves the queue only by being mended or judged.
-  claim every found in find_breaks(result.book.reading) {
+  // A break leaves the queue only by being mended or judged, unless it's just that some words come
+  // twice, and the count of leaves answers that.
+  spec all_breaks = find_breaks(result.book.reading)
+  spec all_counts = counts_of(result.book, all_breaks, manuscript.judgments)
+  claim every found in all_breaks {
     verdict_on(manuscript.judgments, found) is not none
       or result.queue.any(case => case.covers(found))
+      or is_coincidence(result.book.reading, all_counts, found)
   }
 
   // So wherever a catchword isn't the next scan's opening, there's a case or a verdict.
@@ -129,8 +133,13 @@ pub fn review(manuscript: Manuscript) -> Review {
   (book, applied) = replay(manuscript)
   breaks = find_breaks(book.reading)
   proof different_words_make_a_break(book.reading, breaks)
-  open = breaks.filter(found => verdict_on(manuscript.judgments, found) is none)
-  proposals = propose(book, declined(applied)).filter(it => not it.breaks.is_empty())
+  counts = counts_of(book, breaks, manuscript.judgments)
+  open = breaks.filter(found => {
+    verdict_on(manuscript.judgments, found) is none
+      and not is_coincidence(book.reading, counts, found)
+  })
+
+  proposals = propose(book, declined(applied), counts).filter(it => not it.breaks.is_empty())
   (gatherings, shortfalls) = gather_as_proposed(book, proposals, applied)
   proof drawn_unless_proposed(book, proposals, gatherings)
   proof drawn_breaks_are_in_the_book(book, proposals, gatherings)
@@ -229,6 +238,29 @@ fn is_about(judgment: Judgment, breaks: [Break]) -> Bool {
   judgment.ruling is not :settled(finding) or breaks.has(finding.gap)
 }
 
+fn judged_breaks(judgments: [Judgment]) -> List<Break> {
+  judgments.filter_map(judgment => finding_of(judgment)?.gap)
+}
+
+// The breaks at which leaves may be absent.
+fn gaps_among(breaks: [Break], leaves: [Leaf], judgments: [Judgment]) -> List<Break> {
+  breaks.filter(gap => {
+    if gap.kind is not :between_leaves | :within_leaf | :past_the_end { return false }
+    verdict = verdict_on(judgments, gap) else return not is_misspelling(leaves, gap)
+    verdict != :no_fault
+  })
+}
+
+fn counts_of(book: Book, breaks: [Break], judgments: [Judgment]) -> List<Count> {
+  count_leaves(book, Set.of(gaps_among(breaks, book.reading, judgments)), judged_breaks(judgments))
+}
+
+fn is_coincidence(leaves: [Leaf], counts: [Count], found: Break) -> Bool {
+  found.kind == :seen_twice
+    and leaves.find_where(leaf => leaf.has_scan(found.from)) is some(at)
+    and is_needed(leaves, counts, at)
+}
+
 // Returns the gatherings, and the breaks that only their counts show.
 fn gather_as_proposed(
   book: Book,
@@ -240,13 +272,8 @@ fn gather_as_proposed(
   claim shows_as_proposed(drawn_in(result.0), book, proposals)
 
   proposed = as_proposed(book, proposals)
-  gaps = find_breaks(proposed.reading).filter(gap => {
-    if gap.kind is not :between_leaves | :within_leaf | :past_the_end { return false }
-    verdict = verdict_on(judgments, gap) else return not is_misspelling(proposed.reading, gap)
-    verdict != :no_fault
-  })
-
-  judged = judgments.filter_map(judgment => finding_of(judgment)?.gap)
+  gaps = gaps_among(find_breaks(proposed.reading), proposed.reading, judgments)
+  judged = judged_breaks(judgments)
   var gatherings = gather(proposed, Set.of(gaps), judged)
   at_marks = breaks_at_marks(proposed, shortfalls_of(gatherings), Set.of(gaps), judged)
   more_gaps = at_marks.filter(gap => verdict_on(judgments, gap) != Verdict.no_fault)
