@@ -1,7 +1,13 @@
 // Gatherings that have more leaves than their sheets can hold, though no catchword fails.
+import random
 import test_tabs { css }
 import ./cataloger { agree, cases, drawn, open_list, order, rescans }
-import ./notation { scanned }
+import ./gaps { Finding }
+import ./likely_books { Typist, manuscript_of, spoiled_book }
+import ./manuscript { Judgment, Manuscript }
+import ./notation { Habit, scanned }
+import ./review { finding_of, review }
+import ./typed_list { read_list }
 
 test "the last two leaves were scanned twice, and the copies are set aside" with test_tabs {
   tab = open_list(scanned("1*2 2 3 4. 3 4."))
@@ -42,4 +48,96 @@ test "if the repeat is declined, the count is asked about" with test_tabs {
 
 test "three leaves too many mean that a mark was left out" with test_tabs {
   expect open_list(scanned("1*2 2 3 4 5 6 7 8*1 9.")).is_visible("No breaks were found")
+}
+
+fn typed_in(leaves: [Text], habit: Habit) -> Manuscript {
+  Manuscript { title: "", scans: read_list(scanned(leaves.join(" "), habit)).scans }
+}
+
+type Few = Int where 1 <= it <= 3
+type Extra = Int where 0 <= it <= 3
+
+test "each gathering with one or two leaves added is one case, and no other is" (
+  plan: List<(Few, Extra)>,
+  habit: Habit,
+) {
+  var leaves = List<Text>(), expected = List<(Text, Text)>()
+  for (sheets, extra) in plan.first_items(5) {
+    first = leaves.size
+    leaves.push("{first + 1}*{sheets}")
+    while leaves.size < first + 2 * sheets + extra { leaves.push("{leaves.size + 1}") }
+    if extra is 1 | 2 {
+      expected.push(((2 * first + 1).zero_pad(3), (2 * leaves.size).zero_pad(3)))
+    }
+  }
+
+  if edit leaves.last() is some(last) { last.add(".") }
+  queue = review(typed_in(leaves, habit)).queue
+  expect queue.map(case => (case.first.from, case.first.to)) == expected
+  expect queue.all(case => case.advice is :judge(reason) and reason.verdict == :no_fault)
+}
+
+// The leaves before a copy and the copies themselves have no catchwords, so none fails.
+test "any one or two later copies in a gathering are set aside, on one opening word" (
+  seed: u32,
+  has_front_catchwords: Bool,
+) {
+  var rng = random.new(seed)
+  size = 2 * rng.between(1, 4)
+  var numbers = List.filled_by(size, at => at + 1)
+  for _ in 0..rng.between(1, 2) {
+    of = rng.below(numbers.size)
+    numbers.insert(rng.between(of + 1, numbers.size), numbers[of])
+  }
+
+  is_copy = List.filled_by(numbers.size, at => numbers[..at].has(numbers[at]))
+  leaves = List.filled_by(numbers.size, at => {
+    is_bare = List.filled_by(numbers.size, it => it).any(it => {
+      numbers[it] == numbers[at] and numbers.get(it + 1) != numbers[at] + 1
+    })
+
+    "{numbers[at]}{if at == 0 { "*{size / 2}" } else { "" }}{if is_bare { "." } else { "" }}"
+  })
+
+  var manuscript = typed_in(leaves, if has_front_catchwords { :every_page } else { :backs_only })
+  for _ in 0..is_copy.count(it => it) {
+    case = review(manuscript).queue.first() else break
+    expect case.advice is :repair(proposal) and proposal.repair.fault == :repeated
+    manuscript.judgments.push(Judgment { ruling: case.advised() })
+  }
+
+  expect review(manuscript).queue == []
+  expect review(manuscript).book.reading.map(leaf => leaf.first.scan.opening)
+    == List.filled_by(size, at => "w{at + 1}a")
+}
+
+// This counts from one typed mark to the next, and doesn't go by the diagrams. Every repair is
+// declined, so the marks stay where they are.
+test "whatever the slips, a gathering with leaves too many has a verdict before all is well" (
+  seed: u32,
+  typist: Typist,
+) {
+  var rng = random.new(seed)
+  var manuscript = manuscript_of(spoiled_book(edit rng, typist))
+  while review(manuscript).queue.first() is some(case) {
+    manuscript.judgments.push(Judgment {
+      ruling: match case.advice {
+        :repair(proposal) => :declined(proposal.repair)
+        :judge(_) => :settled(Finding { gap: case.first, verdict: :no_fault })
+      },
+    })
+  }
+
+  checked = review(manuscript)
+  leaves = checked.book.reading
+  marks = leaves.map(leaf => leaf.first.scan.sheets else leaf.second?.scan.sheets)
+  for start, mark in marks {
+    sheets = mark else continue
+    later = marks[start + 1..]
+    own = leaves[start..=start + (later.find_where(it => it is not none) else later.size)]
+    if own.size - 2 * sheets is not 1 | 2 { continue }
+    expect checked.in_force.filter_map(judgment => finding_of(judgment)).any(it => {
+      own.any(leaf => leaf.has_scan(it.gap.from)) and own.any(leaf => leaf.has_scan(it.gap.to))
+    })
+  }
 }

@@ -37,6 +37,10 @@ pub fn Gathering.slots_missing_at(self, gap: Break) -> List<Int> {
   List.filled_by(@slots.size, at => at).filter(at => @slots[at] == :missing(gap))
 }
 
+pub fn Gathering.holds(self, scan: Str) -> Bool { @slots.any(slot => slot.holds(scan)) }
+
+pub fn Gathering.has_break(self, found: Break) -> Bool { @holds(found.from) and @holds(found.to) }
+
 pub fn Slot.scans(self) -> List<Text> {
   if self is :scanned(front, back) { [front, back].filter_map(name => name) } else { [] }
 }

@@ -96,6 +96,15 @@ pub fn review(manuscript: Manuscript) -> Review {
       or verdict_on(manuscript.judgments, loose_end_of(last)) is not none
   }
 
+  // Nor while a gathering has one or two leaves too many, and no case in it has been judged.
+  claim every gathering in result.gatherings {
+    if result.queue.is_empty() and gathering.basis == :overfull {
+      any found: Break {
+        gathering.has_break(found) and verdict_on(manuscript.judgments, found) is not none
+      }
+    }
+  }
+
   // Each repair that's proposed can be carried out, and leaves fewer flaws, or at worst as many.
   claim every case in result.queue {
     if case.advice is :repair(proposal) { is_sound(result.book, proposal) }
