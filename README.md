@@ -61,6 +61,7 @@ one manuscript at a time, so save your work to a file before starting another. `
 | A gap that the count of leaves can't settle | A rescan, so that someone looks at the book |
 | A catchword on the back of the last leaf | As for any gap, but a rescan if the last gathering is complete or uncounted |
 | A short last gathering in which no catchword fails, but a link in it or into it can't be checked | A rescan, though the book may just end early |
+| One or two leaves too many for a gathering in which no catchword fails | The repeat, if that many are typed like others in it, or else nothing missing |
 
 These are likelihoods, and a single leaf can be cut out too. Where a page has no catchword, a gap
 only shows if its gathering comes up short. The last screen says how many links could be checked.
@@ -84,6 +85,12 @@ one leaf there was skipped and another was scanned twice, and each page is typed
 slips go unseen. Elsewhere one word is enough for neighboring leaves, so two real ones that are typed
 as just قال can still be proposed as a repeat. A run of repeats that starts or ends at a failing
 catchword may take in a full gathering too.
+
+Where such a gathering has one or two leaves too many, one opening word is enough, wherever in it the
+copies are. If they don't account for all of the extra leaves, or the repeat is declined, there's one
+case about the count, which can't be an old loss. It waits until any repair in the gathering, and any
+catchword that fails at either end, has been judged. If a catchword fails inside the gathering, that's
+its only case, whatever the verdict. Three or more leaves too many mean that a mark was left out.
 
 The brief left these open, and they were decided as follows.
 
@@ -140,6 +147,9 @@ These are proved, for every list and every series of judgments.
   about that side. Nothing is rearranged before the first judgment. (breaks.stet, review.stet)
 - **A book doesn't end on a catchword unnoticed.** The queue is never empty while the last page of
   the reading order has a catchword, unless that break has been judged. (breaks.stet, review.stet)
+- **Leaves too many don't go unnoticed.** The queue is never empty while a gathering is drawn with more
+  leaves than its sheets can hold, unless a break in it has a verdict. That it's drawn so whenever it
+  has one or two too many is only tested. (review.stet, surplus.stet)
 - **Agreeing to a repeat never sets aside the only scan that has those words,** whichever copy is
   kept, and whatever is corrected, removed or reopened later. The reading order has a scan with the
   same catchword, and the same opening words as far as the shorter opening goes, unless the
@@ -157,7 +167,7 @@ These are proved, for every list and every series of judgments.
   show the book as proposed, so a repeat may have none while a repair is still to be judged. Every
   sheet has a slot for each half. Both scans of a break that's up for a verdict have a slot, and
   working out that verdict never panics. (gatherings.stet, gaps.stet, review.stet)
-- **An old loss** is never proposed or recorded for a break inside a leaf or for a missing side, and
+- **An old loss** is never proposed or recorded for a break inside a leaf, a missing side or leaves too many, and
   is only proposed between counted gatherings. Deciding which are counted is only tested.
   (gaps.stet)
 - **The rescan list** has an entry for each standing verdict of "skipped", and no others. Each names

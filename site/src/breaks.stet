@@ -15,6 +15,7 @@ pub type Kind =
   | seen_twice       // Both pages repeat others, though no catchword fails.
   | short_gathering  // A gathering lacks leaves, though no catchword fails.
   | past_the_end     // The back of the last leaf has a catchword.
+  | long_gathering   // A gathering has one or two leaves too many, though no catchword fails.
 
 // A break lies between two scans. They're the same scan if its other side is missing, or if it's
 // the last.
@@ -184,7 +185,9 @@ pub fn find_breaks(leaves: [Leaf]) -> List<Break> {
   claim every leaf in leaves {
     if leaf.second is none or leaf.inner_link() == :differs {
       any found in result {
-        found.from == leaf.first_page().scan.name and found.to == leaf.last_page().scan.name
+        found.from == leaf.first_page().scan.name
+          and found.to == leaf.last_page().scan.name
+          and found.kind != :seen_twice
       }
     }
   }
@@ -237,7 +240,7 @@ pub spec fn loose_end_of(last: Leaf) -> Break {
 
 // A break between two pages names both, unless it's that the side between them has no scan.
 pub spec fn lies_between(found: Break, from: Page, to: Page) -> Bool {
-  (found.from == from.scan.name and found.to == to.scan.name)
+  (found.from == from.scan.name and found.to == to.scan.name and found.kind != :seen_twice)
     or found == Break { kind: :no_back, from: from.scan.name, to: from.scan.name }
     or found == Break { kind: :no_front, from: to.scan.name, to: to.scan.name }
 }

@@ -1,5 +1,5 @@
 // Says why the page proposes what it does.
-import ./breaks { Break }
+import ./breaks { Break, break_in_leaf }
 import ./focus { twins }
 import ./gaps { Reason, gathering_of, page_named }
 import ./gatherings { Gathering }
@@ -12,7 +12,7 @@ pub fn explain(review: Review, case: Case) -> Text {
   match case.advice {
     :repair(proposal) => explain_repair(review, proposal)
     :judge(reason) =>
-      "{symptom(review.book.reading, case.first)} {weighing(review.gatherings, case.first, reason)}"
+      "{symptom(review, case.first)} {weighing(review.gatherings, case.first, reason)}"
   }
 }
 
@@ -29,7 +29,8 @@ fn explain_repair(review: Review, proposal: Proposal) -> Text {
   "{evidence} The proposal is to {steps}, and the diagram shows the result."
 }
 
-fn symptom(leaves: [Leaf], gap: Break) -> Text {
+fn symptom(review: Review, gap: Break) -> Text {
+  leaves = review.book.reading
   match gap.kind {
     :between_leaves => "The catchword on {gap.from} doesn't open {gap.to}."
     :past_the_end => "{gap.from} ends with a catchword, and no scan follows it."
@@ -40,9 +41,30 @@ fn symptom(leaves: [Leaf], gap: Break) -> Text {
       "The catchword on {gap.from} doesn't open {gap.to}, which should be its own back."
     :no_front | :no_back => "The list has no scan of {place_of(gap)}."
     :back_first => "{gap.from} is listed as side b, and comes before {gap.to}, which is side a."
-    :seen_twice => "The words on {gap.from} and {gap.to} are on other scans too."
+    :seen_twice => seen_elsewhere(gap)
     :short_gathering => "There are too few leaves {place_of(gap)}, and no catchword shows where."
+    :long_gathering => describe_surplus(leaves, gathering_of(review.gatherings, gap.from))
   }
+}
+
+fn describe_surplus(leaves: [Leaf], gathering: Gathering) -> Text {
+  sheets = Int(gathering.sheets)
+  var text = "Gathering {gathering.number} has {gathering.slots.size} leaves, and "
+    + "{sheets.with_noun("sheet", "sheets")} can hold {2 * sheets}."
+
+  for at, leaf in leaves {
+    if gathering.holds(leaf.name())
+        and break_in_leaf(leaves, at) is some(found)
+        and found.kind == :seen_twice {
+      text.add(" {seen_elsewhere(found)}")
+    }
+  }
+
+  text
+}
+
+fn seen_elsewhere(found: Break) -> Text {
+  "The words on {found.from} and {found.to} are on other scans too."
 }
 
 fn weighing(gatherings: [Gathering], gap: Break, reason: Reason) -> Text {
@@ -75,6 +97,7 @@ fn weighing(gatherings: [Gathering], gap: Break, reason: Reason) -> Text {
         + "scribe or the typist probably got a word wrong."
     :text_runs_on =>
       "But the text runs on without it, so it may be blank, or a side may have been mistyped."
+    :extra_leaves => "A leaf may have been added, or scanned twice."
     :left_as_scanned => "No other order is proposed, so check how the scans were typed."
   }
 }

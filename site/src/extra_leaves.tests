@@ -1,6 +1,7 @@
 // Gatherings that have more leaves than their sheets can hold, though no catchword fails.
 import random
 import test_tabs { css }
+import ./book { Step }
 import ./cataloger { agree, cases, drawn, open_list, order, rescans }
 import ./gaps { Finding }
 import ./likely_books { Typist, manuscript_of, spoiled_book }
@@ -41,9 +42,29 @@ test "a leaf too many is one case, which can't be an old loss" with test_tabs {
 }
 
 test "if the repeat is declined, the count is asked about" with test_tabs {
-  tab = open_list(scanned(each("1*2 2 3 4. 3 4.", "1*2 2 3 4. 4. 4.")))
+  tab = open_list(scanned("1*2 2 3 4. 3 4."))
   tab.click("No, leave it")
   expect cases(tab) == ["Too many leaves: in the gathering from 001 to 012"]
+}
+
+test "words that come twice, and can't be called a repeat, are part of that one case"
+    with test_tabs {
+  tab = open_list(scanned("1*2 2 3 4. 4.", :bare_backs).replace("a|w4a", "a|w4a and more"))
+  expect cases(tab) == ["Too many leaves: in the gathering from 001 to 010"]
+  expect tab.has_text(css(".reasoning"), "The words on 009 and 010 are on other scans too.")
+}
+
+test "a gap at the end of the gathering is judged before its count" with test_tabs {
+  tab = open_list(scanned("1*2 2 3 4 5 7*2 8 9."))
+  expect cases(tab) == ["Skipped or lost: between 010 and 011"]
+  agree(tab)
+  expect cases(tab) == ["Too many leaves: in the gathering from 001 to 010"]
+}
+
+test "a gap inside the gathering is its only case" with test_tabs {
+  tab = open_list(scanned("1*2 2 4 5 6."))
+  agree(tab)
+  expect cases(tab) == []
 }
 
 test "three leaves too many mean that a mark was left out" with test_tabs {
@@ -107,8 +128,30 @@ test "any one or two later copies in a gathering are set aside, on one opening w
   }
 
   expect review(manuscript).queue == []
-  expect review(manuscript).book.reading.map(leaf => leaf.first.scan.opening)
-    == List.filled_by(size, at => "w{at + 1}a")
+  kept = review(manuscript).book.reading.map(leaf => leaf.first.scan.opening)
+  sound = List.filled_by(size, at => "w{at + 1}a")
+  expect kept.sorted() == sound
+
+  // With no catchword to go by, a run of repeats may go on into the first scans of another leaf.
+  if numbers.size == size + 1 { expect kept == sound }
+}
+
+fn set_aside_by(notation: Str) -> List<List<Step>> {
+  review(typed_in([notation], :every_page)).queue.map(case => case.advised().steps())
+}
+
+test "the copy that a catchword calls for is the one that stays" {
+  expect set_aside_by("1*2 2. 4. 3 4.") == [[:set_aside("005")]]
+  expect set_aside_by("1*2 2. 4. 3 4. 5*1 6.") == [[:set_aside("005")]]
+}
+
+test "two copies that are apart are two cases, but one copy doesn't explain two extra leaves" {
+  expect set_aside_by("1*2. 2. 1. 3. 2. 4.") == [[:set_aside("005")], [:set_aside("009")]]
+  expect set_aside_by("1*2. 2. 1. 3. 4. 5.") == [[]]
+}
+
+test "no more leaves are set aside than there are too many" {
+  expect set_aside_by("1*2. 2. 1. 3. 2.") == [[:set_aside("009")]]
 }
 
 // This counts from one typed mark to the next, and doesn't go by the diagrams. Every repair is

@@ -19,6 +19,7 @@ pub table can_be(kind: Kind, verdict: Verdict) -> Bool {
 claim not can_be(:within_leaf, :lost)
   and not can_be(:no_front, :lost)
   and not can_be(:no_back, :lost)
+  and not can_be(:long_gathering, :lost)
 
 claim every kind: Kind { can_be(kind, :skipped) }
 
@@ -40,6 +41,7 @@ pub table Reason  | verdict: Verdict {
   no_room         | :no_fault
   text_runs_on    | :no_fault
   left_as_scanned | :no_fault
+  extra_leaves    | :no_fault
 }
 
 pub fn page_named(leaves: [Leaf], name: Str) -> read Page {
@@ -87,6 +89,7 @@ pub fn diagnose(leaves: [Leaf], gatherings: [Gathering], gap: Break) -> Reason {
   proof drawn_scans_have_slots(gatherings, gap.to)
   match gap.kind {
     :back_first | :seen_twice => :left_as_scanned
+    :long_gathering => :extra_leaves
     :no_front | :no_back => if does_text_run_on(leaves, gap) {
       :text_runs_on
     } else {
@@ -112,7 +115,7 @@ fn does_text_run_on(leaves: [Leaf], gap: Break) -> Bool {
 }
 
 pub fn gathering_of(gatherings: [Gathering], scan: Str) -> read Gathering {
-  gatherings.first_where(it => it.slots.any(slot => slot.holds(scan)))
+  gatherings.first_where(it => it.holds(scan))
     else panic("every scan in the reading order has a slot")
 }
 

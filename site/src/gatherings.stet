@@ -63,7 +63,7 @@ spec fn drawn_on(slots: [Slot]) -> [Text] {
 }
 
 pub spec fn has_slot(gatherings: [Gathering], scan: Str) -> Bool {
-  gatherings.any(gathering => gathering.slots.any(slot => slot.holds(scan)))
+  gatherings.any(gathering => gathering.holds(scan))
 }
 
 pub proof fn drawn_scans_have_slots(gatherings: [Gathering], scan: Text) {
@@ -72,6 +72,14 @@ pub proof fn drawn_scans_have_slots(gatherings: [Gathering], scan: Text) {
   if gatherings.last() is some(last) {
     drawn_scans_have_slots(gatherings[..gatherings.size - 1], scan)
   }
+}
+
+pub proof fn held_scans_are_drawn(gatherings: [Gathering], at: Int, scan: Text) {
+  require 0 <= at < gatherings.size and gatherings[at].holds(scan)
+  claim drawn_in(gatherings).has(scan)
+
+  prove gatherings == gatherings[..at] + [gatherings[at]] + gatherings[at + 1..]
+  prove drawn_on(gatherings[at].slots).has(scan)
 }
 
 spec fn is_known(gap: Break, names: [Text], gaps: Set<Break>) -> Bool {

@@ -1,5 +1,6 @@
 // Leaves that were skipped, and then scanned at the end of the job.
 import test_tabs { css, open_tab, role }
+import ./breaks { Kind }
 import ./cataloger { add_scan, agree, cases, open_list, order, rescans }
 import ./gaps { Finding, Verdict }
 import ./manuscript { Judgment, Manuscript }
@@ -112,7 +113,11 @@ test "any leaves at the end are moved into their gaps, in any order, whatever wa
   }
 
   checked = review(manuscript)
-  expect checked.queue == [] and rescan_list(checked) == []
+
+  // The blank leaf is one too many for the last gathering.
+  expect checked.queue.map(case => case.first.kind)
+    == if has_blank { [Kind.long_gathering] } else { [] }
+  expect rescan_list(checked) == []
   expect checked.in_force.all(judgment => judgment.ruling is :accepted(_))
   expect checked.book.reading[..24].map(leaf => Text(leaf.name())) == all_leaves.map(it => "{it}a")
 }

@@ -1,6 +1,7 @@
 // Chooses which repairs to put to the cataloger.
 import ./book { Book, Step, leaf_names_differ }
 import ./breaks { Break, break_at_seam, flaws_in, is_at }
+import ./extra_copies { find_extra_copies }
 import ./gatherings { Count }
 import ./leaves { Leaf }
 import ./progress { is_better, is_progress }
@@ -69,7 +70,33 @@ pub fn propose(book: Book, declined: [Repair], counts: [Count] = []) -> List<Pro
     chosen.push(proposal)
   }
 
+  for count in counts {
+    // Another repair in the gathering may account for its extra leaves.
+    if chosen.any(it => it.seams.any(seam => count.start <= seam <= count.end)) { continue }
+    for candidate in find_extra_copies(leaves, count, declined) {
+      if proposing_copies(book, candidate) is some(proposal) { chosen.push(proposal) }
+    }
+  }
+
   chosen
+}
+
+// Copies that only a count shows have no break yet, so the first of them is given one.
+fn proposing_copies(book: Book, candidate: Candidate) -> Proposal? {
+  proved require candidate.undoes_spares(book.reading)
+
+  if not are_all_spare(book.reading, candidate.repair.steps) { return none }
+  var proposal = try proposing(book, candidate, none)
+  if proposal.breaks.is_empty() {
+    leaf = book.reading[candidate.reworked[0]]
+    proposal.breaks.push(Break {
+      kind: :seen_twice,
+      from: leaf.first_page().scan.name,
+      to: leaf.last_page().scan.name,
+    })
+  }
+
+  proposal
 }
 
 // Tries the repair on the book, and returns none if it doesn't work.

@@ -115,7 +115,7 @@ pub fn is_needed(leaves: [Leaf], counts: [Count], at: Int) -> Bool {
   counts.any(it => it.extra == 0 and it.start <= at < it.end) and not has_sure_twin(leaves, at)
 }
 
-fn has_sure_twin(leaves: [Leaf], at: Int) -> Bool {
+pub fn has_sure_twin(leaves: [Leaf], at: Int) -> Bool {
   for page in leaves[at].pages() {
     for other, leaf in leaves {
       if other == at { continue }
@@ -152,7 +152,7 @@ pub fn is_scanned_again(leaves: [Leaf], spare: [Int], page: Page, at: Int, other
     and (spare.has(at + 1) or spare.has(other + 1))
 }
 
-fn setting_aside(leaves: [Leaf], start: Int, end: Int) -> Candidate {
+pub fn setting_aside(leaves: [Leaf], start: Int, end: Int) -> Candidate {
   claim result.undoes_spares(leaves)
 
   steps = leaves[start..end].map(leaf => Step.set_aside(leaf.name()))

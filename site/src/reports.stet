@@ -110,6 +110,7 @@ table gap_remark(kind: Kind, verdict: Verdict) -> Str {
   _                          | :no_fault => "Checked, and nothing is missing"
   :short_gathering           | :lost     => "This gathering has an old loss"
   :short_gathering           | :skipped  => "This gathering has leaves to rescan"
+  :long_gathering            | :skipped  => "This gathering is to be rescanned"
   _                          | :lost     => "An old loss follows"
   :no_front or :no_back      | :skipped  => "The other side is to be rescanned"
   :back_first or :seen_twice | :skipped  => "This leaf is to be rescanned"
@@ -119,7 +120,8 @@ table gap_remark(kind: Kind, verdict: Verdict) -> Str {
 // The entry names this gap, has the words that are on either side of it, and puts the new scans
 // there.
 pub spec fn asks_for(entry: Rescan, book: Book, gap: Break) -> Bool {
-  has_start = gap.kind is not :no_front | :back_first | :seen_twice | :short_gathering
+  has_start =
+    gap.kind is not :no_front | :back_first | :seen_twice | :short_gathering | :long_gathering
   has_end = gap.kind is :between_leaves | :within_leaf | :no_front
   entry.place == place_of(gap)
     and (any page: Page {
@@ -249,6 +251,7 @@ fn wanted(review: Review, gap: Break) -> Text {
     :within_leaf => "The back of {gap.from}, the front of {gap.to}, and anything between"
     :no_front | :no_back => "One side"
     :back_first | :seen_twice => "Both sides of the leaf"
+    :long_gathering => "The whole gathering"
     :short_gathering => "Any leaf that has no scan"
     :between_leaves | :past_the_end => {
       places = review.gatherings.filter_map(gathering => {

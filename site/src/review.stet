@@ -13,6 +13,7 @@ import ./proposals { Proposal, answers_for_spares, is_sound, propose }
 import ./repair { Repair }
 import ./repairing { bears_words, have_words, keeps_words, repaired, words_stay_or_are_set_aside }
 import ./repeats { is_needed, loses_no_words }
+import ./surplus { find_surpluses, has_surplus }
 import ./words { have_different_words }
 
 part proofs/review
@@ -58,7 +59,7 @@ pub fn review(manuscript: Manuscript) -> Review {
   claim every found in all_breaks {
     verdict_on(manuscript.judgments, found) is not none
       or result.queue.any(case => case.covers(found))
-      or is_coincidence(result.book.reading, all_counts, found)
+      or is_left_to_count(found, result.book.reading, all_breaks, all_counts, result.gatherings)
   }
 
   // So wherever a catchword isn't the next scan's opening, there's a case or a verdict.
@@ -82,10 +83,10 @@ pub fn review(manuscript: Manuscript) -> Review {
 
   claim every judgment in result.in_force { manuscript.judgments.has(judgment) }
 
-  // It lapses once that break is gone. These two kinds can also be shown by a count of leaves.
+  // It lapses once that break is gone. These three kinds can also be shown by a count of leaves.
   claim every judgment in result.in_force {
     if finding_of(judgment) is some(finding)
-        and finding.gap.kind is not :short_gathering | :within_leaf {
+        and finding.gap.kind is not :short_gathering | :long_gathering | :within_leaf {
       find_breaks(result.book.reading).has(finding.gap)
     }
   }
@@ -97,12 +98,8 @@ pub fn review(manuscript: Manuscript) -> Review {
   }
 
   // Nor while a gathering has one or two leaves too many, and no case in it has been judged.
-  claim every gathering in result.gatherings {
-    if result.queue.is_empty() and gathering.basis == :overfull {
-      any found: Break {
-        gathering.has_break(found) and verdict_on(manuscript.judgments, found) is not none
-      }
-    }
+  claim if result.queue.is_empty() {
+    are_surpluses_judged(result.gatherings, manuscript.judgments)
   }
 
   // Each repair that's proposed can be carried out, and leaves fewer flaws, or at worst as many.
@@ -143,24 +140,33 @@ pub fn review(manuscript: Manuscript) -> Review {
   breaks = find_breaks(book.reading)
   proof different_words_make_a_break(book.reading, breaks)
   counts = counts_of(book, breaks, manuscript.judgments)
-  open = breaks.filter(found => {
-    verdict_on(manuscript.judgments, found) is none
-      and not is_coincidence(book.reading, counts, found)
-  })
-
   proposals = propose(book, declined(applied), counts).filter(it => not it.breaks.is_empty())
   (gatherings, shortfalls) = gather_as_proposed(book, proposals, applied)
   proof drawn_unless_proposed(book, proposals, gatherings)
   proof drawn_breaks_are_in_the_book(book, proposals, gatherings)
   proof proposed_aside_is_spare(book, proposals)
-  standing = breaks + shortfalls
-  open_shortfalls = shortfalls.filter(found => verdict_on(applied, found) is none)
-  queue = cases(book, gatherings, proposals, open + open_shortfalls)
+  open = still_open(book.reading, breaks, counts, gatherings, manuscript.judgments)
+  (surpluses, due) = find_surpluses(gatherings, book.reading, breaks, proposals, open)
+  miscounts = (shortfalls + due).filter(found => verdict_on(manuscript.judgments, found) is none)
+  prove (open + miscounts).size > 0
+    or proposals.size > 0
+    or are_surpluses_judged(gatherings, manuscript.judgments)
+  queue = cases(book, gatherings, proposals, open + miscounts)
+  prove proposals.is_empty() or queue.any(case => case.advice is :repair(_))
+  standing = breaks + shortfalls + surpluses
   Review {
     book,
     gatherings,
     queue,
     in_force: applied.filter(judgment => is_about(judgment, standing)),
+  }
+}
+
+spec fn are_surpluses_judged(gatherings: [Gathering], judgments: [Judgment]) -> Bool {
+  every gathering in gatherings {
+    gathering.basis != :overfull or any found: Break {
+      gathering.has_break(found) and verdict_on(judgments, found) is not none
+    }
   }
 }
 
@@ -264,10 +270,41 @@ fn counts_of(book: Book, breaks: [Break], judgments: [Judgment]) -> List<Count> 
   count_leaves(book, Set.of(gaps_among(breaks, book.reading, judgments)), judged_breaks(judgments))
 }
 
-fn is_coincidence(leaves: [Leaf], counts: [Count], found: Break) -> Bool {
-  found.kind == :seen_twice
-    and leaves.find_where(leaf => leaf.has_scan(found.from)) is some(at)
-    and is_needed(leaves, counts, at)
+fn still_open(
+  leaves: [Leaf],
+  breaks: [Break],
+  counts: [Count],
+  gatherings: [Gathering],
+  judgments: [Judgment],
+) -> List<Break> {
+  claim every found in result { breaks.has(found) }
+  claim every found in breaks {
+    result.has(found)
+      or verdict_on(judgments, found) is not none
+      or is_left_to_count(found, leaves, breaks, counts, gatherings)
+  }
+
+  breaks.filter(found => {
+    verdict_on(judgments, found) is none
+      and not is_left_to_count(found, leaves, breaks, counts, gatherings)
+  })
+}
+
+// Words that come twice may be chance in a full gathering. In one with too many leaves, they're
+// part of the one case about its count.
+fn is_left_to_count(
+  found: Break,
+  leaves: [Leaf],
+  breaks: [Break],
+  counts: [Count],
+  gatherings: [Gathering],
+) -> Bool {
+  claim if result { found.kind == :seen_twice }
+
+  if found.kind != :seen_twice { return false }
+  at = leaves.find_where(leaf => leaf.has_scan(found.from)) else panic("a break names its leaf")
+  is_needed(leaves, counts, at)
+    or gatherings.any(it => it.has_break(found) and has_surplus(it, leaves, breaks))
 }
 
 // Returns the gatherings, and the breaks that only their counts show.

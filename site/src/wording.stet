@@ -61,6 +61,7 @@ table reason_label(reason: Reason) -> Str {
   :no_room               => "Faulty catchword"
   :text_runs_on          => "Blank side"
   :left_as_scanned       => "Odd sides"
+  :extra_leaves          => "Too many leaves"
 }
 
 pub fn label_of(case: Case) -> Str {
@@ -84,6 +85,7 @@ table break_question(kind: Kind) -> Str {
   :no_front or :no_back               => "Is a side missing?"
   :back_first                         => "Why does side b come first?"
   :seen_twice                         => "Why do these words come twice?"
+  :long_gathering                     => "Was a leaf added, or scanned twice?"
 }
 
 pub fn question_of(case: Case) -> Str {
@@ -103,7 +105,7 @@ pub fn place_of(gap: Break) -> Text {
     :no_front => "the front of {gap.from}"
     :no_back => "the back of {gap.from}"
     :back_first | :seen_twice => "at {gap.from} and {gap.to}"
-    :short_gathering => "in the gathering from {gap.from} to {gap.to}"
+    :short_gathering | :long_gathering => "in the gathering from {gap.from} to {gap.to}"
   }
 }
 

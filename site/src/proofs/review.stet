@@ -69,7 +69,8 @@ proof fn drawn_unless_proposed(book: Book, proposals: [Proposal], gatherings: [G
 proof fn drawn_breaks_are_in_the_book(book: Book, proposals: [Proposal], gatherings: [Gathering]) {
   require shows_as_proposed(drawn_in(gatherings), book, proposals)
   claim every found: Break {
-    if is_drawn(gatherings, found) and found.kind is :short_gathering | :within_leaf {
+    if is_drawn(gatherings, found)
+        and found.kind is :short_gathering | :long_gathering | :within_leaf {
       is_in(book.reading, found)
     }
   } by {

@@ -1,0 +1,69 @@
+// Finds the copies in a gathering that has one or two leaves too many. The count says that they're
+// likely, so one opening word is enough, and they needn't be at a break.
+import ./breaks { break_at_end }
+import ./gatherings { Count }
+import ./leaves { Leaf }
+import ./repair { Candidate, Repair, link }
+import ./repeats { has_sure_twin, setting_aside }
+
+// Finds as many copies as there are leaves too many, or else none. Where there's a choice, those
+// with several words go first, then those that no catchword calls for, and then the later ones.
+pub fn find_extra_copies(leaves: [Leaf], count: Count, declined: [Repair]) -> List<Candidate> {
+  claim every it in result { it.undoes_spares(leaves) }
+
+  if count.extra is not 1 | 2 { return [] }
+  own = List.filled_by(count.end - count.start, offset => count.start + offset)
+  copies = own.filter(at => has_copy(leaves, at, own.filter(it => it != at)))
+  sure = copies.filter(at => has_sure_twin(leaves, at))
+
+  // A copy that the cataloger has kept is still one of the extra leaves.
+  kept = own.filter(at => declined.any(it => it.steps.has(:set_aside(leaves[at].name()))))
+  choices = choices_of(copies, count.extra)
+    .filter(choice => choice.all(at => has_copy(leaves, at, own.filter(it => not choice.has(it)))))
+    .map(choice => choice.filter(at => not kept.has(at) and not has_copy(leaves, at, kept)))
+    .filter(choice => runs_in(choice).all(((start, end)) => can_go(leaves, start, end)))
+
+  spares = choices.max_by(choice => merit_of(leaves, choice, sure)) else return []
+  runs_in(spares).map(((start, end)) => setting_aside(leaves, start, end))
+}
+
+fn merit_of(leaves: [Leaf], choice: [Int], sure: [Int]) -> (Int, Int, Int, Int) {
+  runs = runs_in(choice).map(((start, end)) => setting_aside(leaves, start, end))
+  (
+    choice.size,
+    choice.count(at => sure.has(at)),
+    runs.sum(run => run.links_gained(leaves)),
+    choice.sum(),
+  )
+}
+
+fn has_copy(leaves: [Leaf], at: Int, among: [Int]) -> Bool {
+  among.any(other => leaves[at].repeats(leaves[other]))
+}
+
+// Every way to choose one of the positions, or two.
+fn choices_of(positions: [Int], size: Int) -> List<List<Int>> {
+  var choices = List<List<Int>>()
+  for index, first in positions {
+    if size == 1 {
+      choices.push([first])
+      continue
+    }
+
+    for second in positions[index + 1..] { choices.push([first, second]) }
+  }
+
+  choices
+}
+
+// The start and the end of each run of neighbors.
+fn runs_in(choice: [Int]) -> List<(Int, Int)> {
+  if choice is [first, second] and second == first + 1 { return [(first, second + 1)] }
+  choice.map(at => (at, at + 1))
+}
+
+// Whether no catchword would fail without these leaves.
+fn can_go(leaves: [Leaf], start: Int, end: Int) -> Bool {
+  if end == leaves.size { return break_at_end(leaves[..start]) is none }
+  link(leaves, start - 1, end) != :differs
+}

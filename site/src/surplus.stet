@@ -1,0 +1,78 @@
+// Gatherings that have one or two leaves too many, where no failing catchword would explain that.
+import ./breaks { Break, links_around }
+import ./gaps { is_drawn }
+import ./gatherings { Gathering, drawn_in, held_scans_are_drawn }
+import ./leaves { Leaf }
+import ./proposals { Proposal }
+
+// One in which a catchword fails has a case already.
+pub fn has_surplus(gathering: Gathering, leaves: [Leaf], breaks: [Break]) -> Bool {
+  gathering.basis == :overfull and not breaks.any(it => {
+    it.kind != :seen_twice and gathering.has_break(it) and is_at_failing_catchword(leaves, it)
+  })
+}
+
+fn is_at_failing_catchword(leaves: [Leaf], found: Break) -> Bool {
+  leaves.find_where(leaf => leaf.has_scan(found.from)) is some(at)
+    and links_around(leaves, at, at + 1).has(:differs)
+}
+
+// Returns a break for each gathering with a surplus, and then those of them that don't have to wait
+// for one of the `proposals` or the `open` breaks.
+pub fn find_surpluses(
+  gatherings: [Gathering],
+  leaves: [Leaf],
+  breaks: [Break],
+  proposals: [Proposal],
+  open: [Break],
+) -> (List<Break>, List<Break>) {
+  claim every found in result.0 { found.kind == :long_gathering }
+  claim every found in result.1 {
+    found.kind == :long_gathering and is_drawn(gatherings, found)
+  }
+
+  claim every gathering in gatherings {
+    if gathering.basis == :overfull and proposals.is_empty() and open.is_empty() {
+      result.1.any(it => gathering.has_break(it))
+        or breaks.any(it => it.kind != :seen_twice and gathering.has_break(it))
+    }
+  }
+
+  var all = List<Break>(), due = List<Break>()
+  for at, gathering in gatherings {
+    if not has_surplus(gathering, leaves, breaks) { continue }
+    found = surplus_of(gathering)
+    proof held_scans_are_drawn(gatherings, at, found.from)
+    proof held_scans_are_drawn(gatherings, at, found.to)
+    all.push(found)
+    if not is_unsettled(gathering, leaves, proposals, open) { due.push(found) }
+  }
+
+  (all, due)
+}
+
+fn surplus_of(gathering: Gathering) -> Break {
+  claim result.kind == :long_gathering and gathering.has_break(result)
+
+  [from, .., to] = gathering.slots.flat_map(slot => slot.scans())
+    else panic("an overfull gathering has several scans")
+
+  Break { kind: :long_gathering, from, to }
+}
+
+// A repair in the gathering, or a catchword that fails at either end, may yet change its count.
+fn is_unsettled(
+  gathering: Gathering,
+  leaves: [Leaf],
+  proposals: [Proposal],
+  open: [Break],
+) -> Bool {
+  proposals.any(proposal => proposal.seams.any(seam => is_beside(gathering, leaves, seam)))
+    or open.any(it => {
+      gathering.holds(it.from) != gathering.holds(it.to) and is_at_failing_catchword(leaves, it)
+    })
+}
+
+fn is_beside(gathering: Gathering, leaves: [Leaf], seam: Int) -> Bool {
+  [seam - 1, seam].any(at => leaves.get(at) is some(leaf) and gathering.holds(leaf.name()))
+}
