@@ -1,5 +1,5 @@
 // Leaves that were skipped, and then scanned at the end of the job.
-import test_tabs { css, open_tab, role }
+import test_tabs { BrowserTab, css, open_tab, role }
 import ./breaks { Kind }
 import ./cataloger { add_scan, agree, cases, open_list, order, rescans }
 import ./gaps { Finding, Verdict }
@@ -52,6 +52,31 @@ test "two leaves at the end are both moved, and no verdict is proposed first" wi
   agree(tab)
   expect cases(tab) == [] and rescans(tab) == []
   expect order(tab) == "001 002 015 016 003 004 005 006 013 014 007 008 009 010 011 012"
+}
+
+// Agrees to whichever case is first, until none is left, and returns their labels.
+fn agree_to_all(tab: BrowserTab) -> List<Text> {
+  var labels = List<Text>()
+  while cases(tab).first() is some(case) {
+    labels.push(case.cut(':').0)
+    agree(tab)
+  }
+
+  labels
+}
+
+test "two neighbors that were caught up in the wrong order are moved into their gap"
+    with test_tabs {
+  tab = open_list(scanned("1*3 2 5 6. 4 3", each(Habit.every_page, :bare_backs)))
+  expect agree_to_all(tab) == ["Misplaced leaf"]
+  expect order(tab) == "001 002 003 004 011 012 009 010 005 006 007 008" and rescans(tab) == []
+}
+
+test "so are three" with test_tabs {
+  tab = open_list(scanned("1*4 2 6 7 8. 5 3 4", each(Habit.every_page, :bare_backs)))
+  expect agree_to_all(tab) == ["Misplaced leaf"]
+  expect order(tab) == "001 002 003 004 013 014 015 016 011 012 005 006 007 008 009 010"
+  expect rescans(tab) == []
 }
 
 type Inner = Int where 2 <= it <= 23
