@@ -1,4 +1,5 @@
 // Leaves that were skipped, and then scanned at the end of the job.
+import random { Rng }
 import test_tabs { BrowserTab, css, open_tab, role }
 import ./breaks { Kind }
 import ./cataloger { add_scan, agree, cases, open_list, order, rescans }
@@ -7,6 +8,7 @@ import ./manuscript { Judgment, Manuscript }
 import ./notation { Habit, listed, scanned, typed, whole }
 import ./reports { rescan_list }
 import ./review { review }
+import ./scans { Scan }
 import ./typed_list { read_list }
 
 test "a leaf that's added after the colophon is moved into its judged gap" with test_tabs {
@@ -168,4 +170,68 @@ test "a move that was declined isn't proposed again, while the others are made" 
   expect checked.queue == []
   expect checked.in_force.count(judgment => judgment.ruling is :accepted(_)) == late.size - 1
   expect refused.steps is [:move(name, _, _)] and checked.book.reading[23].name() == name
+}
+
+// Some leaves, most of them neighbors, in any order.
+fn any_leaves(edit rng: Rng) -> List<Int> {
+  share = rng.choice([0.2, 0.5, 0.8]) else 0.5
+  var late = all_leaves[1..23].filter(_ => rng.chance(share))
+  rng.shuffle(edit late)
+  late
+}
+
+fn without_colophon(take manuscript: Manuscript) -> Manuscript {
+  at = manuscript.scans.position_of("24b") else panic("it's in the list")
+  manuscript.correct(at, Scan { ..manuscript.scans.all[at], catchword: "more" })
+  manuscript
+}
+
+test "whichever leaves are at the end, in any order, each gap gets its own in one move" (
+  seed: u32,
+  verdicts: List<Verdict?>,
+  has_blank: Bool,
+  has_colophon: Bool,
+  habit: Habit,
+) {
+  var rng = random.new(seed)
+  late = any_leaves(edit rng)
+  var manuscript = caught_up(late, verdicts, has_blank, habit)
+  if not has_colophon { manuscript = without_colophon(manuscript) }
+  gaps = late.count(number => not late.has(number - 1))
+  for turn in 0..gaps {
+    queue = review(manuscript).queue
+    moves = queue.filter(case => case.advice is :repair(_))
+    expect moves.size == gaps - turn
+
+    // Only the end of the text is left to be asked about.
+    expect queue.all(
+      case => moves.has(case)
+        or (not has_colophon and case.first.from == "24b")
+        or case.first.kind == :long_gathering
+    )
+    case = rng.choice(moves) else panic("there's a move for each gap")
+    manuscript.judgments.push(Judgment { ruling: case.advised() })
+  }
+
+  checked = review(manuscript)
+  expect checked.book.reading[..24].map(leaf => Text(leaf.name())) == all_leaves.map(it => "{it}a")
+  expect rescan_list(checked) == []
+}
+
+test "if a gap's leaves are declined, it isn't filled later, while the other gaps are" (
+  seed: u32,
+  habit: Habit,
+) {
+  var rng = random.new(seed)
+  var late: List<Int> = [3, 4, 7, 8, 11, 14, 15]
+  rng.shuffle(edit late)
+  var manuscript = caught_up(late, [], false, habit)
+  :accepted(refused) = review(manuscript).queue[0].advised() else panic("only moves are proposed")
+  manuscript.judgments.push(Judgment { ruling: :declined(refused) })
+  while review(manuscript).queue.first() is some(case) {
+    manuscript.judgments.push(Judgment { ruling: case.advised() })
+  }
+
+  expect review(manuscript).book.reading[..22].map(leaf => Text(leaf.name()))
+    == all_leaves.filter(it => it is not 3 | 4).map(it => "{it}a")
 }
