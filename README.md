@@ -54,6 +54,7 @@ one manuscript at a time, so save your work to a file before starting another. `
 | Pages whose words are on other scans too | Set the repeat aside, or keep it in place of the first |
 | Catchwords that would agree if leaves were turned, moved or exchanged | That repair, even if its breaks were judged before it came to light |
 | A whole leaf that fits just one gap on both sides, even a gap that's been judged | Move it there, unless that move was declined |
+| Leaves at the end that together fill just one gap on both sides, in whatever order they were scanned | The same, in one case |
 | A gap whose leaf is joined to one that was scanned | A skipped leaf |
 | Gaps that take both halves of a sheet, or one between two complete gatherings | An old loss |
 | A break between the two sides of a leaf, or a side with no scan | A scanning slip |
@@ -107,6 +108,9 @@ The brief left these open, and they were decided as follows.
   before the gap is judged, or at the very start of the book, **Sheets** has to be moved to them.
 - A leaf that joins on to both of its neighbors isn't moved to a gap that it happens to fit, unless
   it's among the leaves that are being moved from the end.
+- Leaves are at the end if they follow the last leaf that has words but no catchword on its back. If the
+  text breaks off instead, they follow the last catchword that leads nowhere. They aren't moved together
+  while one of them is joined to a neighbor that fits no gap.
 - A leaf with no flaw of its own is only turned if that joins it to a neighbor.
 - Leaves that are shuffled, so that no one move mends two catchwords, are put in order in one case.
   That takes a catchword at each join, and a leaf that's in its place on either side of them.

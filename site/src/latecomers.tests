@@ -1,11 +1,13 @@
 // Leaves that were skipped, and then scanned at the end of the job.
 import random { Rng }
 import test_tabs { BrowserTab, css, open_tab, role }
+import ./book { Book, Step }
 import ./breaks { Kind }
 import ./cataloger { add_scan, agree, cases, open_list, order, rescans }
 import ./gaps { Finding, Verdict }
 import ./manuscript { Judgment, Manuscript }
 import ./notation { Habit, listed, scanned, typed, whole }
+import ./repair { Repair }
 import ./reports { rescan_list }
 import ./review { review }
 import ./scans { Scan }
@@ -234,4 +236,47 @@ test "if a gap's leaves are declined, it isn't filled later, while the other gap
 
   expect review(manuscript).book.reading[..22].map(leaf => Text(leaf.name()))
     == all_leaves.filter(it => it is not 3 | 4).map(it => "{it}a")
+}
+
+fn moves_for(list: Str, judgments: [Judgment] = []) -> List<List<Step>> {
+  queue = review(Manuscript { title: "", scans: read_list(list).scans, judgments }).queue
+  queue.filter(case => case.advice is :repair(_)).map(case => case.advised().steps())
+}
+
+test "a declined gap isn't offered all the leaves that were scanned between its own" {
+  list = scanned("1 2 5 6 9 10. 3 7 8 4")
+  [refused, other] = moves_for(list) else panic("there are two gaps")
+  declined = Judgment { ruling: :declined(Repair { fault: :misplaced, steps: refused }) }
+  expect moves_for(list, [declined]) == [other]
+}
+
+test "a last leaf that was scanned too soon is the one that moves, unless that's declined" {
+  repair = Repair { fault: :misplaced, steps: [:move("005", "005", "011")] }
+  expect moves_for(scanned("1 2 6. 3 4 5")) == [repair.steps]
+  expect moves_for(scanned("1 2 6. 3 4 5"), [Judgment { ruling: :declined(repair) }]) == []
+}
+
+test "a gap gets all of its leaves, though they open with the same word" {
+  list = scanned("1 2 6 7. 5 3 4").replace("w3a", "said").replace("w5a", "said")
+  expect moves_for(list) == [[:move("011", "013", "003"), :move("009", "009", "013")]]
+}
+
+test "two gaps that open with the same word each get their own leaves" {
+  list = scanned("1 4 7 8. 6 3 5 2").replace("w2a", "said").replace("w5a", "said")
+  expect moves_for(list) == [
+    [:move("015", "015", "001"), :move("011", "011", "015")],
+    [:move("013", "013", "003"), :move("009", "009", "013")],
+  ]
+}
+
+test "leaves that fit two gaps, or fit on one side, or are in the text, aren't moved together" {
+  two_gaps = scanned("1 4 5 8 9. 3 2").replace("w6a", "w2a").replace("w8a", "w4a")
+  expect find_latecomers(Book(read_list(two_gaps).scans).reading) == []
+  expect moves_for(scanned("1 5 6. 3 2")) == []
+  expect moves_for(scanned("1 4. 5 6 7 8 9").replace("w2a", "w6a").replace("w4a", "w8a")) == []
+}
+
+test "a leaf that fits on one side doesn't keep others from their gap" {
+  expect moves_for(scanned("1 4 5 8 9. 3 2 6"))
+    == [[:move("013", "013", "001"), :move("011", "011", "013")]]
 }

@@ -3,6 +3,7 @@ import ./book { Book, Step, leaf_names_differ }
 import ./breaks { Break, break_at_seam, flaws_in, is_at }
 import ./extra_copies { find_extra_copies }
 import ./gatherings { Count }
+import ./latecomers { find_latecomers, was_declined }
 import ./leaves { Leaf }
 import ./progress { is_better, is_progress }
 import ./repair { Candidate, Repair }
@@ -10,8 +11,8 @@ import ./repairing { repaired }
 import ./repeats { are_all_spare, fewer_steps_lose_no_words, find_repeats, loses_no_words }
 import ./strays { Filler, find_fillers, find_misplaced, find_reversed }
 
-// A repair, with the breaks that it would undo and the seams that it would cut. If it moves a leaf
-// into the one gap that fits it, it `fills` that gap.
+// A repair, with the breaks that it would undo and the seams that it would cut. If it moves leaves
+// into the one gap that fits them, it `fills` that gap.
 pub data Proposal { repair: Repair, breaks: List<Break>, seams: List<Int>, fills: Break? }
 
 // The repair can be carried out, and leaves the book better, or at least no worse if it fills a
@@ -48,8 +49,18 @@ pub fn propose(book: Book, declined: [Repair], counts: [Count] = []) -> List<Pro
 
   leaves = book.reading
   repeats = find_repeats(leaves, counts)
-  fillers = choose_fillers(leaves, declined, repeats)
-  candidates = repeats + find_reversed(leaves) + find_misplaced(leaves)
+  late = find_latecomers(leaves)
+  fillers = choose_fillers(
+    leaves,
+    late.filter(it => not was_declined(leaves, it, declined)),
+    declined,
+    repeats,
+  )
+
+  // Late leaves that were declined mustn't come back as part of another move.
+  refused_gaps = late.filter(it => was_declined(leaves, it, declined)).map(it => it.gap)
+  moves = find_misplaced(leaves).filter(it => not it.seams.any(seam => refused_gaps.has(seam)))
+  candidates = repeats + find_reversed(leaves) + moves
   merits = candidates.map(it => (it.breaks_mended(leaves), it.links_gained(leaves)))
   var taken = Set<Int>(), spares = List<Step>()
   var chosen = fillers.filter_map(it => proposing(book, it.move, break_at_seam(leaves, it.gap)))
@@ -120,18 +131,26 @@ fn proposing(book: Book, candidate: Candidate, fills: Break?) -> Proposal? {
 
 // Leaves that were scanned one after another may each go to a gap of their own, so fillers can
 // share the seams that they leave. But no gap is filled twice, or loses a leaf at its side. Later
-// leaves have the first claim, since an earlier one may seem to fit the gap between two of them.
-fn choose_fillers(leaves: [Leaf], declined: [Repair], repeats: [Candidate]) -> List<Filler> {
+// leaves have the first claim, since an earlier one may seem to fit the gap between two of them,
+// and before them come the `late` ones that fill a gap together.
+fn choose_fillers(
+  leaves: [Leaf],
+  late: [Filler],
+  declined: [Repair],
+  repeats: [Candidate],
+) -> List<Filler> {
+  proved require every it in late { it.move.sets_nothing_aside() }
   claim every it in result { it.move.sets_nothing_aside() }
 
-  var cut = Set<Int>(), filled = Set<Int>(), chosen = List<Filler>()
-  for filler in find_fillers(leaves) {
-    if declined.has(filler.move.repair) { continue }
+  var cut = Set<Int>(), filled = Set<Int>(), moved = Set<Int>(), chosen = List<Filler>()
+  for filler in late + find_fillers(leaves) {
+    if declined.has(filler.move.repair) or filler.leaves.any(at => moved.has(at)) { continue }
     if cut.has(filler.gap) or filler.move.seams.any(seam => filled.has(seam)) { continue }
 
     // A stray copy of a leaf makes a false gap, which that leaf's own neighbor fits.
     if filler.is_joined and repeats.any(it => it.seams.has(filler.gap)) { continue }
     for seam in filler.move.seams { cut.add(seam) }
+    for at in filler.leaves { moved.add(at) }
 
     filled.add(filler.gap)
     chosen.push(filler)
@@ -142,8 +161,12 @@ fn choose_fillers(leaves: [Leaf], declined: [Repair], repeats: [Candidate]) -> L
 
 // Setting a neighbor aside doesn't change where a filler belongs.
 fn is_in_the_way(candidate: Candidate, filler: Filler) -> Bool {
-  if candidate.repair.fault == :repeated and filler.move.repair.steps is [:move(moved, _, _)] {
-    return candidate.repair.steps.has(:set_aside(moved))
+  if candidate.repair.fault == :repeated {
+    return filler.move.repair.steps.any(step => {
+      step is :move(first, last, _)
+        and (candidate.repair.steps.has(:set_aside(first))
+          or candidate.repair.steps.has(:set_aside(last)))
+    })
   }
 
   candidate.seams.any(seam => filler.move.seams.has(seam))

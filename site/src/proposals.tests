@@ -138,7 +138,7 @@ test "every repair that's found can be carried out, and mends as many breaks as 
   var rng = random.new(seed)
   book = Book(manuscript_of(spoiled_book(edit rng, typist)).scans)
   leaves = book.reading
-  fillers = find_fillers(leaves).map(filler => filler.move)
+  fillers = (find_latecomers(leaves) + find_fillers(leaves)).map(filler => filler.move)
   for candidate in find_repeats(leaves) + find_reversed(leaves) + find_misplaced(leaves) + fillers {
     next = book.after(candidate.repair.steps) else panic("a repair is unusable")
     repeated = candidate.breaks(leaves).count(it => it.kind == :seen_twice)

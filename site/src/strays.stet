@@ -49,7 +49,7 @@ fn is_loose_at(leaves: [Leaf], at: Int) -> Bool {
 }
 
 // The seams where the text isn't known to run on, which are the only places for a stray leaf.
-fn loose_seams(leaves: [Leaf]) -> List<Int> {
+pub fn loose_seams(leaves: [Leaf]) -> List<Int> {
   List.filled_by(leaves.size + 1, at => at).filter(at => link(leaves, at - 1, at) != :agrees)
 }
 
@@ -101,12 +101,13 @@ fn is_convincing(leaves: [Leaf], candidate: Candidate, links_needed: Int) -> Boo
   candidate.links_gained(leaves) >= links_needed and candidate.breaks_mended(leaves) > 0
 }
 
-// A whole leaf that fits just one gap, on both sides. `is_joined` if the text also runs into it or
-// on from it where it stands.
-pub data Filler { gap: Int, is_joined: Bool, move: Candidate } where move.repair.fault == :misplaced
+// Whole leaves that together fit just one gap, on both sides. `is_joined` if the text also runs
+// into them or on from them where they stand.
+pub data Filler { gap: Int, leaves: List<Int>, is_joined: Bool, move: Candidate }
+  where move.repair.fault == :misplaced
 
-// Works back from the end of the book. A leaf that's joined to both of its neighbors is in its
-// place, unless all the leaves after it are fillers too.
+// Finds single leaves, working back from the end of the book. A leaf that's joined to both of its
+// neighbors is in its place, unless all the leaves after it are fillers too.
 pub fn find_fillers(leaves: [Leaf]) -> List<Filler> {
   claim every it in result { it.move.sets_nothing_aside() }
 
@@ -123,7 +124,7 @@ pub fn find_fillers(leaves: [Leaf]) -> List<Filler> {
     if joins == 2 and at + 1 + found.size < leaves.size { continue }
     cuts = [gap, at, at + 1].sorted()
     move = moving(leaves, cuts[0], cuts[1], cuts[2])
-    found.push(Filler { gap, is_joined: joins > 0, move })
+    found.push(Filler { gap, leaves: [at], is_joined: joins > 0, move })
   }
 
   found
@@ -230,7 +231,7 @@ fn places_that_fit(leaves: [Leaf]) -> Map<Int, List<Int>> {
 }
 
 // The stretches on either side of `middle` change places. It's the shorter that's said to move.
-fn moving(leaves: [Leaf], start: Int, middle: Int, end: Int) -> Candidate {
+pub fn moving(leaves: [Leaf], start: Int, middle: Int, end: Int) -> Candidate {
   step: Step = if middle - start < end - middle {
     :move(leaves[start].name(), leaves[middle - 1].name(), name_at(leaves, end - 1))
   } else {
