@@ -34,6 +34,22 @@ test "after a complete gathering a rescan is proposed, but nothing may be missin
   expect cases(tab) == [] and rescans(tab) == []
 }
 
+test "a booklet that's half scanned is one rescan, of the leaves after the last" with test_tabs {
+  tab = open_list(scanned("1*2 2"))
+  expect cases(tab) == ["Skipped leaf: after 004"]
+  expect drawn(tab) == "001 002 003 004 absent absent"
+  agree(tab)
+  expect cases(tab) == []
+  expect rescans(tab) == ["Both sides of leaves 3 and 4 of gathering 1|after 004|w3a|"]
+}
+
+test "so is one that lacks its last two leaves of six" with test_tabs {
+  tab = open_list(scanned("1*3 2 3 4"))
+  expect cases(tab) == ["Skipped leaf: after 008"]
+  agree(tab)
+  expect rescans(tab) == ["Both sides of leaves 5 and 6 of gathering 1|after 008|w5a|"]
+}
+
 test "the last leaf can be half of a lost sheet" with test_tabs {
   tab = open_list(scanned("1*2 2 3 4 6*2 7"))
   expect cases(tab) == ["Lost sheet: between 008 and 009", "Lost sheet: after 012"]
