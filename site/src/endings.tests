@@ -80,14 +80,14 @@ test "a last catchword isn't taken for a misspelling of its own page's first wor
 }
 
 type Few = Int where 1 <= it <= 4
-type Leaves = Int where 0 <= it <= 20
+type Leaves = Int where 1 <= it <= 28
 
 test "wherever the scans stop, a rescan is proposed, and the gathering's last leaves are absent" (
   sheets: Few,
-  more_leaves: Leaves,
+  count: Leaves,
   habit: Habit,
 ) {
-  (size, count) = (2 * sheets, 2 * sheets + more_leaves)
+  size = 2 * sheets
   leaves = List.filled_by(count, at => "{at + 1}{if at % size == 0 { "*{sheets}" } else { "" }}")
   scans = read_list(scanned(leaves.join(" "), habit)).scans
   checked = review(Manuscript { title: "", scans })
