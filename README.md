@@ -103,6 +103,9 @@ The brief left these open, and they were decided as follows.
   until the pages between them are inserted. If **Sheets** is on the side b, each is drawn and
   counted in its own gathering, unless the earlier one is complete without its scan. Where the side
   a has no catchword, that mark shows the skipped opening if the earlier gathering comes up short.
+- If a book's only gathering ends on a catchword and has no other gap, its absent leaves come after the
+  last scan, and a rescan is proposed. A side with no scan isn't such a gap, nor is a catchword that's
+  put down to spelling or judged "Nothing missing".
 - If a gathering's first leaves were skipped, **Sheets** can stay where it was typed. Once they fill
   that gap, the gathering starts with those that the one before has no room for. If they're inserted
   before the gap is judged, or at the very start of the book, **Sheets** has to be moved to them.

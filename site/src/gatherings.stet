@@ -458,8 +458,11 @@ fn edge_openings(
     return [Opening { before: count, gap: short }]
   }
 
+  // A booklet whose only gap is at its end hasn't lost its first leaves as well.
+  stops_early =
+    stretch.end == leaves.size and gaps.size == 1 and gap_at_end(leaves, gaps) is not none
   var openings = List<Opening>()
-  if stretch.start == 0 { openings.push(Opening { before: 0, gap: short }) }
+  if stretch.start == 0 and not stops_early { openings.push(Opening { before: 0, gap: short }) }
   if stretch.end == leaves.size {
     if gap_at_end(leaves, gaps) is none { openings.push(Opening { before: count, gap: none }) }
   } else if break_at_seam(leaves, stretch.end) is some(gap) and gaps.has(gap) {
