@@ -57,3 +57,79 @@ test "a first visit opens on the sample, and saves nothing" {
   tab = open_tab("/")
   expect cases(tab).size == 8 and not tab.is_visible(notice) and saved_in(tab) is none
 }
+
+type Damage = cut_short(u8) | emptied | name_twice | from_a_later_page
+type Deed = agree | undo | redo | retitle | save_form | start_sample | reload
+
+fn damaged(text: Str, damage: Damage) -> Text {
+  match damage {
+    :cut_short(count) => text[..text.size - 1 - count]
+    :emptied => ""
+    :name_twice => text.replace(`"002"`, `"001"`)
+    :from_a_later_page => text.replace("between_leaves", "under_a_stain")
+  }
+}
+
+// Does whatever of it the page allows, but never agrees to replace anything.
+fn attempt(tab: BrowserTab, deed: Deed) {
+  if deed == :save_form and tab.is_visible("Save") { tab.click("Save") }
+  if tab.count(css("dialog")) > 0 { tab.press("escape") }
+  match deed {
+    :agree => tab.press("y")
+    :undo => tab.press("ctrl+z")
+    :redo => tab.press("ctrl+shift+z")
+    :retitle => if tab.is_visible("Title") {
+      tab.type("Title", "Adab 71")
+      tab.press("enter")
+    }
+    :save_form => {}
+    :start_sample => {
+      tab.click("More")
+      tab.click("Start the sample afresh")
+    }
+    :reload => tab.reload()
+  }
+
+  wait(1s)
+}
+
+// The damage comes from another tab, perhaps while a form is open in this one.
+test "however and whenever the saved work is damaged, nothing but agreeing overwrites it" (
+  damage: Damage,
+  has_form_open: Bool,
+  deeds: List<Deed>,
+) {
+  set_time_limit(120s)
+  tab = open_list(scanned("1*3 2 4 6."))
+  agree(tab)
+  if has_form_open {
+    tab.click("Correct 005")
+    tab.type("Catchword", "other")
+  }
+
+  text = damaged(saved_in(tab) else panic("the work was saved"), damage)
+  tab.store(:local, "manuscript", text)
+  for deed in deeds.first_items(4) + [Deed.agree] {
+    attempt(tab, deed)
+    expect saved_in(tab) == text
+  }
+
+  expect tab.is_visible(notice)
+}
+
+test "a yes only replaces what it was asked about" {
+  (tab, cut) = open_cut_work()
+  tab.click("Start the sample instead")
+  tab.store(:local, "manuscript", cut + "more")
+  tab.click("Replace it")
+  expect saved_in(tab) == cut + "more"
+}
+
+test "and a yes about work that could be read doesn't replace work that can't" {
+  tab = open_list(scanned("1 3."))
+  tab.click("More")
+  tab.click("Start the sample afresh")
+  tab.store(:local, "manuscript", "\{")
+  tab.click("Replace it")
+  expect saved_in(tab) == "\{" and tab.is_visible(notice)
+}
