@@ -23,7 +23,7 @@ The brief doesn't settle these, and each can give a wrong result. They're for th
    is proposed for that leaf until one is put back.
 3. **Should unfinished typing be saved?** A note before its judgment, or a list before it's checked, is
    lost on a reload, and opening a file replaces that list. A browser that's killed can lose the last
-   minute's work, and saved work that can't be read gives way to the sample without a word.
+   minute's work.
 
 ## Using it
 
@@ -46,6 +46,9 @@ Under **Breaks**, agree with each proposal or give another verdict, with a note 
 judgment can be reopened. Under **Reading order**, a leaf can be turned, moved or set aside by hand.
 Both results download as CSV, and new scans can be inserted from the **Rescan list**. The page keeps
 one manuscript at a time, so save your work to a file before starting another. `?` lists the keys.
+
+If the work that the browser has saved can't be read, the page says so and offers it for download as it
+is. Nothing can be judged or typed in until you agree to replace it.
 
 ## How it decides
 

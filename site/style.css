@@ -35,7 +35,7 @@ html, body { background: var(--desk); color: var(--ink) }
 .masthead h1::after { content: "؟"; margin-inline-start: 0.15em; color: var(--rescan) }
 .shelfmark { flex: 1 1 10rem; width: auto; min-width: 0; color: var(--faded-ink); text-align: left; text-overflow: ellipsis }
 .shelfmark:not(:hover, :focus) { border-color: transparent; background: none; box-shadow: none }
-.tools { display: flex; align-items: center; gap: 0.25rem }
+.tools { display: flex; align-items: center; gap: 0.25rem; margin-inline-start: auto }
 
 .contents { display: flex; flex-wrap: wrap; align-items: center; justify-content: space-between; gap: 0.25rem 1.5rem; margin-bottom: 0.75rem }
 .contents > [role="tablist"] { flex: none; max-width: 100% }
@@ -74,6 +74,8 @@ html, body { background: var(--desk); color: var(--ink) }
 
 .finished { place-items: center; padding-block: 2.5rem; text-align: center }
 .finished > svg { width: 3rem; height: 3rem; color: var(--calm) }
+.unreadable > svg { color: var(--rescan) }
+.unreadable p { max-width: 36rem }
 .collation { display: grid; grid-template-columns: repeat(auto-fit, minmax(min(100%, 22rem), 1fr)); gap: 1.5rem 3rem; width: 100%; margin-top: 1.25rem }
 .finished .row { justify-content: center }
 

@@ -8,12 +8,19 @@ import ./case_view { CaseView }
 import ./desk
 import ./diagram { Diagram }
 import ./help { HelpDialog }
+import ./list_form
 import ./masthead { Masthead }
 import ./overview { Overview }
 import ./queue_view { Queue }
 import ./report_views { ReadingOrder, RescanList }
 import ./scan_form { ScanDialog }
 import ./scans_view { Scans }
+import ./unreadable_work { UnreadableWork }
+
+// Work that can't be read is only replaced by the function that asks first. Every other save goes
+// through `write`, which leaves such work alone.
+claim never uses desk.replace_unreadable except [list_form.replace_if_confirmed]
+claim never uses Storage.set except [desk.replace_unreadable, desk.write]
 
 table Screen | label: Str {
   breaks     | "Breaks"
@@ -28,7 +35,8 @@ view Page() {
   var listener = shortcuts.Listener()
 
   fn hear(key: KeyEvent) {
-    commands = if @screen == :breaks { help.all_commands } else { help.page_commands }
+    shows_cases = @screen == :breaks and not desk.is_unreadable
+    commands = if shows_cases { help.all_commands } else { help.page_commands }
 
     command = @listener.press(key, commands) else return
 
@@ -38,38 +46,46 @@ view Page() {
 
   <div class="page" class.right-to-left={desk.is_right_to_left} on.keydown={hear(event)}>
     <Masthead on.start={@screen = :breaks}/>
-    <div class="contents">
-      <tabs.Tabs
-        id="screens"
-        aria-label="Screens"
-        items={Screen.all}
-        selected={@screen}
-        on.select={@screen = value}
-      >
-        view label(tab) {
-          {tab.label}
-          if count_on(tab) > 0 {
-            <span class="badge" aria-hidden="true">"{count_on(tab)}"</span>
-          }
-        }
-      </tabs.Tabs>
-      <Overview on.choose={@screen = :breaks}/>
-    </div>
-    <main>
-      <tabs.Panel id="screens">
-        match @screen {
-          :breaks => if desk.manuscript.scans.all.is_empty() { <NoScans/> } else { <Bench/> }
-          :order => <ReadingOrder/>
-          :rescans => <RescanList/>
-          :scans => <Scans/>
-        }
-      </tabs.Panel>
-    </main>
+    if desk.is_unreadable {
+      <main><UnreadableWork on.start={@screen = :breaks}/></main>
+    } else {
+      <Screens/>
+      <ScanDialog/>
+    }
     <HelpDialog/>
-    <ScanDialog/>
     <dialog.ConfirmDialog/>
     <tooltips.Tooltips/>
   </div>
+}
+
+view Screens() {
+  <div class="contents">
+    <tabs.Tabs
+      id="screens"
+      aria-label="Screens"
+      items={Screen.all}
+      selected={@screen}
+      on.select={@screen = value}
+    >
+      view label(tab) {
+        {tab.label}
+        if count_on(tab) > 0 {
+          <span class="badge" aria-hidden="true">"{count_on(tab)}"</span>
+        }
+      }
+    </tabs.Tabs>
+    <Overview on.choose={@screen = :breaks}/>
+  </div>
+  <main>
+    <tabs.Panel id="screens">
+      match @screen {
+        :breaks => if desk.manuscript.scans.all.is_empty() { <NoScans/> } else { <Bench/> }
+        :order => <ReadingOrder/>
+        :rescans => <RescanList/>
+        :scans => <Scans/>
+      }
+    </tabs.Panel>
+  </main>
 }
 
 fn count_on(tab: Screen) -> Int {

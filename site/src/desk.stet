@@ -11,6 +11,8 @@ import ./review { Case }
 import ./sample { sample }
 import ./scans { Mistake, Scan }
 
+const storage_key = "manuscript"
+
 var history = undo.History<Manuscript>.new(max_steps: 200)
 var position = 0
 
@@ -18,8 +20,10 @@ var position = 0
 var drafts = Map<Break, Text>()
 
 // Undo would erase another tab's work, so the history ends whenever that tab saves.
-live store = storage.slot("manuscript", sample(), on.outside_change: @history.clear())
+live store = storage.slot(storage_key, sample(), on.outside_change: @history.clear())
 
+// While this is so, `manuscript` only stands in for what's saved, and nothing changes it.
+pub live is_unreadable = @store.is_unreadable
 pub live manuscript = @store.value
 pub live checked = review.review(@manuscript)
 pub live queue = @checked.queue
@@ -76,6 +80,18 @@ pub fn reopen(judgment: Judgment) {
   }
 }
 
+pub fn unreadable_text() -> Text? {
+  if @is_unreadable { Storage.get(:local, storage_key) } else { none }
+}
+
+// The key is removed first, since the slot wouldn't save a manuscript that equals its stand-in.
+pub fn replace_unreadable(next: Manuscript) {
+  _ = Storage.set(:local, storage_key, none)
+  @store.read_again()
+  start(next)
+  @history.clear()
+}
+
 pub fn start(next: Manuscript) {
   save(next)
   @position = 0
@@ -127,12 +143,16 @@ pub fn redo_change() {
 fn save(next: Manuscript) {
   if next == @manuscript { return }
   @history.record(@manuscript)
-  @store.set(next)
+  write(next)
+}
+
+fn write(version: Manuscript) {
+  if not @is_unreadable { @store.set(version) }
 }
 
 fn travel_to(version: Manuscript) {
   earlier = copy @queue
-  @store.set(version)
+  write(version)
   go_to_new_case(earlier)
 }
 

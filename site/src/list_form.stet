@@ -89,6 +89,20 @@ fn read_file(file: File) -> Text? {
 // The page keeps one manuscript at a time. Returns false if the cataloger would rather keep this
 // one.
 pub fn replace_if_confirmed(manuscript: Manuscript) -> Bool {
+  if desk.unreadable_text() is some(unread) {
+    is_sure = await dialog.confirm(
+      "Replace the saved work that can't be read?",
+      detail: "To keep it, download it first.",
+      accept: "Replace it",
+      is_destructive: true,
+    )
+
+    // Another tab may have saved something else while the question was open.
+    if not is_sure or desk.unreadable_text() != unread { return false }
+    desk.replace_unreadable(manuscript)
+    return true
+  }
+
   if desk.has_own_work {
     detail = "This page keeps one manuscript at a time. To keep this one, save it to a file first."
     is_sure = await dialog.confirm(
@@ -97,7 +111,7 @@ pub fn replace_if_confirmed(manuscript: Manuscript) -> Bool {
       accept: "Replace it",
       is_destructive: true,
     )
-    if not is_sure { return false }
+    if not is_sure or desk.is_unreadable { return false }
   }
 
   desk.start(manuscript)

@@ -19,14 +19,16 @@ pub view Masthead(on.start) {
 
   <header class="masthead">
     <h1>"Is a Leaf Missing"</h1>
-    <input
-      class="shelfmark"
-      aria-label="Title"
-      placeholder="Untitled manuscript"
-      dir="auto"
-      value={desk.manuscript.title}
-      on.change={desk.rename(value)}
-    />
+    if not desk.is_unreadable {
+      <input
+        class="shelfmark"
+        aria-label="Title"
+        placeholder="Untitled manuscript"
+        dir="auto"
+        value={desk.manuscript.title}
+        on.change={desk.rename(value)}
+      />
+    }
     <div class="tools">
       <button
         class="ghost icon"
@@ -59,9 +61,11 @@ pub view Masthead(on.start) {
       </button>
       <menus.Menu class="ghost icon" aria-label="More">
         view label() { <Icon name={icons.ellipsis}/> }
-        <menus.MenuItem on.click={download("work.json", json.encode(desk.manuscript))}>
-          "Save this work to a file"
-        </menus.MenuItem>
+        if not desk.is_unreadable {
+          <menus.MenuItem on.click={download("work.json", json.encode(desk.manuscript))}>
+            "Save this work to a file"
+          </menus.MenuItem>
+        }
         <menus.MenuItem on.click={load_sample()}>"Start the sample afresh"</menus.MenuItem>
       </menus.Menu>
     </div>

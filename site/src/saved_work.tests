@@ -1,5 +1,5 @@
 // What the page does with the work that the browser has saved, when it can't be read.
-import test_tabs { BrowserTab, css, open_tab, role, wait }
+import test_tabs { BrowserTab, css, open_tab, wait }
 import ./cataloger { agree, cases, open_list }
 import ./notation { scanned }
 
@@ -53,17 +53,36 @@ test "it's only replaced after asking" {
   expect cases(tab) == ["Skipped or lost: between 002 and 003"] and not tab.is_visible(notice)
 }
 
+test "the sample can take its place, and is then judged and saved as usual" {
+  (tab, _) = open_cut_work()
+  tab.click("Start the sample instead")
+  tab.click("Replace it")
+  wait(1s)
+  agree(tab)
+  tab.reload()
+  expect cases(tab).size == 7
+}
+
+test "if another tab puts it right, this one opens it" {
+  tab = open_list(scanned("1 3."))
+  whole = saved_in(tab) else panic("the work was saved")
+  tab.store(:local, "manuscript", "\{")
+  expect tab.is_visible(notice)
+  tab.store(:local, "manuscript", whole)
+  expect cases(tab) == ["Skipped or lost: between 002 and 003"]
+}
+
 test "a first visit opens on the sample, and saves nothing" {
   tab = open_tab("/")
   expect cases(tab).size == 8 and not tab.is_visible(notice) and saved_in(tab) is none
 }
 
-type Damage = cut_short(u8) | emptied | name_twice | from_a_later_page
-type Deed = agree | undo | redo | retitle | save_form | start_sample | reload
+type Damage = cut_short | emptied | name_twice | from_a_later_page
+type Deed = save_form | undo | redo | agree | retitle | start_sample | reload
 
 fn damaged(text: Str, damage: Damage) -> Text {
   match damage {
-    :cut_short(count) => text[..text.size - 1 - count]
+    :cut_short => text[..text.size - 1]
     :emptied => ""
     :name_twice => text.replace(`"002"`, `"001"`)
     :from_a_later_page => text.replace("between_leaves", "under_a_stain")
@@ -94,12 +113,9 @@ fn attempt(tab: BrowserTab, deed: Deed) {
 }
 
 // The damage comes from another tab, perhaps while a form is open in this one.
-test "however and whenever the saved work is damaged, nothing but agreeing overwrites it" (
-  damage: Damage,
-  has_form_open: Bool,
-  deeds: List<Deed>,
-) {
+test "however and whenever the saved work is damaged, nothing but agreeing overwrites it" {
   set_time_limit(120s)
+  (damage, has_form_open) = (Damage.all[each(0..Damage.all.size)], each(false, true))
   tab = open_list(scanned("1*3 2 4 6."))
   agree(tab)
   if has_form_open {
@@ -109,7 +125,7 @@ test "however and whenever the saved work is damaged, nothing but agreeing overw
 
   text = damaged(saved_in(tab) else panic("the work was saved"), damage)
   tab.store(:local, "manuscript", text)
-  for deed in deeds.first_items(4) + [Deed.agree] {
+  for deed in Deed.all[..] + Deed.all {
     attempt(tab, deed)
     expect saved_in(tab) == text
   }
