@@ -1,6 +1,6 @@
 // What becomes of the judgments when the list of scans changes under them.
 import random { Rng }
-import test_tabs { role }
+import test_tabs { BrowserTab, css, role, wait }
 import ./cataloger { add_scan, agree, cases, open_list, order, rescans }
 import ./focus { pages_of }
 import ./likely_books { Typist, manuscript_of, spoiled_book }
@@ -53,6 +53,26 @@ test "a back that was moved by hand stays there when its front is rescanned" wit
   add_scan(tab, "3", "", "")
   tab.click("Close")
   expect order(tab) == "3 4 1 2 5 6"
+}
+
+fn move_by_hand(tab: BrowserTab, scan: Str, after: Str) {
+  tab.click(role(:tab, "Reading order"))
+  tab.click("Rearrange {scan}")
+  tab.type("Or move it", after)
+  tab.press("enter")
+  tab.click("Move")
+  wait(1s)
+}
+
+test "reopening the first of two identical moves leaves the last" with test_tabs {
+  tab = open_list(scanned("1*2 2 3 4."))
+  for after in ["006", "008", "006"] { move_by_hand(tab, "003", after) }
+
+  tab.click(role(:tab, "Breaks"))
+  tab.click(css(".judged li:first-child button"))
+  expect tab.texts(css(".judged small"))
+    == ["put 003–004 after 007–008", "put 003–004 after 005–006"]
+  expect order(tab) == "001 002 005 006 003 004 007 008"
 }
 
 // Agrees with some cases, declines some repairs, and rearranges some leaves by hand.
