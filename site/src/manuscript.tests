@@ -1,6 +1,6 @@
 // What becomes of the judgments when the list of scans changes under them.
 import random { Rng }
-import test_tabs { BrowserTab, css, role, wait }
+import test_tabs { BrowserTab, css, open_blank_tab, role, wait }
 import ./cataloger { add_scan, agree, cases, open_list, order, rescans }
 import ./focus { pages_of }
 import ./likely_books { Typist, manuscript_of, spoiled_book }
@@ -73,6 +73,23 @@ test "reopening the first of two identical moves leaves the last" with test_tabs
   expect tab.texts(css(".judged small"))
     == ["put 003–004 after 007–008", "put 003–004 after 005–006"]
   expect order(tab) == "001 002 005 006 003 004 007 008"
+}
+
+// Each judgment has a twin, and those about the scan "gone" have lapsed, so they aren't listed.
+test "Reopen takes away the judgment that was chosen, and no other" with test_tabs {
+  kinds: List<Step> = [:turn("gone"), :turn("1a"), :move("2a", "2a", "3a"), :move("2a", "2a", none)]
+  judgments = (kinds + kinds).map(step => Judgment { ruling: :by_hand(step) })
+  manuscript = Manuscript { title: "", scans: listed(whole("1 2 3 4.")), judgments }
+  tab = open_blank_tab()
+  tab.store(:local, "manuscript", json.encode(manuscript))
+  tab.visit("/")
+  for row, at in [1, 2, 3, 5, 6, 7] {
+    tab.click(css(".judged li:nth-child({row + 1}) button"))
+    left = Manuscript { ..manuscript, judgments: judgments[..at] + judgments[at + 1..] }
+    expect tab.stored(:local, "manuscript") == json.encode(left)
+    wait(1s)
+    tab.click("Undo")
+  }
 }
 
 // Agrees with some cases, declines some repairs, and rearranges some leaves by hand.
