@@ -64,15 +64,15 @@ fn record(judgment: Judgment) {
 
 // Reopens whichever judgment set this leaf aside.
 pub fn put_back(leaf: Str) {
-  judgment =
-    @checked.in_force.first_where(it => it.ruling.steps().has(:set_aside(leaf))) else return
-  reopen(copy judgment)
+  reopen(@checked.in_force.find_where(it => it.ruling.steps().has(:set_aside(leaf))) else return)
 }
 
-pub fn reopen(judgment: Judgment) {
+// `row` is a position among the judgments that are in force.
+pub fn reopen(row: Size) {
+  judgment = copy @checked.in_force[row]
   earlier = copy @queue
   var next = copy @manuscript
-  next.reopen(judgment)
+  next.reopen(@checked.positions[row])
   save(next)
   go_to_new_case(earlier)
   if not judgment.note.is_empty() and @current is some(case) and not earlier.has(case) {

@@ -94,9 +94,7 @@ fn make(edit manuscript: Manuscript, change: Change) {
         and keeping_other_copies(checked.book, proposal.repair) is some(other) {
       agree_to(edit manuscript, :accepted(other))
     }
-    :reopen(at) => if manuscript.judgments.get(at % 4) is some(judgment) {
-      manuscript.reopen(copy judgment)
-    }
+    :reopen(at) => if at % 4 < manuscript.judgments.size { manuscript.reopen(at % 4) }
     :remove(at) => if count > 0 { manuscript.scans.remove(at % count) }
     :retype(at, other) => if count > 0 {
       scan = Scan {

@@ -22,8 +22,13 @@ pub fn Ruling.steps(self) -> List<Step> {
   }
 }
 
-pub fn Manuscript.reopen(edit self, judgment: Judgment) {
-  if @judgments.find_last(judgment) is some(at) { _ = @judgments.remove(at) }
+// Two judgments can say the same, so one is known by its position.
+pub fn Manuscript.reopen(edit self, at: Size) {
+  require at < @judgments.size
+  claim @judgments == (old @judgments)[..at] + (old @judgments)[at + 1..]
+  claim @scans == old @scans
+
+  _ = @judgments.remove(at)
 }
 
 // The names of the scans that a ruling is about.

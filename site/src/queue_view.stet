@@ -28,13 +28,13 @@ pub view Queue() {
     if not desk.checked.in_force.is_empty() {
       <h2>"Judged"</h2>
       <ol class="judged">
-        for at, judgment in desk.checked.in_force key at { <Judged judgment={judgment}/> }
+        for at, judgment in desk.checked.in_force key at { <Judged judgment={judgment} on.reopen={desk.reopen(at)}/> }
       </ol>
     }
   </aside>
 }
 
-view Judged(judgment: Judgment) {
+view Judged(judgment: Judgment, on.reopen) {
   (heading, subject) = wording.describe_ruling(desk.checked.book.paired, judgment.ruling)
 
   <li class="entry tone-{wording.tone_of_ruling(judgment.ruling).name}">
@@ -45,7 +45,7 @@ view Judged(judgment: Judgment) {
       icon={icons.rotate_ccw}
       label="Reopen: {subject}"
       tip="Reopen"
-      on.click={desk.reopen(judgment)}
+      on.click={on.reopen()}
     />
   </li>
 }

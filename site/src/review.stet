@@ -38,11 +38,13 @@ pub fn Case.advised(self) -> Ruling {
 
 // `book` has only the repairs that were accepted. The gatherings are those of the book as it would
 // be with the proposed repairs too, since a repeated or misplaced leaf would spoil their counts.
+// `positions` says where each judgment that's in force is among the manuscript's.
 pub data Review {
   book: Book,
   gatherings: List<Gathering>,
   queue: List<Case>,
   in_force: List<Judgment>,
+  positions: List<Size>,
 }
 
 pub fn review(manuscript: Manuscript) -> Review {
@@ -82,6 +84,9 @@ pub fn review(manuscript: Manuscript) -> Review {
   }
 
   claim every judgment in result.in_force { manuscript.judgments.has(judgment) }
+
+  // Each is listed with a position of its own, by which it's reopened.
+  claim are_at(result.in_force, result.positions, manuscript.judgments)
 
   // It lapses once that break is gone. These three kinds can also be shown by a count of leaves.
   claim every judgment in result.in_force {
@@ -136,7 +141,7 @@ pub fn review(manuscript: Manuscript) -> Review {
     }
   }
 
-  (book, applied) = replay(manuscript)
+  (book, applied, applied_at) = replay(manuscript)
   breaks = find_breaks(book.reading)
   proof different_words_make_a_break(book.reading, breaks)
   counts = counts_of(book, breaks, manuscript.judgments)
@@ -154,12 +159,16 @@ pub fn review(manuscript: Manuscript) -> Review {
   queue = cases(book, gatherings, proposals, open + miscounts)
   prove proposals.is_empty() or queue.any(case => case.advice is :repair(_))
   standing = breaks + shortfalls + surpluses
-  Review {
-    book,
-    gatherings,
-    queue,
-    in_force: applied.filter(judgment => is_about(judgment, standing)),
-  }
+  in_force = applied.filter(judgment => is_about(judgment, standing))
+  positions = applied_at.filter(at => is_about(manuscript.judgments[at], standing))
+  proof filtering_keeps_positions(applied, applied_at, manuscript.judgments, standing)
+  Review { book, gatherings, queue, in_force, positions }
+}
+
+spec fn are_at(chosen: [Judgment], positions: [Size], all: [Judgment]) -> Bool {
+  positions.size == chosen.size
+    and (every index, at in positions { at < all.size and all[at] == chosen[index] })
+    and (every index in 1..positions.size { positions[index - 1] < positions[index] })
 }
 
 spec fn are_surpluses_judged(gatherings: [Gathering], judgments: [Judgment]) -> Bool {
@@ -195,10 +204,11 @@ spec fn is_aside_by_hand(judgments: [Judgment], leaf: Leaf) -> Bool {
   any judgment in judgments { judgment.ruling == :by_hand(:set_aside(leaf.name())) }
 }
 
-// Returns the book, and the judgments that could be applied to it. One whose leaves have gone, or
+// Returns the book, the judgments that could be applied to it, and their positions. One whose leaves have gone, or
 // a repeat whose other copy has, is passed over but not forgotten. It applies again if they come
 // back.
-fn replay(manuscript: Manuscript) -> (Book, List<Judgment>) {
+fn replay(manuscript: Manuscript) -> (Book, List<Judgment>, List<Size>) {
+  claim are_at(result.1, result.2, manuscript.judgments)
   claim scans_of(result.0.paired) == manuscript.scans.all
   claim if manuscript.judgments.is_empty() { result.0.reading == result.0.paired }
   claim has_words_of_repeats(result.0, result.1)
@@ -207,8 +217,9 @@ fn replay(manuscript: Manuscript) -> (Book, List<Judgment>) {
     judgment.ruling is not :settled(_) or result.1.has(judgment)
   }
 
-  var book = Book(manuscript.scans), applied = List<Judgment>()
-  for judgment in manuscript.judgments {
+  var book = Book(manuscript.scans), applied = List<Judgment>(), positions = List<Size>()
+  for at, judgment in manuscript.judgments {
+    invariant are_at(applied, positions, manuscript.judgments) and positions.all(it => it < at)
     invariant has_words_of_repeats(book, applied)
 
     spec before = book
@@ -220,9 +231,10 @@ fn replay(manuscript: Manuscript) -> (Book, List<Judgment>) {
 
     proof judgment_keeps_words(before, book, applied, judgment)
     applied.push(judgment)
+    positions.push(at)
   }
 
-  (book, applied)
+  (book, applied, positions)
 }
 
 pub fn finding_of(judgment: Judgment) -> Finding? {

@@ -35,7 +35,7 @@ test "the gap that a misplaced leaf leaves is part of its case" {
   manuscript.rule(review(manuscript).queue[0].advised())
   expect queue_of(manuscript) == []
   expect written(review(manuscript).book.reading).starts_with("1a 1b | 2a 2b | 3a")
-  manuscript.reopen(copy manuscript.judgments[0])
+  manuscript.reopen(0)
   expect queue_of(manuscript) == ["1b misplaced"]
 }
 

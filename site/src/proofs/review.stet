@@ -85,3 +85,15 @@ proof fn proposed_aside_is_spare(book: Book, proposals: [Proposal]) {
     if is_proposed_aside(proposals, leaf) { is_spare(book, leaf) }
   }
 }
+
+proof fn filtering_keeps_positions(chosen: [Judgment], positions: [Size], all: [Judgment], breaks: [Break]) {
+  require are_at(chosen, positions, all)
+
+  spec kept = positions.filter(at => is_about(all[at], breaks))
+  claim are_at(chosen.filter(it => is_about(it, breaks)), kept, all)
+  claim every at in kept { at <= positions[positions.size - 1] }
+
+  if chosen.size > 0 {
+    filtering_keeps_positions(chosen[..chosen.size - 1], positions[..chosen.size - 1], all, breaks)
+  }
+}
