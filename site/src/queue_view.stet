@@ -28,7 +28,9 @@ pub view Queue() {
     if not desk.checked.in_force.is_empty() {
       <h2>"Judged"</h2>
       <ol class="judged">
-        for at, judgment in desk.checked.in_force key at { <Judged judgment={judgment} on.reopen={desk.reopen(at)}/> }
+        for at, judgment in desk.checked.in_force key at {
+          <Judged judgment={judgment} on.reopen={desk.reopen(at)}/>
+        }
       </ol>
     }
   </aside>

@@ -27,6 +27,7 @@ pub fn find_repeats(leaves: [Leaf], counts: [Count] = []) -> List<Candidate> {
     for page in leaf.pages() { index.get_or_insert(index_key(page), []).push(at) }
   }
 
+  var needed = Map<Int, Bool>()
   has_loose_end = break_at_end(leaves) is not none
   for start in reverse 0..leaves.size {
     invariant every it in found { it.undoes_spares(leaves) }
@@ -36,7 +37,7 @@ pub fn find_repeats(leaves: [Leaf], counts: [Count] = []) -> List<Candidate> {
       or break_in_leaf(leaves, start) is not none
     may_follow_text = has_loose_end and break_at_end(leaves[..start]) is none
     if not is_suspect and not may_follow_text { continue }
-    reach = end_by_counts(leaves, counts, start, end_of_run(leaves, index, start))
+    reach = end_by_counts(edit needed, leaves, counts, start, end_of_run(leaves, index, start))
     end = end_of_evidence(leaves, index, start, reach)
     if end == start { continue }
     run = setting_aside(leaves, start, end)
@@ -100,11 +101,19 @@ fn past_chance_join(leaves: [Leaf], index: Index, start: Int, end: Int) -> Int {
 }
 
 // Cuts a run short before any leaf that its gathering needs, unless a catchword fails at the run,
-// as it does when the scanning goes back over several gatherings.
-fn end_by_counts(leaves: [Leaf], counts: [Count], start: Int, end: Int) -> Int {
+// as it does when the scanning goes back over several gatherings. Runs overlap, so `needed` keeps
+// the answers.
+fn end_by_counts(
+  edit needed: Map<Int, Bool>,
+  leaves: [Leaf],
+  counts: [Count],
+  start: Int,
+  end: Int,
+) -> Int {
   if links_around(leaves, start, end).has(:differs) { return end }
   for at in start..end {
-    if is_needed(leaves, counts, at) { return at }
+    if not needed.has(at) { needed[at] = is_needed(leaves, counts, at) }
+    if needed.get(at) == true { return at }
   }
 
   end

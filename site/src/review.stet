@@ -204,9 +204,9 @@ spec fn is_aside_by_hand(judgments: [Judgment], leaf: Leaf) -> Bool {
   any judgment in judgments { judgment.ruling == :by_hand(:set_aside(leaf.name())) }
 }
 
-// Returns the book, the judgments that could be applied to it, and their positions. One whose leaves have gone, or
-// a repeat whose other copy has, is passed over but not forgotten. It applies again if they come
-// back.
+// Returns the book, the judgments that could be applied to it, and their positions. One whose
+// leaves have gone, or a repeat whose other copy has, is passed over but not forgotten. It applies
+// again if they come back.
 fn replay(manuscript: Manuscript) -> (Book, List<Judgment>, List<Size>) {
   claim are_at(result.1, result.2, manuscript.judgments)
   claim scans_of(result.0.paired) == manuscript.scans.all

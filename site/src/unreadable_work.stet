@@ -1,6 +1,6 @@
 // What the page shows in place of a manuscript, while the one that's saved can't be read.
-import icons { Icon }
 import browser
+import icons { Icon }
 import ./desk
 import ./list_form { replace_if_confirmed }
 import ./sample { sample }
@@ -17,7 +17,9 @@ pub view UnreadableWork(on.start) {
       <button class="primary" on.click={download_as_it_is()}>
         <Icon name={icons.download}/>"Download it as it is"
       </button>
-      <button on.click={if await replace_if_confirmed(sample()) { await on.start() }}>"Start the sample instead"</button>
+      <button on.click={if await replace_if_confirmed(sample()) { await on.start() }}>
+        "Start the sample instead"
+      </button>
     </div>
   </section>
 }

@@ -86,7 +86,12 @@ proof fn proposed_aside_is_spare(book: Book, proposals: [Proposal]) {
   }
 }
 
-proof fn filtering_keeps_positions(chosen: [Judgment], positions: [Size], all: [Judgment], breaks: [Break]) {
+proof fn filtering_keeps_positions(
+  chosen: [Judgment],
+  positions: [Size],
+  all: [Judgment],
+  breaks: [Break],
+) {
   require are_at(chosen, positions, all)
 
   spec kept = positions.filter(at => is_about(all[at], breaks))
