@@ -1,11 +1,15 @@
 // Leaves that look alike in a gathering that has just its number of leaves.
 import random
 import test_tabs
-import ./breaks { Kind }
+import ./breaks { Break, Kind }
 import ./cataloger { agree, cases, open_list, order }
+import ./gaps { Finding }
 import ./likely_books { manuscript_of, sound_book, Typist }
+import ./manuscript { Judgment, Manuscript, Ruling }
 import ./notation { Habit, scanned }
+import ./repair { Repair }
 import ./review { review }
+import ./typed_list { read_list }
 
 const said_twice = """
   001|a|in||2
@@ -53,4 +57,14 @@ test "however alike its first words are, a full gathering has no repeat, even wi
   queue = review(manuscript_of(pages)).queue
   expect queue.map(case => case.first.kind) == if skips_a_back { [Kind.no_back] } else { [] }
   expect queue.all(case => case.advice is :judge(_))
+}
+
+test "what was judged about such leaves before stays in force" {
+  scans = read_list(said_twice).scans
+  repair = Repair { fault: :repeated, steps: [:set_aside("003")] }
+  finding = Finding { gap: Break { kind: :seen_twice, from: "003", to: "004" }, verdict: :skipped }
+  rulings =
+    each([Ruling.accepted(repair)].list(), [Ruling.declined(repair), :settled(finding)].list())
+  judgments = rulings.map(ruling => Judgment { ruling })
+  expect review(Manuscript { title: "", scans, judgments }).in_force == judgments
 }
