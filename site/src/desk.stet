@@ -31,8 +31,8 @@ pub live rescans = rescan_list(@checked)
 pub live marks = marks_of(@checked)
 pub live is_right_to_left = @checked.book.reads_right_to_left()
 pub live has_own_work = not @manuscript.scans.all.is_empty() and @manuscript.scans != sample().scans
-pub live can_undo = @history.can_undo()
-pub live can_redo = @history.can_redo()
+pub live can_undo = not @is_unreadable and @history.can_undo()
+pub live can_redo = not @is_unreadable and @history.can_redo()
 
 // When a case is judged, the next one takes its position.
 pub live current_position = min(@position, @queue.size - 1)
@@ -132,12 +132,12 @@ fn position_if_unchanged(shown: Scan) -> Size {
 
 pub fn undo_change() {
   var next = copy @manuscript
-  if @history.undo(edit next) { travel_to(next) }
+  if @can_undo and @history.undo(edit next) { travel_to(next) }
 }
 
 pub fn redo_change() {
   var next = copy @manuscript
-  if @history.redo(edit next) { travel_to(next) }
+  if @can_redo and @history.redo(edit next) { travel_to(next) }
 }
 
 fn save(next: Manuscript) {

@@ -67,7 +67,7 @@ test "if another tab puts it right, this one opens it" {
   tab = open_list(scanned("1 3."))
   whole = saved_in(tab) else panic("the work was saved")
   tab.store(:local, "manuscript", "\{")
-  expect tab.is_visible(notice)
+  expect tab.is_visible(notice) and tab.is_disabled("Undo")
   tab.store(:local, "manuscript", whole)
   expect cases(tab) == ["Skipped or lost: between 002 and 003"]
 }
