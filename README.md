@@ -12,18 +12,27 @@ It's written in Stet, whose pages are experimental. It has only been tried in Ch
     stet prove          # proves the claims
     stet release        # writes the site to site/dist
 
-## Open questions
+## Limits
 
-The brief doesn't settle these, and each can give a wrong result. They're for the owner.
-
-1. **Should single pages that were rescanned at the end of the job join their leaves?** Sides are
-   paired by their places in the list, so a late side or opening stays apart, and is asked for again.
-   It has to be inserted at its gap. A late leaf that fits a gap on just one side stays apart too.
-2. **Should setting the kept copy aside by hand bring its repeat back?** Both stay aside, so a rescan
-   is proposed for that leaf until one is put back.
-3. **Should unfinished typing be saved?** A note before its judgment, or a list before it's checked, is
-   lost on a reload, and opening a file replaces that list. A browser that's killed can lose the last
-   minute's work.
+- **One opening word isn't enough for a repeat in a full gathering.** That's one with its sheets
+  typed, just its number of leaves, and no failing catchword in it or at either end. There it takes
+  a page on which two or more opening words are the same. So if one of its leaves was skipped and
+  another was scanned twice, and each page is typed with one word, both slips can go unseen. A run
+  of repeats that starts or ends at a failing catchword may still take in such a gathering.
+- **Elsewhere one word is enough for neighboring leaves,** so two real ones that are typed as just
+  قال can be proposed as a repeat.
+- **A failing catchword stands in for the count.** A gathering that has one inside it gets no case for
+  leaves too many, and a last gathering that has one in it or at either end gets none for being short.
+  That's so whatever the verdict on that catchword.
+- **Single pages that are rescanned at the end of the job don't join their leaves.** Sides are
+  paired by their places in the list, so a late side or opening stays apart, and is asked for again.
+  It has to be inserted at its gap.
+- **A late leaf that fits a gap on just one side stays apart** too.
+- **Setting the kept copy aside by hand doesn't bring its repeat back.** Both stay aside, so a
+  rescan is proposed for that leaf until one is put back.
+- **Unfinished typing isn't saved.** A note before its judgment, or a list before it's checked, is
+  lost on a reload, and opening a file replaces that list. A browser that's killed can lose the last
+  minute's work.
 
 ## Using it
 
@@ -47,8 +56,8 @@ judgment can be reopened. Under **Reading order**, a leaf can be turned, moved o
 Both results download as CSV, and new scans can be inserted from the **Rescan list**. The page keeps
 one manuscript at a time, so save your work to a file before starting another. `?` lists the keys.
 
-If the work that the browser has saved can't be read, the page says so and offers it for download as it
-is. Nothing can be judged or typed in until you agree to replace it.
+If the work that the browser has saved can't be read, the page says so and offers it for download as
+it is. Nothing can be judged or typed in until you agree to replace it.
 
 ## How it decides
 
@@ -80,21 +89,15 @@ catchword. One catchword can't show that a single back was scanned twice, so tha
 with no front. A scan with no words at all is never a repeat, but its leaf may be asked about.
 
 Where no catchword fails, a copy of any leaf is found if the two are typed alike, with opening words
-on both sides and at least two on the front. With less than that, it can go unseen. If no catchword
-calls for either, it's the later that's proposed as the repeat.
+on both sides and at least two on the front. With less than that, it can go unseen unless its
+gathering has leaves too many. If no catchword calls for either, it's the later that's proposed as
+the repeat.
 
-In a gathering that has just its number of leaves, and no failing catchword in it or at either end,
-one opening word isn't enough for a repeat. It takes a page on which two or more are the same. So if
-one leaf there was skipped and another was scanned twice, and each page is typed with one word, both
-slips go unseen. Elsewhere one word is enough for neighboring leaves, so two real ones that are typed
-as just قال can still be proposed as a repeat. A run of repeats that starts or ends at a failing
-catchword may take in a full gathering too.
-
-Where such a gathering has one or two leaves too many, one opening word is enough, wherever in it the
-copies are. If they don't account for all of the extra leaves, or the repeat is declined, there's one
-case about the count, which can't be an old loss. It waits until any repair in the gathering, and any
-catchword that fails at either end, has been judged. If a catchword fails inside the gathering, that's
-its only case, whatever the verdict. Three or more leaves too many mean that a mark was left out.
+Where a gathering has one or two leaves too many and no catchword fails, one opening word is enough,
+wherever in it the copies are. If they don't account for all of the extra leaves, or the repeat is
+declined, there's one case about the count, which can't be an old loss. It waits until any repair in
+the gathering, and any catchword that fails at either end, has been judged. Three or more leaves too
+many mean that a mark was left out.
 
 The brief left these open, and they were decided as follows.
 
@@ -106,17 +109,17 @@ The brief left these open, and they were decided as follows.
   until the pages between them are inserted. If **Sheets** is on the side b, each is drawn and
   counted in its own gathering, unless the earlier one is complete without its scan. Where the side
   a has no catchword, that mark shows the skipped opening if the earlier gathering comes up short.
-- If a book's only gathering ends on a catchword and has no other gap, its absent leaves come after the
-  last scan, and a rescan is proposed. A side with no scan isn't such a gap, nor is a catchword that's
-  put down to spelling or judged "Nothing missing".
+- If a book's only gathering ends on a catchword and has no other gap, its absent leaves come after
+  the last scan, and a rescan is proposed. A side with no scan isn't such a gap, nor is a catchword
+  that's put down to spelling or judged "Nothing missing".
 - If a gathering's first leaves were skipped, **Sheets** can stay where it was typed. Once they fill
   that gap, the gathering starts with those that the one before has no room for. If they're inserted
   before the gap is judged, or at the very start of the book, **Sheets** has to be moved to them.
 - A leaf that joins on to both of its neighbors isn't moved to a gap that it happens to fit, unless
   it's among the leaves that are being moved from the end.
-- Leaves are at the end if they follow the last leaf that has words but no catchword on its back. If the
-  text breaks off instead, they follow the last catchword that leads nowhere. They aren't moved together
-  while one of them is joined to a neighbor that fits no gap.
+- Leaves are at the end if they follow the last leaf that has words but no catchword on its back. If
+  the text breaks off instead, they follow the last catchword that leads nowhere. They aren't moved
+  together while one of them is joined to a neighbor that fits no gap.
 - A leaf with no flaw of its own is only turned if that joins it to a neighbor.
 - Leaves that are shuffled, so that no one move mends two catchwords, are put in order in one case.
   That takes a catchword at each join, and a leaf that's in its place on either side of them.
@@ -157,9 +160,9 @@ These are proved, for every list and every series of judgments.
   about that side. Nothing is rearranged before the first judgment. (breaks.stet, review.stet)
 - **A book doesn't end on a catchword unnoticed.** The queue is never empty while the last page of
   the reading order has a catchword, unless that break has been judged. (breaks.stet, review.stet)
-- **Leaves too many don't go unnoticed.** The queue is never empty while a gathering is drawn with more
-  leaves than its sheets can hold, unless a break in it has a verdict. That it's drawn so whenever it
-  has one or two too many is only tested. (review.stet, surplus.stet)
+- **Leaves too many don't go unnoticed.** The queue is never empty while a gathering is drawn with
+  more leaves than its sheets can hold, unless a break in it has a verdict. That it's drawn so
+  whenever it has one or two too many is only tested. (review.stet, surplus.stet)
 - **Agreeing to a repeat never sets aside the only scan that has those words,** whichever copy is
   kept, and whatever is corrected, removed or reopened later. The reading order has a scan with the
   same catchword, and the same opening words as far as the shorter opening goes, unless the
@@ -177,9 +180,9 @@ These are proved, for every list and every series of judgments.
   show the book as proposed, so a repeat may have none while a repair is still to be judged. Every
   sheet has a slot for each half. Both scans of a break that's up for a verdict have a slot, and
   working out that verdict never panics. (gatherings.stet, gaps.stet, review.stet)
-- **An old loss** is never proposed or recorded for a break inside a leaf, a missing side or leaves too many, and
-  is only proposed between counted gatherings. Deciding which are counted is only tested.
-  (gaps.stet)
+- **An old loss** is never proposed or recorded for a break inside a leaf, a missing side or leaves
+  too many, and is only proposed between counted gatherings. Deciding which are counted is only
+  tested. (gaps.stet)
 - **The rescan list** has an entry for each standing verdict of "skipped", and no others. Each names
   its own gap, has that verdict's note and the words on either side, and inserts the new scans beside
   the gap's first scan in the typed list. If that leaf has been moved, they have to be moved after
@@ -187,18 +190,26 @@ These are proved, for every list and every series of judgments.
   has its break, and lapses when that's gone. That's only tested for a break that a gathering's count
   shows, and so is the lapsing of one inside a leaf. The list's order and its leaf numbers are only
   tested too. (reports.stet, review.stet)
+- **Reopen takes away the judgment that was chosen, and no other.** Each judgment in force is listed
+  with its own position, even if another says the same, and reopening removes just the one there.
+  That each button passes its own row is only tested. (review.stet, manuscript.stet)
 - **A new scan starts with no judgments,** and adding it drops none but those that had its name. That
   judgments follow a scan that's renamed is only tested. (manuscript.stet)
 
 Apart from the one about verdicts, these say nothing of a call that panics, and it's only tested that
 none does.
 
+**Saved work that can't be read is never overwritten until you agree.** The compiler checks that the
+page only saves through two functions. It's only tested that one leaves such work alone, and that
+the other follows a yes. (app.stet)
+
 The rest is only tested: which repair or verdict is proposed, where absent leaves are drawn, the CSV
 files, saving, undo, and all that's on the screen. Generated tests check that any one repeated,
 reversed or misplaced leaf in a sound book is put right, and that following the advice empties the
-queue for a jumbled list. They also stop the scans at any leaf, put any leaves at the end, shuffle
-the inner leaves, skip a gathering's first leaves, skip any opening that a catchword or a mark would
-show, and compare repeats with and without the backs' opening words.
+queue for a jumbled list. They also stop the scans at any leaf, put any leaves at the end in any
+order, add or copy leaves in a gathering, cut the last one short, shuffle the inner leaves, skip a
+gathering's first leaves, skip any opening that a catchword or a mark would show, and compare
+repeats with and without the backs' opening words.
 
 Others make up books in which four words open many pages and some cells are blank, and scan them
 with slips of ten kinds. A sound book has no cases. Where openings have a second word, the advice
@@ -209,10 +220,10 @@ has been tried on a real manuscript.
 ## The code
 
 In site/src, the rules have no vars or views. They build on each other in this order: `words`,
-`scans`, `typed_list`, `leaves`, `book`, `breaks`, then `repairing`, `progress`, `repeats`, `strays`
-and `proposals` for repairs, `gatherings`, `shortfall` and `gaps` for losses, and `review` and
-`reports`. Some of their lemmas are in site/src/proofs. The state is in `desk`, and the page starts
-in `app`.
+`scans`, `typed_list`, `leaves`, `book`, `breaks`, `repairing` and `progress`, then `shortfall`,
+`gatherings` and `gaps` for counts and losses, `repeats`, `extra_copies`, `strays`, `latecomers` and
+`proposals` for repairs, and `surplus`, `review` and `reports`. Some of their lemmas are in
+site/src/proofs. The state is in `desk`, and the page starts in `app`.
 
 It uses Stet's look, data_table, CodeField, uploads, undo, icons, dialog, tabs, menus, combobox,
 tooltips and shortcuts. These parts might have fitted, and were left.
