@@ -78,7 +78,6 @@ pub proof fn held_scans_are_drawn(gatherings: [Gathering], at: Int, scan: Text) 
   require 0 <= at < gatherings.size and gatherings[at].holds(scan)
   claim drawn_in(gatherings).has(scan)
 
-  prove gatherings == gatherings[..at] + [gatherings[at]] + gatherings[at + 1..]
   prove drawn_on(gatherings[at].slots).has(scan)
 }
 
