@@ -153,11 +153,14 @@ pub fn review(manuscript: Manuscript) -> Review {
   open = still_open(book.reading, breaks, counts, gatherings, manuscript.judgments)
   (surpluses, due) = find_surpluses(gatherings, book.reading, breaks, proposals, open)
   miscounts = (shortfalls + due).filter(found => verdict_on(manuscript.judgments, found) is none)
-  prove (open + miscounts).size > 0
-    or proposals.size > 0
-    or are_surpluses_judged(gatherings, manuscript.judgments)
-  queue = cases(book, gatherings, proposals, open + miscounts)
+  unjudged = open + miscounts
+  prove if unjudged.is_empty() and proposals.is_empty() {
+    are_surpluses_judged(gatherings, manuscript.judgments)
+  }
+
+  queue = cases(book, gatherings, proposals, unjudged)
   prove proposals.is_empty() or queue.any(case => case.advice is :repair(_))
+  prove if queue.is_empty() { unjudged.is_empty() and proposals.is_empty() }
   standing = breaks + shortfalls + surpluses
   in_force = applied.filter(judgment => is_about(judgment, standing))
   positions = applied_at.filter(at => is_about(manuscript.judgments[at], standing))
