@@ -21,9 +21,20 @@ It's written in Stet, whose pages are experimental. It has only been tried in Ch
   of repeats that starts or ends at a failing catchword may still take in such a gathering.
 - **Elsewhere one word is enough for neighboring leaves,** so two real ones that are typed as just
   قال can be proposed as a repeat.
-- **A failing catchword stands in for the count.** A gathering that has one inside it gets no case for
-  leaves too many, and a last gathering that has one in it or at either end gets none for being short.
-  That's so whatever the verdict on that catchword.
+- **A failing catchword stands in for the count,** unless it's put down to spelling or judged "Nothing
+  missing". A gathering that has one inside it gets no case for leaves too many, and a last gathering
+  that has one in it or at either end gets none for being short.
+- **Sparse numbers show that leaves are absent, but not where.** The link at which a jump is put, and
+  the leaves that are drawn as absent, are then guesses, so go by the rescan list's Folios. Every
+  failing catchword between the two numbers gets a rescan, even one at an old loss. A skipped leaf
+  and an extra one between the same two numbers cancel out, and the gap is then called an old loss.
+  A leaf with no number is never moved by the numbers.
+- **Numbers say nothing before the first of them or after the last.** So if a book's first leaves were
+  skipped, and the numbers run on from there, its first gathering's shortfall is called an old loss.
+- **Numbering that starts again is read as one series.** Where it falls back, verdicts are proposed as
+  if there were no numbers. A skipped leaf makes no jump if the other series has its number, and that
+  other leaf may be proposed for its place. A leaf whose number is in both series is never moved by
+  it. It's safest to type just one series.
 - **Single pages that are rescanned at the end of the job don't join their leaves.** Sides are
   paired by their places in the list, so a late side or opening stays apart, and is asked for again.
   It has to be inserted at its gap.
@@ -40,16 +51,20 @@ It opens on a made-up sample with eight cases. **Check your own list** takes a p
 UTF-8 file, with a line for each scan, in the order of scanning. Or start empty, and type the scans
 into a form.
 
-| Scan | Side | Opening words | Catchword | Sheets |
-|-|-|-|-|-|
-| 001 | a | بسم الله الرحمن | قَالَ | 5 |
-| 002 | b | قال دبشليم | اضرب | |
+| Scan | Side | Opening words | Catchword | Sheets | Folio |
+|-|-|-|-|-|-|
+| 001 | a | بسم الله الرحمن | قَالَ | 5 | ١ |
+| 002 | b | قال دبشليم | اضرب | | |
 
 - Cells are separated by tabs, bars, commas or semicolons. A side is a or b, r or v, أ or ب, or و
   or ظ. The words may be left blank. The first line may be a heading, with Side or الوجه in its
   second cell and no digit in its first.
 - **Sheets** goes on the first scan of each gathering, and is the number of folded sheets that it
-  was made of, from 1 to 12. Without it, breaks are still found, but no old loss is proposed.
+  was made of, from 1 to 12. Without it, breaks are still found, but only folio numbers can show an
+  old loss.
+- **Folio** is the number that's written on the leaf, from 1 to 9999 in any script's digits, or is
+  left blank. A leaf's number is the first that's typed on its scans. It's shown and downloaded as it
+  was typed, and each entry of the rescan list has the nearest numbers around its gap.
 
 Under **Breaks**, agree with each proposal or give another verdict, with a note if you like. Any
 judgment can be reopened. Under **Reading order**, a leaf can be turned, moved or set aside by hand.
@@ -76,9 +91,12 @@ it is. Nothing can be judged or typed in until you agree to replace it.
 | A short last gathering in which no catchword fails, but a link in it or into it can't be checked | A rescan, though the book may just end early |
 | One or two leaves too many for a gathering in which no catchword fails | The repeat, if that many are typed like others in it, or else nothing missing |
 
+In the last two rows, a catchword that's put down to spelling or judged "Nothing missing" counts as
+one that agrees.
+
 These are likelihoods, and a single leaf can be cut out too. Where a page has no catchword, a gap
-only shows if its gathering comes up short. The last screen says how many links could be checked.
-One repair can bring the next to light, so judge the repairs before the gaps.
+only shows if its gathering comes up short or the folio numbers jump. The last screen says how many
+links could be checked. One repair can bring the next to light, so judge the repairs before the gaps.
 
 A common word can fit by chance. A slip at such a word may go unseen, or get the wrong repair, and
 pages that are typed with just that word can look like repeats. Typing a few opening words helps.
@@ -86,7 +104,8 @@ pages that are typed with just that word can look like repeats. Typing a few ope
 A list may give only each front's opening words and each back's catchword. A leaf or an opening is
 then a repeat if both of its scans match, the front by its opening words and the back by its
 catchword. One catchword can't show that a single back was scanned twice, so that's queued as a back
-with no front. A scan with no words at all is never a repeat, but its leaf may be asked about.
+with no front. A scan with no words at all is only a repeat if folio numbers show it, but its leaf may
+be asked about.
 
 Where no catchword fails, a copy of any leaf is found if the two are typed alike, with opening words
 on both sides and at least two on the front. With less than that, it can go unseen unless its
@@ -98,6 +117,35 @@ wherever in it the copies are. If they don't account for all of the extra leaves
 declined, there's one case about the count, which can't be an old loss. It waits until any repair in
 the gathering, and any catchword that fails at either end, has been judged. Three or more leaves too
 many mean that a mark was left out.
+
+### Folio numbers
+
+Each numbered leaf is compared with the next numbered one in the reading order. The numbers *run on*
+if they rise by just as much as the leaves do. They *jump* if they rise by more, and some number
+between them is on no leaf of that order. These rows outrank the table above.
+
+| What it sees | What it proposes |
+|-|-|
+| A gap between leaves, where the numbers run on | An old loss in place of a rescan, even with no sheets typed |
+| A short gathering, with numbers that run on through it and into the next | An old loss |
+| A failing catchword where they jump, unless it's put down to spelling | A rescan, even for a whole sheet or gathering |
+| A jump with no such catchword | A rescan, at the last link between the two numbered scans that can't be checked |
+| The same, where every link could be checked | Nothing missing, just before the second leaf |
+| Neighboring leaves with the same number and the same words, even one | A repeat. If their backs have no opening words, the earlier is set aside |
+| A whole leaf whose number is out of order, and on no other leaf | Move it to where that number belongs, unless that leaves more flaws |
+
+- A gathering gets no second case for leaves that a jump accounts for. It does get one if it lacks
+  more than that, or once the jump is judged "Nothing missing".
+- Scans with different numbers are never taken for copies. A scan with no number of its own has its
+  leaf's, but only when it's compared with one that has its own. That's because an opening that's
+  scanned twice pairs a back with the next leaf's front.
+- The numbers that are out of order are the fewest without which the rest would rise. Among leaves
+  with no numbers, a leaf's place is counted from the nearest number on either side.
+- Repairs that the numbers call for come first in the queue, and jumps come last. While a repair is
+  waiting, the numbers only run on if they would after it too, and a jump in either order is enough
+  for a rescan at a failing catchword.
+
+### Other decisions
 
 The brief left these open, and they were decided as follows.
 
@@ -127,8 +175,8 @@ The brief left these open, and they were decided as follows.
 - A judgment lapses while its scans or its break are gone, and follows a scan that's renamed. A scan
   that's added has no judgments, even if it has the name of one that was removed. Undo keeps them.
 - A repeat lapses too, and comes back into the reading order, while the copy that was kept is
-  removed, or either is corrected so that their words differ. Setting that copy aside by hand is
-  taken as meant, and leaves both aside.
+  removed, or either is corrected so that their words or their numbers differ. Setting that copy
+  aside by hand is taken as meant, and leaves both aside.
 - With bare backs, two backs in a row may have the same catchword, and then a repeated opening
   can't be told from a repeated leaf. The earlier scans are set aside, which is right either way.
 - A repair is still proposed if it only uncovers as many flaws as it mends, in the cases listed
