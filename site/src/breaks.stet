@@ -45,22 +45,36 @@ pub fn break_at_end(leaves: [Leaf]) -> Break? {
 }
 
 // The links from scan to scan in some leaves, with those that lead into them and out of them. A
-// catchword on the book's last page fails.
-pub fn links_around(leaves: [Leaf], start: Int, end: Int) -> List<Match> {
+// catchword on the book's last page fails, and one at an `excused` break is taken to agree.
+pub fn links_around(leaves: [Leaf], start: Int, end: Int, excused: [Break] = []) -> List<Match> {
   var links = List<Match>()
   for at in start..=end {
     if leaves.get(at - 1)?.last_page() is some(before) {
       if leaves.get(at) is some(next) {
-        links.push(before.link_to(next.first_page()))
+        links.push(link_between(before, next.first_page(), excused))
       } else if not before.catchword.is_blank() {
-        links.push(:differs)
+        links.push(if is_excused(before, excused) { :agrees } else { :differs })
       }
     }
 
-    if at < end and leaves[at].second is not none { links.push(leaves[at].inner_link()) }
+    if at < end and leaves[at].second is not none {
+      links.push(link_between(leaves[at].first_page(), leaves[at].last_page(), excused))
+    }
   }
 
   links
+}
+
+// Beside a side with no scan, the break is about that side.
+fn link_between(from: Page, to: Page, excused: [Break]) -> Match {
+  link = from.link_to(to)
+  if link != :differs { return link }
+  no_front = Break { kind: :no_front, from: to.scan.name, to: to.scan.name }
+  if is_excused(from, excused) or excused.has(no_front) { :agrees } else { :differs }
+}
+
+fn is_excused(page: Page, excused: [Break]) -> Bool {
+  excused.any(it => it.from == page.scan.name and it.kind is not :no_front | :seen_twice)
 }
 
 pub fn break_in_leaf(leaves: [Leaf], at: Size) -> Break? {

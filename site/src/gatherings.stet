@@ -98,19 +98,39 @@ data Stretch { start: Int, end: Int, sheets: Sheets, is_marked: Bool }
 fn Stretch.room(self) -> Int { 2 * @sheets - (@end - @start) }
 
 // The leaves of a gathering that has its sheets typed, and no failing catchword in it or at either
-// end. It has `extra` leaves more than those sheets can hold.
+// end. It has `extra` leaves more than those sheets can hold. If it has too many, an excused
+// catchword inside it doesn't hide that.
 pub data Count { start: Int, end: Int, extra: Int }
 
 // Counts the book as it stands, since the counts help to decide which repairs are proposed.
-pub fn count_leaves(book: Book, gaps: Set<Break>, judged: [Break]) -> List<Count> {
+pub fn count_leaves(
+  book: Book,
+  gaps: Set<Break>,
+  judged: [Break],
+  excused: [Break],
+) -> List<Count> {
   stretches(book.reading, marks_in(book, gaps, judged))
-    .filter(it => it.is_marked and not links_around(book.reading, it.start, it.end).has(:differs))
+    .filter(it => it.is_marked and not has_failing_link(book.reading, it, excused))
     .map(it => Count { start: it.start, end: it.end, extra: -it.room() })
 }
 
+fn has_failing_link(leaves: [Leaf], stretch: Stretch, excused: [Break]) -> Bool {
+  own = leaves[stretch.start..stretch.end]
+  inside = excused.filter(it => {
+    stretch.room() < 0 and [it.from, it.to].all(scan => own.any(leaf => leaf.has_scan(scan)))
+  })
+
+  links_around(leaves, stretch.start, stretch.end, inside).has(:differs)
+}
+
 // `gaps` are the breaks at which leaves may be absent. The `judged` ones may have been filled
-// since.
-pub fn gather(book: Book, gaps: Set<Break>, judged: [Break] = []) -> List<Gathering> {
+// since, and nothing is absent at the `excused` ones.
+pub fn gather(
+  book: Book,
+  gaps: Set<Break>,
+  judged: [Break] = [],
+  excused: [Break] = [],
+) -> List<Gathering> {
   claim drawn_in(result) == names_in(book.reading)
 
   // The break at which a leaf is absent was either given, or is between two of the book's scans.
@@ -125,7 +145,7 @@ pub fn gather(book: Book, gaps: Set<Break>, judged: [Break] = []) -> List<Gather
 
     // A gap between two gatherings may already have been put down to the earlier one.
     is_start_explained = gatherings.last()?.slots.last() is some(:missing(_))
-    (basis, groups) = lay_out(leaves, stretch, gaps, is_start_explained)
+    (basis, groups) = lay_out(leaves, stretch, gaps, excused, is_start_explained)
     spec earlier = drawn_in(gatherings)
     for at, slots in groups {
       invariant drawn_in(gatherings) == earlier + groups[..at].flat_map(it => drawn_on(it))
@@ -317,6 +337,7 @@ fn lay_out(
   leaves: [Leaf],
   stretch: Stretch,
   gaps: Set<Break>,
+  excused: [Break],
   is_start_explained: Bool,
 ) -> (Basis, List<List<Slot>>) {
   require 0 <= stretch.start < stretch.end <= leaves.size
@@ -327,7 +348,9 @@ fn lay_out(
   (size, room) = (2 * stretch.sheets, stretch.room())
   if stretch.is_marked and room >= 0 {
     var (present, openings) = survey(leaves, stretch, gaps, room, is_start_explained)
-    openings.append(edge_openings(leaves, stretch, gaps, present.size, openings.is_empty()))
+    openings.append(
+      edge_openings(leaves, stretch, gaps, excused, present.size, openings.is_empty())
+    )
     openings.sort_by(opening => opening.before)
     return (:counted, [filled(present, openings, share_out(openings, present.size, size))])
   }
@@ -430,6 +453,7 @@ fn edge_openings(
   leaves: [Leaf],
   stretch: Stretch,
   gaps: Set<Break>,
+  excused: [Break],
   count: Int,
   has_no_gap: Bool,
 ) -> List<Opening> {
@@ -453,7 +477,7 @@ fn edge_openings(
     to: leaves[stretch.end - 1].last_page().scan.name,
   }
 
-  if stretch.end == leaves.size and could_hide_a_gap(leaves, stretch) {
+  if stretch.end == leaves.size and could_hide_a_gap(leaves, stretch, excused) {
     return [Opening { before: count, gap: short }]
   }
 
@@ -473,8 +497,8 @@ fn edge_openings(
   openings
 }
 
-fn could_hide_a_gap(leaves: [Leaf], stretch: Stretch) -> Bool {
-  links = links_around(leaves, stretch.start, stretch.end)
+fn could_hide_a_gap(leaves: [Leaf], stretch: Stretch, excused: [Break]) -> Bool {
+  links = links_around(leaves, stretch.start, stretch.end, excused)
   links.has(:unchecked) and not links.has(:differs)
 }
 

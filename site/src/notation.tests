@@ -78,6 +78,11 @@ pub fn scanned(notation: Str, habit: Habit = :every_page) -> Text {
   List.filled_by(lines.size, at => "{(at + 1).zero_pad(3)}|{lines[at]}").join("\n")
 }
 
+// Spells the word that opens a page, such as "w2a", with a hamza there but not in its catchword.
+pub fn misspelled(list: Str, word: Str) -> Text {
+  list.replace("a|{word}|", "a|إلى|").replace("|{word}|", "|الى|")
+}
+
 // Writes some leaves as in "1a 1b | 2a".
 pub fn written(leaves: [Leaf]) -> Text {
   leaves.map(leaf => leaf.pages().map(page => page.scan.name).join(" ")).join(" | ")

@@ -57,11 +57,14 @@ pub fn review(manuscript: Manuscript) -> Review {
   // A break leaves the queue only by being mended or judged, unless it's just that some words come
   // twice, and the count of leaves answers that.
   spec all_breaks = find_breaks(result.book.reading)
-  spec all_counts = counts_of(result.book, all_breaks, manuscript.judgments)
+  spec all_excused = excused_among(all_breaks, result.book.reading, manuscript.judgments)
+  spec all_counts = counts_of(result.book, all_breaks, all_excused, manuscript.judgments)
   claim every found in all_breaks {
     verdict_on(manuscript.judgments, found) is not none
       or result.queue.any(case => case.covers(found))
-      or is_left_to_count(found, result.book.reading, all_breaks, all_counts, result.gatherings)
+      or is_left_to_count(
+        found, result.book.reading, all_breaks, all_excused, all_counts, result.gatherings,
+      )
   }
 
   // So wherever a catchword isn't the next scan's opening, there's a case or a verdict.
@@ -144,14 +147,15 @@ pub fn review(manuscript: Manuscript) -> Review {
   (book, applied, applied_at) = replay(manuscript)
   breaks = find_breaks(book.reading)
   proof different_words_make_a_break(book.reading, breaks)
-  counts = counts_of(book, breaks, manuscript.judgments)
+  excused = excused_among(breaks, book.reading, manuscript.judgments)
+  counts = counts_of(book, breaks, excused, manuscript.judgments)
   proposals = propose(book, declined(applied), counts).filter(it => not it.breaks.is_empty())
   (gatherings, shortfalls) = gather_as_proposed(book, proposals, applied)
   proof drawn_unless_proposed(book, proposals, gatherings)
   proof drawn_breaks_are_in_the_book(book, proposals, gatherings)
   proof proposed_aside_is_spare(book, proposals)
-  open = still_open(book.reading, breaks, counts, gatherings, manuscript.judgments)
-  (surpluses, due) = find_surpluses(gatherings, book.reading, breaks, proposals, open)
+  open = still_open(book.reading, breaks, excused, counts, gatherings, manuscript.judgments)
+  (surpluses, due) = find_surpluses(gatherings, book.reading, breaks, excused, proposals, open)
   miscounts = (shortfalls + due).filter(found => verdict_on(manuscript.judgments, found) is none)
   unjudged = open + miscounts
   prove if unjudged.is_empty() and proposals.is_empty() {
@@ -281,13 +285,23 @@ fn gaps_among(breaks: [Break], leaves: [Leaf], judgments: [Judgment]) -> List<Br
   })
 }
 
-fn counts_of(book: Book, breaks: [Break], judgments: [Judgment]) -> List<Count> {
-  count_leaves(book, Set.of(gaps_among(breaks, book.reading, judgments)), judged_breaks(judgments))
+// The breaks that are put down to spelling, or judged to have nothing missing.
+fn excused_among(breaks: [Break], leaves: [Leaf], judgments: [Judgment]) -> List<Break> {
+  breaks.filter(found => {
+    if verdict_on(judgments, found) is some(verdict) { return verdict == :no_fault }
+    found.kind is :between_leaves | :within_leaf and is_misspelling(leaves, found)
+  })
+}
+
+fn counts_of(book: Book, breaks: [Break], excused: [Break], judgments: [Judgment]) -> List<Count> {
+  gaps = Set.of(gaps_among(breaks, book.reading, judgments))
+  count_leaves(book, gaps, judged_breaks(judgments), excused)
 }
 
 fn still_open(
   leaves: [Leaf],
   breaks: [Break],
+  excused: [Break],
   counts: [Count],
   gatherings: [Gathering],
   judgments: [Judgment],
@@ -296,12 +310,12 @@ fn still_open(
   claim every found in breaks {
     result.has(found)
       or verdict_on(judgments, found) is not none
-      or is_left_to_count(found, leaves, breaks, counts, gatherings)
+      or is_left_to_count(found, leaves, breaks, excused, counts, gatherings)
   }
 
   breaks.filter(found => {
     verdict_on(judgments, found) is none
-      and not is_left_to_count(found, leaves, breaks, counts, gatherings)
+      and not is_left_to_count(found, leaves, breaks, excused, counts, gatherings)
   })
 }
 
@@ -311,6 +325,7 @@ fn is_left_to_count(
   found: Break,
   leaves: [Leaf],
   breaks: [Break],
+  excused: [Break],
   counts: [Count],
   gatherings: [Gathering],
 ) -> Bool {
@@ -319,7 +334,7 @@ fn is_left_to_count(
   if found.kind != :seen_twice { return false }
   at = leaves.find_where(leaf => leaf.has_scan(found.from)) else panic("a break names its leaf")
   is_needed(leaves, counts, at)
-    or gatherings.any(it => it.has_break(found) and has_surplus(it, leaves, breaks))
+    or gatherings.any(it => it.has_break(found) and has_surplus(it, leaves, breaks, excused))
 }
 
 // Returns the gatherings, and the breaks that only their counts show.
@@ -333,13 +348,15 @@ fn gather_as_proposed(
   claim shows_as_proposed(drawn_in(result.0), book, proposals)
 
   proposed = as_proposed(book, proposals)
-  gaps = gaps_among(find_breaks(proposed.reading), proposed.reading, judgments)
+  breaks = find_breaks(proposed.reading)
+  gaps = gaps_among(breaks, proposed.reading, judgments)
+  excused = excused_among(breaks, proposed.reading, judgments)
   judged = judged_breaks(judgments)
-  var gatherings = gather(proposed, Set.of(gaps), judged)
+  var gatherings = gather(proposed, Set.of(gaps), judged, excused)
   at_marks = breaks_at_marks(proposed, shortfalls_of(gatherings), Set.of(gaps), judged)
   more_gaps = at_marks.filter(gap => verdict_on(judgments, gap) != Verdict.no_fault)
   if not more_gaps.is_empty() {
-    gatherings = gather(proposed, Set.of(gaps + more_gaps), judged)
+    gatherings = gather(proposed, Set.of(gaps + more_gaps), judged, excused)
   }
 
   shortfalls = at_marks + shortfalls_of(gatherings)

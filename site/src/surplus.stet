@@ -5,16 +5,19 @@ import ./gatherings { Gathering, drawn_in, held_scans_are_drawn }
 import ./leaves { Leaf }
 import ./proposals { Proposal }
 
-// One in which a catchword fails has a case already.
-pub fn has_surplus(gathering: Gathering, leaves: [Leaf], breaks: [Break]) -> Bool {
+// One in which a catchword fails has a case already, unless that break is `excused`.
+pub fn has_surplus(gathering: Gathering, leaves: [Leaf], breaks: [Break], excused: [Break]) -> Bool {
   gathering.basis == :overfull and not breaks.any(it => {
-    it.kind != :seen_twice and gathering.has_break(it) and is_at_failing_catchword(leaves, it)
+    it.kind != :seen_twice
+      and gathering.has_break(it)
+      and not excused.has(it)
+      and is_at_failing_catchword(leaves, it, excused)
   })
 }
 
-fn is_at_failing_catchword(leaves: [Leaf], found: Break) -> Bool {
+fn is_at_failing_catchword(leaves: [Leaf], found: Break, excused: [Break] = []) -> Bool {
   leaves.find_where(leaf => leaf.has_scan(found.from)) is some(at)
-    and links_around(leaves, at, at + 1).has(:differs)
+    and links_around(leaves, at, at + 1, excused).has(:differs)
 }
 
 // Returns a break for each gathering with a surplus, and then those of them that don't have to wait
@@ -23,6 +26,7 @@ pub fn find_surpluses(
   gatherings: [Gathering],
   leaves: [Leaf],
   breaks: [Break],
+  excused: [Break],
   proposals: [Proposal],
   open: [Break],
 ) -> (List<Break>, List<Break>) {
@@ -34,13 +38,13 @@ pub fn find_surpluses(
   claim every gathering in gatherings {
     if gathering.basis == :overfull and proposals.is_empty() and open.is_empty() {
       result.1.any(it => gathering.has_break(it))
-        or breaks.any(it => it.kind != :seen_twice and gathering.has_break(it))
+        or breaks.any(it => it.kind != :seen_twice and gathering.has_break(it) and not excused.has(it))
     }
   }
 
   var all = List<Break>(), due = List<Break>()
   for at, gathering in gatherings {
-    if not has_surplus(gathering, leaves, breaks) { continue }
+    if not has_surplus(gathering, leaves, breaks, excused) { continue }
     found = surplus_of(gathering)
     proof held_scans_are_drawn(gatherings, at, found.from)
     proof held_scans_are_drawn(gatherings, at, found.to)
