@@ -28,7 +28,7 @@ pub fn drawn(tab: BrowserTab) -> Text { tab.texts(css(".diagram .scan")).join(" 
 // The scans of the reading order.
 pub fn order(tab: BrowserTab) -> Text {
   tab.click(role(:tab, "Reading order"))
-  tab.texts(css(".order td bdi")).chunks(5).list().map(cells => cells[1]).join(" ")
+  tab.texts(css(".order td bdi")).chunks(6).list().map(cells => cells[1]).join(" ")
 }
 
 // Each entry of the rescan list, without its note.
@@ -38,10 +38,18 @@ pub fn rescans(tab: BrowserTab) -> List<Text> {
 }
 
 // Types a scan into the open form, which suggests its side.
-pub fn add_scan(tab: BrowserTab, name: Str, opening: Str, catchword: Str) {
+pub fn add_scan(tab: BrowserTab, name: Str, opening: Str, catchword: Str, folio: Str = "") {
   tab.type("Scan", name)
   tab.type("Opening words", opening)
   tab.type("Catchword", catchword)
+  tab.type("Folio", folio)
   tab.click("Add")
   wait(1s)
+}
+
+// The lines of the file that the open screen offers.
+pub fn download(tab: BrowserTab) -> List<Text> {
+  tab.click("Download")
+  file = tab.downloads().last() else panic("nothing was downloaded")
+  file.body.utf8_lossy().lines().map(line => Text(line))
 }

@@ -29,6 +29,7 @@ pub live checked = review.review(@manuscript)
 pub live queue = @checked.queue
 pub live rescans = rescan_list(@checked)
 pub live marks = marks_of(@checked)
+pub live numbered_scans = @manuscript.scans.all.filter(scan => scan.folio is not none)
 pub live is_right_to_left = @checked.book.reads_right_to_left()
 pub live has_own_work = not @manuscript.scans.all.is_empty() and @manuscript.scans != sample().scans
 pub live can_undo = not @is_unreadable and @history.can_undo()

@@ -9,6 +9,9 @@ pub data Shape { leaf_gap: F64, fold_gap: F64, tip: F64, inner_fold: F64 }
 
 const full_size = Shape { leaf_gap: 54.0, fold_gap: 12.0, tip: 50.0, inner_fold: 140.0 }
 
+// Folio numbers go above the names of the scans.
+const folio_room = 20.0
+
 // The innermost fold is at x = 0. The first leaf is on the side from which the book is read.
 fn tip_x(gathering: Gathering, slot: Int, shape: Shape) -> F64 {
   x = (F64(slot - gathering.sheets) + 0.5) * shape.leaf_gap
@@ -25,11 +28,12 @@ fn fold_y(gathering: Gathering, slot: Int, shape: Shape) -> F64 {
   shape.inner_fold + F64(depth) * shape.fold_gap
 }
 
-pub fn view_box(gathering: Gathering, shape: Shape) -> Text {
+pub fn view_box(gathering: Gathering, shape: Shape, headroom: F64 = 0.0) -> Text {
   last = gathering.slots.size - 1
   (first_x, last_x) = (tip_x(gathering, 0, shape), tip_x(gathering, last, shape))
   left = min(first_x, last_x) - shape.leaf_gap / 2.0
-  "{left} 0 {width_of(gathering, shape)} {fold_y(gathering, 0, shape) + shape.fold_gap}"
+  height = headroom + fold_y(gathering, 0, shape) + shape.fold_gap
+  "{left} {0.0 - headroom} {width_of(gathering, shape)} {height}"
 }
 
 pub fn width_of(gathering: Gathering, shape: Shape) -> F64 {
@@ -67,16 +71,19 @@ pub view LeafLine(gathering: Gathering, at: Int, shape: Shape, children: view())
 }
 
 pub view Diagram(gathering: Gathering) {
+  folios = gathering.slots.map(slot => folio_on(slot))
+  headroom = if folios.all(folio => folio is none) { 0.0 } else { folio_room }
+
   <figure class="diagram">
     <svg
-      viewBox={view_box(gathering, full_size)}
+      viewBox={view_box(gathering, full_size, headroom)}
       style.max-width="{width_of(gathering, full_size) * 1.15}px"
       role="img"
       aria-label={described(gathering)}
     >
       for at, slot in gathering.slots key at {
         <LeafLine gathering={gathering} at={at} shape={full_size}>
-          <Tip slot={slot} number={at + 1} x={tip_x(gathering, at, full_size)}/>
+          <Tip slot={slot} number={at + 1} folio={folios[at]} x={tip_x(gathering, at, full_size)}/>
         </LeafLine>
       }
       <line
@@ -89,7 +96,12 @@ pub view Diagram(gathering: Gathering) {
   </figure>
 }
 
-view Tip(slot: Slot, number: Int, x: F64) {
+fn folio_on(slot: Slot) -> Text? {
+  desk.numbered_scans.first_where(scan => slot.holds(scan.name))?.folio_cell()
+}
+
+view Tip(slot: Slot, number: Int, folio: Text?, x: F64) {
+  if folio is some(typed) { <text class="pencil" x={x} y="-5">"f. {typed}"</text> }
   match slot {
     :scanned(front, back) => {
       <text class="scan" x={x} y="13">{shortened(front)}</text>
@@ -125,6 +137,7 @@ fn described(gathering: Gathering) -> Text {
   for at, slot in gathering.slots {
     if slot is :missing(_) { text.add(" Leaf {at + 1} is absent.") }
     if presence_of(slot) == :one_side { text.add(" Leaf {at + 1} has only one side scanned.") }
+    if folio_on(slot) is some(typed) { text.add(" Leaf {at + 1} is folio {typed}.") }
   }
 
   text

@@ -11,7 +11,7 @@ import ./typed_list { BadLine, read_list }
 
 const max_file_size = 5_000_000
 const max_shown_mistakes = 4
-const example = "001 | a | بسم الله الرحمن | قال | 5\n002 | b | قال الملك | اضرب"
+const example = "001 | a | بسم الله الرحمن | قال | 5 | 1\n002 | b | قال الملك | اضرب"
 
 // These outlast the dialog, so that closing it by mistake doesn't lose a half-mended list.
 var title = ""
@@ -124,6 +124,8 @@ view Instructions() {
     <strong>"scan | side (a or b) | opening words | catchword"</strong>
     ". Where a gathering starts, add a fifth cell with its number of "
     <strong>"sheets"</strong>
+    ". If the leaf is numbered, add a sixth with its "
+    <strong>"folio"</strong>
     ". Tabs, commas and semicolons also separate cells."
   </p>
 }

@@ -78,6 +78,16 @@ pub fn scanned(notation: Str, habit: Habit = :every_page) -> Text {
   List.filled_by(lines.size, at => "{(at + 1).zero_pad(3)}|{lines[at]}").join("\n")
 }
 
+// Adds a Folio cell to the sides a of a `scanned` list, in turn. A "-" leaves one blank.
+pub fn with_folios(list: Str, folios: Str) -> Text {
+  var cells = folios.replace("-", "").split(' ').list().reversed(), lines = List<Text>()
+  for line in list.lines() {
+    lines.push(if line.contains("|a|") { "{line}|{cells.pop() else ""}" } else { Text(line) })
+  }
+
+  lines.join("\n")
+}
+
 // Spells the word that opens a page, such as "w2a", with a hamza there but not in its catchword.
 pub fn misspelled(list: Str, word: Str) -> Text {
   list.replace("a|{word}|", "a|إلى|").replace("|{word}|", "|الى|")

@@ -13,6 +13,7 @@ const line_columns: List<data_table.Column> = [
   column("opening", "Opening words", sortable: false, cell_class: "words"),
   column("catchword", "Catchword", sortable: false, cell_class: "words"),
   column("remark", "Remark", sortable: false),
+  column("folio", "Folio", sortable: false, width: 80),
   data_table.actions_column("Changes"),
 ]
 

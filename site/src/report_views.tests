@@ -33,7 +33,7 @@ test "following the advice gives the sample's true reading order" {
   expect tab.texts(css(".tally")) == ["58 scans: 56 in the reading order, and 2 set aside."]
   expect tab.count(css(".alert")) == 0
   expect tab.texts(css(".order .script"))[..2] == ["بسم الله الرحمن الرحيم", "قَالَ"]
-  expect tab.texts(css(".aside bdi:not(.script)")) == ["011", "Repeated leaf.", "012", ""]
+  expect tab.texts(css(".aside bdi:not(.script)")) == ["011", "Repeated leaf.", "", "012", "", ""]
 
   tab.click("Download")
   lines = downloaded(tab)
@@ -43,8 +43,8 @@ test "following the advice gives the sample's true reading order" {
     53, 54, 55, 56, 57, 58, 11, 12,
   ]
 
-  expect lines[4] == "2b,004,كان بأرض دستاوند,فَلَمَّا,Pages to rescan follow."
-  expect lines[16] == "8b,018,الناس من لا مروءة,لكل,An old loss follows."
+  expect lines[4] == "2b,004,كان بأرض دستاوند,فَلَمَّا,Pages to rescan follow.,"
+  expect lines[16] == "8b,018,الناس من لا مروءة,لكل,An old loss follows.,"
 }
 
 test "the rescan list has the skipped pages, and not the old losses" {

@@ -12,7 +12,7 @@ import ./scans { Scan }
 import ./wording { describe_ruling, place_of }
 
 // `page` counts the leaves that were scanned, as in "12b". `leaf` is the name of the scan's leaf.
-pub data Line { page: Text, scan: Text, opening: Text, catchword: Text, remark: Text, leaf: Text }
+pub data Line { page: Text, scan: Text, opening: Text, catchword: Text, remark: Text, folio: Text, leaf: Text }
 pub Line is fields.Fields
 
 // `insert_after` is the scan that the new ones should follow in the typed list.
@@ -28,8 +28,8 @@ pub data Rescan {
 pub Rescan is fields.Fields
 
 spec fn shows(lines: [Line], scans: [Scan]) -> Bool {
-  lines.map(line => (line.scan, line.opening, line.catchword))
-    == scans.map(scan => (scan.name, scan.opening, scan.catchword))
+  lines.map(line => (line.scan, line.opening, line.catchword, line.folio))
+    == scans.map(scan => (scan.name, scan.opening, scan.catchword, scan.folio_cell()))
 }
 
 pub fn reading_order(review: Review) -> List<Line> {
@@ -69,6 +69,7 @@ fn line_of(scan: Scan, leaf: Leaf, page: Str, remarks: Remarks) -> Line {
     opening: scan.opening,
     catchword: scan.catchword,
     remark: said.join(" "),
+    folio: scan.folio_cell(),
     leaf: leaf.name(),
   }
 }
@@ -275,13 +276,13 @@ const byte_order_mark = "\u{feff}"
 // The set-aside scans come last, so that the one file accounts for every scan.
 pub fn reading_order_csv(review: Review) -> Text {
   var sheet = csv.Writer.for_people(',')
-  sheet.write_row(["Page", "Scan", "Opening words", "Catchword", "Remark"])
+  sheet.write_row(["Page", "Scan", "Opening words", "Catchword", "Remark", "Folio"])
   for line in reading_order(review) {
-    sheet.write_row([line.page, line.scan, line.opening, line.catchword, line.remark])
+    sheet.write_row([line.page, line.scan, line.opening, line.catchword, line.remark, line.folio])
   }
 
   for line in set_aside(review) {
-    sheet.write_row(["set aside", line.scan, line.opening, line.catchword, line.remark])
+    sheet.write_row(["set aside", line.scan, line.opening, line.catchword, line.remark, line.folio])
   }
 
   byte_order_mark + sheet.take_text()

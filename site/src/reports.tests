@@ -60,10 +60,10 @@ test "a guessed gathering doesn't tell the scanner which leaf to fetch" {
 
 test "the file has the set-aside scans too, and nothing that a spreadsheet would run" {
   expect reading_order_csv(reviewed("1a 1b==2+2 1b'", [:by_hand(:set_aside("1b'"))])).lines() == [
-    "Page,Scan,Opening words,Catchword,Remark",
-    "1a,1a,p1a and so on,p1b,",
-    `"1b","1b","p1b and so on","'=2+2","Not yet judged."`,
-    "set aside,1b',p1b and so on,p2a,By hand.",
+    "Page,Scan,Opening words,Catchword,Remark,Folio",
+    "1a,1a,p1a and so on,p1b,,",
+    `"1b","1b","p1b and so on","'=2+2","Not yet judged.",""`,
+    "set aside,1b',p1b and so on,p2a,By hand.,",
   ]
 }
 

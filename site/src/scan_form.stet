@@ -34,10 +34,10 @@ pub view ScanDialog() {
 }
 
 // A scan as it stands in the form, where it may still be wrong.
-data Draft { name: Text, side: Side, opening: Text = "", catchword: Text = "", sheets: Text = "" }
+data Draft { name: Text, side: Side, opening: Text = "", catchword: Text = "", sheets: Text = "", folio: Text = "" }
 
 fn Draft.read(self) -> Scan {
-  read_scan([@name, @side.name, @opening, @catchword, @sheets])
+  read_scan([@name, @side.name, @opening, @catchword, @sheets, @folio])
 }
 
 view Correction(scan: Scan) {
@@ -47,6 +47,7 @@ view Correction(scan: Scan) {
     opening: scan.opening,
     catchword: scan.catchword,
     sheets: scan.sheets.map(count => "{count}") else "",
+    folio: scan.folio_cell(),
   }
 
   var problem = ""
@@ -140,9 +141,12 @@ view Fields(edit draft: Draft, problem: Str) {
     <input id="opening" class="script" dir="auto" autofocus value={edit @draft.opening}/>
   </label>
   <label>"Catchword" <input class="script" dir="auto" value={edit @draft.catchword}/></label>
-  <label>
-    "Sheets, if a gathering starts here"
-    <input inputmode="numeric" value={edit @draft.sheets}/>
-  </label>
+  <div class="pair">
+    <label>
+      "Sheets, if a gathering starts here"
+      <input inputmode="numeric" value={edit @draft.sheets}/>
+    </label>
+    <label>"Folio" <input inputmode="numeric" value={edit @draft.folio}/></label>
+  </div>
   if not problem.is_empty() { <p class="alert danger" role="alert">{problem}</p> }
 }

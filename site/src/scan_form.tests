@@ -84,7 +84,7 @@ test "a form that was left open doesn't write into the manuscript that another t
   tab.click("Save")
   expect tab.texts(role(:alert)) == ["002 has been changed in another tab."]
   other.click(role(:tab, "Scans"))
-  expect other.texts(css("td bdi"))[5..8] == ["002", "b", "قال دبشليم الملك"]
+  expect other.texts(css("td bdi"))[6..9] == ["002", "b", "قال دبشليم الملك"]
 }
 
 test "whatever another tab has corrected, neither Save nor Remove loses it" {
@@ -93,6 +93,7 @@ test "whatever another tab has corrected, neither Save nor Remove loses it" {
     ("Opening words", "كان"),
     ("Catchword", "ثم"),
     ("Sheets, if a gathering starts here", "3"),
+    ("Folio", "2"),
   )
 
   tab = open_tab("/")

@@ -2,6 +2,7 @@
 import json { Json }
 
 pub const max_sheets = 12
+pub const max_folio = 9999
 
 pub table Side | letter: Str {
   recto        | "a"
@@ -15,9 +16,24 @@ pub fn Side.other(self) -> Side {
 // How many folded sheets a gathering is made of.
 pub type Sheets = Int where 1 <= it <= max_sheets
 
+pub type FolioNumber = Int where 1 <= it <= max_folio
+
+// The number that's written on a leaf. It's shown as it was `typed`, in any script's digits.
+pub data Folio { number: FolioNumber, typed: Text }
+
 // `sheets` is given on the first scan of a gathering.
-pub data Scan { name: Text, side: Side, opening: Text, catchword: Text, sheets: Sheets? = none }
+pub data Scan {
+  name: Text,
+  side: Side,
+  opening: Text,
+  catchword: Text,
+  sheets: Sheets? = none,
+  folio: Folio? = none,
+}
+
 pub Scan is Json
+
+pub fn Scan.folio_cell(self) -> Text { @folio?.typed else "" }
 
 // Everything else refers to a scan by its name, so no two scans may share one.
 pub type ScanList { pub readonly all: List<Scan> }
@@ -40,6 +56,7 @@ pub type Mistake =
   | changed(Text)
   | unknown_side(Text)
   | unknown_sheets(Text)
+  | unknown_folio(Text)
   | too_few_cells
   | too_many_cells
   | stray_quote
@@ -52,8 +69,9 @@ pub fn Mistake.message(self) -> Text {
     :changed(name) => "{name} has been changed in another tab."
     :unknown_side(side) => "The side has to be a or b, not “{side}”."
     :unknown_sheets(sheets) => "A gathering has from 1 to {max_sheets} sheets, not “{sheets}”."
+    :unknown_folio(folio) => "A folio is a whole number from 1 to {max_folio}, not “{folio}”."
     :too_few_cells => "A line needs at least a scan and its side."
-    :too_many_cells => "There are more than five cells. Put quotes around any that has a comma."
+    :too_many_cells => "There are more than six cells. Put quotes around any that has a comma."
     :stray_quote => "A quotation mark is left open, or has words after it."
   }
 }

@@ -8,7 +8,7 @@ import ./report_views { Cell }
 import ./scan_form
 import ./scans { Scan }
 
-data Row { name: Text, side: Text, opening: Text, catchword: Text, gathering: Text }
+data Row { name: Text, side: Text, opening: Text, catchword: Text, gathering: Text, folio: Text }
 Row is fields.Fields
 
 const columns = [
@@ -17,6 +17,7 @@ const columns = [
   column("opening", "Opening words", sortable: false, cell_class: "words"),
   column("catchword", "Catchword", sortable: false, cell_class: "words"),
   column("gathering", "Starts a gathering of", sortable: false),
+  column("folio", "Folio", sortable: false, width: 80),
   data_table.actions_column("Changes", width: 96),
 ]
 
@@ -27,6 +28,7 @@ fn row_of(scan: Scan) -> Row {
     opening: scan.opening,
     catchword: scan.catchword,
     gathering: scan.sheets.map(count => Int(count).with_noun("sheet", "sheets")) else "",
+    folio: scan.folio_cell(),
   }
 }
 

@@ -8,9 +8,9 @@ test "the scans are listed as they were typed, whatever has been judged" {
   tab.click("Set the repeat aside")
   tab.click(role(:tab, "Scans"))
   cells = tab.texts(css("td bdi"))
-  expect cells[..5] == ["001", "a", "بسم الله الرحمن الرحيم", "قَالَ", "4 sheets"]
-  expect cells[5..10] == ["002", "b", "قال دبشليم الملك", "اضرب", ""]
-  expect cells[50] == "011"
+  expect cells[..6] == ["001", "a", "بسم الله الرحمن الرحيم", "قَالَ", "4 sheets", ""]
+  expect cells[6..12] == ["002", "b", "قال دبشليم الملك", "اضرب", "", ""]
+  expect cells[60] == "011"
 }
 
 test "a search finds words whatever their vowel marks" {

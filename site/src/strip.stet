@@ -56,6 +56,7 @@ view PageCard(scan: Scan, side: Side, is_subject: Bool, arriving: Match, leaving
     >
       <bdi>{scan.name}</bdi>
       <small>{side.letter}</small>
+      if scan.folio is some(folio) { <small class="pencil">"f. {folio.typed}"</small> }
       <Icon name={icons.pencil}/>
     </button>
   </div>

@@ -1,8 +1,8 @@
-// Reads a typed list. Each line has a scan's name, its side, its opening words, its catchword and,
-// where a gathering starts, the number of sheets in that.
+// Reads a typed list. Each line has a scan's name, its side, its opening words, its catchword,
+// the number of sheets in any gathering that starts there, and any folio number.
 import csv
 import unicode
-import ./scans { Mistake, Scan, ScanList, Sheets, Side }
+import ./scans { Folio, FolioNumber, Mistake, Scan, ScanList, Sheets, Side }
 
 pub data BadLine { number: Int, mistake: Mistake }
 pub data TypedList { scans: ScanList, bad_lines: List<BadLine> }
@@ -59,7 +59,7 @@ fn is_heading(cells: [Text]) -> Bool {
 
 pub fn read_scan(cells: [Text]) -> Scan {
   if cells.size < 2 { fail Mistake.too_few_cells }
-  if cells.size > 5 { fail Mistake.too_many_cells }
+  if cells.size > 6 { fail Mistake.too_many_cells }
   name = cell_at(cells, 0)
   if name.is_empty() { fail Mistake.no_name }
   Scan {
@@ -68,6 +68,7 @@ pub fn read_scan(cells: [Text]) -> Scan {
     opening: cell_at(cells, 2),
     catchword: cell_at(cells, 3),
     sheets: read_sheets(cell_at(cells, 4)),
+    folio: read_folio(cell_at(cells, 5)),
   }
 }
 
@@ -84,14 +85,22 @@ fn read_side(cell: Str) -> Side {
   }
 }
 
-// The digits may be of any script, such as ٥.
 fn read_sheets(cell: Str) -> Sheets? {
   if cell.is_empty() { return none }
-  var digits = ""
-  for c in cell.chars {
-    digits.add("{unicode.digit_value(c) else fail Mistake.unknown_sheets(cell)}")
-  }
-
-  number = digits.to_int() else fail Mistake.unknown_sheets(cell)
+  number = read_number(cell) else fail Mistake.unknown_sheets(cell)
   some(Sheets.of(number) else fail Mistake.unknown_sheets(cell))
+}
+
+fn read_folio(cell: Str) -> Folio? {
+  if cell.is_empty() { return none }
+  number = read_number(cell) else fail Mistake.unknown_folio(cell)
+  Folio { number: FolioNumber.of(number) else fail Mistake.unknown_folio(cell), typed: cell }
+}
+
+// The digits may be of any script, such as ٥.
+fn read_number(cell: Str) -> Int? {
+  var digits = ""
+  for c in cell.chars { digits.add("{try unicode.digit_value(c)}") }
+
+  digits.to_int()
 }

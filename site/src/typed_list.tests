@@ -24,7 +24,7 @@ test "punctuation stays in its cell" {
 }
 
 test "each bad line is reported with its number, even the first" {
-  list = read_list("1,x\n2,a\n\n2,b\n,a,word\n5\n6,a,\"open\n7,a,,,13\n8,a,,,1,more\n9,b")
+  list = read_list("1,x\n2,a\n\n2,b\n,a,word\n5\n6,a,\"open\n7,a,,,13\n8,a,,,1,2,more\n9,b")
   expect list.scans.all.map(scan => scan.name) == ["2", "9"]
   expect list.bad_lines.map(line => (line.number, line.mistake)) == [
     (1, Mistake.unknown_side("x")),
@@ -78,4 +78,18 @@ test "whatever is typed for the sides, every line but the heading is a scan or i
 
   list = read_list(text)
   expect list.scans.all.size + list.bad_lines.size == lines.size
+}
+
+test "a folio is a number in any script's digits, and is kept as it was typed" {
+  list = read_list("1|a|||| 1 \n2|b||||\n3|a|||2|٢٣\n4|b||||۰۷\n5|a||||9999")
+  expect list.bad_lines == []
+  expect list.scans.all.map(scan => scan.folio?.number else 0) == [1, 0, 23, 7, 9999]
+  expect list.scans.all.map(scan => scan.folio_cell()) == ["1", "", "٢٣", "۰۷", "9999"]
+}
+
+test "any other folio is reported" {
+  typed = each("0", "10000", "3b", "-1", "+1", "1.0", "1 2", "iv", "²", "9".repeat(30))
+  list = read_list("1|a||||{typed}")
+  expect list.scans.all == []
+  expect list.bad_lines == [BadLine { number: 1, mistake: :unknown_folio(typed) }]
 }
