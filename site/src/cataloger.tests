@@ -31,10 +31,16 @@ pub fn order(tab: BrowserTab) -> Text {
   tab.texts(css(".order td bdi")).chunks(6).list().map(cells => cells[1]).join(" ")
 }
 
-// Each entry of the rescan list, without its note.
+// Each entry of the rescan list, without its note or its folios.
 pub fn rescans(tab: BrowserTab) -> List<Text> {
   tab.click(role(:tab, "Rescan list"))
-  tab.texts(css("td bdi")).chunks(5).list().map(cells => cells[..4].join("|"))
+  tab.texts(css("td bdi")).chunks(6).list().map(cells => cells[..4].join("|"))
+}
+
+// Where each entry says to open the book.
+pub fn rescan_folios(tab: BrowserTab) -> List<Text> {
+  tab.click(role(:tab, "Rescan list"))
+  tab.texts(css("td bdi")).chunks(6).list().map(cells => cells[5])
 }
 
 // Types a scan into the open form, which suggests its side.

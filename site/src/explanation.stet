@@ -4,6 +4,7 @@ import ./focus { twins }
 import ./gaps { Reason, gathering_of, page_named }
 import ./gatherings { Gathering }
 import ./leaves { Leaf }
+import ./numbering { folios_around }
 import ./proposals { Proposal }
 import ./review { Case, Review }
 import ./wording { describe_repair, place_of }
@@ -12,7 +13,7 @@ pub fn explain(review: Review, case: Case) -> Text {
   match case.advice {
     :repair(proposal) => explain_repair(review, proposal)
     :judge(reason) =>
-      "{symptom(review, case.first)} {weighing(review.gatherings, case.first, reason)}"
+      "{symptom(review, case.first)} {weighing(review, case.first, reason)}"
   }
 }
 
@@ -67,8 +68,17 @@ fn seen_elsewhere(found: Break) -> Text {
   "The words on {found.from} and {found.to} are on other scans too."
 }
 
-fn weighing(gatherings: [Gathering], gap: Break, reason: Reason) -> Text {
+fn weighing(review: Review, gap: Break, reason: Reason) -> Text {
+  gatherings = review.gatherings
   match reason {
+    :numbers_jump =>
+      "{numbers_at(review, gap, "jump")}, so a leaf that was there to be numbered has no scan."
+    :jump_in_leaf =>
+      "{numbers_at(review, gap, "jump")}, so two leaves probably stuck together, and the pages "
+        + "between them weren't scanned."
+    :numbers_run_on =>
+      "{numbers_at(review, gap, "run on")}, so no leaf was skipped. What's absent had gone before "
+        + "the book was numbered."
     :partner_present => "{absent_leaves(gatherings, gap)} The other half was scanned, so a slip is "
       + "likelier than a loss, unless the book shows a stub."
     :whole_sheet =>
@@ -100,6 +110,10 @@ fn weighing(gatherings: [Gathering], gap: Break, reason: Reason) -> Text {
     :extra_leaves => "A leaf may have been added, or scanned twice."
     :left_as_scanned => "No other order is proposed, so check how the scans were typed."
   }
+}
+
+fn numbers_at(review: Review, gap: Break, course: Str) -> Text {
+  "The folio numbers {course} {folios_around(review.book.reading, gap)}".trim()
 }
 
 fn absent_leaves(gatherings: [Gathering], gap: Break) -> Text {

@@ -3,6 +3,7 @@ import json { Json }
 import ./breaks { Break, Kind }
 import ./gatherings { Gathering, Slot, drawn_in, drawn_scans_have_slots }
 import ./leaves { Leaf, Page, has_page }
+import ./numbering { Course }
 import ./words { look_alike }
 
 // A gap was `skipped` in scanning, was `lost` before the book was scanned, or is no gap at all.
@@ -35,6 +36,9 @@ pub table Reason  | verdict: Verdict {
   unclear         | :skipped
   text_goes_on    | :skipped
   may_end_early   | :skipped
+  numbers_jump    | :skipped
+  jump_in_leaf    | :skipped
+  numbers_run_on  | :lost
   whole_sheet     | :lost
   whole_gathering | :lost
   spelling        | :no_fault
@@ -72,7 +76,13 @@ pub spec fn is_in(leaves: [Leaf], gap: Break) -> Bool {
     and (gap.kind is not :no_front | :no_back or leaves.any(leaf => leaf.name() == gap.from))
 }
 
-pub fn diagnose(leaves: [Leaf], gatherings: [Gathering], gap: Break) -> Reason {
+// `course` is that of the folio numbers at the gap.
+pub fn diagnose(
+  leaves: [Leaf],
+  gatherings: [Gathering],
+  gap: Break,
+  course: Course = :silent,
+) -> Reason {
   proved require is_drawn(gatherings, gap) and is_in(leaves, gap)
   claim never panics
 
@@ -80,14 +90,18 @@ pub fn diagnose(leaves: [Leaf], gatherings: [Gathering], gap: Break) -> Reason {
   claim can_be(gap.kind, result.verdict)
 
   // Nobody is told to give up on a leaf on the word of a gathering whose size was only guessed.
-  claim if result.verdict == :lost {
+  claim if result.verdict == :lost and course != :run_on {
     gathering_of(gatherings, gap.from).basis == :counted
       and gathering_of(gatherings, gap.to).basis == :counted
   }
 
+  // Nor on one that was still there to be numbered.
+  claim if course == :jump and gap.kind != :past_the_end { result.verdict != :lost }
+
   proof drawn_scans_have_slots(gatherings, gap.from)
   proof drawn_scans_have_slots(gatherings, gap.to)
   match gap.kind {
+    :back_first if course == :jump => :numbers_jump
     :back_first | :seen_twice => :left_as_scanned
     :long_gathering => :extra_leaves
     :no_front | :no_back => if does_text_run_on(leaves, gap) {
@@ -97,13 +111,25 @@ pub fn diagnose(leaves: [Leaf], gatherings: [Gathering], gap: Break) -> Reason {
     }
     :within_leaf => {
       if is_misspelling(leaves, gap) { return :spelling }
+      if course == :jump { return :jump_in_leaf }
       if is_complete(gathering_of(gatherings, gap.from)) { :no_room } else { :opening_skipped }
     }
     :between_leaves => {
-      if is_misspelling(leaves, gap) { :spelling } else { weigh_sheets(gatherings, gap) }
+      if is_misspelling(leaves, gap) { return :spelling }
+      if course == :jump { :numbers_jump } else { heeding(course, weigh_sheets(gatherings, gap)) }
     }
     :short_gathering if gatherings.last()?.slots.last() == Slot.missing(gap) => :may_end_early
-    :short_gathering | :past_the_end => weigh_sheets(gatherings, gap)
+    :short_gathering => heeding(course, weigh_sheets(gatherings, gap))
+    :past_the_end => weigh_sheets(gatherings, gap)
+  }
+}
+
+// The leaves were numbered before they were scanned, so the numbers outrank the sheets.
+fn heeding(course: Course, by_sheets: Reason) -> Reason {
+  match (course, by_sheets.verdict) {
+    (:run_on, :skipped) => :numbers_run_on
+    (:jump, :lost) => :numbers_jump
+    else => by_sheets
   }
 }
 

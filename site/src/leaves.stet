@@ -1,6 +1,6 @@
 // Pairs scans into leaves. From here on it's leaves that are turned, moved and set aside, and never
 // single scans, which is what keeps the two sides of a leaf together.
-import ./scans { Scan, Side }
+import ./scans { Folio, FolioNumber, Scan, Side }
 import ./words { Key, Match, compare }
 
 // A scan, with the keys by which its words are compared.
@@ -47,6 +47,18 @@ pub data Leaf { first: Page, second: Page?, is_turned: Bool = false }
 pub fn Leaf.name(self) -> Str { @first.scan.name }
 
 pub fn Leaf.has_scan(self, name: Str) -> Bool { @name() == name or @second?.scan.name == name }
+
+// A leaf's number is the first that's typed on its scans.
+pub fn Leaf.folio(self) -> Folio? { @first.scan.folio else @second?.scan.folio }
+
+pub fn Leaf.number(self) -> FolioNumber? {
+  if @first.scan.folio is some(folio) { folio.number } else { @second?.scan.folio?.number }
+}
+
+// Whether that number is on the second of two pages, in the order in which they're read.
+pub fn Leaf.is_numbered_on_back(self) -> Bool {
+  @second is not none and @number() is not none and (@first.scan.folio is some(_)) == @is_turned
+}
 
 pub fn Leaf.turned(self) -> Leaf { Leaf { ..self, is_turned: not @is_turned } }
 

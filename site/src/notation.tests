@@ -88,6 +88,17 @@ pub fn with_folios(list: Str, folios: Str) -> Text {
   lines.join("\n")
 }
 
+// The same list, in which each side a has its own leaf's number.
+pub fn numbered(list: Str) -> Text {
+  fronts = list.lines().filter(line => line.contains("|a|"))
+  with_folios(list, fronts.map(line => Text(line.cut('w').1?.cut('a').0 else "")).join(" "))
+}
+
+// The same list, as if the book had been numbered just as it was scanned.
+pub fn numbered_as_scanned(list: Str) -> Text {
+  with_folios(list, List.filled_by(list.lines().size, at => "{at + 1}").join(" "))
+}
+
 // Spells the word that opens a page, such as "w2a", with a hamza there but not in its catchword.
 pub fn misspelled(list: Str, word: Str) -> Text {
   list.replace("a|{word}|", "a|إلى|").replace("|{word}|", "|الى|")

@@ -23,6 +23,7 @@ const rescan_columns = [
   column("starts_with", "It should start with", sortable: false, cell_class: "words"),
   column("leads_to", "It should lead to", sortable: false, cell_class: "words"),
   column("note", "Note", sortable: false),
+  column("folios", "Folios", sortable: false),
   data_table.actions_column("Changes"),
 ]
 

@@ -52,10 +52,10 @@ test "the rescan list has the skipped pages, and not the old losses" {
   tab.type("Note", "tight gutter")
   follow_advice(tab)
   tab.click("See the rescan list")
-  rows = tab.texts(css("td bdi")).chunks(5).list().map(cells => cells.join(","))
+  rows = tab.texts(css("td bdi")).chunks(6).list().map(cells => cells.join(","))
   expect rows == [
-    "Both sides of leaf 3 of gathering 1,between 004 and 005,فَلَمَّا,ثُمَّ إنّ بني الشيخ,tight gutter",
-    "The back of 049, the front of 050, and anything between,between 049 and 050,ذئب,طائرا من طيور البحر,",
+    "Both sides of leaf 3 of gathering 1,between 004 and 005,فَلَمَّا,ثُمَّ إنّ بني الشيخ,tight gutter,",
+    "The back of 049, the front of 050, and anything between,between 049 and 050,ذئب,طائرا من طيور البحر,,",
   ]
 
   tab.click("Download")

@@ -7,6 +7,7 @@ import ./explanation { numbered }
 import ./gaps { Verdict, page_named }
 import ./leaves { Leaf, Page, has_page, scans_of }
 import ./manuscript { Judgment }
+import ./numbering { folios_around }
 import ./review { Review, finding_of }
 import ./scans { Scan }
 import ./wording { describe_ruling, place_of }
@@ -15,13 +16,15 @@ import ./wording { describe_ruling, place_of }
 pub data Line { page: Text, scan: Text, opening: Text, catchword: Text, remark: Text, folio: Text, leaf: Text }
 pub Line is fields.Fields
 
-// `insert_after` is the scan that the new ones should follow in the typed list.
+// `folios` says where to open the book, and `insert_after` is the scan that the new ones should
+// follow in the typed list.
 pub data Rescan {
   what: Text,
   place: Text,
   starts_with: Text,
   leads_to: Text,
   note: Text,
+  folios: Text,
   insert_after: Text?,
 }
 
@@ -233,6 +236,7 @@ fn rescan_of(review: Review, gap: Break, note: Str) -> Rescan {
       ""
     },
     note,
+    folios: folios_around(leaves, gap),
     insert_after: place_in_list(review.book.paired, gap),
   }
 }
@@ -290,9 +294,9 @@ pub fn reading_order_csv(review: Review) -> Text {
 
 pub fn rescan_list_csv(review: Review) -> Text {
   var sheet = csv.Writer.for_people(',')
-  sheet.write_row(["Scan again", "Where", "It should start with", "It should lead to", "Note"])
+  sheet.write_row(["Scan again", "Where", "It should start with", "It should lead to", "Note", "Folios"])
   for it in rescan_list(review) {
-    sheet.write_row([it.what, it.place, it.starts_with, it.leads_to, it.note])
+    sheet.write_row([it.what, it.place, it.starts_with, it.leads_to, it.note, it.folios])
   }
 
   byte_order_mark + sheet.take_text()

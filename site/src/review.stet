@@ -9,6 +9,7 @@ import ./leaves {
   Leaf, Page, is_side_of, names_are_scans, names_in, pages_in, scans_are_named, scans_of,
 }
 import ./manuscript { Judgment, Manuscript, Ruling }
+import ./numbering { course_at }
 import ./proposals { Proposal, answers_for_spares, is_sound, propose }
 import ./repair { Repair }
 import ./repairing { bears_words, have_words, keeps_words, repaired, words_stay_or_are_set_aside }
@@ -150,7 +151,8 @@ pub fn review(manuscript: Manuscript) -> Review {
   excused = excused_among(breaks, book.reading, manuscript.judgments)
   counts = counts_of(book, breaks, excused, manuscript.judgments)
   proposals = propose(book, declined(applied), counts).filter(it => not it.breaks.is_empty())
-  (gatherings, shortfalls) = gather_as_proposed(book, proposals, applied)
+  proposed = as_proposed(book, proposals)
+  (gatherings, shortfalls) = gather_as_proposed(proposed, applied)
   proof drawn_unless_proposed(book, proposals, gatherings)
   proof drawn_breaks_are_in_the_book(book, proposals, gatherings)
   proof proposed_aside_is_spare(book, proposals)
@@ -162,7 +164,7 @@ pub fn review(manuscript: Manuscript) -> Review {
     are_surpluses_judged(gatherings, manuscript.judgments)
   }
 
-  queue = cases(book, gatherings, proposals, unjudged)
+  queue = cases(book, proposed, gatherings, proposals, unjudged)
   prove proposals.is_empty() or queue.any(case => case.advice is :repair(_))
   prove if queue.is_empty() { unjudged.is_empty() and proposals.is_empty() }
   standing = breaks + shortfalls + surpluses
@@ -338,16 +340,11 @@ fn is_left_to_count(
 }
 
 // Returns the gatherings, and the breaks that only their counts show.
-fn gather_as_proposed(
-  book: Book,
-  proposals: [Proposal],
-  judgments: [Judgment],
-) -> (List<Gathering>, List<Break>) {
+fn gather_as_proposed(proposed: Book, judgments: [Judgment]) -> (List<Gathering>, List<Break>) {
   claim every found in result.1 { found.kind is :short_gathering | :within_leaf }
   claim every found in result.1 { is_drawn(result.0, found) }
-  claim shows_as_proposed(drawn_in(result.0), book, proposals)
+  claim drawn_in(result.0) == names_in(proposed.reading)
 
-  proposed = as_proposed(book, proposals)
   breaks = find_breaks(proposed.reading)
   gaps = gaps_among(breaks, proposed.reading, judgments)
   excused = excused_among(breaks, proposed.reading, judgments)
@@ -418,7 +415,7 @@ fn shortfalls_of(gatherings: [Gathering]) -> List<Break> {
   })
 }
 
-fn cases(book: Book, gatherings: [Gathering], proposals: [Proposal], open: [Break]) -> List<Case> {
+fn cases(book: Book, proposed: Book, gatherings: [Gathering], proposals: [Proposal], open: [Break]) -> List<Case> {
   proved require every found in open { is_in(book.reading, found) }
   proved require every found in open {
     is_drawn(gatherings, found) or proposals.any(it => it.breaks.has(found))
@@ -448,7 +445,7 @@ fn cases(book: Book, gatherings: [Gathering], proposals: [Proposal], open: [Brea
     if queue.any(case => case.covers(found)) { continue }
     advice: Advice = match proposals.first_where(proposal => proposal.breaks.has(found)) {
       some(proposal) => :repair(proposal)
-      none => :judge(diagnose(book.reading, gatherings, found))
+      none => :judge(diagnose(book.reading, gatherings, found, course_at(book.reading, proposed.reading, found)))
     }
 
     queue.push(Case { first: found, advice })

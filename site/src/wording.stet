@@ -49,12 +49,13 @@ table fault_label(fault: Fault) -> Str {
 }
 
 table reason_label(reason: Reason) -> Str {
-  :partner_present       => "Skipped leaf"
-  :opening_skipped       => "Skipped opening"
+  :partner_present or :numbers_jump => "Skipped leaf"
+  :opening_skipped or :jump_in_leaf => "Skipped opening"
   :side_skipped          => "Skipped side"
   :uncounted or :unclear => "Skipped or lost"
   :text_goes_on          => "Missing ending"
   :may_end_early         => "Short last gathering"
+  :numbers_run_on => "Lost leaf"
   :whole_sheet           => "Lost sheet"
   :whole_gathering       => "Lost gathering"
   :spelling              => "Spelling"

@@ -1,0 +1,31 @@
+// What the page would advise for a typed list, for tests that needn't open it.
+import ./manuscript { Judgment, Manuscript }
+import ./review { review }
+import ./typed_list { read_list }
+import ./wording { label_of, subject_of }
+
+pub fn typed_in(list: Str) -> Manuscript {
+  read = read_list(list)
+  if not read.bad_lines.is_empty() { panic("the list is wrong") }
+  Manuscript { title: "", scans: read.scans }
+}
+
+// Each case, as in "Skipped leaf: between 004 and 005".
+pub fn queue_of(manuscript: Manuscript) -> List<Text> {
+  checked = review(manuscript)
+  checked.queue.map(case => "{label_of(case)}: {subject_of(checked.book.paired, case)}")
+}
+
+pub fn queue_for(list: Str) -> List<Text> { queue_of(typed_in(list)) }
+
+// Agrees to whichever case is first until none is left, and returns their labels.
+pub fn agree_to_all(edit manuscript: Manuscript) -> List<Text> {
+  var met = List<Text>()
+  while review(manuscript).queue.first() is some(case) {
+    if met.size > 200 { panic("the advice goes round in circles") }
+    met.push(label_of(case))
+    manuscript.judgments.push(Judgment { ruling: case.advised() })
+  }
+
+  met
+}

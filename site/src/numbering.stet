@@ -1,0 +1,103 @@
+// What the folio numbers say about a reading order.
+import ./breaks { Break }
+import ./leaves { Leaf }
+
+// They're `silent` where there are none, and where they neither run on nor jump.
+pub type Course = run_on | jump | silent
+
+// The positions of a numbered leaf and of the next one that's numbered.
+pub data Span { first: Size, last: Size }
+
+// The span that takes in the seam after a leaf.
+pub fn span_after(leaves: [Leaf], at: Size) -> Span? {
+  require at < leaves.size
+
+  first = try leaves[..=at].find_last_where(leaf => leaf.number() is not none)
+  distance = try leaves[at + 1..].find_where(leaf => leaf.number() is not none)
+  Span { first, last: at + 1 + distance }
+}
+
+pub fn Span.course(self, leaves: [Leaf]) -> Course {
+  low = leaves[@first].number() else return :silent
+  high = leaves[@last].number() else return :silent
+  if high - low == @last - @first { return :run_on }
+  if high - low < @last - @first { return :silent }
+  numbers = Set.of(leaves.filter_map(leaf => leaf.number()))
+  for number in low + 1..high {
+    if not numbers.has(number) { return :jump }
+  }
+
+  :silent
+}
+
+fn course_after(leaves: [Leaf], at: Size) -> Course {
+  (span_after(leaves, at) else return :silent).course(leaves)
+}
+
+fn course_inside(leaves: [Leaf], at: Size) -> Course {
+  if not leaves[at].is_numbered_on_back() { return course_after(leaves, at) }
+  if at == 0 { :silent } else { course_after(leaves, at - 1) }
+}
+
+// Through the leaves from `first` to `last`, and into the next.
+fn course_through(leaves: [Leaf], first: Size, last: Size) -> Course {
+  var runs_on = first <= last
+  for at in first..=last {
+    course = course_after(leaves, at)
+    if course == :jump { return :jump }
+    if course != :run_on { runs_on = false }
+  }
+
+  if runs_on { :run_on } else { :silent }
+}
+
+fn course_in(leaves: [Leaf], gap: Break) -> Course {
+  from = leaves.find_where(leaf => leaf.has_scan(gap.from)) else return :silent
+  match gap.kind {
+    :between_leaves => course_after(leaves, from)
+    :within_leaf => course_inside(leaves, from)
+    :back_first if leaves[from].inner_link() == :differs => course_inside(leaves, from)
+    :short_gathering => {
+      to = leaves.find_where(leaf => leaf.has_scan(gap.to)) else return :silent
+      course_through(leaves, from, to)
+    }
+    else => :silent
+  }
+}
+
+// A repeat that's still in the book can make the numbers run on over a skipped leaf, so the order
+// that's `proposed` has to agree.
+pub fn course_at(leaves: [Leaf], proposed: [Leaf], gap: Break) -> Course {
+  match (course_in(leaves, gap), course_in(proposed, gap)) {
+    (:jump, _) | (_, :jump) => :jump
+    (:run_on, :run_on) => :run_on
+    else => :silent
+  }
+}
+
+// The nearest numbers around a gap, as in "between 6 and 8", or else nothing.
+pub fn folios_around(leaves: [Leaf], gap: Break) -> Text {
+  (from, to) = (position_of(leaves, gap.from), position_of(leaves, gap.to))
+
+  // Whether the leaves that the gap names have their own numbers before it and after it.
+  (is_from_before, is_to_after) = match gap.kind {
+    :between_leaves => (true, true)
+    :within_leaf => (not leaves[from].is_numbered_on_back(), leaves[from].is_numbered_on_back())
+    :no_front => (false, true)
+    :no_back | :past_the_end | :short_gathering | :long_gathering => (true, false)
+    :back_first | :seen_twice => (false, false)
+  }
+
+  before = leaves[..from + Int(is_from_before)].last_where(leaf => leaf.number() is not none)
+  after = leaves[to + Int(not is_to_after)..].first_where(leaf => leaf.number() is not none)
+  match (before?.folio(), after?.folio()) {
+    (some(low), some(high)) => "between {low.typed} and {high.typed}"
+    (some(low), none) => "after {low.typed}"
+    (none, some(high)) => "before {high.typed}"
+    (none, none) => ""
+  }
+}
+
+fn position_of(leaves: [Leaf], scan: Str) -> Size {
+  leaves.find_where(leaf => leaf.has_scan(scan)) else panic("a gap names scans of its own order")
+}
