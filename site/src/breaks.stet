@@ -16,6 +16,7 @@ pub type Kind =
   | short_gathering  // A gathering lacks leaves, though no catchword fails.
   | past_the_end     // The back of the last leaf has a catchword.
   | long_gathering   // A gathering has one or two leaves too many, though no catchword fails.
+  | jump // The folio numbers jump, though no catchword fails. Inside a leaf, that's `within_leaf`.
 
 // A break lies between two scans. They're the same scan if its other side is missing, or if it's
 // the last.

@@ -13,7 +13,7 @@ pub fn explain(review: Review, case: Case) -> Text {
   match case.advice {
     :repair(proposal) => explain_repair(review, proposal)
     :judge(reason) =>
-      "{symptom(review, case.first)} {weighing(review, case.first, reason)}"
+      "{symptom(review, case.first, reason)} {weighing(review, case.first, reason)}"
   }
 }
 
@@ -30,14 +30,18 @@ fn explain_repair(review: Review, proposal: Proposal) -> Text {
   "{evidence} The proposal is to {steps}, and the diagram shows the result."
 }
 
-fn symptom(review: Review, gap: Break) -> Text {
+fn symptom(review: Review, gap: Break, reason: Reason) -> Text {
   leaves = review.book.reading
   match gap.kind {
     :between_leaves => "The catchword on {gap.from} doesn't open {gap.to}."
     :past_the_end => "{gap.from} ends with a catchword, and no scan follows it."
-    :within_leaf
-      if page_named(leaves, gap.from).link_to(page_named(leaves, gap.to)) == :unchecked =>
-        "A gathering starts at {gap.to}, which should be the back of {gap.from}."
+    :jump if reason == :passed_over => "{numbers_at(review, gap, "jump")}."
+    :jump => "No catchword can check that {gap.to} follows {gap.from}."
+    :within_leaf if is_unchecked(leaves, gap) => if reason == :jump_in_leaf {
+      "No catchword can check that {gap.to} is the back of {gap.from}."
+    } else {
+      "A gathering starts at {gap.to}, which should be the back of {gap.from}."
+    }
     :within_leaf =>
       "The catchword on {gap.from} doesn't open {gap.to}, which should be its own back."
     :no_front | :no_back => "The list has no scan of {place_of(gap)}."
@@ -46,6 +50,10 @@ fn symptom(review: Review, gap: Break) -> Text {
     :short_gathering => "There are too few leaves {place_of(gap)}, and no catchword shows where."
     :long_gathering => describe_surplus(leaves, gathering_of(review.gatherings, gap.from))
   }
+}
+
+fn is_unchecked(leaves: [Leaf], gap: Break) -> Bool {
+  page_named(leaves, gap.from).link_to(page_named(leaves, gap.to)) == :unchecked
 }
 
 fn describe_surplus(leaves: [Leaf], gathering: Gathering) -> Text {
@@ -76,6 +84,8 @@ fn weighing(review: Review, gap: Break, reason: Reason) -> Text {
     :jump_in_leaf =>
       "{numbers_at(review, gap, "jump")}, so two leaves probably stuck together, and the pages "
         + "between them weren't scanned."
+    :passed_over =>
+      "But catchwords carry the text through every page there, so a number was probably passed over."
     :numbers_run_on =>
       "{numbers_at(review, gap, "run on")}, so no leaf was skipped. What's absent had gone before "
         + "the book was numbered."

@@ -12,7 +12,7 @@ pub type Verdict = skipped | lost | no_fault
 // A lost leaf takes both of its sides with it, so no break inside a leaf can be an old loss.
 pub table can_be(kind: Kind, verdict: Verdict) -> Bool {
   :between_leaves or :short_gathering | _     => true
-  :past_the_end                       | _     => true
+  :past_the_end or :jump | _     => true
   _                                   | :lost => false
   _                                   | _     => true
 }
@@ -43,6 +43,7 @@ pub table Reason  | verdict: Verdict {
   whole_gathering | :lost
   spelling        | :no_fault
   no_room         | :no_fault
+  passed_over | :no_fault
   text_runs_on    | :no_fault
   left_as_scanned | :no_fault
   extra_leaves    | :no_fault
@@ -62,6 +63,13 @@ pub fn page_named(leaves: [Leaf], name: Str) -> read Page {
 pub fn is_misspelling(leaves: [Leaf], gap: Break) -> Bool {
   gap.kind != :past_the_end
     and look_alike(page_named(leaves, gap.from).catchword, page_named(leaves, gap.to).opening)
+}
+
+// Whether a jump between two leaves is at a link that could be checked. It's only put there if all
+// of its links could be.
+pub fn is_vouched_for(leaves: [Leaf], gap: Break) -> Bool {
+  at = leaves.find_where(leaf => leaf.has_scan(gap.from)) else return false
+  gap.kind == :jump and at + 1 < leaves.size and leaves[at].link_to(leaves[at + 1]) != :unchecked
 }
 
 // Both of a break's scans have a slot, which the verdicts can't do without.
@@ -118,6 +126,7 @@ pub fn diagnose(
       if is_misspelling(leaves, gap) { return :spelling }
       if course == :jump { :numbers_jump } else { heeding(course, weigh_sheets(gatherings, gap)) }
     }
+    :jump => if is_vouched_for(leaves, gap) { :passed_over } else { :numbers_jump }
     :short_gathering if gatherings.last()?.slots.last() == Slot.missing(gap) => :may_end_early
     :short_gathering => heeding(course, weigh_sheets(gatherings, gap))
     :past_the_end => weigh_sheets(gatherings, gap)

@@ -78,6 +78,17 @@ pub fn scanned(notation: Str, habit: Habit = :every_page) -> Text {
   List.filled_by(lines.size, at => "{(at + 1).zero_pad(3)}|{lines[at]}").join("\n")
 }
 
+// A `scanned` list with no words but those that open its sides a.
+pub fn fronts_only(notation: Str) -> Text {
+  scanned(notation, :bare_backs)
+    .lines()
+    .map(line => {
+      [name, side, opening, _, sheets] = line.split('|').list() else panic("it has five cells")
+      "{name}|{side}|{opening}||{sheets}"
+    })
+    .join("\n")
+}
+
 // Adds a Folio cell to the sides a of a `scanned` list, in turn. A "-" leaves one blank.
 pub fn with_folios(list: Str, folios: Str) -> Text {
   var cells = folios.replace("-", "").split(' ').list().reversed(), lines = List<Text>()

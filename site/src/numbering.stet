@@ -54,7 +54,7 @@ fn course_through(leaves: [Leaf], first: Size, last: Size) -> Course {
 fn course_in(leaves: [Leaf], gap: Break) -> Course {
   from = leaves.find_where(leaf => leaf.has_scan(gap.from)) else return :silent
   match gap.kind {
-    :between_leaves => course_after(leaves, from)
+    :between_leaves | :jump => course_after(leaves, from)
     :within_leaf => course_inside(leaves, from)
     :back_first if leaves[from].inner_link() == :differs => course_inside(leaves, from)
     :short_gathering => {
@@ -81,7 +81,7 @@ pub fn folios_around(leaves: [Leaf], gap: Break) -> Text {
 
   // Whether the leaves that the gap names have their own numbers before it and after it.
   (is_from_before, is_to_after) = match gap.kind {
-    :between_leaves => (true, true)
+    :between_leaves | :jump => (true, true)
     :within_leaf => (not leaves[from].is_numbered_on_back(), leaves[from].is_numbered_on_back())
     :no_front => (false, true)
     :no_back | :past_the_end | :short_gathering | :long_gathering => (true, false)

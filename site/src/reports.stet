@@ -126,7 +126,7 @@ table gap_remark(kind: Kind, verdict: Verdict) -> Str {
 pub spec fn asks_for(entry: Rescan, book: Book, gap: Break) -> Bool {
   has_start =
     gap.kind is not :no_front | :back_first | :seen_twice | :short_gathering | :long_gathering
-  has_end = gap.kind is :between_leaves | :within_leaf | :no_front
+  has_end = gap.kind is :between_leaves | :jump | :within_leaf | :no_front
   entry.place == place_of(gap)
     and (any page: Page {
       has_page(book.reading, page)
@@ -214,7 +214,7 @@ fn skipped_gaps(review: Review) -> List<Skipped> {
 // A gap in a leaf comes before one that follows that leaf.
 fn position_of(leaves: [Leaf], gap: Break) -> (Int, Bool) {
   at = leaves.find_where(leaf => leaf.has_scan(gap.from)) else 0
-  (at, gap.kind is :between_leaves | :past_the_end)
+  (at, gap.kind is :between_leaves | :jump | :past_the_end)
 }
 
 fn rescan_of(review: Review, gap: Break, note: Str) -> Rescan {
@@ -225,12 +225,12 @@ fn rescan_of(review: Review, gap: Break, note: Str) -> Rescan {
   Rescan {
     what: wanted(review, gap),
     place: place_of(gap),
-    starts_with: if gap.kind is :between_leaves | :within_leaf | :no_back | :past_the_end {
+    starts_with: if gap.kind is :between_leaves | :jump | :within_leaf | :no_back | :past_the_end {
       before.catchword
     } else {
       ""
     },
-    leads_to: if gap.kind is :between_leaves | :within_leaf | :no_front {
+    leads_to: if gap.kind is :between_leaves | :jump | :within_leaf | :no_front {
       after.opening
     } else {
       ""
@@ -258,7 +258,7 @@ fn wanted(review: Review, gap: Break) -> Text {
     :back_first | :seen_twice => "Both sides of the leaf"
     :long_gathering => "The whole gathering"
     :short_gathering => "Any leaf that has no scan"
-    :between_leaves | :past_the_end => {
+    :between_leaves | :jump | :past_the_end => {
       places = review.gatherings.filter_map(gathering => {
         slots = gathering.slots_missing_at(gap)
         if slots.is_empty() or gathering.basis != :counted { return none }

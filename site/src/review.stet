@@ -5,6 +5,7 @@ import ./breaks {
 }
 import ./gaps { Finding, Reason, Verdict, diagnose, is_drawn, is_in, is_misspelling }
 import ./gatherings { Count, Gathering, breaks_at_marks, count_leaves, drawn_in, gather }
+import ./jumps { find_jumps, own_breaks }
 import ./leaves {
   Leaf, Page, is_side_of, names_are_scans, names_in, pages_in, scans_are_named, scans_of,
 }
@@ -92,10 +93,11 @@ pub fn review(manuscript: Manuscript) -> Review {
   // Each is listed with a position of its own, by which it's reopened.
   claim are_at(result.in_force, result.positions, manuscript.judgments)
 
-  // It lapses once that break is gone. These three kinds can also be shown by a count of leaves.
+  // It lapses once that break is gone. These kinds can also be shown by a count of leaves, or by
+  // the folio numbers.
   claim every judgment in result.in_force {
     if finding_of(judgment) is some(finding)
-        and finding.gap.kind is not :short_gathering | :long_gathering | :within_leaf {
+        and finding.gap.kind is not :short_gathering | :long_gathering | :within_leaf | :jump {
       find_breaks(result.book.reading).has(finding.gap)
     }
   }
@@ -158,7 +160,9 @@ pub fn review(manuscript: Manuscript) -> Review {
   proof proposed_aside_is_spare(book, proposals)
   open = still_open(book.reading, breaks, excused, counts, gatherings, manuscript.judgments)
   (surpluses, due) = find_surpluses(gatherings, book.reading, breaks, excused, proposals, open)
-  miscounts = (shortfalls + due).filter(found => verdict_on(manuscript.judgments, found) is none)
+  jumps = own_breaks(find_jumps(book.reading))
+  lasting = lasting_jumps(jumps, proposed)
+  miscounts = (shortfalls + due + lasting).filter(found => verdict_on(manuscript.judgments, found) is none)
   unjudged = open + miscounts
   prove if unjudged.is_empty() and proposals.is_empty() {
     are_surpluses_judged(gatherings, manuscript.judgments)
@@ -167,7 +171,7 @@ pub fn review(manuscript: Manuscript) -> Review {
   queue = cases(book, proposed, gatherings, proposals, unjudged)
   prove proposals.is_empty() or queue.any(case => case.advice is :repair(_))
   prove if queue.is_empty() { unjudged.is_empty() and proposals.is_empty() }
-  standing = breaks + shortfalls + surpluses
+  standing = breaks + shortfalls + surpluses + jumps
   in_force = applied.filter(judgment => is_about(judgment, standing))
   positions = applied_at.filter(at => is_about(manuscript.judgments[at], standing))
   proof filtering_keeps_positions(applied, applied_at, manuscript.judgments, standing)
@@ -337,6 +341,11 @@ fn is_left_to_count(
   at = leaves.find_where(leaf => leaf.has_scan(found.from)) else panic("a break names its leaf")
   is_needed(leaves, counts, at)
     or gatherings.any(it => it.has_break(found) and has_surplus(it, leaves, breaks, excused))
+}
+
+// A jump that the proposed repairs would shift or take away waits for them.
+fn lasting_jumps(jumps: [Break], proposed: Book) -> List<Break> {
+  own_breaks(find_jumps(proposed.reading)).filter(found => jumps.has(found))
 }
 
 // Returns the gatherings, and the breaks that only their counts show.

@@ -60,6 +60,7 @@ table reason_label(reason: Reason) -> Str {
   :whole_gathering       => "Lost gathering"
   :spelling              => "Spelling"
   :no_room               => "Faulty catchword"
+  :passed_over => "Number passed over"
   :text_runs_on          => "Blank side"
   :left_as_scanned       => "Odd sides"
   :extra_leaves          => "Too many leaves"
@@ -81,6 +82,7 @@ table fault_question(fault: Fault) -> Str {
 
 table break_question(kind: Kind) -> Str {
   :between_leaves or :short_gathering => "Is a leaf missing?"
+  :jump => "Was a numbered leaf skipped?"
   :past_the_end                       => "Does the text go on?"
   :within_leaf                        => "Were two leaves turned at once?"
   :no_front or :no_back               => "Is a side missing?"
@@ -101,7 +103,7 @@ pub fn place_of(gap: Break) -> Text {
   claim result.contains(gap.to) or gap.kind is :past_the_end | :no_front | :no_back
 
   match gap.kind {
-    :between_leaves | :within_leaf => "between {gap.from} and {gap.to}"
+    :between_leaves | :within_leaf | :jump => "between {gap.from} and {gap.to}"
     :past_the_end => "after {gap.from}"
     :no_front => "the front of {gap.from}"
     :no_back => "the back of {gap.from}"

@@ -70,7 +70,7 @@ proof fn drawn_breaks_are_in_the_book(book: Book, proposals: [Proposal], gatheri
   require shows_as_proposed(drawn_in(gatherings), book, proposals)
   claim every found: Break {
     if is_drawn(gatherings, found)
-        and found.kind is :short_gathering | :long_gathering | :within_leaf {
+        and found.kind is :short_gathering | :long_gathering | :within_leaf | :jump {
       is_in(book.reading, found)
     }
   } by {
