@@ -38,6 +38,21 @@ pub fn break_at_seam(leaves: [Leaf], at: Int) -> Break? {
   }
 }
 
+// The breaks that only folio numbers could show, at a seam and inside a leaf.
+pub fn jump_before(leaves: [Leaf], at: Size) -> Break {
+  require 0 < at < leaves.size
+
+  Break {
+    kind: :jump,
+    from: leaves[at - 1].last_page().scan.name,
+    to: leaves[at].first_page().scan.name,
+  }
+}
+
+pub fn opening_in(leaf: Leaf) -> Break {
+  Break { kind: :within_leaf, from: leaf.first_page().scan.name, to: leaf.last_page().scan.name }
+}
+
 pub fn break_at_end(leaves: [Leaf]) -> Break? {
   leaf = try leaves.last()
   back = leaf.last_page()

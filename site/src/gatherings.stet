@@ -1,6 +1,8 @@
 // Lays the leaves out in gatherings of folded sheets, and works out where absent leaves would be.
 import ./book { Book }
-import ./breaks { Break, break_at_end, break_at_seam, break_in_leaf, links_around }
+import ./breaks {
+  Break, break_at_end, break_at_seam, break_in_leaf, jump_before, links_around, opening_in,
+}
 import ./leaves { Leaf, Page, names_in, scans_are_named }
 import ./scans { Sheets }
 import ./shortfall { Opening, share_out }
@@ -40,6 +42,14 @@ pub fn Gathering.slots_missing_at(self, gap: Break) -> List<Int> {
 pub fn Gathering.holds(self, scan: Str) -> Bool { @slots.any(slot => slot.holds(scan)) }
 
 pub fn Gathering.has_break(self, found: Break) -> Bool { @holds(found.from) and @holds(found.to) }
+
+// Takes a slot that has no scan, and puts it `before` another as a leaf that's absent at `gap`.
+pub fn Gathering.move_absent(edit self, slot: Size, before: Size, gap: Break) {
+  require slot < @slots.size and before <= @slots.size and @slots[slot] is not :scanned(_, _)
+
+  _ = @slots.remove(slot)
+  @slots.insert(if before > slot { before - 1 } else { before }, :missing(gap))
+}
 
 pub fn Slot.scans(self) -> List<Text> {
   if self is :scanned(front, back) { [front, back].filter_map(name => name) } else { [] }
@@ -96,6 +106,8 @@ data Stretch { start: Int, end: Int, sheets: Sheets, is_marked: Bool }
 
 // How many more leaves its sheets could hold.
 fn Stretch.room(self) -> Int { 2 * @sheets - (@end - @start) }
+
+fn Stretch.is_counted(self) -> Bool { @is_marked and @room() >= 0 }
 
 // The leaves of a gathering that has its sheets typed, and no failing catchword in it or at either
 // end. It has `extra` leaves more than those sheets can hold. If it has too many, an excused
@@ -278,18 +290,25 @@ fn marks_in(book: Book, gaps: Set<Break>, judged: [Break]) -> Marks {
     }
   }
 
-  as_scanned = List.filled_by(book.paired.size, at => break_at_seam(book.paired, at))
+  as_scanned = List.filled_by(book.paired.size, at => gap_as_scanned(book.paired, at))
   former_gaps = judged + as_scanned.filter_map(gap => gap)
   for at, leaf in book.reading {
     if mark_of(leaf, marks) is none { continue }
     for gap in former_gaps {
-      if gap.kind != :between_leaves or not leaf.has_scan(gap.to) { continue }
+      if gap.kind is not :between_leaves | :jump or not leaf.has_scan(gap.to) { continue }
       from = book.reading.find_where(it => it.has_scan(gap.from)) else continue
       take_in_new_leaves(edit marks, book.reading, gaps, from + 1, at)
     }
   }
 
   marks
+}
+
+// A catchword fails before this leaf, or its number is more than one after the last.
+fn gap_as_scanned(leaves: [Leaf], at: Size) -> Break? {
+  if break_at_seam(leaves, at) is some(gap) { return gap }
+  rise = (try leaves[at].number()) - (try leaves.get(at - 1)?.number())
+  if rise > 1 { jump_before(leaves, at) } else { none }
 }
 
 // The leaves from `start` to `end` have been put into a gap, and a mark follows them. Its gathering
@@ -306,7 +325,7 @@ fn take_in_new_leaves(edit marks: Marks, leaves: [Leaf], gaps: Set<Break>, start
   // Each gap that it still has takes up at least a leaf of its room.
   var room = earlier.room()
   for at in earlier.start + 1..start {
-    if break_at_seam(leaves, at) is some(gap) and gaps.has(gap) { room -= 1 }
+    if gap_before(leaves, at, gaps) is not none { room -= 1 }
   }
 
   first = if is_same_gathering { earlier.start } else { end + room }
@@ -346,7 +365,7 @@ fn lay_out(
   claim result.1.flat_map(slots => drawn_on(slots)) == names_in(leaves[stretch.start..stretch.end])
 
   (size, room) = (2 * stretch.sheets, stretch.room())
-  if stretch.is_marked and room >= 0 {
+  if stretch.is_counted() {
     var (present, openings) = survey(leaves, stretch, gaps, room, is_start_explained)
     openings.append(
       edge_openings(leaves, stretch, gaps, excused, present.size, openings.is_empty())
@@ -412,13 +431,15 @@ fn survey(
     invariant 0 <= splits <= max(room, 0) and present.size == at - stretch.start + splits
     invariant drawn_on(present) == names_in(leaves[stretch.start..at])
 
-    if break_at_seam(leaves, at) is some(gap) and gaps.has(gap) {
+    // In a gathering that's counted, a jump is drawn afterwards, with just its number of leaves.
+    if gap_before(leaves, at, gaps) is some(gap)
+        and (gap.kind != :jump or not stretch.is_counted()) {
       least = if at == stretch.start and is_start_explained { 0 } else { 1 }
       openings.push(Opening { before: present.size, gap, least })
     }
 
     is_whole = leaves[at].second is not none
-    if is_whole and splits < room and break_in_leaf(leaves, at) is some(gap) and gaps.has(gap) {
+    if is_whole and splits < room and gap_inside(leaves, at, gaps) is some(gap) {
       present.append([:scanned(gap.from, none), :scanned(none, gap.to)])
       splits += 1
     } else {
@@ -431,6 +452,16 @@ fn survey(
   }
 
   (present, openings)
+}
+
+fn gap_before(leaves: [Leaf], at: Size, gaps: Set<Break>) -> Break? {
+  if break_at_seam(leaves, at) is some(gap) and gaps.has(gap) { return gap }
+  if at > 0 and gaps.has(jump_before(leaves, at)) { jump_before(leaves, at) } else { none }
+}
+
+fn gap_inside(leaves: [Leaf], at: Size, gaps: Set<Break>) -> Break? {
+  if break_in_leaf(leaves, at) is some(gap) and gaps.has(gap) { return gap }
+  if gaps.has(opening_in(leaves[at])) { opening_in(leaves[at]) } else { none }
 }
 
 fn gap_at_end(leaves: [Leaf], gaps: Set<Break>) -> Break? {

@@ -1,5 +1,5 @@
 // Finds where the folio numbers jump, and the breaks that stand for each jump.
-import ./breaks { Break, is_back_first }
+import ./breaks { Break, is_back_first, jump_before, opening_in }
 import ./gaps { is_misspelling }
 import ./leaves { Leaf }
 import ./numbering { Span, span_after }
@@ -15,13 +15,16 @@ data Link { gap: Break, catchword: Match }
 pub fn find_jumps(leaves: [Leaf]) -> List<Jump> {
   var jumps = List<Jump>()
   for at, leaf in leaves {
-    if leaf.number() is none { continue }
-    if span_after(leaves, at) is some(span) and span.course(leaves) == :jump {
-      jumps.push(jump_over(leaves, span))
-    }
+    if leaf.number() is not none and jump_after(leaves, at) is some(jump) { jumps.push(jump) }
   }
 
   jumps
+}
+
+// The jump that takes in the seam after a leaf.
+pub fn jump_after(leaves: [Leaf], at: Size) -> Jump? {
+  span = try span_after(leaves, at)
+  if span.course(leaves) == :jump { jump_over(leaves, span) } else { none }
 }
 
 pub fn own_breaks(jumps: [Jump]) -> List<Break> {
@@ -63,18 +66,7 @@ fn link_before(leaves: [Leaf], at: Size) -> Link {
 }
 
 fn link_inside(leaf: Leaf) -> Link {
-  (from, to) = (leaf.first_page().scan.name, leaf.last_page().scan.name)
-  var link = Link { gap: Break { kind: :within_leaf, from, to }, catchword: leaf.inner_link() }
+  var link = Link { gap: opening_in(leaf), catchword: leaf.inner_link() }
   if link.catchword == :differs and is_back_first(leaf) { link.gap.kind = :back_first }
   link
-}
-
-pub fn jump_before(leaves: [Leaf], at: Size) -> Break {
-  require 0 < at < leaves.size
-
-  Break {
-    kind: :jump,
-    from: leaves[at - 1].last_page().scan.name,
-    to: leaves[at].first_page().scan.name,
-  }
 }

@@ -30,6 +30,15 @@ pub fn Span.course(self, leaves: [Leaf]) -> Course {
   :silent
 }
 
+// How many leaves a jump shows to be absent. Those in it that have no number take one each.
+pub fn Span.absent(self, leaves: [Leaf]) -> Int {
+  [low, .., high] = leaves[@first..=@last].filter_map(leaf => leaf.number())
+    else panic("both of its ends are numbered")
+
+  elsewhere = Set.of(leaves.filter_map(leaf => leaf.number()).filter(it => low < it < high))
+  max(1, high - low - elsewhere.size - (@last - @first))
+}
+
 fn course_after(leaves: [Leaf], at: Size) -> Course {
   (span_after(leaves, at) else return :silent).course(leaves)
 }

@@ -1,6 +1,7 @@
 // The two things that come out of a review: the reading order and the rescan list.
 import csv
 import fields
+import ./absences { is_placed }
 import ./book { Book }
 import ./breaks { Break, Kind }
 import ./explanation { numbered }
@@ -265,7 +266,7 @@ fn wanted(review: Review, gap: Break) -> Text {
         some("{numbered(slots)} of gathering {gathering.number}")
       })
 
-      if places.is_empty() {
+      if places.is_empty() or not is_placed(review.gatherings, review.book.reading, gap) {
         "Any leaf that has no scan"
       } else {
         "Both sides of {places.join(", and ")}"

@@ -1,11 +1,12 @@
 // Replays the cataloger's judgments on the scans, and works out what's left to judge.
+import ./absences { draw_jumps }
 import ./book { Book, no_scan_is_added, stays_or_is_set_aside }
 import ./breaks {
   Break, different_words_make_a_break, find_breaks, lies_between, loose_end_of, touches,
 }
-import ./gaps { Finding, Reason, Verdict, diagnose, is_drawn, is_in, is_misspelling }
+import ./gaps { Finding, Reason, Verdict, diagnose, is_drawn, is_in, is_misspelling, is_vouched_for }
 import ./gatherings { Count, Gathering, breaks_at_marks, count_leaves, drawn_in, gather }
-import ./jumps { find_jumps, own_breaks }
+import ./jumps { Jump, find_jumps, own_breaks }
 import ./leaves {
   Leaf, Page, is_side_of, names_are_scans, names_in, pages_in, scans_are_named, scans_of,
 }
@@ -154,14 +155,17 @@ pub fn review(manuscript: Manuscript) -> Review {
   counts = counts_of(book, breaks, excused, manuscript.judgments)
   proposals = propose(book, declined(applied), counts).filter(it => not it.breaks.is_empty())
   proposed = as_proposed(book, proposals)
-  (gatherings, shortfalls) = gather_as_proposed(proposed, applied)
+  jumps_left = find_jumps(proposed.reading)
+  (gatherings, shortfalls) = gather_as_proposed(proposed, jumps_left, applied)
   proof drawn_unless_proposed(book, proposals, gatherings)
   proof drawn_breaks_are_in_the_book(book, proposals, gatherings)
   proof proposed_aside_is_spare(book, proposals)
   open = still_open(book.reading, breaks, excused, counts, gatherings, manuscript.judgments)
   (surpluses, due) = find_surpluses(gatherings, book.reading, breaks, excused, proposals, open)
   jumps = own_breaks(find_jumps(book.reading))
-  lasting = lasting_jumps(jumps, proposed)
+
+  // A jump that the proposed repairs would shift or take away waits for them.
+  lasting = own_breaks(jumps_left).filter(found => jumps.has(found))
   miscounts = (shortfalls + due + lasting).filter(found => verdict_on(manuscript.judgments, found) is none)
   unjudged = open + miscounts
   prove if unjudged.is_empty() and proposals.is_empty() {
@@ -285,9 +289,9 @@ fn judged_breaks(judgments: [Judgment]) -> List<Break> {
 // The breaks at which leaves may be absent.
 fn gaps_among(breaks: [Break], leaves: [Leaf], judgments: [Judgment]) -> List<Break> {
   breaks.filter(gap => {
-    if gap.kind is not :between_leaves | :within_leaf | :past_the_end { return false }
-    verdict = verdict_on(judgments, gap) else return not is_misspelling(leaves, gap)
-    verdict != :no_fault
+    if gap.kind is not :between_leaves | :within_leaf | :past_the_end | :jump { return false }
+    if verdict_on(judgments, gap) is some(verdict) { return verdict != :no_fault }
+    if gap.kind == :jump { not is_vouched_for(leaves, gap) } else { not is_misspelling(leaves, gap) }
   })
 }
 
@@ -343,26 +347,27 @@ fn is_left_to_count(
     or gatherings.any(it => it.has_break(found) and has_surplus(it, leaves, breaks, excused))
 }
 
-// A jump that the proposed repairs would shift or take away waits for them.
-fn lasting_jumps(jumps: [Break], proposed: Book) -> List<Break> {
-  own_breaks(find_jumps(proposed.reading)).filter(found => jumps.has(found))
-}
-
 // Returns the gatherings, and the breaks that only their counts show.
-fn gather_as_proposed(proposed: Book, judgments: [Judgment]) -> (List<Gathering>, List<Break>) {
+fn gather_as_proposed(proposed: Book, jumps: [Jump], judgments: [Judgment]) -> (List<Gathering>, List<Break>) {
   claim every found in result.1 { found.kind is :short_gathering | :within_leaf }
   claim every found in result.1 { is_drawn(result.0, found) }
   claim drawn_in(result.0) == names_in(proposed.reading)
 
   breaks = find_breaks(proposed.reading)
-  gaps = gaps_among(breaks, proposed.reading, judgments)
+  gaps = gaps_among(breaks + own_breaks(jumps), proposed.reading, judgments)
   excused = excused_among(breaks, proposed.reading, judgments)
   judged = judged_breaks(judgments)
+  open_jumps = jumps.map(jump => {
+    Jump { ..jump, gaps: jump.gaps.filter(gap => verdict_on(judgments, gap) != Verdict.no_fault) }
+  })
+
   var gatherings = gather(proposed, Set.of(gaps), judged, excused)
+  draw_jumps(edit gatherings, proposed.reading, open_jumps, Set.of(gaps))
   at_marks = breaks_at_marks(proposed, shortfalls_of(gatherings), Set.of(gaps), judged)
   more_gaps = at_marks.filter(gap => verdict_on(judgments, gap) != Verdict.no_fault)
   if not more_gaps.is_empty() {
     gatherings = gather(proposed, Set.of(gaps + more_gaps), judged, excused)
+    draw_jumps(edit gatherings, proposed.reading, open_jumps, Set.of(gaps))
   }
 
   shortfalls = at_marks + shortfalls_of(gatherings)
