@@ -1,4 +1,5 @@
 // What the page would advise for a typed list, for tests that needn't open it.
+import ./focus { pages_of }
 import ./manuscript { Judgment, Manuscript }
 import ./review { review }
 import ./typed_list { read_list }
@@ -28,4 +29,14 @@ pub fn agree_to_all(edit manuscript: Manuscript) -> List<Text> {
   }
 
   met
+}
+
+// The scans of the reading order.
+pub fn order_of(manuscript: Manuscript) -> Text {
+  pages_of(review(manuscript).book.reading).map(page => page.scan.name).join(" ")
+}
+
+pub fn decline_first(edit manuscript: Manuscript) {
+  :accepted(repair) = review(manuscript).queue[0].advised() else panic("it isn't a repair")
+  manuscript.judgments.push(Judgment { ruling: :declined(repair) })
 }

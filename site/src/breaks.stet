@@ -163,6 +163,7 @@ fn is_stray_copy(leaves: [Leaf], at: Size) -> Bool {
   (front, back) = (leaves[at].first_page(), leaves[at].last_page())
   for other, leaf in leaves {
     if not leaf.first_page().surely_repeats(front) { continue }
+    if leaf.last_page().is_numbered_apart_from(back) { continue }
     if other < at and leaf.last_page().repeats(back) { return true }
     could_be_same =
       leaf.last_page().has_words_of(back) or (leaf.last_page().is_blank() and back.is_blank())

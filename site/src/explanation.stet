@@ -6,6 +6,7 @@ import ./gatherings { Gathering }
 import ./leaves { Leaf }
 import ./numbering { folios_around }
 import ./proposals { Proposal }
+import ./repair { Repair }
 import ./review { Case, Review }
 import ./wording { describe_repair, place_of }
 
@@ -20,6 +21,9 @@ pub fn explain(review: Review, case: Case) -> Text {
 fn explain_repair(review: Review, proposal: Proposal) -> Text {
   repair = proposal.repair
   evidence = match repair.fault {
+    :repeated if proposal.is_by_number =>
+      "The same words are on {listing(twins(review.book.reading, repair))}, and the two leaves have "
+        + "the same folio number, {folio_reworked(review.book.reading, repair)}."
     :repeated => "The same words are on {listing(twins(review.book.reading, repair))}."
     :reversed => "The back of this leaf seems to have been scanned before its front."
     :misplaced => "The catchwords fail where this stands, and call for it somewhere else."
@@ -28,6 +32,11 @@ fn explain_repair(review: Review, proposal: Proposal) -> Text {
 
   steps = describe_repair(review.book.paired, repair)
   "{evidence} The proposal is to {steps}, and the diagram shows the result."
+}
+
+fn folio_reworked(leaves: [Leaf], repair: Repair) -> Text {
+  [name, ..] = repair.steps[0].scans() else panic("a step names its leaf")
+  leaves.first_where(leaf => leaf.name() == name)?.folio()?.typed else panic("that leaf is numbered")
 }
 
 fn symptom(review: Review, gap: Break, reason: Reason) -> Text {

@@ -34,8 +34,9 @@ pub fn twins(leaves: [Leaf], repair: Repair) -> List<Text> {
   var names = List<Text>()
   for at, leaf in leaves {
     if spares.has(at) { continue }
+    is_copy = spares.any(spare => leaf.is_numbered_copy_of(leaves[spare]))
     for page in leaf.pages() {
-      if spares.any(spare => is_scanned_again(leaves, spares, page, at, spare)) {
+      if (is_copy and not page.is_blank()) or spares.any(spare => is_scanned_again(leaves, spares, page, at, spare)) {
         names.push(page.scan.name)
       }
     }

@@ -341,12 +341,14 @@ fn heir_of(book: Book, spare: Leaf, page: Page) -> Text? {
   own = leaves.find_where(leaf => leaf.name() == spare.name()) else panic("every leaf was paired")
   at = try List
     .filled_by(leaves.size, at => at)
-    .filter(at => leaves[at].has_twin_of(page) or leaves[at].repeats(spare))
+    .filter(at => leaves[at].has_twin_of(page) or is_copy(leaves[at], spare))
     .filter(at => book.set_aside.all(other => other.name() != leaves[at].name()))
-    .min_by(at => (not leaves[at].repeats(spare), (at - own).abs()))
+    .min_by(at => (not is_copy(leaves[at], spare), (at - own).abs()))
 
-  leaves[at].pages().first_where(it => it.has_words_of(page))?.scan.name
+  leaves[at].pages().first_where(it => it.stands_for(page))?.scan.name
 }
+
+fn is_copy(leaf: Leaf, spare: Leaf) -> Bool { leaf.repeats(spare) or leaf.is_numbered_copy_of(spare) }
 
 fn mark_of(leaf: Leaf, marks: Marks) -> Sheets? {
   marks.get(leaf.name()) else marks.get(try leaf.second?.scan.name)

@@ -3,15 +3,28 @@
 import ./scans { Folio, FolioNumber, Scan, Side }
 import ./words { Key, Match, compare }
 
-// A scan, with the keys by which its words are compared.
-pub type Page { pub readonly scan: Scan, pub readonly opening: Key, pub readonly catchword: Key }
+// A scan, with the keys by which its words are compared. If it has no folio of its own, its `number`
+// is that of the scan that it's paired with.
+pub type Page { pub readonly scan: Scan, pub readonly opening: Key, pub readonly catchword: Key, pub readonly number: FolioNumber? }
   claim @opening == Key(@scan.opening) and @catchword == Key(@scan.catchword)
+  claim if @scan.folio is some(folio) { @number == folio.number }
 
 pub fn Page.new(scan: Scan) -> Page {
   claim result.scan == scan
   claim result.opening == Key(scan.opening) and result.catchword == Key(scan.catchword)
 
-  Page { scan, opening: Key(scan.opening), catchword: Key(scan.catchword) }
+  Page { scan, opening: Key(scan.opening), catchword: Key(scan.catchword), number: scan.folio?.number }
+}
+
+fn Page.paired_with(self, other: Page) -> Page { Page { ..self, number: @number else other.number } }
+
+// An opening that's scanned twice pairs a back with the next leaf's front, so two numbers that were
+// both typed on other scans show nothing.
+pub fn Page.is_numbered_apart_from(self, other: Page) -> Bool {
+  @number is not none
+    and other.number is not none
+    and @number != other.number
+    and (@scan.folio is not none or other.scan.folio is not none)
 }
 
 // Whether this page's catchword announces the other page.
@@ -21,7 +34,7 @@ pub fn Page.leads_to(self, next: Page) -> Bool { @link_to(next) == :agrees }
 
 // Whether the two look like scans of the same page.
 pub fn Page.repeats(self, other: Page) -> Bool {
-  compare(@opening, other.opening) == :agrees and @catchword == other.catchword
+  compare(@opening, other.opening) == :agrees and @has_words_of(other)
 }
 
 // One common word opens many pages, so it takes more to match two with nothing else to go by.
@@ -36,7 +49,19 @@ pub fn Page.is_bare(self) -> Bool { @opening.is_blank() and not @catchword.is_bl
 
 // Many pages end with the same catchword, so for bare ones this alone doesn't show a repeat.
 pub fn Page.has_words_of(self, other: Page) -> Bool {
-  @catchword == other.catchword and (@repeats(other) or (@is_bare() and other.is_bare()))
+  @is_typed_like(other) and not @is_numbered_apart_from(other)
+}
+
+// The same, whatever their numbers.
+pub fn Page.is_typed_like(self, other: Page) -> Bool {
+  @catchword == other.catchword
+    and (compare(@opening, other.opening) == :agrees or (@is_bare() and other.is_bare()))
+}
+
+// Whether the other could be set aside while this one is kept. With no words, that takes a number.
+pub fn Page.stands_for(self, other: Page) -> Bool {
+  @has_words_of(other)
+    or (@is_blank() and other.is_blank() and @number is not none and @number == other.number)
 }
 
 // `first` and `second` are in the order of scanning. There's no second if only one side was
@@ -83,6 +108,25 @@ pub fn Leaf.has_twin_of(self, page: Page) -> Bool {
 
 pub fn Leaf.has_words_of(self, page: Page) -> Bool {
   @first_page().has_words_of(page) or @last_page().has_words_of(page)
+}
+
+pub fn Leaf.page_typed_like(self, page: Page) -> read Page? {
+  if @first.is_typed_like(page) { return @first }
+  if @second is some(second) and second.is_typed_like(page) { second } else { none }
+}
+
+pub fn Leaf.stands_for(self, page: Page) -> Bool {
+  @first_page().stands_for(page) or @last_page().stands_for(page)
+}
+
+// Whether the two have the same number and the same words, however few.
+pub fn Leaf.is_numbered_copy_of(self, other: Leaf) -> Bool {
+  @number() is not none
+    and @number() == other.number()
+    and @missing_side() == other.missing_side()
+    and @first_page().stands_for(other.first_page())
+    and @last_page().stands_for(other.last_page())
+    and not (@first_page().is_blank() and @last_page().is_blank())
 }
 
 // Whether the two look like scans of the same leaf, the same way round.
@@ -187,7 +231,8 @@ pub fn pair(scans: [Scan]) -> List<Leaf> {
     }
 
     if starts_with_whole_leaf(pages[at..]) {
-      leaves.push(Leaf { first: pages[at], second: pages[at + 1] })
+      (first, second) = (pages[at], pages[at + 1])
+      leaves.push(Leaf { first: first.paired_with(second), second: second.paired_with(first) })
       at += 2
     } else {
       leaves.push(Leaf { first: pages[at], second: none })

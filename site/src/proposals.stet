@@ -1,10 +1,11 @@
 // Chooses which repairs to put to the cataloger.
 import ./book { Book, Step, leaf_names_differ }
-import ./breaks { Break, break_at_seam, flaws_in, is_at }
+import ./breaks { Break, break_at_seam, break_in_leaf, flaws_in, is_at }
 import ./extra_copies { find_extra_copies }
 import ./gatherings { Count }
 import ./latecomers { find_latecomers, was_declined }
 import ./leaves { Leaf }
+import ./numbered_copies { Copies, find_numbered_copies }
 import ./progress { is_better, is_progress }
 import ./repair { Candidate, Repair }
 import ./repairing { repaired }
@@ -12,8 +13,9 @@ import ./repeats { are_all_spare, fewer_steps_lose_no_words, find_repeats, loses
 import ./strays { Filler, find_fillers, find_misplaced, find_reversed }
 
 // A repair, with the breaks that it would undo and the seams that it would cut. If it moves leaves
-// into the one gap that fits them, it `fills` that gap.
-pub data Proposal { repair: Repair, breaks: List<Break>, seams: List<Int>, fills: Break? }
+// into the one gap that fits them, it `fills` that gap. It `is_by_number` if only the folio numbers
+// call for it.
+pub data Proposal { repair: Repair, breaks: List<Break>, seams: List<Int>, fills: Break?, is_by_number: Bool = false }
 
 // The repair can be carried out, and leaves the book better, or at least no worse if it fills a
 // gap.
@@ -81,6 +83,12 @@ pub fn propose(book: Book, declined: [Repair], counts: [Count] = []) -> List<Pro
     chosen.push(proposal)
   }
 
+  for copies in find_numbered_copies(leaves, declined) {
+    if is_clear(copies.spares, chosen) and proposing_numbered(book, copies) is some(proposal) {
+      chosen.push(proposal)
+    }
+  }
+
   for count in counts {
     // Another repair in the gathering may account for its extra leaves.
     if chosen.any(it => it.seams.any(seam => count.start <= seam <= count.end)) { continue }
@@ -92,7 +100,24 @@ pub fn propose(book: Book, declined: [Repair], counts: [Count] = []) -> List<Pro
   chosen
 }
 
-// Copies that only a count shows have no break yet, so the first of them is given one.
+fn is_clear(candidate: Candidate, chosen: [Proposal]) -> Bool {
+  not chosen.any(it => it.seams.any(seam => candidate.seams.has(seam)))
+}
+
+// The copy that's kept may be the one whose words were seen to come twice.
+fn proposing_numbered(book: Book, copies: Copies) -> Proposal? {
+  proved require copies.spares.undoes_spares(book.reading)
+
+  var proposal = try proposing_copies(book, copies.spares)
+  if break_in_leaf(book.reading, copies.kept) is some(found) and found.kind == :seen_twice {
+    proposal.breaks.push(found)
+  }
+
+  proposal.is_by_number = true
+  proposal
+}
+
+// Copies that only a count or a number shows have no break yet, so the first is given one.
 fn proposing_copies(book: Book, candidate: Candidate) -> Proposal? {
   proved require candidate.undoes_spares(book.reading)
 

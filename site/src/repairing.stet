@@ -7,14 +7,27 @@ import ./repair { Repair }
 import ./words { compare }
 
 // The catchwords are the same, and so are the openings, as far as the shorter one goes. A page
-// with no opening is only like another that has none, and one with no words is like no other.
+// with no opening is only like another that has none, and one with no words also has to have the
+// other's number. Two with different numbers are never alike.
 pub spec fn reads_alike(a: Page, b: Page) -> Bool {
   a.catchword == b.catchword
+    and not have_different_numbers(a, b)
     and if a.opening.is_blank() or b.opening.is_blank() {
-      a.opening.is_blank() and b.opening.is_blank() and not a.catchword.is_blank()
+      a.opening.is_blank() and b.opening.is_blank()
+        and (not a.catchword.is_blank() or (a.number is not none and a.number == b.number))
     } else {
       compare(a.opening, b.opening) == :agrees
     }
+}
+
+// The number that's typed on one isn't the one that's typed on the other, or else on its leaf.
+spec fn have_different_numbers(a: Page, b: Page) -> Bool {
+  match (a.scan.folio, b.scan.folio) {
+    (some(one), some(other)) => one.number != other.number
+    (some(one), none) => b.number is some(number) and one.number != number
+    (none, some(other)) => a.number is some(number) and other.number != number
+    (none, none) => false
+  }
 }
 
 pub spec fn bears_words(leaf: Leaf, page: Page) -> Bool {
@@ -56,6 +69,7 @@ pub fn repaired(book: Book, repair: Repair) -> Book? {
     words_stay_or_are_set_aside(book, next, page)
   }
 
+  if removed.any(spare => is_told_apart(spare, removed, book.reading)) { return none }
   for at, spare in next.set_aside {
     is_new = at >= book.set_aside.size
     if is_lost(spare.first, is_new, removed, next.reading) { return none }
@@ -67,12 +81,30 @@ pub fn repaired(book: Book, repair: Repair) -> Book? {
   next
 }
 
+// A common word may also be on some far page that has no number. That doesn't make a page a repeat,
+// if the numbers tell it from the nearest one that's typed like it.
+fn is_told_apart(spare: Leaf, removed: [Leaf], reading: [Leaf]) -> Bool {
+  if spare.number() is none { return false }
+  own = reading.find_where(leaf => leaf.name() == spare.name()) else return false
+  [spare.first_page(), spare.last_page()].any(page => {
+    var alike = List<(Int, Bool)>()
+    for at, leaf in reading {
+      other = leaf.page_typed_like(page) else continue
+      if removed.any(it => it.name() == leaf.name()) { continue }
+      if other.number == page.number { return false }
+      alike.push(((at - own).abs(), other.is_numbered_apart_from(page)))
+    }
+
+    alike.min() is some((_, true))
+  })
+}
+
 // Looking at the few leaves that were `removed` saves searching the whole book for most pages.
 fn is_lost(page: Page, is_newly_aside: Bool, removed: [Leaf], reading: [Leaf]) -> Bool {
   claim result == ((is_newly_aside or have_words(removed, page)) and not have_words(reading, page))
 
-  (is_newly_aside or removed.any(leaf => leaf.has_words_of(page)))
-    and not reading.any(leaf => leaf.has_words_of(page))
+  (is_newly_aside or removed.any(leaf => leaf.stands_for(page)))
+    and not reading.any(leaf => leaf.stands_for(page))
 }
 
 pub proof fn words_stay_or_are_set_aside(before: Book, after: Book, page: Page) {

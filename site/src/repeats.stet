@@ -205,8 +205,8 @@ pub fn are_all_spare(leaves: [Leaf], steps: [Step]) -> Bool {
   spares = leaves.filter(leaf => steps.has(:set_aside(leaf.name())))
   kept = leaves.filter(leaf => not steps.has(:set_aside(leaf.name())))
   spares.all(spare => {
-    kept.any(leaf => leaf.has_words_of(spare.first_page()))
-      and kept.any(leaf => leaf.has_words_of(spare.last_page()))
+    kept.any(leaf => leaf.stands_for(spare.first_page()))
+      and kept.any(leaf => leaf.stands_for(spare.last_page()))
   })
 }
 

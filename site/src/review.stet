@@ -31,6 +31,8 @@ pub fn Case.covers(self, found: Break) -> Bool {
   @first == found or (@advice is :repair(proposal) and proposal.breaks.has(found))
 }
 
+fn Case.is_by_number(self) -> Bool { @advice is :repair(proposal) and proposal.is_by_number }
+
 // The ruling that agrees with the advice.
 pub fn Case.advised(self) -> Ruling {
   match @advice {
@@ -474,5 +476,6 @@ fn cases(book: Book, proposed: Book, gatherings: [Gathering], proposals: [Propos
     }
   }
 
-  queue
+  // No failing catchword puts these in their places, and verdicts may depend on them.
+  queue.filter(case => case.is_by_number()) + queue.filter(case => not case.is_by_number())
 }
