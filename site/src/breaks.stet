@@ -17,6 +17,7 @@ pub type Kind =
   | past_the_end     // The back of the last leaf has a catchword.
   | long_gathering   // A gathering has one or two leaves too many, though no catchword fails.
   | jump // The folio numbers jump, though no catchword fails. Inside a leaf, that's `within_leaf`.
+  | out_of_order // A leaf's number belongs elsewhere. This is only ever part of a repair.
 
 // A break lies between two scans. They're the same scan if its other side is missing, or if it's
 // the last.
@@ -38,7 +39,7 @@ pub fn break_at_seam(leaves: [Leaf], at: Int) -> Break? {
   }
 }
 
-// The breaks that only folio numbers could show, at a seam and inside a leaf.
+// The break that the folio numbers would show at a seam.
 pub fn jump_before(leaves: [Leaf], at: Size) -> Break {
   require 0 < at < leaves.size
 
@@ -49,8 +50,8 @@ pub fn jump_before(leaves: [Leaf], at: Size) -> Break {
   }
 }
 
-pub fn opening_in(leaf: Leaf) -> Break {
-  Break { kind: :within_leaf, from: leaf.first_page().scan.name, to: leaf.last_page().scan.name }
+pub fn break_on(leaf: Leaf, kind: Kind) -> Break {
+  Break { kind, from: leaf.first_page().scan.name, to: leaf.last_page().scan.name }
 }
 
 pub fn break_at_end(leaves: [Leaf]) -> Break? {

@@ -26,6 +26,9 @@ fn explain_repair(review: Review, proposal: Proposal) -> Text {
         + "the same folio number, {folio_reworked(review.book.reading, repair)}."
     :repeated => "The same words are on {listing(twins(review.book.reading, repair))}."
     :reversed => "The back of this leaf seems to have been scanned before its front."
+    :misplaced if proposal.is_by_number =>
+      "This leaf's folio number, {folio_reworked(review.book.reading, repair)}, is out of order, and "
+        + "the catchwords fit no worse where that number belongs."
     :misplaced => "The catchwords fail where this stands, and call for it somewhere else."
     :exchanged => "Each leaf fits the other's place, as when a sheet is folded the wrong way."
   }
@@ -56,6 +59,7 @@ fn symptom(review: Review, gap: Break, reason: Reason) -> Text {
     :no_front | :no_back => "The list has no scan of {place_of(gap)}."
     :back_first => "{gap.from} is listed as side b, and comes before {gap.to}, which is side a."
     :seen_twice => seen_elsewhere(gap)
+    :out_of_order => "The folio number {place_of(gap)} is out of order."
     :short_gathering => "There are too few leaves {place_of(gap)}, and no catchword shows where."
     :long_gathering => describe_surplus(leaves, gathering_of(review.gatherings, gap.from))
   }

@@ -110,7 +110,7 @@ pub fn diagnose(
   proof drawn_scans_have_slots(gatherings, gap.to)
   match gap.kind {
     :back_first if course == :jump => :numbers_jump
-    :back_first | :seen_twice => :left_as_scanned
+    :back_first | :seen_twice | :out_of_order => :left_as_scanned
     :long_gathering => :extra_leaves
     :no_front | :no_back => if does_text_run_on(leaves, gap) {
       :text_runs_on

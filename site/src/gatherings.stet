@@ -1,7 +1,7 @@
 // Lays the leaves out in gatherings of folded sheets, and works out where absent leaves would be.
 import ./book { Book }
 import ./breaks {
-  Break, break_at_end, break_at_seam, break_in_leaf, jump_before, links_around, opening_in,
+  Break, break_at_end, break_at_seam, break_in_leaf, break_on, jump_before, links_around,
 }
 import ./leaves { Leaf, Page, names_in, scans_are_named }
 import ./scans { Sheets }
@@ -463,7 +463,8 @@ fn gap_before(leaves: [Leaf], at: Size, gaps: Set<Break>) -> Break? {
 
 fn gap_inside(leaves: [Leaf], at: Size, gaps: Set<Break>) -> Break? {
   if break_in_leaf(leaves, at) is some(gap) and gaps.has(gap) { return gap }
-  if gaps.has(opening_in(leaves[at])) { opening_in(leaves[at]) } else { none }
+  opening = break_on(leaves[at], :within_leaf)
+  if gaps.has(opening) { opening } else { none }
 }
 
 fn gap_at_end(leaves: [Leaf], gaps: Set<Break>) -> Break? {

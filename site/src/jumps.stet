@@ -1,5 +1,5 @@
 // Finds where the folio numbers jump, and the breaks that stand for each jump.
-import ./breaks { Break, is_back_first, jump_before, opening_in }
+import ./breaks { Break, break_on, is_back_first, jump_before }
 import ./gaps { is_misspelling }
 import ./leaves { Leaf }
 import ./numbering { Span, span_after }
@@ -66,7 +66,7 @@ fn link_before(leaves: [Leaf], at: Size) -> Link {
 }
 
 fn link_inside(leaf: Leaf) -> Link {
-  var link = Link { gap: opening_in(leaf), catchword: leaf.inner_link() }
+  var link = Link { gap: break_on(leaf, :within_leaf), catchword: leaf.inner_link() }
   if link.catchword == :differs and is_back_first(leaf) { link.gap.kind = :back_first }
   link
 }

@@ -94,7 +94,7 @@ pub fn folios_around(leaves: [Leaf], gap: Break) -> Text {
     :within_leaf => (not leaves[from].is_numbered_on_back(), leaves[from].is_numbered_on_back())
     :no_front => (false, true)
     :no_back | :past_the_end | :short_gathering | :long_gathering => (true, false)
-    :back_first | :seen_twice => (false, false)
+    :back_first | :seen_twice | :out_of_order => (false, false)
   }
 
   before = leaves[..from + Int(is_from_before)].last_where(leaf => leaf.number() is not none)

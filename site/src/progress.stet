@@ -14,8 +14,8 @@ pub spec fn is_better(before: [Leaf], after: [Leaf]) -> Bool {
         or (break_at_end(after) is not none and break_at_end(before) is none)))
 }
 
-// A leaf that `fills_gap` may part from two neighbors that it joined by chance, so it only has to
-// leave no more flaws.
+// A leaf that fills a gap may part from two neighbors that it joined by chance, so it only has to
+// leave no more flaws. The gap may be in the text, or in the folio numbers.
 pub fn is_progress(before: [Leaf], after: [Leaf], fills_gap: Bool) -> Bool {
   claim result == (is_better(before, after) or (fills_gap and flaws_in(after) == flaws_in(before)))
 

@@ -1,11 +1,12 @@
 // Chooses which repairs to put to the cataloger.
 import ./book { Book, Step, leaf_names_differ }
-import ./breaks { Break, break_at_seam, break_in_leaf, flaws_in, is_at }
+import ./breaks { Break, break_at_seam, break_in_leaf, break_on, flaws_in, is_at }
 import ./extra_copies { find_extra_copies }
 import ./gatherings { Count }
 import ./latecomers { find_latecomers, was_declined }
 import ./leaves { Leaf }
 import ./numbered_copies { Copies, find_numbered_copies }
+import ./out_of_order { Stray, find_out_of_order }
 import ./progress { is_better, is_progress }
 import ./repair { Candidate, Repair }
 import ./repairing { repaired }
@@ -18,11 +19,11 @@ import ./strays { Filler, find_fillers, find_misplaced, find_reversed }
 pub data Proposal { repair: Repair, breaks: List<Break>, seams: List<Int>, fills: Break?, is_by_number: Bool = false }
 
 // The repair can be carried out, and leaves the book better, or at least no worse if it fills a
-// gap.
+// gap or the numbers call for it.
 pub spec fn is_sound(book: Book, proposal: Proposal) -> Bool {
   next = repaired(book, proposal.repair) else return false
   is_better(book.reading, next.reading)
-    or (proposal.fills is not none and flaws_in(next.reading) == flaws_in(book.reading))
+    or ((proposal.fills is not none or proposal.is_by_number) and flaws_in(next.reading) == flaws_in(book.reading))
 }
 
 // Every break at a leaf that it sets aside is among its own, so none of them gets a verdict.
@@ -36,9 +37,10 @@ pub spec fn answers_for_spares(leaves: [Leaf], proposal: Proposal) -> Bool {
   }
 }
 
-// Gaps are filled first. Of the other repairs, those that mend the most are chosen first, and no
-// two touch the same seam. So each can be accepted or declined without the others.
-pub fn propose(book: Book, declined: [Repair], counts: [Count] = []) -> List<Proposal> {
+// Gaps are filled first. Of the other repairs, those that mend the most are chosen first, and then
+// those that the numbers call for. No two touch the same seam, so each can be accepted or declined
+// without the others. `made` are the repairs that have been accepted.
+pub fn propose(book: Book, declined: [Repair], counts: [Count] = [], made: [Repair] = []) -> List<Proposal> {
   claim every proposal in result { is_sound(book, proposal) }
   claim every proposal in result { answers_for_spares(book.reading, proposal) }
   claim every proposal in result {
@@ -89,6 +91,12 @@ pub fn propose(book: Book, declined: [Repair], counts: [Count] = []) -> List<Pro
     }
   }
 
+  for stray in find_out_of_order(leaves, declined, made) {
+    if is_clear(stray.move, chosen) and proposing_stray(book, stray) is some(proposal) {
+      chosen.push(proposal)
+    }
+  }
+
   for count in counts {
     // Another repair in the gathering may account for its extra leaves.
     if chosen.any(it => it.seams.any(seam => count.start <= seam <= count.end)) { continue }
@@ -117,6 +125,15 @@ fn proposing_numbered(book: Book, copies: Copies) -> Proposal? {
   proposal
 }
 
+// No catchword need fail at the leaf, so it has a break of its own.
+fn proposing_stray(book: Book, stray: Stray) -> Proposal? {
+  proved require stray.move.sets_nothing_aside()
+
+  var proposal = try proposing(book, stray.move, none, is_by_number: true)
+  proposal.breaks.push(break_on(book.reading[stray.at], :out_of_order))
+  proposal
+}
+
 // Copies that only a count or a number shows have no break yet, so the first is given one.
 fn proposing_copies(book: Book, candidate: Candidate) -> Proposal? {
   proved require candidate.undoes_spares(book.reading)
@@ -124,19 +141,14 @@ fn proposing_copies(book: Book, candidate: Candidate) -> Proposal? {
   if not are_all_spare(book.reading, candidate.repair.steps) { return none }
   var proposal = try proposing(book, candidate, none)
   if proposal.breaks.is_empty() {
-    leaf = book.reading[candidate.reworked[0]]
-    proposal.breaks.push(Break {
-      kind: :seen_twice,
-      from: leaf.first_page().scan.name,
-      to: leaf.last_page().scan.name,
-    })
+    proposal.breaks.push(break_on(book.reading[candidate.reworked[0]], :seen_twice))
   }
 
   proposal
 }
 
 // Tries the repair on the book, and returns none if it doesn't work.
-fn proposing(book: Book, candidate: Candidate, fills: Break?) -> Proposal? {
+fn proposing(book: Book, candidate: Candidate, fills: Break?, is_by_number: Bool = false) -> Proposal? {
   proved require candidate.undoes_spares(book.reading)
   claim if result is some(proposal) { answers_for_spares(book.reading, proposal) }
   claim if result is some(proposal) {
@@ -145,12 +157,13 @@ fn proposing(book: Book, candidate: Candidate, fills: Break?) -> Proposal? {
 
   proof leaf_names_differ(book)
   next = try repaired(book, candidate.repair)
-  if not is_progress(book.reading, next.reading, fills is not none) { return none }
+  if not is_progress(book.reading, next.reading, fills is not none or is_by_number) { return none }
   Proposal {
     repair: candidate.repair,
     breaks: candidate.breaks(book.reading),
     seams: candidate.seams,
     fills,
+    is_by_number,
   }
 }
 

@@ -126,7 +126,7 @@ table gap_remark(kind: Kind, verdict: Verdict) -> Str {
 // there.
 pub spec fn asks_for(entry: Rescan, book: Book, gap: Break) -> Bool {
   has_start =
-    gap.kind is not :no_front | :back_first | :seen_twice | :short_gathering | :long_gathering
+    gap.kind is :between_leaves | :jump | :within_leaf | :no_back | :past_the_end
   has_end = gap.kind is :between_leaves | :jump | :within_leaf | :no_front
   entry.place == place_of(gap)
     and (any page: Page {
@@ -256,7 +256,7 @@ fn wanted(review: Review, gap: Break) -> Text {
   match gap.kind {
     :within_leaf => "The back of {gap.from}, the front of {gap.to}, and anything between"
     :no_front | :no_back => "One side"
-    :back_first | :seen_twice => "Both sides of the leaf"
+    :back_first | :seen_twice | :out_of_order => "Both sides of the leaf"
     :long_gathering => "The whole gathering"
     :short_gathering => "Any leaf that has no scan"
     :between_leaves | :jump | :past_the_end => {

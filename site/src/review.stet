@@ -155,7 +155,7 @@ pub fn review(manuscript: Manuscript) -> Review {
   proof different_words_make_a_break(book.reading, breaks)
   excused = excused_among(breaks, book.reading, manuscript.judgments)
   counts = counts_of(book, breaks, excused, manuscript.judgments)
-  proposals = propose(book, declined(applied), counts).filter(it => not it.breaks.is_empty())
+  proposals = propose(book, declined(applied), counts, accepted(applied)).filter(it => not it.breaks.is_empty())
   proposed = as_proposed(book, proposals)
   jumps_left = find_jumps(proposed.reading)
   (gatherings, shortfalls) = gather_as_proposed(proposed, jumps_left, applied)
@@ -277,6 +277,10 @@ pub fn verdict_on(judgments: [Judgment], gap: Break) -> Verdict? {
 
 fn declined(judgments: [Judgment]) -> List<Repair> {
   judgments.filter_map(it => if it.ruling is :declined(repair) { repair } else { none })
+}
+
+fn accepted(judgments: [Judgment]) -> List<Repair> {
+  judgments.filter_map(it => if it.ruling is :accepted(repair) { repair } else { none })
 }
 
 // A verdict lapses while its break is gone, as it is once the missing scans have been added.

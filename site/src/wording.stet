@@ -88,6 +88,7 @@ table break_question(kind: Kind) -> Str {
   :no_front or :no_back               => "Is a side missing?"
   :back_first                         => "Why does side b come first?"
   :seen_twice                         => "Why do these words come twice?"
+  :out_of_order => "Is this out of place?"
   :long_gathering                     => "Was a leaf added, or scanned twice?"
 }
 
@@ -107,7 +108,7 @@ pub fn place_of(gap: Break) -> Text {
     :past_the_end => "after {gap.from}"
     :no_front => "the front of {gap.from}"
     :no_back => "the back of {gap.from}"
-    :back_first | :seen_twice => "at {gap.from} and {gap.to}"
+    :back_first | :seen_twice | :out_of_order => "at {gap.from} and {gap.to}"
     :short_gathering | :long_gathering => "in the gathering from {gap.from} to {gap.to}"
   }
 }
