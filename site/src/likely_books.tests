@@ -3,7 +3,7 @@
 import random { Rng }
 import ./manuscript { Manuscript }
 import ./notation { Habit }
-import ./scans { Scan, ScanList, Sheets, Side }
+import ./scans { Folio, FolioNumber, Scan, ScanList, Sheets, Side }
 
 // Each word is written bare, and with its vowels.
 const common_words: List<(Text, Text)> = [
@@ -106,6 +106,29 @@ pub fn spoiled_book(edit rng: Rng, typist: Typist) -> List<TruePage> {
   }
 
   pages
+}
+
+// Which numbers are typed. The first four are the leaves' real ones.
+pub type Foliation = on_fronts | on_backs | on_every_scan | sparse | as_scanned | at_random
+
+pub fn write_folios(edit rng: Rng, edit pages: List<TruePage>, foliation: Foliation) {
+  for at in 0..pages.size {
+    (real, is_front) = (pages[at].number / 2 + 1, pages[at].number % 2 == 0)
+    (number, is_typed) = match foliation {
+      :on_fronts => (real, is_front)
+      :on_backs => (real, not is_front)
+      :on_every_scan => (real, true)
+      :sparse => (real, is_front and rng.chance(0.4))
+      :as_scanned => (at / 2 + 1, at % 2 == 0)
+      :at_random => (rng.between(1, 12), rng.chance(0.5))
+    }
+
+    pages[at].scan.folio = if is_typed { folio(number) } else { none }
+  }
+}
+
+pub fn folio(number: Int) -> Folio {
+  Folio { number: FolioNumber.of(number) else panic("that's too many leaves"), typed: "{number}" }
 }
 
 // Each scan is named by its position in `pages`.

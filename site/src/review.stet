@@ -4,7 +4,9 @@ import ./book { Book, no_scan_is_added, stays_or_is_set_aside }
 import ./breaks {
   Break, different_words_make_a_break, find_breaks, lies_between, loose_end_of, touches,
 }
-import ./gaps { Finding, Reason, Verdict, diagnose, is_drawn, is_in, is_misspelling, is_vouched_for }
+import ./gaps {
+  Finding, Reason, Verdict, diagnose, is_drawn, is_in, is_misspelling, is_vouched_for,
+}
 import ./gatherings { Count, Gathering, breaks_at_marks, count_leaves, drawn_in, gather }
 import ./jumps { Jump, find_jumps, own_breaks }
 import ./leaves {
@@ -155,7 +157,8 @@ pub fn review(manuscript: Manuscript) -> Review {
   proof different_words_make_a_break(book.reading, breaks)
   excused = excused_among(breaks, book.reading, manuscript.judgments)
   counts = counts_of(book, breaks, excused, manuscript.judgments)
-  proposals = propose(book, declined(applied), counts, accepted(applied)).filter(it => not it.breaks.is_empty())
+  proposals = propose(book, declined(applied), counts, accepted(applied))
+    .filter(it => not it.breaks.is_empty())
   proposed = as_proposed(book, proposals)
   jumps_left = find_jumps(proposed.reading)
   (gatherings, shortfalls) = gather_as_proposed(proposed, jumps_left, applied)
@@ -168,7 +171,8 @@ pub fn review(manuscript: Manuscript) -> Review {
 
   // A jump that the proposed repairs would shift or take away waits for them.
   lasting = own_breaks(jumps_left).filter(found => jumps.has(found))
-  miscounts = (shortfalls + due + lasting).filter(found => verdict_on(manuscript.judgments, found) is none)
+  miscounts =
+    (shortfalls + due + lasting).filter(found => verdict_on(manuscript.judgments, found) is none)
   unjudged = open + miscounts
   prove if unjudged.is_empty() and proposals.is_empty() {
     are_surpluses_judged(gatherings, manuscript.judgments)
@@ -297,7 +301,11 @@ fn gaps_among(breaks: [Break], leaves: [Leaf], judgments: [Judgment]) -> List<Br
   breaks.filter(gap => {
     if gap.kind is not :between_leaves | :within_leaf | :past_the_end | :jump { return false }
     if verdict_on(judgments, gap) is some(verdict) { return verdict != :no_fault }
-    if gap.kind == :jump { not is_vouched_for(leaves, gap) } else { not is_misspelling(leaves, gap) }
+    if gap.kind == :jump {
+      not is_vouched_for(leaves, gap)
+    } else {
+      not is_misspelling(leaves, gap)
+    }
   })
 }
 
@@ -354,7 +362,11 @@ fn is_left_to_count(
 }
 
 // Returns the gatherings, and the breaks that only their counts show.
-fn gather_as_proposed(proposed: Book, jumps: [Jump], judgments: [Judgment]) -> (List<Gathering>, List<Break>) {
+fn gather_as_proposed(
+  proposed: Book,
+  jumps: [Jump],
+  judgments: [Judgment],
+) -> (List<Gathering>, List<Break>) {
   claim every found in result.1 { found.kind is :short_gathering | :within_leaf }
   claim every found in result.1 { is_drawn(result.0, found) }
   claim drawn_in(result.0) == names_in(proposed.reading)
@@ -435,7 +447,13 @@ fn shortfalls_of(gatherings: [Gathering]) -> List<Break> {
   })
 }
 
-fn cases(book: Book, proposed: Book, gatherings: [Gathering], proposals: [Proposal], open: [Break]) -> List<Case> {
+fn cases(
+  book: Book,
+  proposed: Book,
+  gatherings: [Gathering],
+  proposals: [Proposal],
+  open: [Break],
+) -> List<Case> {
   proved require every found in open { is_in(book.reading, found) }
   proved require every found in open {
     is_drawn(gatherings, found) or proposals.any(it => it.breaks.has(found))
@@ -465,7 +483,9 @@ fn cases(book: Book, proposed: Book, gatherings: [Gathering], proposals: [Propos
     if queue.any(case => case.covers(found)) { continue }
     advice: Advice = match proposals.first_where(proposal => proposal.breaks.has(found)) {
       some(proposal) => :repair(proposal)
-      none => :judge(diagnose(book.reading, gatherings, found, course_at(book.reading, proposed.reading, found)))
+      none => :judge(
+        diagnose(book.reading, gatherings, found, course_at(book.reading, proposed.reading, found))
+      )
     }
 
     queue.push(Case { first: found, advice })

@@ -3,8 +3,9 @@ import random
 import ./excerpt { scans_near_gap, scans_near_repair }
 import ./explanation { explain }
 import ./focus { gatherings_in_question }
-import ./likely_books { Typist, manuscript_of, spoiled_book }
+import ./likely_books { Foliation, Typist, folio, manuscript_of, spoiled_book, write_folios }
 import ./reports
+import ./scans { Scan }
 import ./notation { Habit, listed, whole, written }
 
 fn fresh(notation: Str) -> Manuscript { Manuscript { title: "", scans: listed(notation) } }
@@ -131,7 +132,18 @@ test "no verdicts leave the queue without a repair, while there's one to propose
     manuscript.rule(:settled(Finding { gap, verdict }))
   }
 
-  expect repairs_in(manuscript).is_empty() != has_repair
+  // A catchword that has nothing missing no longer hides the copies in an overfull gathering.
+  repairs = repairs_in(manuscript)
+  if has_repair {
+    expect not repairs.is_empty()
+  } else {
+    expect repairs.all(it => it is :accepted(repair) and repair.fault == :repeated)
+    expect repairs.is_empty() or not is_all_skipped(manuscript)
+  }
+}
+
+fn is_all_skipped(manuscript: Manuscript) -> Bool {
+  manuscript.judgments.all(judgment => finding_of(judgment)?.verdict == Verdict.skipped)
 }
 
 type Small = Int where 1 <= it <= 5
@@ -183,6 +195,32 @@ test "so it does where the words are common, and some cells are blank" (
 ) {
   var rng = random.new(seed)
   expect_queue_to_empty(manuscript_of(spoiled_book(edit rng, typist)), choices)
+}
+
+test "so it does however the leaves are numbered" (
+  seed: u32,
+  typist: Typist,
+  foliation: Foliation,
+  choices: List<Choice>,
+) {
+  var rng = random.new(seed)
+  var pages = spoiled_book(edit rng, typist)
+  write_folios(edit rng, edit pages, foliation)
+  expect_queue_to_empty(manuscript_of(pages), choices)
+}
+
+test "even in a jumbled list" (
+  pages: List<(Small, Bool, Bool, Small?)>,
+  numbers: List<(Small, Small)?>,
+  habit: Habit,
+  choices: List<Choice>,
+) {
+  var scans = listed(jumble(pages.first_items(20)), habit)
+  for at, factors in numbers.first_items(scans.all.size) {
+    scans.correct(at, Scan { ..scans.all[at], folio: factors.map(it => folio(it.0 * it.1)) })
+  }
+
+  expect_queue_to_empty(Manuscript { title: "", scans }, choices)
 }
 
 fn expect_queue_to_empty(take manuscript: Manuscript, choices: [Choice]) {
