@@ -1,7 +1,7 @@
 // Draws the leaves that a jump in the folio numbers accounts for, in the slots that its gatherings
 // have no scans for. A shortfall that's left with no slot is no longer a case.
 import ./breaks { Break }
-import ./gatherings { Gathering, Slot }
+import ./gatherings { Gathering, Slot, drawn_in, has_shortfall, move_absent }
 import ./jumps { Jump, jump_after }
 import ./leaves { Leaf }
 
@@ -16,6 +16,11 @@ pub fn draw_jumps(
   jumps: [Jump],
   gaps: Set<Break>,
 ) {
+  claim drawn_in(gatherings) == drawn_in(old gatherings)
+  claim every short: Break {
+    if has_shortfall(gatherings, short) { has_shortfall(old gatherings, short) }
+  }
+
   var claimed = Claimed()
   for jump in jumps {
     last_gap = jump.gaps.last() else continue
@@ -32,7 +37,7 @@ pub fn draw_jumps(
       while left > 0 and spare_slot(gatherings[at], at, claimed, gaps.has(gap)) is some(slot) {
         slots = gatherings[at].slots
         before = place_for(slots, gap) else if at < host { slots.size } else { 0 }
-        gatherings[at].move_absent(slot, before, gap)
+        move_absent(edit gatherings, at, slot, before, gap)
         claimed.get_or_insert((at, gap), 0) += 1
         left -= 1
       }

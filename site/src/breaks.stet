@@ -12,12 +12,12 @@ pub type Kind =
   | back_first      // Side b comes before side a.
   | no_front
   | no_back
-  | seen_twice       // Both pages repeat others, though no catchword fails.
+  | seen_twice  // Both pages repeat others, though no catchword fails.
   | short_gathering  // A gathering lacks leaves, though no catchword fails.
-  | past_the_end     // The back of the last leaf has a catchword.
-  | long_gathering   // A gathering has one or two leaves too many, though no catchword fails.
-  | jump // The folio numbers jump, though no catchword fails. Inside a leaf, that's `within_leaf`.
-  | out_of_order // A leaf's number belongs elsewhere. This is only ever part of a repair.
+  | past_the_end  // The back of the last leaf has a catchword.
+  | long_gathering  // A gathering has one or two leaves too many, though no catchword fails.
+  | jump  // The folio numbers jump, though no catchword fails. Inside a leaf, that's `within_leaf`.
+  | out_of_order  // A leaf's number belongs elsewhere. This is only ever part of a repair.
 
 // A break lies between two scans. They're the same scan if its other side is missing, or if it's
 // the last.

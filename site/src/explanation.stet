@@ -13,22 +13,19 @@ import ./wording { describe_repair, place_of }
 pub fn explain(review: Review, case: Case) -> Text {
   match case.advice {
     :repair(proposal) => explain_repair(review, proposal)
-    :judge(reason) =>
-      "{symptom(review, case.first, reason)} {weighing(review, case.first, reason)}"
+    :judge(reason) => "{symptom(review, case.first, reason)} {weighing(review, case.first, reason)}"
   }
 }
 
 fn explain_repair(review: Review, proposal: Proposal) -> Text {
   repair = proposal.repair
   evidence = match repair.fault {
-    :repeated if proposal.is_by_number =>
-      "The same words are on {listing(twins(review.book.reading, repair))}, and the two leaves have "
-        + "the same folio number, {folio_reworked(review.book.reading, repair)}."
+    :repeated if proposal.is_by_number => "The same words are on {listing(twins(review.book.reading, repair))}, and the two leaves have "
+      + "the same folio number, {folio_reworked(review.book.reading, repair)}."
     :repeated => "The same words are on {listing(twins(review.book.reading, repair))}."
     :reversed => "The back of this leaf seems to have been scanned before its front."
-    :misplaced if proposal.is_by_number =>
-      "This leaf's folio number, {folio_reworked(review.book.reading, repair)}, is out of order, and "
-        + "the catchwords fit no worse where that number belongs."
+    :misplaced if proposal.is_by_number => "This leaf's folio number, {folio_reworked(review.book.reading, repair)}, is out of order, and "
+      + "the catchwords fit no worse where that number belongs."
     :misplaced => "The catchwords fail where this stands, and call for it somewhere else."
     :exchanged => "Each leaf fits the other's place, as when a sheet is folded the wrong way."
   }
@@ -39,7 +36,8 @@ fn explain_repair(review: Review, proposal: Proposal) -> Text {
 
 fn folio_reworked(leaves: [Leaf], repair: Repair) -> Text {
   [name, ..] = repair.steps[0].scans() else panic("a step names its leaf")
-  leaves.first_where(leaf => leaf.name() == name)?.folio()?.typed else panic("that leaf is numbered")
+  leaves.first_where(leaf => leaf.name() == name)?.folio()?.typed
+    else panic("that leaf is numbered")
 }
 
 fn symptom(review: Review, gap: Break, reason: Reason) -> Text {
@@ -97,8 +95,7 @@ fn weighing(review: Review, gap: Break, reason: Reason) -> Text {
     :jump_in_leaf =>
       "{numbers_at(review, gap, "jump")}, so two leaves probably stuck together, and the pages "
         + "between them weren't scanned."
-    :passed_over =>
-      "But catchwords carry the text through every page there, so a number was probably passed over."
+    :passed_over => "But catchwords carry the text through every page there, so a number was probably passed over."
     :numbers_run_on =>
       "{numbers_at(review, gap, "run on")}, so no leaf was skipped. What's absent had gone before "
         + "the book was numbered."

@@ -36,7 +36,8 @@ pub fn twins(leaves: [Leaf], repair: Repair) -> List<Text> {
     if spares.has(at) { continue }
     is_copy = spares.any(spare => leaf.is_numbered_copy_of(leaves[spare]))
     for page in leaf.pages() {
-      if (is_copy and not page.is_blank()) or spares.any(spare => is_scanned_again(leaves, spares, page, at, spare)) {
+      if (is_copy and not page.is_blank())
+          or spares.any(spare => is_scanned_again(leaves, spares, page, at, spare)) {
         names.push(page.scan.name)
       }
     }

@@ -12,7 +12,7 @@ pub type Verdict = skipped | lost | no_fault
 // A lost leaf takes both of its sides with it, so no break inside a leaf can be an old loss.
 pub table can_be(kind: Kind, verdict: Verdict) -> Bool {
   :between_leaves or :short_gathering | _     => true
-  :past_the_end or :jump | _     => true
+  :past_the_end or :jump              | _     => true
   _                                   | :lost => false
   _                                   | _     => true
 }
@@ -43,7 +43,7 @@ pub table Reason  | verdict: Verdict {
   whole_gathering | :lost
   spelling        | :no_fault
   no_room         | :no_fault
-  passed_over | :no_fault
+  passed_over     | :no_fault
   text_runs_on    | :no_fault
   left_as_scanned | :no_fault
   extra_leaves    | :no_fault

@@ -44,11 +44,37 @@ pub fn Gathering.holds(self, scan: Str) -> Bool { @slots.any(slot => slot.holds(
 pub fn Gathering.has_break(self, found: Break) -> Bool { @holds(found.from) and @holds(found.to) }
 
 // Takes a slot that has no scan, and puts it `before` another as a leaf that's absent at `gap`.
-pub fn Gathering.move_absent(edit self, slot: Size, before: Size, gap: Break) {
-  require slot < @slots.size and before <= @slots.size and @slots[slot] is not :scanned(_, _)
+pub fn move_absent(
+  edit gatherings: List<Gathering>,
+  at: Size,
+  slot: Size,
+  before: Size,
+  gap: Break,
+) {
+  require gap.kind != :short_gathering
+  claim drawn_in(gatherings) == drawn_in(old gatherings)
+  claim every short: Break {
+    if has_shortfall(gatherings, short) { has_shortfall(old gatherings, short) }
+  }
 
-  _ = @slots.remove(slot)
-  @slots.insert(if before > slot { before - 1 } else { before }, :missing(gap))
+  gatherings[at].move_absent(slot, before, gap)
+}
+
+fn Gathering.move_absent(edit self, slot: Size, before: Size, gap: Break) {
+  require slot < @slots.size and before <= @slots.size and @slots[slot] is not :scanned(_, _)
+  claim drawn_on(@slots) == drawn_on(old @slots)
+  claim every it in @slots { it == :missing(gap) or (old @slots).has(it) }
+
+  others = @slots[..slot] + @slots[slot + 1..]
+  at = if before > slot { before - 1 } else { before }
+  prove @slots == @slots[..slot] + [@slots[slot]] + @slots[slot + 1..]
+  prove drawn_on(others) == drawn_on(@slots)
+  prove others == others[..at] + others[at..]
+  @slots = others[..at] + [Slot.missing(gap)] + others[at..]
+}
+
+pub spec fn has_shortfall(gatherings: [Gathering], gap: Break) -> Bool {
+  gap.kind == :short_gathering and gatherings.any(it => it.slots.has(:missing(gap)))
 }
 
 pub fn Slot.scans(self) -> List<Text> {
@@ -348,7 +374,9 @@ fn heir_of(book: Book, spare: Leaf, page: Page) -> Text? {
   leaves[at].pages().first_where(it => it.stands_for(page))?.scan.name
 }
 
-fn is_copy(leaf: Leaf, spare: Leaf) -> Bool { leaf.repeats(spare) or leaf.is_numbered_copy_of(spare) }
+fn is_copy(leaf: Leaf, spare: Leaf) -> Bool {
+  leaf.repeats(spare) or leaf.is_numbered_copy_of(spare)
+}
 
 fn mark_of(leaf: Leaf, marks: Marks) -> Sheets? {
   marks.get(leaf.name()) else marks.get(try leaf.second?.scan.name)

@@ -3,9 +3,14 @@
 import ./scans { Folio, FolioNumber, Scan, Side }
 import ./words { Key, Match, compare }
 
-// A scan, with the keys by which its words are compared. If it has no folio of its own, its `number`
-// is that of the scan that it's paired with.
-pub type Page { pub readonly scan: Scan, pub readonly opening: Key, pub readonly catchword: Key, pub readonly number: FolioNumber? }
+// A scan, with the keys by which its words are compared. If it has no folio of its own, its
+// `number` is that of the scan that it's paired with.
+pub type Page {
+  pub readonly scan: Scan,
+  pub readonly opening: Key,
+  pub readonly catchword: Key,
+  pub readonly number: FolioNumber?,
+}
   claim @opening == Key(@scan.opening) and @catchword == Key(@scan.catchword)
   claim if @scan.folio is some(folio) { @number == folio.number }
 
@@ -13,10 +18,17 @@ pub fn Page.new(scan: Scan) -> Page {
   claim result.scan == scan
   claim result.opening == Key(scan.opening) and result.catchword == Key(scan.catchword)
 
-  Page { scan, opening: Key(scan.opening), catchword: Key(scan.catchword), number: scan.folio?.number }
+  Page {
+    scan,
+    opening: Key(scan.opening),
+    catchword: Key(scan.catchword),
+    number: scan.folio?.number,
+  }
 }
 
-fn Page.paired_with(self, other: Page) -> Page { Page { ..self, number: @number else other.number } }
+fn Page.paired_with(self, other: Page) -> Page {
+  Page { ..self, number: @number else other.number }
+}
 
 // An opening that's scanned twice pairs a back with the next leaf's front, so two numbers that were
 // both typed on other scans show nothing.
@@ -82,7 +94,7 @@ pub fn Leaf.number(self) -> FolioNumber? {
 
 // Whether that number is on the second of two pages, in the order in which they're read.
 pub fn Leaf.is_numbered_on_back(self) -> Bool {
-  @second is not none and @number() is not none and (@first.scan.folio is some(_)) == @is_turned
+  @second is not none and @number() is not none and (@first.scan.folio is not none) == @is_turned
 }
 
 pub fn Leaf.turned(self) -> Leaf { Leaf { ..self, is_turned: not @is_turned } }
@@ -113,10 +125,6 @@ pub fn Leaf.has_words_of(self, page: Page) -> Bool {
 pub fn Leaf.page_typed_like(self, page: Page) -> read Page? {
   if @first.is_typed_like(page) { return @first }
   if @second is some(second) and second.is_typed_like(page) { second } else { none }
-}
-
-pub fn Leaf.stands_for(self, page: Page) -> Bool {
-  @first_page().stands_for(page) or @last_page().stands_for(page)
 }
 
 // Whether the two have the same number and the same words, however few.
@@ -213,6 +221,14 @@ pub fn pair(scans: [Scan]) -> List<Leaf> {
   claim every leaf in result { not leaf.is_turned }
   claim every leaf in result {
     if leaf.second is some(second) { second.scan.side != leaf.first.scan.side }
+  }
+
+  // A scan with no folio of its own has its leaf's number.
+  claim every leaf in result {
+    leaf.first.number == leaf.number()
+      and if leaf.second is some(second) and second.scan.folio is none {
+        second.number == leaf.number()
+      }
   }
 
   // A recto that's left by itself isn't followed by a verso.

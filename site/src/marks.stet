@@ -15,8 +15,8 @@ pub fn marks_of(review: Review) -> Marks {
   for finding in review.in_force.filter_map(judgment => finding_of(judgment)) {
     mark = Mark { tone: tone_of_verdict(finding.verdict), case: none }
     marks.on_gaps[finding.gap] = mark
-    is_in_leaf =
-      finding.gap.kind is not :between_leaves | :short_gathering | :long_gathering | :past_the_end | :jump
+    is_in_leaf = finding.gap.kind is not :between_leaves | :short_gathering | :long_gathering
+      | :past_the_end | :jump
     if finding.verdict == :skipped and is_in_leaf {
       marks.add([finding.gap.from, finding.gap.to], mark)
     }

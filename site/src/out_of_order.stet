@@ -4,7 +4,7 @@ import ./repair { Candidate, Repair, link, name_at }
 import ./strays { moving }
 
 // The position of a leaf, and the move that would put it in order.
-pub data Stray { at: Size, move: Candidate }
+pub data Stray { at: Size, move: Candidate } where move.repair.fault == :misplaced
 
 // A leaf `may_move` if it's whole and no other has its number.
 data Numbered { at: Size, number: Int, may_move: Bool }

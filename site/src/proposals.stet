@@ -16,18 +16,29 @@ import ./strays { Filler, find_fillers, find_misplaced, find_reversed }
 // A repair, with the breaks that it would undo and the seams that it would cut. If it moves leaves
 // into the one gap that fits them, it `fills` that gap. It `is_by_number` if only the folio numbers
 // call for it.
-pub data Proposal { repair: Repair, breaks: List<Break>, seams: List<Int>, fills: Break?, is_by_number: Bool = false }
+pub data Proposal {
+  repair: Repair,
+  breaks: List<Break>,
+  seams: List<Int>,
+  fills: Break?,
+  is_by_number: Bool = false,
+}
 
 // The repair can be carried out, and leaves the book better, or at least no worse if it fills a
 // gap or the numbers call for it.
 pub spec fn is_sound(book: Book, proposal: Proposal) -> Bool {
+  opaque
+
   next = repaired(book, proposal.repair) else return false
   is_better(book.reading, next.reading)
-    or ((proposal.fills is not none or proposal.is_by_number) and flaws_in(next.reading) == flaws_in(book.reading))
+    or ((proposal.fills is not none or proposal.is_by_number)
+      and flaws_in(next.reading) == flaws_in(book.reading))
 }
 
 // Every break at a leaf that it sets aside is among its own, so none of them gets a verdict.
 pub spec fn answers_for_spares(leaves: [Leaf], proposal: Proposal) -> Bool {
+  opaque
+
   every at in 0..leaves.size {
     if proposal.repair.steps.has(:set_aside(leaves[at].name())) {
       every found: Break {
@@ -40,7 +51,12 @@ pub spec fn answers_for_spares(leaves: [Leaf], proposal: Proposal) -> Bool {
 // Gaps are filled first. Of the other repairs, those that mend the most are chosen first, and then
 // those that the numbers call for. No two touch the same seam, so each can be accepted or declined
 // without the others. `made` are the repairs that have been accepted.
-pub fn propose(book: Book, declined: [Repair], counts: [Count] = [], made: [Repair] = []) -> List<Proposal> {
+pub fn propose(
+  book: Book,
+  declined: [Repair],
+  counts: [Count] = [],
+  made: [Repair] = [],
+) -> List<Proposal> {
   claim every proposal in result { is_sound(book, proposal) }
   claim every proposal in result { answers_for_spares(book.reading, proposal) }
   claim every proposal in result {
@@ -67,8 +83,10 @@ pub fn propose(book: Book, declined: [Repair], counts: [Count] = [], made: [Repa
   candidates = repeats + find_reversed(leaves) + moves
   merits = candidates.map(it => (it.breaks_mended(leaves), it.links_gained(leaves)))
   var taken = Set<Int>(), spares = List<Step>()
-  var chosen = fillers.filter_map(it => proposing(book, it.move, break_at_seam(leaves, it.gap)))
+  var chosen = proposing_fillers(book, fillers)
   for index in merits.sorted_indexes((a, b) => a > b) {
+    invariant every it in chosen { is_fit(book, it) }
+
     candidate = candidates[index]
     if declined.has(candidate.repair) or candidate.seams.any(seam => taken.has(seam)) { continue }
     if fillers.any(filler => is_in_the_way(candidate, filler)) { continue }
@@ -82,22 +100,14 @@ pub fn propose(book: Book, declined: [Repair], counts: [Count] = [], made: [Repa
 
     for seam in candidate.seams { taken.add(seam) }
 
+    prove is_fit(book, proposal)
     chosen.push(proposal)
   }
 
-  for copies in find_numbered_copies(leaves, declined) {
-    if is_clear(copies.spares, chosen) and proposing_numbered(book, copies) is some(proposal) {
-      chosen.push(proposal)
-    }
-  }
-
-  for stray in find_out_of_order(leaves, declined, made) {
-    if is_clear(stray.move, chosen) and proposing_stray(book, stray) is some(proposal) {
-      chosen.push(proposal)
-    }
-  }
-
+  chosen.append(propose_by_number(book, declined, made, Set.of(chosen.flat_map(it => it.seams))))
   for count in counts {
+    invariant every it in chosen { is_fit(book, it) }
+
     // Another repair in the gathering may account for its extra leaves.
     if chosen.any(it => it.seams.any(seam => count.start <= seam <= count.end)) { continue }
     for candidate in find_extra_copies(leaves, count, declined) {
@@ -108,13 +118,58 @@ pub fn propose(book: Book, declined: [Repair], counts: [Count] = [], made: [Repa
   chosen
 }
 
-fn is_clear(candidate: Candidate, chosen: [Proposal]) -> Bool {
-  not chosen.any(it => it.seams.any(seam => candidate.seams.has(seam)))
+// All that `propose` claims of each proposal.
+spec fn is_fit(book: Book, proposal: Proposal) -> Bool {
+  opaque
+
+  is_sound(book, proposal)
+    and answers_for_spares(book.reading, proposal)
+    and (proposal.fills is none or proposal.repair.steps.all(step => step is not :set_aside(_)))
+    and if proposal.repair.fault == :repeated {
+      loses_no_words(book.reading, proposal.repair.steps)
+    }
+}
+
+fn proposing_fillers(book: Book, fillers: [Filler]) -> List<Proposal> {
+  proved require every it in fillers { it.move.sets_nothing_aside() }
+  claim every proposal in result { is_fit(book, proposal) }
+
+  var chosen = List<Proposal>()
+  for filler in fillers {
+    chosen.push(proposing(book, filler.move, break_at_seam(book.reading, filler.gap)) else continue)
+  }
+
+  chosen
+}
+
+fn propose_by_number(
+  book: Book,
+  declined: [Repair],
+  made: [Repair],
+  take taken: Set<Int>,
+) -> List<Proposal> {
+  claim every proposal in result { is_fit(book, proposal) }
+
+  var chosen = List<Proposal>()
+  for copies in find_numbered_copies(book.reading, declined) {
+    if copies.spares.seams.any(seam => taken.has(seam)) { continue }
+    chosen.push(proposing_numbered(book, copies) else continue)
+    for seam in copies.spares.seams { taken.add(seam) }
+  }
+
+  for stray in find_out_of_order(book.reading, declined, made) {
+    if stray.move.seams.any(seam => taken.has(seam)) { continue }
+    chosen.push(proposing_stray(book, stray) else continue)
+    for seam in stray.move.seams { taken.add(seam) }
+  }
+
+  chosen
 }
 
 // The copy that's kept may be the one whose words were seen to come twice.
 fn proposing_numbered(book: Book, copies: Copies) -> Proposal? {
   proved require copies.spares.undoes_spares(book.reading)
+  claim if result is some(proposal) { is_fit(book, proposal) }
 
   var proposal = try proposing_copies(book, copies.spares)
   if break_in_leaf(book.reading, copies.kept) is some(found) and found.kind == :seen_twice {
@@ -128,6 +183,7 @@ fn proposing_numbered(book: Book, copies: Copies) -> Proposal? {
 // No catchword need fail at the leaf, so it has a break of its own.
 fn proposing_stray(book: Book, stray: Stray) -> Proposal? {
   proved require stray.move.sets_nothing_aside()
+  claim if result is some(proposal) { is_fit(book, proposal) }
 
   var proposal = try proposing(book, stray.move, none, is_by_number: true)
   proposal.breaks.push(break_on(book.reading[stray.at], :out_of_order))
@@ -137,6 +193,7 @@ fn proposing_stray(book: Book, stray: Stray) -> Proposal? {
 // Copies that only a count or a number shows have no break yet, so the first is given one.
 fn proposing_copies(book: Book, candidate: Candidate) -> Proposal? {
   proved require candidate.undoes_spares(book.reading)
+  claim if result is some(proposal) { is_fit(book, proposal) }
 
   if not are_all_spare(book.reading, candidate.repair.steps) { return none }
   var proposal = try proposing(book, candidate, none)
@@ -148,7 +205,12 @@ fn proposing_copies(book: Book, candidate: Candidate) -> Proposal? {
 }
 
 // Tries the repair on the book, and returns none if it doesn't work.
-fn proposing(book: Book, candidate: Candidate, fills: Break?, is_by_number: Bool = false) -> Proposal? {
+fn proposing(
+  book: Book,
+  candidate: Candidate,
+  fills: Break?,
+  is_by_number: Bool = false,
+) -> Proposal? {
   proved require candidate.undoes_spares(book.reading)
   claim if result is some(proposal) { answers_for_spares(book.reading, proposal) }
   claim if result is some(proposal) {

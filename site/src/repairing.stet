@@ -13,7 +13,8 @@ pub spec fn reads_alike(a: Page, b: Page) -> Bool {
   a.catchword == b.catchword
     and not have_different_numbers(a, b)
     and if a.opening.is_blank() or b.opening.is_blank() {
-      a.opening.is_blank() and b.opening.is_blank()
+      a.opening.is_blank()
+        and b.opening.is_blank()
         and (not a.catchword.is_blank() or (a.number is not none and a.number == b.number))
     } else {
       compare(a.opening, b.opening) == :agrees
@@ -31,11 +32,25 @@ spec fn have_different_numbers(a: Page, b: Page) -> Bool {
 }
 
 pub spec fn bears_words(leaf: Leaf, page: Page) -> Bool {
+  opaque
+
   reads_alike(leaf.first, page) or (leaf.second is some(second) and reads_alike(second, page))
+}
+
+fn stands_for(leaf: Leaf, page: Page) -> Bool {
+  claim result == bears_words(leaf, page)
+
+  leaf.first_page().stands_for(page) or leaf.last_page().stands_for(page)
 }
 
 pub spec fn have_words(leaves: [Leaf], page: Page) -> Bool {
   any leaf in leaves { bears_words(leaf, page) }
+}
+
+pub fn has_stand_in(leaves: [Leaf], page: Page) -> Bool {
+  claim result == have_words(leaves, page)
+
+  leaves.any(leaf => stands_for(leaf, page))
 }
 
 // The later reading order has the words of each page that has been set aside since the earlier one,
@@ -103,8 +118,7 @@ fn is_told_apart(spare: Leaf, removed: [Leaf], reading: [Leaf]) -> Bool {
 fn is_lost(page: Page, is_newly_aside: Bool, removed: [Leaf], reading: [Leaf]) -> Bool {
   claim result == ((is_newly_aside or have_words(removed, page)) and not have_words(reading, page))
 
-  (is_newly_aside or removed.any(leaf => leaf.stands_for(page)))
-    and not reading.any(leaf => leaf.stands_for(page))
+  (is_newly_aside or has_stand_in(removed, page)) and not has_stand_in(reading, page)
 }
 
 pub proof fn words_stay_or_are_set_aside(before: Book, after: Book, page: Page) {

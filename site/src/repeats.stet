@@ -4,7 +4,7 @@ import ./breaks { break_at_end, break_at_seam, break_in_leaf, links_around }
 import ./gatherings { Count }
 import ./leaves { Leaf, Page }
 import ./repair { Candidate, Repair, link }
-import ./repairing { reads_alike, repaired }
+import ./repairing { bears_words, has_stand_in, have_words, repaired }
 import ./words { Key }
 
 // The positions of the leaves that have a page with this first word and this catchword.
@@ -184,6 +184,8 @@ pub fn setting_aside(leaves: [Leaf], start: Int, end: Int) -> Candidate {
 
 // Each page that the steps set aside has its words on a leaf that they don't.
 pub spec fn loses_no_words(leaves: [Leaf], steps: [Step]) -> Bool {
+  opaque
+
   every spare in leaves {
     if steps.has(:set_aside(spare.name())) {
       is_kept(leaves, steps, spare.first_page()) and is_kept(leaves, steps, spare.last_page())
@@ -193,8 +195,7 @@ pub spec fn loses_no_words(leaves: [Leaf], steps: [Step]) -> Bool {
 
 spec fn is_kept(leaves: [Leaf], steps: [Step], page: Page) -> Bool {
   any leaf in leaves {
-    not steps.has(:set_aside(leaf.name()))
-      and (reads_alike(leaf.first_page(), page) or reads_alike(leaf.last_page(), page))
+    not steps.has(:set_aside(leaf.name())) and bears_words(leaf, page)
   }
 }
 
@@ -204,10 +205,10 @@ pub fn are_all_spare(leaves: [Leaf], steps: [Step]) -> Bool {
 
   spares = leaves.filter(leaf => steps.has(:set_aside(leaf.name())))
   kept = leaves.filter(leaf => not steps.has(:set_aside(leaf.name())))
-  spares.all(spare => {
-    kept.any(leaf => leaf.stands_for(spare.first_page()))
-      and kept.any(leaf => leaf.stands_for(spare.last_page()))
-  })
+  prove every page: Page { is_kept(leaves, steps, page) == have_words(kept, page) }
+  spares.all(
+    spare => has_stand_in(kept, spare.first_page()) and has_stand_in(kept, spare.last_page())
+  )
 }
 
 pub proof fn fewer_steps_lose_no_words(leaves: [Leaf], others: [Step], steps: [Step]) {

@@ -14,7 +14,16 @@ import ./scans { Scan }
 import ./wording { describe_ruling, place_of }
 
 // `page` counts the leaves that were scanned, as in "12b". `leaf` is the name of the scan's leaf.
-pub data Line { page: Text, scan: Text, opening: Text, catchword: Text, remark: Text, folio: Text, leaf: Text }
+pub data Line {
+  page: Text,
+  scan: Text,
+  opening: Text,
+  catchword: Text,
+  remark: Text,
+  folio: Text,
+  leaf: Text,
+}
+
 pub Line is fields.Fields
 
 // `folios` says where to open the book, and `insert_after` is the scan that the new ones should
@@ -125,8 +134,7 @@ table gap_remark(kind: Kind, verdict: Verdict) -> Str {
 // The entry names this gap, has the words that are on either side of it, and puts the new scans
 // there.
 pub spec fn asks_for(entry: Rescan, book: Book, gap: Break) -> Bool {
-  has_start =
-    gap.kind is :between_leaves | :jump | :within_leaf | :no_back | :past_the_end
+  has_start = gap.kind is :between_leaves | :jump | :within_leaf | :no_back | :past_the_end
   has_end = gap.kind is :between_leaves | :jump | :within_leaf | :no_front
   entry.place == place_of(gap)
     and (any page: Page {
@@ -295,7 +303,14 @@ pub fn reading_order_csv(review: Review) -> Text {
 
 pub fn rescan_list_csv(review: Review) -> Text {
   var sheet = csv.Writer.for_people(',')
-  sheet.write_row(["Scan again", "Where", "It should start with", "It should lead to", "Note", "Folios"])
+  sheet.write_row([
+    "Scan again",
+    "Where",
+    "It should start with",
+    "It should lead to",
+    "Note",
+    "Folios",
+  ])
   for it in rescan_list(review) {
     sheet.write_row([it.what, it.place, it.starts_with, it.leads_to, it.note, it.folios])
   }

@@ -8,12 +8,14 @@ import ./gaps {
   Finding, Reason, Verdict, diagnose, is_drawn, is_in, is_misspelling, is_vouched_for,
 }
 import ./gatherings { Count, Gathering, breaks_at_marks, count_leaves, drawn_in, gather }
-import ./jumps { Jump, find_jumps, own_breaks }
+import ./jumps {
+  Jump, every_jump_has_a_break, find_jumps, is_between, own_breaks, own_breaks_are_in_the_book,
+}
 import ./leaves {
   Leaf, Page, is_side_of, names_are_scans, names_in, pages_in, scans_are_named, scans_of,
 }
 import ./manuscript { Judgment, Manuscript, Ruling }
-import ./numbering { course_at }
+import ./numbering { course_at, is_at_jump, is_jump }
 import ./proposals { Proposal, answers_for_spares, is_sound, propose }
 import ./repair { Repair }
 import ./repairing { bears_words, have_words, keeps_words, repaired, words_stay_or_are_set_aside }
@@ -118,6 +120,16 @@ pub fn review(manuscript: Manuscript) -> Review {
     are_surpluses_judged(result.gatherings, manuscript.judgments)
   }
 
+  // Nor while the numbers jump, and no case between those two leaves has been judged.
+  claim if result.queue.is_empty() { are_jumps_judged(result.book.reading, manuscript.judgments) }
+
+  // Nobody is told to give up on a leaf at a gap where they jump.
+  claim every case in result.queue {
+    if case.advice is :judge(reason) and is_at_jump(result.book.reading, case.first) {
+      reason.verdict != :lost
+    }
+  }
+
   // Each repair that's proposed can be carried out, and leaves fewer flaws, or at worst as many.
   claim every case in result.queue {
     if case.advice is :repair(proposal) { is_sound(result.book, proposal) }
@@ -171,11 +183,19 @@ pub fn review(manuscript: Manuscript) -> Review {
 
   // A jump that the proposed repairs would shift or take away waits for them.
   lasting = own_breaks(jumps_left).filter(found => jumps.has(found))
+  proof own_breaks_are_in_the_book(proposed.reading, jumps_left)
+  proof own_breaks_are_in_the_book(book.reading, find_jumps(book.reading))
   miscounts =
     (shortfalls + due + lasting).filter(found => verdict_on(manuscript.judgments, found) is none)
   unjudged = open + miscounts
   prove if unjudged.is_empty() and proposals.is_empty() {
     are_surpluses_judged(gatherings, manuscript.judgments)
+  }
+
+  prove if unjudged.is_empty() and proposals.is_empty() {
+    are_jumps_judged(book.reading, manuscript.judgments)
+  } by {
+    jumps_are_judged(book.reading, manuscript.judgments)
   }
 
   queue = cases(book, proposed, gatherings, proposals, unjudged)
@@ -198,6 +218,20 @@ spec fn are_surpluses_judged(gatherings: [Gathering], judgments: [Judgment]) -> 
   every gathering in gatherings {
     gathering.basis != :overfull or any found: Break {
       gathering.has_break(found) and verdict_on(judgments, found) is not none
+    }
+  }
+}
+
+spec fn are_jumps_judged(leaves: [Leaf], judgments: [Judgment]) -> Bool {
+  opaque
+
+  every first in 0..leaves.size {
+    every last in 0..leaves.size {
+      if is_jump(leaves, first, last) {
+        any found: Break {
+          is_between(found, leaves, first, last) and verdict_on(judgments, found) is not none
+        }
+      }
     }
   }
 }
@@ -417,6 +451,7 @@ spec fn shows_as_proposed(names: [Text], book: Book, proposals: [Proposal]) -> B
 
 fn as_proposed(book: Book, proposals: [Proposal]) -> Book {
   claim shows_as_proposed(names_in(result.reading), book, proposals)
+  claim if proposals.is_empty() { result == book }
 
   var proposed = book
   for proposal in proposals {
@@ -465,6 +500,12 @@ fn cases(
 
   claim every found in open { result.any(case => case.covers(found)) }
 
+  claim every case in result {
+    if case.advice is :judge(reason) and is_at_jump(book.reading, case.first) {
+      reason.verdict != :lost
+    }
+  }
+
   // No verdict is proposed for a break that a repair would mend.
   claim every case in result {
     if case.advice is :judge(_) { proposals.all(it => not it.breaks.has(case.first)) }
@@ -500,6 +541,19 @@ fn cases(
     }
   }
 
-  // No failing catchword puts these in their places, and verdicts may depend on them.
+  prove every found in open { queue.any(case => case.covers(found)) }
+  prove every case in queue {
+    if case.advice is :judge(_) { is_drawn(gatherings, case.first) }
+  }
+
+  by_number_first(queue)
+}
+
+// No failing catchword gives these repairs a place in the queue, and verdicts may depend on them.
+fn by_number_first(queue: [Case]) -> List<Case> {
+  claim result.size == queue.size
+  claim every case in result { queue.has(case) }
+  claim every case in queue { result.has(case) }
+
   queue.filter(case => case.is_by_number()) + queue.filter(case => not case.is_by_number())
 }

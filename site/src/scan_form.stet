@@ -34,7 +34,14 @@ pub view ScanDialog() {
 }
 
 // A scan as it stands in the form, where it may still be wrong.
-data Draft { name: Text, side: Side, opening: Text = "", catchword: Text = "", sheets: Text = "", folio: Text = "" }
+data Draft {
+  name: Text,
+  side: Side,
+  opening: Text = "",
+  catchword: Text = "",
+  sheets: Text = "",
+  folio: Text = "",
+}
 
 fn Draft.read(self) -> Scan {
   read_scan([@name, @side.name, @opening, @catchword, @sheets, @folio])

@@ -6,7 +6,12 @@ import ./leaves { Leaf }
 import ./proposals { Proposal }
 
 // One in which a catchword fails has a case already, unless that break is `excused`.
-pub fn has_surplus(gathering: Gathering, leaves: [Leaf], breaks: [Break], excused: [Break]) -> Bool {
+pub fn has_surplus(
+  gathering: Gathering,
+  leaves: [Leaf],
+  breaks: [Break],
+  excused: [Break],
+) -> Bool {
   gathering.basis == :overfull and not breaks.any(it => {
     it.kind != :seen_twice
       and gathering.has_break(it)
@@ -38,7 +43,9 @@ pub fn find_surpluses(
   claim every gathering in gatherings {
     if gathering.basis == :overfull and proposals.is_empty() and open.is_empty() {
       result.1.any(it => gathering.has_break(it))
-        or breaks.any(it => it.kind != :seen_twice and gathering.has_break(it) and not excused.has(it))
+        or breaks.any(
+          it => it.kind != :seen_twice and gathering.has_break(it) and not excused.has(it)
+        )
     }
   }
 

@@ -51,19 +51,19 @@ table fault_label(fault: Fault) -> Str {
 table reason_label(reason: Reason) -> Str {
   :partner_present or :numbers_jump => "Skipped leaf"
   :opening_skipped or :jump_in_leaf => "Skipped opening"
-  :side_skipped          => "Skipped side"
-  :uncounted or :unclear => "Skipped or lost"
-  :text_goes_on          => "Missing ending"
-  :may_end_early         => "Short last gathering"
-  :numbers_run_on => "Lost leaf"
-  :whole_sheet           => "Lost sheet"
-  :whole_gathering       => "Lost gathering"
-  :spelling              => "Spelling"
-  :no_room               => "Faulty catchword"
-  :passed_over => "Number passed over"
-  :text_runs_on          => "Blank side"
-  :left_as_scanned       => "Odd sides"
-  :extra_leaves          => "Too many leaves"
+  :side_skipped                     => "Skipped side"
+  :uncounted or :unclear            => "Skipped or lost"
+  :text_goes_on                     => "Missing ending"
+  :may_end_early                    => "Short last gathering"
+  :numbers_run_on                   => "Lost leaf"
+  :whole_sheet                      => "Lost sheet"
+  :whole_gathering                  => "Lost gathering"
+  :spelling                         => "Spelling"
+  :no_room                          => "Faulty catchword"
+  :passed_over                      => "Number passed over"
+  :text_runs_on                     => "Blank side"
+  :left_as_scanned                  => "Odd sides"
+  :extra_leaves                     => "Too many leaves"
 }
 
 pub fn label_of(case: Case) -> Str {
@@ -82,13 +82,13 @@ table fault_question(fault: Fault) -> Str {
 
 table break_question(kind: Kind) -> Str {
   :between_leaves or :short_gathering => "Is a leaf missing?"
-  :jump => "Was a numbered leaf skipped?"
+  :jump                               => "Was a numbered leaf skipped?"
   :past_the_end                       => "Does the text go on?"
   :within_leaf                        => "Were two leaves turned at once?"
   :no_front or :no_back               => "Is a side missing?"
   :back_first                         => "Why does side b come first?"
   :seen_twice                         => "Why do these words come twice?"
-  :out_of_order => "Is this out of place?"
+  :out_of_order                       => "Is this out of place?"
   :long_gathering                     => "Was a leaf added, or scanned twice?"
 }
 
