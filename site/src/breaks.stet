@@ -243,6 +243,8 @@ pub fn find_breaks(leaves: [Leaf]) -> List<Break> {
     it.kind is not :no_front | :no_back or leaves.any(leaf => leaf.name() == it.from)
   }
 
+  claim every it in result { it.kind != :jump }
+
   // Each break is at the leaves that have its scans.
   claim every it in result { touches(it, leaves, it.from) and touches(it, leaves, it.to) }
 

@@ -19,6 +19,16 @@ pub spec fn is_between(found: Break, leaves: [Leaf], first: Int, last: Int) -> B
     and (any at in first..=last { leaves[at].has_scan(found.to) })
 }
 
+pub spec fn is_in_a_jump(found: Break, leaves: [Leaf]) -> Bool {
+  opaque
+
+  any first in 0..leaves.size {
+    any last in 0..leaves.size {
+      is_jump(leaves, first, last) and is_between(found, leaves, first, last)
+    }
+  }
+}
+
 // The break is at a catchword that fails between two leaves or inside one.
 spec fn is_failing(gap: Break, leaves: [Leaf]) -> Bool {
   (any at in 1..leaves.size {
@@ -177,6 +187,7 @@ pub proof fn every_jump_has_a_break(
 
 pub proof fn own_breaks_are_in_the_book(leaves: [Leaf], jumps: [Jump]) {
   require jumps == find_jumps(leaves)
+  claim every found in own_breaks(jumps) { is_in_a_jump(found, leaves) }
   claim every found in own_breaks(jumps) {
     found.kind is :jump | :within_leaf
       and names_in(leaves).has(found.from)

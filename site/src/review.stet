@@ -9,7 +9,8 @@ import ./gaps {
 }
 import ./gatherings { Count, Gathering, breaks_at_marks, count_leaves, drawn_in, gather }
 import ./jumps {
-  Jump, every_jump_has_a_break, find_jumps, is_between, own_breaks, own_breaks_are_in_the_book,
+  Jump, every_jump_has_a_break, find_jumps, is_between, is_in_a_jump, own_breaks,
+  own_breaks_are_in_the_book,
 }
 import ./leaves {
   Leaf, Page, is_side_of, names_are_scans, names_in, pages_in, scans_are_named, scans_of,
@@ -109,13 +110,21 @@ pub fn review(manuscript: Manuscript) -> Review {
     }
   }
 
+  // One on a jump between two leaves lapses once the numbers no longer jump there.
+  claim every judgment in result.in_force {
+    if finding_of(judgment) is some(finding) and finding.gap.kind == :jump {
+      is_in_a_jump(finding.gap, result.book.reading)
+    }
+  }
+
   // The queue is never empty while the last leaf's catchword leads nowhere and hasn't been judged.
   claim if result.queue.is_empty() and result.book.reading.last() is some(last) {
     last.last_page().catchword.is_blank()
       or verdict_on(manuscript.judgments, loose_end_of(last)) is not none
   }
 
-  // Nor while a gathering has one or two leaves too many, and no case in it has been judged.
+  // Nor while a gathering has one or two leaves too many, unless its count has been judged, or a
+  // break in it has been judged to be a gap.
   claim if result.queue.is_empty() {
     are_surpluses_judged(result.gatherings, manuscript.judgments)
   }
@@ -217,7 +226,9 @@ spec fn are_at(chosen: [Judgment], positions: [Size], all: [Judgment]) -> Bool {
 spec fn are_surpluses_judged(gatherings: [Gathering], judgments: [Judgment]) -> Bool {
   every gathering in gatherings {
     gathering.basis != :overfull or any found: Break {
-      gathering.has_break(found) and verdict_on(judgments, found) is not none
+      gathering.has_break(found)
+        and verdict_on(judgments, found) is some(verdict)
+        and (found.kind == :long_gathering or verdict != :no_fault)
     }
   }
 }
@@ -345,6 +356,10 @@ fn gaps_among(breaks: [Break], leaves: [Leaf], judgments: [Judgment]) -> List<Br
 
 // The breaks that are put down to spelling, or judged to have nothing missing.
 fn excused_among(breaks: [Break], leaves: [Leaf], judgments: [Judgment]) -> List<Break> {
+  claim every found in breaks {
+    if verdict_on(judgments, found) == Verdict.no_fault { result.has(found) }
+  }
+
   breaks.filter(found => {
     if verdict_on(judgments, found) is some(verdict) { return verdict == :no_fault }
     found.kind is :between_leaves | :within_leaf and is_misspelling(leaves, found)
