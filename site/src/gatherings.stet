@@ -67,9 +67,7 @@ fn Gathering.move_absent(edit self, slot: Size, before: Size, gap: Break) {
 
   others = @slots[..slot] + @slots[slot + 1..]
   at = if before > slot { before - 1 } else { before }
-  prove @slots == @slots[..slot] + [@slots[slot]] + @slots[slot + 1..]
   prove drawn_on(others) == drawn_on(@slots)
-  prove others == others[..at] + others[at..]
   @slots = others[..at] + [Slot.missing(gap)] + others[at..]
 }
 

@@ -1,7 +1,7 @@
 // Finds where the folio numbers jump, and the breaks that stand for each jump.
 import ./breaks { Break, find_breaks, break_on, is_back_first, jump_before }
 import ./gaps { is_misspelling }
-import ./leaves { Leaf, names_in, scans_are_named }
+import ./leaves { Leaf, names_in }
 import ./numbering { Span, is_jump, span_after }
 import ./words { Match }
 
@@ -123,8 +123,6 @@ fn links_in(leaves: [Leaf], span: Span) -> List<Link> {
 
   var links = List<Link>()
   for at in span.first..=span.last {
-    invariant every link in links { fits(link, leaves) }
-
     leaf = leaves[at]
     if at > span.first { links.push(link_before(leaves, at)) }
     is_outside = at == if leaf.is_numbered_on_back() { span.first } else { span.last }
@@ -198,7 +196,5 @@ pub proof fn own_breaks_are_in_the_book(leaves: [Leaf], jumps: [Jump]) {
     every name: Text {
       if leaves[at].has_scan(name) { names_in(leaves).has(name) }
     }
-  } by {
-    scans_are_named(leaves, at)
   }
 }

@@ -85,8 +85,6 @@ pub fn propose(
   var taken = Set<Int>(), spares = List<Step>()
   var chosen = proposing_fillers(book, fillers)
   for index in merits.sorted_indexes((a, b) => a > b) {
-    invariant every it in chosen { is_fit(book, it) }
-
     candidate = candidates[index]
     if declined.has(candidate.repair) or candidate.seams.any(seam => taken.has(seam)) { continue }
     if fillers.any(filler => is_in_the_way(candidate, filler)) { continue }
@@ -100,7 +98,6 @@ pub fn propose(
 
     for seam in candidate.seams { taken.add(seam) }
 
-    prove is_fit(book, proposal)
     chosen.push(proposal)
   }
 

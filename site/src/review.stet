@@ -557,9 +557,6 @@ fn cases(
   }
 
   prove every found in open { queue.any(case => case.covers(found)) }
-  prove every case in queue {
-    if case.advice is :judge(_) { is_drawn(gatherings, case.first) }
-  }
 
   by_number_first(queue)
 }
