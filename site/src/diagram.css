@@ -14,7 +14,7 @@ figcaption { font: italic 0.85rem var(--font-heading); color: var(--faded-ink) }
 circle { fill: var(--sheet); stroke: var(--line); stroke-width: 1.5 }
 text { text-anchor: middle; font-variant-numeric: tabular-nums }
 .scan { font-size: 11.5px; fill: var(--faded-ink) }
-.pencil { font: italic 13px var(--font-heading); fill: var(--ink) }
+.pencil { font: 14px var(--font-heading); fill: var(--ink) }
 .number { font-size: 12.5px; fill: var(--ink) }
 .current circle { fill: var(--line) }
 .current .number { fill: var(--sheet); font-weight: 700 }

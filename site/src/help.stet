@@ -60,6 +60,12 @@ pub view HelpDialog() {
           "was probably skipped. The diagram shows a gathering from below, with a dotted line for "
           "an absent leaf and a dashed one for a leaf with one side scanned."
         </dd>
+        <dt>"Folio numbers"</dt>
+        <dd>
+          "If the leaves were numbered before scanning, type those numbers too. Where they jump, a "
+          "leaf was skipped. Where they run on over a gap, it's an old loss. Catchwords outrank "
+          "them in deciding the order."
+        </dd>
         <dt>"Your judgment"</dt>
         <dd>
           "The page only proposes. Nothing moves until you agree, any judgment can be reopened, "

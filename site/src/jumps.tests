@@ -1,4 +1,4 @@
-import test_tabs { css, role }
+import test_tabs { css, role, wait }
 import ./advice { agree_to_all, queue_for, queue_of, typed_in }
 import ./cataloger { add_scan, agree, cases, open_list, rescan_folios, rescans }
 import ./notation { fronts_only, misspelled, numbered, scanned, with_folios }
@@ -83,4 +83,14 @@ test "the verdict lapses while the jump is gone" {
 test "a jump that a repair would take away waits for it" {
   expect queue_for(with_folios(scanned("1 2. 4 5 3 6."), "1 - 4 - - 6"))
     == ["Misplaced leaf: put 009–010 after 003–004"]
+}
+
+test "a jump and a spelling slip at one link can both be sent for rescanning" with test_tabs {
+  tab = open_list(misspelled(with_folios(scanned("1 2 3."), "1 3 4"), "w2a"))
+  for _ in 0..2 {
+    tab.click("Skipped: rescan")
+    wait(1s)
+  }
+
+  expect rescan_folios(tab) == ["between 1 and 3", "between 1 and 3"]
 }

@@ -1,5 +1,5 @@
 import test_tabs { BrowserTab, css, open_tab, role, wait }
-import ./notation { typed, whole }
+import ./notation { fronts_only, numbered, typed, whole }
 
 with test_tabs
 
@@ -122,18 +122,29 @@ fn thick_volume() -> Text {
     for leaf in order { leaves.push("{gathering * 10 + leaf}") }
   }
 
-  typed(whole(leaves.join(" ") + "."))
+  leaves.join(" ") + "."
 }
 
 test "a volume of six hundred leaves can be checked" {
   set_time_limit(120s)
   tab = open_tab("/")
-  check_list(tab, thick_volume())
+  check_list(tab, typed(whole(thick_volume())))
   each_time: List<Text> = ["Skipped leaf", "Misplaced leaf"]
   expect tab.texts(css(".cases strong")) == each_time.repeat(6)
   for _ in 0..12 { tab.press("y") }
 
   expect tab.has_text(css(".finished"), "1,187 of the 1,187 links")
+}
+
+test "so can one that has numbers and no catchwords" {
+  set_time_limit(120s)
+  tab = open_tab("/")
+  check_list(tab, numbered(fronts_only(thick_volume())))
+  (moves, skips): (List<Text>, List<Text>) = (["Misplaced leaf"], ["Skipped leaf"])
+  expect tab.texts(css(".cases strong")) == moves.repeat(6) + skips.repeat(6)
+  for _ in 0..12 { tab.press("y") }
+
+  expect tab.count(css(".collation .pencil")) == 594
 }
 
 test "an empty manuscript can be typed in, and each of its screens has something to say" {

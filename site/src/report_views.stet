@@ -92,7 +92,7 @@ pub view ReadingOrder() {
 
 pub view RescanList() {
   live table =
-    data_table.table(desk.rescans, it => it.place + it.what, rescan_columns, is_paged: false)
+    data_table.table(desk.rescans, it => it.place + it.kind, rescan_columns, is_paged: false)
 
   <section class="report">
     <header>

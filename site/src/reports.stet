@@ -27,8 +27,9 @@ pub data Line {
 pub Line is fields.Fields
 
 // `folios` says where to open the book, and `insert_after` is the scan that the new ones should
-// follow in the typed list.
+// follow in the typed list. Two gaps in one place differ in their `kind`.
 pub data Rescan {
+  kind: Text,
   what: Text,
   place: Text,
   starts_with: Text,
@@ -232,6 +233,7 @@ fn rescan_of(review: Review, gap: Break, note: Str) -> Rescan {
   leaves = review.book.reading
   (before, after) = (page_named(leaves, gap.from).scan, page_named(leaves, gap.to).scan)
   Rescan {
+    kind: gap.kind.name,
     what: wanted(review, gap),
     place: place_of(gap),
     starts_with: if gap.kind is :between_leaves | :jump | :within_leaf | :no_back | :past_the_end {

@@ -51,7 +51,7 @@ h3 small { margin-inline-start: 0.75em; font-size: 1em; font-weight: 400; letter
 
 .name { display: flex; align-items: center; justify-content: center; gap: 0.4em; padding: 0.25rem 0 0; font-size: 0.8rem; overflow-wrap: anywhere }
 .name small { font: italic 1em var(--font-heading); color: var(--faded-ink) }
-.name .pencil { white-space: nowrap; color: var(--ink) }
+.name .pencil { font-style: normal; white-space: nowrap; color: var(--ink) }
 .name :global(svg) { flex: none; width: 0.85em; height: 0.85em; opacity: 0.45 }
 .name:hover { color: var(--rearrange) }
 
