@@ -127,13 +127,14 @@ pub fn Leaf.page_typed_like(self, page: Page) -> read Page? {
   if @second is some(second) and second.is_typed_like(page) { second } else { none }
 }
 
-// Whether the two have the same number and the same words, however few.
+// Whether the two have the same number and the same words, however few. A blank back may have a
+// number of its own, if it was an opening that was scanned twice.
 pub fn Leaf.is_numbered_copy_of(self, other: Leaf) -> Bool {
   @number() is not none
     and @number() == other.number()
     and @missing_side() == other.missing_side()
     and @first_page().stands_for(other.first_page())
-    and @last_page().stands_for(other.last_page())
+    and (@last_page().has_words_of(other.last_page()) or (@last_page().is_blank() and other.last_page().is_blank()))
     and not (@first_page().is_blank() and @last_page().is_blank())
 }
 

@@ -100,3 +100,9 @@ test "one that's declined doesn't come back as the other copy" {
   decline_first(edit manuscript)
   expect queue_of(manuscript).all(case => not case.starts_with("Repeated"))
 }
+
+test "a blank back with its own number only goes if another blank scan has that number" {
+  list = "1|a|one|||1\n2|b||||1\n3|a|two|||2\n4|b||||1\n5|a|two|||2\n6|b||||2"
+  expect queue_for(list) == ["Repeated leaf: set 3–4 aside"]
+  expect queue_for(list.replace("4|b||||1", "4|b||||9")) == []
+}
