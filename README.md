@@ -1,9 +1,10 @@
 # Is a Leaf Missing
 
 A web page that checks the scans of a manuscript. Scribes wrote each page's first word at the foot
-of the page before. Where that *catchword* fails, the page proposes a skipped, repeated, reversed or
-misplaced leaf, or an old loss, and a cataloger judges it beside a diagram of the folded sheets. A
-reading order and a rescan list come out. There's no server, and the work stays in the browser.
+of the page before. Where that *catchword* fails, or the folio numbers jump, the page proposes a
+skipped, repeated, reversed or misplaced leaf, or an old loss, and a cataloger judges it beside a
+diagram of the folded sheets. A reading order and a rescan list come out. There's no server, and the
+work stays in the browser.
 
 It's written in Stet, whose pages are experimental. It has only been tried in Chromium.
 
@@ -16,11 +17,12 @@ It's written in Stet, whose pages are experimental. It has only been tried in Ch
 
 - **One opening word isn't enough for a repeat in a full gathering.** That's one with its sheets
   typed, just its number of leaves, and no failing catchword in it or at either end. There it takes
-  a page on which two or more opening words are the same. So if one of its leaves was skipped and
-  another was scanned twice, and each page is typed with one word, both slips can go unseen. A run
-  of repeats that starts or ends at a failing catchword may still take in such a gathering.
+  a page on which two or more opening words are the same, or neighbors with the same folio number. So
+  if one of its leaves was skipped and another was scanned twice, and each page is typed with one
+  word and no number, both slips can go unseen. A run of repeats that starts or ends at a failing
+  catchword may still take in such a gathering.
 - **Elsewhere one word is enough for neighboring leaves,** so two real ones that are typed as just
-  قال can be proposed as a repeat.
+  قال can be proposed as a repeat, unless they have different numbers.
 - **A failing catchword stands in for the count,** unless it's put down to spelling or judged "Nothing
   missing". A gathering that has one inside it gets no case for leaves too many, and a last gathering
   that has one in it or at either end gets none for being short.
@@ -131,7 +133,7 @@ between them is on no leaf of that order. These rows outrank the table above.
 | A failing catchword where they jump, unless it's put down to spelling | A rescan, even for a whole sheet or gathering |
 | A jump with no such catchword | A rescan, at the last link between the two numbered scans that can't be checked |
 | The same, where every link could be checked | Nothing missing, just before the second leaf |
-| Neighboring leaves with the same number and the same words, even one | A repeat. If their backs have no opening words, the earlier is set aside |
+| Neighboring leaves with the same number and the same words, even one | A repeat. If their backs have no words, the earlier is set aside |
 | A whole leaf whose number is out of order, and on no other leaf | Move it to where that number belongs, unless that leaves more flaws |
 
 - A gathering gets no second case for leaves that a jump accounts for. It does get one if it lacks
@@ -139,8 +141,13 @@ between them is on no leaf of that order. These rows outrank the table above.
 - Scans with different numbers are never taken for copies. A scan with no number of its own has its
   leaf's, but only when it's compared with one that has its own. That's because an opening that's
   scanned twice pairs a back with the next leaf's front.
+- A numbered page is taken to repeat a page that has its number, or else the nearest that's typed
+  like it. So a repeat lapses when the two are numbered apart, even if a far page has that word too.
+- A rescan entry only names its leaves if the diagram can place all that the numbers jump over. For
+  a whole gathering, its Folios start from that gathering's first leaf.
 - The numbers that are out of order are the fewest without which the rest would rise. Among leaves
-  with no numbers, a leaf's place is counted from the nearest number on either side.
+  with no numbers, a leaf's place is counted from the nearest number on either side. If catchwords
+  take a leaf back from where its number put it, it stays there.
 - Repairs that the numbers call for come first in the queue, and jumps come last. While a repair is
   waiting, the numbers only run on if they would after it too, and a jump in either order is enough
   for a rescan at a failing catchword.
@@ -202,42 +209,51 @@ These are proved, for every list and every series of judgments.
   typed, given that Unicode's normalizing leaves them alone. That it does is only tested, and so are
   other letters, punctuation and case. (words.stet, leaves.stet)
 - **The original spelling is kept.** Each line of the reading order has its scan's words exactly as
-  they are in the list of scans. Reading that list from text is only tested. (reports.stet)
+  they are in the list of scans, and its folio too. Reading that list from text is only tested. (reports.stet)
 - **No failing catchword is passed over.** Wherever a scan's catchword isn't the next one's opening,
   there's a case in the queue until it's mended or judged. Beside a side with no scan, the case is
   about that side. Nothing is rearranged before the first judgment. (breaks.stet, review.stet)
 - **A book doesn't end on a catchword unnoticed.** The queue is never empty while the last page of
   the reading order has a catchword, unless that break has been judged. (breaks.stet, review.stet)
 - **Leaves too many don't go unnoticed.** The queue is never empty while a gathering is drawn with
-  more leaves than its sheets can hold, unless a break in it has a verdict. That it's drawn so
-  whenever it has one or two too many is only tested. (review.stet, surplus.stet)
+  more leaves than its sheets can hold, unless its count has a verdict, or a break in it has one
+  other than "Nothing missing". That it's drawn so whenever it has one or two too many is only
+  tested. (review.stet, surplus.stet)
+- **A jump in the numbers doesn't go unnoticed.** The queue is never empty while the numbers jump,
+  unless a case between those two leaves has been judged. Which link a jump is put at, and that its
+  gathering gets no second case, are only tested. (numbering.stet, jumps.stet, review.stet)
+- **An old loss is never proposed for a gap at which the numbers jump,** nor for a short gathering if
+  they jump inside it or at its end. (numbering.stet, gaps.stet, review.stet)
 - **Agreeing to a repeat never sets aside the only scan that has those words,** whichever copy is
   kept, and whatever is corrected, removed or reopened later. The reading order has a scan with the
   same catchword, and the same opening words as far as the shorter opening goes, unless the
-  cataloger has set such a scan aside by hand. That's checked on every proposal and every time that
-  the judgments are replayed, and the check is proved. (repeats.stet, repairing.stet, review.stet)
+  cataloger has set such a scan aside by hand. **That scan never has a different number,** and if
+  they have no words, it has the same one. That's checked on every proposal and every time that the
+  judgments are replayed, and the check is proved. That the nearest such scan is the one that counts
+  is only tested. (repeats.stet, repairing.stet, review.stet)
 - **A proposed repair can be carried out, and never leaves more flaws.** A flaw is a catchword that
   fails, even past the end, or a leaf that lacks a side or is back first. Words that merely come
   twice don't count, nor does a link that can't be checked, so a wrong repair can still hide a gap.
-  It leaves fewer, unless it sets a repeat aside, turns a leaf that was back first, fills a gap, or
-  trades a flaw inside the book for one past the end. That's checked on every proposal, by trying it,
-  and the check is proved. One that fails isn't proposed, so it's only tested that the right repairs
-  are, and that agreeing to one takes effect. "Keep this copy instead" can be carried out too, but
-  its flaws aren't counted. (progress.stet, proposals.stet, review.stet)
+  It leaves fewer, unless it sets a repeat aside, turns a leaf that was back first, fills a gap, is
+  called for by the numbers, or trades a flaw inside the book for one past the end. That's checked on
+  every proposal, by trying it, and the check is proved. One that fails isn't proposed, so it's only
+  tested that the right repairs are, and that agreeing to one takes effect. "Keep this copy instead"
+  can be carried out too, but its flaws aren't counted. (progress.stet, proposals.stet, review.stet)
 - **Each scan of the reading order has one slot in the gatherings,** and no other scan has one. They
   show the book as proposed, so a repeat may have none while a repair is still to be judged. Every
   sheet has a slot for each half. Both scans of a break that's up for a verdict have a slot, and
   working out that verdict never panics. (gatherings.stet, gaps.stet, review.stet)
 - **An old loss** is never proposed or recorded for a break inside a leaf, a missing side or leaves
-  too many, and is only proposed between counted gatherings. Deciding which are counted is only
-  tested. (gaps.stet)
+  too many, and is only proposed between counted gatherings or where the numbers run on. Deciding
+  which are counted, and whether they run on at that gap, is only tested. (gaps.stet)
 - **The rescan list** has an entry for each standing verdict of "skipped", and no others. Each names
   its own gap, has that verdict's note and the words on either side, and inserts the new scans beside
   the gap's first scan in the typed list. If that leaf has been moved, they have to be moved after
   it, and for a short gathering the place is only a guess. A verdict stands while the reading order
   has its break, and lapses when that's gone. That's only tested for a break that a gathering's count
-  shows, and so is the lapsing of one inside a leaf. The list's order and its leaf numbers are only
-  tested too. (reports.stet, review.stet)
+  shows, and so is the lapsing of one inside a leaf. For a jump's own case, it's proved that a verdict
+  between two leaves lapses with the jump, and only tested that it stands until then. The list's
+  order, its leaf numbers and its Folios are only tested too. (reports.stet, review.stet)
 - **Reopen takes away the judgment that was chosen, and no other.** Each judgment in force is listed
   with its own position, even if another says the same, and reopening removes just the one there.
   That each button passes its own row is only tested. (review.stet, manuscript.stet)
@@ -262,16 +278,19 @@ repeats with and without the backs' opening words.
 Others make up books in which four words open many pages and some cells are blank, and scan them
 with slips of ten kinds. A sound book has no cases. Where openings have a second word, the advice
 for one slip never costs a real page. It puts that slip right if no cell is blank, the words at it
-are rare, and the last page is still last. The largest list that's tested has 1,188 scans. None of it
-has been tried on a real manuscript.
+are rare, and the last page is still last. Those books are also numbered in six ways, and checked
+against a plain reading of the rules about the numbers. Numbered leaves with no catchwords are put in
+order however they're shuffled, and any that are skipped are drawn in their own slots. The largest
+list that's tested has 1,188 scans. None of it has been tried on a real manuscript.
 
 ## The code
 
 In site/src, the rules have no vars or views. They build on each other in this order: `words`,
 `scans`, `typed_list`, `leaves`, `book`, `breaks`, `repairing` and `progress`, then `shortfall`,
-`gatherings` and `gaps` for counts and losses, `repeats`, `extra_copies`, `strays`, `latecomers` and
-`proposals` for repairs, and `surplus`, `review` and `reports`. Some of their lemmas are in
-site/src/proofs. The state is in `desk`, and the page starts in `app`.
+`gatherings`, `numbering`, `gaps`, `jumps` and `absences` for counts and losses, `repeats`,
+`extra_copies`, `numbered_copies`, `strays`, `latecomers`, `out_of_order` and `proposals` for repairs,
+and `surplus`, `review` and `reports`. Some of their lemmas are in site/src/proofs. The state is in
+`desk`, and the page starts in `app`.
 
 It uses Stet's look, data_table, CodeField, uploads, undo, icons, dialog, tabs, menus, combobox,
 tooltips and shortcuts. These parts might have fitted, and were left.
