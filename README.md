@@ -40,7 +40,7 @@ It's written in Stet, whose pages are experimental. It has only been tried in Ch
 - **Single pages that are rescanned at the end of the job don't join their leaves.** Sides are
   paired by their places in the list, so a late side or opening stays apart, and is asked for again.
   It has to be inserted at its gap.
-- **A late leaf that fits a gap on just one side stays apart** too.
+- **A late leaf that fits a gap on just one side stays apart** too, unless its number places it.
 - **Setting the kept copy aside by hand doesn't bring its repeat back.** Both stay aside, so a
   rescan is proposed for that leaf until one is put back.
 - **Unfinished typing isn't saved.** A note before its judgment, or a list before it's checked, is

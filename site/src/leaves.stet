@@ -134,7 +134,8 @@ pub fn Leaf.is_numbered_copy_of(self, other: Leaf) -> Bool {
     and @number() == other.number()
     and @missing_side() == other.missing_side()
     and @first_page().stands_for(other.first_page())
-    and (@last_page().has_words_of(other.last_page()) or (@last_page().is_blank() and other.last_page().is_blank()))
+    and (@last_page().has_words_of(other.last_page())
+      or (@last_page().is_blank() and other.last_page().is_blank()))
     and not (@first_page().is_blank() and @last_page().is_blank())
 }
 
