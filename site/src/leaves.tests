@@ -20,7 +20,12 @@ test "a leaf that was scanned back first is still one leaf" (habit: Habit) {
   expect paired("1a 1b 2b 2a 3b 3a 4a 4b", habit) == "1a 1b | 2b 2a | 3b 3a | 4a 4b"
 }
 
-test "a leaf's first and last pages follow its turning" (leaf: Leaf) {
+test "a leaf's first and last pages follow its turning" (
+  first: Scan,
+  second: Scan?,
+  is_turned: Bool,
+) {
+  leaf = Leaf { first: Page(first), second: second.map(scan => Page(scan)), is_turned }
   expect leaf.pages().first() == leaf.first_page()
   expect leaf.pages().last() == leaf.last_page()
   expect leaf.turned().pages() == leaf.pages().reversed()
