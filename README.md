@@ -31,8 +31,9 @@ It's written in Stet, whose pages are experimental. It has only been tried in Ch
   failing catchword between the two numbers gets a rescan, even one at an old loss. A skipped leaf
   and an extra one between the same two numbers cancel out, and the gap is then called an old loss.
   A leaf with no number is never moved by the numbers.
-- **Numbers say nothing before the first of them or after the last.** So if a book's first leaves were
-  skipped, and the numbers run on from there, its first gathering's shortfall is called an old loss.
+- **Numbers raise no case before the first of them or after the last,** since a second volume may
+  start anywhere. So a book's skipped first leaves only show if its first gathering comes up short.
+  If its first leaf has no number, and its sheets suggest a loss, that's called an old loss.
 - **Numbering that starts again is read as one series.** Where it falls back, verdicts are proposed as
   if there were no numbers. A skipped leaf makes no jump if the other series has its number, and that
   other leaf may be proposed for its place. A leaf whose number is in both series is never moved by
@@ -61,6 +62,8 @@ into a form.
 - Cells are separated by tabs, bars, commas or semicolons. A side is a or b, r or v, أ or ب, or و
   or ظ. The words may be left blank. The first line may be a heading, with Side or الوجه in its
   second cell and no digit in its first.
+- **A cover or a color chart** has the side x or X. Its opening words are just a description, such as
+  "Front cover", which may be blank. It can't have a catchword, sheets or a folio.
 - **Sheets** goes on the first scan of each gathering, and is the number of folded sheets that it
   was made of, from 1 to 12. Without it, breaks are still found, but only folio numbers can show an
   old loss.
@@ -130,6 +133,7 @@ between them is on no leaf of that order. These rows outrank the table above.
 |-|-|
 | A gap between leaves, where the numbers run on | An old loss in place of a rescan, even with no sheets typed |
 | A short gathering, with numbers that run on through it and into the next | An old loss |
+| A short first gathering that would get an old loss, but whose first leaf has a number above 1 | A rescan, whose Folios are "before" that number |
 | A failing catchword where they jump, unless it's put down to spelling | A rescan, even for a whole sheet or gathering |
 | A jump with no such catchword | A rescan, at the last link between the two numbered scans that can't be checked |
 | The same, where every link could be checked | Nothing missing, just before the second leaf |
@@ -145,12 +149,30 @@ between them is on no leaf of that order. These rows outrank the table above.
   like it. So a repeat lapses when the two are numbered apart, even if a far page has that word too.
 - A rescan entry only names its leaves if the diagram can place all that the numbers jump over. For
   a whole gathering, its Folios start from that gathering's first leaf.
+- The rescan that takes the place of a first gathering's old loss inserts its new scans before the
+  first leaf. A short first gathering that gets a rescan anyway has the usual Folios, around it.
 - The numbers that are out of order are the fewest without which the rest would rise. Among leaves
   with no numbers, a leaf's place is counted from the nearest number on either side. If catchwords
   take a leaf back from where its number put it, it stays there.
 - Repairs that the numbers call for come first in the queue, and jumps come last. While a repair is
   waiting, the numbers only run on if they would after it too, and a jump in either order is enough
   for a rescan at a failing catchword.
+
+### Covers and color charts
+
+These aren't pages of the book. They have no place in the diagram, aren't counted as leaves or links,
+and are never compared with anything, so no case or rescan entry names one. They're corrected, removed
+and saved like any scan, but can't be rearranged.
+
+In the reading order, each has a row with a blank Page and its description. Those that were scanned
+before any page stay first, and those after every page stay last. Any other follows the leaf that was
+scanned before it, and goes along when that leaf is moved. Several in one place keep their order.
+
+- One that was scanned between the two sides of a leaf follows that leaf, so the sides stay together.
+- One is never set aside. If its leaf is, it follows the last leaf that was scanned before it and is
+  still in the reading order, or comes before every leaf if there's none.
+- New scans from the rescan list go in before any cover or chart at their gap, but after those that
+  were scanned before any page.
 
 ### Other decisions
 
