@@ -4,7 +4,7 @@ import ./focus { twins }
 import ./gaps { Reason, gathering_of, page_named }
 import ./gatherings { Gathering }
 import ./leaves { Leaf }
-import ./numbering { folios_around }
+import ./numbering { folios_around, folios_before }
 import ./proposals { Proposal }
 import ./repair { Repair }
 import ./review { Case, Review }
@@ -99,6 +99,9 @@ fn weighing(review: Review, gap: Break, reason: Reason) -> Text {
     :numbers_run_on =>
       "{numbers_at(review, gap, "run on")}, so no leaf was skipped. What's absent had gone before "
         + "the book was numbered."
+    :start_skipped =>
+      "Its first leaf has a folio number above 1, so what came "
+        + "{folios_before(review.book.reading, gap)} may have been skipped. Look in the book."
     :partner_present => "{absent_leaves(gatherings, gap)} The other half was scanned, so a slip is "
       + "likelier than a loss, unless the book shows a stub."
     :whole_sheet =>

@@ -38,6 +38,7 @@ pub table Reason  | verdict: Verdict {
   may_end_early   | :skipped
   numbers_jump    | :skipped
   jump_in_leaf    | :skipped
+  start_skipped   | :skipped
   numbers_run_on  | :lost
   whole_sheet     | :lost
   whole_gathering | :lost
@@ -128,9 +129,25 @@ pub fn diagnose(
     }
     :jump => if is_vouched_for(leaves, gap) { :passed_over } else { :numbers_jump }
     :short_gathering if gatherings.last()?.slots.last() == Slot.missing(gap) => :may_end_early
-    :short_gathering => heeding(course, weigh_sheets(gatherings, gap))
+    :short_gathering => {
+      reason = heeding(course, weigh_sheets(gatherings, gap))
+      if reason.verdict == :lost and starts_above_one(leaves, gatherings, gap) {
+        return :start_skipped
+      }
+
+      reason
+    }
     :past_the_end => weigh_sheets(gatherings, gap)
   }
+}
+
+// Whether the gap is the first gathering's shortfall, and the leaf that it starts from has a number
+// above 1.
+pub fn starts_above_one(leaves: [Leaf], gatherings: [Gathering], gap: Break) -> Bool {
+  gap.kind == :short_gathering
+    and gatherings.first() is some(first)
+    and first.holds(gap.from)
+    and leaves.any(leaf => leaf.has_scan(gap.from) and leaf.number() is some(number) and number > 1)
 }
 
 // The leaves were numbered before they were scanned, so the numbers outrank the sheets.

@@ -64,7 +64,8 @@ pub view HelpDialog() {
         <dd>
           "If the leaves were numbered before scanning, type those numbers too. Where they jump, a "
           "leaf was skipped. Where they run on over a gap, it's an old loss. Catchwords outrank "
-          "them in deciding the order."
+          "them in deciding the order. If the first gathering is short and starts above 1, its first "
+          "leaves may have been skipped."
         </dd>
         <dt>"Your judgment"</dt>
         <dd>

@@ -183,6 +183,12 @@ pub fn folios_around(leaves: [Leaf], gap: Break) -> Text {
   }
 }
 
+// For what's absent before a gap's first leaf, which has to be numbered.
+pub fn folios_before(leaves: [Leaf], gap: Break) -> Text {
+  folio = leaves[position_of(leaves, gap.from)].folio() else panic("that leaf is numbered")
+  "before {folio.typed}"
+}
+
 fn position_of(leaves: [Leaf], scan: Str) -> Size {
   leaves.find_where(leaf => leaf.has_scan(scan)) else panic("a gap names scans of its own order")
 }

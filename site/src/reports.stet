@@ -2,13 +2,12 @@
 import csv
 import fields
 import ./absences { is_placed }
-import ./book { Book }
 import ./breaks { Break, Kind }
 import ./explanation { numbered }
 import ./gaps { Verdict, page_named }
 import ./leaves { Leaf, Page, has_page, scans_of }
 import ./manuscript { Judgment }
-import ./numbering { folios_around }
+import ./numbering { folios_around, folios_before }
 import ./review { Review, finding_of }
 import ./scans { Scan }
 import ./wording { describe_ruling, place_of }
@@ -134,7 +133,8 @@ table gap_remark(kind: Kind, verdict: Verdict) -> Str {
 
 // The entry names this gap, has the words that are on either side of it, and puts the new scans
 // there.
-pub spec fn asks_for(entry: Rescan, book: Book, gap: Break) -> Bool {
+pub spec fn asks_for(entry: Rescan, review: Review, gap: Break) -> Bool {
+  book = review.book
   has_start = gap.kind is :between_leaves | :jump | :within_leaf | :no_back | :past_the_end
   has_end = gap.kind is :between_leaves | :jump | :within_leaf | :no_front
   entry.place == place_of(gap)
@@ -148,16 +148,16 @@ pub spec fn asks_for(entry: Rescan, book: Book, gap: Break) -> Bool {
         and page.scan.name == gap.to
         and entry.leads_to == if has_end { page.scan.opening } else { "" }
     })
-    and inserts_at(entry.insert_after, book.paired, gap)
+    and inserts_at(entry.insert_after, book.paired, gap, review.skipped_start == gap)
 }
 
 // New scans go between the sides of a leaf only if the gap is there. A missing front goes before
-// its leaf, and anything else goes after it.
-spec fn inserts_at(after: Text?, paired: [Leaf], gap: Break) -> Bool {
+// its leaf, as do the book's first leaves, and anything else goes after it.
+spec fn inserts_at(after: Text?, paired: [Leaf], gap: Break, is_start: Bool) -> Bool {
   any at, leaf in paired {
-    leaf.has_scan(gap.from) and match gap.kind {
-      :within_leaf => after == leaf.first.scan.name
-      :no_front => if at == 0 {
+    leaf.has_scan(gap.from) and match (gap.kind, is_start) {
+      (:within_leaf, _) => after == leaf.first.scan.name
+      (:no_front, _) | (:short_gathering, true) => if at == 0 {
         after is none
       } else {
         after == paired[at - 1].last_page().scan.name
@@ -167,10 +167,10 @@ spec fn inserts_at(after: Text?, paired: [Leaf], gap: Break) -> Bool {
   }
 }
 
-spec fn is_entry_for(entry: Rescan, book: Book, judgment: Judgment) -> Bool {
+spec fn is_entry_for(entry: Rescan, review: Review, judgment: Judgment) -> Bool {
   judgment.ruling is :settled(finding)
     and finding.verdict == :skipped
-    and asks_for(entry, book, finding.gap)
+    and asks_for(entry, review, finding.gap)
     and entry.note == judgment.note
 }
 
@@ -179,12 +179,12 @@ pub fn rescan_list(review: Review) -> List<Rescan> {
   claim result.size == review.in_force.count(it => finding_of(it)?.verdict == Verdict.skipped)
   claim every judgment in review.in_force {
     if finding_of(judgment)?.verdict == Verdict.skipped {
-      any entry in result { is_entry_for(entry, review.book, judgment) }
+      any entry in result { is_entry_for(entry, review, judgment) }
     }
   }
 
   claim every entry in result {
-    any judgment in review.in_force { is_entry_for(entry, review.book, judgment) }
+    any judgment in review.in_force { is_entry_for(entry, review, judgment) }
   }
 
   skipped_gaps(review).map(it => rescan_of(review, it.gap, it.note))
@@ -228,10 +228,11 @@ fn position_of(leaves: [Leaf], gap: Break) -> (Int, Bool) {
 }
 
 fn rescan_of(review: Review, gap: Break, note: Str) -> Rescan {
-  claim asks_for(result, review.book, gap) and result.note == note
+  claim asks_for(result, review, gap) and result.note == note
 
   leaves = review.book.reading
   (before, after) = (page_named(leaves, gap.from).scan, page_named(leaves, gap.to).scan)
+  is_start = review.skipped_start == gap
   Rescan {
     kind: gap.kind.name,
     what: wanted(review, gap),
@@ -247,17 +248,17 @@ fn rescan_of(review: Review, gap: Break, note: Str) -> Rescan {
       ""
     },
     note,
-    folios: folios_around(leaves, gap),
-    insert_after: place_in_list(review.book.paired, gap),
+    folios: if is_start { folios_before(leaves, gap) } else { folios_around(leaves, gap) },
+    insert_after: place_in_list(review.book.paired, gap, is_start),
   }
 }
 
 // A new leaf goes after both scans of the leaf before it, even if that one has been turned over.
-fn place_in_list(paired: [Leaf], gap: Break) -> Text? {
+fn place_in_list(paired: [Leaf], gap: Break, is_start: Bool) -> Text? {
   at = paired.find_where(leaf => leaf.has_scan(gap.from)) else panic("every scan has a leaf")
-  match gap.kind {
-    :within_leaf => paired[at].name()
-    :no_front => paired.get(at - 1)?.last_page().scan.name
+  match (gap.kind, is_start) {
+    (:within_leaf, _) => paired[at].name()
+    (:no_front, _) | (:short_gathering, true) => paired.get(at - 1)?.last_page().scan.name
     else => paired[at].last_page().scan.name
   }
 }

@@ -5,7 +5,7 @@ import ./breaks {
   Break, different_words_make_a_break, find_breaks, lies_between, loose_end_of, touches,
 }
 import ./gaps {
-  Finding, Reason, Verdict, diagnose, is_drawn, is_in, is_misspelling, is_vouched_for,
+  Finding, Reason, Verdict, diagnose, is_drawn, is_in, is_misspelling, is_vouched_for, starts_above_one,
 }
 import ./gatherings { Count, Gathering, breaks_at_marks, count_leaves, drawn_in, gather }
 import ./jumps {
@@ -48,13 +48,16 @@ pub fn Case.advised(self) -> Ruling {
 
 // `book` has only the repairs that were accepted. The gatherings are those of the book as it would
 // be with the proposed repairs too, since a repeated or misplaced leaf would spoil their counts.
-// `positions` says where each judgment that's in force is among the manuscript's.
+// `positions` says where each judgment that's in force is among the manuscript's. `skipped_start` is
+// the first gathering's shortfall, if only the number on its first leaf keeps it from being an old
+// loss.
 pub data Review {
   book: Book,
   gatherings: List<Gathering>,
   queue: List<Case>,
   in_force: List<Judgment>,
   positions: List<Size>,
+  skipped_start: Break?,
 }
 
 pub fn review(manuscript: Manuscript) -> Review {
@@ -214,7 +217,8 @@ pub fn review(manuscript: Manuscript) -> Review {
   in_force = applied.filter(judgment => is_about(judgment, standing))
   positions = applied_at.filter(at => is_about(manuscript.judgments[at], standing))
   proof filtering_keeps_positions(applied, applied_at, manuscript.judgments, standing)
-  Review { book, gatherings, queue, in_force, positions }
+  skipped_start = find_skipped_start(book, proposed, gatherings, shortfalls)
+  Review { book, gatherings, queue, in_force, positions, skipped_start }
 }
 
 spec fn are_at(chosen: [Judgment], positions: [Size], all: [Judgment]) -> Bool {
@@ -495,6 +499,20 @@ fn shortfalls_of(gatherings: [Gathering]) -> List<Break> {
 
     none
   })
+}
+
+// The rescan list needs this once the case has been judged, and has left the queue.
+fn find_skipped_start(
+  book: Book,
+  proposed: Book,
+  gatherings: [Gathering],
+  shortfalls: [Break],
+) -> Break? {
+  proved require every it in shortfalls { is_drawn(gatherings, it) and is_in(book.reading, it) }
+
+  gap = try shortfalls.first_where(it => starts_above_one(book.reading, gatherings, it))
+  course = course_at(book.reading, proposed.reading, gap)
+  if diagnose(book.reading, gatherings, gap, course) == :start_skipped { gap } else { none }
 }
 
 fn cases(

@@ -50,6 +50,7 @@ table fault_label(fault: Fault) -> Str {
 
 table reason_label(reason: Reason) -> Str {
   :partner_present or :numbers_jump => "Skipped leaf"
+  :start_skipped                    => "Skipped leaf"
   :opening_skipped or :jump_in_leaf => "Skipped opening"
   :side_skipped                     => "Skipped side"
   :uncounted or :unclear            => "Skipped or lost"
