@@ -71,10 +71,10 @@ spec fn occurrences(leaves: [Leaf], scan: Scan) -> Int {
 }
 
 pub fn Book.new(scans: ScanList) -> Book {
-  claim scans_of(result.paired) == scans.all
+  claim scans_of(result.paired) == scans.pages()
   claim result.reading == result.paired and result.set_aside.is_empty()
 
-  paired = pair(scans.all)
+  paired = pair(scans.pages())
   prove every name: Text { bearing(paired, name) <= 1 } by {
     bearing_is_a_count(paired, name)
     named_once(scans, scans.all.size, name)

@@ -502,7 +502,7 @@ fn slot_of(leaf: Leaf) -> Slot {
   (first, last) = (leaf.first_page().scan.name, leaf.last_page().scan.name)
   match leaf.missing_side() {
     some(:recto) => :scanned(none, last)
-    some(:verso) => :scanned(first, none)
+    some(_) => :scanned(first, none)
     none => :scanned(first, last)
   }
 }

@@ -41,7 +41,7 @@ test "a list with a bad line is refused until it's mended, and isn't lost by can
   tab = open_tab("/")
   tab.click("Check your own list")
   tab.type("List of scans", "1|a|قال|ثم\n2|c|ثم")
-  expect tab.texts(css("dialog li")) == ["Line 2: The side has to be a or b, not “c”."]
+  expect tab.texts(css("dialog li")) == ["Line 2: The side has to be a, b or x, not “c”."]
   expect tab.is_disabled("Check 1 scan")
   expect tab.texts(css(".first-scan bdi")) == ["1", "قال", "ثم"]
   tab.click("Cancel")

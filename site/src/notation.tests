@@ -55,10 +55,15 @@ pub fn whole(numbers: Str) -> Text {
 
 // Types a list as a cataloger would, with its scans named 001, 002 and so on. "3" is both scans of
 // the third leaf, and "3a" is just its front, which opens with "w3a". "3*4" starts a gathering of
-// four sheets, and "3." has no catchword on its back.
+// four sheets, and "3." has no catchword on its back. "x" is a color chart.
 pub fn scanned(notation: Str, habit: Habit = :every_page) -> Text {
   var lines = List<Text>()
   for token in notation.words() {
+    if token == "x" {
+      lines.push("x|Color chart||")
+      continue
+    }
+
     (pages, mark) = token.replace(".", "").cut('*')
     number = pages.replace("a", "").replace("b", "").to_int() else panic("a leaf has a number")
     var sheets: Text = mark else ""

@@ -59,12 +59,12 @@ pub view ReadingOrder() {
       view cell(line, field) {
         if field != "actions" {
           <Cell field={field} text={@order_table.cell_text(line, field)}/>
-        } else {
+        } else if line.leaf is some(leaf) {
           <IconButton
             icon={icons.arrow_up_down}
             label="Rearrange {line.scan}"
             tip="Rearrange this leaf"
-            on.click={@chosen_leaf = line.leaf}
+            on.click={@chosen_leaf = leaf}
           />
         }
       }
@@ -75,12 +75,12 @@ pub view ReadingOrder() {
         view cell(line, field) {
           if field != "actions" {
             <Cell field={field} text={@aside_table.cell_text(line, field)}/>
-          } else {
+          } else if line.leaf is some(leaf) {
             <IconButton
               icon={icons.archive_restore}
               label="Put back {line.scan}"
               tip="Put this leaf back"
-              on.click={desk.put_back(line.leaf)}
+              on.click={desk.put_back(leaf)}
             />
           }
         }

@@ -3,6 +3,7 @@ import csv
 import fields
 import ./absences { is_placed }
 import ./breaks { Break, Kind }
+import ./covers { Cover, covers_at, with_covers }
 import ./explanation { numbered }
 import ./gaps { Verdict, page_named }
 import ./leaves { Leaf, Page, has_page, scans_of }
@@ -12,7 +13,8 @@ import ./review { Review, finding_of }
 import ./scans { Scan }
 import ./wording { describe_ruling, place_of }
 
-// `page` counts the leaves that were scanned, as in "12b". `leaf` is the name of the scan's leaf.
+// `page` counts the leaves that were scanned, as in "12b". `leaf` is the name of the scan's leaf. A
+// cover or a chart has neither.
 pub data Line {
   page: Text,
   scan: Text,
@@ -20,7 +22,7 @@ pub data Line {
   catchword: Text,
   remark: Text,
   folio: Text,
-  leaf: Text,
+  leaf: Text?,
 }
 
 pub Line is fields.Fields
@@ -46,31 +48,45 @@ spec fn shows(lines: [Line], scans: [Scan]) -> Bool {
 }
 
 pub fn reading_order(review: Review) -> List<Line> {
-  claim shows(result, scans_of(review.book.reading))
+  claim shows(result, with_covers(review.book.reading, review.covers))
 
-  lines_of(review.book.reading, remarks_of(review))
+  lines_of(review.book.reading, review.covers, remarks_of(review))
 }
 
 pub fn set_aside(review: Review) -> List<Line> {
   claim shows(result, scans_of(review.book.set_aside))
 
-  lines_of(review.book.set_aside, remarks_of(review))
+  lines_of(review.book.set_aside, [], remarks_of(review))
 }
 
-fn lines_of(leaves: [Leaf], remarks: Remarks) -> List<Line> {
-  claim shows(result, scans_of(leaves))
+fn lines_of(leaves: [Leaf], covers: [Cover], remarks: Remarks) -> List<Line> {
+  claim shows(result, with_covers(leaves, covers))
 
-  var lines = List<Line>()
+  var lines = cover_lines(covers, 0)
   for at, leaf in leaves {
-    invariant shows(lines, scans_of(leaves[..at]))
+    invariant shows(lines, with_covers(leaves[..at], covers))
 
     lines.push(line_of(leaf.first_page().scan, leaf, "{at + 1}{leaf.side_at(0).letter}", remarks))
     if leaf.second is not none {
       lines.push(line_of(leaf.last_page().scan, leaf, "{at + 1}b", remarks))
     }
+
+    lines.append(cover_lines(covers, at + 1))
   }
 
   lines
+}
+
+fn cover_lines(covers: [Cover], seam: Int) -> List<Line> {
+  covers_at(covers, seam).map(scan => Line {
+    page: "",
+    scan: scan.name,
+    opening: scan.opening,
+    catchword: scan.catchword,
+    remark: "",
+    folio: scan.folio_cell(),
+    leaf: none,
+  })
 }
 
 fn line_of(scan: Scan, leaf: Leaf, page: Str, remarks: Remarks) -> Line {

@@ -4,6 +4,7 @@ import ./book { Book, no_scan_is_added, stays_or_is_set_aside }
 import ./breaks {
   Break, different_words_make_a_break, find_breaks, lies_between, loose_end_of, touches,
 }
+import ./covers { Cover, place_covers }
 import ./gaps {
   Finding, Reason, Verdict, diagnose, is_drawn, is_in, is_misspelling, is_vouched_for, starts_above_one,
 }
@@ -53,6 +54,7 @@ pub fn Case.advised(self) -> Ruling {
 // loss.
 pub data Review {
   book: Book,
+  covers: List<Cover>,
   gatherings: List<Gathering>,
   queue: List<Case>,
   in_force: List<Judgment>,
@@ -62,10 +64,11 @@ pub data Review {
 
 pub fn review(manuscript: Manuscript) -> Review {
   // These are the manuscript's own leaves, so what book.stet proves holds for its scans.
-  claim scans_of(result.book.paired) == manuscript.scans.all
+  claim scans_of(result.book.paired) == manuscript.scans.pages()
+  claim result.covers == place_covers(manuscript.scans.all, result.book.reading)
 
   // Nothing is rearranged until the cataloger says so.
-  claim if manuscript.judgments.is_empty() { scans_of(result.book.reading) == manuscript.scans.all }
+  claim if manuscript.judgments.is_empty() { scans_of(result.book.reading) == manuscript.scans.pages() }
 
   // A break leaves the queue only by being mended or judged, unless it's just that some words come
   // twice, and the count of leaves answers that.
@@ -218,7 +221,8 @@ pub fn review(manuscript: Manuscript) -> Review {
   positions = applied_at.filter(at => is_about(manuscript.judgments[at], standing))
   proof filtering_keeps_positions(applied, applied_at, manuscript.judgments, standing)
   skipped_start = find_skipped_start(book, proposed, gatherings, shortfalls)
-  Review { book, gatherings, queue, in_force, positions, skipped_start }
+  covers = place_covers(manuscript.scans.all, book.reading)
+  Review { book, covers, gatherings, queue, in_force, positions, skipped_start }
 }
 
 spec fn are_at(chosen: [Judgment], positions: [Size], all: [Judgment]) -> Bool {
@@ -281,7 +285,7 @@ spec fn is_aside_by_hand(judgments: [Judgment], leaf: Leaf) -> Bool {
 // again if they come back.
 fn replay(manuscript: Manuscript) -> (Book, List<Judgment>, List<Size>) {
   claim are_at(result.1, result.2, manuscript.judgments)
-  claim scans_of(result.0.paired) == manuscript.scans.all
+  claim scans_of(result.0.paired) == manuscript.scans.pages()
   claim if manuscript.judgments.is_empty() { result.0.reading == result.0.paired }
   claim has_words_of_repeats(result.0, result.1)
   claim every judgment in result.1 { manuscript.judgments.has(judgment) }

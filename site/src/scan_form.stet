@@ -44,7 +44,7 @@ data Draft {
 }
 
 fn Draft.read(self) -> Scan {
-  read_scan([@name, @side.name, @opening, @catchword, @sheets, @folio])
+  read_scan([@name, @side.letter, @opening, @catchword, @sheets, @folio])
 }
 
 view Correction(scan: Scan) {

@@ -4,9 +4,11 @@ import json { Json }
 pub const max_sheets = 12
 pub const max_folio = 9999
 
+// A cover or a color chart is on `neither` side.
 pub table Side | letter: Str {
   recto        | "a"
   verso        | "b"
+  neither      | "x"
 }
 
 pub fn Side.other(self) -> Side {
@@ -21,7 +23,8 @@ pub type FolioNumber = Int where 1 <= it <= max_folio
 // The number that's written on a leaf. It's shown as it was `typed`, in any script's digits.
 pub data Folio { number: FolioNumber, typed: Text }
 
-// `sheets` is given on the first scan of a gathering.
+// `sheets` is given on the first scan of a gathering. For a cover or a chart, `opening` is just a
+// description.
 pub data Scan {
   name: Text,
   side: Side,
@@ -32,6 +35,8 @@ pub data Scan {
 }
 
 pub Scan is Json
+
+pub fn Scan.is_page(self) -> Bool { @side != :neither }
 
 pub fn Scan.folio_cell(self) -> Text { @folio?.typed else "" }
 
@@ -57,6 +62,7 @@ pub type Mistake =
   | unknown_side(Text)
   | unknown_sheets(Text)
   | unknown_folio(Text)
+  | not_a_page
   | too_few_cells
   | too_many_cells
   | stray_quote
@@ -67,9 +73,10 @@ pub fn Mistake.message(self) -> Text {
     :name_taken(name) => "There's already a scan called {name}."
     :gone(name) => "{name} is no longer in the list."
     :changed(name) => "{name} has been changed in another tab."
-    :unknown_side(side) => "The side has to be a or b, not “{side}”."
+    :unknown_side(side) => "The side has to be a, b or x, not “{side}”."
     :unknown_sheets(sheets) => "A gathering has from 1 to {max_sheets} sheets, not “{sheets}”."
     :unknown_folio(folio) => "A folio is a whole number from 1 to {max_folio}, not “{folio}”."
+    :not_a_page => "A cover or a chart, with the side x, can't have a catchword, sheets or a folio."
     :too_few_cells => "A line needs at least a scan and its side."
     :too_many_cells => "There are more than six cells. Put quotes around any that has a comma."
     :stray_quote => "A quotation mark is left open, or has words after it."
@@ -77,6 +84,8 @@ pub fn Mistake.message(self) -> Text {
 }
 
 pub fn ScanList.new() -> ScanList { ScanList { all: [] } }
+
+pub fn ScanList.pages(self) -> List<Scan> { @all.filter(scan => scan.is_page()) }
 
 pub fn ScanList.position_of(self, name: Str) -> Size? { @all.find_where(scan => scan.name == name) }
 

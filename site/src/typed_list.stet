@@ -62,9 +62,14 @@ pub fn read_scan(cells: [Text]) -> Scan {
   if cells.size > 6 { fail Mistake.too_many_cells }
   name = cell_at(cells, 0)
   if name.is_empty() { fail Mistake.no_name }
+  side = read_side(cell_at(cells, 1))
+  if side == :neither and [3, 4, 5].any(at => not cell_at(cells, at).is_empty()) {
+    fail Mistake.not_a_page
+  }
+
   Scan {
     name,
-    side: read_side(cell_at(cells, 1)),
+    side,
     opening: cell_at(cells, 2),
     catchword: cell_at(cells, 3),
     sheets: read_sheets(cell_at(cells, 4)),
@@ -81,6 +86,7 @@ fn read_side(cell: Str) -> Side {
   match cell.lower_ascii() {
     "a" | "r" | "recto" | "أ" | "ا" | "و" | "وجه" => :recto
     "b" | "v" | "verso" | "ب" | "ظ" | "ظهر" => :verso
+    "x" => :neither
     else => fail Mistake.unknown_side(cell)
   }
 }

@@ -24,10 +24,10 @@ test "punctuation stays in its cell" {
 }
 
 test "each bad line is reported with its number, even the first" {
-  list = read_list("1,x\n2,a\n\n2,b\n,a,word\n5\n6,a,\"open\n7,a,,,13\n8,a,,,1,2,more\n9,b")
+  list = read_list("1,y\n2,a\n\n2,b\n,a,word\n5\n6,a,\"open\n7,a,,,13\n8,a,,,1,2,more\n9,b")
   expect list.scans.all.map(scan => scan.name) == ["2", "9"]
   expect list.bad_lines.map(line => (line.number, line.mistake)) == [
-    (1, Mistake.unknown_side("x")),
+    (1, Mistake.unknown_side("y")),
     (4, :name_taken("2")),
     (5, :no_name),
     (6, :too_few_cells),
@@ -92,4 +92,17 @@ test "any other folio is reported" {
   list = read_list("1|a||||{typed}")
   expect list.scans.all == []
   expect list.bad_lines == [BadLine { number: 1, mistake: :unknown_folio(typed) }]
+}
+
+test "a cover or a chart has the side x, and a description or none" {
+  (line, opening) = each(("001|X", ""), ("001|x|Spine", "Spine"), ("001|x|Spine| | |", "Spine"))
+  list = read_list(line)
+  expect list.bad_lines == []
+  expect list.scans.all == [Scan { name: "001", side: :neither, opening, catchword: "" }]
+}
+
+test "it's reported if it has a catchword, sheets or a folio" {
+  list = read_list(each("001|x|Spine|w1a", "001|x|Spine||2", "001|x|Spine|||1", "001|X||-"))
+  expect list.scans.all == []
+  expect list.bad_lines == [BadLine { number: 1, mistake: :not_a_page }]
 }
