@@ -60,7 +60,7 @@ pub view ListDialog(on.close, on.start) {
           value={edit @text}
         />
       </uploads.DropZone>
-      if @list.scans.all.first() is some(scan) { <FirstScan scan={scan}/> }
+      <FirstPage scans={@list.scans.all}/>
       <Mistakes bad_lines={@list.bad_lines}/>
       if not @problem.is_empty() { <p class="alert danger" role="alert">{@problem}</p> }
       <footer>
@@ -126,14 +126,19 @@ view Instructions() {
     <strong>"sheets"</strong>
     ". If the leaf is numbered, add a sixth with its "
     <strong>"folio"</strong>
-    ". Tabs, commas and semicolons also separate cells."
+    ". For a cover or a color chart, type the side "
+    <strong>"x"</strong>
+    " and any description. Tabs, commas and semicolons also separate cells."
   </p>
 }
 
 // A browser reorders the cells of a line that mixes Arabic and Latin, so this says which is which.
-view FirstScan(scan: Scan) {
+view FirstPage(scans: [Scan]) {
+  scan = scans.first_where(it => it.is_page()) else return
+  what = if scans[0].is_page() { "scan" } else { "page" }
+
   <p class="muted first-scan">
-    "The first scan is " <bdi>{scan.name}</bdi> ", side {scan.side.letter}. It opens with “"
+    "The first {what} is " <bdi>{scan.name}</bdi> ", side {scan.side.letter}. It opens with “"
     <bdi class="script">{scan.opening}</bdi> "”, and its catchword is “"
     <bdi class="script">{scan.catchword}</bdi> "”."
   </p>

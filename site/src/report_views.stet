@@ -127,7 +127,7 @@ pub view RescanList() {
             icon={icons.list_plus}
             label="Insert the new scans: {rescan.place}"
             tip="Insert the new scans"
-            on.click={scan_form.open(:add(rescan.insert_after))}
+            on.click={scan_form.open_insertion(rescan.insert_after)}
           />
         }
       }

@@ -18,6 +18,11 @@ pub fn open_correction(name: Str) {
   }
 }
 
+// Pages that belong at the very start go after the front covers, so that those stay first.
+pub fn open_insertion(after: Text?) {
+  open(:add(after else desk.manuscript.scans.last_before_pages()))
+}
+
 fn close() { @errand = none }
 
 pub view ScanDialog() {
@@ -89,7 +94,8 @@ view Correction(scan: Scan) {
 
 fn draft_after(name: Text?) -> Draft {
   scans = desk.manuscript.scans
-  previous = scans.all.first_where(scan => scan.name == name)
+  place = scans.all.find_where(scan => scan.name == name) else -1
+  previous = scans.all[..place + 1].last_where(scan => scan.is_page())
   Draft { name: scans.free_name(name else "000"), side: previous?.side.other() else :recto }
 }
 
@@ -138,14 +144,21 @@ view Fields(edit draft: Draft, problem: Str) {
       "Side"
       <select value={edit @draft.side}>
         for side in Side.all {
-          <option value={side.name}>"{side.letter} ({side.name})"</option>
+          <option value={side.name}>"{side.letter} ({side.meaning})"</option>
         }
       </select>
     </label>
   </div>
   <label>
     "Opening words"
-    <input id="opening" class="script" dir="auto" autofocus value={edit @draft.opening}/>
+    <input
+      id="opening"
+      class="script"
+      dir="auto"
+      autofocus
+      placeholder={if @draft.side == :neither { "A description, such as Front cover" } else { "" }}
+      value={edit @draft.opening}
+    />
   </label>
   <label>"Catchword" <input class="script" dir="auto" value={edit @draft.catchword}/></label>
   <div class="pair">

@@ -5,10 +5,10 @@ pub const max_sheets = 12
 pub const max_folio = 9999
 
 // A cover or a color chart is on `neither` side.
-pub table Side | letter: Str {
-  recto        | "a"
-  verso        | "b"
-  neither      | "x"
+pub table Side | letter: Str | meaning: Str {
+  recto        | "a"         | "recto"
+  verso        | "b"         | "verso"
+  neither      | "x"         | "cover or chart"
 }
 
 pub fn Side.other(self) -> Side {
@@ -86,6 +86,12 @@ pub fn Mistake.message(self) -> Text {
 pub fn ScanList.new() -> ScanList { ScanList { all: [] } }
 
 pub fn ScanList.pages(self) -> List<Scan> { @all.filter(scan => scan.is_page()) }
+
+// The last of the covers and charts that were scanned before any page.
+pub fn ScanList.last_before_pages(self) -> Text? {
+  count = @all.find_where(scan => scan.is_page()) else @all.size
+  @all[..count].last()?.name
+}
 
 pub fn ScanList.position_of(self, name: Str) -> Size? { @all.find_where(scan => scan.name == name) }
 
