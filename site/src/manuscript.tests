@@ -93,7 +93,7 @@ test "Reopen takes away the judgment that was chosen, and no other" with test_ta
 }
 
 // Agrees with some cases, declines some repairs, and rearranges some leaves by hand.
-fn judge_at_random(edit rng: Rng, edit manuscript: Manuscript) {
+pub fn judge_at_random(edit rng: Rng, edit manuscript: Manuscript) {
   for turn in 0..6 {
     checked = review(manuscript)
     leaves = checked.book.reading.map(leaf => Text(leaf.name()))

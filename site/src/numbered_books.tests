@@ -3,7 +3,7 @@ import random
 import ./advice { agree_to_all }
 import ./breaks { Break }
 import ./focus { pages_of }
-import ./gaps { Finding }
+import ./gaps { Finding, Verdict }
 import ./leaves { Leaf }
 import ./likely_books {
   Foliation, Typist, folio, manuscript_of, sound_book, spoiled_book, write_folios,
@@ -59,6 +59,14 @@ fn expect_rules_kept(checked: Review) {
       if pair.runs_on and not has_repair and case.first.kind == :between_leaves {
         expect reason.verdict != :skipped
       }
+    }
+  }
+
+  for case in checked.queue.filter(it => it.first.kind == :short_gathering) {
+    first_scan = checked.gatherings[0].slots.flat_map(slot => slot.scans())[0]
+    if case.advice is :judge(reason) and checked.gatherings[0].holds(case.first.to) {
+      leaf = leaves.first_where(it => it.has_scan(first_scan)) else panic("it's drawn")
+      expect reason.verdict != :lost or (leaf.number() else 1) == 1
     }
   }
 
@@ -140,4 +148,26 @@ test "a leaf or an opening that's skipped between two numbers is never given up 
   checked = review(manuscript)
   expect checked.book.set_aside == []
   expect rescan_list(checked).any(entry => entry.folios == "between {leaf} and {leaf + 2}")
+}
+
+test "a book's skipped first leaves are never given up, and are asked for before its first number" (
+  seed: u32,
+  typist: Typist,
+  is_on_backs: Bool,
+) {
+  var rng = random.new(seed)
+  var pages = sound_book(edit rng, typist)
+  write_folios(edit rng, edit pages, if is_on_backs { :on_backs } else { :on_fronts })
+  skipped = rng.between(1, 3)
+  pages[2 * skipped].scan.sheets = pages[0].scan.sheets
+  pages.remove_range(0, 2 * skipped)
+
+  // A book's only gathering may just end early.
+  if pages.count(page => page.scan.sheets is not none) == 1 { return }
+  var manuscript = manuscript_of(pages)
+  expect_rules_kept(review(manuscript))
+  _ = agree_to_all(edit manuscript)
+  checked = review(manuscript)
+  expect checked.in_force.all(it => finding_of(it)?.verdict != Verdict.lost)
+  expect rescan_list(checked).map(entry => entry.folios) == ["before {skipped + 1}"]
 }
