@@ -1,6 +1,7 @@
 // The leaves of a manuscript, each either in the reading order or set aside, and the three steps
 // that can rearrange them.
 import json { Json }
+import ./covers { Cover, covers_are_added_once, place_covers, with_covers }
 import ./leaves { Leaf, names_in, pair, scans_of, sides_of }
 import ./scans { Scan, ScanList, renamed }
 
@@ -60,6 +61,18 @@ spec fn bearing(leaves: [Leaf], name: Text) -> Int {
   leaves.sum(leaf => Int(leaf.first.scan.name == name) + Int(leaf.second?.scan.name == name))
 }
 
+// Whether a leaf has this scan, in the reading order or set aside.
+pub spec fn Book.has_scan(self, name: Text) -> Bool { bearing(@paired, name) > 0 }
+
+pub spec fn names_own_scans(book: Book, step: Step) -> Bool {
+  match step {
+    :turn(leaf) | :set_aside(leaf) => book.has_scan(leaf)
+    :move(first, last, none) => book.has_scan(first) and book.has_scan(last)
+    :move(first, last, some(after)) =>
+      book.has_scan(first) and book.has_scan(last) and book.has_scan(after)
+  }
+}
+
 pub spec fn is_same_leaf(a: Leaf, b: Leaf) -> Bool { a.first == b.first and a.second == b.second }
 
 spec fn copies(leaves: [Leaf], leaf: Leaf) -> Int {
@@ -100,6 +113,7 @@ pub fn Book.links_checked(self) -> (Int, Int) {
 // Returns the book after all of the steps, or none if any of them can't be taken.
 pub fn Book.after(self, steps: [Step]) -> Book? {
   claim if result is some(book) { book.paired == @paired }
+  claim if result is not none { steps.all(step => names_own_scans(self, step)) }
 
   // What was set aside stays so, and another leaf is only set aside by a step that names it.
   claim if result is some(book) { @set_aside.is_prefix_of(book.set_aside) }
@@ -119,6 +133,7 @@ pub fn Book.after(self, steps: [Step]) -> Book? {
 
 fn Book.apply(edit self, step: Step) {
   claim @paired == old @paired
+  claim if succeeds { names_own_scans(old self, step) }
   claim (old @set_aside).is_prefix_of(@set_aside)
   claim every at in (old @set_aside).size..@set_aside.size {
     step == :set_aside(@set_aside[at].name())
@@ -142,6 +157,8 @@ fn Book.position_of(self, name: Str) -> Size {
 
 // A lone back's leaf takes the name of a front that's inserted, and should stay where it was moved.
 fn Book.position_with(self, scan: Str) -> Size {
+  claim if succeeds { @has_scan(scan) }
+
   @reading.find_where(leaf => leaf.has_scan(scan)) else fail CannotApply {}
 }
 
@@ -194,11 +211,23 @@ pub proof fn stays_or_is_set_aside(before: Book, after: Book, leaf: Leaf) {
   prove copies(after.reading, leaf) + copies(removed, leaf) == copies(before.reading, leaf)
 }
 
+pub proof fn no_leaf_has_a_cover(list: ScanList, book: Book, name: Text) {
+  require scans_of(book.paired) == list.pages() and list.has_cover(name)
+  claim not book.has_scan(name) and not names_in(book.reading).has(name)
+  claim every leaf in book.paired { not leaf.has_scan(name) }
+  claim every leaf in book.reading { not leaf.has_scan(name) }
+
+  bearing_is_a_count(book.paired, name)
+  bearing_is_a_count(book.reading, name)
+}
+
 // Each scan of the list is in the reading order or is set aside, just once, and no other scan is.
-pub proof fn every_scan_appears_once(list: ScanList, book: Book, scan: Scan) {
-  require scans_of(book.paired) == list.all
-  claim scans_of(book.reading).count_of(scan) + scans_of(book.set_aside).count_of(scan)
+pub proof fn every_scan_appears_once(list: ScanList, book: Book, covers: [Cover], scan: Scan) {
+  require scans_of(book.paired) == list.pages() and covers == place_covers(list.all, book.reading)
+  claim with_covers(book.reading, covers).count_of(scan) + scans_of(book.set_aside).count_of(scan)
     == Int(list.all.has(scan))
+
+  covers_are_added_once(book.reading, covers, scan)
 
   // Book's claim is about occurrences, which are the same as counts in each of its three lists.
   occurrences_are_counts(book.paired, scan)
@@ -221,27 +250,28 @@ proof fn listed_once(list: ScanList, count: Size, scan: Scan) {
 }
 
 // The two sides of a leaf are next to each other, in the reading order or among the set-aside
-// scans.
-pub proof fn sides_stay_together(book: Book, leaf: Leaf) {
+// scans. No chart comes between them.
+pub proof fn sides_stay_together(book: Book, covers: [Cover], leaf: Leaf) {
   require book.paired.has(leaf)
   claim if leaf.second is some(second) {
-    are_neighbors(scans_of(book.reading), leaf.first.scan, second.scan)
+    are_neighbors(with_covers(book.reading, covers), leaf.first.scan, second.scan)
       or are_neighbors(scans_of(book.set_aside), leaf.first.scan, second.scan)
   }
 
   // By Book's claim the leaf is in one list or the other, and in either its sides are neighbors.
-  copy_has_neighbors(book.reading, leaf)
-  copy_has_neighbors(book.set_aside, leaf)
+  copy_has_neighbors(book.reading, covers, leaf)
+  copy_has_neighbors(book.set_aside, [], leaf)
 }
 
-proof fn copy_has_neighbors(leaves: [Leaf], leaf: Leaf) {
+proof fn copy_has_neighbors(leaves: [Leaf], covers: [Cover], leaf: Leaf) {
   claim if copies(leaves, leaf) > 0 and leaf.second is some(second) {
     are_neighbors(scans_of(leaves), leaf.first.scan, second.scan)
+      and are_neighbors(with_covers(leaves, covers), leaf.first.scan, second.scan)
   }
 
   if leaves.size > 0 {
     earlier = leaves[..leaves.size - 1]
-    copy_has_neighbors(earlier, leaf)
+    copy_has_neighbors(earlier, covers, leaf)
   }
 }
 

@@ -99,9 +99,8 @@ fn weighing(review: Review, gap: Break, reason: Reason) -> Text {
     :numbers_run_on =>
       "{numbers_at(review, gap, "run on")}, so no leaf was skipped. What's absent had gone before "
         + "the book was numbered."
-    :start_skipped =>
-      "Its first leaf has a folio number above 1, so what came "
-        + "{folios_before(review.book.reading, gap)} may have been skipped. Look in the book."
+    :start_skipped => "Its first leaf has a folio number above 1, so what came "
+      + "{folios_before(review.book.reading, gap)} may have been skipped. Look in the book."
     :partner_present => "{absent_leaves(gatherings, gap)} The other half was scanned, so a slip is "
       + "likelier than a loss, unless the book shows a stub."
     :whole_sheet =>

@@ -107,6 +107,9 @@ pub fn diagnose(
   // Nor on one that was still there to be numbered.
   claim if course == :jump and gap.kind != :past_the_end { result.verdict != :lost }
 
+  // Nor on a book's first leaves, if its numbers start above 1.
+  claim if starts_above_one(leaves, gatherings, gap) { result.verdict != :lost }
+
   proof drawn_scans_have_slots(gatherings, gap.from)
   proof drawn_scans_have_slots(gatherings, gap.to)
   match gap.kind {

@@ -219,6 +219,7 @@ pub spec fn has_page(leaves: [Leaf], page: Page) -> Bool {
 }
 
 pub fn pair(scans: [Scan]) -> List<Leaf> {
+  proved require scans.all(scan => scan.is_page())
   claim scans_of(result) == scans
   claim every leaf in result { not leaf.is_turned }
   claim every leaf in result {

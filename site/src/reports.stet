@@ -2,15 +2,16 @@
 import csv
 import fields
 import ./absences { is_placed }
+import ./book { no_leaf_has_a_cover }
 import ./breaks { Break, Kind }
-import ./covers { Cover, covers_at, with_covers }
+import ./covers { Cover, covers_at, no_covers_add_nothing, with_covers }
 import ./explanation { numbered }
 import ./gaps { Verdict, page_named }
 import ./leaves { Leaf, Page, has_page, scans_of }
 import ./manuscript { Judgment }
 import ./numbering { folios_around, folios_before }
 import ./review { Review, finding_of }
-import ./scans { Scan }
+import ./scans { Scan, ScanList }
 import ./wording { describe_ruling, place_of }
 
 // `page` counts the leaves that were scanned, as in "12b". `leaf` is the name of the scan's leaf. A
@@ -56,6 +57,7 @@ pub fn reading_order(review: Review) -> List<Line> {
 pub fn set_aside(review: Review) -> List<Line> {
   claim shows(result, scans_of(review.book.set_aside))
 
+  proof no_covers_add_nothing(review.book.set_aside)
   lines_of(review.book.set_aside, [], remarks_of(review))
 }
 
@@ -204,6 +206,19 @@ pub fn rescan_list(review: Review) -> List<Rescan> {
   }
 
   skipped_gaps(review).map(it => rescan_of(review, it.gap, it.note))
+}
+
+// No entry is about a gap at a cover or a chart, or puts its new scans after one.
+pub proof fn no_entry_names_a_cover(list: ScanList, review: Review, entry: Rescan, name: Text) {
+  require scans_of(review.book.paired) == list.pages() and list.has_cover(name)
+  require rescan_list(review).has(entry)
+  claim any gap: Break {
+    asks_for(entry, review, gap) and gap.from != name and gap.to != name
+  }
+
+  claim entry.insert_after != name
+
+  no_leaf_has_a_cover(list, review.book, name)
 }
 
 data Skipped { gap: Break, note: Text }

@@ -1,12 +1,13 @@
 // Replays the cataloger's judgments on the scans, and works out what's left to judge.
 import ./absences { draw_jumps }
-import ./book { Book, no_scan_is_added, stays_or_is_set_aside }
+import ./book { Book, no_leaf_has_a_cover, no_scan_is_added, stays_or_is_set_aside }
 import ./breaks {
   Break, different_words_make_a_break, find_breaks, lies_between, loose_end_of, touches,
 }
 import ./covers { Cover, place_covers }
 import ./gaps {
-  Finding, Reason, Verdict, diagnose, is_drawn, is_in, is_misspelling, is_vouched_for, starts_above_one,
+  Finding, Reason, Verdict, diagnose, is_drawn, is_in, is_misspelling, is_vouched_for,
+  starts_above_one,
 }
 import ./gatherings { Count, Gathering, breaks_at_marks, count_leaves, drawn_in, gather }
 import ./jumps {
@@ -49,9 +50,9 @@ pub fn Case.advised(self) -> Ruling {
 
 // `book` has only the repairs that were accepted. The gatherings are those of the book as it would
 // be with the proposed repairs too, since a repeated or misplaced leaf would spoil their counts.
-// `positions` says where each judgment that's in force is among the manuscript's. `skipped_start` is
-// the first gathering's shortfall, if only the number on its first leaf keeps it from being an old
-// loss.
+// `positions` says where each judgment that's in force is among the manuscript's. `skipped_start`
+// is the first gathering's shortfall, if only the number on its first leaf keeps it from being an
+// old loss.
 pub data Review {
   book: Book,
   covers: List<Cover>,
@@ -68,7 +69,9 @@ pub fn review(manuscript: Manuscript) -> Review {
   claim result.covers == place_covers(manuscript.scans.all, result.book.reading)
 
   // Nothing is rearranged until the cataloger says so.
-  claim if manuscript.judgments.is_empty() { scans_of(result.book.reading) == manuscript.scans.pages() }
+  claim if manuscript.judgments.is_empty() {
+    scans_of(result.book.reading) == manuscript.scans.pages()
+  }
 
   // A break leaves the queue only by being mended or judged, unless it's just that some words come
   // twice, and the count of leaves answers that.
@@ -142,6 +145,19 @@ pub fn review(manuscript: Manuscript) -> Review {
   claim every case in result.queue {
     if case.advice is :judge(reason) and is_at_jump(result.book.reading, case.first) {
       reason.verdict != :lost
+    }
+  }
+
+  // Nor on what a short first gathering lacks, if its first leaf has a number above 1.
+  claim every case in result.queue {
+    if case.advice is :judge(reason)
+        and case.first.kind == :short_gathering
+        and result.gatherings.first() is some(first)
+        and first.holds(case.first.from)
+        and reason.verdict == :lost {
+      every leaf in result.book.reading {
+        if leaf.has_scan(case.first.from) { leaf.number() is none | some(1) }
+      }
     }
   }
 
@@ -223,6 +239,23 @@ pub fn review(manuscript: Manuscript) -> Review {
   skipped_start = find_skipped_start(book, proposed, gatherings, shortfalls)
   covers = place_covers(manuscript.scans.all, book.reading)
   Review { book, covers, gatherings, queue, in_force, positions, skipped_start }
+}
+
+// No verdict is proposed at a cover or a chart, and no step of a repair names one.
+pub proof fn no_case_names_a_cover(
+  manuscript: Manuscript,
+  checked: Review,
+  case: Case,
+  name: Text,
+) {
+  require checked == review(manuscript) and checked.queue.has(case)
+  require manuscript.scans.has_cover(name)
+  claim match case.advice {
+    :judge(_) => case.first.from != name and case.first.to != name
+    :repair(proposal) => every step in proposal.repair.steps { not step.scans().has(name) }
+  }
+
+  no_leaf_has_a_cover(manuscript.scans, checked.book, name)
 }
 
 spec fn are_at(chosen: [Judgment], positions: [Size], all: [Judgment]) -> Bool {
@@ -539,6 +572,12 @@ fn cases(
 
   claim every case in result {
     if case.advice is :judge(reason) and is_at_jump(book.reading, case.first) {
+      reason.verdict != :lost
+    }
+  }
+
+  claim every case in result {
+    if case.advice is :judge(reason) and starts_above_one(book.reading, gatherings, case.first) {
       reason.verdict != :lost
     }
   }

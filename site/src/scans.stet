@@ -87,6 +87,11 @@ pub fn ScanList.new() -> ScanList { ScanList { all: [] } }
 
 pub fn ScanList.pages(self) -> List<Scan> { @all.filter(scan => scan.is_page()) }
 
+// Whether that's the name of a cover or a chart.
+pub spec fn ScanList.has_cover(self, name: Text) -> Bool {
+  any scan in @all { scan.side == :neither and scan.name == name }
+}
+
 // The last of the covers and charts that were scanned before any page.
 pub fn ScanList.last_before_pages(self) -> Text? {
   count = @all.find_where(scan => scan.is_page()) else @all.size
