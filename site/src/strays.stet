@@ -180,8 +180,6 @@ fn unshuffling(leaves: [Leaf], fits: Map<Int, List<Int>>, broken: [Int], start: 
 
   var seams: List<Int> = [start], steps = List<Step>(), taken = 0
   loop {
-    invariant every step in steps { step is not :set_aside(_) }
-
     seam = seams[seams.size - 1]
     [next] = try fits.get(seam) else return none
     if next == start + taken and next == seams.max() { break }

@@ -54,7 +54,7 @@ pub fn find_surpluses(
     if not has_surplus(gathering, leaves, breaks, excused) { continue }
     found = surplus_of(gathering)
     proof held_scans_are_drawn(gatherings, at, found.from)
-    proof held_scans_are_drawn(gatherings, at, found.to)
+    proof held_scans_are_drawn(gatherings, at, found.to)  // Both of its ends are drawn.
     all.push(found)
     if not is_unsettled(gathering, leaves, proposals, open) { due.push(found) }
   }

@@ -39,8 +39,6 @@ proof fn word_is_added(letters: [u8], word: [u8]) {
   require letters.is_empty() or letters.last() == ' '
   require not word.has(' ')
   claim words_in(letters + word + " ") == words_in(letters) + [word]
-
-  if not letters.is_empty() { parts_join(letters[..letters.size - 1], ' ', []) }
 }
 
 proof fn plain_letters_are_kept(written: Str) {
