@@ -125,5 +125,5 @@ test "a list that starts with a cover shows how its first page was read" {
 test "the help explains them" {
   tab = open_tab("/")
   tab.click("How it works")
-  expect tab.is_visible("Covers and color charts")
+  expect tab.has_text(css(".terms"), "Give a cover or a color chart the side x")
 }

@@ -67,12 +67,12 @@ pub view HelpDialog() {
           "them in deciding the order. If the first gathering is short and starts above 1, its first "
           "leaves may have been skipped."
         </dd>
-        <dt>"Covers and color charts"</dt>
+        <dt>"Covers, charts"</dt>
         <dd>
-          "Give these the side x, and a description in place of opening words if you like. They "
-          "aren't pages, so they're never compared or counted. In the reading order, those that "
-          "were scanned before any page stay first, and those after every page stay last. Any "
-          "other follows the leaf that was scanned before it, and moves with that leaf."
+          "Give a cover or a color chart the side x, and a description if you like. They aren't "
+          "pages, so they're never compared or counted. In the reading order, those that were "
+          "scanned before any page stay first, and those after every page stay last. Any other "
+          "follows the leaf that was scanned before it, and moves with that leaf."
         </dd>
         <dt>"Your judgment"</dt>
         <dd>

@@ -1,5 +1,5 @@
 import test_tabs { BrowserTab, css, open_tab, role, wait }
-import ./notation { fronts_only, numbered, typed, whole }
+import ./notation { fronts_only, numbered, scanned, typed, whole }
 
 with test_tabs
 
@@ -145,6 +145,18 @@ test "so can one that has numbers and no catchwords" {
   for _ in 0..12 { tab.press("y") }
 
   expect tab.count(css(".collation .pencil")) == 594
+}
+
+test "and one with covers, and a chart after every leaf" {
+  set_time_limit(120s)
+  tab = open_tab("/")
+  check_list(tab, scanned("x {thick_volume().replace(" ", " x ")} x"))
+  expect tab.count(css(".cases strong")) == 12
+  for _ in 0..12 { tab.press("y") }
+
+  expect tab.has_text(css(".finished"), "1,187 of the 1,187 links")
+  tab.click("See the reading order")
+  expect tab.texts(css(".tally")) == ["1,783 scans: 1,783 in the reading order, and 0 set aside."]
 }
 
 test "an empty manuscript can be typed in, and each of its screens has something to say" {
