@@ -150,7 +150,9 @@ between them is on no leaf of that order. These rows outrank the table above.
 - A rescan entry only names its leaves if the diagram can place all that the numbers jump over. For
   a whole gathering, its Folios start from that gathering's first leaf.
 - The rescan that takes the place of a first gathering's old loss inserts its new scans before the
-  first leaf. A short first gathering that gets a rescan anyway has the usual Folios, around it.
+  first leaf, and its entry stays until **Sheets** is moved to them. A short first gathering that gets
+  a rescan anyway has the usual Folios, around it. If leaves come before the first **Sheets**, it's
+  they that are the first gathering.
 - The numbers that are out of order are the fewest without which the rest would rise. Among leaves
   with no numbers, a leaf's place is counted from the nearest number on either side. If catchwords
   take a leaf back from where its number put it, it stays there.
@@ -217,12 +219,18 @@ The brief left these open, and they were decided as follows.
 These are proved, for every list and every series of judgments.
 
 - **Every scan appears once,** in the reading order or among the set-aside scans, and no other scan
-  does. That each typed line becomes a scan, or is reported, is only tested. (book.stet, review.stet,
-  reports.stet)
+  does. That includes covers and charts. That each typed line becomes a scan, or is reported, is only
+  tested. (book.stet, review.stet, reports.stet)
+- **Covers and charts go where the rules above say,** and several in one place keep their order. That
+  their Page is blank is only tested. (covers.stet, review.stet, reports.stet)
+- **No case or rescan entry names a cover or a chart.** No leaf has one. None is at either end of a
+  gap that's up for a verdict or on the rescan list, in a step of a proposed repair, or given as an
+  entry's place to insert. That the explanations don't mention one, and that adding some changes no
+  case or entry, is only tested. (book.stet, review.stet, reports.stet)
 - **The two sides of a leaf always move together.** They stay next to each other in one list or the
-  other. When the list is paired into leaves, a side a is never left by itself just before a side b.
-  Whether a side b and then a side a are one leaf is a guess from their words, which is only tested.
-  (book.stet, leaves.stet)
+  other, with no chart between them. When the pages are paired into leaves, a side a is never left by
+  itself just before a side b. Whether a side b and then a side a are one leaf is a guess from their
+  words, which is only tested. (book.stet, leaves.stet)
 - **Vowel marks never matter.** Adding or removing one anywhere leaves the letters that are compared
   as they were. That the page's list of marks is complete is only tested, against Unicode's.
   (words.stet)
@@ -232,9 +240,9 @@ These are proved, for every list and every series of judgments.
   other letters, punctuation and case. (words.stet, leaves.stet)
 - **The original spelling is kept.** Each line of the reading order has its scan's words exactly as
   they are in the list of scans, and its folio too. Reading that list from text is only tested. (reports.stet)
-- **No failing catchword is passed over.** Wherever a scan's catchword isn't the next one's opening,
+- **No failing catchword is passed over.** Wherever a page's catchword isn't the next one's opening,
   there's a case in the queue until it's mended or judged. Beside a side with no scan, the case is
-  about that side. Nothing is rearranged before the first judgment. (breaks.stet, review.stet)
+  about that side. No page is rearranged before the first judgment. (breaks.stet, review.stet)
 - **A book doesn't end on a catchword unnoticed.** The queue is never empty while the last page of
   the reading order has a catchword, unless that break has been judged. (breaks.stet, review.stet)
 - **Leaves too many don't go unnoticed.** The queue is never empty while a gathering is drawn with
@@ -246,6 +254,9 @@ These are proved, for every list and every series of judgments.
   gathering gets no second case, are only tested. (numbering.stet, jumps.stet, review.stet)
 - **An old loss is never proposed for a gap at which the numbers jump,** nor for a short gathering if
   they jump inside it or at its end. (numbering.stet, gaps.stet, review.stet)
+- **Nor is one proposed in the case for a short first gathering,** if the leaf that the case starts
+  from has a number above 1. That this is the gathering's first leaf, and that a rescan is proposed
+  instead, are only tested. (gaps.stet, review.stet)
 - **Agreeing to a repeat never sets aside the only scan that has those words,** whichever copy is
   kept, and whatever is corrected, removed or reopened later. The reading order has a scan with the
   same catchword, and the same opening words as far as the shorter opening goes, unless the
@@ -261,7 +272,7 @@ These are proved, for every list and every series of judgments.
   every proposal, by trying it, and the check is proved. One that fails isn't proposed, so it's only
   tested that the right repairs are, and that agreeing to one takes effect. "Keep this copy instead"
   can be carried out too, but its flaws aren't counted. (progress.stet, proposals.stet, review.stet)
-- **Each scan of the reading order has one slot in the gatherings,** and no other scan has one. They
+- **Each page of the reading order has one slot in the gatherings,** and no other scan has one. They
   show the book as proposed, so a repeat may have none while a repair is still to be judged. Every
   sheet has a slot for each half. Both scans of a break that's up for a verdict have a slot, and
   working out that verdict never panics. (gatherings.stet, gaps.stet, review.stet)
@@ -275,7 +286,8 @@ These are proved, for every list and every series of judgments.
   has its break, and lapses when that's gone. That's only tested for a break that a gathering's count
   shows, and so is the lapsing of one inside a leaf. For a jump's own case, it's proved that a verdict
   between two leaves lapses with the jump, and only tested that it stands until then. The list's
-  order, its leaf numbers and its Folios are only tested too. (reports.stet, review.stet)
+  order, its leaf numbers and its Folios are only tested too, as are which short gathering's scans go
+  before its first leaf, and that they then go after the front covers. (reports.stet, review.stet)
 - **Reopen takes away the judgment that was chosen, and no other.** Each judgment in force is listed
   with its own position, even if another says the same, and reopening removes just the one there.
   That each button passes its own row is only tested. (review.stet, manuscript.stet)
@@ -302,14 +314,15 @@ with slips of ten kinds. A sound book has no cases. Where openings have a second
 for one slip never costs a real page. It puts that slip right if no cell is blank, the words at it
 are rare, and the last page is still last. Those books are also numbered in six ways, and checked
 against a plain reading of the rules about the numbers. Numbered leaves with no catchwords are put in
-order however they're shuffled, and any that are skipped are drawn in their own slots. The largest
-list that's tested has 1,188 scans. None of it has been tried on a real manuscript.
+order however they're shuffled, and any that are skipped are drawn in their own slots. Charts are put
+anywhere in them, and change nothing but their own rows. The largest list that's tested has 1,783
+scans, of which 595 are covers and charts. None of it has been tried on a real manuscript.
 
 ## The code
 
 In site/src, the rules have no vars or views. They build on each other in this order: `words`,
-`scans`, `typed_list`, `leaves`, `book`, `breaks`, `repairing` and `progress`, then `shortfall`,
-`gatherings`, `numbering`, `gaps`, `jumps` and `absences` for counts and losses, `repeats`,
+`scans`, `typed_list`, `leaves`, `covers`, `book`, `breaks`, `repairing` and `progress`, then
+`shortfall`, `gatherings`, `numbering`, `gaps`, `jumps` and `absences` for counts and losses, `repeats`,
 `extra_copies`, `numbered_copies`, `strays`, `latecomers`, `out_of_order` and `proposals` for repairs,
 and `surplus`, `review` and `reports`. Some of their lemmas are in site/src/proofs. The state is in
 `desk`, and the page starts in `app`.
