@@ -216,86 +216,114 @@ The brief left these open, and they were decided as follows.
 
 ## The rules it keeps
 
-These are proved, for every list and every series of judgments.
+These are proved, for every list and every series of judgments, apart from the parts that are said to
+be only tested. Three gaps are common to them.
+
+- The rules go by what was typed, and by how the scans were paired into leaves. They don't promise
+  that the order is the real book's, or that every missing leaf is found. REVIEWS.md has lists on
+  which the page goes wrong.
+- A break counts as judged once it has a verdict, even if its words or numbers are corrected later.
+- That the page never stops with an internal error is only tested.
+
+### The reading order
 
 - **Every scan appears once,** in the reading order or among the set-aside scans, and no other scan
   does. That includes covers and charts. That each typed line becomes a scan, or is reported, is only
   tested. (book.stet, review.stet, reports.stet)
-- **Covers and charts go where the rules above say,** and several in one place keep their order. That
-  their Page is blank is only tested. (covers.stet, review.stet, reports.stet)
-- **No case or rescan entry names a cover or a chart.** No leaf has one. None is at either end of a
-  gap that's up for a verdict or on the rescan list, in a step of a proposed repair, or given as an
-  entry's place to insert. That the explanations don't mention one, and that adding some changes no
-  case or entry, is only tested. (book.stet, review.stet, reports.stet)
-- **The two sides of a leaf always move together.** They stay next to each other in one list or the
-  other, with no chart between them. When the pages are paired into leaves, a side a is never left by
-  itself just before a side b. Whether a side b and then a side a are one leaf is a guess from their
-  words, which is only tested. (book.stet, leaves.stet)
+- **The two sides of a leaf always move together.** That's proved of the scans that the page pairs as
+  a leaf: they stay next to each other, with no chart between them. The pairing itself can be wrong,
+  and a real leaf's sides can then be parted. A side a is always paired with a side b that comes next.
+  Whether a side b and then a side a are one leaf is a guess from their words. (book.stet, leaves.stet)
+- **Covers and charts take the places in the reading order that are given above,** and several in one
+  place keep their order. That their Page is blank is only tested. (covers.stet, review.stet,
+  reports.stet)
+- **The original spelling is kept.** Each line of the reading order has its scan's words and folio
+  exactly as they are in the list of scans. Reading that list from text is only tested. (reports.stet)
+- **No page is rearranged before the first judgment.** (review.stet)
+
+### Comparing words
+
 - **Vowel marks never matter.** Adding or removing one anywhere leaves the letters that are compared
   as they were. That the page's list of marks is complete is only tested, against Unicode's.
   (words.stet)
-- **Different words differ.** A catchword fails exactly when one of its words isn't the one in the
-  same place in the opening. Words in plain Arabic letters or a to z are compared just as they were
-  typed, given that Unicode's normalizing leaves them alone. That it does is only tested, and so are
-  other letters, punctuation and case. (words.stet, leaves.stet)
-- **The original spelling is kept.** Each line of the reading order has its scan's words exactly as
-  they are in the list of scans, and its folio too. Reading that list from text is only tested. (reports.stet)
+- **Different words differ.** A catchword and an opening are compared word by word, as far as the
+  shorter goes, and the catchword fails exactly when two of those words differ. Words in plain Arabic
+  letters or a to z are compared just as they were typed, given that Unicode's normalizing leaves them
+  alone. That it does is only tested, and so are other letters, punctuation and case. (words.stet,
+  leaves.stet)
+
+### What comes into the queue
+
 - **No failing catchword is passed over.** Wherever a page's catchword isn't the next one's opening,
   there's a case in the queue until it's mended or judged. Beside a side with no scan, the case is
-  about that side. No page is rearranged before the first judgment. (breaks.stet, review.stet)
+  about that side. (breaks.stet, review.stet)
 - **A book doesn't end on a catchword unnoticed.** The queue is never empty while the last page of
   the reading order has a catchword, unless that break has been judged. (breaks.stet, review.stet)
-- **Leaves too many don't go unnoticed.** The queue is never empty while a gathering is drawn with
-  more leaves than its sheets can hold, unless its count has a verdict, or a break in it has one
-  other than "Nothing missing". That it's drawn so whenever it has one or two too many is only
-  tested. (review.stet, surplus.stet)
+- **One or two leaves too many don't go unnoticed.** The queue is never empty while a gathering is
+  drawn with more leaves than its sheets can hold, unless its count has a verdict, or a break in it
+  has one other than "Nothing missing". That the right gathering is drawn so is only tested. Three or
+  more leaves too many raise no case about the count. (review.stet, surplus.stet)
 - **A jump in the numbers doesn't go unnoticed.** The queue is never empty while the numbers jump,
-  unless a case between those two leaves has been judged. Which link a jump is put at, and that its
-  gathering gets no second case, are only tested. (numbering.stet, jumps.stet, review.stet)
+  unless a verdict has been given on those two leaves or between them. Any verdict counts, even one
+  from before the numbers were typed. Which link a jump is put at, and that its gathering gets no
+  second case, are only tested. (numbering.stet, jumps.stet, review.stet)
+- **No case or rescan entry names a cover or a chart.** That's proved of the scans at a gap, the
+  scans that a proposed repair names, and an entry's place to insert. That the explanations don't
+  mention one, and that adding some changes no case or entry, is only tested. (book.stet, review.stet,
+  reports.stet)
+
+### What's proposed
+
+- **An old loss is only proposed where the sheets are counted or the numbers run on.** It's never
+  proposed or recorded for a break inside a leaf, a missing side or leaves too many. Deciding which
+  gatherings are counted, and whether the numbers run on at that gap, is only tested. (gaps.stet)
 - **An old loss is never proposed for a gap at which the numbers jump,** nor for a short gathering if
   they jump inside it or at its end. (numbering.stet, gaps.stet, review.stet)
 - **Nor is one proposed in the case for a short first gathering,** if the leaf that the case starts
   from has a number above 1. That this is the gathering's first leaf, and that a rescan is proposed
-  instead, are only tested. (gaps.stet, review.stet)
-- **Agreeing to a repeat never sets aside the only scan that has those words,** whichever copy is
-  kept, and whatever is corrected, removed or reopened later. The reading order has a scan with the
-  same catchword, and the same opening words as far as the shorter opening goes, unless the
-  cataloger has set such a scan aside by hand. **That scan never has a different number,** and if
-  they have no words, it has the same one. That's checked on every proposal and every time that the
-  judgments are replayed, and the check is proved. That the nearest such scan is the one that counts
-  is only tested. (repeats.stet, repairing.stet, review.stet)
+  instead, are only tested. It isn't proved that there's such a case, and there may be none if the
+  gathering has another gap. (gaps.stet, review.stet)
+- **Agreeing to a repeat never sets aside the only scan that has those words.** The reading order
+  keeps a scan with the same catchword, and the same opening words as far as the shorter opening goes,
+  unless the cataloger has set such a scan aside by hand. That holds whichever copy is kept, and
+  whatever is corrected, removed or reopened later. It's checked on every change, and the check is
+  proved. (repeats.stet, repairing.stet, review.stet)
+  - If either scan has a folio typed on it, the two never have different numbers. Scans with no
+    words have the same number.
+  - It isn't proved that they show the same page. So a real page can be set aside if another is typed
+    like it, and "Keep this copy instead" can replace the wrong leaf.
 - **A proposed repair can be carried out, and never leaves more flaws.** A flaw is a catchword that
-  fails, even past the end, or a leaf that lacks a side or is back first. Words that merely come
-  twice don't count, nor does a link that can't be checked, so a wrong repair can still hide a gap.
-  It leaves fewer, unless it sets a repeat aside, turns a leaf that was back first, fills a gap, is
-  called for by the numbers, or trades a flaw inside the book for one past the end. That's checked on
-  every proposal, by trying it, and the check is proved. One that fails isn't proposed, so it's only
-  tested that the right repairs are, and that agreeing to one takes effect. "Keep this copy instead"
-  can be carried out too, but its flaws aren't counted. (progress.stet, proposals.stet, review.stet)
-- **Each page of the reading order has one slot in the gatherings,** and no other scan has one. They
+  fails, even on the last page, or a leaf that lacks a side or is back first. Each repair is tried
+  before it's proposed, and that check is proved. That the right repairs are proposed, and that
+  agreeing to one takes effect, is only tested. (progress.stet, proposals.stet, review.stet)
+  - It leaves fewer flaws, unless it sets a repeat aside, turns a leaf that was back first, fills a
+    gap, is called for by the numbers, or trades a flaw inside the book for one on the last page.
+  - A link that can't be checked isn't a flaw, nor are words that come twice, so a wrong repair can
+    still hide a gap.
+  - "Keep this copy instead" can be carried out too, but its flaws aren't counted.
+- **Each page of the reading order has one slot in the diagrams,** and no other scan has one. They
   show the book as proposed, so a repeat may have none while a repair is still to be judged. Every
-  sheet has a slot for each half. Both scans of a break that's up for a verdict have a slot, and
-  working out that verdict never panics. (gatherings.stet, gaps.stet, review.stet)
-- **An old loss** is never proposed or recorded for a break inside a leaf, a missing side or leaves
-  too many, and is only proposed between counted gatherings or where the numbers run on. Deciding
-  which are counted, and whether they run on at that gap, is only tested. (gaps.stet)
-- **The rescan list** has an entry for each standing verdict of "skipped", and no others. Each names
-  its own gap, has that verdict's note and the words on either side, and inserts the new scans beside
-  the gap's first scan in the typed list. If that leaf has been moved, they have to be moved after
-  it, and for a short gathering the place is only a guess. A verdict stands while the reading order
-  has its break, and lapses when that's gone. That's only tested for a break that a gathering's count
-  shows, and so is the lapsing of one inside a leaf. For a jump's own case, it's proved that a verdict
-  between two leaves lapses with the jump, and only tested that it stands until then. The list's
-  order, its leaf numbers and its Folios are only tested too, as are which short gathering's scans go
-  before its first leaf, and that they then go after the front covers. (reports.stet, review.stet)
-- **Reopen takes away the judgment that was chosen, and no other.** Each judgment in force is listed
-  with its own position, even if another says the same, and reopening removes just the one there.
-  That each button passes its own row is only tested. (review.stet, manuscript.stet)
+  sheet has a slot for each half, and both scans of a break that's up for a verdict have one. Which
+  gathering a page is drawn in is only tested. (gatherings.stet, gaps.stet, review.stet)
+
+### Judgments and the rescan list
+
+- **The rescan list has an entry for each standing verdict of "skipped", and no others.** Each names
+  its own gap, and has that verdict's note and the words on either side. The list's order, its leaf
+  numbers and its Folios are only tested. (reports.stet, review.stet)
+- **An entry inserts its new scans beside the gap's first scan in the typed list.** If a leaf on
+  either side of the gap has been moved, they may have to be moved too. For a short gathering the
+  place is only a guess. When they go before its first leaf, and that they then follow the front
+  covers, is only tested. (reports.stet)
+- **A verdict stands while the reading order has its break, and lapses when that's gone.** This is only
+  tested for a break that's shown by a gathering's count. For a break inside a leaf, the lapsing is
+  only tested, and for a jump in the numbers, the standing is. (review.stet)
+- **Reopen takes away the judgment that was chosen, and no other,** even if another says the same.
+  That each button reopens its own row is only tested. (review.stet, manuscript.stet)
 - **A new scan starts with no judgments,** and adding it drops none but those that had its name. That
   judgments follow a scan that's renamed is only tested. (manuscript.stet)
 
-Apart from the one about verdicts, these say nothing of a call that panics, and it's only tested that
-none does.
+### Checked or tested, but not proved
 
 **Saved work that can't be read is never overwritten until you agree.** The compiler checks that the
 page only saves through two functions. It's only tested that one leaves such work alone, and that
