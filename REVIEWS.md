@@ -102,3 +102,105 @@ These follow from rules or gaps that README.md names, or may be meant. Each was 
   that's rescanned at the end, as in `1*2 2 3a 4b 5*2 6 7 8. 3b 4a`, gets three rescan entries.
 - **A second list keeps the first one's title.** Open one.csv and then two.csv in the same dialog. The
   manuscript is called "one".
+
+## 2027-01-09, a second review, at 8632c6c
+
+Six more bugs were found, and each was seen on the built page in Chromium. The code hasn't changed
+since the review above. Its notation is used here too, and `3b` is the back of leaf 3.
+
+**What was tried.** Mostly whole jobs, and the ways in which an operator recovers from a slip.
+
+- 17,800 generated books with one or two slips were judged, had their rescans inserted where the
+  entries said, and were compared with the true book. None gave a panic.
+- In 900 numbered books with up to four leaves skipped, the leaves that each entry names were checked.
+- About 40 lists were written by hand, with Sheets typed on a leaf that's then moved or set aside, or
+  with an operator who goes back.
+- These were handled well: printing 60 rescans and an order of 1,080 scans, a held Enter key, Ctrl+Z
+  in a note, and lines with a stray tab, line break or direction mark. In lists of up to 1,200 scans,
+  each judgment took under a second, even after 150 of them.
+
+### Bugs, worst first
+
+**1. A page is missing and another is in the order twice, and the advice is "Nothing missing".** Use
+`1*2 2a 3b 3 4 5*2 6 7 8.`. The operator turned two leaves at once, noticed, and went back to 3a,
+which wasn't far enough. So 2b has no scan, and 004 and 006 are both 3b, typed just alike.
+
+- Right: a rescan of the back of 003, and a word about the repeat. The catchword on 003 opens no scan
+  at all. README.md gives a scanning slip for a break between the two sides of a leaf, and a repeat for
+  words that are on other scans too. Its row for a complete gathering fits as well, but the count is
+  only complete because of the repeat. Unlike the copies in the review above, these two match.
+- Seen: two "Faulty catchword" cases, since "gathering 1 has all of its leaves". Neither mentions the
+  repeat. Agreeing gives the order 1a 1b 2a **3b** 3a **3b** 4a 4b, an empty rescan list, and "Checked,
+  and nothing is missing" in the download. Folio numbers or more opening words don't help.
+- In `1 2a 3b 3 4.`, backs only and numbered, the one case calls it an old loss. And in
+  `1*2 2a 3b 4 5*2 6 7 8. 3`, backs only and numbered, the page's own move leads to "Nothing missing".
+
+**2. An ending that wasn't scanned is called a lost sheet, though the sheet's other half was
+scanned.** Use `1*2 2 3 5*2 6`, numbered. Leaf 4 was skipped, and the scans stop two leaves early.
+
+- Right: a rescan of leaf 4, and one of leaves 3 and 4 of gathering 2. That second one is proposed
+  if leaf 4 is in the list. The numbers leave room for just one leaf between 3 and 5.
+- Seen: two leaves are drawn as absent there. The first entry also asks for "leaf 1 of gathering 2",
+  which is 007–008. The ending then gets "Lost sheet: Both halves of a sheet are gone", so agreeing
+  leaves the last two leaves off the rescan list. The drawing is wrong much as in bug 4 above, but
+  here it leads to an old loss.
+- `1*2 2 3 4 6*2 7`, numbered, gets "Lost sheet" too. There the other half is the very leaf that the
+  case before it calls skipped, because it "was there to be numbered".
+
+**3. Putting the first gathering in order makes an old loss in a complete book.** Use
+`4*2 2 3 1 5*2 6 7 8.`, numbered. The book's outermost sheet is folded the wrong way, and Sheets is on
+the gathering's first scan, as README.md asks. Agree to both cases.
+
+- Right: the exchange is the only case, and there are two complete gatherings. That's what happens
+  in a later gathering, as in `1*2 2 3 4 8*2 6 7 5 9*2 10 11 12.`. README.md only asks for Sheets to be
+  moved to leaves that were skipped.
+- Seen: three gatherings, of which the second has only leaf 4, and three leaves drawn as absent. The
+  proposal is "Lost leaf", and the download says "This gathering has an old loss". With no numbers
+  it's a rescan. `2*2 1 3 4 5*2 6 7 8.` goes the same way.
+
+**4. Pages that were scanned twice stay in the order, if the operator went back after a skipped
+opening.** Use `1*2 2a 3b 2 3 4 5*2 6 7 8.`, backs only. Two leaves were turned at once, and the
+operator began again from 2a. Every page is there, and 003 and 004 are typed just like 005 and 008.
+
+- Right: set 003–004 aside, as README.md says of pages whose words are on other scans too. That's
+  proposed if the fronts have catchwords.
+- Seen: no repeat is proposed, even with several opening words or with folio numbers. The one case is
+  "Skipped or lost", and says that the gathering's size "isn't known". Agreeing leaves both repeats in
+  the order, and asks for a leaf that doesn't exist. With numbers, its Folios are "between 2 and 2".
+- The later it's noticed, the more stays in. `1*3 2a 3b 4 5 2 3 4 5 6.` keeps six repeated pages.
+
+**5. Setting a repeat aside makes a gathering start a leaf late.** Use
+`1*2 2 3 4 6*2 5 6 7 8 9*2 10 11 12.`, numbered. The second gathering's first leaf was skipped, and
+the operator went back for it after one leaf. Agree to every case.
+
+- Right: 009–010 is set aside, and all three gatherings are complete. README.md says that Sheets can
+  stay where it was typed if a gathering's first leaves were skipped.
+- Seen: the repeat is set aside, but leaf 5 is counted in gathering 1, which gets "Too many leaves".
+  Gathering 2 gets "Lost leaf", and the download records an old loss. With no numbers it's a rescan.
+
+**6. Three repeated leaves in a row are called a misplaced leaf.** Use `1*3 2 2 3 3 4 4 5 6.`.
+
+- Right: three repeats. Nothing is out of order. Two in a row get that answer, and so do these three
+  once the move is declined.
+- Seen: the only case is "Misplaced leaf: put 009–012 after 003–004". After that comes "set 005–014
+  aside", though 009–012 stay in the order. The final order is right, but its download says that 009
+  was "Moved here".
+
+### For the owner to decide
+
+These follow from rules or gaps that README.md names, or may be meant. Each was tried, and could hurt.
+
+- **A blank endleaf hides a missing ending.** Add a side a and a side b with no words to `1*2 2 3`.
+  The last catchword leads nowhere, but the page says "No breaks were found", and draws the gathering
+  as complete. There's no way to say that a page is blank, and not just untyped.
+- **"Keep this copy instead" can put the back cover inside the book.** In `x 1*2 2 3 4. x 4.`, the
+  last leaf was scanned again after the cover. Keeping that copy puts the cover before leaf 4, and a
+  cover can't be rearranged.
+- **Going back to just the page that was missed isn't understood.** `1*2 2a 3b 2b 3 4.` has every page,
+  but gets two rescan entries and no repeat. 004 can't be set aside without 003.
+- **Two different folios on one leaf aren't remarked on.** In `1 2a 3b.`, backs only, type the folios
+  1, 1, 2 and 3. They show that an opening was skipped, but the page says "No breaks were found".
+- **A heading isn't checked against the columns.** A short list that's headed
+  `Scan,Side,Opening words,Catchword,Folio` is accepted, though its fifth column is read as Sheets.
+- **A note on "No, leave it" isn't in the download,** though the notes on other judgments are.
+- **The key `y` does nothing on an Arabic keyboard layout,** where that key types غ.
