@@ -1,6 +1,17 @@
 // Which leaves "Keep this copy instead" replaces.
+import random
 import test_tabs { css }
 import ./cataloger { cases, download, open_list, order }
+import ./explanation { explain }
+import ./focus { pages_of }
+import ./likely_books {
+  Slip, TruePage, Typist, make_slip, manuscript_of, sound_book, spoiled_book, true_page,
+}
+import ./manuscript { Judgment, Ruling }
+import ./notation { Habit }
+import ./repair { Repair }
+import ./repeats { keeping_other_copies }
+import ./review { review }
 
 const said_thrice = """
   001|a|بسم الله||3
@@ -28,4 +39,66 @@ test "it replaces the nearest leaf that's typed like it, and the case says so" w
   expect download(tab).filter(line => line.starts_with("set aside")).map(line => Text(line[10..13]))
     == ["009", "010"]
   expect reasoning.ends_with("Keeping this copy instead would set 009–010 aside.")
+}
+
+// The real pages, in the order that comes of agreeing to a repair.
+fn order_after(pages: [TruePage], repair: Repair) -> List<Int> {
+  var manuscript = manuscript_of(pages)
+  manuscript.judgments.push(Judgment { ruling: :accepted(repair) })
+  pages_of(review(manuscript).book.reading).map(page => true_page(pages, page.scan.name).number)
+}
+
+test "when leaves are scanned straight again, either copy gives the real book" (
+  seed: u32,
+  habit: Habit,
+) {
+  var rng = random.new(seed)
+  sound = sound_book(edit rng, Typist { habit, is_terse: true })
+  real = sound.map(page => page.number)
+  for end in 1..=sound.size / 2 {
+    pages = sound[..2 * end] + sound[2 * max(end - rng.between(1, 3), 0)..]
+    checked = review(manuscript_of(pages))
+    :repair(proposal) = checked.queue.first()?.advice else continue
+    other = keeping_other_copies(checked.book, proposal.repair) else continue
+    if order_after(pages, proposal.repair) == real { expect order_after(pages, other) == real }
+  }
+}
+
+// The scans that a case says would go, where their names are numbers, as in "2–5 and 8–9".
+fn said_to_go(reasoning: Str) -> List<Int> {
+  spans = reasoning.cut_text("Keeping this copy instead would set ").1 else return []
+  spans.replace(",", "").words().list().flat_map(span => {
+    (from, to) = span.cut_text("–")
+    first = from.to_int() else return []
+    last = to?.to_int() else first
+    List.filled_by(last - first + 1, offset => first + offset)
+  })
+}
+
+test "whatever the slips, it sets aside just the scans that its case said it would" (
+  seed: u32,
+  typist: Typist,
+) {
+  var rng = random.new(seed)
+  var pages = spoiled_book(edit rng, typist)
+  for slip in [Slip.went_back, :repeated_leaf] { make_slip(edit rng, edit pages, slip) }
+
+  var manuscript = manuscript_of(pages)
+  for _ in 0..8 {
+    checked = review(manuscript)
+    case = rng.choice(checked.queue) else break
+    other = if case.advice is :repair(it) {
+      keeping_other_copies(checked.book, it.repair)
+    } else {
+      none
+    }
+
+    manuscript.judgments.push(Judgment {
+      ruling: other.map(it => Ruling.accepted(it)) else case.advised(),
+    })
+
+    spares = review(manuscript).book.set_aside[checked.book.set_aside.size..].list()
+    gone = pages_of(spares).filter_map(page => page.scan.name.to_int()).sorted()
+    expect said_to_go(explain(checked, case)) == if other is none { [] } else { gone }
+  }
 }
