@@ -23,6 +23,10 @@ It's written in Stet, whose pages are experimental. It has only been tried in Ch
   catchword may still take in such a gathering.
 - **Elsewhere one word is enough for neighboring leaves,** so two real ones that are typed as just
   قال can be proposed as a repeat, unless they have different numbers.
+- **"Keep this copy instead" goes by nearness.** It replaces a leaf that's typed like the copy and has
+  its number, or else the nearest that's typed like it. A run that came straight again replaces the
+  run beside it. So a real leaf can still be replaced, if it's typed like the copy and is as near. The
+  case says beforehand which scans would be set aside.
 - **A failing catchword stands in for the count,** unless it's put down to spelling or judged "Nothing
   missing". A gathering that has one inside it gets no case for leaves too many, and a last gathering
   that has one in it or at either end gets none for being short.
@@ -291,7 +295,8 @@ be only tested. Three gaps are common to them.
   - If either scan has a folio typed on it, the two never have different numbers. Scans with no
     words have the same number.
   - It isn't proved that they show the same page. So a real page can be set aside if another is typed
-    like it, and "Keep this copy instead" can replace the wrong leaf.
+    like it.
+  - That "Keep this copy instead" sets aside just the scans that its case names is only tested.
 - **A proposed repair can be carried out, and never leaves more flaws.** A flaw is a catchword that
   fails, even on the last page, or a leaf that lacks a side or is back first. Each repair is tried
   before it's proposed, and that check is proved. That the right repairs are proposed, and that

@@ -7,8 +7,9 @@ import ./leaves { Leaf }
 import ./numbering { folios_around, folios_before }
 import ./proposals { Proposal }
 import ./repair { Repair }
+import ./repeats { keeping_other_copies }
 import ./review { Case, Review }
-import ./wording { describe_repair, place_of }
+import ./wording { describe_repair, place_of, spans_set_aside }
 
 pub fn explain(review: Review, case: Case) -> Text {
   match case.advice {
@@ -31,7 +32,10 @@ fn explain_repair(review: Review, proposal: Proposal) -> Text {
   }
 
   steps = describe_repair(review.book.paired, repair)
-  "{evidence} The proposal is to {steps}, and the diagram shows the result."
+  text = "{evidence} The proposal is to {steps}, and the diagram shows the result."
+  other = keeping_other_copies(review.book, repair) else return text
+  spans = spans_set_aside(review.book.paired, other).join(" and ")
+  "{text} Keeping this copy instead would set {spans} aside."
 }
 
 fn folio_reworked(leaves: [Leaf], repair: Repair) -> Text {

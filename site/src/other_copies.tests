@@ -1,6 +1,8 @@
 // Which leaves "Keep this copy instead" replaces.
 import random
 import test_tabs { css }
+import ./advice { typed_in }
+import ./book { Book }
 import ./cataloger { cases, download, open_list, order }
 import ./explanation { explain }
 import ./focus { pages_of }
@@ -8,7 +10,7 @@ import ./likely_books {
   Slip, TruePage, Typist, make_slip, manuscript_of, sound_book, spoiled_book, true_page,
 }
 import ./manuscript { Judgment, Ruling }
-import ./notation { Habit }
+import ./notation { Habit, scanned, with_folios }
 import ./repair { Repair }
 import ./repeats { keeping_other_copies }
 import ./review { review }
@@ -41,6 +43,22 @@ test "it replaces the nearest leaf that's typed like it, and the case says so" w
   expect reasoning.ends_with("Keeping this copy instead would set 009–010 aside.")
 }
 
+fn said_for(list: Str) -> List<Int> {
+  checked = review(typed_in(list))
+  said_to_go(explain(checked, checked.queue[0]))
+}
+
+test "a run replaces the run before it, though the leaf after it is nearer to one that's alike" {
+  list = scanned("1 2 3 4 2 3 4 5 6.", :backs_only).replace("w5", "w3").replace("w6a", "w4a")
+  expect said_for(list) == [3, 4, 5, 6, 7, 8]
+}
+
+test "a leaf that has its number is replaced, though another that's alike is nearer" {
+  list = scanned("1 2 3 4 5 6 2 7.", :backs_only).replace("w4", "w2").replace("w5a", "w3a")
+  expect said_for(list) == [7, 8]
+  expect said_for(with_folios(list, "- 2 - - - - 2")) == [3, 4]
+}
+
 // The real pages, in the order that comes of agreeing to a repair.
 fn order_after(pages: [TruePage], repair: Repair) -> List<Int> {
   var manuscript = manuscript_of(pages)
@@ -55,8 +73,14 @@ test "when leaves are scanned straight again, either copy gives the real book" (
   var rng = random.new(seed)
   sound = sound_book(edit rng, Typist { habit, is_terse: true })
   real = sound.map(page => page.number)
-  for end in 1..=sound.size / 2 {
-    pages = sound[..2 * end] + sound[2 * max(end - rng.between(1, 3), 0)..]
+  leaves = Book(manuscript_of(sound).scans).reading
+  for end in 1..=leaves.size {
+    count = min(rng.between(1, 3), end)
+
+    // What's typed can't tell a leaf from one that's like it, and as near to its copy.
+    near = leaves[max(end - 2 * count, 0)..min(end + count, leaves.size)]
+    if near.any(leaf => near.count(other => other.repeats(leaf)) > 1) { continue }
+    pages = sound[..2 * end] + sound[2 * (end - count)..]
     checked = review(manuscript_of(pages))
     :repair(proposal) = checked.queue.first()?.advice else continue
     other = keeping_other_copies(checked.book, proposal.repair) else continue
@@ -67,7 +91,7 @@ test "when leaves are scanned straight again, either copy gives the real book" (
 // The scans that a case says would go, where their names are numbers, as in "2–5 and 8–9".
 fn said_to_go(reasoning: Str) -> List<Int> {
   spans = reasoning.cut_text("Keeping this copy instead would set ").1 else return []
-  spans.replace(",", "").words().list().flat_map(span => {
+  spans.words().list().flat_map(span => {
     (from, to) = span.cut_text("–")
     first = from.to_int() else return []
     last = to?.to_int() else first

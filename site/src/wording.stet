@@ -132,6 +132,21 @@ pub fn describe_step(leaves: [Leaf], step: Step) -> Text {
   }
 }
 
+// Names each run of the scans that a repair sets aside, as in "003–006" and "011–012".
+pub fn spans_set_aside(leaves: [Leaf], repair: Repair) -> List<Text> {
+  is_spare = leaves.map(leaf => repair.steps.has(:set_aside(leaf.name())))
+  var spans = List<Text>(), first = 0
+  for at, leaf in leaves {
+    if not is_spare[at] {
+      first = at + 1
+    } else if is_spare.get(at + 1) != true {
+      spans.push(span(leaves, leaves[first].name(), leaf.name()))
+    }
+  }
+
+  spans
+}
+
 pub fn describe_repair(leaves: [Leaf], repair: Repair) -> Text {
   if repair.steps is [:set_aside(first), .., :set_aside(last)] {
     return "set {span(leaves, first, last)} aside"
