@@ -4,6 +4,7 @@ import random
 import ./focus { pages_of }
 import ./likely_books {
   Slip, TruePage, Typist, make_slip, manuscript_of, sound_book, spoiled_book, true_page,
+  with_rare_words_at_jumps,
 }
 import ./manuscript { Judgment, Manuscript }
 import ./notation { Habit }
@@ -64,25 +65,6 @@ fn as_advised(pages: [TruePage]) -> List<Int> {
   }
 
   panic("the advice goes round in circles")
-}
-
-// Gives a word of its own to each page at which the scans jump, or which they jump over.
-fn with_rare_words_at_jumps(pages: [TruePage]) -> List<TruePage> {
-  var rare = Set.of([0, pages[0].number, pages[pages.size - 1].number + 1])
-  for at in 1..pages.size {
-    if pages[at].number == pages[at - 1].number + 1 { continue }
-    rare.add(pages[at - 1].number + 1)
-    rare.add(pages[at].number)
-  }
-
-  var changed = pages.list()
-  for edit page in changed {
-    (own, next) = (page.number, page.number + 1)
-    if rare.has(own) and page.opens_with is not none { page.scan.opening = "w{own} page{own}" }
-    if rare.has(next) and page.catchword is not none { page.scan.catchword = "w{next}" }
-  }
-
-  changed
 }
 
 test "one slip between rare words is put right, however common the book's other words are" (

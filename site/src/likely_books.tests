@@ -108,6 +108,25 @@ pub fn spoiled_book(edit rng: Rng, typist: Typist) -> List<TruePage> {
   pages
 }
 
+// Gives a word of its own to each page at which the scans jump, or which they jump over.
+pub fn with_rare_words_at_jumps(pages: [TruePage]) -> List<TruePage> {
+  var rare = Set.of([0, pages[0].number, pages[pages.size - 1].number + 1])
+  for at in 1..pages.size {
+    if pages[at].number == pages[at - 1].number + 1 { continue }
+    rare.add(pages[at - 1].number + 1)
+    rare.add(pages[at].number)
+  }
+
+  var changed = pages.list()
+  for edit page in changed {
+    (own, next) = (page.number, page.number + 1)
+    if rare.has(own) and page.opens_with is not none { page.scan.opening = "w{own} page{own}" }
+    if rare.has(next) and page.catchword is not none { page.scan.catchword = "w{next}" }
+  }
+
+  changed
+}
+
 // Which numbers are typed. The first four are the leaves' real ones.
 pub type Foliation = on_fronts | on_backs | on_every_scan | sparse | as_scanned | at_random
 

@@ -1,11 +1,18 @@
 // An operator turns two leaves at once and doesn't go back far enough, so one back has no scan and
 // the next has two.
+import random
 import test_tabs { css }
 import ./advice { agree_to_all, queue_for, typed_in }
 import ./cataloger { add_scan, agree, cases, open_list, order, rescan_folios, rescans }
+import ./focus { pages_of }
+import ./gaps { Verdict }
+import ./likely_books {
+  Foliation, Typist, manuscript_of, sound_book, true_page, with_rare_words_at_jumps, write_folios,
+}
 import ./notation { Habit, numbered, scanned }
 import ./reports { rescan_list }
-import ./review { review }
+import ./review { finding_of, review }
+import ./scans { Scan }
 
 const went_back_too_little = "1*2 2a 3b 3 4 5*2 6 7 8."
 
@@ -36,4 +43,36 @@ test "neither a full count nor numbers that run on settle it" {
 test "a faulty catchword on a back that's like no other is still nothing missing" {
   expect queue_for(scanned("1*2 2 3 4.").replace("w2b|w3a", "w2b|xx"))
     == ["Faulty catchword: between 004 and 005"]
+}
+
+test "wherever that happens, nothing is given up, and the rescan completes the book" (
+  seed: u32,
+  habit: Habit,
+  foliation: Foliation?,
+) {
+  var rng = random.new(seed)
+  var sound = sound_book(edit rng, Typist { habit })
+  if foliation is some(how) and how is not :as_scanned | :at_random {
+    write_folios(edit rng, edit sound, how)
+  }
+
+  // The last back has no catchword, so only a front's can show that it came too soon.
+  lost = 2 * rng.below(sound.size / 2 - if habit == :every_page { 1 } else { 2 }) + 1
+  pages =
+    with_rare_words_at_jumps(sound[..lost] + [sound[lost + 2]] + sound[lost + 1..] + [sound[lost]])
+  var manuscript = manuscript_of(pages[..pages.size - 1])
+  _ = agree_to_all(edit manuscript)
+  checked = review(manuscript)
+  expect checked.in_force.all(it => finding_of(it)?.verdict == Verdict.skipped)
+  expect rescan_list(checked).any(it => it.what.starts_with("The back of {lost - 1}"))
+  expect rescan_list(checked).all(it => it.insert_after == "{lost - 1}")
+
+  // One catchword can't show that a bare back is there twice.
+  if habit == :bare_backs { return }
+  manuscript.insert(lost, Scan { ..pages[pages.size - 1].scan, name: "{pages.size - 1}" })
+  _ = agree_to_all(edit manuscript)
+  mended = review(manuscript)
+  expect pages_of(mended.book.reading).map(page => true_page(pages, page.scan.name).number)
+    == sound.map(page => page.number)
+  expect rescan_list(mended) == []
 }
