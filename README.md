@@ -30,6 +30,13 @@ It's written in Stet, whose pages are experimental. It has only been tried in Ch
 - **A failing catchword stands in for the count,** unless it's put down to spelling or judged "Nothing
   missing". A gathering that has one inside it gets no case for leaves too many, and a last gathering
   that has one in it or at either end gets none for being short.
+- **A missing back only shows by a failing catchword,** where the next back was scanned in its place
+  and again in its own. So it goes unseen at the last leaf, unless fronts have catchwords. If they
+  do, two fail, and there are two cases and two entries, which both go once the back is inserted.
+  - Bare backs can share a catchword by chance. So if the count or the numbers show that a whole leaf
+    is absent there, it's that leaf that's asked about, as it is if the front's catchword agrees.
+    With neither sheets nor numbers, a skipped leaf between two such backs is taken for a missing back.
+  - Once the back is inserted, a spare back that's bare stays in the order, and its front is asked for.
 - **Sparse numbers show that leaves are absent, but not where.** The link at which a jump is put, and
   the leaves that are drawn as absent, are then guesses, so go by the rescan list's Folios. Every
   failing catchword between the two numbers gets a rescan, even one at an old loss. A skipped leaf
@@ -94,6 +101,7 @@ it is. Nothing can be judged or typed in until you agree to replace it.
 | A gap whose leaf is joined to one that was scanned | A skipped leaf |
 | Gaps that take both halves of a sheet, or one between two complete gatherings | An old loss |
 | A break between the two sides of a leaf, or a side with no scan | A scanning slip |
+| A failing catchword at a leaf whose back is typed just like the next leaf's, unless it's put down to spelling | A rescan of that leaf's own back, even in a complete gathering or where the numbers run on |
 | A break inside a complete gathering, or words that differ only in dots or hamza | Nothing missing |
 | A gap that the count of leaves can't settle | A rescan, so that someone looks at the book |
 | A catchword on the back of the last leaf | As for any gap, but a rescan if the last gathering is complete or uncounted |
@@ -131,7 +139,8 @@ many mean that a mark was left out.
 
 Each numbered leaf is compared with the next numbered one in the reading order. The numbers *run on*
 if they rise by just as much as the leaves do. They *jump* if they rise by more, and some number
-between them is on no leaf of that order. These rows outrank the table above.
+between them is on no leaf of that order. These rows outrank the table above, apart from its row
+for two backs that are typed alike.
 
 | What it sees | What it proposes |
 |-|-|
@@ -287,6 +296,10 @@ be only tested. Three gaps are common to them.
   from has a number above 1. That this is the gathering's first leaf, and that a rescan is proposed
   instead, are only tested. It isn't proved that there's such a case, and there may be none if the
   gathering has another gap. (gaps.stet, review.stet)
+- **A back that's there twice doesn't hide a missing one.** At a break in or after a leaf whose back
+  has the same words as the next leaf's, the verdict that's proposed is a rescan. That leaves out a
+  break that's put down to spelling, a back with no opening words, and one that its front's catchword
+  calls for. Those are only tested, and so is the wording that names the two scans. (gaps.stet)
 - **Agreeing to a repeat never sets aside the only scan that has those words.** The reading order
   keeps a scan with the same catchword, and the same opening words as far as the shorter opening goes,
   unless the cataloger has set such a scan aside by hand. That holds whichever copy is kept, and
@@ -314,7 +327,8 @@ be only tested. Three gaps are common to them.
 ### Judgments and the rescan list
 
 - **The rescan list has an entry for each standing verdict of "skipped", and no others.** Each names
-  its own gap, and has that verdict's note and the words on either side. The list's order, its leaf
+  its own gap, and has that verdict's note and the words on either side. One for a missing back names
+  that back's front instead, and inserts after it. The list's order, its leaf
   numbers and its Folios are only tested. (reports.stet, review.stet)
 - **An entry inserts its new scans beside the gap's first scan in the typed list.** If a leaf on
   either side of the gap has been moved, they may have to be moved too. For a short gathering the

@@ -1,7 +1,7 @@
 // Says why the page proposes what it does.
 import ./breaks { Break, break_in_leaf }
 import ./focus { twins }
-import ./gaps { Reason, gathering_of, page_named }
+import ./gaps { Reason, gathering_of, leaf_with_next_back, page_named }
 import ./gatherings { Gathering }
 import ./leaves { Leaf }
 import ./numbering { folios_around, folios_before }
@@ -116,6 +116,7 @@ fn weighing(review: Review, gap: Break, reason: Reason) -> Text {
       "A lost leaf takes both sides with it, so this can't be an old loss. Two leaves probably "
         + "stuck together, and the pages between them weren't scanned."
     :side_skipped => "Its other side was scanned, so the leaf is still in the book."
+    :back_skipped => describe_skipped_back(review.book.reading, gap)
     :uncounted =>
       "The size of this gathering isn't known, so its sheets can't tell a slip from a loss. Look "
         + "in the book, or mark where the gatherings start under Scans."
@@ -136,6 +137,13 @@ fn weighing(review: Review, gap: Break, reason: Reason) -> Text {
     :extra_leaves => "A leaf may have been added, or scanned twice."
     :left_as_scanned => "No other order is proposed, so check how the scans were typed."
   }
+}
+
+fn describe_skipped_back(leaves: [Leaf], gap: Break) -> Text {
+  at = leaf_with_next_back(leaves, gap) else panic("that's why it's proposed")
+  (back, next_back) = (leaves[at].last_page().scan.name, leaves[at + 1].last_page().scan.name)
+  "{back} and {next_back} are typed alike, so they're probably the same page, and the back of "
+    + "{leaves[at].first_page().scan.name} wasn't scanned."
 }
 
 fn numbers_at(review: Review, gap: Break, course: Str) -> Text {

@@ -3,7 +3,7 @@ import json { Json }
 import ./breaks { Break, Kind }
 import ./gatherings { Gathering, Slot, drawn_in, drawn_scans_have_slots }
 import ./leaves { Leaf, Page, has_page }
-import ./numbering { Course }
+import ./numbering { Course, course_in }
 import ./words { look_alike }
 
 // A gap was `skipped` in scanning, was `lost` before the book was scanned, or is no gap at all.
@@ -32,6 +32,7 @@ pub table Reason  | verdict: Verdict {
   partner_present | :skipped
   opening_skipped | :skipped
   side_skipped    | :skipped
+  back_skipped    | :skipped
   uncounted       | :skipped
   unclear         | :skipped
   text_goes_on    | :skipped
@@ -110,6 +111,15 @@ pub fn diagnose(
   // Nor on a book's first leaves, if its numbers start above 1.
   claim if starts_above_one(leaves, gatherings, gap) { result.verdict != :lost }
 
+  // Nor on a back whose place is taken by one that's there twice, whatever the count and the
+  // numbers.
+  claim if leaf_with_next_back(leaves, gap) is some(at)
+      and not leaves[at].last_page().opening.is_blank()
+      and leaves[at].inner_link() != :agrees
+      and not is_misspelling(leaves, gap) {
+    result.verdict == :skipped
+  }
+
   proof drawn_scans_have_slots(gatherings, gap.from)
   proof drawn_scans_have_slots(gatherings, gap.to)
   match gap.kind {
@@ -124,10 +134,12 @@ pub fn diagnose(
     :within_leaf => {
       if is_misspelling(leaves, gap) { return :spelling }
       if course == :jump { return :jump_in_leaf }
+      if leaf_with_next_back(leaves, gap) is not none { return :back_skipped }
       if is_complete(gathering_of(gatherings, gap.from)) { :no_room } else { :opening_skipped }
     }
     :between_leaves => {
       if is_misspelling(leaves, gap) { return :spelling }
+      if front_without_back(leaves, gatherings, gap) is not none { return :back_skipped }
       if course == :jump { :numbers_jump } else { heeding(course, weigh_sheets(gatherings, gap)) }
     }
     :jump => if is_vouched_for(leaves, gap) { :passed_over } else { :numbers_jump }
@@ -142,6 +154,32 @@ pub fn diagnose(
     }
     :past_the_end => weigh_sheets(gatherings, gap)
   }
+}
+
+// The position of the leaf that a break is in or after, if its back is typed just like the next
+// leaf's. That happens if two leaves are turned at once, and the scanning goes back too little.
+pub fn leaf_with_next_back(leaves: [Leaf], gap: Break) -> Size? {
+  if gap.kind is not :between_leaves | :within_leaf { return none }
+  at = try leaves.find_where(leaf => leaf.has_scan(gap.from))
+  (leaf, next) = (leaves[at], try leaves.get(at + 1))
+  if leaf.second is none or next.second is none { return none }
+  if leaf.last_page().has_words_of(next.last_page()) { at } else { none }
+}
+
+// The front whose own back is taken to have no scan, for a gap after such a leaf. Backs may also be
+// alike by chance, so if that's likely and a whole leaf is absent there, it's that leaf's gap.
+pub fn front_without_back(leaves: [Leaf], gatherings: [Gathering], gap: Break) -> read Page? {
+  if gap.kind != :between_leaves { return none }
+  leaf = leaves[try leaf_with_next_back(leaves, gap)]
+  may_be_chance = leaf.last_page().is_bare() or leaf.inner_link() == :agrees
+  lacks_leaf = match course_in(leaves, gap) {
+    :jump => true
+    :run_on => false
+    :silent => gatherings.any(it => it.basis == :counted and it.slots.has(:missing(gap)))
+  }
+
+  if is_misspelling(leaves, gap) or (may_be_chance and lacks_leaf) { return none }
+  leaf.first_page()
 }
 
 // Whether the gap is the first gathering's shortfall, and the leaf that it starts from has a number

@@ -76,3 +76,13 @@ test "wherever that happens, nothing is given up, and the rescan completes the b
     == sound.map(page => page.number)
   expect rescan_list(mended) == []
 }
+
+test "a skipped leaf is still asked for, if the bare backs beside it share a catchword by chance" {
+  list = scanned("1*2 2 4 5*2 6 7 8.", :bare_backs).replace("w3a", "w5a")
+  expect queue_for(each(list, numbered(list))) == ["Skipped leaf: between 004 and 005"]
+}
+
+test "a catchword that's put down to spelling stays so" {
+  list = "1|a|قال||2\n2|b||الى\n3|a|إلى الملك\n4|b||الى\n5|a|الى الوزير\n6|b||ثم\n7|a|ثم\n8|b"
+  expect queue_for(list) == ["Spelling: between 2 and 3"]
+}

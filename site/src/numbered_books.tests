@@ -40,6 +40,14 @@ fn Pair.has(self, leaves: [Leaf], gap: Break) -> Bool {
   [gap.from, gap.to].all(scan => leaves[@first..=@last].any(leaf => leaf.has_scan(scan)))
 }
 
+// A back that's there twice makes the numbers run on, though another has no scan.
+fn is_like_next_back(leaves: [Leaf], scan: Str) -> Bool {
+  at = leaves.find_where(leaf => leaf.has_scan(scan)) else panic("a gap names its leaf")
+  (back, next_back) = (leaves[at].last_page(), leaves[at + 1].last_page())
+  back.catchword == next_back.catchword
+    and back.opening.first_word() == next_back.opening.first_word()
+}
+
 fn expect_rules_kept(checked: Review) {
   leaves = checked.book.reading
   has_repair = checked.queue.any(case => case.advice is :repair(_))
@@ -57,7 +65,7 @@ fn expect_rules_kept(checked: Review) {
       is_beyond = leaves[pair.last].has_scan(case.first.from)
       if pair.jumps and not is_beyond { expect reason.verdict != :lost }
       if pair.runs_on and not has_repair and case.first.kind == :between_leaves {
-        expect reason.verdict != :skipped
+        expect reason.verdict != :skipped or is_like_next_back(leaves, case.first.from)
       }
     }
   }

@@ -134,7 +134,7 @@ fn course_through(leaves: [Leaf], first: Size, last: Size) -> Course {
   if runs_on { :run_on } else { :silent }
 }
 
-fn course_in(leaves: [Leaf], gap: Break) -> Course {
+pub fn course_in(leaves: [Leaf], gap: Break) -> Course {
   from = leaves.find_where(leaf => leaf.has_scan(gap.from)) else return :silent
   match gap.kind {
     :between_leaves | :jump => course_after(leaves, from)

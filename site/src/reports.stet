@@ -6,7 +6,7 @@ import ./book { no_leaf_has_a_cover }
 import ./breaks { Break, Kind }
 import ./covers { Cover, covers_at, no_covers_add_nothing, with_covers }
 import ./explanation { numbered }
-import ./gaps { Verdict, page_named }
+import ./gaps { Verdict, front_without_back, page_named }
 import ./leaves { Leaf, Page, has_page, scans_of }
 import ./manuscript { Judgment }
 import ./numbering { folios_around, folios_before }
@@ -150,9 +150,15 @@ table gap_remark(kind: Kind, verdict: Verdict) -> Str {
 }
 
 // The entry names this gap, has the words that are on either side of it, and puts the new scans
-// there.
+// there. If the gap is after a front that has the next leaf's back, it asks for that front's own.
 pub spec fn asks_for(entry: Rescan, review: Review, gap: Break) -> Bool {
   book = review.book
+  if front_without_back(book.reading, review.gatherings, gap) is some(front) {
+    return entry.place == "after {front.scan.name}"
+      and entry.starts_with == front.scan.catchword
+      and entry.insert_after == front.scan.name
+  }
+
   has_start = gap.kind is :between_leaves | :jump | :within_leaf | :no_back | :past_the_end
   has_end = gap.kind is :between_leaves | :jump | :within_leaf | :no_front
   entry.place == place_of(gap)
@@ -262,6 +268,10 @@ fn rescan_of(review: Review, gap: Break, note: Str) -> Rescan {
   claim asks_for(result, review, gap) and result.note == note
 
   leaves = review.book.reading
+  if front_without_back(leaves, review.gatherings, gap) is some(front) {
+    return rescan_of_back(leaves, front.scan, note)
+  }
+
   (before, after) = (page_named(leaves, gap.from).scan, page_named(leaves, gap.to).scan)
   is_start = review.skipped_start == gap
   Rescan {
@@ -281,6 +291,19 @@ fn rescan_of(review: Review, gap: Break, note: Str) -> Rescan {
     note,
     folios: if is_start { folios_before(leaves, gap) } else { folios_around(leaves, gap) },
     insert_after: place_in_list(review.book.paired, gap, is_start),
+  }
+}
+
+fn rescan_of_back(leaves: [Leaf], front: Scan, note: Str) -> Rescan {
+  Rescan {
+    kind: Kind.no_back.name,
+    what: "The back of {front.name}",
+    place: "after {front.name}",
+    starts_with: front.catchword,
+    leads_to: "",
+    note,
+    folios: folios_around(leaves, Break { kind: :no_back, from: front.name, to: front.name }),
+    insert_after: front.name,
   }
 }
 

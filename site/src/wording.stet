@@ -52,7 +52,7 @@ table reason_label(reason: Reason) -> Str {
   :partner_present or :numbers_jump => "Skipped leaf"
   :start_skipped                    => "Skipped leaf"
   :opening_skipped or :jump_in_leaf => "Skipped opening"
-  :side_skipped                     => "Skipped side"
+  :side_skipped or :back_skipped    => "Skipped side"
   :uncounted or :unclear            => "Skipped or lost"
   :text_goes_on                     => "Missing ending"
   :may_end_early                    => "Short last gathering"
@@ -96,6 +96,7 @@ table break_question(kind: Kind) -> Str {
 pub fn question_of(case: Case) -> Str {
   match case.advice {
     :repair(proposal) => fault_question(proposal.repair.fault)
+    :judge(:back_skipped) => break_question(:no_back)
     :judge(_) => break_question(case.first.kind)
   }
 }
