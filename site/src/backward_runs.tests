@@ -1,8 +1,15 @@
 // Leaves that were scanned from the wrong end, each back first.
+import random
 import test_tabs { css }
 import ./advice { agree_to_all, order_of, queue_for, typed_in }
+import ./book { Book }
 import ./cataloger { agree, cases, open_list, order, rescans }
+import ./focus { pages_of }
+import ./likely_books {
+  Foliation, Typist, manuscript_of, sound_book, true_page, with_rare_words_at_jumps, write_folios,
+}
 import ./notation { Habit, numbered, scanned }
+import ./review { finding_of, review }
 
 const four_backwards = "1*3 5b 5a 4b 4a 3b 3a 2b 2a 6."
 
@@ -30,4 +37,51 @@ test "so it is whichever words and numbers are typed, and two leaves are enough"
 test "leaves between two missing sides weren't scanned backwards" {
   expect queue_for(scanned("1*3 2 3b 4 5a 6.", each(Habit.backs_only, :bare_backs)))
     == ["Skipped side: the front of 005", "Skipped side: the back of 008"]
+}
+
+test "however common the words, each front stays with its own back" (seed: u32, typist: Typist) {
+  var rng = random.new(seed)
+  sound = sound_book(edit rng, typist)
+  first = rng.below(sound.size / 2 - 1)
+  (start, end) = (2 * first, 2 * rng.between(first + 2, sound.size / 2))
+  pages = sound[..start] + sound[start..end].reversed() + sound[end..]
+
+  // The catchwords show it if one can be checked from the far end, and fails as it was scanned.
+  backs = pages[start + 2..end].filter(page => page.scan.side == :verso)
+  is_shown = backs.any(back => {
+    own_front = sound[back.number - 1].opens_with
+    back.catchword is not none
+      and sound[back.number + 1].opens_with is not none
+      and own_front is not none
+      and own_front != back.catchword
+  })
+
+  if not is_shown { return }
+  for leaf in Book(manuscript_of(pages).scans).paired {
+    [one, other] = leaf.pages().map(page => true_page(pages, page.scan.name).number)
+      else panic("a side is by itself")
+    expect one / 2 == other / 2
+  }
+}
+
+test "whichever leaves are scanned backwards, the advice gives the real book and no verdicts" (
+  seed: u32,
+  habit: Habit,
+  foliation: Foliation?,
+) {
+  var rng = random.new(seed)
+  var sound = sound_book(edit rng, Typist { habit })
+  if foliation is some(how) and how is not :as_scanned | :at_random {
+    write_folios(edit rng, edit sound, how)
+  }
+
+  first = rng.below(sound.size / 2 - 1)
+  (start, end) = (2 * first, 2 * rng.between(first + 2, sound.size / 2))
+  pages = with_rare_words_at_jumps(sound[..start] + sound[start..end].reversed() + sound[end..])
+  var manuscript = manuscript_of(pages)
+  _ = agree_to_all(edit manuscript)
+  checked = review(manuscript)
+  expect pages_of(checked.book.reading).map(page => true_page(pages, page.scan.name).number)
+    == sound.map(page => page.number)
+  expect manuscript.judgments.all(judgment => finding_of(judgment) is none)
 }
