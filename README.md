@@ -37,6 +37,11 @@ It's written in Stet, whose pages are experimental. It has only been tried in Ch
     is absent there, it's that leaf that's asked about, as it is if the front's catchword agrees.
     With neither sheets nor numbers, a skipped leaf between two such backs is taken for a missing back.
   - Once the back is inserted, a spare back that's bare stays in the order, and its front is asked for.
+- **It takes catchwords to show that leaves were scanned backwards.** Sides b, a, b, a are read that
+  way if a back's catchword opens the front that was scanned before it, and fewer catchwords fail than
+  in the order of scanning. Otherwise the first is a back by itself, and the others are paired as they
+  come. A side a that's by itself just before the run is paired with its first back. Where a catchword
+  in the run fails or is blank, each part gets its own repair.
 - **Sparse numbers show that leaves are absent, but not where.** The link at which a jump is put, and
   the leaves that are drawn as absent, are then guesses, so go by the rescan list's Folios. Every
   failing catchword between the two numbers gets a rescan, even one at an old loss. A skipped leaf
@@ -96,6 +101,7 @@ it is. Nothing can be judged or typed in until you agree to replace it.
 |-|-|
 | Pages whose words are on other scans too | Set the repeat aside, or keep it in place of the first |
 | Catchwords that would agree if leaves were turned, moved or exchanged | That repair, even if its breaks were judged before it came to light |
+| Leaves that are each back first, and whose catchwords agree from the far end | Turn them over, last leaf first, in one case |
 | A whole leaf that fits just one gap on both sides, even a gap that's been judged | Move it there, unless that move was declined |
 | Leaves at the end that together fill just one gap on both sides, in whatever order they were scanned | The same, in one case |
 | A gap whose leaf is joined to one that was scanned | A skipped leaf |
@@ -246,7 +252,8 @@ be only tested. Three gaps are common to them.
 - **The two sides of a leaf always move together.** That's proved of the scans that the page pairs as
   a leaf: they stay next to each other, with no chart between them. The pairing itself can be wrong,
   and a real leaf's sides can then be parted. A side a is always paired with a side b that comes next.
-  Whether a side b and then a side a are one leaf is a guess from their words. (book.stet, leaves.stet)
+  Whether a side b and then a side a are one leaf is a guess from their words, so it's only tested
+  that leaves that were scanned backwards stay whole. (book.stet, leaves.stet)
 - **Covers and charts take the places in the reading order that are given above,** and several in one
   place keep their order. That their Page is blank is only tested. (covers.stet, review.stet,
   reports.stet)
@@ -370,7 +377,7 @@ scans, of which 595 are covers and charts. None of it has been tried on a real m
 In site/src, the rules have no vars or views. They build on each other in this order: `words`,
 `scans`, `typed_list`, `leaves`, `covers`, `book`, `breaks`, `repairing` and `progress`, then
 `shortfall`, `gatherings`, `numbering`, `gaps`, `jumps` and `absences` for counts and losses, `repeats`,
-`extra_copies`, `numbered_copies`, `strays`, `latecomers`, `out_of_order` and `proposals` for repairs,
+`extra_copies`, `numbered_copies`, `strays`, `backward_runs`, `latecomers`, `out_of_order` and `proposals` for repairs,
 and `surplus`, `review` and `reports`. Some of their lemmas are in site/src/proofs. The state is in
 `desk`, and the page starts in `app`.
 

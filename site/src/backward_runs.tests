@@ -8,7 +8,7 @@ import ./focus { pages_of }
 import ./likely_books {
   Foliation, Typist, manuscript_of, sound_book, true_page, with_rare_words_at_jumps, write_folios,
 }
-import ./notation { Habit, numbered, scanned }
+import ./notation { Habit, numbered, scanned, written }
 import ./review { finding_of, review }
 
 const four_backwards = "1*3 5b 5a 4b 4a 3b 3a 2b 2a 6."
@@ -37,6 +37,17 @@ test "so it is whichever words and numbers are typed, and two leaves are enough"
 test "leaves between two missing sides weren't scanned backwards" {
   expect queue_for(scanned("1*3 2 3b 4 5a 6.", each(Habit.backs_only, :bare_backs)))
     == ["Skipped side: the front of 005", "Skipped side: the back of 008"]
+}
+
+fn paired(list: Str) -> Text { written(Book(typed_in(list).scans).paired) }
+
+test "a run stays whole with another slip in it" {
+  habit = each(Habit.backs_only, :bare_backs)
+  whole = "001 002 | 003 004 | 005 006 | 007 008 | 009 010 | 011 012"
+  expect paired(scanned("1 6b 6a 5b 5a 3b 3a 2b 2a 7.", habit)) == whole
+  expect paired(scanned(four_backwards, habit).replace("|w5a|\n", "|xx|\n")) == whole
+  expect paired(scanned("1 4b 4a 3b 3a 2b 5 6.", habit))
+    == "001 002 | 003 004 | 005 006 | 007 | 008 009 | 010 011"
 }
 
 test "however common the words, each front stays with its own back" (seed: u32, typist: Typist) {

@@ -29,6 +29,7 @@ fn explain_repair(review: Review, proposal: Proposal) -> Text {
       + "the catchwords fit no worse where that number belongs."
     :misplaced => "The catchwords fail where this stands, and call for it somewhere else."
     :exchanged => "Each leaf fits the other's place, as when a sheet is folded the wrong way."
+    :backwards => "The catchwords agree if these leaves are read from their far end."
   }
 
   steps = describe_repair(review.book.paired, repair)

@@ -242,14 +242,15 @@ pub fn pair(scans: [Scan]) -> List<Leaf> {
   }
 
   pages = scans.map(scan => Page(scan))
-  var leaves = List<Leaf>(), at = 0
+  var leaves = List<Leaf>(), at = 0, run_end = 0
   while at < pages.size {
     invariant 0 <= at <= scans.size and scans_of(leaves) == scans[..at]
     invariant if leaves.last() is some(last) and last.second is none and at < scans.size {
       last.first.scan.side == :verso or scans[at].side == :recto
     }
 
-    if starts_with_whole_leaf(pages[at..]) {
+    if at >= run_end { run_end = at + scanned_backwards(pages[at..]) }
+    if starts_with_whole_leaf(pages[at..], is_backwards: at < run_end) {
       (first, second) = (pages[at], pages[at + 1])
       leaves.push(Leaf { first: first.paired_with(second), second: second.paired_with(first) })
       at += 2
@@ -262,10 +263,39 @@ pub fn pair(scans: [Scan]) -> List<Leaf> {
   leaves
 }
 
-fn starts_with_whole_leaf(pages: [Page]) -> Bool {
+fn starts_with_whole_leaf(pages: [Page], is_backwards: Bool) -> Bool {
   [first, second, ..] = pages else return false
   if first.scan.side == second.scan.side { return false }
-  first.scan.side == :recto or is_back_first(first, second, pages[2..])
+  first.scan.side == :recto or is_backwards or is_back_first(first, second, pages[2..])
+}
+
+// How many of these pages were scanned from the wrong end, if they start with such a run. Sides b,
+// a, b, a can also be a back by itself and then ordinary leaves. So this finds where reading each
+// back with the front that follows it, from the far end, saves the most failing catchwords.
+fn scanned_backwards(pages: [Page]) -> Int {
+  var best = (0, 0), saved = 0, is_joined = false
+  for end in 2..=pages.size by 2 {
+    (back, front) = (pages[end - 2], pages[end - 1])
+    if back.scan.side != :verso or front.scan.side != :recto { break }
+    saved -= Int(front.link_to(back) == :differs)
+    if end == 2 { continue }
+    join = back.link_to(pages[end - 3])
+    saved += Int(back.link_to(front) == :differs) - Int(join == :differs)
+    is_joined = is_joined or join == :agrees
+    if not is_joined { continue }
+
+    // A run that no back follows leaves no side by itself, so it wins a tie. If a back does follow,
+    // this front may rather be where the text goes on after the run.
+    if pages.get(end)?.scan.side != Side.verso {
+      merit = saved + Int(pages[0].link_to(pages[1]) == :differs)
+      if merit >= max(best.0, 1) { best = (merit, end) }
+    } else {
+      merit = saved - Int(pages[0].leads_to(front))
+      if merit > best.0 { best = (merit, end) }
+    }
+  }
+
+  best.1
 }
 
 // A verso and then a recto usually belong to two leaves. They're one leaf, scanned back first, if

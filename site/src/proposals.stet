@@ -1,4 +1,5 @@
 // Chooses which repairs to put to the cataloger.
+import ./backward_runs { find_backward_runs }
 import ./book { Book, Step, leaf_names_differ }
 import ./breaks { Break, break_at_seam, break_in_leaf, break_on, flaws_in, is_at }
 import ./extra_copies { find_extra_copies }
@@ -80,7 +81,7 @@ pub fn propose(
   // Late leaves that were declined mustn't come back as part of another move.
   refused_gaps = late.filter(it => was_declined(leaves, it, declined)).map(it => it.gap)
   moves = find_misplaced(leaves).filter(it => not it.seams.any(seam => refused_gaps.has(seam)))
-  candidates = repeats + find_reversed(leaves) + moves
+  candidates = repeats + find_backward_runs(leaves) + find_reversed(leaves) + moves
   merits = candidates.map(it => (it.breaks_mended(leaves), it.links_gained(leaves)))
   var taken = Set<Int>(), spares = List<Step>()
   var chosen = proposing_fillers(book, fillers)

@@ -5,8 +5,9 @@ import ./breaks { Break, break_at_seam, break_in_leaf }
 import ./leaves { Leaf }
 import ./words { Match }
 
-// Two leaves are exchanged if each is in the other's place.
-pub type Fault = repeated | reversed | misplaced | exchanged
+// Two leaves are exchanged if each is in the other's place. Several are `backwards` if they were
+// scanned from the wrong end.
+pub type Fault = repeated | reversed | misplaced | exchanged | backwards
 
 pub data Repair { fault: Fault, steps: List<Step> }
 pub Repair is Json

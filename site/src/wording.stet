@@ -39,6 +39,7 @@ pub table accept_label(fault: Fault) -> Str {
   :reversed  => "Turn it over"
   :misplaced => "Move it"
   :exchanged => "Exchange them"
+  :backwards => "Turn them over"
 }
 
 table fault_label(fault: Fault) -> Str {
@@ -46,6 +47,7 @@ table fault_label(fault: Fault) -> Str {
   :reversed  => "Reversed leaf"
   :misplaced => "Misplaced leaf"
   :exchanged => "Exchanged leaves"
+  :backwards => "Scanned backwards"
 }
 
 table reason_label(reason: Reason) -> Str {
@@ -79,6 +81,7 @@ table fault_question(fault: Fault) -> Str {
   :reversed  => "Is this leaf the wrong way round?"
   :misplaced => "Is this out of place?"
   :exchanged => "Have two leaves changed places?"
+  :backwards => "Were these scanned from the wrong end?"
 }
 
 table break_question(kind: Kind) -> Str {
@@ -151,6 +154,10 @@ pub fn spans_set_aside(leaves: [Leaf], repair: Repair) -> List<Text> {
 pub fn describe_repair(leaves: [Leaf], repair: Repair) -> Text {
   if repair.steps is [:set_aside(first), .., :set_aside(last)] {
     return "set {span(leaves, first, last)} aside"
+  }
+
+  if repair.fault == :backwards and repair.steps is [:turn(first), .., :move(_, _, some(last))] {
+    return "turn {span(leaves, first, last)} over, last leaf first"
   }
 
   repair.steps.map(step => describe_step(leaves, step)).join(", and ")
