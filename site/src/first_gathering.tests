@@ -1,0 +1,70 @@
+// Leaves that come to be before the first Sheets.
+import test_tabs
+import ./advice { agree_to_all, queue_for, typed_in }
+import ./cataloger { add_scan, agree, cases, open_list, order, rescan_folios, rescans }
+import ./gaps { page_named }
+import ./manuscript { Manuscript }
+import ./notation { Habit, fronts_only, numbered, scanned, with_folios }
+import ./reports { rescan_list }
+import ./review { review }
+
+// The fronts in each gathering, as in "w1a w2a", with "?" for a slot that has none.
+fn gathered(manuscript: Manuscript) -> List<Text> {
+  checked = review(manuscript)
+  checked.gatherings.map(gathering => {
+    gathering.slots
+      .map(slot => match slot {
+        :scanned(some(front), _) => copy page_named(checked.book.reading, front).scan.opening
+        else => "?"
+      })
+      .join(" ")
+  })
+}
+
+const both_complete: List<Text> = ["w1a w2a w3a w4a", "w5a w6a w7a w8a"]
+
+test "a leaf that a repair puts first joins the first gathering" {
+  notation = each(
+    "4*2 2 3 1 5*2 6 7 8.",
+    "2*2 1 3 4 5*2 6 7 8.",
+    "2*2 3 4 5*2 6 7 8. 1",
+    "2*2 3 4 5*2 6 7 8. 1*2",
+  )
+
+  list = scanned(notation, Habit.all[each(0..3)])
+  var manuscript = typed_in(each(list, numbered(list)))
+  expect review(manuscript).queue.size == 1
+  expect agree_to_all(edit manuscript).size == 1
+  expect gathered(manuscript) == both_complete
+}
+
+test "so does one that was typed there, if it runs on by catchword or by number" {
+  notation = "1 2*2 3 4 5*2 6 7 8."
+  list = each(scanned(notation), numbered(scanned(notation)), numbered(fronts_only(notation)))
+  expect queue_for(list) == [] and gathered(typed_in(list)) == both_complete
+}
+
+test "but not if the gathering has a gap of its own" {
+  list = scanned("1 2*2 3 5 6*2 7 8 9.")
+  expect queue_for(each(list, numbered(list))) == ["Skipped leaf: between 006 and 007"]
+}
+
+test "a skipped first leaf is asked for before the first number, and Sheets can stay"
+    with test_tabs {
+  tab = open_list(with_folios(scanned("2*2 3 4 5*2 6 7 8."), "2"))
+  agree(tab)
+  expect cases(tab) == [] and rescan_folios(tab) == ["before 2"]
+  tab.click("Insert the new scans: in the gathering from 001 to 006")
+  add_scan(tab, "015", "w1a", "w1b")
+  add_scan(tab, "016", "w1b", "w2a")
+  tab.click("Close")
+  expect order(tab).starts_with("015 016 001 002")
+  expect cases(tab) == [] and rescans(tab) == []
+}
+
+test "so it is if the gathering's last leaf was skipped too" {
+  var manuscript = typed_in(numbered(scanned("2*2 3 5*2 6 7 8.")))
+  _ = agree_to_all(edit manuscript)
+  expect rescan_list(review(manuscript)).map(it => (it.folios, it.insert_after))
+    == [("before 2", none), ("between 3 and 5", "004")]
+}
