@@ -1,4 +1,5 @@
 // Leaves that come to be before the first Sheets.
+import random
 import test_tabs
 import ./advice { agree_to_all, queue_for, typed_in }
 import ./cataloger { add_scan, agree, cases, open_list, order, rescan_folios, rescans }
@@ -67,4 +68,37 @@ test "so it is if the gathering's last leaf was skipped too" {
   _ = agree_to_all(edit manuscript)
   expect rescan_list(review(manuscript)).map(it => (it.folios, it.insert_after))
     == [("before 2", none), ("between 3 and 5", "004")]
+}
+
+type Disorder = one_moved | two_exchanged | backwards
+
+// Sheets is typed on the first scan of each gathering, whichever leaf that shows.
+test "whichever gatherings are out of order, the advice leaves the book's own and no verdicts" (
+  seed: u32,
+  habit: Habit,
+  disorder: Disorder,
+  is_numbered: Bool,
+) {
+  var rng = random.new(seed)
+  var real = List<Text>(), scans = List<Text>(), count = 0
+  sizes = List.filled_by(rng.between(1, 3), _ => 2 * rng.between(2, 3)) + [2]
+  spoiled = rng.below(sizes.size - 1)
+  for index, size in sizes {
+    var leaves = List.filled_by(size, at => count + at + 1)
+    real.push(leaves.map(leaf => "w{leaf}a").join(" "))
+    count += size
+    (from, to) = (rng.below(size), rng.below(size))
+    if index == spoiled and disorder == :one_moved { leaves.insert(to, leaves.remove(from)) }
+    if index == spoiled and disorder == :two_exchanged { leaves.swap(from, to) }
+    var own = leaves.flat_map(leaf => ["{leaf}a", "{leaf}b"])
+    if index == spoiled and disorder == :backwards { own.reverse() }
+    own[0].add("*{size / 2}")
+    scans.append(own)
+  }
+
+  list = scanned(scans.join(" ") + ".", habit)
+  var manuscript = typed_in(if is_numbered { numbered(list) } else { list })
+  _ = agree_to_all(edit manuscript)
+  expect manuscript.judgments.all(judgment => judgment.ruling is :accepted(_))
+  expect gathered(manuscript) == real
 }

@@ -41,7 +41,7 @@ test "whichever leaves are skipped, once they're scanned the gatherings are the 
   habit: Habit,
 ) {
   var sound = List<Text>(), first_pass = List<Text>(), inserted = List<Text>(), late = List<Text>()
-  for (sheets, skips) in [(Few(1), List<Bool>())] + plan.first_items(4) + [(Few(1), List<Bool>())] {
+  for (sheets, skips) in plan.first_items(5) + [(Few(1), List<Bool>())] {
     var unmarked: Text = "*{sheets}"
     for at in 0..2 * sheets {
       (number, true_mark) = (sound.size + 1, if at == 0 { "*{sheets}" } else { "" })

@@ -6,7 +6,7 @@ import ./book { no_leaf_has_a_cover }
 import ./breaks { Break, Kind }
 import ./covers { Cover, covers_at, no_covers_add_nothing, with_covers }
 import ./explanation { numbered }
-import ./gaps { Verdict, front_without_back, page_named }
+import ./gaps { Verdict, front_without_back, page_named, starts_above_one }
 import ./leaves { Leaf, Page, has_page, scans_of }
 import ./manuscript { Judgment }
 import ./numbering { folios_around, folios_before }
@@ -159,6 +159,8 @@ pub spec fn asks_for(entry: Rescan, review: Review, gap: Break) -> Bool {
       and entry.insert_after == front.scan.name
   }
 
+  // What a first gathering lacks is looked for before its first number, if that's above 1.
+  is_start = starts_above_one(book.reading, review.gatherings, gap)
   has_start = gap.kind is :between_leaves | :jump | :within_leaf | :no_back | :past_the_end
   has_end = gap.kind is :between_leaves | :jump | :within_leaf | :no_front
   entry.place == place_of(gap)
@@ -172,7 +174,10 @@ pub spec fn asks_for(entry: Rescan, review: Review, gap: Break) -> Bool {
         and page.scan.name == gap.to
         and entry.leads_to == if has_end { page.scan.opening } else { "" }
     })
-    and inserts_at(entry.insert_after, book.paired, gap, review.skipped_start == gap)
+    and inserts_at(entry.insert_after, book.paired, gap, is_start)
+    and (not is_start or any leaf in book.reading {
+      leaf.has_scan(gap.from) and leaf.folio() is some(folio) and entry.folios == "before {folio.typed}"
+    })
 }
 
 // New scans go between the sides of a leaf only if the gap is there. A missing front goes before
