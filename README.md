@@ -152,7 +152,7 @@ for two backs that are typed alike.
 |-|-|
 | A gap between leaves, where the numbers run on | An old loss in place of a rescan, even with no sheets typed |
 | A short gathering, with numbers that run on through it and into the next | An old loss |
-| A short first gathering that would get an old loss, but whose first leaf has a number above 1 | A rescan, whose Folios are "before" that number |
+| A short first gathering that would get an old loss, but whose first leaf has a number above 1 | A rescan |
 | A failing catchword where they jump, unless it's put down to spelling | A rescan, even for a whole sheet or gathering |
 | A jump with no such catchword | A rescan, at the last link between the two numbered scans that can't be checked |
 | The same, where every link could be checked | Nothing missing, just before the second leaf |
@@ -168,10 +168,9 @@ for two backs that are typed alike.
   like it. So a repeat lapses when the two are numbered apart, even if a far page has that word too.
 - A rescan entry only names its leaves if the diagram can place all that the numbers jump over. For
   a whole gathering, its Folios start from that gathering's first leaf.
-- The rescan that takes the place of a first gathering's old loss inserts its new scans before the
-  first leaf, and its entry stays until **Sheets** is moved to them. A short first gathering that gets
-  a rescan anyway has the usual Folios, around it. If leaves come before the first **Sheets**, it's
-  they that are the first gathering.
+- If a short first gathering has an entry of its own, and its first leaf has a number above 1, the
+  Folios are "before" that number, and the new scans go in before that leaf. If leaves come before the
+  first **Sheets** and don't join it, it's they that are the first gathering.
 - The numbers that are out of order are the fewest without which the rest would rise. Among leaves
   with no numbers, a leaf's place is counted from the nearest number on either side. If catchwords
   take a leaf back from where its number put it, it stays there.
@@ -212,7 +211,13 @@ The brief left these open, and they were decided as follows.
   that's put down to spelling or judged "Nothing missing".
 - If a gathering's first leaves were skipped, **Sheets** can stay where it was typed. Once they fill
   that gap, the gathering starts with those that the one before has no room for. If they're inserted
-  before the gap is judged, or at the very start of the book, **Sheets** has to be moved to them.
+  before the gap is judged, **Sheets** has to be moved to them. It can stay on the first scan of a
+  gathering that was scanned backwards, too.
+- Leaves that are moved before the first **Sheets** join that gathering, as far as it has room. Leaves
+  that were typed or inserted there join it if they run on into it by catchword or by number, they all
+  fit, and it has no gap of its own. A gap at its end is its own, unless the next gathering is short.
+  - If the same **Sheets** is typed on them too, they only join if they all fit, and were either moved
+    there or inserted once the gathering had been judged to be short.
 - A leaf that joins on to both of its neighbors isn't moved to a gap that it happens to fit, unless
   it's among the leaves that are being moved from the end.
 - Leaves are at the end if they follow the last leaf that has words but no catchword on its back. If
@@ -336,11 +341,13 @@ be only tested. Three gaps are common to them.
 - **The rescan list has an entry for each standing verdict of "skipped", and no others.** Each names
   its own gap, and has that verdict's note and the words on either side. One for a missing back names
   that back's front instead, and inserts after it. The list's order, its leaf
-  numbers and its Folios are only tested. (reports.stet, review.stet)
+  numbers and its Folios are only tested, apart from the next rule. (reports.stet, review.stet)
+- **A short first gathering's entry is "before" its first number,** if that's above 1, and inserts its
+  new scans before that leaf. That the entry starts from the gathering's first leaf is only tested, and
+  so is which leaves join that gathering. (reports.stet)
 - **An entry inserts its new scans beside the gap's first scan in the typed list.** If a leaf on
   either side of the gap has been moved, they may have to be moved too. For a short gathering the
-  place is only a guess. When they go before its first leaf, and that they then follow the front
-  covers, is only tested. (reports.stet)
+  place is only a guess. That new first leaves follow the front covers is only tested. (reports.stet)
 - **A verdict stands while the reading order has its break, and lapses when that's gone.** This is only
   tested for a break that's shown by a gathering's count. For a break inside a leaf, the lapsing is
   only tested, and for a jump in the numbers, the standing is. (review.stet)

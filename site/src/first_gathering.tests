@@ -39,7 +39,23 @@ test "a leaf that a repair puts first joins the first gathering" {
   expect gathered(manuscript) == both_complete
 }
 
-test "so does one that was typed there, if it runs on by catchword or by number" {
+test "even if a catchword fails in it, but only as far as it has room" {
+  list = scanned("2*2 1 3 4 5*2 6 7 8.").replace("w3b|w4a", "w3b|xx")
+  var manuscript = typed_in(each(list, numbered(list)))
+  expect agree_to_all(edit manuscript) == ["Misplaced leaf", "Faulty catchword"]
+  manuscript = typed_in(scanned("3*2 4 5 6*1 7. 1 2"))
+  expect agree_to_all(edit manuscript) == ["Misplaced leaf"]
+  expect gathered(manuscript) == ["w1a ? ? ?", "w2a w3a w4a w5a", "w6a w7a"]
+}
+
+test "a whole book that was scanned backwards has its own gatherings" {
+  backwards = "8b.*2 8a 7b 7a 6b 6a 5b 5a 4b*2 4a 3b 3a 2b 2a 1b 1a"
+  var manuscript = typed_in(scanned(backwards, Habit.all[each(0..3)]))
+  expect agree_to_all(edit manuscript) == ["Scanned backwards"]
+  expect gathered(manuscript) == both_complete
+}
+
+test "a leaf that was typed there joins it too, if it runs on by catchword or by number" {
   notation = "1 2*2 3 4 5*2 6 7 8."
   list = each(scanned(notation), numbered(scanned(notation)), numbered(fronts_only(notation)))
   expect queue_for(list) == [] and gathered(typed_in(list)) == both_complete
@@ -48,6 +64,16 @@ test "so does one that was typed there, if it runs on by catchword or by number"
 test "but not if the gathering has a gap of its own" {
   list = scanned("1 2*2 3 5 6*2 7 8 9.")
   expect queue_for(each(list, numbered(list))) == ["Skipped leaf: between 006 and 007"]
+}
+
+test "nor if nothing joins it on, they don't all fit, or it has Sheets of its own" {
+  list = each(
+    fronts_only("1 2*2 3 4 5*2 6 7 8"),
+    scanned("1 2 3*2 4 5 6*2 7 8 9."),
+    scanned("1*2 2*2 3 4 5*2 6 7 8."),
+  )
+
+  expect gathered(typed_in(list)).size == 3
 }
 
 test "a skipped first leaf is asked for before the first number, and Sheets can stay"

@@ -1,10 +1,11 @@
 // Gatherings whose first leaves were skipped, so that Sheets was typed on a later one.
 import test_tabs { css }
+import ./breaks { Kind }
 import ./cataloger { add_scan, agree, cases, open_list, rescans }
 import ./gaps { Finding }
 import ./manuscript { Judgment, Manuscript }
 import ./notation { Habit, listed, whole, scanned }
-import ./review { review }
+import ./review { finding_of, review }
 
 test "a gathering's first leaf is counted in that gathering once it's rescanned" with test_tabs {
   tab = open_list(scanned("1*2 2 3 4 6*2 7 8 9*1 10."))
@@ -61,6 +62,9 @@ test "whichever leaves are skipped, once they're scanned the gatherings are the 
     Judgment { ruling: :settled(Finding { gap: case.first, verdict: :skipped }) }
   })
 
+  // If no entry asked for the book's first leaf, Sheets on it would start a gathering of its own.
+  is_asked_for = verdicts.any(it => finding_of(it)?.gap.kind == Kind.short_gathering)
+  if late.first() == "1" and not is_asked_for { inserted[0] = "1" }
   var manuscript = if how == :at_the_end {
     manuscript_of(ended(first_pass) + late, habit)
   } else {

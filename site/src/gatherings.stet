@@ -4,6 +4,7 @@ import ./breaks {
   Break, break_at_end, break_at_seam, break_in_leaf, break_on, jump_before, links_around,
 }
 import ./leaves { Leaf, Page, names_in, scans_are_named }
+import ./numbering { course_after }
 import ./scans { Sheets }
 import ./shortfall { Opening, share_out }
 
@@ -296,8 +297,8 @@ fn stretches(leaves: [Leaf], marks: Marks) -> List<Stretch> {
 // The number of sheets on each scan that starts a gathering, by the scan's name.
 type Marks = Map<Text, Sheets>
 
-// A mark may have been typed on a copy that has since been set aside, or just after a gap that has
-// since been filled.
+// A mark may have been typed on a copy that has since been set aside, or on a leaf that others have
+// since been put before.
 fn marks_in(book: Book, gaps: Set<Break>, judged: [Break]) -> Marks {
   var marks = Marks()
   for leaf in book.reading {
@@ -316,16 +317,98 @@ fn marks_in(book: Book, gaps: Set<Break>, judged: [Break]) -> Marks {
 
   as_scanned = List.filled_by(book.paired.size, at => gap_as_scanned(book.paired, at))
   former_gaps = judged + as_scanned.filter_map(gap => gap)
+  take_in_first_leaves(edit marks, book, gaps, former_gaps)
   for at, leaf in book.reading {
     if mark_of(leaf, marks) is none { continue }
-    for gap in former_gaps {
-      if gap.kind is not :between_leaves | :jump or not leaf.has_scan(gap.to) { continue }
-      from = book.reading.find_where(it => it.has_scan(gap.from)) else continue
-      take_in_new_leaves(edit marks, book.reading, gaps, from + 1, at)
+    for start in starts_of_new_leaves(book.reading, former_gaps, at) {
+      take_in_new_leaves(edit marks, book.reading, gaps, start, at)
     }
   }
 
   marks
+}
+
+// Where the leaves start that have been put before this one, to fill a gap or because they were
+// scanned backwards with it.
+fn starts_of_new_leaves(leaves: [Leaf], former_gaps: [Break], at: Size) -> List<Int> {
+  var starts = List<Int>()
+  for gap in former_gaps {
+    if gap.kind is not :between_leaves | :jump or not leaves[at].has_scan(gap.to) { continue }
+    starts.push((leaves.find_where(it => it.has_scan(gap.from)) else continue) + 1)
+  }
+
+  if leaves[at].is_turned {
+    starts.push((leaves[..at].find_last_where(it => not it.is_turned) else -1) + 1)
+  }
+
+  starts
+}
+
+// The first gathering starts with the leaves that were moved before its mark, as far as it has
+// room. Leaves that were typed there may not be part of it, so it takes them all or none.
+fn take_in_first_leaves(edit marks: Marks, book: Book, gaps: Set<Break>, former_gaps: [Break]) {
+  (leaves, all) = (book.reading, stretches(book.reading, marks))
+  [lead, own, ..] = all else return
+  if lead.is_marked and (lead.sheets != own.sheets or lead.room() <= 0) { return }
+  room = room_in(leaves, former_gaps, all[1..])
+  var first = own.start, left = room
+  while first > 0 and is_scanned_after(book, leaves[first - 1], leaves[own.start]) {
+    left -= 1 + Int(gap_before(leaves, first, gaps) is not none)
+    if left < 0 { break }
+    first -= 1
+  }
+
+  // A gap at its end is the next gathering's, if that's short.
+  is_next_full = all.size > 2 and room_in(leaves, former_gaps, all[2..]) <= room - own.room()
+  has_gap = (is_next_full and gap_before(leaves, own.end, gaps) is not none)
+    or List.filled_by(own.end - own.start, offset => own.start + offset).any(at => {
+      gap_inside(leaves, at, gaps) is not none
+        or (at > own.start and gap_before(leaves, at, gaps) is not none)
+    })
+
+  if not has_gap
+      and own.start <= room
+      and List.filled_by(first, at => at + 1).all(at => runs_on_into(leaves, at, gaps))
+      and (not lead.is_marked or first_short(leaves[..=own.start], former_gaps) == own.start) {
+    first = 0
+  }
+
+  // Leaves that have a mark of their own stay a gathering, unless they all join.
+  if first == 0 or not lead.is_marked { move_mark(edit marks, leaves, own.start, first) }
+}
+
+// The room in the first of these stretches, once the next has taken the new leaves at its end.
+fn room_in(leaves: [Leaf], former_gaps: [Break], all: [Stretch]) -> Int {
+  [own, next, ..] = all else return all[0].room()
+  start = starts_of_new_leaves(leaves, former_gaps, next.start).min() else next.start
+  new_leaves = next.start - max(start, own.start + 1)
+  if new_leaves <= 0 { return own.room() }
+  own.room() + room_in(leaves, former_gaps, all[1..]).clamp(0, new_leaves)
+}
+
+fn is_scanned_after(book: Book, leaf: Leaf, other: Leaf) -> Bool {
+  book.paired.last_where(it => it.name() == leaf.name() or it.name() == other.name())?.name()
+    == leaf.name()
+}
+
+fn runs_on_into(leaves: [Leaf], at: Size, gaps: Set<Break>) -> Bool {
+  is_checked = leaves[at - 1].link_to(leaves[at]) != :unchecked
+  (is_checked and gap_before(leaves, at, gaps) is none) or course_after(leaves, at - 1) == :run_on
+}
+
+// The leaf that a gathering started from when it was judged to be short. Any before it came later.
+fn first_short(leaves: [Leaf], judged: [Break]) -> Size? {
+  judged
+    .filter(gap => gap.kind == :short_gathering)
+    .filter_map(gap => leaves.find_where(leaf => leaf.has_scan(gap.from)))
+    .first()
+}
+
+fn move_mark(edit marks: Marks, leaves: [Leaf], from: Size, to: Size) {
+  if from == to { return }
+  sheets = mark_of(leaves[from], marks) else panic("a gathering starts there")
+  marks.retain((name, _) => not leaves[from].has_scan(name))
+  marks[leaves[to].name()] = sheets
 }
 
 // A catchword fails before this leaf, or its number is more than one after the last.
@@ -353,9 +436,7 @@ fn take_in_new_leaves(edit marks: Marks, leaves: [Leaf], gaps: Set<Break>, start
   }
 
   first = if is_same_gathering { earlier.start } else { end + room }
-  if not start <= first < end { return }
-  marks.retain((name, _) => not leaves[end].has_scan(name))
-  marks[leaves[first].name()] = own.sheets
+  if start <= first < end { move_mark(edit marks, leaves, end, first) }
 }
 
 // The scan that stands for a page that's set aside. Several fronts may open with the same word, and

@@ -109,7 +109,7 @@ pub fn Span.absent(self, leaves: [Leaf]) -> Int {
   max(1, high - low - elsewhere.size - (@last - @first))
 }
 
-fn course_after(leaves: [Leaf], at: Size) -> Course {
+pub fn course_after(leaves: [Leaf], at: Size) -> Course {
   claim (result == :jump) == jumps_after(leaves, at)
 
   (span_after(leaves, at) else return :silent).course(leaves)

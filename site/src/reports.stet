@@ -176,7 +176,9 @@ pub spec fn asks_for(entry: Rescan, review: Review, gap: Break) -> Bool {
     })
     and inserts_at(entry.insert_after, book.paired, gap, is_start)
     and (not is_start or any leaf in book.reading {
-      leaf.has_scan(gap.from) and leaf.folio() is some(folio) and entry.folios == "before {folio.typed}"
+      leaf.has_scan(gap.from)
+        and leaf.folio() is some(folio)
+        and entry.folios == "before {folio.typed}"
     })
 }
 
@@ -278,7 +280,7 @@ fn rescan_of(review: Review, gap: Break, note: Str) -> Rescan {
   }
 
   (before, after) = (page_named(leaves, gap.from).scan, page_named(leaves, gap.to).scan)
-  is_start = review.skipped_start == gap
+  is_start = starts_above_one(leaves, review.gatherings, gap)
   Rescan {
     kind: gap.kind.name,
     what: wanted(review, gap),

@@ -50,9 +50,7 @@ pub fn Case.advised(self) -> Ruling {
 
 // `book` has only the repairs that were accepted. The gatherings are those of the book as it would
 // be with the proposed repairs too, since a repeated or misplaced leaf would spoil their counts.
-// `positions` says where each judgment that's in force is among the manuscript's. `skipped_start`
-// is the first gathering's shortfall, if only the number on its first leaf keeps it from being an
-// old loss.
+// `positions` says where each judgment that's in force is among the manuscript's.
 pub data Review {
   book: Book,
   covers: List<Cover>,
@@ -60,7 +58,6 @@ pub data Review {
   queue: List<Case>,
   in_force: List<Judgment>,
   positions: List<Size>,
-  skipped_start: Break?,
 }
 
 pub fn review(manuscript: Manuscript) -> Review {
@@ -236,9 +233,8 @@ pub fn review(manuscript: Manuscript) -> Review {
   in_force = applied.filter(judgment => is_about(judgment, standing))
   positions = applied_at.filter(at => is_about(manuscript.judgments[at], standing))
   proof filtering_keeps_positions(applied, applied_at, manuscript.judgments, standing)
-  skipped_start = find_skipped_start(book, proposed, gatherings, shortfalls)
   covers = place_covers(manuscript.scans.all, book.reading)
-  Review { book, covers, gatherings, queue, in_force, positions, skipped_start }
+  Review { book, covers, gatherings, queue, in_force, positions }
 }
 
 // No verdict is proposed at a cover or a chart, and no step of a repair names one.
@@ -536,20 +532,6 @@ fn shortfalls_of(gatherings: [Gathering]) -> List<Break> {
 
     none
   })
-}
-
-// The rescan list needs this once the case has been judged, and has left the queue.
-fn find_skipped_start(
-  book: Book,
-  proposed: Book,
-  gatherings: [Gathering],
-  shortfalls: [Break],
-) -> Break? {
-  proved require every it in shortfalls { is_drawn(gatherings, it) and is_in(book.reading, it) }
-
-  gap = try shortfalls.first_where(it => starts_above_one(book.reading, gatherings, it))
-  course = course_at(book.reading, proposed.reading, gap)
-  if diagnose(book.reading, gatherings, gap, course) == :start_skipped { gap } else { none }
 }
 
 fn cases(

@@ -74,10 +74,10 @@ test "it outranks the sheets, but only in the case about the shortfall" {
     == ["Lost sheet: between 004 and 005", "{label}: in the gathering from 001 to 004"]
 }
 
-test "one that gets a rescan anyway has the usual Folios" {
+test "one that gets a rescan anyway has the same Folios" {
   list = with_folios(scanned(lacking_first), "2")
   expect queue_for(list) == ["Skipped or lost: in the gathering from 001 to 006"]
-  expect folios_for(list) == ["after 2"]
+  expect folios_for(list) == ["before 2"]
 }
 
 test "a later gathering is still an old loss" {
