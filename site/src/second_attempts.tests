@@ -1,7 +1,13 @@
 // Pages that were scanned again because the operator went back, where few words show it.
+import random
 import test_tabs { css }
 import ./advice { agree_to_all, queue_for, queue_of, typed_in }
 import ./cataloger { agree, cases, open_list, order }
+import ./focus { pages_of }
+import ./likely_books {
+  Foliation, TruePage, Typist, manuscript_of, sound_book, true_page, with_rare_words_at_jumps,
+  write_folios,
+}
 import ./notation { Habit, fronts_only, numbered, scanned, with_folios }
 import ./review { review }
 
@@ -34,4 +40,52 @@ test "numbered leaves that come straight again are repeats, though their backs a
 
 test "numbers that start again are no repeat, if the words differ" {
   expect queue_for(with_folios(fronts_only("1 2 3 4 5 6"), "1 2 3 1 2 3")) == []
+}
+
+fn expect_real_book(pages: [TruePage], sound: [TruePage]) {
+  var manuscript = manuscript_of(pages)
+  expect agree_to_all(edit manuscript).all(label => label == "Repeated leaf")
+  expect pages_of(review(manuscript).book.reading).map(it => true_page(pages, it.scan.name).number)
+    == sound.map(page => page.number)
+}
+
+test "wherever an opening is skipped, going back far enough gives the real book" (
+  seed: u32,
+  habit: Habit,
+  foliation: Foliation?,
+) {
+  var rng = random.new(seed)
+  var sound = sound_book(edit rng, Typist { habit })
+  if foliation is some(how) and how is not :as_scanned | :at_random {
+    write_folios(edit rng, edit sound, how)
+  }
+
+  // The slip is noticed after some leaf. If backs are bare, the last has no words to be a repeat
+  // by.
+  last = sound.size / 2 - Int(habit == :bare_backs)
+  skipped = rng.below(last - 1)
+  noticed = rng.between(skipped + 2, last)
+  again = max(2 * skipped - rng.below(5), 0)
+  pages = sound[..=2 * skipped] + sound[2 * skipped + 3..2 * noticed] + sound[again..]
+  expect_real_book(with_rare_words_at_jumps(pages), sound)
+}
+
+test "so does going back over numbered leaves, with one word on each front and none on the backs" (
+  seed: u32,
+  is_thrice: Bool,
+) {
+  var rng = random.new(seed)
+  var sound = sound_book(edit rng, Typist { habit: :bare_backs })
+  write_folios(edit rng, edit sound, :on_fronts)
+  for edit page in sound {
+    (page.scan.opening, page.scan.catchword) = (Text(page.scan.opening.cut(' ').0), "")
+  }
+
+  // It may go back from a front or from a back.
+  end = rng.between(2, sound.size)
+  start = end - 2 * rng.between(1, end / 2)
+  var pages = sound[..end].list()
+  for _ in 0..=Int(is_thrice) { pages.extend(sound[start..end]) }
+
+  expect_real_book(pages + sound[end..], sound)
 }
