@@ -17,7 +17,8 @@ It's written in Stet, whose pages are experimental. It has only been tried in Ch
 
 - **One opening word isn't enough for a repeat in a full gathering.** That's one with its sheets
   typed, just its number of leaves, and no failing catchword in it or at either end. There it takes
-  a page on which two or more opening words are the same, or neighbors with the same folio number. So
+  a page on which two or more opening words are the same, or leaves that come straight again with the
+  same folio numbers. So
   if one of its leaves was skipped and another was scanned twice, and each page is typed with one
   word and no number, both slips can go unseen. A run of repeats that starts or ends at a failing
   catchword may still take in such a gathering.
@@ -42,6 +43,12 @@ It's written in Stet, whose pages are experimental. It has only been tried in Ch
   in the order of scanning. Otherwise the first is a back by itself, and the others are paired as they
   come. A side a that's by itself just before the run is paired with its first back. Where a catchword
   in the run fails or is blank, each part gets its own repair.
+- **A first attempt is only found if it's all done again.** After a skipped opening, the operator has
+  to go back to its front or further, and scan on through everything that came after it. Two openings
+  that are skipped together take a catchword on the front. If the two scans of that front share just
+  one word and no number, a gathering whose sheets are typed has to have leaves too many, unless
+  **Sheets** was typed in the first attempt too. With no sheets, a skipped leaf can be taken for such a
+  repeat, if its neighbors open with one word and a catchword fits by chance as well.
 - **Sparse numbers show that leaves are absent, but not where.** The link at which a jump is put, and
   the leaves that are drawn as absent, are then guesses, so go by the rescan list's Folios. Every
   failing catchword between the two numbers gets a rescan, even one at an old loss. A skipped leaf
@@ -100,6 +107,7 @@ it is. Nothing can be judged or typed in until you agree to replace it.
 | What it sees | What it proposes |
 |-|-|
 | Pages whose words are on other scans too | Set the repeat aside, or keep it in place of the first |
+| A leaf whose front and back come again on two later leaves, as do the leaves after it, up to where the scanning went back | Set that first attempt aside |
 | Catchwords that would agree if leaves were turned, moved or exchanged | That repair, even if its breaks were judged before it came to light |
 | Leaves that are each back first, and whose catchwords agree from the far end | Turn them over, last leaf first, in one case |
 | A whole leaf that fits just one gap on both sides, even a gap that's been judged | Move it there, unless that move was declined |
@@ -156,7 +164,7 @@ for two backs that are typed alike.
 | A failing catchword where they jump, unless it's put down to spelling | A rescan, even for a whole sheet or gathering |
 | A jump with no such catchword | A rescan, at the last link between the two numbered scans that can't be checked |
 | The same, where every link could be checked | Nothing missing, just before the second leaf |
-| Neighboring leaves with the same number and the same words, even one | A repeat. If their backs have no words, the earlier is set aside |
+| A leaf or a run of leaves that comes straight again, each with the same number and the same words, even one | A repeat. If their backs have no words, the earlier is set aside |
 | A whole leaf whose number is out of order, and on no other leaf | Move it to where that number belongs, unless that leaves more flaws |
 
 - A gathering gets no second case for leaves that a jump accounts for. It does get one if it lacks
@@ -384,7 +392,7 @@ scans, of which 595 are covers and charts. None of it has been tried on a real m
 In site/src, the rules have no vars or views. They build on each other in this order: `words`,
 `scans`, `typed_list`, `leaves`, `covers`, `book`, `breaks`, `repairing` and `progress`, then
 `shortfall`, `gatherings`, `numbering`, `gaps`, `jumps` and `absences` for counts and losses, `repeats`,
-`extra_copies`, `numbered_copies`, `strays`, `backward_runs`, `latecomers`, `out_of_order` and `proposals` for repairs,
+`first_attempts`, `extra_copies`, `numbered_copies`, `strays`, `backward_runs`, `latecomers`, `out_of_order` and `proposals` for repairs,
 and `surplus`, `review` and `reports`. Some of their lemmas are in site/src/proofs. The state is in
 `desk`, and the page starts in `app`.
 

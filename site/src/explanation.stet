@@ -21,6 +21,7 @@ pub fn explain(review: Review, case: Case) -> Text {
 fn explain_repair(review: Review, proposal: Proposal) -> Text {
   repair = proposal.repair
   evidence = match repair.fault {
+    :repeated if proposal.is_by_number and has_several_numbers(review.book.reading, repair) => "The same words are on {listing(twins(review.book.reading, repair))}, with the same folio numbers."
     :repeated if proposal.is_by_number => "The same words are on {listing(twins(review.book.reading, repair))}, and the two leaves have "
       + "the same folio number, {folio_reworked(review.book.reading, repair)}."
     :repeated => "The same words are on {listing(twins(review.book.reading, repair))}."
@@ -37,6 +38,11 @@ fn explain_repair(review: Review, proposal: Proposal) -> Text {
   other = keeping_other_copies(review.book, repair) else return text
   spans = spans_set_aside(review.book.paired, other).join(" and ")
   "{text} Keeping this copy instead would set {spans} aside."
+}
+
+fn has_several_numbers(leaves: [Leaf], repair: Repair) -> Bool {
+  spares = leaves.filter(leaf => repair.steps.has(:set_aside(leaf.name())))
+  spares.any(leaf => leaf.number() != spares[0].number())
 }
 
 fn folio_reworked(leaves: [Leaf], repair: Repair) -> Text {

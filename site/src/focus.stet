@@ -37,13 +37,22 @@ pub fn twins(leaves: [Leaf], repair: Repair) -> List<Text> {
     is_copy = spares.any(spare => leaf.is_numbered_copy_of(leaves[spare]))
     for page in leaf.pages() {
       if (is_copy and not page.is_blank())
-          or spares.any(spare => is_scanned_again(leaves, spares, page, at, spare)) {
+          or spares.any(spare => is_scanned_again(leaves, spares, page, at, spare))
+          or spares.any(spare => is_back_of_next(leaves, page, at, spare)) {
         names.push(page.scan.name)
       }
     }
   }
 
   names
+}
+
+// Whether the spare has this page with the front of the leaf before, as when an opening is skipped.
+fn is_back_of_next(leaves: [Leaf], page: Page, at: Int, spare: Int) -> Bool {
+  at > spare + 1
+    and leaves[spare].last_page().has_words_of(page)
+    and leaves[spare].first_page().repeats(leaves[at - 1].first_page())
+    and not leaves[at - 1].has_words_of(page)
 }
 
 // The scans to point at in a diagram. There are none if it has absent leaves to point at instead.

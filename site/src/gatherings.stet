@@ -134,10 +134,10 @@ fn Stretch.room(self) -> Int { 2 * @sheets - (@end - @start) }
 
 fn Stretch.is_counted(self) -> Bool { @is_marked and @room() >= 0 }
 
-// The leaves of a gathering that has its sheets typed, and no failing catchword in it or at either
-// end. It has `extra` leaves more than those sheets can hold. If it has too many, an excused
-// catchword inside it doesn't hide that.
-pub data Count { start: Int, end: Int, extra: Int }
+// The leaves of a gathering that has its sheets typed. It has `extra` leaves more than those sheets
+// can hold, and `has_break` if a catchword fails in it or at either end. If it has too many, an
+// excused catchword inside it isn't such a break.
+pub data Count { start: Int, end: Int, extra: Int, has_break: Bool }
 
 // Counts the book as it stands, since the counts help to decide which repairs are proposed.
 pub fn count_leaves(
@@ -146,9 +146,12 @@ pub fn count_leaves(
   judged: [Break],
   excused: [Break],
 ) -> List<Count> {
-  stretches(book.reading, marks_in(book, gaps, judged))
-    .filter(it => it.is_marked and not has_failing_link(book.reading, it, excused))
-    .map(it => Count { start: it.start, end: it.end, extra: -it.room() })
+  stretches(book.reading, marks_in(book, gaps, judged)).filter(it => it.is_marked).map(it => Count {
+    start: it.start,
+    end: it.end,
+    extra: -it.room(),
+    has_break: has_failing_link(book.reading, it, excused),
+  })
 }
 
 fn has_failing_link(leaves: [Leaf], stretch: Stretch, excused: [Break]) -> Bool {
@@ -446,7 +449,7 @@ fn heir_of(book: Book, spare: Leaf, page: Page) -> Text? {
   own = leaves.find_where(leaf => leaf.name() == spare.name()) else panic("every leaf was paired")
   at = try List
     .filled_by(leaves.size, at => at)
-    .filter(at => leaves[at].has_twin_of(page) or is_copy(leaves[at], spare))
+    .filter(at => leaves[at].has_words_of(page) or is_copy(leaves[at], spare))
     .filter(at => book.set_aside.all(other => other.name() != leaves[at].name()))
     .min_by(at => (not is_copy(leaves[at], spare), (at - own).abs()))
 

@@ -1,26 +1,38 @@
-// Finds neighboring leaves that have the same number and the same words. One word is enough for
-// them, and they needn't be at a break.
+// Finds leaves that come straight again, singly or in a run, with the same numbers and the same
+// words. One word is enough for them, and they needn't be at a break.
 import ./leaves { Leaf }
 import ./repair { Candidate, Repair }
 import ./repeats { setting_aside }
 
-// `kept` is the position of the copy that stays.
-pub data Copies { spares: Candidate, kept: Int }
+// `kept` has the positions of the copies that stay.
+pub data Copies { spares: Candidate, kept: List<Int> }
 
 pub fn find_numbered_copies(leaves: [Leaf], declined: [Repair]) -> List<Copies> {
   claim every it in result { it.spares.undoes_spares(leaves) }
 
-  var found = List<Copies>(), start = 0
-  for end in 1..=leaves.size {
-    if end < leaves.size and leaves[end].is_numbered_copy_of(leaves[end - 1]) { continue }
-    if end - start > 1 and not leaves[start..end].any(leaf => was_kept(leaf, declined)) {
-      found.push(copies_among(leaves, start, end))
+  var found = List<Copies>(), last_with = Map<Int, Int>(), done = 0
+  for at, leaf in leaves {
+    number = leaf.number() else continue
+    start: Int = last_with.get(number) else at
+    last_with[number] = at
+    if not done <= start < at { continue }
+    (length, end) = (at - start, end_of_copies(leaves, start, at - start))
+    if end == at { continue }
+    done = end
+    if not leaves[start..end].any(it => was_kept(it, declined)) {
+      found.push(copies_among(leaves, start, end, length))
     }
-
-    start = end
   }
 
   found
+}
+
+// Where the last whole copy ends, of the run of this `length`.
+fn end_of_copies(leaves: [Leaf], start: Int, length: Int) -> Int {
+  var end = start + length
+  while end < leaves.size and leaves[end].is_numbered_copy_of(leaves[end - length]) { end += 1 }
+
+  end - (end - start) % length
 }
 
 // A repeat that was declined mustn't come back as the other copy's.
@@ -28,12 +40,14 @@ fn was_kept(leaf: Leaf, declined: [Repair]) -> Bool {
   declined.any(repair => repair.steps.has(:set_aside(leaf.name())))
 }
 
-// If the backs have no opening words, it may be an opening that was scanned twice, and then only
-// the last back is this leaf's own.
-fn copies_among(leaves: [Leaf], start: Int, end: Int) -> Copies {
-  if leaves[start].last_page().opening.is_blank() {
-    Copies { spares: setting_aside(leaves, start, end - 1), kept: end - 1 }
+// If the backs have no opening words, it may be openings that were scanned twice, and then only the
+// last copy has all its own backs.
+fn copies_among(leaves: [Leaf], start: Int, end: Int, length: Int) -> Copies {
+  (spares, kept) = if leaves[start + length - 1].last_page().opening.is_blank() {
+    (setting_aside(leaves, start, end - length), end - length)
   } else {
-    Copies { spares: setting_aside(leaves, start + 1, end), kept: start }
+    (setting_aside(leaves, start + length, end), start)
   }
+
+  Copies { spares, kept: List.filled_by(length, offset => kept + offset) }
 }

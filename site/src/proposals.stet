@@ -3,6 +3,7 @@ import ./backward_runs { find_backward_runs }
 import ./book { Book, Step, leaf_names_differ }
 import ./breaks { Break, break_at_seam, break_in_leaf, break_on, flaws_in, is_at }
 import ./extra_copies { find_extra_copies }
+import ./first_attempts { find_first_attempts }
 import ./gatherings { Count }
 import ./latecomers { find_latecomers, was_declined }
 import ./leaves { Leaf }
@@ -69,7 +70,7 @@ pub fn propose(
   }
 
   leaves = book.reading
-  repeats = find_repeats(leaves, counts)
+  repeats = find_repeats(leaves, counts) + find_first_attempts(leaves, counts)
   late = find_latecomers(leaves)
   fillers = choose_fillers(
     leaves,
@@ -105,6 +106,8 @@ pub fn propose(
   chosen.append(propose_by_number(book, declined, made, Set.of(chosen.flat_map(it => it.seams))))
   for count in counts {
     invariant every it in chosen { is_fit(book, it) }
+
+    if count.has_break { continue }
 
     // Another repair in the gathering may account for its extra leaves.
     if chosen.any(it => it.seams.any(seam => count.start <= seam <= count.end)) { continue }
@@ -170,10 +173,11 @@ fn proposing_numbered(book: Book, copies: Copies) -> Proposal? {
   claim if result is some(proposal) { is_fit(book, proposal) }
 
   var proposal = try proposing_copies(book, copies.spares)
-  if break_in_leaf(book.reading, copies.kept) is some(found) and found.kind == :seen_twice {
-    proposal.breaks.push(found)
-  }
+  seen_twice = copies.kept
+    .filter_map(at => break_in_leaf(book.reading, at))
+    .filter(found => found.kind == :seen_twice)
 
+  proposal.breaks.extend(seen_twice)
   proposal.is_by_number = true
   proposal
 }
@@ -188,18 +192,12 @@ fn proposing_stray(book: Book, stray: Stray) -> Proposal? {
   proposal
 }
 
-// Copies that only a count or a number shows have no break yet, so the first is given one.
 fn proposing_copies(book: Book, candidate: Candidate) -> Proposal? {
   proved require candidate.undoes_spares(book.reading)
   claim if result is some(proposal) { is_fit(book, proposal) }
 
   if not are_all_spare(book.reading, candidate.repair.steps) { return none }
-  var proposal = try proposing(book, candidate, none)
-  if proposal.breaks.is_empty() {
-    proposal.breaks.push(break_on(book.reading[candidate.reworked[0]], :seen_twice))
-  }
-
-  proposal
+  proposing(book, candidate, none)
 }
 
 // Tries the repair on the book, and returns none if it doesn't work.
@@ -218,13 +216,14 @@ fn proposing(
   proof leaf_names_differ(book)
   next = try repaired(book, candidate.repair)
   if not is_progress(book.reading, next.reading, fills is not none or is_by_number) { return none }
-  Proposal {
-    repair: candidate.repair,
-    breaks: candidate.breaks(book.reading),
-    seams: candidate.seams,
-    fills,
-    is_by_number,
+
+  // Copies that no catchword shows have no break yet, so the first is given one.
+  var breaks = candidate.breaks(book.reading)
+  if breaks.is_empty() and candidate.repair.fault == :repeated {
+    breaks.push(break_on(book.reading[candidate.reworked[0]], :seen_twice))
   }
+
+  Proposal { repair: candidate.repair, breaks, seams: candidate.seams, fills, is_by_number }
 }
 
 // Leaves that were scanned one after another may each go to a gap of their own, so fillers can

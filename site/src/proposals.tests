@@ -140,7 +140,8 @@ test "every repair that's found can be carried out, and mends as many breaks as 
   leaves = book.reading
   fillers = (find_latecomers(leaves) + find_fillers(leaves)).map(filler => filler.move)
   turns = find_backward_runs(leaves) + find_reversed(leaves)
-  for candidate in find_repeats(leaves) + turns + find_misplaced(leaves) + fillers {
+  repeats = find_repeats(leaves) + find_first_attempts(leaves, [])
+  for candidate in repeats + turns + find_misplaced(leaves) + fillers {
     next = book.after(candidate.repair.steps) else panic("a repair is unusable")
     repeated = candidate.breaks(leaves).count(it => it.kind == :seen_twice)
     expect failing_catchwords(book) - failing_catchwords(next)

@@ -121,7 +121,8 @@ fn end_by_counts(
 
 // In a gathering that has just its number of leaves, one opening word isn't enough for a repeat.
 pub fn is_needed(leaves: [Leaf], counts: [Count], at: Int) -> Bool {
-  counts.any(it => it.extra == 0 and it.start <= at < it.end) and not has_sure_twin(leaves, at)
+  counts.any(it => it.extra == 0 and not it.has_break and it.start <= at < it.end)
+    and not has_sure_twin(leaves, at)
 }
 
 pub fn has_sure_twin(leaves: [Leaf], at: Int) -> Bool {

@@ -29,6 +29,27 @@ test "so it is whichever words and numbers are typed, and however late it's noti
   expect agree_to_all(edit manuscript) == ["Repeated leaf"]
 }
 
+test "so it is wherever Sheets was typed, and however far the operator went back" {
+  notation = each(
+    "1a*2 2b 1 2 3 4 5*2 6 7 8.",
+    "1*2 2 3 4a 5b*2 4 5 6 7 8.",
+    "1*2 2 3 4a 5b*2 4 5*2 6 7 8.",
+    "1*2 2 3a 4b 5*2 3 4 5*2 6 7 8.",
+    "1*2 2 3 4 5a*2 6b 5*2 6 7 8.",
+    "1*2 2 3a 4b 1b 2 3 4 5*2 6 7 8.",
+  )
+
+  var manuscript = typed_in(scanned(notation, Habit.all[each(0..3)]))
+  expect agree_to_all(edit manuscript) == ["Repeated leaf"]
+  expect review(manuscript).gatherings.map(it => it.slots.count(slot => slot.scans().size == 2))
+    == [4, 4]
+}
+
+test "but one word that fits by chance doesn't make a skipped leaf a repeat" {
+  list = scanned("1*3 2 4 5 6.", :bare_backs).replace("w4a", "w2a").replace("w3a", "w6a")
+  expect queue_for(list) == ["Skipped leaf: between 004 and 005"]
+}
+
 test "numbered leaves that come straight again are repeats, though their backs are blank" {
   list = each(fronts_only("1 2 3 2 3 4"), scanned("1*2 2 3 4. 3 4.", :bare_backs))
   var manuscript = typed_in(numbered(list))
