@@ -34,9 +34,9 @@ It's written in Stet, whose pages are experimental. It has only been tried in Ch
 - **A missing back only shows by a failing catchword,** where the next back was scanned in its place
   and again in its own. So it goes unseen at the last leaf, unless fronts have catchwords. If they
   do, two fail, and there are two cases and two entries, which both go once the back is inserted.
-  - Bare backs can share a catchword by chance. So if the count or the numbers show that a whole leaf
-    is absent there, it's that leaf that's asked about, as it is if the front's catchword agrees.
-    With neither sheets nor numbers, a skipped leaf between two such backs is taken for a missing back.
+  - Backs can be alike by chance on either side of an absent leaf. So where the count or the numbers
+    show that one's absent, it takes several opening words on the backs, or a failing catchword on the
+    front. Where they show nothing either way, it takes one word. With less, it's an ordinary gap.
   - Once the back is inserted, a spare back that's bare stays in the order, and its front is asked for.
 - **It takes catchwords to show that leaves were scanned backwards.** Sides b, a, b, a are read that
   way if a back's catchword opens the front that was scanned before it, and fewer catchwords fail than
@@ -317,9 +317,9 @@ be only tested. Three gaps are common to them.
   instead, are only tested. It isn't proved that there's such a case, and there may be none if the
   gathering has another gap. (gaps.stet, review.stet)
 - **A back that's there twice doesn't hide a missing one.** At a break in or after a leaf whose back
-  has the same words as the next leaf's, the verdict that's proposed is a rescan. That leaves out a
-  break that's put down to spelling, a back with no opening words, and one that its front's catchword
-  calls for. Those are only tested, and so is the wording that names the two scans. (gaps.stet)
+  has the same words as the next leaf's, neither a full count nor numbers that run on lead to "Nothing
+  missing" or an old loss. Spelling, or a sheet that the count lacks, still can. That the missing back
+  is asked for instead, and that the case names the two scans, is only tested. (gaps.stet)
 - **Agreeing to a repeat never sets aside the only scan that has those words.** The reading order
   keeps a scan with the same catchword, and the same opening words as far as the shorter opening goes,
   unless the cataloger has set such a scan aside by hand. That holds whichever copy is kept, and

@@ -3,7 +3,7 @@ import json { Json }
 import ./breaks { Break, Kind }
 import ./gatherings { Gathering, Slot, drawn_in, drawn_scans_have_slots }
 import ./leaves { Leaf, Page, has_page }
-import ./numbering { Course, course_in }
+import ./numbering { Course }
 import ./words { look_alike }
 
 // A gap was `skipped` in scanning, was `lost` before the book was scanned, or is no gap at all.
@@ -111,13 +111,9 @@ pub fn diagnose(
   // Nor on a book's first leaves, if its numbers start above 1.
   claim if starts_above_one(leaves, gatherings, gap) { result.verdict != :lost }
 
-  // Nor on a back whose place is taken by one that's there twice, whatever the count and the
-  // numbers.
-  claim if leaf_with_next_back(leaves, gap) is some(at)
-      and not leaves[at].last_page().opening.is_blank()
-      and leaves[at].inner_link() != :agrees
-      and not is_misspelling(leaves, gap) {
-    result.verdict == :skipped
+  // A back that's there twice makes up the count and the numbers, so neither settles its break.
+  claim if leaf_with_next_back(leaves, gap) is not none {
+    result is not :no_room | :whole_gathering | :numbers_run_on
   }
 
   proof drawn_scans_have_slots(gatherings, gap.from)
@@ -139,7 +135,7 @@ pub fn diagnose(
     }
     :between_leaves => {
       if is_misspelling(leaves, gap) { return :spelling }
-      if front_without_back(leaves, gatherings, gap) is not none { return :back_skipped }
+      if front_without_back(leaves, gatherings, gap, course) is not none { return :back_skipped }
       if course == :jump { :numbers_jump } else { heeding(course, weigh_sheets(gatherings, gap)) }
     }
     :jump => if is_vouched_for(leaves, gap) { :passed_over } else { :numbers_jump }
@@ -166,20 +162,24 @@ pub fn leaf_with_next_back(leaves: [Leaf], gap: Break) -> Size? {
   if leaf.last_page().has_words_of(next.last_page()) { at } else { none }
 }
 
-// The front whose own back is taken to have no scan, for a gap after such a leaf. Backs may also be
-// alike by chance, so if that's likely and a whole leaf is absent there, it's that leaf's gap.
-pub fn front_without_back(leaves: [Leaf], gatherings: [Gathering], gap: Break) -> read Page? {
+// The front whose own back is taken to have no scan, for a gap after such a leaf. Backs can also be
+// alike by chance, on either side of an absent leaf. So the likelier it is that one's absent, the more
+// words it takes.
+pub fn front_without_back(leaves: [Leaf], gatherings: [Gathering], gap: Break, course: Course) -> read Page? {
   if gap.kind != :between_leaves { return none }
-  leaf = leaves[try leaf_with_next_back(leaves, gap)]
-  may_be_chance = leaf.last_page().is_bare() or leaf.inner_link() == :agrees
-  lacks_leaf = match course_in(leaves, gap) {
-    :jump => true
-    :run_on => false
-    :silent => gatherings.any(it => it.basis == :counted and it.slots.has(:missing(gap)))
+  at = try leaf_with_next_back(leaves, gap)
+  (leaf, back) = (leaves[at], leaves[at].last_page())
+  is_likely = not back.is_bare() and leaf.inner_link() != :agrees
+  is_sure = is_likely and (back.surely_repeats(leaves[at + 1].last_page()) or leaf.inner_link() == :differs)
+  is_taken = match course {
+    :run_on => true
+    :jump => is_sure
+    :silent if is_in_full(gatherings, gap.from) and is_in_full(gatherings, gap.to) => true
+    :silent if gatherings.any(it => it.basis == :counted and it.slots.has(:missing(gap))) => is_sure
+    :silent => is_likely
   }
 
-  if is_misspelling(leaves, gap) or (may_be_chance and lacks_leaf) { return none }
-  leaf.first_page()
+  if is_taken { leaf.first_page() } else { none }
 }
 
 // Whether the gap is the first gathering's shortfall, and the leaf that it starts from has a number
@@ -214,6 +214,10 @@ pub fn gathering_of(gatherings: [Gathering], scan: Str) -> read Gathering {
 
 fn is_complete(gathering: Gathering) -> Bool {
   gathering.basis == :counted and gathering.slots.all(slot => slot is :scanned(some(_), some(_)))
+}
+
+fn is_in_full(gatherings: [Gathering], scan: Str) -> Bool {
+  gatherings.first_where(it => it.holds(scan)) is some(gathering) and is_complete(gathering)
 }
 
 // A sheet falls out whole, but whoever turns the pages has no reason to skip just its two halves.

@@ -32,8 +32,9 @@ test "the missing back is asked for, and inserting it puts the book right" with 
 }
 
 test "neither a full count nor numbers that run on settle it" {
-  list = scanned(each(went_back_too_little, "1 2a 3b 3 4."), Habit.all[each(0..3)])
-  var manuscript = typed_in(each(list, numbered(list)))
+  habit = Habit.all[each(0..3)]
+  (counted, uncounted) = (scanned(went_back_too_little, habit), scanned("1 2a 3b 3 4.", habit))
+  var manuscript = typed_in(each(counted, numbered(counted), numbered(uncounted)))
   expect agree_to_all(edit manuscript).all(label => label == "Skipped side")
   entries = rescan_list(review(manuscript))
   expect not entries.is_empty()
@@ -77,9 +78,19 @@ test "wherever that happens, nothing is given up, and the rescan completes the b
   expect rescan_list(mended) == []
 }
 
-test "a skipped leaf is still asked for, if the bare backs beside it share a catchword by chance" {
-  list = scanned("1*2 2 4 5*2 6 7 8.", :bare_backs).replace("w3a", "w5a")
+test "with neither, it takes opening words on the backs" {
+  expect queue_for(scanned("1 2a 3b 3 4.", :backs_only)) == ["Skipped side: between 004 and 005"]
+  expect queue_for(scanned("1 2a 3b 3 4.", :bare_backs)) == ["Skipped or lost: between 004 and 005"]
+}
+
+test "where a whole leaf is absent, it takes several, since one may be the same by chance" {
+  list = scanned("1*2 2 4 5*2 6 7 8.", each(Habit.backs_only, :bare_backs))
+    .replace("w3a", "w5a")
+    .replace("w2b", "w4b")
+
   expect queue_for(each(list, numbered(list))) == ["Skipped leaf: between 004 and 005"]
+  expect queue_for(scanned("1*3 2a 4b 4 5 6.", :backs_only).replace("w4b", "w4b and on"))
+    == ["Skipped side: between 004 and 005"]
 }
 
 test "a catchword that's put down to spelling stays so" {

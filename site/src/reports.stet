@@ -6,10 +6,10 @@ import ./book { no_leaf_has_a_cover }
 import ./breaks { Break, Kind }
 import ./covers { Cover, covers_at, no_covers_add_nothing, with_covers }
 import ./explanation { numbered }
-import ./gaps { Verdict, front_without_back, page_named, starts_above_one }
+import ./gaps { Verdict, front_without_back, is_misspelling, page_named, starts_above_one }
 import ./leaves { Leaf, Page, has_page, scans_of }
 import ./manuscript { Judgment }
-import ./numbering { folios_around, folios_before }
+import ./numbering { course_in, folios_around, folios_before }
 import ./review { Review, finding_of }
 import ./scans { Scan, ScanList }
 import ./wording { describe_ruling, place_of }
@@ -153,7 +153,7 @@ table gap_remark(kind: Kind, verdict: Verdict) -> Str {
 // there. If the gap is after a front that has the next leaf's back, it asks for that front's own.
 pub spec fn asks_for(entry: Rescan, review: Review, gap: Break) -> Bool {
   book = review.book
-  if front_without_back(book.reading, review.gatherings, gap) is some(front) {
+  if front_to_rescan(review, gap) is some(front) {
     return entry.place == "after {front.scan.name}"
       and entry.starts_with == front.scan.catchword
       and entry.insert_after == front.scan.name
@@ -275,9 +275,7 @@ fn rescan_of(review: Review, gap: Break, note: Str) -> Rescan {
   claim asks_for(result, review, gap) and result.note == note
 
   leaves = review.book.reading
-  if front_without_back(leaves, review.gatherings, gap) is some(front) {
-    return rescan_of_back(leaves, front.scan, note)
-  }
+  if front_to_rescan(review, gap) is some(front) { return rescan_of_back(leaves, front.scan, note) }
 
   (before, after) = (page_named(leaves, gap.from).scan, page_named(leaves, gap.to).scan)
   is_start = starts_above_one(leaves, review.gatherings, gap)
@@ -299,6 +297,12 @@ fn rescan_of(review: Review, gap: Break, note: Str) -> Rescan {
     folios: if is_start { folios_before(leaves, gap) } else { folios_around(leaves, gap) },
     insert_after: place_in_list(review.book.paired, gap, is_start),
   }
+}
+
+fn front_to_rescan(review: Review, gap: Break) -> read Page? {
+  leaves = review.book.reading
+  if is_misspelling(leaves, gap) { return none }
+  front_without_back(leaves, review.gatherings, gap, course_in(leaves, gap))
 }
 
 fn rescan_of_back(leaves: [Leaf], front: Scan, note: Str) -> Rescan {
