@@ -8,7 +8,9 @@ import ./focus { pages_of }
 import ./likely_books {
   Foliation, Typist, manuscript_of, sound_book, true_page, with_rare_words_at_jumps, write_folios,
 }
+import ./manuscript { Judgment }
 import ./notation { Habit, numbered, scanned, written }
+import ./repair { Repair }
 import ./review { finding_of, review }
 
 const four_backwards = "1*3 5b 5a 4b 4a 3b 3a 2b 2a 6."
@@ -32,6 +34,14 @@ test "so it is whichever words and numbers are typed, and two leaves are enough"
   var manuscript = typed_in(each(list, numbered(list)))
   met = agree_to_all(edit manuscript)
   expect order_of(manuscript) == expected and met == ["Scanned backwards"]
+}
+
+test "work that was saved while such a run was torn apart opens, and can be put right" {
+  var manuscript = typed_in(scanned(four_backwards, :backs_only))
+  torn = Repair { fault: :misplaced, steps: [:move("004", "004", "010")] }
+  manuscript.judgments.push(Judgment { ruling: :accepted(torn) })
+  _ = agree_to_all(edit manuscript)
+  expect order_of(manuscript) == "001 002 010 009 008 007 006 005 004 003 011 012"
 }
 
 test "leaves between two missing sides weren't scanned backwards" {

@@ -103,7 +103,8 @@ pub fn propose(
     chosen.push(proposal)
   }
 
-  chosen.append(propose_by_number(book, declined, made, Set.of(chosen.flat_map(it => it.seams))))
+  cut = Set.of(chosen.flat_map(it => it.seams))
+  chosen.append(propose_by_number(book, declined, made, cut, spares))
   for count in counts {
     invariant every it in chosen { is_fit(book, it) }
 
@@ -148,12 +149,16 @@ fn propose_by_number(
   declined: [Repair],
   made: [Repair],
   take taken: Set<Int>,
+  spares: [Step],
 ) -> List<Proposal> {
   claim every proposal in result { is_fit(book, proposal) }
 
   var chosen = List<Proposal>()
   for copies in find_numbered_copies(book.reading, declined) {
     if copies.spares.seams.any(seam => taken.has(seam)) { continue }
+
+    // The run that would stay may itself be proposed as a repeat.
+    if not are_all_spare(book.reading, spares + copies.spares.repair.steps) { continue }
     chosen.push(proposing_numbered(book, copies) else continue)
     for seam in copies.spares.seams { taken.add(seam) }
   }

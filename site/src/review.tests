@@ -209,6 +209,28 @@ test "so it does however the leaves are numbered" (
   expect_queue_to_empty(manuscript_of(pages), choices)
 }
 
+test "so it does when stretches are scanned backwards, or skipped and scanned again" (
+  seed: u32,
+  typist: Typist,
+  foliation: Foliation?,
+  choices: List<Choice>,
+) {
+  var rng = random.new(seed)
+  var pages = spoiled_book(edit rng, typist)
+  for _ in 0..2 {
+    start = rng.below(pages.size)
+    end = min(start + rng.between(1, 8), pages.size)
+    pages = if rng.chance(0.5) {
+      pages[..start] + pages[start..end].reversed() + pages[end..]
+    } else {
+      pages[..start] + pages[min(start + 2, end)..end] + pages[max(start + rng.between(-2, 1), 0)..]
+    }
+  }
+
+  if foliation is some(how) { write_folios(edit rng, edit pages, how) }
+  expect_queue_to_empty(manuscript_of(pages), choices)
+}
+
 test "even in a jumbled list" (
   pages: List<(Small, Bool, Bool, Small?)>,
   numbers: List<(Small, Small)?>,

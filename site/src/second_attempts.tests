@@ -4,6 +4,7 @@ import test_tabs { css }
 import ./advice { agree_to_all, queue_for, queue_of, typed_in }
 import ./cataloger { agree, cases, open_list, order }
 import ./focus { pages_of }
+import ./gaps { page_named }
 import ./likely_books {
   Foliation, TruePage, Typist, manuscript_of, sound_book, true_page, with_rare_words_at_jumps,
   write_folios,
@@ -57,6 +58,17 @@ test "numbered leaves that come straight again are repeats, though their backs a
   book = review(manuscript).book
   expect book.reading.map(leaf => leaf.first.scan.opening) == ["w1a", "w2a", "w3a", "w4a"]
   expect book.set_aside.size == 2
+}
+
+test "two scans of a run aren't both proposed as repeats" {
+  list = numbered(scanned("1a 4b 5 6a 3 4 5 6a 3 4 5 6."))
+    .replace("w5a|w5b", "|")
+    .replace("w4b|w5a", "|w6a")
+    .replace("a|w6a|", "a||")
+
+  checked = review(typed_in(list))
+  drawn = checked.gatherings.flat_map(it => it.slots).flat_map(slot => slot.scans())
+  expect drawn.any(scan => page_named(checked.book.reading, scan).scan.opening == "w3a")
 }
 
 test "numbers that start again are no repeat, if the words differ" {
