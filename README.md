@@ -39,10 +39,11 @@ It's written in Stet, whose pages are experimental. It has only been tried in Ch
     front. Where they show nothing either way, it takes one word. With less, it's an ordinary gap.
   - Once the back is inserted, a spare back that's bare stays in the order, and its front is asked for.
 - **It takes catchwords to show that leaves were scanned backwards.** Sides b, a, b, a are read that
-  way if a back's catchword opens the front that was scanned before it, and fewer catchwords fail than
-  in the order of scanning. Otherwise the first is a back by itself, and the others are paired as they
-  come. A side a that's by itself just before the run is paired with its first back. Where a catchword
-  in the run fails or is blank, each part gets its own repair.
+  way if a back's catchword opens the front that was scanned before it, or the first one's opens the
+  front after them all, and if fewer catchwords fail than in the order of scanning. Otherwise the first
+  is a back by itself, and the others are paired as they come. A side a that's by itself just before
+  the run is paired with its first back. Where a catchword in the run fails or is blank, each part gets
+  its own repair.
 - **A first attempt is only found if it's all done again.** After a skipped opening, the operator has
   to go back to its front or further, and scan on through everything that came after it. Two openings
   that are skipped together take a catchword on the front. If the two scans of that front share just

@@ -49,6 +49,13 @@ test "leaves between two missing sides weren't scanned backwards" {
     == ["Skipped side: the front of 005", "Skipped side: the back of 008"]
 }
 
+test "two leaves are put right with no catchword between them, if the first leads on" {
+  list = scanned("1*3 2 4b 4a 3b. 3a 5 6.", each(Habit.backs_only, :bare_backs))
+  var manuscript = typed_in(list)
+  _ = agree_to_all(edit manuscript)
+  expect order_of(manuscript) == "001 002 003 004 008 007 006 005 009 010 011 012"
+}
+
 fn paired(list: Str) -> Text { written(Book(typed_in(list).scans).paired) }
 
 test "a run stays whole with another slip in it" {

@@ -282,11 +282,13 @@ fn scanned_backwards(pages: [Page]) -> Int {
     join = back.link_to(pages[end - 3])
     saved += Int(back.link_to(front) == :differs) - Int(join == :differs)
     is_joined = is_joined or join == :agrees
-    if not is_joined { continue }
+    next = pages.get(end)
+    leads_on = next is some(page) and page.scan.side == :recto and pages[0].leads_to(page)
+    if not is_joined and not leads_on { continue }
 
     // A run that no back follows leaves no side by itself, so it wins a tie. If a back does follow,
     // this front may rather be where the text goes on after the run.
-    if pages.get(end)?.scan.side != Side.verso {
+    if next?.scan.side != Side.verso {
       merit = saved + Int(pages[0].link_to(pages[1]) == :differs)
       if merit >= max(best.0, 1) { best = (merit, end) }
     } else {
