@@ -15,13 +15,12 @@ It's written in Stet, whose pages are experimental. It has only been tried in Ch
 
 ## Limits
 
-- **One opening word isn't enough for a repeat in a full gathering.** That's one with its sheets
-  typed, just its number of leaves, and no failing catchword in it or at either end. There it takes
-  a page on which two or more opening words are the same, or leaves that come straight again with the
-  same folio numbers. So
-  if one of its leaves was skipped and another was scanned twice, and each page is typed with one
-  word and no number, both slips can go unseen. A run of repeats that starts or ends at a failing
-  catchword may still take in such a gathering.
+- **One opening word isn't enough for a repeat in a full gathering.** That's one with its sheets typed,
+  just its number of leaves, and no failing catchword in it or at either end. There it takes a page on
+  which two or more opening words are the same, or leaves that come straight again with the same folio
+  numbers. So if one of its leaves was skipped and another was scanned twice, and each page is typed
+  with one word and no number, both slips can go unseen. A run of repeats that starts or ends at a
+  failing catchword may still take in such a gathering.
 - **Elsewhere one word is enough for neighboring leaves,** so two real ones that are typed as just
   قال can be proposed as a repeat, unless they have different numbers.
 - **"Keep this copy instead" goes by nearness.** It replaces a leaf that's typed like the copy and has
@@ -254,7 +253,7 @@ be only tested. Three gaps are common to them.
 
 - The rules go by what was typed, and by how the scans were paired into leaves. They don't promise
   that the order is the real book's, or that every missing leaf is found. REVIEWS.md has lists on
-  which the page goes wrong.
+  which the page goes wrong, and says which have been put right.
 - A break counts as judged once it has a verdict, even if its words or numbers are corrected later.
 - That the page never stops with an internal error is only tested.
 
@@ -317,10 +316,10 @@ be only tested. Three gaps are common to them.
   from has a number above 1. That this is the gathering's first leaf, and that a rescan is proposed
   instead, are only tested. It isn't proved that there's such a case, and there may be none if the
   gathering has another gap. (gaps.stet, review.stet)
-- **A back that's there twice doesn't hide a missing one.** At a break in or after a leaf whose back
-  has the same words as the next leaf's, neither a full count nor numbers that run on lead to "Nothing
-  missing" or an old loss. Spelling, or a sheet that the count lacks, still can. That the missing back
-  is asked for instead, and that the case names the two scans, is only tested. (gaps.stet)
+- **A back that's there twice doesn't hide a missing one.** Where a catchword fails in or after a leaf
+  whose back has the same words as the next leaf's, neither a full count nor numbers that run on lead
+  to "Nothing missing" or an old loss. Spelling, or a sheet that the count lacks, still can. Finding
+  such a leaf, asking for its back and naming the two scans are only tested. (gaps.stet)
 - **Agreeing to a repeat never sets aside the only scan that has those words.** The reading order
   keeps a scan with the same catchword, and the same opening words as far as the shorter opening goes,
   unless the cataloger has set such a scan aside by hand. That holds whichever copy is kept, and
@@ -349,11 +348,11 @@ be only tested. Three gaps are common to them.
 
 - **The rescan list has an entry for each standing verdict of "skipped", and no others.** Each names
   its own gap, and has that verdict's note and the words on either side. One for a missing back names
-  that back's front instead, and inserts after it. The list's order, its leaf
-  numbers and its Folios are only tested, apart from the next rule. (reports.stet, review.stet)
+  that back's front instead, and inserts after it. The list's order, its leaf numbers and its Folios
+  are only tested, apart from the next rule. (reports.stet, review.stet)
 - **A short first gathering's entry is "before" its first number,** if that's above 1, and inserts its
-  new scans before that leaf. That the entry starts from the gathering's first leaf is only tested, and
-  so is which leaves join that gathering. (reports.stet)
+  new scans before that leaf. That's proved of the leaf that the entry starts from. That this is the
+  gathering's first, and which leaves join that gathering, are only tested. (reports.stet)
 - **An entry inserts its new scans beside the gap's first scan in the typed list.** If a leaf on
   either side of the gap has been moved, they may have to be moved too. For a short gathering the
   place is only a guess. That new first leaves follow the front covers is only tested. (reports.stet)
@@ -374,10 +373,11 @@ the other follows a yes. (app.stet)
 The rest is only tested: which repair or verdict is proposed, where absent leaves are drawn, the CSV
 files, saving, undo, and all that's on the screen. Generated tests check that any one repeated,
 reversed or misplaced leaf in a sound book is put right, and that following the advice empties the
-queue for a jumbled list. They also stop the scans at any leaf, put any leaves at the end in any
-order, add or copy leaves in a gathering, cut the last one short, shuffle the inner leaves, skip a
-gathering's first leaves, skip any opening that a catchword or a mark would show, and compare
-repeats with and without the backs' opening words.
+queue for a jumbled list. They also stop the scans at any leaf, put any leaves at the end in any order,
+add or copy leaves in a gathering, cut the last one short, shuffle the inner leaves, skip a gathering's
+first leaves, scan any run backwards, go back too little or far enough after a skipped opening, keep
+the other copy of a repeat, skip any opening that a catchword or a mark would show, and compare repeats
+with and without the backs' opening words.
 
 Others make up books in which four words open many pages and some cells are blank, and scan them
 with slips of ten kinds. A sound book has no cases. Where openings have a second word, the advice
@@ -390,12 +390,12 @@ scans, of which 595 are covers and charts. None of it has been tried on a real m
 
 ## The code
 
-In site/src, the rules have no vars or views. They build on each other in this order: `words`,
-`scans`, `typed_list`, `leaves`, `covers`, `book`, `breaks`, `repairing` and `progress`, then
-`shortfall`, `gatherings`, `numbering`, `gaps`, `jumps` and `absences` for counts and losses, `repeats`,
-`first_attempts`, `extra_copies`, `numbered_copies`, `strays`, `backward_runs`, `latecomers`, `out_of_order` and `proposals` for repairs,
-and `surplus`, `review` and `reports`. Some of their lemmas are in site/src/proofs. The state is in
-`desk`, and the page starts in `app`.
+In site/src, the rules have no vars or views. They build on each other in this order: `words`, `scans`,
+`typed_list`, `leaves`, `covers`, `book`, `breaks`, `repairing` and `progress`, then `shortfall`,
+`gatherings`, `numbering`, `gaps`, `jumps` and `absences` for counts and losses, `repeats`,
+`first_attempts`, `extra_copies`, `numbered_copies`, `strays`, `backward_runs`, `latecomers`,
+`out_of_order` and `proposals` for repairs, and `surplus`, `review` and `reports`. Some of their lemmas
+are in site/src/proofs. The state is in `desk`, and the page starts in `app`.
 
 It uses Stet's look, data_table, CodeField, uploads, undo, icons, dialog, tabs, menus, combobox,
 tooltips and shortcuts. These parts might have fitted, and were left.

@@ -1,5 +1,9 @@
 # Reviews
 
+These are as they were written. Bugs 1 and 2 of the first review have since been put right, as have
+bugs 1, 3 and 4 of the second, and the Folios that pointed away from a skipped first leaf. A book
+that's listed twice is now caught if it's numbered. The other bugs are still open.
+
 ## 2027-01-09, at 99a9141
 
 Four bugs were found, and each was seen on the page in Chromium.

@@ -163,14 +163,20 @@ pub fn leaf_with_next_back(leaves: [Leaf], gap: Break) -> Size? {
 }
 
 // The front whose own back is taken to have no scan, for a gap after such a leaf. Backs can also be
-// alike by chance, on either side of an absent leaf. So the likelier it is that one's absent, the more
-// words it takes.
-pub fn front_without_back(leaves: [Leaf], gatherings: [Gathering], gap: Break, course: Course) -> read Page? {
+// alike by chance, on either side of an absent leaf. So the likelier it is that one's absent, the
+// more words it takes.
+pub fn front_without_back(
+  leaves: [Leaf],
+  gatherings: [Gathering],
+  gap: Break,
+  course: Course,
+) -> read Page? {
   if gap.kind != :between_leaves { return none }
   at = try leaf_with_next_back(leaves, gap)
   (leaf, back) = (leaves[at], leaves[at].last_page())
   is_likely = not back.is_bare() and leaf.inner_link() != :agrees
-  is_sure = is_likely and (back.surely_repeats(leaves[at + 1].last_page()) or leaf.inner_link() == :differs)
+  is_sure =
+    is_likely and (back.surely_repeats(leaves[at + 1].last_page()) or leaf.inner_link() == :differs)
   is_taken = match course {
     :run_on => true
     :jump => is_sure
