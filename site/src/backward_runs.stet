@@ -1,7 +1,7 @@
 // Finds runs of leaves that were scanned from the wrong end, so that each is back first and follows
 // the one that it should lead to.
 import ./book { Step }
-import ./breaks { flaw_of }
+import ./breaks { flaw_of, is_back_first }
 import ./leaves { Leaf }
 import ./repair { Candidate, Repair }
 import ./words { Match }
@@ -12,7 +12,12 @@ pub fn find_backward_runs(leaves: [Leaf]) -> List<Candidate> {
   var found = List<Candidate>(), start = 0
   for end in 1..=leaves.size {
     if end < leaves.size and reads_backwards(leaves[end - 1], leaves[end]) { continue }
-    if end - start > 1 { found.push(turning_run(leaves, start, end)) }
+    if end - start > 1 {
+      // As for one leaf, side letters in the wrong order are reason enough.
+      run = turning_run(leaves, start, end)
+      if run.breaks_mended(leaves) > 0 or is_back_first(leaves[start]) { found.push(run) }
+    }
+
     start = end
   }
 

@@ -56,6 +56,11 @@ test "two leaves are put right with no catchword between them, if the first lead
   expect order_of(manuscript) == "001 002 003 004 008 007 006 005 009 010 011 012"
 }
 
+test "sides that are typed a and b are only a run if turning it mends something" {
+  list = "1|a|one\n2|b|two|in\n3|a|in|then\n4|b|in\n5|a|then|in\n6|b|then\n7|a|said"
+  expect find_backward_runs(Book(typed_in(list).scans).reading) == []
+}
+
 fn paired(list: Str) -> Text { written(Book(typed_in(list).scans).paired) }
 
 test "a run stays whole with another slip in it" {
