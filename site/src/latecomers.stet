@@ -17,8 +17,9 @@ pub fn find_latecomers(leaves: [Leaf]) -> List<Filler> {
 
   readings = ends_of_text(leaves).map(at => (at, chains_after(leaves, at)))
   (end, chains) = readings.max_by(it => it.1.sum(chain => chain.leaves.size)) else return []
-  chains.filter(chain => chain.leaves.size > 1).map(chain => {
+  chains.filter(chain => chain.leaves.size > 1).filter_map(chain => {
     move = moving_in(leaves, chain, end)
+    if move.breaks(leaves).size < move.new_links.count(it => it == :differs) { return none }
     Filler { gap: chain.gap, leaves: chain.leaves, is_joined: false, move }
   })
 }

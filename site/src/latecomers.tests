@@ -5,8 +5,10 @@ import ./book { Book, Step }
 import ./breaks { Kind }
 import ./cataloger { add_scan, agree, cases, open_list, order, rescans }
 import ./gaps { Finding, Verdict }
+import ./likely_books { Typist, manuscript_of, spoiled_book }
 import ./manuscript { Judgment, Manuscript }
 import ./notation { Habit, listed, scanned, typed, whole }
+import ./progress { is_progress }
 import ./repair { Repair }
 import ./reports { rescan_list }
 import ./review { review }
@@ -279,4 +281,14 @@ test "leaves that fit two gaps, or fit on one side, or are in the text, aren't m
 test "a leaf that fits on one side doesn't keep others from their gap" {
   expect moves_for(scanned("1 4 5 8 9. 3 2 6"))
     == [[:move("013", "013", "001"), :move("011", "011", "013")]]
+}
+
+test "late leaves that fit a gap by chance aren't moved, if more catchwords would then fail" {
+  var rng = random.new(3251899271)
+  pages = spoiled_book(edit rng, Typist { habit: :every_page, is_terse: true })
+  book = Book(manuscript_of(pages).scans)
+  for filler in find_latecomers(book.reading) {
+    next = book.after(filler.move.repair.steps) else panic("a repair is unusable")
+    expect is_progress(book.reading, next.reading, true)
+  }
 }
