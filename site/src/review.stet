@@ -211,6 +211,7 @@ pub fn review(manuscript: Manuscript) -> Review {
 
   // A jump that the proposed repairs would shift or take away waits for them.
   lasting = own_breaks(jumps_left).filter(found => jumps.has(found))
+  prove if proposals.is_empty() { jumps.all(found => lasting.has(found)) }
   proof own_breaks_are_in_the_book(proposed.reading, jumps_left)
   proof own_breaks_are_in_the_book(book.reading, find_jumps(book.reading))
   miscounts =
@@ -218,6 +219,10 @@ pub fn review(manuscript: Manuscript) -> Review {
   unjudged = open + miscounts
   prove if unjudged.is_empty() and proposals.is_empty() {
     are_surpluses_judged(gatherings, manuscript.judgments)
+  }
+
+  prove if unjudged.is_empty() and proposals.is_empty() {
+    every found in jumps { verdict_on(manuscript.judgments, found) is not none }
   }
 
   prove if unjudged.is_empty() and proposals.is_empty() {
