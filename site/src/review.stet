@@ -233,6 +233,7 @@ pub fn review(manuscript: Manuscript) -> Review {
 
   queue = cases(book, proposed, gatherings, proposals, unjudged)
   prove proposals.is_empty() or queue.any(case => case.advice is :repair(_))
+  prove unjudged.is_empty() or queue.any(case => case.covers(unjudged[0]))
   prove if queue.is_empty() { unjudged.is_empty() and proposals.is_empty() }
   standing = breaks + shortfalls + surpluses + jumps
   in_force = applied.filter(judgment => is_about(judgment, standing))
