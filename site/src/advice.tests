@@ -1,15 +1,21 @@
 // What the page would advise for a typed list, for tests that needn't open it.
+import ./book { Book }
 import ./focus { pages_of }
 import ./manuscript { Judgment, Manuscript }
 import ./review { review }
+import ./scans { ScanList }
 import ./typed_list { read_list }
 import ./wording { label_of, subject_of }
 
-pub fn typed_in(list: Str) -> Manuscript {
+pub fn scans_in(list: Str) -> ScanList {
   read = read_list(list)
   if not read.bad_lines.is_empty() { panic("the list is wrong") }
-  Manuscript { title: "", scans: read.scans }
+  read.scans
 }
+
+pub fn book_of(list: Str) -> Book { Book(scans_in(list)) }
+
+pub fn typed_in(list: Str) -> Manuscript { Manuscript { title: "", scans: scans_in(list) } }
 
 // Each case, as in "Skipped leaf: between 004 and 005".
 pub fn queue_of(manuscript: Manuscript) -> List<Text> {

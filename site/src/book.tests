@@ -1,6 +1,7 @@
-import ./notation { listed, written }
+import ./advice { book_of }
+import ./notation { wordy, written }
 
-fn four_leaves() -> Book { Book(listed("1a 1b 2a 2b 3a 3b 4a")) }
+fn four_leaves() -> Book { book_of(wordy("1 2 3 4a")) }
 
 fn reading_after(steps: [Step]) -> Text? { written((try four_leaves().after(steps)).reading) }
 

@@ -1,10 +1,11 @@
 // Gatherings whose first leaves were skipped, so that Sheets was typed on a later one.
 import test_tabs { css }
+import ./advice { scans_in }
 import ./breaks { Kind }
 import ./cataloger { add_scan, agree, cases, open_list, rescans }
 import ./gaps { Finding }
 import ./manuscript { Judgment, Manuscript }
-import ./notation { Habit, listed, whole, scanned }
+import ./notation { Habit, scanned, wordy }
 import ./review { finding_of, review }
 
 test "a gathering's first leaf is counted in that gathering once it's rescanned" with test_tabs {
@@ -32,7 +33,7 @@ type Few = Int where 1 <= it <= 3
 type Return = inserted | inserted_with_sheets | at_the_end
 
 fn manuscript_of(leaves: [Text], habit: Habit, judgments: [Judgment] = []) -> Manuscript {
-  Manuscript { title: "", scans: listed(whole(leaves.join(" ")), habit), judgments }
+  Manuscript { title: "", scans: scans_in(wordy(leaves.join(" "), habit)), judgments }
 }
 
 // Each gathering has some sheets, and any of its leaves but the last may be skipped.

@@ -1,7 +1,8 @@
+import ./advice { book_of }
 import ./book { Book }
 import ./breaks { find_breaks }
 import ./gatherings { gather }
-import ./notation { listed, whole }
+import ./notation { wordy }
 import ./typed_list { read_list }
 
 fn reasons_for(book: Book) -> List<Reason> {
@@ -10,47 +11,47 @@ fn reasons_for(book: Book) -> List<Reason> {
   breaks.map(gap => diagnose(book.reading, gatherings, gap))
 }
 
-fn reasons(notation: Str) -> List<Reason> { reasons_for(Book(listed(notation))) }
+fn reasons(notation: Str) -> List<Reason> { reasons_for(book_of(wordy(notation))) }
 
 test "one half of a sheet is a skipped leaf, and both halves are an old loss" {
-  expect reasons(whole("1*3 3 4 5 6 7*1.")) == [:partner_present]
-  expect reasons(whole("1*3 3 4 6 7*1.")) == [:whole_sheet, :whole_sheet]
-  expect reasons(whole("1*3 2 5 6 7*1.")) == [:whole_sheet]
-  expect reasons(whole("1*1 2 4*2 5 7*1.")) == [:whole_sheet, :whole_sheet]
+  expect reasons("1*3 3 4 5 6 7*1.") == [:partner_present]
+  expect reasons("1*3 3 4 6 7*1.") == [:whole_sheet, :whole_sheet]
+  expect reasons("1*3 2 5 6 7*1.") == [:whole_sheet]
+  expect reasons("1*1 2 4*2 5 7*1.") == [:whole_sheet, :whole_sheet]
 }
 
 test "a skipped leaf is told from a lost sheet in the same gathering" {
-  expect reasons(whole("1*5 3 5 6 7 8 10 11*1.")) == [:whole_sheet, :partner_present, :whole_sheet]
+  expect reasons("1*5 3 5 6 7 8 10 11*1.") == [:whole_sheet, :partner_present, :whole_sheet]
 }
 
 test "two gaps that aren't on one sheet are two skipped leaves" {
-  expect reasons(whole("1*4 3 5 6 7 8 9*1.")) == [:partner_present, :partner_present]
+  expect reasons("1*4 3 5 6 7 8 9*1.") == [:partner_present, :partner_present]
 }
 
 test "a complete gathering has no room for a missing leaf" {
-  expect reasons("1a*1 1b=slip 2a 2b=") == [:no_room]
-  expect reasons("1a*1=slip 1b 2a 2b=") == [:no_room]
-  expect reasons(whole("1*1 2 5*1 6.")) == [:whole_gathering]
+  expect reasons("1a*1 1b=slip 2.") == [:no_room]
+  expect reasons("1a*1=slip 1b 2.") == [:no_room]
+  expect reasons("1*1 2 5*1 6.") == [:whole_gathering]
 }
 
 test "nothing is called an old loss, or no fault, on the word of a guessed gathering" {
-  expect reasons(whole("1 2 3 4 7 8 9 10.")) == [:uncounted]
-  expect reasons(whole("1*1 2 4 5*1.")) == [:uncounted]
+  expect reasons("1 2 3 4 7 8 9 10.") == [:uncounted]
+  expect reasons("1*1 2 4 5*1.") == [:uncounted]
 }
 
 test "a rescan is advised where the count can't settle it" {
-  expect reasons(whole("1*2 3 5 6*1.")) == [:partner_present, :unclear]
-  expect reasons(whole("1*4 3 4.")) == [:unclear]
-  expect reasons(whole("1*2 3 4 6*1 7.")) == [:partner_present, :unclear]
+  expect reasons("1*2 3 5 6*1.") == [:partner_present, :unclear]
+  expect reasons("1*4 3 4.") == [:unclear]
+  expect reasons("1*2 3 4 6*1 7.") == [:partner_present, :unclear]
 }
 
 test "a break inside a leaf is a scanning slip" {
-  expect reasons("1a*2 2b 3a 3b 4a 4b=") == [:opening_skipped]
-  expect reasons("1a 2a 2b 3b=") == [:side_skipped, :side_skipped]
+  expect reasons("1a*2 2b 3 4.") == [:opening_skipped]
+  expect reasons("1a 2 3b.") == [:side_skipped, :side_skipped]
 }
 
 test "a side isn't asked for if the text runs on without it" {
-  expect reasons("1a=p2a 2a 2b=p3b 3b=") == [:text_runs_on, :text_runs_on]
+  expect reasons("1a=w2a 2a 2b=w3b 3b.") == [:text_runs_on, :text_runs_on]
 }
 
 test "a catchword that lacks only its dots or hamza is a matter of spelling" {

@@ -1,5 +1,6 @@
+import ./advice { book_of, scans_in }
 import ./breaks { find_breaks }
-import ./notation { listed, scanned, whole }
+import ./notation { scanned, wordy }
 import ./typed_list { read_list }
 
 fn gathered(book: Book) -> List<Gathering> {
@@ -8,7 +9,7 @@ fn gathered(book: Book) -> List<Gathering> {
 
 // A missing leaf is drawn as "?", or as "!" if no catchword shows it, and an unused one as ".".
 fn drawn(notation: Str) -> List<Text> {
-  gathered(Book(listed(notation))).map(gathering => {
+  gathered(book_of(wordy(notation))).map(gathering => {
     "{gathering.basis.name}: {gathering.slots.map(slot => drawn_slot(slot)).join(" ")}"
   })
 }
@@ -23,59 +24,57 @@ fn drawn_slot(slot: Slot) -> Text {
 
 test "each mark starts a gathering, and the last may end early" {
   expect drawn("") == []
-  expect drawn(whole("1*1 2 3*2 4 5")) == ["counted: 1a 2a", "counted: 3a 4a 5a ."]
+  expect drawn("1*1 2 3*2 4 5") == ["counted: 1a 2a", "counted: 3a 4a 5a ."]
 }
 
 test "a shortfall goes to the gap, however large it is" {
-  expect drawn(whole("1*3 3 4 5 6 7*1 8"))[0] == "counted: 1a ? 3a 4a 5a 6a"
-  expect drawn(whole("1*3 5 6 7*1 8"))[0] == "counted: 1a ? ? ? 5a 6a"
+  expect drawn("1*3 3 4 5 6 7*1 8")[0] == "counted: 1a ? 3a 4a 5a 6a"
+  expect drawn("1*3 5 6 7*1 8")[0] == "counted: 1a ? ? ? 5a 6a"
 }
 
 test "whole sheets are preferred to single leaves" {
-  expect drawn(whole("1*4 4 5 7 8 9*1"))[0] == "counted: 1a ? ? 4a 5a ? 7a 8a"
-  expect drawn(whole("1*4 2 4 5 8 9*1"))[0] == "counted: 1a 2a ? 4a 5a ? ? 8a"
-  expect drawn(whole("1*1 2 4*2 5 7*1 8"))
-    == ["counted: 1a 2a", "counted: ? 4a 5a ?", "counted: 7a 8a"]
+  expect drawn("1*4 4 5 7 8 9*1")[0] == "counted: 1a ? ? 4a 5a ? 7a 8a"
+  expect drawn("1*4 2 4 5 8 9*1")[0] == "counted: 1a 2a ? 4a 5a ? ? 8a"
+  expect drawn("1*1 2 4*2 5 7*1 8") == ["counted: 1a 2a", "counted: ? 4a 5a ?", "counted: 7a 8a"]
 
-  expect drawn(whole("2*2 3 5*1 6"))[0] == "counted: ! 2a 3a ?"
+  expect drawn("2*2 3 5*1 6")[0] == "counted: ! 2a 3a ?"
 }
 
 test "a gap between gatherings goes to the one that's short" {
-  expect drawn(whole("1*2 2 3 5*1 6")) == ["counted: 1a 2a 3a ?", "counted: 5a 6a"]
-  expect drawn(whole("1*1 2 4*2 5")) == ["counted: 1a 2a", "counted: ? 4a 5a ."]
-  expect drawn(whole("1*1 2 5*1 6")) == ["counted: 1a 2a", "counted: 5a 6a"]
+  expect drawn("1*2 2 3 5*1 6") == ["counted: 1a 2a 3a ?", "counted: 5a 6a"]
+  expect drawn("1*1 2 4*2 5") == ["counted: 1a 2a", "counted: ? 4a 5a ."]
+  expect drawn("1*1 2 5*1 6") == ["counted: 1a 2a", "counted: 5a 6a"]
 }
 
 test "two scans with a gap between them are halves of two leaves, if there's room" {
-  expect drawn("1a*2 1b 2a 3b 4a 4b") == ["counted: 1a 2a /3b 4a"]
-  expect drawn("1a*1 1b 2a=slip 2b") == ["counted: 1a 2a"]
+  expect drawn("1*2 2a 3b 4") == ["counted: 1a 2a /3b 4a"]
+  expect drawn("1*1 2a=slip 2b") == ["counted: 1a 2a"]
 }
 
 test "a mark on a side b parts it from the side a before, unless the leaves add up without that" {
-  expect drawn("1a*1 1b 2a 3b*1 4a 4b") == ["counted: 1a 2a", "counted: /3b 4a"]
-  expect drawn("2a 3b*1 4a 4b") == ["assumed: 2a .", "counted: /3b 4a"]
-  expect drawn("1a*1 1b 2a 2b 3a=slip 3b*1 4a 4b") == ["counted: 1a 2a", "counted: 3a 4a"]
-  expect drawn("1a*1 1b 3a 3b*1 4a 4b") == ["counted: 1a ?", "counted: 3a 4a"]
+  expect drawn("1*1 2a 3b*1 4") == ["counted: 1a 2a", "counted: /3b 4a"]
+  expect drawn("2a 3b*1 4") == ["assumed: 2a .", "counted: /3b 4a"]
+  expect drawn("1*1 2 3a=slip 3b*1 4") == ["counted: 1a 2a", "counted: 3a 4a"]
+  expect drawn("1*1 3a 3b*1 4") == ["counted: 1a ?", "counted: 3a 4a"]
 }
 
 test "a gathering can be short with no catchword to show where" {
-  expect drawn("1a*1 1b 2a 2b 3a*1 3b= 5a*1 5b")[1] == "counted: 3a !"
+  expect drawn("1*1 2 3*1. 5*1")[1] == "counted: 3a !"
 }
 
 test "gatherings that aren't marked, or don't add up, are said to be so" {
-  expect drawn(whole("1 2 4")) == ["assumed: 1a 2a ? 4a . . . . . ."]
-  expect drawn(whole("1*1 2 3 5 6")) == ["assumed: 1a 2a", "assumed: 3a ?", "assumed: 5a 6a"]
-  expect drawn(whole("1*1 2 3 4*1")) == ["overfull: 1a 2a 3a", "counted: 4a ."]
+  expect drawn("1 2 4") == ["assumed: 1a 2a ? 4a . . . . . ."]
+  expect drawn("1*1 2 3 5 6") == ["assumed: 1a 2a", "assumed: 3a ?", "assumed: 5a 6a"]
+  expect drawn("1*1 2 3 4*1") == ["overfull: 1a 2a 3a", "counted: 4a ."]
 }
 
 test "a gathering's mark outlives the copy that it was typed on" {
-  book = Book(listed("1a*1 1b 1a' 1b' 2a 2b")).after([:set_aside("1a")]) else panic("it's there")
+  book = book_of(wordy("1*1 1' 2")).after([:set_aside("1a")]) else panic("it's there")
   expect gathered(book).map(gathering => gathering.basis) == [Basis.counted]
 }
 
 test "so does a mark in an opening that was scanned twice" {
-  book =
-    Book(listed("1a*1 1b 2a 2b 3a*1 2b' 3a' 3b")).after([:set_aside("3a")]) else panic("it's there")
+  book = book_of(wordy("1*1 2 3a*1 2b' 3a' 3b")).after([:set_aside("3a")]) else panic("it's there")
   expect gathered(book).map(gathering => gathering.basis) == [Basis.counted, :counted]
 }
 
@@ -100,12 +99,12 @@ test "every scan gets one slot, in order, and every sheet has both halves" (
   }
 
   var names = List<Text>()
-  for gathering in gathered(Book(listed(notation))) {
+  for gathering in gathered(book_of(wordy(notation))) {
     expect (gathering.slots.size == 2 * gathering.sheets) == (gathering.basis != :overfull)
     for slot in gathering.slots {
       if slot is :scanned(front, back) { names.append([front, back].filter_map(it => it)) }
     }
   }
 
-  expect names == listed(notation).all.map(scan => scan.name)
+  expect names == scans_in(wordy(notation)).all.map(scan => scan.name)
 }

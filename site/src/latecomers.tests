@@ -1,15 +1,15 @@
 // Leaves that were skipped, and then scanned at the end of the job.
 import random { Rng }
 import test_tabs { BrowserTab, css, open_tab, role }
-import ./book { Book, Step }
+import ./advice { scans_in }
+import ./book { Book }
 import ./breaks { Kind }
 import ./cataloger { add_scan, agree, cases, open_list, order, rescans }
 import ./gaps { Finding, Verdict }
 import ./likely_books { Typist, manuscript_of, spoiled_book }
 import ./manuscript { Judgment, Manuscript }
-import ./notation { Habit, listed, scanned, typed, whole }
+import ./notation { Habit, scanned, wordy }
 import ./progress { is_progress }
-import ./repair { Repair }
 import ./reports { rescan_list }
 import ./review { review }
 import ./scans { Scan }
@@ -99,9 +99,7 @@ fn apart(numbers: [Inner]) -> List<Int> {
 }
 
 fn leaves_numbered(numbers: [Int]) -> Text {
-  whole(
-    numbers.map(n => "{n}{if n % 8 == 1 { "*4" } else if n == 24 { "." } else { "" }}").join(" ")
-  )
+  numbers.map(n => "{n}{if n % 8 == 1 { "*4" } else if n == 24 { "." } else { "" }}").join(" ")
 }
 
 const all_leaves = List.filled_by(24, at => at + 1)
@@ -110,14 +108,14 @@ const all_leaves = List.filled_by(24, at => at + 1)
 // are scanned, perhaps with a blank one after them.
 fn caught_up(late: [Int], verdicts: [Verdict?], has_blank: Bool, habit: Habit) -> Manuscript {
   early = all_leaves.filter(number => not late.has(number))
-  var manuscript = Manuscript { title: "", scans: listed(leaves_numbered(early), habit) }
+  var manuscript = Manuscript { title: "", scans: scans_in(wordy(leaves_numbered(early), habit)) }
   for at, case in review(manuscript).queue {
     verdict = verdicts.get(at) else break
     finding = Finding { gap: case.first, verdict: verdict else continue }
     manuscript.judgments.push(Judgment { ruling: :settled(finding) })
   }
 
-  var list = typed(leaves_numbered(early + late), habit)
+  var list = wordy(leaves_numbered(early + late), habit)
   if has_blank { list.add("\nfront|a\nback|b") }
   Manuscript { ..manuscript, scans: read_list(list).scans }
 }

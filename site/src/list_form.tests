@@ -1,5 +1,5 @@
 import test_tabs { BrowserTab, css, open_tab, role, wait }
-import ./notation { fronts_only, numbered, scanned, typed, whole }
+import ./notation { fronts_only, numbered, scanned, wordy }
 
 with test_tabs
 
@@ -17,7 +17,7 @@ fn open_file(tab: BrowserTab, name: Str, contents: [u8]) {
 
 test "a pasted list is checked, and a Latin one is drawn from the left" {
   tab = open_tab("/")
-  check_list(tab, typed(whole("1*2 3 4 5*1 6."), :backs_only))
+  check_list(tab, wordy("1*2 3 4 5*1 6.", :backs_only))
   expect tab.texts(css(".cases small")) == ["between 1b and 3a"]
   expect tab.attribute(css(".pages"), "dir") == "ltr"
   expect tab.attribute(css(".diagram .leaf:nth-of-type(1) path"), "d") is some(path)
@@ -54,8 +54,8 @@ test "a list with a bad line is refused until it's mended, and isn't lost by can
 
 test "one's own work is only replaced after asking" {
   tab = open_tab("/")
-  check_list(tab, typed(whole("1 3.")))
-  check_list(tab, typed(whole("1 4.")))
+  check_list(tab, wordy("1 3."))
+  check_list(tab, wordy("1 4."))
   tab.click(css("dialog.confirm button", text: "Cancel"))
   expect tab.texts(css(".cases small")) == ["between 1b and 3a"]
   wait(1s)
@@ -128,7 +128,7 @@ fn thick_volume() -> Text {
 test "a volume of six hundred leaves can be checked" {
   set_time_limit(120s)
   tab = open_tab("/")
-  check_list(tab, typed(whole(thick_volume())))
+  check_list(tab, wordy(thick_volume()))
   each_time: List<Text> = ["Skipped leaf", "Misplaced leaf"]
   expect tab.texts(css(".cases strong")) == each_time.repeat(6)
   for _ in 0..12 { tab.press("y") }

@@ -1,10 +1,11 @@
 // What becomes of the judgments when the list of scans changes under them.
 import random { Rng }
 import test_tabs { BrowserTab, css, open_blank_tab, role, wait }
+import ./advice { scans_in }
 import ./cataloger { add_scan, agree, cases, open_list, order, rescans }
 import ./focus { pages_of }
 import ./likely_books { Typist, manuscript_of, spoiled_book }
-import ./notation { Habit, listed, scanned, whole }
+import ./notation { Habit, scanned, wordy }
 import ./reports { reading_order_csv, rescan_list_csv }
 import ./review { review }
 
@@ -79,7 +80,7 @@ test "reopening the first of two identical moves leaves the last" with test_tabs
 test "Reopen takes away the judgment that was chosen, and no other" with test_tabs {
   kinds: List<Step> = [:turn("gone"), :turn("1a"), :move("2a", "2a", "3a"), :move("2a", "2a", none)]
   judgments = (kinds + kinds).map(step => Judgment { ruling: :by_hand(step) })
-  manuscript = Manuscript { title: "", scans: listed(whole("1 2 3 4.")), judgments }
+  manuscript = Manuscript { title: "", scans: scans_in(wordy("1 2 3 4.")), judgments }
   tab = open_blank_tab()
   tab.store(:local, "manuscript", json.encode(manuscript))
   tab.visit("/")
@@ -141,7 +142,7 @@ test "however the leaves were moved, inserting a missing front leaves them in th
   moves: List<(Number, Number?)>,
   habit: Habit,
 ) {
-  sound = listed(whole("1 2 3 4 5."), habit)
+  sound = scans_in(wordy("1 2 3 4 5.", habit))
   var manuscript = Manuscript { title: "", scans: sound }
   manuscript.scans.remove(2 * lone - 2)
   names = review(manuscript).book.reading.map(leaf => Text(leaf.name()))

@@ -1,86 +1,66 @@
-// A short way for tests to write a list of scans.
+// The one notation in which tests write a list of scans, as in "1*2 2a 3b 4.".
 //
-// "3a" is the front of the third leaf of a book whose every page has the right catchword, and "3a'"
-// is a second scan of it. "3b:a" is the back of that leaf, typed as side a. "3a*4" starts a
-// gathering of four sheets. "3a=word" has that word as its catchword.
+//   3        Both scans of leaf 3. Its front opens with "w3a" and has the catchword "w3b", and its
+//            back opens with "w3b" and has the catchword "w4a".
+//   3a, 3b   Just its front, or just its back.
+//   3*2      Sheets is 2, on the first of those scans.
+//   3.       The back has no catchword.
+//   3b=word  That's its catchword, in place of the right one.
+//   3b:a     It's typed as side a.
+//   3'       It's scanned again. This only changes its name, in a `wordy` list.
+//   x        A color chart.
 import ./leaves { Leaf }
-import ./scans { ScanList }
-import ./typed_list { read_list }
 
 // Most scribes wrote a catchword only on the back of each leaf. A typist may then leave out the
 // backs' opening words, which makes them bare.
 pub type Habit = every_page | backs_only | bare_backs
 
-pub fn typed(notation: Str, habit: Habit = :every_page) -> Text {
-  notation.words().list().map(token => line_for(token, habit)).join("\n")
-}
-
-fn line_for(token: Str, habit: Habit) -> Text {
-  (marked, own_catchword) = token.cut('=')
-  (labeled, sheets) = marked.cut('*')
-  (name, typed_side) = labeled.cut(':')
-  page = name.cut('\'').0
-  number = page[..page.size - 1].to_int() else panic("a page starts with its leaf's number")
-  side = page[page.size - 1..]
-  right_catchword = if side == "b" {
-    "p{number + 1}a"
-  } else if habit == :every_page {
-    "p{number}b"
-  } else {
-    ""
-  }
-
-  catchword = own_catchword else right_catchword[..]
-  opening = if side == "b" and habit == :bare_backs { "" } else { "p{page} and so on" }
-  "{name}|{typed_side else side}|{opening}|{catchword}|{sheets else ""}"
-}
-
-pub fn listed(notation: Str, habit: Habit = :every_page) -> ScanList {
-  list = read_list(typed(notation, habit))
-  if not list.bad_lines.is_empty() { panic("the notation is wrong") }
-  list.scans
-}
-
-// Lists whole leaves by their numbers, as in "1*2 2 4.", where the first starts a gathering and the
-// last has no catchword on its back.
-pub fn whole(numbers: Str) -> Text {
-  numbers.words()
-    .list()
-    .map(word => {
-      (number, sheets) = word.replace(".", "").cut('*')
-      "{number}a*{sheets else ""} {number}b{if word.has('.') { "=" } else { "" }}"
-    })
-    .join(" ")
-}
-
-// Types a list as a cataloger would, with its scans named 001, 002 and so on. "3" is both scans of
-// the third leaf, and "3a" is just its front, which opens with "w3a". "3*4" starts a gathering of
-// four sheets, and "3." has no catchword on its back. "x" is a color chart.
+// Each page has one opening word, which is weak evidence of a repeat. The scans are named 001, 002
+// and so on.
 pub fn scanned(notation: Str, habit: Habit = :every_page) -> Text {
-  var lines = List<Text>()
-  for token in notation.words() {
-    if token == "x" {
-      lines.push("x|Color chart||")
-      continue
+  rows = rows_of(notation, habit, more_words: "")
+  List.filled_by(rows.size, at => "{(at + 1).zero_pad(3)}|{rows[at].cells}").join("\n")
+}
+
+// Each page has several opening words, as in "w3a and so on", so that a copy is found even in a
+// full gathering or where no catchword fails. The scans are named for their pages, as in 3a or 3a'.
+pub fn wordy(notation: Str, habit: Habit = :every_page) -> Text {
+  rows = rows_of(notation, habit, more_words: " and so on")
+  rows.map(row => "{row.page}|{row.cells}").join("\n")
+}
+
+// `cells` are those from Side to Sheets.
+data Row { page: Text, cells: Text }
+
+fn rows_of(notation: Str, habit: Habit, more_words: Str) -> List<Row> {
+  notation.words().list().flat_map(token => rows_for(token, habit, more_words))
+}
+
+fn rows_for(token: Str, habit: Habit, more_words: Str) -> List<Row> {
+  if token == "x" { return [Row { page: "x", cells: "x|Color chart||" }] }
+  (marked, own_catchword) = token.cut('=')
+  (labeled, sheets) = marked.replace(".", "").cut('*')
+  (named, typed_side) = labeled.cut(':')
+  pages = named.cut('\'').0
+  leaf = pages.replace("a", "").replace("b", "").to_int() else panic("a leaf has a number")
+  var rows = List<Row>()
+  for side in ["a", "b"] {
+    if pages != "{leaf}" and not pages.ends_with(side) { continue }
+    right_catchword = match side {
+      "a" if habit == :every_page => "w{leaf}b"
+      "b" if not marked.has('.') => "w{leaf + 1}a"
+      else => ""
     }
 
-    (pages, mark) = token.replace(".", "").cut('*')
-    number = pages.replace("a", "").replace("b", "").to_int() else panic("a leaf has a number")
-    var sheets: Text = mark else ""
-    if not pages.ends_with("b") {
-      catchword = if habit == :every_page { "w{number}b" } else { "" }
-      lines.push("a|w{number}a|{catchword}|{sheets}")
-      sheets = ""
-    }
-
-    if not pages.ends_with("a") {
-      catchword = if token.has('.') { "" } else { "w{number + 1}a" }
-      opening = if habit == :bare_backs { "" } else { "w{number}b" }
-      lines.push("b|{opening}|{catchword}|{sheets}")
-    }
+    opening = if side == "b" and habit == :bare_backs { "" } else { "w{leaf}{side}{more_words}" }
+    mark = if rows.is_empty() { sheets else "" } else { "" }
+    rows.push(Row {
+      page: "{leaf}{side}{named[pages.size..]}",
+      cells: "{typed_side else side}|{opening}|{own_catchword else right_catchword[..]}|{mark}",
+    })
   }
 
-  List.filled_by(lines.size, at => "{(at + 1).zero_pad(3)}|{lines[at]}").join("\n")
+  rows
 }
 
 // A `scanned` list with no words but those that open its sides a.

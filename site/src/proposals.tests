@@ -1,13 +1,14 @@
 import random
+import ./advice { book_of }
 import ./breaks { Kind, break_at_end, find_breaks, flaw_of }
 import ./likely_books { Typist, manuscript_of, spoiled_book }
-import ./notation { Habit, listed, scanned, typed, written }
+import ./notation { Habit, scanned, wordy, written }
 import ./repair { link }
 import ./typed_list { read_list }
 
 // Says what's proposed, and which leaves result if it's all accepted.
 fn outcome(notation: Str, habit: Habit) -> Text {
-  book = Book(listed(notation, habit))
+  book = book_of(wordy(notation, habit))
   repairs = propose(book, []).map(proposal => proposal.repair)
   repaired = book.after(repairs.flat_map(repair => repair.steps)) else panic("a repair is unusable")
   "{repairs.map(repair => Text(repair.fault.name)).join(", ")}: {written(repaired.reading)}"
@@ -17,35 +18,35 @@ const three = "1a 1b | 2a 2b | 3a 3b"
 const five = "1a 1b | 2a 2b | 3a 3b | 4a 4b | 5a 5b"
 
 test "a reversed leaf is turned, however its sides were typed" (habit: Habit) {
-  expect outcome("1a 1b 2b:a 2a:b 3a 3b", habit) == "reversed: {three}"
-  expect outcome("1a 1b 2b 2a 3a 3b", habit) == "reversed: {three}"
-  expect outcome("1b:a 1a:b 2a 2b 3a 3b", habit) == "reversed: {three}"
-  expect outcome("1a 1b 2a 2b 3b:a 3a:b", habit) == "reversed: {three}"
+  expect outcome("1 2b:a 2a:b 3", habit) == "reversed: {three}"
+  expect outcome("1 2b 2a 3", habit) == "reversed: {three}"
+  expect outcome("1b:a 1a:b 2 3", habit) == "reversed: {three}"
+  expect outcome("1 2 3b:a 3a:b", habit) == "reversed: {three}"
 }
 
 test "a misplaced leaf goes back, from anywhere in the book" (habit: Habit) {
-  expect outcome("1a 1b 4a 4b 2a 2b 3a 3b 5a 5b", habit) == "misplaced: {five}"
-  expect outcome("1a 1b 3a 3b 4a 4b 5a 5b 2a 2b", habit) == "misplaced: {five}"
-  expect outcome("2a 2b 3a 3b 1a 1b 4a 4b 5a 5b", habit) == "misplaced: {five}"
-  expect outcome("1a 1b 4a 4b 5a 5b 2a 2b 3a 3b", habit) == "misplaced: {five}"
-  expect outcome("1a 1b 4b:a 4a:b 2a 2b 3a 3b 5a 5b", habit) == "misplaced: {five}"
-  expect outcome("5a 5b 1a 1b 2a 2b 3a 3b 4a 4b", habit) == "misplaced: {five}"
-  expect outcome("5b:a 5a:b 1a 1b 2a 2b 3a 3b 4a 4b", habit) == "misplaced: {five}"
+  expect outcome("1 4 2 3 5", habit) == "misplaced: {five}"
+  expect outcome("1 3 4 5 2", habit) == "misplaced: {five}"
+  expect outcome("2 3 1 4 5", habit) == "misplaced: {five}"
+  expect outcome("1 4 5 2 3", habit) == "misplaced: {five}"
+  expect outcome("1 4b:a 4a:b 2 3 5", habit) == "misplaced: {five}"
+  expect outcome("5 1 2 3 4", habit) == "misplaced: {five}"
+  expect outcome("5b:a 5a:b 1 2 3 4", habit) == "misplaced: {five}"
 }
 
 test "it's the one stray leaf that moves, and not the leaves that it passes" (habit: Habit) {
-  proposals = propose(Book(listed("1a 1b 4a 4b 2a 2b 3a 3b 5a 5b", habit)), [])
+  proposals = propose(book_of(wordy("1 4 2 3 5", habit)), [])
   expect proposals.map(it => it.repair.steps) == [[:move("4a", "4a", "3a")]]
   expect proposals[0].breaks.map(it => it.from) == ["1b", "4b", "3b"]
 }
 
 test "two leaves that are in each other's places are exchanged" (habit: Habit) {
-  expect outcome("1a 1b 4a 4b 3a 3b 2a 2b 5a 5b", habit) == "exchanged: {five}"
+  expect outcome("1 4 3 2 5", habit) == "exchanged: {five}"
 }
 
 test "nothing is moved for a gap, or for one word that happens to fit" (habit: Habit) {
-  expect outcome("1a 1b 3a 3b 5a 5b", habit) == ": 1a 1b | 3a 3b | 5a 5b"
-  expect outcome("1a 1b=p5a 3a 3b 5a 5b", habit) == ": 1a 1b | 3a 3b | 5a 5b"
+  expect outcome("1 3 5", habit) == ": 1a 1b | 3a 3b | 5a 5b"
+  expect outcome("1a 1b=w5a 3 5", habit) == ": 1a 1b | 3a 3b | 5a 5b"
 }
 
 test "two copies of a page are never both proposed as repeats" (habit: Habit) {
@@ -53,7 +54,7 @@ test "two copies of a page are never both proposed as repeats" (habit: Habit) {
 }
 
 test "a repair that was declined isn't proposed again" {
-  book = Book(listed("1a 1b 2b:a 2a:b 3a 3b"))
+  book = book_of(wordy("1 2b:a 2a:b 3"))
   expect propose(book, [propose(book, [])[0].repair]) == []
 }
 
@@ -84,15 +85,15 @@ fn spoiled(slips: [Slip]) -> Text {
 }
 
 test "any one slip is put right" (slip: Slip, habit: Habit) {
-  sound = written(Book(listed(spoiled([]))).reading)
+  sound = written(book_of(wordy(spoiled([]))).reading)
   expect outcome(spoiled([slip]), habit).replace("'", "").ends_with(": {sound}")
 }
 
 test "leaves after the end of the text go to the start, or are set aside" (habit: Habit) {
-  expect outcome("2a 2b 3a 3b= 1a 1b", habit) == "misplaced: {three}"
-  expect outcome("3a 3b= 1a 1b 2a 2b", habit) == "misplaced: {three}"
-  expect outcome("1a 1b 2a 2b 3a 3b= 1a' 1b' 2a' 2b'", habit) == "repeated: {three}"
-  expect outcome("2a 2b= 3a 3b= 1a 1b", habit) == ": 2a 2b | 3a 3b | 1a 1b"
+  expect outcome("2 3. 1", habit) == "misplaced: {three}"
+  expect outcome("3. 1 2", habit) == "misplaced: {three}"
+  expect outcome("1 2 3. 1' 2'", habit) == "repeated: {three}"
+  expect outcome("2. 3. 1", habit) == ": 2a 2b | 3a 3b | 1a 1b"
 }
 
 test "every proposal leaves fewer breaks, or trades one for the ending, and keeps each page" (
@@ -100,8 +101,8 @@ test "every proposal leaves fewer breaks, or trades one for the ending, and keep
   habit: Habit,
   has_ending: Bool,
 ) {
-  list = typed(spoiled(slips.first_items(6)), habit)
-  book = Book(read_list(if has_ending { list.replace("p9a", "") } else { list }).scans)
+  list = wordy(spoiled(slips.first_items(6)), habit)
+  book = Book(read_list(if has_ending { list.replace("w9a", "") } else { list }).scans)
   for proposal in propose(book, []) {
     repaired = book.after(proposal.repair.steps) else panic("a repair is unusable")
     left = find_breaks(repaired.reading).count(it => it.kind != :seen_twice)
@@ -112,8 +113,8 @@ test "every proposal leaves fewer breaks, or trades one for the ending, and keep
 }
 
 test "a last leaf is turned even if its catchword then leads nowhere, so that it's asked about" {
-  expect outcome("1a 1b 2b:a 2a:b", :bare_backs) == "reversed: 1a 1b | 2a 2b"
-  expect outcome("1a 1b 3b 3a", :bare_backs) == "reversed: 1a 1b | 3a 3b"
+  expect outcome("1 2b:a 2a:b", :bare_backs) == "reversed: 1a 1b | 2a 2b"
+  expect outcome("1 3b 3a", :bare_backs) == "reversed: 1a 1b | 3a 3b"
 }
 
 fn uncovers_end(before: Book, after: Book) -> Bool {
@@ -181,23 +182,21 @@ test "a leaf that's in its place isn't moved to a gap that it happens to fit" {
 }
 
 test "a gap is filled though a repeat is beside it, or beside its leaf" (habit: Habit) {
-  expect outcome("1a 1b 1a' 1b' 3a 3b= 2a 2b", habit) == "misplaced, repeated: {three}"
-  expect outcome("1a 1b 3a 3b 4a 4b= 2a 2b 3a' 3b'", habit)
-    == "misplaced: {three} | 4a 4b | 3a' 3b'"
+  expect outcome("1 1' 3. 2", habit) == "misplaced, repeated: {three}"
+  expect outcome("1 3 4. 2 3'", habit) == "misplaced: {three} | 4a 4b | 3a' 3b'"
 }
 
 test "a leaf that was caught up on twice fills its gap once" (habit: Habit) {
-  expect outcome("1a 1b 3a 3b= 2a 2b 2a' 2b'", habit)
-    == "misplaced: 1a 1b | 2a' 2b' | 3a 3b | 2a 2b"
+  expect outcome("1 3. 2 2'", habit) == "misplaced: 1a 1b | 2a' 2b' | 3a 3b | 2a 2b"
 }
 
 test "a declined swap isn't proposed again as a move of the other leaf" (habit: Habit) {
-  book = Book(listed("1a 1b 3a 3b 2a 2b 4a 4b", habit))
+  book = book_of(wordy("1 3 2 4", habit))
   expect propose(book, [propose(book, [])[0].repair]) == []
 }
 
 test "a leaf before a gap isn't turned just because its catchword is its own first word" {
-  expect outcome("1a 1b=p1a 3a 3b=", each(Habit.backs_only, :bare_backs)) == ": 1a 1b | 3a 3b"
+  expect outcome("1a 1b=w1a 3.", each(Habit.backs_only, :bare_backs)) == ": 1a 1b | 3a 3b"
 }
 
 fn leaves_joined(book: Book) -> Int {
@@ -220,5 +219,5 @@ test "a leaf with no flaw of its own is only turned if that joins it to a neighb
 }
 
 test "two sheets that were folded the wrong way together are put in order" (habit: Habit) {
-  expect outcome("1a 1b 5a 5b 4a 4b 3a 3b 2a 2b 6a 6b=", habit) == "misplaced: {five} | 6a 6b"
+  expect outcome("1 5 4 3 2 6.", habit) == "misplaced: {five} | 6a 6b"
 }

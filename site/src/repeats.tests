@@ -1,6 +1,6 @@
-import ./book { Book }
+import ./advice { book_of, scans_in }
 import ./manuscript { Manuscript }
-import ./notation { Habit, listed, typed, written }
+import ./notation { Habit, wordy, written }
 import ./review { review }
 import ./scans
 import ./typed_list { read_list }
@@ -8,50 +8,48 @@ import ./wording { label_of, subject_of }
 
 // What the first repair that's found would set aside.
 fn repeats_in(notation: Str, habit: Habit) -> Text? {
-  book = Book(listed(notation, habit))
+  book = book_of(wordy(notation, habit))
   candidate = try find_repeats(book.reading).max_by(it => it.breaks_mended(book.reading))
   written((try book.after(candidate.repair.steps)).set_aside)
 }
 
 test "the second scans of a leaf, or of a run of leaves, are set aside" (habit: Habit) {
-  expect repeats_in("1a 1b 2a 2b 2a' 2b' 3a 3b", habit) == "2a' 2b'"
-  expect repeats_in("1a 1b 1a' 1b' 2a 2b", habit) == "1a' 1b'"
-  expect repeats_in("1a 1b 2a 2b 3a 3b 2a' 2b' 3a' 3b' 4a 4b", habit) == "2a' 2b' | 3a' 3b'"
-  expect repeats_in("1a 1b 2a 2b 3a 3b 2a' 2b'", habit) == "2a' 2b'"
+  expect repeats_in("1 2 2' 3", habit) == "2a' 2b'"
+  expect repeats_in("1 1' 2", habit) == "1a' 1b'"
+  expect repeats_in("1 2 3 2' 3' 4", habit) == "2a' 2b' | 3a' 3b'"
+  expect repeats_in("1 2 3 2'", habit) == "2a' 2b'"
 }
 
 test "a run doesn't end early where a common word happens to join the text up" (habit: Habit) {
-  list = typed("1a 1b 2a 2b 3a 3b 2a' 2b' 3a' 3b' 4a 4b", habit)
-    .replace("|p4a", "|p3a")
-    .replace("4a|a|p3a and", "4a|a|p3a or")
+  list =
+    wordy("1 2 3 2' 3' 4", habit).replace("|w4a", "|w3a").replace("4a|a|w3a and", "4a|a|w3a or")
   leaves = Book(read_list(list).scans).reading
   expect find_repeats(leaves)[0].repair.steps == [:set_aside("2a'"), :set_aside("3a'")]
 }
 
 test "a copy that's out of place is the one to go, even if it came first" (habit: Habit) {
-  expect repeats_in("1a 1b 3a' 3b' 2a 2b 3a 3b", habit) == "3a' 3b'"
-  expect repeats_in("3a' 3b' 1a 1b 2a 2b 3a 3b", habit) == "3a' 3b'"
+  expect repeats_in("1 3' 2 3", habit) == "3a' 3b'"
+  expect repeats_in("3' 1 2 3", habit) == "3a' 3b'"
 }
 
 test "a repeated opening, or a single side, is set aside" (habit: Habit) {
-  expect repeats_in("1a 1b 2a 1b' 2a' 2b", habit) == "2a 1b'"
-  expect repeats_in("1a 1b 1b' 2a 2b", habit)
-    == if habit == :bare_backs { none } else { some("1b'") }
-  expect repeats_in("1a 1b 2a 2a' 2b", habit) == "2a"
+  expect repeats_in("1 2a 1b' 2a' 2b", habit) == "2a 1b'"
+  expect repeats_in("1 1b' 2", habit) == if habit == :bare_backs { none } else { some("1b'") }
+  expect repeats_in("1 2a 2a' 2b", habit) == "2a"
 }
 
 test "a leaf with a page of its own is never set aside, nor are blank leaves" (habit: Habit) {
-  expect repeats_in("1a 1b 2a 2b 2a' 5b 6a 6b", habit) is none
+  expect repeats_in("1 2 2a' 5b 6", habit) is none
   expect not Page(blank("1")).repeats(Page(blank("2")))
 }
 
 test "a bare back isn't taken for a repeat on the word of its catchword alone" {
-  expect repeats_in("1a 1b 2a 2b 3a 3b 2a' 5b=p2a 7a 7b", :bare_backs) is none
-  expect repeats_in("1a 1b 2a 2b 2a' 2b' 2b'' 3a 3b", :bare_backs) == "2a' 2b'"
+  expect repeats_in("1 2 3 2a' 5b=w2a 7", :bare_backs) is none
+  expect repeats_in("1 2 2' 2b'' 3", :bare_backs) == "2a' 2b'"
 }
 
 test "a bare opening that was scanned again later is set aside whole" {
-  expect repeats_in("1a 1b 2a 2b 1b' 2a' 3a 3b", :bare_backs) == "1b' | 2a'"
+  expect repeats_in("1 2 1b' 2a' 3", :bare_backs) == "1b' | 2a'"
 }
 
 fn blank(name: Str) -> scans.Scan {
@@ -59,7 +57,7 @@ fn blank(name: Str) -> scans.Scan {
 }
 
 test "the other copy can be kept instead, in the right place" {
-  book = Book(listed("1a 1b 2a 2b 3a 3b 2a' 2b'"))
+  book = book_of(wordy("1 2 3 2'"))
   other = keeping_other_copies(book, find_repeats(book.reading)[0].repair) else panic("none")
   repaired = book.after(other.steps) else panic("the steps can be taken")
   expect written(repaired.reading) == "1a 1b | 2a' 2b' | 3a 3b"
@@ -67,24 +65,23 @@ test "the other copy can be kept instead, in the right place" {
 }
 
 test "of several later copies, the last is kept instead" (habit: Habit) {
-  book = Book(listed("1a 1b 1a' 1b' 1a'' 1b'' 2a 2b", habit))
+  book = book_of(wordy("1 1' 1'' 2", habit))
   repair = Repair { fault: :repeated, steps: [:set_aside("1a'"), :set_aside("1a''")] }
   other = keeping_other_copies(book, repair) else panic("they're whole copies")
   expect book.after(other.steps).map(it => written(it.reading)) == "1a'' 1b'' | 2a 2b"
 }
 
 fn queue_for(notation: Str, habit: Habit) -> List<Text> {
-  checked = review(Manuscript { title: "", scans: listed(notation, habit) })
+  checked = review(Manuscript { title: "", scans: scans_in(wordy(notation, habit)) })
   checked.queue.map(case => "{label_of(case)}: {subject_of(checked.book.paired, case)}")
 }
 
 test "leaves that were scanned again are found where there are no catchwords" {
-  expect queue_for("1a 1b= 2a 2b= 3a 3b= 2a' 2b'= 3a' 3b'= 4a 4b=", :backs_only)
-    == ["Repeated leaf: set 2a'–3b' aside"]
+  expect queue_for("1. 2. 3. 2'. 3'. 4.", :backs_only) == ["Repeated leaf: set 2a'–3b' aside"]
 }
 
 test "a copy doesn't pass for the skipped leaf whose place it has" {
-  expect queue_for("1a*2 1b= 2a 2b= 1a' 1b'= 4a 4b 5a*1 5b=", :backs_only) == [
+  expect queue_for("1*2. 2. 1'. 4 5*1.", :backs_only) == [
     "Repeated leaf: set 1a'–1b' aside",
     "Skipped or lost: in the gathering from 1a to 4b",
     "Short last gathering: in the gathering from 5a to 5b",
@@ -92,20 +89,18 @@ test "a copy doesn't pass for the skipped leaf whose place it has" {
 }
 
 test "the last leaf's copy is found at the start, and so is a run that goes back from it" {
-  expect queue_for("3a' 3b'= 1a 1b 2a 2b 3a 3b=", :every_page)
-    == ["Repeated leaf: set 3a'–3b' aside"]
-  expect queue_for("1a 1b 2a 2b 3a 3b= 2a' 2b' 3a' 3b'=", :every_page)
-    == ["Repeated leaf: set 2a'–3b' aside"]
+  expect queue_for("3'. 1 2 3.", :every_page) == ["Repeated leaf: set 3a'–3b' aside"]
+  expect queue_for("1 2 3. 2' 3'.", :every_page) == ["Repeated leaf: set 2a'–3b' aside"]
 }
 
 test "a leaf whose back has no words is asked about, if its front is the one before it again" {
-  expect queue_for("1a 1b 2a 2b= 2a' 2b'=", :bare_backs) == ["Odd sides: at 2a' and 2b'"]
+  expect queue_for("1 2. 2'.", :bare_backs) == ["Odd sides: at 2a' and 2b'"]
 }
 
 test "a bare back isn't set aside because its front was scanned before, with another back" {
-  list = typed("1a 1b 2a 2b= 3a 1b' 2a' 2b'= 3a' 3b 4a 4b=", :bare_backs)
-    .replace("|p4a and", "|p2a or")
-    .replace("|p4a", "|p2a")
+  list = wordy("1 2. 3a 1b' 2'. 3a' 3b 4.", :bare_backs)
+    .replace("|w4a and", "|w2a or")
+    .replace("|w4a", "|w2a")
   leaves = Book(read_list(list).scans).reading
   expect find_repeats(leaves).all(run => not run.repair.steps.has(:set_aside("3a'")))
 }

@@ -1,14 +1,15 @@
 import csv
 import random
+import ./advice { book_of, scans_in }
 import ./excerpt { scans_near_gap, scans_near_repair }
 import ./explanation { explain }
 import ./focus { gatherings_in_question }
 import ./likely_books { Foliation, Typist, folio, manuscript_of, spoiled_book, write_folios }
+import ./notation { Habit, wordy, written }
 import ./reports
 import ./scans { Scan }
-import ./notation { Habit, listed, whole, written }
 
-fn fresh(notation: Str) -> Manuscript { Manuscript { title: "", scans: listed(notation) } }
+fn fresh(notation: Str) -> Manuscript { Manuscript { title: "", scans: scans_in(wordy(notation)) } }
 
 fn queue_of(manuscript: Manuscript) -> List<Text> {
   review(manuscript).queue.map(case => {
@@ -26,12 +27,12 @@ fn Manuscript.settle_first(edit self, verdict: Verdict) {
 }
 
 test "a repeated leaf doesn't hide a skipped one from its gathering's count" {
-  manuscript = fresh("1a*2 1b 1a' 1b' 2a 2b 4a 4b 5a*1 5b=")
+  manuscript = fresh("1*2 1' 2 4 5*1.")
   expect queue_of(manuscript) == ["1b repeated", "2b partner_present"]
 }
 
 test "the gap that a misplaced leaf leaves is part of its case" {
-  var manuscript = fresh(whole("1 3 4 5 2 6."))
+  var manuscript = fresh("1 3 4 5 2 6.")
   expect queue_of(manuscript) == ["1b misplaced"]
   manuscript.rule(review(manuscript).queue[0].advised())
   expect queue_of(manuscript) == []
@@ -41,14 +42,14 @@ test "the gap that a misplaced leaf leaves is part of its case" {
 }
 
 test "once a repair is declined, its breaks are judged one by one" {
-  var manuscript = fresh(whole("1 3 4 5 2 6."))
+  var manuscript = fresh("1 3 4 5 2 6.")
   :accepted(repair) = review(manuscript).queue[0].advised() else panic("it's a repair")
   manuscript.rule(:declined(repair))
   expect queue_of(manuscript) == ["1b uncounted", "5b uncounted", "2b uncounted"]
 }
 
 test "if a gap is judged no fault, its gathering's shortfall is asked about" {
-  var manuscript = fresh(whole("1*1 2 3*2 5 6 7*1."))
+  var manuscript = fresh("1*1 2 3*2 5 6 7*1.")
   manuscript.settle_first(:no_fault)
   expect queue_of(manuscript) == ["3a unclear"]
   expect review(manuscript).queue[0].first.kind == :short_gathering
@@ -58,16 +59,16 @@ test "if a gap is judged no fault, its gathering's shortfall is asked about" {
 }
 
 test "a rescan that's added at the end is moved into its gap, and the verdict lapses" {
-  var manuscript = fresh(whole("1 3 4"))
+  var manuscript = fresh("1 3 4")
   manuscript.settle_first(:skipped)
-  manuscript.scans = listed(whole("1 3 4 2"))
+  manuscript.scans = scans_in(wordy("1 3 4 2"))
   expect queue_of(manuscript) == ["4b misplaced"]
   manuscript.rule(review(manuscript).queue[0].advised())
   expect review(manuscript).in_force.map(judgment => finding_of(judgment)) == [none]
 }
 
 test "a move is proposed even if it only comes to light after its breaks were judged" {
-  var manuscript = fresh(whole("1 4 3 6 9 8 7 5 2 11 10 12."))
+  var manuscript = fresh("1 4 3 6 9 8 7 5 2 11 10 12.")
   while review(manuscript).queue.first() is some(case) { manuscript.rule(case.advised()) }
 
   expect written(review(manuscript).book.reading).starts_with("1a 1b | 2a 2b | 3a 3b | 4a 4b | 5a")
@@ -75,9 +76,9 @@ test "a move is proposed even if it only comes to light after its breaks were ju
 }
 
 test "a repair whose leaf has been taken off the list is passed over" {
-  var manuscript = fresh("1a 1b 1a' 1b' 2a 2b")
+  var manuscript = fresh("1 1' 2")
   manuscript.rule(review(manuscript).queue[0].advised())
-  manuscript.scans = listed("1a 1b 2a 2b")
+  manuscript.scans = scans_in(wordy("1 2"))
   expect review(manuscript).in_force == []
 }
 
@@ -86,7 +87,7 @@ test "a turn that would add breaks isn't proposed, or the next advice would be t
 }
 
 test "side letters that were typed the wrong way round don't outweigh the catchwords" {
-  expect queue_of(fresh("1a 1b 2a:b 2b:a 3a 3b=")) == ["2a text_runs_on", "2b text_runs_on"]
+  expect queue_of(fresh("1 2a:b 2b:a 3.")) == ["2a text_runs_on", "2b text_runs_on"]
 }
 
 test "a leaf isn't both moved and set aside, which would leave its move with no diagram" {
@@ -101,11 +102,11 @@ test "however the leaves between the first and the last are shuffled, the advice
   var rng = random.new(seed)
   var inner = List.filled_by(rng.between(2, 10), at => "{at + 2}")
   ending = "{inner.size + 2}."
-  in_order = written(Book(listed(whole("1 {inner.join(" ")} {ending}"))).reading)
+  in_order = written(book_of(wordy("1 {inner.join(" ")} {ending}")).reading)
   rng.shuffle(edit inner)
   var manuscript = Manuscript {
     title: "",
-    scans: listed(whole("1 {inner.join(" ")} {ending}"), habit),
+    scans: scans_in(wordy("1 {inner.join(" ")} {ending}", habit)),
   }
 
   for _ in 0..20 {
@@ -184,7 +185,7 @@ test "whatever the list and the choices, following the advice empties the queue"
   habit: Habit,
   choices: List<Choice>,
 ) {
-  scans = listed(jumble(pages.first_items(20)), habit)
+  scans = scans_in(wordy(jumble(pages.first_items(20)), habit))
   expect_queue_to_empty(Manuscript { title: "", scans }, choices)
 }
 
@@ -237,7 +238,7 @@ test "even in a jumbled list" (
   habit: Habit,
   choices: List<Choice>,
 ) {
-  var scans = listed(jumble(pages.first_items(20)), habit)
+  var scans = scans_in(wordy(jumble(pages.first_items(20)), habit))
   for at, factors in numbers.first_items(scans.all.size) {
     scans.correct(at, Scan { ..scans.all[at], folio: factors.map(it => folio(it.0 * it.1)) })
   }

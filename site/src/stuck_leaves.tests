@@ -1,9 +1,10 @@
 // Two leaves that were turned at once, where one gathering ends and the next starts.
 import test_tabs { css }
+import ./advice { scans_in }
 import ./cataloger { add_scan, agree, cases, drawn, open_list, rescans }
 import ./gatherings { Slot }
 import ./manuscript { Manuscript }
-import ./notation { Habit, listed, scanned }
+import ./notation { Habit, scanned, wordy }
 import ./review { review }
 
 test "an opening that's skipped between two gatherings is one case" with test_tabs {
@@ -65,7 +66,7 @@ test "wherever openings are skipped, each is one case, and each scan is drawn on
   }
 
   if scans.is_empty() { return }
-  checked = review(Manuscript { title: "", scans: listed(scans.join(" ") + "=", habit) })
+  checked = review(Manuscript { title: "", scans: scans_in(wordy(scans.join(" ") + ".", habit)) })
   expect checked.gatherings.map(gathering => gathering.slots) == gatherings
   expect skipped == checked.queue.map(case => {
     reason = if case.advice is :judge(it) { it.name } else { "a repair" }
