@@ -1,6 +1,6 @@
 import random
 import test_tabs
-import ./advice { agree_to_all, queue_for, queue_of, typed_in }
+import ./advice { agree_to_all, queue_for, queue_of, reviewed, scans_in, typed_in }
 import ./cataloger { agree, cases, drawn, open_list, rescans }
 import ./notation { Habit, fronts_only, numbered, scanned, with_folios }
 import ./reports { rescan_list }
@@ -69,7 +69,7 @@ test "an entry names no leaves if the numbers don't place them all" {
 test "a gathering starts with its skipped first leaf, once that fills the jump" {
   var manuscript = typed_in(numbered(fronts_only("1*1 2 4*2 5 6")))
   expect agree_to_all(edit manuscript) == ["Skipped leaf"]
-  for scan in reverse typed_in("new a|a|w3a|||3\nnew b|b").scans.all { manuscript.insert(4, scan) }
+  for scan in reverse scans_in("new a|a|w3a|||3\nnew b|b").all { manuscript.insert(4, scan) }
 
   expect queue_of(manuscript) == [] and rescan_list(review(manuscript)) == []
 }
@@ -94,7 +94,7 @@ test "whichever inner leaves are skipped, each run is one case, and each is draw
 
   notation = leaves.join(" ") + "."
   list = if habit is some(it) { scanned(notation, it) } else { fronts_only(notation) }
-  checked = review(typed_in(numbered(list)))
+  checked = reviewed(numbered(list))
   expect checked.gatherings.flat_map(it => it.slots).map(slot => slot is :missing(_)) == is_skipped
   runs = List
     .filled_by(is_skipped.size - 1, at => at)

@@ -2,13 +2,13 @@ import test_tabs { BrowserTab, css, open_tab, role }
 
 with test_tabs
 
-fn waiting(tab: BrowserTab) -> List<Text> { tab.texts(css(".cases strong")) }
+fn labels_in_queue(tab: BrowserTab) -> List<Text> { tab.texts(css(".cases strong")) }
 
 fn judged(tab: BrowserTab) -> List<Text> { tab.texts(css(".judged strong")) }
 
 test "the sample's queue has one case for each thing that's wrong with it" {
   tab = open_tab("/")
-  expect waiting(tab) == [
+  expect labels_in_queue(tab) == [
     "Skipped leaf", "Repeated leaf", "Lost sheet", "Reversed leaf", "Lost sheet", "Misplaced leaf",
     "Spelling", "Skipped opening",
   ]
@@ -27,7 +27,7 @@ test "judging a case brings up the next, and is remembered" {
   expect tab.texts(css(".case h2")) == ["Was this scanned twice?"]
   expect tab.value("Note") == ""
   tab.reload()
-  expect judged(tab) == ["Old loss"] and waiting(tab).size == 7
+  expect judged(tab) == ["Old loss"] and labels_in_queue(tab).size == 7
   expect tab.texts(css(".judged q")) == ["a stub is visible"]
 }
 

@@ -1,17 +1,15 @@
 // Leaves that were scanned from the wrong end, each back first.
 import random
 import test_tabs { css }
-import ./advice { agree_to_all, order_of, queue_for, typed_in }
+import ./advice { agree_to_all, book_of, order_of, paired, queue_for, rule, typed_in }
 import ./book { Book }
 import ./cataloger { agree, cases, open_list, order, rescans }
-import ./focus { pages_of }
 import ./likely_books {
-  Foliation, Typist, manuscript_of, sound_book, true_page, with_rare_words_at_jumps, write_folios,
+  Foliation, Typist, manuscript_of, real_order, sound_book, true_page, with_rare_words_at_jumps,
+  write_folios,
 }
-import ./manuscript { Judgment }
-import ./notation { Habit, numbered, scanned, written }
-import ./repair { Repair }
-import ./review { finding_of, review }
+import ./notation { Habit, numbered, scanned }
+import ./review { finding_of }
 
 const four_backwards = "1*3 5b 5a 4b 4a 3b 3a 2b 2a 6."
 
@@ -39,7 +37,7 @@ test "so it is whichever words and numbers are typed, and two leaves are enough"
 test "work that was saved while such a run was torn apart opens, and can be put right" {
   var manuscript = typed_in(scanned(four_backwards, :backs_only))
   torn = Repair { fault: :misplaced, steps: [:move("004", "004", "010")] }
-  manuscript.judgments.push(Judgment { ruling: :accepted(torn) })
+  rule(edit manuscript, :accepted(torn))
   _ = agree_to_all(edit manuscript)
   expect order_of(manuscript) == "001 002 010 009 008 007 006 005 004 003 011 012"
 }
@@ -58,10 +56,8 @@ test "two leaves are put right with no catchword between them, if the first lead
 
 test "sides that are typed a and b are only a run if turning it mends something" {
   list = "1|a|one\n2|b|two|in\n3|a|in|then\n4|b|in\n5|a|then|in\n6|b|then\n7|a|said"
-  expect find_backward_runs(Book(typed_in(list).scans).reading) == []
+  expect find_backward_runs(book_of(list).reading) == []
 }
-
-fn paired(list: Str) -> Text { written(Book(typed_in(list).scans).paired) }
 
 test "a run stays whole with another slip in it" {
   habit = each(Habit.backs_only, :bare_backs)
@@ -113,8 +109,6 @@ test "whichever leaves are scanned backwards, the advice gives the real book and
   pages = with_rare_words_at_jumps(sound[..start] + sound[start..end].reversed() + sound[end..])
   var manuscript = manuscript_of(pages)
   _ = agree_to_all(edit manuscript)
-  checked = review(manuscript)
-  expect pages_of(checked.book.reading).map(page => true_page(pages, page.scan.name).number)
-    == sound.map(page => page.number)
+  expect real_order(pages, manuscript) == sound.map(page => page.number)
   expect manuscript.judgments.all(judgment => finding_of(judgment) is none)
 }

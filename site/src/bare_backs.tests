@@ -1,13 +1,12 @@
 // Repeats in lists that give only each front's opening words and each back's catchword.
 import test_tabs { css }
+import ./advice { reviewed }
 import ./cataloger { agree, cases, open_list, order, rescans }
 import ./focus { pages_of }
-import ./manuscript { Judgment, Manuscript }
-import ./notation { Habit, scanned }
+import ./notation { scanned }
 import ./repair { Repair }
 import ./repeats { keeping_other_copies }
-import ./review { Review, review }
-import ./typed_list { read_list }
+import ./review { Review }
 
 test "a repeated leaf is set aside, and doesn't hide a skipped one" with test_tabs {
   tab = open_list(scanned("1*3 2 2 3 5 6.", :bare_backs))
@@ -52,10 +51,6 @@ test "a repeated opening doesn't cost the next back, though that has the same ca
   expect cases(tab) == [] and order(tab) == "001 002 005 006 007 008 009 010"
 }
 
-fn reviewed(list: Str, judgments: [Judgment] = []) -> Review {
-  review(Manuscript { title: "", scans: read_list(list).scans, judgments })
-}
-
 // Every way of agreeing to each repeat that's proposed.
 fn choices(checked: Review) -> List<Repair> {
   var found = List<Repair>()
@@ -69,7 +64,7 @@ fn choices(checked: Review) -> List<Repair> {
   found
 }
 
-type Place = Int where 0 <= it <= 16
+type PagePosition = Int where 0 <= it <= 16
 type Count = Int where 1 <= it <= 3
 
 // The pages of eight leaves, which a last one follows that has no catchword.
@@ -87,7 +82,7 @@ fn expect_same_choices(pages: [Text]) {
 }
 
 test "going back any number of leaves or openings is proposed as with every word typed" (
-  at: Place,
+  at: PagePosition,
   count: Count,
 ) {
   from = at - 2 * count
@@ -95,8 +90,8 @@ test "going back any number of leaves or openings is proposed as with every word
 }
 
 test "so is a copy of any leaf, anywhere, and either way round" (
-  of: Place,
-  at: Place,
+  of: PagePosition,
+  at: PagePosition,
   is_back_first: Bool,
 ) {
   leaves = sound.chunks(2).list().map(sides => sides.join(" ")) + ["9."]
@@ -125,7 +120,7 @@ test "agreeing to a repeat leaves another scan with the words of each that's set
   }
 
   for repair in choices(reviewed(list)) {
-    book = reviewed(list, [Judgment { ruling: :accepted(repair) }]).book
+    book = reviewed(list, [:accepted(repair)]).book
     kept = pages_of(book.reading).map(page => (page.scan.opening, page.scan.catchword))
     spares = pages_of(book.set_aside).map(page => (page.scan.opening, page.scan.catchword))
     expect spares.all(words => kept.has(words) and words != ("", ""))

@@ -1,11 +1,16 @@
 // What a cataloger does on the page and reads from it, for tests that follow one through a job.
 import test_tabs { BrowserTab, css, open_tab, role, wait }
 
-pub fn open_list(list: Str) -> BrowserTab {
-  tab = open_tab("/")
+// Pastes a list into the page, and has it checked.
+pub fn check_list(tab: BrowserTab, list: Str) {
   tab.click("Check your own list")
   tab.paste("List of scans", list)
   tab.click(css("dialog .primary"))
+}
+
+pub fn open_list(list: Str) -> BrowserTab {
+  tab = open_tab("/")
+  check_list(tab, list)
   wait(1s)
   tab
 }
@@ -20,6 +25,17 @@ pub fn cases(tab: BrowserTab) -> List<Text> {
 pub fn agree(tab: BrowserTab) {
   tab.click(css(".choices .primary"))
   wait(1s)
+}
+
+// Agrees to whichever case is first, until none is left, and returns their labels.
+pub fn follow_advice(tab: BrowserTab) -> List<Text> {
+  var labels = List<Text>()
+  while cases(tab).first() is some(case) {
+    labels.push(case.cut(':').0)
+    agree(tab)
+  }
+
+  labels
 }
 
 // The tips of the leaves in the diagrams.
@@ -54,7 +70,7 @@ pub fn add_scan(tab: BrowserTab, name: Str, opening: Str, catchword: Str, folio:
 }
 
 // The lines of the file that the open screen offers.
-pub fn download(tab: BrowserTab) -> List<Text> {
+pub fn downloaded(tab: BrowserTab) -> List<Text> {
   tab.click("Download")
   file = tab.downloads().last() else panic("nothing was downloaded")
   file.body.utf8_lossy().lines().map(line => Text(line))

@@ -1,16 +1,15 @@
 // Books in which a few common words open many pages, and some cells are left blank.
 import csv
 import random
+import ./advice { agree_to_all, rule, typed_in }
 import ./focus { pages_of }
 import ./likely_books {
-  Slip, TruePage, Typist, make_slip, manuscript_of, sound_book, spoiled_book, true_page,
+  Slip, TruePage, Typist, make_slip, manuscript_of, real_order, sound_book, spoiled_book,
   with_rare_words_at_jumps,
 }
-import ./manuscript { Judgment, Manuscript }
 import ./notation { Habit }
 import ./reports { reading_order_csv }
 import ./review { review }
-import ./typed_list { read_list }
 
 test "a sound book has no cases, and all of its gatherings are complete" (
   seed: u32,
@@ -54,17 +53,10 @@ test "each catchword that fails has a case, and no other is said to fail" (
 }
 
 // The real pages, in the order that comes of agreeing with every case.
-fn as_advised(pages: [TruePage]) -> List<Int> {
+fn real_order_as_advised(pages: [TruePage]) -> List<Int> {
   var manuscript = manuscript_of(pages)
-  for _ in 0..100 {
-    checked = review(manuscript)
-    case = checked.queue.first() else return pages_of(checked.book.reading)
-      .map(page => true_page(pages, page.scan.name).number)
-
-    manuscript.judgments.push(Judgment { ruling: case.advised() })
-  }
-
-  panic("the advice goes round in circles")
+  expect agree_to_all(edit manuscript).size < 100
+  real_order(pages, manuscript)
 }
 
 test "one slip between rare words is put right, however common the book's other words are" (
@@ -80,7 +72,7 @@ test "one slip between rare words is put right, however common the book's other 
   // The last page has no catchword, so nothing need fail where it's out of place.
   if pages[..pages.size - 1].any(page => page.number == last) { return }
   numbers = Set.of(pages.map(page => page.number)).keys().sorted()
-  expect as_advised(with_rare_words_at_jumps(pages)) == numbers
+  expect real_order_as_advised(with_rare_words_at_jumps(pages)) == numbers
 }
 
 test "however few catchwords a book has, the advice leaves one scan of each page that has words" (
@@ -97,7 +89,8 @@ test "however few catchwords a book has, the advice leaves one scan of each page
   }
 
   make_slip(edit rng, edit pages, if has_gone_back { :went_back } else { :repeated_leaf })
-  expect as_advised(with_rare_words_at_jumps(pages)).sorted() == List.filled_by(count, at => at)
+  expect real_order_as_advised(with_rare_words_at_jumps(pages)).sorted()
+    == List.filled_by(count, at => at)
 }
 
 test "wherever one slip falls, the advice keeps a scan of every real page" (
@@ -109,7 +102,7 @@ test "wherever one slip falls, the advice keeps a scan of every real page" (
   var rng = random.new(seed)
   var pages = sound_book(edit rng, Typist { habit, leaves_blanks })
   make_slip(edit rng, edit pages, slip)
-  order = as_advised(pages)
+  order = real_order_as_advised(pages)
   expect pages.all(page => order.has(page.number))
 }
 
@@ -126,7 +119,7 @@ test "the diagrams have each scan once, but for the repeats that are proposed" (
     expect Set.of(drawn).size == drawn.size and drawn.all(scan => order.has(scan))
     if checked.queue.all(case => case.advice is :judge(_)) { expect drawn == order }
     case = rng.choice(checked.queue) else break
-    manuscript.judgments.push(Judgment { ruling: case.advised() })
+    rule(edit manuscript, case.advised())
   }
 }
 
@@ -138,10 +131,8 @@ test "the words come out in the file as they were typed in the list, vowels and 
   scans = manuscript_of(spoiled_book(edit rng, typist)).scans.all
   separator = rng.choice(["\t", " | ", ",", ";"]) else ","
   lines = scans.map(it => [it.name, it.side.letter, it.opening, it.catchword].join(separator))
-  var manuscript = Manuscript { title: "", scans: read_list(lines.join("\n")).scans }
-  if review(manuscript).queue.first() is some(case) {
-    manuscript.judgments.push(Judgment { ruling: case.advised() })
-  }
+  var manuscript = typed_in(lines.join("\n"))
+  if review(manuscript).queue.first() is some(case) { rule(edit manuscript, case.advised()) }
 
   rows = csv.rows(reading_order_csv(review(manuscript)), ',')[1..]
   expect rows.map(row => row[1..4].join("|")).sorted()

@@ -1,20 +1,19 @@
 import test_tabs { css, role, wait }
-import ./advice { agree_to_all, queue_for, typed_in }
+import ./advice { agree_to_all, queue_for, reviewed, typed_in }
 import ./book { Step }
-import ./cataloger { agree, cases, download, drawn, open_list, order }
-import ./manuscript { Judgment, Manuscript }
+import ./cataloger { agree, cases, downloaded, drawn, open_list, order }
+import ./manuscript { Manuscript, Ruling }
 import ./notation { numbered, scanned }
 import ./reports { reading_order }
 import ./review { review }
 
 // The scans of the reading order, with the covers and charts.
-fn rows_of(manuscript: Manuscript) -> Text {
+fn scans_with_covers(manuscript: Manuscript) -> Text {
   reading_order(review(manuscript)).map(line => line.scan).join(" ")
 }
 
 fn rows_after(notation: Str, steps: [Step]) -> Text {
-  judgments = steps.map(step => Judgment { ruling: :by_hand(step) })
-  rows_of(Manuscript { ..typed_in(scanned(notation)), judgments })
+  scans_with_covers(typed_in(scanned(notation), steps.map(step => Ruling.by_hand(step))))
 }
 
 test "covers have rows in the reading order, but aren't leaves or links" with test_tabs {
@@ -28,14 +27,14 @@ test "covers have rows in the reading order, but aren't leaves or links" with te
   rows = tab.texts(css(".order td bdi")).chunks(6).list()
   expect rows.map(cells => cells[0]) == ["", "1a", "1b", "2a", "2b", "3a", "3b", "4a", "4b", ""]
   expect rows[0] == ["", "001", "غِلاف", "", "", ""] and rows[9] == ["", "010", "", "", "", ""]
-  expect download(tab)[1..] == rows.map(cells => cells.join(","))
+  expect downloaded(tab)[1..] == rows.map(cells => cells.join(","))
   expect not tab.is_visible("Rearrange 001") and not tab.is_visible("Rearrange 010")
   expect tab.count(css(".order td button")) == 8
 }
 
 test "a chart between two leaves raises no case, however it's described" {
   list = scanned("1*2 2 x 3 4.").replace("Color chart", each("Color chart", "w2a", "w4a"))
-  checked = review(typed_in(if each(false, true) { numbered(list) } else { list }))
+  checked = reviewed(if each(false, true) { numbered(list) } else { list })
   expect checked.queue == []
   expect reading_order(checked)[4..6].map(line => "{line.scan}:{line.page}") == ["005:", "006:3a"]
 }
@@ -61,7 +60,7 @@ test "a repair leaves the covers at the ends, even if a leaf was scanned after t
 
   var manuscript = typed_in(scanned(notation))
   expect review(manuscript).queue.size == 1
-  expect agree_to_all(edit manuscript) == [label] and rows_of(manuscript) == rows
+  expect agree_to_all(edit manuscript) == [label] and scans_with_covers(manuscript) == rows
 }
 
 test "charts that are described alike aren't repeats" with test_tabs {

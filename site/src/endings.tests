@@ -1,11 +1,9 @@
 // Books whose scans stop before their text does.
 import test_tabs { css }
+import ./advice { reviewed }
 import ./cataloger { add_scan, agree, cases, drawn, open_list, rescans }
 import ./gaps { Reason }
-import ./manuscript { Manuscript }
-import ./notation { Habit, scanned }
-import ./review { review }
-import ./typed_list { read_list }
+import ./notation { Habit, UpToFour, scanned }
 
 test "a last catchword in a short gathering is a skipped leaf, until it's inserted" with test_tabs {
   tab = open_list(scanned("1*2 2 3"))
@@ -65,33 +63,30 @@ test "a last catchword that a repair would take away is part of its case" with t
   expect cases(tab) == ["Skipped leaf: after 006"]
 }
 
-fn reasons(list: Str) -> List<Reason> {
-  review(Manuscript { title: "", scans: read_list(list).scans }).queue
-    .filter_map(case => if case.advice is :judge(reason) { reason } else { none })
+fn reasons_in_queue(list: Str) -> List<Reason> {
+  reviewed(list).queue.filter_map(case => if case.advice is :judge(reason) { reason } else { none })
 }
 
 test "a rescan is proposed after a gathering that isn't counted" {
-  expect reasons(scanned("1 2 3")) == [:uncounted]
-  expect reasons(scanned("1*1 2 3")) == [:uncounted]
+  expect reasons_in_queue(scanned("1 2 3")) == [:uncounted]
+  expect reasons_in_queue(scanned("1*1 2 3")) == [:uncounted]
 }
 
 test "a last catchword isn't taken for a misspelling of its own page's first word" {
-  expect reasons("1|a|قال|إلى|1\n2|b|إلى الملك|الى") == [:partner_present]
+  expect reasons_in_queue("1|a|قال|إلى|1\n2|b|إلى الملك|الى") == [:partner_present]
 }
 
-type Few = Int where 1 <= it <= 4
 type Leaves = Int where 1 <= it <= 28
 
 test "wherever the scans stop, a rescan is proposed, and the gathering's last leaves are absent" (
-  sheets: Few,
+  sheets: UpToFour,
   count: Leaves,
   habit: Habit,
 ) {
   size = 2 * sheets
   leaves = List.filled_by(count, at => "{at + 1}{if at % size == 0 { "*{sheets}" } else { "" }}")
-  scans = read_list(scanned(leaves.join(" "), habit)).scans
-  checked = review(Manuscript { title: "", scans })
-  expect checked.queue.map(case => case.first.from) == [scans.all[2 * count - 1].name]
+  checked = reviewed(scanned(leaves.join(" "), habit))
+  expect checked.queue.map(case => case.first.from) == [(2 * count).zero_pad(3)]
   case = checked.queue[0]
   expect case.advice is :judge(reason) and reason.verdict == :skipped
   slots = checked.gatherings.flat_map(gathering => gathering.slots)

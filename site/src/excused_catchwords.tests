@@ -1,11 +1,11 @@
 // Catchwords that fail though nothing is missing, in gatherings whose counts are wrong.
 import test_tabs { css, role }
+import ./advice { rule, scans_in }
 import ./cataloger { agree, cases, open_list, rescans }
 import ./gaps { Finding }
-import ./manuscript { Judgment, Manuscript }
+import ./manuscript { Manuscript }
 import ./notation { Habit, misspelled, scanned }
 import ./review { review }
-import ./typed_list { read_list }
 
 test "a spelling slip doesn't hide a leaf too many" with test_tabs {
   tab = open_list(misspelled(scanned("1*2 2 3 4 5 6*2 7 8 9."), "w2a"))
@@ -54,7 +54,7 @@ test "wherever a catchword is judged to have nothing missing, the count is still
     ("1*1 2 3*3 4 5.", Habit.bare_backs, "short_gathering 005"),
   )
 
-  var scans = read_list(scanned(notation, habit)).scans
+  var scans = scans_in(scanned(notation, habit))
   at = each(0..scans.all.size)
   var scan = copy scans.all[at]
   scan.catchword = "xx"
@@ -69,7 +69,7 @@ test "wherever a catchword is judged to have nothing missing, the count is still
   while review(manuscript).queue.first() is some(case) {
     asked.push("{case.first.kind.name} {case.first.from}")
     finding = Finding { gap: case.first, verdict: :no_fault }
-    manuscript.judgments.push(Judgment { ruling: :settled(finding) })
+    rule(edit manuscript, :settled(finding))
   }
 
   expect asked.has(expected)

@@ -1,14 +1,14 @@
 // Gatherings that have more leaves than their sheets can hold, though no catchword fails.
 import random
 import test_tabs { css }
+import ./advice { reviewed, rule, typed_in }
 import ./book { Step }
 import ./cataloger { agree, cases, drawn, open_list, order, rescans }
 import ./gaps { Finding }
 import ./likely_books { Typist, manuscript_of, spoiled_book }
-import ./manuscript { Judgment, Manuscript }
-import ./notation { Habit, scanned }
+import ./manuscript { Judgment }
+import ./notation { Habit, UpToThree, scanned }
 import ./review { finding_of, review }
-import ./typed_list { read_list }
 
 test "the last two leaves were scanned twice, and the copies are set aside" with test_tabs {
   tab = open_list(scanned("1*2 2 3 4. 3 4."))
@@ -71,15 +71,10 @@ test "three leaves too many mean that a mark was left out" with test_tabs {
   expect open_list(scanned("1*2 2 3 4 5 6 7 8*1 9.")).is_visible("No breaks were found")
 }
 
-fn typed_in(leaves: [Text], habit: Habit) -> Manuscript {
-  Manuscript { title: "", scans: read_list(scanned(leaves.join(" "), habit)).scans }
-}
-
-type Few = Int where 1 <= it <= 3
 type Extra = Int where 0 <= it <= 3
 
 test "each gathering with one or two leaves added is one case, and no other is" (
-  plan: List<(Few, Extra)>,
+  plan: List<(UpToThree, Extra)>,
   habit: Habit,
 ) {
   var leaves = List<Text>(), expected = List<(Text, Text)>()
@@ -93,7 +88,7 @@ test "each gathering with one or two leaves added is one case, and no other is" 
   }
 
   if edit leaves.last() is some(last) { last.add(".") }
-  queue = review(typed_in(leaves, habit)).queue
+  queue = reviewed(scanned(leaves.join(" "), habit)).queue
   expect queue.map(case => (case.first.from, case.first.to)) == expected
   expect queue.all(case => case.advice is :judge(reason) and reason.verdict == :no_fault)
 }
@@ -120,11 +115,12 @@ test "any one or two later copies in a gathering are set aside, on one opening w
     "{numbers[at]}{if at == 0 { "*{size / 2}" } else { "" }}{if is_bare { "." } else { "" }}"
   })
 
-  var manuscript = typed_in(leaves, if has_front_catchwords { :every_page } else { :backs_only })
+  habit: Habit = if has_front_catchwords { :every_page } else { :backs_only }
+  var manuscript = typed_in(scanned(leaves.join(" "), habit))
   for _ in 0..is_copy.count(it => it) {
     case = review(manuscript).queue.first() else break
     expect case.advice is :repair(proposal) and proposal.repair.fault == :repeated
-    manuscript.judgments.push(Judgment { ruling: case.advised() })
+    rule(edit manuscript, case.advised())
   }
 
   expect review(manuscript).queue == []
@@ -137,7 +133,7 @@ test "any one or two later copies in a gathering are set aside, on one opening w
 }
 
 fn set_aside_by(notation: Str) -> List<List<Step>> {
-  review(typed_in([notation], :every_page)).queue.map(case => case.advised().steps())
+  reviewed(scanned(notation)).queue.map(case => case.advised().steps())
 }
 
 test "the copy that a catchword calls for is the one that stays" {

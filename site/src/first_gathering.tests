@@ -10,7 +10,7 @@ import ./reports { rescan_list }
 import ./review { review }
 
 // The fronts in each gathering, as in "w1a w2a", with "?" for a slot that has none.
-fn gathered(manuscript: Manuscript) -> List<Text> {
+fn fronts_by_gathering(manuscript: Manuscript) -> List<Text> {
   checked = review(manuscript)
   checked.gatherings.map(gathering => {
     gathering.slots
@@ -36,7 +36,7 @@ test "a leaf that a repair puts first joins the first gathering" {
   var manuscript = typed_in(each(list, numbered(list)))
   expect review(manuscript).queue.size == 1
   expect agree_to_all(edit manuscript).size == 1
-  expect gathered(manuscript) == both_complete
+  expect fronts_by_gathering(manuscript) == both_complete
 }
 
 test "even if a catchword fails in it, but only as far as it has room" {
@@ -45,20 +45,20 @@ test "even if a catchword fails in it, but only as far as it has room" {
   expect agree_to_all(edit manuscript) == ["Misplaced leaf", "Faulty catchword"]
   manuscript = typed_in(scanned("3*2 4 5 6*1 7. 1 2"))
   expect agree_to_all(edit manuscript) == ["Misplaced leaf"]
-  expect gathered(manuscript) == ["w1a ? ? ?", "w2a w3a w4a w5a", "w6a w7a"]
+  expect fronts_by_gathering(manuscript) == ["w1a ? ? ?", "w2a w3a w4a w5a", "w6a w7a"]
 }
 
 test "a whole book that was scanned backwards has its own gatherings" {
   backwards = "8b.*2 8a 7b 7a 6b 6a 5b 5a 4b*2 4a 3b 3a 2b 2a 1b 1a"
   var manuscript = typed_in(scanned(backwards, Habit.all[each(0..3)]))
   expect agree_to_all(edit manuscript) == ["Scanned backwards"]
-  expect gathered(manuscript) == both_complete
+  expect fronts_by_gathering(manuscript) == both_complete
 }
 
 test "a leaf that was typed there joins it too, if it runs on by catchword or by number" {
   notation = "1 2*2 3 4 5*2 6 7 8."
   list = each(scanned(notation), numbered(scanned(notation)), numbered(fronts_only(notation)))
-  expect queue_for(list) == [] and gathered(typed_in(list)) == both_complete
+  expect queue_for(list) == [] and fronts_by_gathering(typed_in(list)) == both_complete
 }
 
 test "but not if the gathering has a gap of its own" {
@@ -73,7 +73,7 @@ test "nor if nothing joins it on, they don't all fit, or it has Sheets of its ow
     scanned("1*2 2*2 3 4 5*2 6 7 8."),
   )
 
-  expect gathered(typed_in(list)).size == 3
+  expect fronts_by_gathering(typed_in(list)).size == 3
 }
 
 test "a skipped first leaf is asked for before the first number, and Sheets can stay"
@@ -126,5 +126,5 @@ test "whichever gatherings are out of order, the advice leaves the book's own an
   var manuscript = typed_in(if is_numbered { numbered(list) } else { list })
   _ = agree_to_all(edit manuscript)
   expect manuscript.judgments.all(judgment => judgment.ruling is :accepted(_))
-  expect gathered(manuscript) == real
+  expect fronts_by_gathering(manuscript) == real
 }

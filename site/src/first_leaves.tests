@@ -1,12 +1,11 @@
 // Gatherings whose first leaves were skipped, so that Sheets was typed on a later one.
 import test_tabs { css }
-import ./advice { scans_in }
-import ./breaks { Kind }
+import ./advice { reviewed, rule, typed_in }
 import ./cataloger { add_scan, agree, cases, open_list, rescans }
 import ./gaps { Finding }
-import ./manuscript { Judgment, Manuscript }
-import ./notation { Habit, scanned, wordy }
-import ./review { finding_of, review }
+import ./manuscript { Ruling }
+import ./notation { Habit, UpToThree, scanned, wordy }
+import ./review { review }
 
 test "a gathering's first leaf is counted in that gathering once it's rescanned" with test_tabs {
   tab = open_list(scanned("1*2 2 3 4 6*2 7 8 9*1 10."))
@@ -29,21 +28,16 @@ test "so it is if it's scanned last, and the gathering before has lost a sheet" 
   ]
 }
 
-type Few = Int where 1 <= it <= 3
 type Return = inserted | inserted_with_sheets | at_the_end
-
-fn manuscript_of(leaves: [Text], habit: Habit, judgments: [Judgment] = []) -> Manuscript {
-  Manuscript { title: "", scans: scans_in(wordy(leaves.join(" "), habit)), judgments }
-}
 
 // Each gathering has some sheets, and any of its leaves but the last may be skipped.
 test "whichever leaves are skipped, once they're scanned the gatherings are the book's own" (
-  plan: List<(Few, List<Bool>)>,
+  plan: List<(UpToThree, List<Bool>)>,
   how: Return,
   habit: Habit,
 ) {
   var sound = List<Text>(), first_pass = List<Text>(), inserted = List<Text>(), late = List<Text>()
-  for (sheets, skips) in plan.first_items(5) + [(Few(1), List<Bool>())] {
+  for (sheets, skips) in plan.first_items(5) + [(UpToThree(1), List<Bool>())] {
     var unmarked: Text = "*{sheets}"
     for at in 0..2 * sheets {
       (number, true_mark) = (sound.size + 1, if at == 0 { "*{sheets}" } else { "" })
@@ -59,28 +53,25 @@ test "whichever leaves are skipped, once they're scanned the gatherings are the 
     }
   }
 
-  verdicts = review(manuscript_of(ended(first_pass), habit)).queue.map(case => {
-    Judgment { ruling: :settled(Finding { gap: case.first, verdict: :skipped }) }
-  })
+  gaps = reviewed(wordy(ended(first_pass), habit)).queue.map(case => case.first)
+  verdicts = gaps.map(gap => Ruling.settled(Finding { gap, verdict: :skipped }))
 
   // If no entry asked for the book's first leaf, Sheets on it would start a gathering of its own.
-  is_asked_for = verdicts.any(it => finding_of(it)?.gap.kind == Kind.short_gathering)
+  is_asked_for = gaps.any(gap => gap.kind == :short_gathering)
   if late.first() == "1" and not is_asked_for { inserted[0] = "1" }
   var manuscript = if how == :at_the_end {
-    manuscript_of(ended(first_pass) + late, habit)
+    typed_in(wordy("{ended(first_pass)} {late.join(" ")}", habit))
   } else {
-    manuscript_of(ended(inserted), habit, verdicts)
+    typed_in(wordy(ended(inserted), habit), verdicts)
   }
 
   while review(manuscript).queue.first_where(case => case.advice is :repair(_)) is some(case) {
-    manuscript.judgments.push(Judgment { ruling: case.advised() })
+    rule(edit manuscript, case.advised())
   }
 
   expect review(manuscript).queue == []
-  expect review(manuscript).gatherings == review(manuscript_of(ended(sound), habit)).gatherings
+  expect review(manuscript).gatherings == reviewed(wordy(ended(sound), habit)).gatherings
 }
 
-// The same leaves, with no catchword on the last.
-fn ended(leaves: [Text]) -> List<Text> {
-  leaves[..leaves.size - 1] + [leaves[leaves.size - 1] + "."]
-}
+// The notation for some leaves, with no catchword on the last.
+fn ended(leaves: [Text]) -> Text { leaves.join(" ") + "." }

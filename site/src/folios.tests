@@ -1,6 +1,6 @@
 // Folio numbers as they're typed, shown and downloaded.
 import test_tabs { css, role }
-import ./cataloger { add_scan, cases, download, open_list }
+import ./cataloger { add_scan, cases, downloaded, open_list }
 import ./notation { scanned, with_folios }
 
 with test_tabs
@@ -16,7 +16,7 @@ test "numbers are shown as they were typed, in the diagram, the scans and the re
     expect tab.texts(css("td:nth-child(6) bdi")) == cells
   }
 
-  lines = download(tab)
+  lines = downloaded(tab)
   expect lines[0].ends_with("Remark,Folio")
   expect lines[1..].map(line => Text(line.cut_last(',').1 else "?")) == cells
 }

@@ -1,17 +1,17 @@
 // Leaves that look alike in a gathering that has just its number of leaves.
 import random
 import test_tabs
+import ./advice { typed_in }
 import ./breaks { Break, Kind }
 import ./cataloger { agree, cases, open_list, order }
 import ./gaps { Finding }
-import ./likely_books { manuscript_of, sound_book, Typist }
-import ./manuscript { Judgment, Manuscript, Ruling }
+import ./likely_books { Typist, manuscript_of, sound_book }
+import ./manuscript { Ruling }
 import ./notation { Habit, scanned }
 import ./repair { Repair }
 import ./review { review }
-import ./typed_list { read_list }
 
-const said_twice = """
+const full_and_alike = """
   001|a|in||2
   002|b||said
   003|a|said
@@ -23,11 +23,11 @@ const said_twice = """
   """
 
 test "neighbors that open with one common word aren't a repeat" with test_tabs {
-  expect open_list(said_twice).is_visible("No breaks were found")
+  expect open_list(full_and_alike).is_visible("No breaks were found")
 }
 
 test "they still are if the sheets aren't typed, or if two words are the same" with test_tabs {
-  list = each(said_twice.replace("||2", ""), said_twice.replace("a|said", "a|said he"))
+  list = each(full_and_alike.replace("||2", ""), full_and_alike.replace("a|said", "a|said he"))
   expect cases(open_list(list)).first() == "Repeated leaf: set 003–004 aside"
 }
 
@@ -60,11 +60,10 @@ test "however alike its first words are, a full gathering has no repeat, even wi
 }
 
 test "what was judged about such leaves before stays in force" {
-  scans = read_list(said_twice).scans
   repair = Repair { fault: :repeated, steps: [:set_aside("003")] }
   finding = Finding { gap: Break { kind: :seen_twice, from: "003", to: "004" }, verdict: :skipped }
   rulings =
     each([Ruling.accepted(repair)].list(), [Ruling.declined(repair), :settled(finding)].list())
-  judgments = rulings.map(ruling => Judgment { ruling })
-  expect review(Manuscript { title: "", scans, judgments }).in_force == judgments
+  manuscript = typed_in(full_and_alike, rulings)
+  expect review(manuscript).in_force == manuscript.judgments
 }

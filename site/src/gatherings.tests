@@ -1,20 +1,19 @@
 import ./advice { book_of, scans_in }
 import ./breaks { find_breaks }
-import ./notation { scanned, wordy }
-import ./typed_list { read_list }
+import ./notation { UpToFour, scanned, wordy }
 
 fn gathered(book: Book) -> List<Gathering> {
   gather(book, Set.of(find_breaks(book.reading).filter(it => it.from != it.to)))
 }
 
 // A missing leaf is drawn as "?", or as "!" if no catchword shows it, and an unused one as ".".
-fn drawn(notation: Str) -> List<Text> {
+fn sketched(notation: Str) -> List<Text> {
   gathered(book_of(wordy(notation))).map(gathering => {
-    "{gathering.basis.name}: {gathering.slots.map(slot => drawn_slot(slot)).join(" ")}"
+    "{gathering.basis.name}: {gathering.slots.map(slot => sketch_of(slot)).join(" ")}"
   })
 }
 
-fn drawn_slot(slot: Slot) -> Text {
+fn sketch_of(slot: Slot) -> Text {
   match slot {
     :scanned(front, back) => front else "/{back else ""}"
     :missing(gap) => if gap.kind == :short_gathering { "!" } else { "?" }
@@ -23,49 +22,49 @@ fn drawn_slot(slot: Slot) -> Text {
 }
 
 test "each mark starts a gathering, and the last may end early" {
-  expect drawn("") == []
-  expect drawn("1*1 2 3*2 4 5") == ["counted: 1a 2a", "counted: 3a 4a 5a ."]
+  expect sketched("") == []
+  expect sketched("1*1 2 3*2 4 5") == ["counted: 1a 2a", "counted: 3a 4a 5a ."]
 }
 
 test "a shortfall goes to the gap, however large it is" {
-  expect drawn("1*3 3 4 5 6 7*1 8")[0] == "counted: 1a ? 3a 4a 5a 6a"
-  expect drawn("1*3 5 6 7*1 8")[0] == "counted: 1a ? ? ? 5a 6a"
+  expect sketched("1*3 3 4 5 6 7*1 8")[0] == "counted: 1a ? 3a 4a 5a 6a"
+  expect sketched("1*3 5 6 7*1 8")[0] == "counted: 1a ? ? ? 5a 6a"
 }
 
 test "whole sheets are preferred to single leaves" {
-  expect drawn("1*4 4 5 7 8 9*1")[0] == "counted: 1a ? ? 4a 5a ? 7a 8a"
-  expect drawn("1*4 2 4 5 8 9*1")[0] == "counted: 1a 2a ? 4a 5a ? ? 8a"
-  expect drawn("1*1 2 4*2 5 7*1 8") == ["counted: 1a 2a", "counted: ? 4a 5a ?", "counted: 7a 8a"]
+  expect sketched("1*4 4 5 7 8 9*1")[0] == "counted: 1a ? ? 4a 5a ? 7a 8a"
+  expect sketched("1*4 2 4 5 8 9*1")[0] == "counted: 1a 2a ? 4a 5a ? ? 8a"
+  expect sketched("1*1 2 4*2 5 7*1 8") == ["counted: 1a 2a", "counted: ? 4a 5a ?", "counted: 7a 8a"]
 
-  expect drawn("2*2 3 5*1 6")[0] == "counted: ! 2a 3a ?"
+  expect sketched("2*2 3 5*1 6")[0] == "counted: ! 2a 3a ?"
 }
 
 test "a gap between gatherings goes to the one that's short" {
-  expect drawn("1*2 2 3 5*1 6") == ["counted: 1a 2a 3a ?", "counted: 5a 6a"]
-  expect drawn("1*1 2 4*2 5") == ["counted: 1a 2a", "counted: ? 4a 5a ."]
-  expect drawn("1*1 2 5*1 6") == ["counted: 1a 2a", "counted: 5a 6a"]
+  expect sketched("1*2 2 3 5*1 6") == ["counted: 1a 2a 3a ?", "counted: 5a 6a"]
+  expect sketched("1*1 2 4*2 5") == ["counted: 1a 2a", "counted: ? 4a 5a ."]
+  expect sketched("1*1 2 5*1 6") == ["counted: 1a 2a", "counted: 5a 6a"]
 }
 
 test "two scans with a gap between them are halves of two leaves, if there's room" {
-  expect drawn("1*2 2a 3b 4") == ["counted: 1a 2a /3b 4a"]
-  expect drawn("1*1 2a=slip 2b") == ["counted: 1a 2a"]
+  expect sketched("1*2 2a 3b 4") == ["counted: 1a 2a /3b 4a"]
+  expect sketched("1*1 2a=slip 2b") == ["counted: 1a 2a"]
 }
 
 test "a mark on a side b parts it from the side a before, unless the leaves add up without that" {
-  expect drawn("1*1 2a 3b*1 4") == ["counted: 1a 2a", "counted: /3b 4a"]
-  expect drawn("2a 3b*1 4") == ["assumed: 2a .", "counted: /3b 4a"]
-  expect drawn("1*1 2 3a=slip 3b*1 4") == ["counted: 1a 2a", "counted: 3a 4a"]
-  expect drawn("1*1 3a 3b*1 4") == ["counted: 1a ?", "counted: 3a 4a"]
+  expect sketched("1*1 2a 3b*1 4") == ["counted: 1a 2a", "counted: /3b 4a"]
+  expect sketched("2a 3b*1 4") == ["assumed: 2a .", "counted: /3b 4a"]
+  expect sketched("1*1 2 3a=slip 3b*1 4") == ["counted: 1a 2a", "counted: 3a 4a"]
+  expect sketched("1*1 3a 3b*1 4") == ["counted: 1a ?", "counted: 3a 4a"]
 }
 
 test "a gathering can be short with no catchword to show where" {
-  expect drawn("1*1 2 3*1. 5*1")[1] == "counted: 3a !"
+  expect sketched("1*1 2 3*1. 5*1")[1] == "counted: 3a !"
 }
 
 test "gatherings that aren't marked, or don't add up, are said to be so" {
-  expect drawn("1 2 4") == ["assumed: 1a 2a ? 4a . . . . . ."]
-  expect drawn("1*1 2 3 5 6") == ["assumed: 1a 2a", "assumed: 3a ?", "assumed: 5a 6a"]
-  expect drawn("1*1 2 3 4*1") == ["overfull: 1a 2a 3a", "counted: 4a ."]
+  expect sketched("1 2 4") == ["assumed: 1a 2a ? 4a . . . . . ."]
+  expect sketched("1*1 2 3 5 6") == ["assumed: 1a 2a", "assumed: 3a ?", "assumed: 5a 6a"]
+  expect sketched("1*1 2 3 4*1") == ["overfull: 1a 2a 3a", "counted: 4a ."]
 }
 
 test "a gathering's mark outlives the copy that it was typed on" {
@@ -81,14 +80,12 @@ test "so does a mark in an opening that was scanned twice" {
 test "and it goes to that page alone, though other fronts open with the same word" {
   list =
     scanned("1*1 2 3 4a*2 3b 4 5 6 7.", :bare_backs).replace("w2a", "w4a").replace("w6a", "w4a")
-  book = Book(read_list(list).scans).after([:set_aside("007")]) else panic("it's there")
+  book = book_of(list).after([:set_aside("007")]) else panic("it's there")
   expect gathered(book).map(gathering => gathering.slots[0].scans()[0]) == ["001", "009"]
 }
 
-type Few = Int where 1 <= it <= 4
-
 test "every scan gets one slot, in order, and every sheet has both halves" (
-  steps: List<(Few, Few?, Bool)>,
+  steps: List<(UpToFour, UpToFour?, Bool)>,
 ) {
   var notation = "", number = 0
   for (step, sheets, skips_opening) in steps {

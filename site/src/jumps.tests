@@ -1,5 +1,5 @@
 import test_tabs { css, role, wait }
-import ./advice { agree_to_all, queue_for, queue_of, typed_in }
+import ./advice { agree_to_all, queue_for, queue_of, scans_in, typed_in }
 import ./cataloger { add_scan, agree, cases, open_list, rescan_folios, rescans }
 import ./notation { fronts_only, misspelled, numbered, scanned, with_folios }
 import ./review { review }
@@ -74,9 +74,9 @@ test "the verdict lapses while the jump is gone" {
   list = each(scanned("1 2 3."), scanned("1 2 3.", :bare_backs), fronts_only("1 2 3"))
   var manuscript = typed_in(with_folios(list, "1 2 4"))
   expect agree_to_all(edit manuscript).size == 1
-  manuscript.scans = typed_in(with_folios(list, each("1 2 3", "1 2"))).scans
+  manuscript.scans = scans_in(with_folios(list, each("1 2 3", "1 2")))
   expect review(manuscript).in_force == [] and queue_of(manuscript) == []
-  manuscript.scans = typed_in(with_folios(list, "1 2 5")).scans
+  manuscript.scans = scans_in(with_folios(list, "1 2 5"))
   expect review(manuscript).in_force.size == 1 and queue_of(manuscript) == []
 }
 

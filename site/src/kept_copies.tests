@@ -1,16 +1,16 @@
 // What becomes of a repeat that was agreed to, when the copy that was kept changes afterwards.
 import random
 import test_tabs { css, role }
+import ./advice { agree_to_first, reviewed, rule, scans_in, typed_in }
 import ./cataloger { agree, cases, open_list, order }
 import ./focus { pages_of }
 import ./likely_books { Typist, make_slip, manuscript_of, spoiled_book }
-import ./manuscript { Judgment, Manuscript, Ruling }
+import ./manuscript { Manuscript, Ruling }
 import ./notation { scanned, written }
 import ./repair { Repair }
 import ./repeats { keeping_other_copies }
 import ./review { review }
 import ./scans { Scan }
-import ./typed_list { read_list }
 
 test "a repeat comes back if the copy that was kept is removed, and goes again on Undo"
     with test_tabs {
@@ -26,62 +26,45 @@ test "a repeat comes back if the copy that was kept is removed, and goes again o
   expect order(tab) == "001 002 003 004 007 008 009 010"
 }
 
-fn agreed_to_first(list: Str) -> Manuscript {
-  var manuscript = Manuscript { title: "", scans: read_list(list).scans }
-  manuscript.judgments.push(Judgment { ruling: review(manuscript).queue[0].advised() })
-  manuscript
-}
-
 test "so it does if that copy is corrected to other words, but not if only its vowels change" {
   list = scanned("1 2 2 3.")
-  var manuscript = agreed_to_first(list)
-  manuscript.scans = read_list(list.replace("003|a|w2a", "003|a|w2aَ")).scans
+  var manuscript = typed_in(list)
+  agree_to_first(edit manuscript)
+  manuscript.scans = scans_in(list.replace("003|a|w2a", "003|a|w2aَ"))
   expect written(review(manuscript).book.set_aside) == "005 006"
-  manuscript.scans = read_list(list.replace("003|a|w2a", "003|a|other")).scans
+  manuscript.scans = scans_in(list.replace("003|a|w2a", "003|a|other"))
   expect review(manuscript).book.set_aside == [] and review(manuscript).in_force == []
 }
 
 test "and if the repeat itself is corrected to words of its own" {
   list = scanned("1 2 2 3.")
-  var manuscript = agreed_to_first(list)
-  manuscript.scans = read_list(list.replace("006|b|w2b", "006|b|other")).scans
+  var manuscript = typed_in(list)
+  agree_to_first(edit manuscript)
+  manuscript.scans = scans_in(list.replace("006|b|w2b", "006|b|other"))
   expect review(manuscript).book.set_aside == []
 }
 
 test "the copy that was kept can still be set aside by hand, and other repeats agreed to" {
-  var manuscript = agreed_to_first(scanned("1 2 2 3 4 4 5."))
-  manuscript.judgments.push(Judgment { ruling: :by_hand(:set_aside("003")) })
-  manuscript.judgments.push(Judgment { ruling: review(manuscript).queue[1].advised() })
+  var manuscript = typed_in(scanned("1 2 2 3 4 4 5."))
+  agree_to_first(edit manuscript)
+  rule(edit manuscript, :by_hand(:set_aside("003")))
+  rule(edit manuscript, review(manuscript).queue[1].advised())
   expect written(review(manuscript).book.set_aside) == "005 006 | 003 004 | 011 012"
 }
 
 // "said" is like both "said he" and "said she", which aren't like each other.
 test "the copy that was kept isn't then called a repeat of a page with other words" {
-  manuscript = Manuscript {
-    title: "",
-    scans: read_list(
-      "1|a|said she|\n2|b|then|x\n3|a|said|\n4|b|then|x\n5|a|said he|\n6|b|then|x"
-    ).scans,
-    judgments: [
-      Judgment { ruling: :accepted(Repair { fault: :repeated, steps: [:set_aside("5")] }) },
-    ],
-  }
-
-  checked = review(manuscript)
+  list = "1|a|said she|\n2|b|then|x\n3|a|said|\n4|b|then|x\n5|a|said he|\n6|b|then|x"
+  checked = reviewed(list, [:accepted(Repair { fault: :repeated, steps: [:set_aside("5")] })])
   expect written(checked.book.set_aside) == "5 6"
   expect checked.queue.all(
     case => case.advised() != :accepted(Repair { fault: :repeated, steps: [:set_aside("3")] })
   )
 }
 
-type Place = Int where 0 <= it < 40
+type Row = Int where 0 <= it < 40
 
-type Change =
-  | agree(Place)
-  | keep_other(Place)
-  | reopen(Place)
-  | remove(Place)
-  | retype(Place, as_on: Place)
+type Change = agree(Row) | keep_other(Row) | reopen(Row) | remove(Row) | retype(Row, as_on: Row)
 
 fn make(edit manuscript: Manuscript, change: Change) {
   checked = review(manuscript)
@@ -109,7 +92,7 @@ fn make(edit manuscript: Manuscript, change: Change) {
 
 fn agree_to(edit manuscript: Manuscript, ruling: Ruling) {
   before = review(manuscript).in_force.count(it => it.ruling == ruling)
-  manuscript.judgments.push(Judgment { ruling })
+  rule(edit manuscript, ruling)
   expect review(manuscript).in_force.count(it => it.ruling == ruling) == before + 1
 }
 

@@ -1,19 +1,18 @@
 // Leaves that were skipped, and then scanned at the end of the job.
 import random { Rng }
 import test_tabs { BrowserTab, css, open_tab, role }
-import ./advice { scans_in }
+import ./advice { agree_to_all, book_of, decline_first, reviewed, rule, scans_in, typed_in }
 import ./book { Book }
 import ./breaks { Kind }
-import ./cataloger { add_scan, agree, cases, open_list, order, rescans }
+import ./cataloger { add_scan, agree, cases, follow_advice, open_list, order, rescans }
 import ./gaps { Finding, Verdict }
 import ./likely_books { Typist, manuscript_of, spoiled_book }
-import ./manuscript { Judgment, Manuscript }
+import ./manuscript { Manuscript, Ruling }
 import ./notation { Habit, scanned, wordy }
 import ./progress { is_progress }
 import ./reports { rescan_list }
 import ./review { review }
 import ./scans { Scan }
-import ./typed_list { read_list }
 
 test "a leaf that's added after the colophon is moved into its judged gap" with test_tabs {
   tab = open_tab("/")
@@ -60,27 +59,16 @@ test "two leaves at the end are both moved, and no verdict is proposed first" wi
   expect order(tab) == "001 002 015 016 003 004 005 006 013 014 007 008 009 010 011 012"
 }
 
-// Agrees to whichever case is first, until none is left, and returns their labels.
-fn agree_to_all(tab: BrowserTab) -> List<Text> {
-  var labels = List<Text>()
-  while cases(tab).first() is some(case) {
-    labels.push(case.cut(':').0)
-    agree(tab)
-  }
-
-  labels
-}
-
 test "two neighbors that were caught up in the wrong order are moved into their gap"
     with test_tabs {
   tab = open_list(scanned("1*3 2 5 6. 4 3", each(Habit.every_page, :bare_backs)))
-  expect agree_to_all(tab) == ["Misplaced leaf"]
+  expect follow_advice(tab) == ["Misplaced leaf"]
   expect order(tab) == "001 002 003 004 011 012 009 010 005 006 007 008" and rescans(tab) == []
 }
 
 test "so are three" with test_tabs {
   tab = open_list(scanned("1*4 2 6 7 8. 5 3 4", each(Habit.every_page, :bare_backs)))
-  expect agree_to_all(tab) == ["Misplaced leaf"]
+  expect follow_advice(tab) == ["Misplaced leaf"]
   expect order(tab) == "001 002 003 004 013 014 015 016 011 012 005 006 007 008 009 010"
   expect rescans(tab) == []
 }
@@ -108,16 +96,16 @@ const all_leaves = List.filled_by(24, at => at + 1)
 // are scanned, perhaps with a blank one after them.
 fn caught_up(late: [Int], verdicts: [Verdict?], has_blank: Bool, habit: Habit) -> Manuscript {
   early = all_leaves.filter(number => not late.has(number))
-  var manuscript = Manuscript { title: "", scans: scans_in(wordy(leaves_numbered(early), habit)) }
+  var manuscript = typed_in(wordy(leaves_numbered(early), habit))
   for at, case in review(manuscript).queue {
     verdict = verdicts.get(at) else break
     finding = Finding { gap: case.first, verdict: verdict else continue }
-    manuscript.judgments.push(Judgment { ruling: :settled(finding) })
+    rule(edit manuscript, :settled(finding))
   }
 
   var list = wordy(leaves_numbered(early + late), habit)
   if has_blank { list.add("\nfront|a\nback|b") }
-  Manuscript { ..manuscript, scans: read_list(list).scans }
+  Manuscript { ..manuscript, scans: scans_in(list) }
 }
 
 test "any leaves at the end are moved into their gaps, in any order, whatever was judged" (
@@ -138,7 +126,7 @@ test "any leaves at the end are moved into their gaps, in any order, whatever wa
     }
 
     case = queue[(picks.get(turn) else 0) % queue.size]
-    manuscript.judgments.push(Judgment { ruling: case.advised() })
+    rule(edit manuscript, case.advised())
   }
 
   checked = review(manuscript)
@@ -162,10 +150,10 @@ test "a move that was declined isn't proposed again, while the others are made" 
   var manuscript = caught_up(late, verdicts, false, habit)
   queue = review(manuscript).queue
   :accepted(refused) = queue[pick % queue.size].advised() else panic("only moves are proposed")
-  manuscript.judgments.push(Judgment { ruling: :declined(refused) })
+  rule(edit manuscript, :declined(refused))
   for _ in 0..30 {
     case = review(manuscript).queue.first() else break
-    manuscript.judgments.push(Judgment { ruling: case.advised() })
+    rule(edit manuscript, case.advised())
   }
 
   checked = review(manuscript)
@@ -212,7 +200,7 @@ test "whichever leaves are at the end, in any order, each gap gets its own in on
         or case.first.kind == :long_gathering
     )
     case = rng.choice(moves) else panic("there's a move for each gap")
-    manuscript.judgments.push(Judgment { ruling: case.advised() })
+    rule(edit manuscript, case.advised())
   }
 
   checked = review(manuscript)
@@ -228,32 +216,28 @@ test "if a gap's leaves are declined, it isn't filled later, while the other gap
   var late: List<Int> = [3, 4, 7, 8, 11, 14, 15]
   rng.shuffle(edit late)
   var manuscript = caught_up(late, [], false, habit)
-  :accepted(refused) = review(manuscript).queue[0].advised() else panic("only moves are proposed")
-  manuscript.judgments.push(Judgment { ruling: :declined(refused) })
-  while review(manuscript).queue.first() is some(case) {
-    manuscript.judgments.push(Judgment { ruling: case.advised() })
-  }
-
+  decline_first(edit manuscript)
+  _ = agree_to_all(edit manuscript)
   expect review(manuscript).book.reading[..22].map(leaf => Text(leaf.name()))
     == all_leaves.filter(it => it is not 3 | 4).map(it => "{it}a")
 }
 
-fn moves_for(list: Str, judgments: [Judgment] = []) -> List<List<Step>> {
-  queue = review(Manuscript { title: "", scans: read_list(list).scans, judgments }).queue
+fn moves_for(list: Str, rulings: [Ruling] = []) -> List<List<Step>> {
+  queue = reviewed(list, rulings).queue
   queue.filter(case => case.advice is :repair(_)).map(case => case.advised().steps())
 }
 
 test "a declined gap isn't offered all the leaves that were scanned between its own" {
   list = scanned("1 2 5 6 9 10. 3 7 8 4")
   [refused, other] = moves_for(list) else panic("there are two gaps")
-  declined = Judgment { ruling: :declined(Repair { fault: :misplaced, steps: refused }) }
+  declined = Ruling.declined(Repair { fault: :misplaced, steps: refused })
   expect moves_for(list, [declined]) == [other]
 }
 
 test "a last leaf that was scanned too soon is the one that moves, unless that's declined" {
   repair = Repair { fault: :misplaced, steps: [:move("005", "005", "011")] }
   expect moves_for(scanned("1 2 6. 3 4 5")) == [repair.steps]
-  expect moves_for(scanned("1 2 6. 3 4 5"), [Judgment { ruling: :declined(repair) }]) == []
+  expect moves_for(scanned("1 2 6. 3 4 5"), [:declined(repair)]) == []
 }
 
 test "a gap gets all of its leaves, though they open with the same word" {
@@ -271,7 +255,7 @@ test "two gaps that open with the same word each get their own leaves" {
 
 test "leaves that fit two gaps, or fit on one side, or are in the text, aren't moved together" {
   two_gaps = scanned("1 4 5 8 9. 3 2").replace("w6a", "w2a").replace("w8a", "w4a")
-  expect find_latecomers(Book(read_list(two_gaps).scans).reading) == []
+  expect find_latecomers(book_of(two_gaps).reading) == []
   expect moves_for(scanned("1 5 6. 3 2")) == []
   expect moves_for(scanned("1 4. 5 6 7 8 9").replace("w2a", "w6a").replace("w4a", "w8a")) == []
 }

@@ -1,8 +1,10 @@
 // Makes up books like real ones, in which a few common words open many pages and some cells are
 // left blank, and scans them with slips.
 import random { Rng }
+import ./focus { pages_of }
 import ./manuscript { Manuscript }
 import ./notation { Habit }
+import ./review { review }
 import ./scans { Folio, FolioNumber, Scan, ScanList, Sheets, Side }
 
 // Each word is written bare, and with its vowels.
@@ -162,4 +164,9 @@ pub fn manuscript_of(pages: [TruePage]) -> Manuscript {
 
 pub fn true_page(pages: [TruePage], scan: Str) -> read TruePage {
   pages[scan.to_int() else panic("a scan is named by its position")]
+}
+
+// The real page that each scan of the reading order shows, by its number.
+pub fn real_order(pages: [TruePage], manuscript: Manuscript) -> List<Int> {
+  pages_of(review(manuscript).book.reading).map(page => true_page(pages, page.scan.name).number)
 }

@@ -1,13 +1,8 @@
 import test_tabs { BrowserTab, css, open_tab, role, wait }
+import ./cataloger { check_list }
 import ./notation { fronts_only, numbered, scanned, wordy }
 
 with test_tabs
-
-fn check_list(tab: BrowserTab, list: Str) {
-  tab.click("Check your own list")
-  tab.paste("List of scans", list)
-  tab.click(css("dialog .primary"))
-}
 
 fn open_file(tab: BrowserTab, name: Str, contents: [u8]) {
   tab.add_file(name, "text/plain", contents)

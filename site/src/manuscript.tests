@@ -1,7 +1,7 @@
 // What becomes of the judgments when the list of scans changes under them.
 import random { Rng }
 import test_tabs { BrowserTab, css, open_blank_tab, role, wait }
-import ./advice { scans_in }
+import ./advice { rule, scans_in }
 import ./cataloger { add_scan, agree, cases, open_list, order, rescans }
 import ./focus { pages_of }
 import ./likely_books { Typist, manuscript_of, spoiled_book }
@@ -115,7 +115,7 @@ pub fn judge_at_random(edit rng: Rng, edit manuscript: Manuscript) {
   }
 }
 
-fn outcome(manuscript: Manuscript) -> Text {
+fn all_that_comes_out(manuscript: Manuscript) -> Text {
   checked = review(manuscript)
   notes = checked.in_force.map(judgment => judgment.note).join(",")
   "{reading_order_csv(checked)}{rescan_list_csv(checked)}{notes} {checked.queue.size}"
@@ -128,11 +128,11 @@ test "whatever has been judged, renaming a scan changes nothing but its name" (
   var rng = random.new(seed)
   var manuscript = manuscript_of(spoiled_book(edit rng, typist))
   judge_at_random(edit rng, edit manuscript)
-  before = outcome(manuscript)
+  before = all_that_comes_out(manuscript)
   at = rng.below(manuscript.scans.all.size)
   scan = manuscript.scans.all[at]
   manuscript.correct(at, Scan { ..scan, name: "renamed" })
-  expect outcome(manuscript).replace("renamed", scan.name) == before
+  expect all_that_comes_out(manuscript).replace("renamed", scan.name) == before
 }
 
 type Number = Int where 1 <= it <= 5
@@ -148,7 +148,7 @@ test "however the leaves were moved, inserting a missing front leaves them in th
   names = review(manuscript).book.reading.map(leaf => Text(leaf.name()))
   for (moved, after) in moves.first_items(4) {
     (name, place) = (names[moved - 1], after.map(it => names[it - 1]))
-    manuscript.judgments.push(Judgment { ruling: :by_hand(:move(name, name, place)) })
+    rule(edit manuscript, :by_hand(:move(name, name, place)))
   }
 
   before = pages_of(review(manuscript).book.reading).map(page => page.scan.name).join(" ")

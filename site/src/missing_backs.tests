@@ -4,10 +4,9 @@ import random
 import test_tabs { css }
 import ./advice { agree_to_all, queue_for, typed_in }
 import ./cataloger { add_scan, agree, cases, open_list, order, rescan_folios, rescans }
-import ./focus { pages_of }
 import ./gaps { Verdict }
 import ./likely_books {
-  Foliation, Typist, manuscript_of, sound_book, true_page, with_rare_words_at_jumps, write_folios,
+  Foliation, Typist, manuscript_of, real_order, sound_book, with_rare_words_at_jumps, write_folios,
 }
 import ./notation { Habit, numbered, scanned }
 import ./reports { rescan_list }
@@ -72,10 +71,8 @@ test "wherever that happens, nothing is given up, and the rescan completes the b
   if habit == :bare_backs { return }
   manuscript.insert(lost, Scan { ..pages[pages.size - 1].scan, name: "{pages.size - 1}" })
   _ = agree_to_all(edit manuscript)
-  mended = review(manuscript)
-  expect pages_of(mended.book.reading).map(page => true_page(pages, page.scan.name).number)
-    == sound.map(page => page.number)
-  expect rescan_list(mended) == []
+  expect real_order(pages, manuscript) == sound.map(page => page.number)
+  expect rescan_list(review(manuscript)) == []
 }
 
 test "with neither, it takes opening words on the backs" {

@@ -15,35 +15,39 @@ import ./leaves { Leaf }
 // backs' opening words, which makes them bare.
 pub type Habit = every_page | backs_only | bare_backs
 
+// Small numbers, for the generated sizes of gatherings.
+pub type UpToThree = Int where 1 <= it <= 3
+pub type UpToFour = Int where 1 <= it <= 4
+
 // Each page has one opening word, which is weak evidence of a repeat. The scans are named 001, 002
 // and so on.
 pub fn scanned(notation: Str, habit: Habit = :every_page) -> Text {
-  rows = rows_of(notation, habit, more_words: "")
-  List.filled_by(rows.size, at => "{(at + 1).zero_pad(3)}|{rows[at].cells}").join("\n")
+  lines = lines_of(notation, habit, more_words: "")
+  List.filled_by(lines.size, at => "{(at + 1).zero_pad(3)}|{lines[at].cells}").join("\n")
 }
 
 // Each page has several opening words, as in "w3a and so on", so that a copy is found even in a
 // full gathering or where no catchword fails. The scans are named for their pages, as in 3a or 3a'.
 pub fn wordy(notation: Str, habit: Habit = :every_page) -> Text {
-  rows = rows_of(notation, habit, more_words: " and so on")
-  rows.map(row => "{row.page}|{row.cells}").join("\n")
+  lines = lines_of(notation, habit, more_words: " and so on")
+  lines.map(line => "{line.page}|{line.cells}").join("\n")
 }
 
 // `cells` are those from Side to Sheets.
-data Row { page: Text, cells: Text }
+data TypedLine { page: Text, cells: Text }
 
-fn rows_of(notation: Str, habit: Habit, more_words: Str) -> List<Row> {
-  notation.words().list().flat_map(token => rows_for(token, habit, more_words))
+fn lines_of(notation: Str, habit: Habit, more_words: Str) -> List<TypedLine> {
+  notation.words().list().flat_map(token => lines_for(token, habit, more_words))
 }
 
-fn rows_for(token: Str, habit: Habit, more_words: Str) -> List<Row> {
-  if token == "x" { return [Row { page: "x", cells: "x|Color chart||" }] }
+fn lines_for(token: Str, habit: Habit, more_words: Str) -> List<TypedLine> {
+  if token == "x" { return [TypedLine { page: "x", cells: "x|Color chart||" }] }
   (marked, own_catchword) = token.cut('=')
   (labeled, sheets) = marked.replace(".", "").cut('*')
   (named, typed_side) = labeled.cut(':')
   pages = named.cut('\'').0
   leaf = pages.replace("a", "").replace("b", "").to_int() else panic("a leaf has a number")
-  var rows = List<Row>()
+  var lines = List<TypedLine>()
   for side in ["a", "b"] {
     if pages != "{leaf}" and not pages.ends_with(side) { continue }
     right_catchword = match side {
@@ -53,14 +57,14 @@ fn rows_for(token: Str, habit: Habit, more_words: Str) -> List<Row> {
     }
 
     opening = if side == "b" and habit == :bare_backs { "" } else { "w{leaf}{side}{more_words}" }
-    mark = if rows.is_empty() { sheets else "" } else { "" }
-    rows.push(Row {
+    mark = if lines.is_empty() { sheets else "" } else { "" }
+    lines.push(TypedLine {
       page: "{leaf}{side}{named[pages.size..]}",
       cells: "{typed_side else side}|{opening}|{own_catchword else right_catchword[..]}|{mark}",
     })
   }
 
-  rows
+  lines
 }
 
 // A `scanned` list with no words but those that open its sides a.

@@ -1,9 +1,9 @@
 import test_tabs { css, role }
-import ./advice { agree_to_all, decline_first, order_of, queue_for, queue_of, typed_in }
+import ./advice { agree_to_all, decline_first, order_of, queue_for, queue_of, scans_in, typed_in }
 import ./cataloger { agree, cases, open_list, order }
 import ./notation { Habit, fronts_only, numbered, numbered_as_scanned, scanned, with_folios }
 
-const said_twice = """
+const alike_neighbors = """
   001|a|in||
   002|b||said|
   003|a|said||
@@ -15,7 +15,7 @@ const said_twice = """
   """
 
 test "a repeat lapses once its scans are given different numbers" with test_tabs {
-  tab = open_list(said_twice)
+  tab = open_list(alike_neighbors)
   expect cases(tab) == ["Repeated leaf: set 003–004 aside"]
   agree(tab)
   tab.click(role(:tab, "Scans"))
@@ -31,16 +31,16 @@ test "a repeat lapses once its scans are given different numbers" with test_tabs
 }
 
 test "even if the same word opens a far page that has no number" {
-  list = said_twice.replace("008|b||", "008|b||said") + "\n009|a|said||\n010|b|||"
+  list = alike_neighbors.replace("008|b||", "008|b||said") + "\n009|a|said||\n010|b|||"
   var manuscript = typed_in(list)
   expect agree_to_all(edit manuscript) == ["Repeated leaf"]
-  manuscript.scans = typed_in(with_folios(list, "- 2 3")).scans
+  manuscript.scans = scans_in(with_folios(list, "- 2 3"))
   expect order_of(manuscript) == "001 002 003 004 005 006 007 008 009 010"
   expect queue_of(manuscript) == []
 }
 
 test "leaves with different numbers aren't copies, whichever sides those are typed on" {
-  expect queue_for(numbered_as_scanned(said_twice)) == []
+  expect queue_for(numbered_as_scanned(alike_neighbors)) == []
   back = each("x|said", "|said", "|")
   (early, late) = (each(("2", ""), ("", "2")), each(("3", ""), ("", "3")))
   list =
@@ -90,7 +90,7 @@ test "they aren't with no number, with no words, with other words, or if they ar
 test "such a repeat lapses if either number changes" {
   var manuscript = typed_in(numbered(fronts_only("1 2 2 3")))
   _ = agree_to_all(edit manuscript)
-  manuscript.scans = typed_in(with_folios(fronts_only("1 2 2 3"), each("1 2 3 4", "1 2"))).scans
+  manuscript.scans = scans_in(with_folios(fronts_only("1 2 2 3"), each("1 2 3 4", "1 2")))
   expect order_of(manuscript) == "001 002 003 004 005 006 007 008"
 }
 

@@ -1,8 +1,7 @@
 import test_tabs { css }
-import ./advice { agree_to_all, queue_for, typed_in }
-import ./cataloger { add_scan, agree, cases, download, open_list, rescan_folios, rescans }
+import ./advice { agree_to_all, book_of, queue_for, typed_in }
 import ./breaks { Kind }
-import ./book { Book }
+import ./cataloger { add_scan, agree, cases, downloaded, open_list, rescan_folios, rescans }
 import ./notation { misspelled, numbered, numbered_as_scanned, scanned, with_folios }
 
 test "a sheet that the numbers jump over is a rescan, until it's inserted" with test_tabs {
@@ -12,7 +11,7 @@ test "a sheet that the numbers jump over is a rescan, until it's inserted" with 
   agree(tab)
   expect rescans(tab) == ["Both sides of leaves 3 and 4 of gathering 1|between 004 and 005|w3a|w5a"]
   expect rescan_folios(tab) == ["between 2 and 5"]
-  lines = download(tab)
+  lines = downloaded(tab)
   expect lines[0].ends_with("Note,Folios") and lines[1].ends_with("w5a,,between 2 and 5")
   tab.click("Insert the new scans: between 004 and 005")
   add_scan(tab, "017", "w3a", "w3b", folio: "3")
@@ -107,7 +106,7 @@ test "a repeat that's yet to be set aside doesn't make a skipped leaf an old los
 // The leaves are 1a 1b, 2a 2b, 3a, 4a 4b, 5b and 6a 6b. Leaf 4 is numbered on its back.
 fn around(kind: Kind, from: Str, to: Str) -> Text {
   list = "1a|a\n1b|b\n2a|a||||٢\n2b|b||||9\n3a|a||||3\n4a|a\n4b|b||||4\n5b|b||||5\n6a|a\n6b|b"
-  folios_around(Book(typed_in(list).scans).reading, Break { kind, from, to })
+  folios_around(book_of(list).reading, Break { kind, from, to })
 }
 
 test around {

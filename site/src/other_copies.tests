@@ -1,13 +1,13 @@
 // Which leaves "Keep this copy instead" replaces.
 import random
 import test_tabs { css }
-import ./advice { typed_in }
+import ./advice { reviewed, rule }
 import ./book { Book }
-import ./cataloger { cases, download, open_list, order }
+import ./cataloger { cases, downloaded, open_list, order }
 import ./explanation { explain }
 import ./focus { pages_of }
 import ./likely_books {
-  Slip, TruePage, Typist, make_slip, manuscript_of, sound_book, spoiled_book, true_page,
+  Slip, TruePage, Typist, make_slip, manuscript_of, real_order, sound_book, spoiled_book,
 }
 import ./manuscript { Judgment, Ruling }
 import ./notation { Habit, scanned, with_folios }
@@ -38,13 +38,15 @@ test "it replaces the nearest leaf that's typed like it, and the case says so" w
   [reasoning] = tab.texts(css(".reasoning")) else panic("one case is shown")
   tab.click("Keep this copy instead")
   expect order(tab) == "001 002 003 004 005 006 007 008 011 012 013 014"
-  expect download(tab).filter(line => line.starts_with("set aside")).map(line => Text(line[10..13]))
+  expect downloaded(tab)
+      .filter(line => line.starts_with("set aside"))
+      .map(line => Text(line[10..13]))
     == ["009", "010"]
   expect reasoning.ends_with("Keeping this copy instead would set 009–010 aside.")
 }
 
 fn said_for(list: Str) -> List<Int> {
-  checked = review(typed_in(list))
+  checked = reviewed(list)
   said_to_go(explain(checked, checked.queue[0]))
 }
 
@@ -62,8 +64,8 @@ test "a leaf that has its number is replaced, though another that's alike is nea
 // The real pages, in the order that comes of agreeing to a repair.
 fn order_after(pages: [TruePage], repair: Repair) -> List<Int> {
   var manuscript = manuscript_of(pages)
-  manuscript.judgments.push(Judgment { ruling: :accepted(repair) })
-  pages_of(review(manuscript).book.reading).map(page => true_page(pages, page.scan.name).number)
+  rule(edit manuscript, :accepted(repair))
+  real_order(pages, manuscript)
 }
 
 test "when leaves are scanned straight again, either copy gives the real book" (

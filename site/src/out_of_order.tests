@@ -1,8 +1,8 @@
 import random
 import test_tabs { css }
-import ./advice { agree_to_all, decline_first, order_of, queue_for, queue_of, typed_in }
+import ./advice { agree_to_all, decline_first, order_of, queue_for, queue_of, rule, typed_in }
 import ./cataloger { agree, cases, open_list, order, rescans }
-import ./manuscript { Judgment, Manuscript }
+import ./manuscript { Manuscript }
 import ./notation { Habit, fronts_only, numbered, numbered_as_scanned, scanned, with_folios }
 import ./review { review }
 
@@ -26,7 +26,7 @@ test "a book that was misbound and then numbered is put in the order of its text
 }
 
 // The words that open the leaves, once the advice has been followed.
-fn as_advised(list: Str) -> Text {
+fn words_as_advised(list: Str) -> Text {
   var manuscript = typed_in(list)
   _ = agree_to_all(edit manuscript)
   words_of(manuscript)
@@ -53,16 +53,16 @@ test "a leaf's place is counted among those that have no number" {
     ("1 9 2 3 4 5 6 7 8 10", "1 9 2 - - - - 7 - -"),
   )
 
-  expect as_advised(with_folios(fronts_only(notation), folios)) == "1 2 3 4 5 6 7 8 9 10"
+  expect words_as_advised(with_folios(fronts_only(notation), folios)) == "1 2 3 4 5 6 7 8 9 10"
 }
 
 test "it doesn't come between two leaves that share a number" {
-  expect as_advised(with_folios(fronts_only("1 2 3 5 6 4"), "1 2 2 4 5 3")) == "1 2 3 4 5 6"
+  expect words_as_advised(with_folios(fronts_only("1 2 3 5 6 4"), "1 2 2 4 5 3")) == "1 2 3 4 5 6"
 }
 
 test "where either of two runs could move, it's the one that no catchword holds" {
   list = numbered(scanned("1. 4 5. 2. 3. 6.", :bare_backs))
-  expect as_advised(list) == "1 2 3 4 5 6"
+  expect words_as_advised(list) == "1 2 3 4 5 6"
 }
 
 test "a move that's declined doesn't come back, whether catchwords or numbers called for it" {
@@ -99,7 +99,7 @@ test "numbers and catchwords don't pass a leaf back and forth" {
 
   var manuscript = typed_in(list)
   :accepted(last_move) = review(manuscript).queue[1].advised() else panic("leaf 5 fits a gap too")
-  manuscript.judgments.push(Judgment { ruling: :declined(last_move) })
+  rule(edit manuscript, :declined(last_move))
   _ = agree_to_all(edit manuscript)
   expect order_of(manuscript) == "1 2 7 8 3 4 5 6 9 10"
 }
@@ -124,5 +124,5 @@ test "whatever the numbers, leaves that catchwords join stay in the order of the
   var numbers = List.filled_by(rng.between(2, 10), at => "{at + 1}")
   in_order = numbers.join(" ")
   rng.shuffle(edit numbers)
-  expect as_advised(with_folios(scanned("{in_order}.", habit), numbers.join(" "))) == in_order
+  expect words_as_advised(with_folios(scanned("{in_order}.", habit), numbers.join(" "))) == in_order
 }

@@ -4,7 +4,6 @@ import ./breaks { Kind, break_at_end, find_breaks, flaw_of }
 import ./likely_books { Typist, manuscript_of, spoiled_book }
 import ./notation { Habit, scanned, wordy, written }
 import ./repair { link }
-import ./typed_list { read_list }
 
 // Says what's proposed, and which leaves result if it's all accepted.
 fn outcome(notation: Str, habit: Habit) -> Text {
@@ -58,11 +57,16 @@ test "a repair that was declined isn't proposed again" {
   expect propose(book, [propose(book, [])[0].repair]) == []
 }
 
-type Place = Int where 0 <= it < 8
-type Slip = repeat(Place, Place) | flip(Place) | shift(Place, Place) | shift_flipped(Place, Place)
+type LeafPosition = Int where 0 <= it < 8
+
+type LeafSlip =
+  | repeat(LeafPosition, LeafPosition)
+  | flip(LeafPosition)
+  | shift(LeafPosition, LeafPosition)
+  | shift_flipped(LeafPosition, LeafPosition)
 
 // Eight leaves, spoiled by some slips.
-fn spoiled(slips: [Slip]) -> Text {
+fn spoiled(slips: [LeafSlip]) -> Text {
   var leaves = List.filled_by(8, at => (at + 1, false, Text("")))
   for count, slip in slips {
     match slip {
@@ -84,7 +88,7 @@ fn spoiled(slips: [Slip]) -> Text {
     .join(" ")
 }
 
-test "any one slip is put right" (slip: Slip, habit: Habit) {
+test "any one slip is put right" (slip: LeafSlip, habit: Habit) {
   sound = written(book_of(wordy(spoiled([]))).reading)
   expect outcome(spoiled([slip]), habit).replace("'", "").ends_with(": {sound}")
 }
@@ -97,12 +101,12 @@ test "leaves after the end of the text go to the start, or are set aside" (habit
 }
 
 test "every proposal leaves fewer breaks, or trades one for the ending, and keeps each page" (
-  slips: List<Slip>,
+  slips: List<LeafSlip>,
   habit: Habit,
   has_ending: Bool,
 ) {
   list = wordy(spoiled(slips.first_items(6)), habit)
-  book = Book(read_list(if has_ending { list.replace("w9a", "") } else { list }).scans)
+  book = book_of(if has_ending { list.replace("w9a", "") } else { list })
   for proposal in propose(book, []) {
     repaired = book.after(proposal.repair.steps) else panic("a repair is unusable")
     left = find_breaks(repaired.reading).count(it => it.kind != :seen_twice)
@@ -172,13 +176,13 @@ test "no proposal leaves more flaws, counting one past the end, and all can be m
 
 test "leaves at the end are moved even if they join on to each other by chance" {
   list = scanned("1 3 4 6 7 9 10. 8 5 2").replace("w9a", "w5a").replace("w6a", "w2a")
-  expect propose(Book(read_list(list).scans), []).map(it => it.repair.steps)
+  expect propose(book_of(list), []).map(it => it.repair.steps)
     == [[:move("019", "019", "001")], [:move("017", "017", "005")], [:move("015", "015", "009")]]
 }
 
 test "a leaf that's in its place isn't moved to a gap that it happens to fit" {
   list = scanned("1 3 4 5 6 7.").replace("w2a", "w5a").replace("w3a", "w6a")
-  expect propose(Book(read_list(list).scans), []) == []
+  expect propose(book_of(list), []) == []
 }
 
 test "a gap is filled though a repeat is beside it, or beside its leaf" (habit: Habit) {

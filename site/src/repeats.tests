@@ -1,10 +1,6 @@
-import ./advice { book_of, scans_in }
-import ./manuscript { Manuscript }
+import ./advice { book_of, queue_for, reviewed }
 import ./notation { Habit, wordy, written }
-import ./review { review }
 import ./scans
-import ./typed_list { read_list }
-import ./wording { label_of, subject_of }
 
 // What the first repair that's found would set aside.
 fn repeats_in(notation: Str, habit: Habit) -> Text? {
@@ -23,7 +19,7 @@ test "the second scans of a leaf, or of a run of leaves, are set aside" (habit: 
 test "a run doesn't end early where a common word happens to join the text up" (habit: Habit) {
   list =
     wordy("1 2 3 2' 3' 4", habit).replace("|w4a", "|w3a").replace("4a|a|w3a and", "4a|a|w3a or")
-  leaves = Book(read_list(list).scans).reading
+  leaves = book_of(list).reading
   expect find_repeats(leaves)[0].repair.steps == [:set_aside("2a'"), :set_aside("3a'")]
 }
 
@@ -71,17 +67,13 @@ test "of several later copies, the last is kept instead" (habit: Habit) {
   expect book.after(other.steps).map(it => written(it.reading)) == "1a'' 1b'' | 2a 2b"
 }
 
-fn queue_for(notation: Str, habit: Habit) -> List<Text> {
-  checked = review(Manuscript { title: "", scans: scans_in(wordy(notation, habit)) })
-  checked.queue.map(case => "{label_of(case)}: {subject_of(checked.book.paired, case)}")
-}
-
 test "leaves that were scanned again are found where there are no catchwords" {
-  expect queue_for("1. 2. 3. 2'. 3'. 4.", :backs_only) == ["Repeated leaf: set 2a'–3b' aside"]
+  expect queue_for(wordy("1. 2. 3. 2'. 3'. 4.", :backs_only))
+    == ["Repeated leaf: set 2a'–3b' aside"]
 }
 
 test "a copy doesn't pass for the skipped leaf whose place it has" {
-  expect queue_for("1*2. 2. 1'. 4 5*1.", :backs_only) == [
+  expect queue_for(wordy("1*2. 2. 1'. 4 5*1.", :backs_only)) == [
     "Repeated leaf: set 1a'–1b' aside",
     "Skipped or lost: in the gathering from 1a to 4b",
     "Short last gathering: in the gathering from 5a to 5b",
@@ -89,23 +81,23 @@ test "a copy doesn't pass for the skipped leaf whose place it has" {
 }
 
 test "the last leaf's copy is found at the start, and so is a run that goes back from it" {
-  expect queue_for("3'. 1 2 3.", :every_page) == ["Repeated leaf: set 3a'–3b' aside"]
-  expect queue_for("1 2 3. 2' 3'.", :every_page) == ["Repeated leaf: set 2a'–3b' aside"]
+  expect queue_for(wordy("3'. 1 2 3.", :every_page)) == ["Repeated leaf: set 3a'–3b' aside"]
+  expect queue_for(wordy("1 2 3. 2' 3'.", :every_page)) == ["Repeated leaf: set 2a'–3b' aside"]
 }
 
 test "a leaf whose back has no words is asked about, if its front is the one before it again" {
-  expect queue_for("1 2. 2'.", :bare_backs) == ["Odd sides: at 2a' and 2b'"]
+  expect queue_for(wordy("1 2. 2'.", :bare_backs)) == ["Odd sides: at 2a' and 2b'"]
 }
 
 test "a bare back isn't set aside because its front was scanned before, with another back" {
   list = wordy("1 2. 3a 1b' 2'. 3a' 3b 4.", :bare_backs)
     .replace("|w4a and", "|w2a or")
     .replace("|w4a", "|w2a")
-  leaves = Book(read_list(list).scans).reading
+  leaves = book_of(list).reading
   expect find_repeats(leaves).all(run => not run.repair.steps.has(:set_aside("3a'")))
 }
 
 test "nor is a leaf taken for a copy on the strength of one word a page" {
   list = "1|a|قال\n2|b|ثم\n3|a|كان\n4|b|في\n5|a|قال\n6|b|ثم"
-  expect review(Manuscript { title: "", scans: read_list(list).scans }).queue == []
+  expect reviewed(list).queue == []
 }

@@ -1,17 +1,7 @@
 import test_tabs { BrowserTab, css, open_tab, role, wait }
+import ./cataloger { downloaded, follow_advice }
 
 with test_tabs
-
-fn follow_advice(tab: BrowserTab) {
-  while tab.count(css(".case")) > 0 {
-    tab.click(css(".choices .primary"))
-    wait(1s)
-  }
-}
-
-fn downloaded(tab: BrowserTab) -> List<Text> {
-  tab.downloads()[0].body.utf8_lossy().lines().map(line => Text(line))
-}
 
 test "until it's judged, the reading order is the order of scanning, and says so" {
   tab = open_tab("/")
@@ -24,7 +14,7 @@ test "until it's judged, the reading order is the order of scanning, and says so
 
 test "following the advice gives the sample's true reading order" {
   tab = open_tab("/")
-  follow_advice(tab)
+  _ = follow_advice(tab)
   expect tab.is_visible("Every break has been judged")
   expect tab.has_text(css(".finished"), "could check 55 of the 55 links")
   expect tab.texts(css(".collation .tone-loss .number")) == ["2", "7"]
@@ -35,7 +25,6 @@ test "following the advice gives the sample's true reading order" {
   expect tab.texts(css(".order .script"))[..2] == ["بسم الله الرحمن الرحيم", "قَالَ"]
   expect tab.texts(css(".aside bdi:not(.script)")) == ["011", "Repeated leaf.", "", "012", "", ""]
 
-  tab.click("Download")
   lines = downloaded(tab)
   expect lines[1..].map(line => line.split(',').list()[1].to_int() else 0) == [
     1, 2, 3, 4, 5, 6, 7, 8, 9, 10, 13, 14, 15, 16, 17, 18, 19, 20, 22, 21, 23, 24, 25, 26, 27, 28,
@@ -50,7 +39,7 @@ test "following the advice gives the sample's true reading order" {
 test "the rescan list has the skipped pages, and not the old losses" {
   tab = open_tab("/")
   tab.type("Note", "tight gutter")
-  follow_advice(tab)
+  _ = follow_advice(tab)
   tab.click("See the rescan list")
   rows = tab.texts(css("td bdi")).chunks(6).list().map(cells => cells.join(","))
   expect rows == [
@@ -58,8 +47,8 @@ test "the rescan list has the skipped pages, and not the old losses" {
     "The back of 049, the front of 050, and anything between,between 049 and 050,ذئب,طائرا من طيور البحر,,",
   ]
 
-  tab.click("Download")
-  expect downloaded(tab)[1] == rows[0] and downloaded(tab).size == 3
+  lines = downloaded(tab)
+  expect lines[1] == rows[0] and lines.size == 3
 }
 
 test "a gathering in the overview goes round its own cases" {

@@ -1,9 +1,9 @@
 import random
-import ./advice { scans_in }
+import ./advice { reviewed }
 import ./breaks { find_breaks }
 import ./gaps { Finding }
 import ./likely_books { Typist, manuscript_of, sound_book, true_page }
-import ./manuscript { Manuscript, Ruling }
+import ./manuscript { Ruling }
 import ./notation { Habit, wordy }
 import ./review { review }
 import ./words { Key, compare }
@@ -12,13 +12,8 @@ fn skipped(kind: Kind, from: Str, to: Str) -> Ruling {
   :settled(Finding { gap: Break { kind, from, to }, verdict: :skipped })
 }
 
-fn reviewed(notation: Str, rulings: [Ruling]) -> Review {
-  judgments = rulings.map(ruling => Judgment { ruling })
-  review(Manuscript { title: "", scans: scans_in(wordy(notation)), judgments })
-}
-
 test "pages are numbered by leaf and by the side that they're read as" {
-  lines = reading_order(reviewed("1b 2b:a 2a:b 3a", [:by_hand(:turn("2b"))]))
+  lines = reading_order(reviewed(wordy("1b 2b:a 2a:b 3a"), [:by_hand(:turn("2b"))]))
   expect lines.map(line => "{line.page} {line.scan} {line.remark}") == [
     "1b 1b Not yet judged.",
     "2a 2a Turned over.",
@@ -34,7 +29,7 @@ test "rescans are listed in reading order, with the words to look for" {
     skipped(:between_leaves, "1b", "4a"),
   ]
 
-  list = rescan_list(reviewed("1*2 4 5a*2 7a=w8a 8a=w8b 8b. 6b.", rulings))
+  list = rescan_list(reviewed(wordy("1*2 4 5a*2 7a=w8a 8a=w8b 8b. 6b."), rulings))
   expect list.map(it => [it.what, it.place, it.starts_with, it.leads_to].join("|")) == [
     "Both sides of leaves 2 and 3 of gathering 1|between 1b and 4a|w2a|w4a and so on",
     "One side|the back of 5a|w5b|",
@@ -50,27 +45,28 @@ test "new scans are inserted where they'll pair up, and never between the sides 
     skipped(:no_front, "5b", "5b"),
   ]
 
-  list = rescan_list(reviewed("1b:a 1a:b 3a 4b 5b", rulings))
+  list = rescan_list(reviewed(wordy("1b:a 1a:b 3a 4b 5b"), rulings))
   expect list.map(it => it.insert_after) == ["1a", "3a", "4b"]
 }
 
 test "a guessed gathering doesn't tell the scanner which leaf to fetch" {
-  list = rescan_list(reviewed("1 3", [skipped(:between_leaves, "1b", "3a")]))
+  list = rescan_list(reviewed(wordy("1 3"), [skipped(:between_leaves, "1b", "3a")]))
   expect list.map(it => it.what) == ["Any leaf that has no scan"]
 }
 
 test "the file has the set-aside scans too, and nothing that a spreadsheet would run" {
-  expect reading_order_csv(reviewed("1a 1b==2+2 1b'", [:by_hand(:set_aside("1b'"))])).lines() == [
-    "Page,Scan,Opening words,Catchword,Remark,Folio",
-    "1a,1a,w1a and so on,w1b,,",
-    `"1b","1b","w1b and so on","'=2+2","Not yet judged.",""`,
-    "set aside,1b',w1b and so on,w2a,By hand.,",
-  ]
+  expect reading_order_csv(reviewed(wordy("1a 1b==2+2 1b'"), [:by_hand(:set_aside("1b'"))])).lines()
+    == [
+      "Page,Scan,Opening words,Catchword,Remark,Folio",
+      "1a,1a,w1a and so on,w1b,,",
+      `"1b","1b","w1b and so on","'=2+2","Not yet judged.",""`,
+      "set aside,1b',w1b and so on,w2a,By hand.,",
+    ]
 }
 
 test "a gap in a leaf is listed before the gap after it, whichever was judged first" {
   rulings = [skipped(:between_leaves, "2b", "4a"), skipped(:within_leaf, "1a", "2b")]
-  list = rescan_list(reviewed("1a 2b 4.", rulings))
+  list = rescan_list(reviewed(wordy("1a 2b 4."), rulings))
   expect list.map(it => it.place) == ["between 1a and 2b", "between 2b and 4a"]
 }
 

@@ -1,6 +1,6 @@
 import csv
 import random
-import ./advice { book_of, scans_in }
+import ./advice { agree_to_all, agree_to_first, book_of, decline_first, rule, scans_in, typed_in }
 import ./excerpt { scans_near_gap, scans_near_repair }
 import ./explanation { explain }
 import ./focus { gatherings_in_question }
@@ -9,9 +9,8 @@ import ./notation { Habit, wordy, written }
 import ./reports
 import ./scans { Scan }
 
-fn fresh(notation: Str) -> Manuscript { Manuscript { title: "", scans: scans_in(wordy(notation)) } }
-
-fn queue_of(manuscript: Manuscript) -> List<Text> {
+// The first scan of each case, with the name of its fault or its reason.
+fn advice_by_scan(manuscript: Manuscript) -> List<Text> {
   review(manuscript).queue.map(case => {
     match case.advice {
       :repair(proposal) => "{case.first.from} {proposal.repair.fault.name}"
@@ -20,78 +19,75 @@ fn queue_of(manuscript: Manuscript) -> List<Text> {
   })
 }
 
-fn Manuscript.rule(edit self, ruling: Ruling) { @judgments.push(Judgment { ruling }) }
-
-fn Manuscript.settle_first(edit self, verdict: Verdict) {
-  @rule(:settled(Finding { gap: review(self).queue[0].first, verdict }))
+fn settle_first(edit manuscript: Manuscript, verdict: Verdict) {
+  rule(edit manuscript, :settled(Finding { gap: review(manuscript).queue[0].first, verdict }))
 }
 
 test "a repeated leaf doesn't hide a skipped one from its gathering's count" {
-  manuscript = fresh("1*2 1' 2 4 5*1.")
-  expect queue_of(manuscript) == ["1b repeated", "2b partner_present"]
+  manuscript = typed_in(wordy("1*2 1' 2 4 5*1."))
+  expect advice_by_scan(manuscript) == ["1b repeated", "2b partner_present"]
 }
 
 test "the gap that a misplaced leaf leaves is part of its case" {
-  var manuscript = fresh("1 3 4 5 2 6.")
-  expect queue_of(manuscript) == ["1b misplaced"]
-  manuscript.rule(review(manuscript).queue[0].advised())
-  expect queue_of(manuscript) == []
+  var manuscript = typed_in(wordy("1 3 4 5 2 6."))
+  expect advice_by_scan(manuscript) == ["1b misplaced"]
+  agree_to_first(edit manuscript)
+  expect advice_by_scan(manuscript) == []
   expect written(review(manuscript).book.reading).starts_with("1a 1b | 2a 2b | 3a")
   manuscript.reopen(0)
-  expect queue_of(manuscript) == ["1b misplaced"]
+  expect advice_by_scan(manuscript) == ["1b misplaced"]
 }
 
 test "once a repair is declined, its breaks are judged one by one" {
-  var manuscript = fresh("1 3 4 5 2 6.")
-  :accepted(repair) = review(manuscript).queue[0].advised() else panic("it's a repair")
-  manuscript.rule(:declined(repair))
-  expect queue_of(manuscript) == ["1b uncounted", "5b uncounted", "2b uncounted"]
+  var manuscript = typed_in(wordy("1 3 4 5 2 6."))
+  decline_first(edit manuscript)
+  expect advice_by_scan(manuscript) == ["1b uncounted", "5b uncounted", "2b uncounted"]
 }
 
 test "if a gap is judged no fault, its gathering's shortfall is asked about" {
-  var manuscript = fresh("1*1 2 3*2 5 6 7*1.")
-  manuscript.settle_first(:no_fault)
-  expect queue_of(manuscript) == ["3a unclear"]
+  var manuscript = typed_in(wordy("1*1 2 3*2 5 6 7*1."))
+  settle_first(edit manuscript, :no_fault)
+  expect advice_by_scan(manuscript) == ["3a unclear"]
   expect review(manuscript).queue[0].first.kind == :short_gathering
-  manuscript.settle_first(:lost)
-  expect queue_of(manuscript) == []
+  settle_first(edit manuscript, :lost)
+  expect advice_by_scan(manuscript) == []
   expect review(manuscript).in_force.size == 2
 }
 
 test "a rescan that's added at the end is moved into its gap, and the verdict lapses" {
-  var manuscript = fresh("1 3 4")
-  manuscript.settle_first(:skipped)
+  var manuscript = typed_in(wordy("1 3 4"))
+  settle_first(edit manuscript, :skipped)
   manuscript.scans = scans_in(wordy("1 3 4 2"))
-  expect queue_of(manuscript) == ["4b misplaced"]
-  manuscript.rule(review(manuscript).queue[0].advised())
+  expect advice_by_scan(manuscript) == ["4b misplaced"]
+  agree_to_first(edit manuscript)
   expect review(manuscript).in_force.map(judgment => finding_of(judgment)) == [none]
 }
 
 test "a move is proposed even if it only comes to light after its breaks were judged" {
-  var manuscript = fresh("1 4 3 6 9 8 7 5 2 11 10 12.")
-  while review(manuscript).queue.first() is some(case) { manuscript.rule(case.advised()) }
-
+  var manuscript = typed_in(wordy("1 4 3 6 9 8 7 5 2 11 10 12."))
+  _ = agree_to_all(edit manuscript)
   expect written(review(manuscript).book.reading).starts_with("1a 1b | 2a 2b | 3a 3b | 4a 4b | 5a")
   expect reports.rescan_list(review(manuscript)) == []
 }
 
 test "a repair whose leaf has been taken off the list is passed over" {
-  var manuscript = fresh("1 1' 2")
-  manuscript.rule(review(manuscript).queue[0].advised())
+  var manuscript = typed_in(wordy("1 1' 2"))
+  agree_to_first(edit manuscript)
   manuscript.scans = scans_in(wordy("1 2"))
   expect review(manuscript).in_force == []
 }
 
 test "a turn that would add breaks isn't proposed, or the next advice would be to undo it" {
-  expect queue_of(fresh("1a:b 2b:a 3a")) == ["1a left_as_scanned", "3a side_skipped"]
+  expect advice_by_scan(typed_in(wordy("1a:b 2b:a 3a")))
+    == ["1a left_as_scanned", "3a side_skipped"]
 }
 
 test "side letters that were typed the wrong way round don't outweigh the catchwords" {
-  expect queue_of(fresh("1 2a:b 2b:a 3.")) == ["2a text_runs_on", "2b text_runs_on"]
+  expect advice_by_scan(typed_in(wordy("1 2a:b 2b:a 3."))) == ["2a text_runs_on", "2b text_runs_on"]
 }
 
 test "a leaf isn't both moved and set aside, which would leave its move with no diagram" {
-  manuscript = fresh("1a 1b:a 3b 1a':b 1a'' 4a")
+  manuscript = typed_in(wordy("1a 1b:a 3b 1a':b 1a'' 4a"))
   expect_presentable(manuscript, review(manuscript))
 }
 
@@ -104,14 +100,10 @@ test "however the leaves between the first and the last are shuffled, the advice
   ending = "{inner.size + 2}."
   in_order = written(book_of(wordy("1 {inner.join(" ")} {ending}")).reading)
   rng.shuffle(edit inner)
-  var manuscript = Manuscript {
-    title: "",
-    scans: scans_in(wordy("1 {inner.join(" ")} {ending}", habit)),
-  }
-
+  var manuscript = typed_in(wordy("1 {inner.join(" ")} {ending}", habit))
   for _ in 0..20 {
     case = review(manuscript).queue.first() else break
-    manuscript.rule(case.advised())
+    rule(edit manuscript, case.advised())
   }
 
   expect written(review(manuscript).book.reading) == in_order
@@ -130,7 +122,7 @@ test "no verdicts leave the queue without a repair, while there's one to propose
   has_repair = not repairs_in(manuscript).is_empty()
   for gap in find_breaks(review(manuscript).book.reading) {
     verdict: Verdict = if rng.chance(0.5) { :skipped } else { :no_fault }
-    manuscript.rule(:settled(Finding { gap, verdict }))
+    rule(edit manuscript, :settled(Finding { gap, verdict }))
   }
 
   // A catchword that has nothing missing no longer hides the copies in an overfull gathering.
@@ -185,8 +177,7 @@ test "whatever the list and the choices, following the advice empties the queue"
   habit: Habit,
   choices: List<Choice>,
 ) {
-  scans = scans_in(wordy(jumble(pages.first_items(20)), habit))
-  expect_queue_to_empty(Manuscript { title: "", scans }, choices)
+  expect_queue_to_empty(typed_in(wordy(jumble(pages.first_items(20)), habit)), choices)
 }
 
 test "so it does where the words are common, and some cells are blank" (
@@ -252,7 +243,7 @@ fn expect_queue_to_empty(take manuscript: Manuscript, choices: [Choice]) {
     expect_presentable(manuscript, current)
     case = current.queue.first() else break
     leaf = Text(current.book.reading[turn % current.book.reading.size].name())
-    manuscript.rule(match (choices.first_items(10).get(turn) else Choice.agree, case.advice) {
+    rule(edit manuscript, match (choices.first_items(10).get(turn) else Choice.agree, case.advice) {
       (:refuse, :repair(proposal)) => :declined(proposal.repair)
       (:refuse, :judge(_)) => :settled(Finding { gap: case.first, verdict: :no_fault })
       (:set_aside, _) => :by_hand(:set_aside(leaf))

@@ -3,7 +3,7 @@ import ./cataloger { open_list }
 
 with test_tabs
 
-fn waiting(tab: BrowserTab) -> List<Text> { tab.texts(css(".cases small")) }
+fn places_in_queue(tab: BrowserTab) -> List<Text> { tab.texts(css(".cases small")) }
 
 test "correcting a catchword from its page takes its case off the queue" {
   tab = open_tab("/")
@@ -12,9 +12,9 @@ test "correcting a catchword from its page takes its case off the queue" {
   expect tab.value("Catchword") == "الى"
   tab.type("Catchword", "إِلَى")
   tab.click("Save")
-  expect waiting(tab).size == 7 and not waiting(tab).has("between 042 and 043")
+  expect places_in_queue(tab).size == 7 and not places_in_queue(tab).has("between 042 and 043")
   tab.click("Undo")
-  expect waiting(tab).has("between 042 and 043")
+  expect places_in_queue(tab).has("between 042 and 043")
 }
 
 test "a wrong correction is explained, and canceling it changes nothing" {
@@ -58,7 +58,7 @@ test "inserting the rescans takes them off the rescan list" {
   tab.click(role(:tab, "Rescan list"))
   expect tab.is_disabled("Download")
   tab.click(role(:tab, "Breaks"))
-  expect waiting(tab).size == 7
+  expect places_in_queue(tab).size == 7
   expect tab.texts(css(".diagram .scan"))[..8].join(" ") == "001 002 003 004 059 060 005 006"
 }
 
@@ -68,7 +68,7 @@ test "a scan that another tab has removed can't be corrected" {
   other = open_tab("/")
   other.click("Correct 004")
   other.click("Remove")
-  expect waiting(other)[0] == "the back of 003"
+  expect places_in_queue(other)[0] == "the back of 003"
   tab.click("Save")
   expect tab.texts(role(:alert)) == ["004 is no longer in the list."]
 }

@@ -1,12 +1,11 @@
 // Pages that were scanned again because the operator went back, where few words show it.
 import random
 import test_tabs { css }
-import ./advice { agree_to_all, queue_for, queue_of, typed_in }
+import ./advice { agree_to_all, queue_for, queue_of, reviewed, typed_in }
 import ./cataloger { agree, cases, open_list, order }
-import ./focus { pages_of }
 import ./gaps { page_named }
 import ./likely_books {
-  Foliation, TruePage, Typist, manuscript_of, sound_book, true_page, with_rare_words_at_jumps,
+  Foliation, TruePage, Typist, manuscript_of, real_order, sound_book, with_rare_words_at_jumps,
   write_folios,
 }
 import ./notation { Habit, fronts_only, numbered, scanned, with_folios }
@@ -66,7 +65,7 @@ test "two scans of a run aren't both proposed as repeats" {
     .replace("w4b|w5a", "|w6a")
     .replace("a|w6a|", "a||")
 
-  checked = review(typed_in(list))
+  checked = reviewed(list)
   drawn = checked.gatherings.flat_map(it => it.slots).flat_map(slot => slot.scans())
   expect drawn.any(scan => page_named(checked.book.reading, scan).scan.opening == "w3a")
 }
@@ -78,8 +77,7 @@ test "numbers that start again are no repeat, if the words differ" {
 fn expect_real_book(pages: [TruePage], sound: [TruePage]) {
   var manuscript = manuscript_of(pages)
   expect agree_to_all(edit manuscript).all(label => label == "Repeated leaf")
-  expect pages_of(review(manuscript).book.reading).map(it => true_page(pages, it.scan.name).number)
-    == sound.map(page => page.number)
+  expect real_order(pages, manuscript) == sound.map(page => page.number)
 }
 
 test "wherever an opening is skipped, going back far enough gives the real book" (

@@ -1,7 +1,7 @@
 // A first gathering that's short, and whose first leaf has a number above 1.
 import test_tabs { css, role }
 import ./advice { agree_to_all, queue_for, queue_of, typed_in }
-import ./cataloger { add_scan, agree, cases, download, open_list, order, rescan_folios, rescans }
+import ./cataloger { add_scan, agree, cases, downloaded, open_list, order, rescan_folios, rescans }
 import ./notation { numbered, numbered_as_scanned, scanned, with_folios }
 import ./reports { rescan_list }
 import ./review { review }
@@ -22,7 +22,7 @@ test "it gets a rescan, for what comes before that number" with test_tabs {
   expect tab.has_text(css(".reasoning"), "what came before 2 may have been skipped")
   agree(tab)
   expect cases(tab) == [] and rescan_folios(tab) == ["before 2"]
-  expect download(tab)[1..]
+  expect downloaded(tab)[1..]
     == ["Any leaf that has no scan,in the gathering from 001 to 006,,,,before 2"]
 }
 

@@ -1,11 +1,9 @@
 // Two leaves that were turned at once, where one gathering ends and the next starts.
 import test_tabs { css }
-import ./advice { scans_in }
+import ./advice { reviewed }
 import ./cataloger { add_scan, agree, cases, drawn, open_list, rescans }
 import ./gatherings { Slot }
-import ./manuscript { Manuscript }
-import ./notation { Habit, scanned, wordy }
-import ./review { review }
+import ./notation { Habit, UpToThree, scanned, wordy }
 
 test "an opening that's skipped between two gatherings is one case" with test_tabs {
   tab = open_list(scanned("1*2 2 3 4a 5b*2 6 7 8."))
@@ -36,12 +34,10 @@ test "with bare backs, the mark on a side b shows where it was skipped" with tes
   expect cases(tab) == ["Skipped opening: between 007 and 008"]
 }
 
-type Few = Int where 1 <= it <= 3
-
 // Each gathering has some sheets, and perhaps its first leaf stuck to the one before. Where a front
 // has a catchword, the later leaves in a gathering may stick too.
 test "wherever openings are skipped, each is one case, and each scan is drawn on its own leaf" (
-  plan: List<(Few, List<Bool>)>,
+  plan: List<(UpToThree, List<Bool>)>,
   habit: Habit,
 ) {
   var scans = List<Text>(), gatherings = List<List<Slot>>(), skipped = List<Text>(), number = 0
@@ -66,7 +62,7 @@ test "wherever openings are skipped, each is one case, and each scan is drawn on
   }
 
   if scans.is_empty() { return }
-  checked = review(Manuscript { title: "", scans: scans_in(wordy(scans.join(" ") + ".", habit)) })
+  checked = reviewed(wordy(scans.join(" ") + ".", habit))
   expect checked.gatherings.map(gathering => gathering.slots) == gatherings
   expect skipped == checked.queue.map(case => {
     reason = if case.advice is :judge(it) { it.name } else { "a repair" }

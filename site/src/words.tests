@@ -114,7 +114,7 @@ table Gap | text: Str {
   dash    | "—"
 }
 
-fn spelled(words: [(Word, Bool, Gap)]) -> Text {
+fn text_for(words: [(Word, Bool, Gap)]) -> Text {
   words
     .map(((word, has_marks, gap)) => "{if has_marks { word.voweled } else { word.bare }}{gap.text}")
     .join("")
@@ -126,6 +126,6 @@ test "words are compared one by one, however they're voweled and spaced" (
 ) {
   shared = min(catchword.size, opening.size)
   are_same = catchword[..shared].map(it => it.0) == opening[..shared].map(it => it.0)
-  expect compared(spelled(catchword), spelled(opening))
+  expect compared(text_for(catchword), text_for(opening))
     == if shared == 0 { Match.unchecked } else if are_same { Match.agrees } else { Match.differs }
 }
