@@ -3,9 +3,9 @@ import test_tabs { css }
 import ./advice { reviewed }
 import ./cataloger { agree, cases, open_list, order, rescans }
 import ./focus { pages_of }
+import ./keep_instead { keeping_other_copies }
 import ./notation { scanned }
 import ./repair { Repair }
-import ./repeats { keeping_other_copies }
 import ./review { Review }
 
 test "a repeated leaf is set aside, and doesn't hide a skipped one" with test_tabs {

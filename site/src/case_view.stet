@@ -6,10 +6,10 @@ import ./excerpt { excerpt, scans_near_gap, scans_near_repair }
 import ./explanation { explain }
 import ./focus { gatherings_in_question, pages_reworked }
 import ./gaps { Finding, Reason, Verdict, can_be }
+import ./keep_instead { keeping_other_copies }
 import ./manuscript { Ruling }
 import ./proposals { Proposal }
 import ./repair { Repair }
-import ./repeats { keeping_other_copies }
 import ./review { Case }
 import ./strip { Strip }
 import ./wording

@@ -3,11 +3,11 @@ import ./breaks { Break, break_in_leaf }
 import ./focus { twins }
 import ./gaps { Reason, gathering_of, leaf_with_next_back, page_named }
 import ./gatherings { Gathering }
+import ./keep_instead { keeping_other_copies }
 import ./leaves { Leaf }
 import ./numbering { folios_around, folios_before }
 import ./proposals { Proposal }
 import ./repair { Repair }
-import ./repeats { keeping_other_copies }
 import ./review { Case, Review }
 import ./wording { describe_repair, place_of, spans_set_aside }
 

@@ -1,6 +1,6 @@
 import ./advice { book_of, scans_in }
 import ./breaks { find_breaks }
-import ./notation { UpToFour, scanned, wordy }
+import ./notation { UpToFour, wordy }
 
 fn gathered(book: Book) -> List<Gathering> {
   gather(book, Set.of(find_breaks(book.reading).filter(it => it.from != it.to)))
@@ -65,23 +65,6 @@ test "gatherings that aren't marked, or don't add up, are said to be so" {
   expect sketched("1 2 4") == ["assumed: 1a 2a ? 4a . . . . . ."]
   expect sketched("1*1 2 3 5 6") == ["assumed: 1a 2a", "assumed: 3a ?", "assumed: 5a 6a"]
   expect sketched("1*1 2 3 4*1") == ["overfull: 1a 2a 3a", "counted: 4a ."]
-}
-
-test "a gathering's mark outlives the copy that it was typed on" {
-  book = book_of(wordy("1*1 1' 2")).after([:set_aside("1a")]) else panic("it's there")
-  expect gathered(book).map(gathering => gathering.basis) == [Basis.counted]
-}
-
-test "so does a mark in an opening that was scanned twice" {
-  book = book_of(wordy("1*1 2 3a*1 2b' 3a' 3b")).after([:set_aside("3a")]) else panic("it's there")
-  expect gathered(book).map(gathering => gathering.basis) == [Basis.counted, :counted]
-}
-
-test "and it goes to that page alone, though other fronts open with the same word" {
-  list =
-    scanned("1*1 2 3 4a*2 3b 4 5 6 7.", :bare_backs).replace("w2a", "w4a").replace("w6a", "w4a")
-  book = book_of(list).after([:set_aside("007")]) else panic("it's there")
-  expect gathered(book).map(gathering => gathering.slots[0].scans()[0]) == ["001", "009"]
 }
 
 test "every scan gets one slot, in order, and every sheet has both halves" (

@@ -1,6 +1,7 @@
 // Makes up books like real ones, in which a few common words open many pages and some cells are
 // left blank, and scans them with slips.
 import random { Rng }
+import ./advice { agree_to_all }
 import ./focus { pages_of }
 import ./manuscript { Manuscript }
 import ./notation { Habit }
@@ -169,4 +170,11 @@ pub fn true_page(pages: [TruePage], scan: Str) -> read TruePage {
 // The real page that each scan of the reading order shows, by its number.
 pub fn real_order(pages: [TruePage], manuscript: Manuscript) -> List<Int> {
   pages_of(review(manuscript).book.reading).map(page => true_page(pages, page.scan.name).number)
+}
+
+// Every case is a repeat, and agreeing to them all leaves the `sound` book.
+pub fn expect_real_book(pages: [TruePage], sound: [TruePage]) {
+  var manuscript = manuscript_of(pages)
+  expect agree_to_all(edit manuscript).all(label => label == "Repeated leaf")
+  expect real_order(pages, manuscript) == sound.map(page => page.number)
 }

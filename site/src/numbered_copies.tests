@@ -1,7 +1,13 @@
+import random
 import test_tabs { css, role }
-import ./advice { agree_to_all, decline_first, order_of, queue_for, queue_of, scans_in, typed_in }
+import ./advice {
+  agree_to_all, decline_first, order_of, queue_for, queue_of, reviewed, scans_in, typed_in,
+}
 import ./cataloger { agree, cases, open_list, order }
+import ./gaps { page_named }
+import ./likely_books { Typist, expect_real_book, sound_book, write_folios }
 import ./notation { Habit, fronts_only, numbered, numbered_as_scanned, scanned, with_folios }
+import ./review { review }
 
 const alike_neighbors = """
   001|a|in||
@@ -105,4 +111,48 @@ test "a blank back with its own number only goes if another blank scan has that 
   list = "1|a|one|||1\n2|b||||1\n3|a|two|||2\n4|b||||1\n5|a|two|||2\n6|b||||2"
   expect queue_for(list) == ["Repeated leaf: set 3–4 aside"]
   expect queue_for(list.replace("4|b||||1", "4|b||||9")) == []
+}
+
+test "numbered leaves that come straight again are repeats, though their backs are blank" {
+  list = each(fronts_only("1 2 3 2 3 4"), scanned("1*2 2 3 4. 3 4.", :bare_backs))
+  var manuscript = typed_in(numbered(list))
+  expect agree_to_all(edit manuscript) == ["Repeated leaf"]
+  book = review(manuscript).book
+  expect book.reading.map(leaf => leaf.first.scan.opening) == ["w1a", "w2a", "w3a", "w4a"]
+  expect book.set_aside.size == 2
+}
+
+test "two scans of a run aren't both proposed as repeats" {
+  list = numbered(scanned("1a 4b 5 6a 3 4 5 6a 3 4 5 6."))
+    .replace("w5a|w5b", "|")
+    .replace("w4b|w5a", "|w6a")
+    .replace("a|w6a|", "a||")
+
+  checked = reviewed(list)
+  drawn = checked.gatherings.flat_map(it => it.slots).flat_map(slot => slot.scans())
+  expect drawn.any(scan => page_named(checked.book.reading, scan).scan.opening == "w3a")
+}
+
+test "numbers that start again are no repeat, if the words differ" {
+  expect queue_for(with_folios(fronts_only("1 2 3 4 5 6"), "1 2 3 1 2 3")) == []
+}
+
+test "going back over numbered leaves gives the real book, with just one word on each front" (
+  seed: u32,
+  is_thrice: Bool,
+) {
+  var rng = random.new(seed)
+  var sound = sound_book(edit rng, Typist { habit: :bare_backs })
+  write_folios(edit rng, edit sound, :on_fronts)
+  for edit page in sound {
+    (page.scan.opening, page.scan.catchword) = (Text(page.scan.opening.cut(' ').0), "")
+  }
+
+  // It may go back from a front or from a back.
+  end = rng.between(2, sound.size)
+  start = end - 2 * rng.between(1, end / 2)
+  var pages = sound[..end].list()
+  for _ in 0..=Int(is_thrice) { pages.extend(sound[start..end]) }
+
+  expect_real_book(pages + sound[end..], sound)
 }

@@ -1,10 +1,10 @@
 // Finds leaves that were scanned twice.
-import ./book { Book, Step }
+import ./book { Step }
 import ./breaks { break_at_end, break_at_seam, break_in_leaf, links_around }
 import ./gatherings { Count }
 import ./leaves { Leaf, Page }
 import ./repair { Candidate, Repair, link }
-import ./repairing { bears_words, has_stand_in, have_words, repaired }
+import ./repairing { bears_words, has_stand_in, have_words }
 import ./words { Key }
 
 // The positions of the leaves that have a page with this first word and this catchword.
@@ -215,48 +215,4 @@ pub fn are_all_spare(leaves: [Leaf], steps: [Step]) -> Bool {
 pub proof fn fewer_steps_lose_no_words(leaves: [Leaf], others: [Step], steps: [Step]) {
   require loses_no_words(leaves, others + steps)
   claim loses_no_words(leaves, steps)
-}
-
-// A second scan is often the better one. So if a repair sets aside whole copies of other leaves,
-// this returns the repair that keeps those copies in place of the others. Of several copies of one
-// leaf, it keeps the last.
-pub fn keeping_other_copies(book: Book, repair: Repair) -> Repair? {
-  claim if result is some(other) { loses_no_words(book.reading, other.steps) }
-  claim if result is some(other) { repaired(book, other) is not none }
-
-  leaves = book.reading
-  var spares = List<Int>(), steps = List<Step>(), replaced_by = Map<Text, Text>()
-  for step in repair.steps {
-    :set_aside(name) = step else return none
-    spares.push(try leaves.find_where(leaf => leaf.name() == name))
-  }
-
-  for at in spares {
-    (name, twin) = (leaves[at].name(), leaves[try original_of(leaves, spares, at)])
-    earlier: Text = replaced_by.get(twin.name()) else twin.name()
-    steps.append([:move(name, name, earlier), :set_aside(earlier)])
-    replaced_by[twin.name()] = name
-  }
-
-  other = Repair { fault: :repeated, steps }
-  if are_all_spare(leaves, steps) and repaired(book, other) is not none { other } else { none }
-}
-
-// The leaf that one of the `spares` is a copy of. A common word makes others look like it too, so
-// it's one that has its number, or else the nearest. In a run that came straight again, each leaf
-// is just the run's length from its copy.
-fn original_of(leaves: [Leaf], spares: [Int], at: Int) -> Int? {
-  spare = leaves[at]
-  is_run = spares.any(it => not leaves[it].repeats(spare))
-  List
-    .filled_by(leaves.size, other => other)
-    .filter(other => leaves[other].repeats(spare) and not spares.has(other))
-    .min_by(
-      other => (
-        not leaves[other].is_numbered_copy_of(spare),
-        is_run and (other - at).abs() != spares.size,
-        (other - at).abs(),
-        leaves[other].first_page().opening != spare.first_page().opening,
-      )
-    )
 }

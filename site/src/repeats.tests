@@ -52,21 +52,6 @@ fn blank(name: Str) -> scans.Scan {
   scans.Scan { name, side: :recto, opening: "", catchword: "" }
 }
 
-test "the other copy can be kept instead, in the right place" {
-  book = book_of(wordy("1 2 3 2'"))
-  other = keeping_other_copies(book, find_repeats(book.reading)[0].repair) else panic("none")
-  repaired = book.after(other.steps) else panic("the steps can be taken")
-  expect written(repaired.reading) == "1a 1b | 2a' 2b' | 3a 3b"
-  expect written(repaired.set_aside) == "2a 2b"
-}
-
-test "of several later copies, the last is kept instead" (habit: Habit) {
-  book = book_of(wordy("1 1' 1'' 2", habit))
-  repair = Repair { fault: :repeated, steps: [:set_aside("1a'"), :set_aside("1a''")] }
-  other = keeping_other_copies(book, repair) else panic("they're whole copies")
-  expect book.after(other.steps).map(it => written(it.reading)) == "1a'' 1b'' | 2a 2b"
-}
-
 test "leaves that were scanned again are found where there are no catchwords" {
   expect queue_for(wordy("1. 2. 3. 2'. 3'. 4.", :backs_only))
     == ["Repeated leaf: set 2a'–3b' aside"]

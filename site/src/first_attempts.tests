@@ -1,14 +1,12 @@
-// Pages that were scanned again because the operator went back, where few words show it.
+// An operator skips an opening, and then goes back and scans everything from there again.
 import random
 import test_tabs { css }
-import ./advice { agree_to_all, queue_for, queue_of, reviewed, typed_in }
+import ./advice { agree_to_all, queue_for, queue_of, typed_in }
 import ./cataloger { agree, cases, open_list, order }
-import ./gaps { page_named }
 import ./likely_books {
-  Foliation, TruePage, Typist, manuscript_of, real_order, sound_book, with_rare_words_at_jumps,
-  write_folios,
+  Foliation, Typist, expect_real_book, sound_book, with_rare_words_at_jumps, write_folios,
 }
-import ./notation { Habit, fronts_only, numbered, scanned, with_folios }
+import ./notation { Habit, numbered, scanned }
 import ./review { review }
 
 test "the first attempt is set aside, after a skipped opening" with test_tabs {
@@ -50,36 +48,6 @@ test "but one word that fits by chance doesn't make a skipped leaf a repeat" {
   expect queue_for(list) == ["Skipped leaf: between 004 and 005"]
 }
 
-test "numbered leaves that come straight again are repeats, though their backs are blank" {
-  list = each(fronts_only("1 2 3 2 3 4"), scanned("1*2 2 3 4. 3 4.", :bare_backs))
-  var manuscript = typed_in(numbered(list))
-  expect agree_to_all(edit manuscript) == ["Repeated leaf"]
-  book = review(manuscript).book
-  expect book.reading.map(leaf => leaf.first.scan.opening) == ["w1a", "w2a", "w3a", "w4a"]
-  expect book.set_aside.size == 2
-}
-
-test "two scans of a run aren't both proposed as repeats" {
-  list = numbered(scanned("1a 4b 5 6a 3 4 5 6a 3 4 5 6."))
-    .replace("w5a|w5b", "|")
-    .replace("w4b|w5a", "|w6a")
-    .replace("a|w6a|", "a||")
-
-  checked = reviewed(list)
-  drawn = checked.gatherings.flat_map(it => it.slots).flat_map(slot => slot.scans())
-  expect drawn.any(scan => page_named(checked.book.reading, scan).scan.opening == "w3a")
-}
-
-test "numbers that start again are no repeat, if the words differ" {
-  expect queue_for(with_folios(fronts_only("1 2 3 4 5 6"), "1 2 3 1 2 3")) == []
-}
-
-fn expect_real_book(pages: [TruePage], sound: [TruePage]) {
-  var manuscript = manuscript_of(pages)
-  expect agree_to_all(edit manuscript).all(label => label == "Repeated leaf")
-  expect real_order(pages, manuscript) == sound.map(page => page.number)
-}
-
 test "wherever an opening is skipped, going back far enough gives the real book" (
   seed: u32,
   habit: Habit,
@@ -99,24 +67,4 @@ test "wherever an opening is skipped, going back far enough gives the real book"
   again = max(2 * skipped - rng.below(5), 0)
   pages = sound[..=2 * skipped] + sound[2 * skipped + 3..2 * noticed] + sound[again..]
   expect_real_book(with_rare_words_at_jumps(pages), sound)
-}
-
-test "so does going back over numbered leaves, with one word on each front and none on the backs" (
-  seed: u32,
-  is_thrice: Bool,
-) {
-  var rng = random.new(seed)
-  var sound = sound_book(edit rng, Typist { habit: :bare_backs })
-  write_folios(edit rng, edit sound, :on_fronts)
-  for edit page in sound {
-    (page.scan.opening, page.scan.catchword) = (Text(page.scan.opening.cut(' ').0), "")
-  }
-
-  // It may go back from a front or from a back.
-  end = rng.between(2, sound.size)
-  start = end - 2 * rng.between(1, end / 2)
-  var pages = sound[..end].list()
-  for _ in 0..=Int(is_thrice) { pages.extend(sound[start..end]) }
-
-  expect_real_book(pages + sound[end..], sound)
 }

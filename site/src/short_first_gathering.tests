@@ -84,3 +84,23 @@ test "a later gathering is still an old loss" {
   expect queue_for(with_folios(scanned("1*1 2 3*2 4. 6 7*1 8."), "11 12 13 14 15 16 17"))
     == ["Lost leaf: in the gathering from 005 to 010"]
 }
+
+test "a skipped first leaf is asked for before the first number, and Sheets can stay"
+    with test_tabs {
+  tab = open_list(with_folios(scanned("2*2 3 4 5*2 6 7 8."), "2"))
+  agree(tab)
+  expect cases(tab) == [] and rescan_folios(tab) == ["before 2"]
+  tab.click("Insert the new scans: in the gathering from 001 to 006")
+  add_scan(tab, "015", "w1a", "w1b")
+  add_scan(tab, "016", "w1b", "w2a")
+  tab.click("Close")
+  expect order(tab).starts_with("015 016 001 002")
+  expect cases(tab) == [] and rescans(tab) == []
+}
+
+test "so it is if the gathering's last leaf was skipped too" {
+  var manuscript = typed_in(numbered(scanned("2*2 3 5*2 6 7 8.")))
+  _ = agree_to_all(edit manuscript)
+  expect rescan_list(review(manuscript)).map(it => (it.folios, it.insert_after))
+    == [("before 2", none), ("between 3 and 5", "004")]
+}

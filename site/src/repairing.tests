@@ -1,14 +1,13 @@
-// What becomes of a repeat that was agreed to, when the copy that was kept changes afterwards.
+// What becomes of a repeat that was agreed to, when either copy is changed afterwards.
 import random
 import test_tabs { css, role }
 import ./advice { agree_to_first, reviewed, rule, scans_in, typed_in }
 import ./cataloger { agree, cases, open_list, order }
 import ./focus { pages_of }
+import ./keep_instead { keeping_other_copies }
 import ./likely_books { Typist, make_slip, manuscript_of, spoiled_book }
 import ./manuscript { Manuscript, Ruling }
 import ./notation { scanned, written }
-import ./repair { Repair }
-import ./repeats { keeping_other_copies }
 import ./review { review }
 import ./scans { Scan }
 

@@ -1,8 +1,7 @@
 // Which leaves "Keep this copy instead" replaces.
 import random
 import test_tabs { css }
-import ./advice { reviewed, rule }
-import ./book { Book }
+import ./advice { book_of, reviewed, rule }
 import ./cataloger { cases, downloaded, open_list, order }
 import ./explanation { explain }
 import ./focus { pages_of }
@@ -10,9 +9,8 @@ import ./likely_books {
   Slip, TruePage, Typist, make_slip, manuscript_of, real_order, sound_book, spoiled_book,
 }
 import ./manuscript { Judgment, Ruling }
-import ./notation { Habit, scanned, with_folios }
-import ./repair { Repair }
-import ./repeats { keeping_other_copies }
+import ./notation { Habit, scanned, with_folios, wordy, written }
+import ./repeats { find_repeats }
 import ./review { review }
 
 const said_thrice = """
@@ -127,4 +125,19 @@ test "whatever the slips, it sets aside just the scans that its case said it wou
     gone = pages_of(spares).filter_map(page => page.scan.name.to_int()).sorted()
     expect said_to_go(explain(checked, case)) == if other is none { [] } else { gone }
   }
+}
+
+test "the other copy can be kept instead, in the right place" {
+  book = book_of(wordy("1 2 3 2'"))
+  other = keeping_other_copies(book, find_repeats(book.reading)[0].repair) else panic("none")
+  repaired = book.after(other.steps) else panic("the steps can be taken")
+  expect written(repaired.reading) == "1a 1b | 2a' 2b' | 3a 3b"
+  expect written(repaired.set_aside) == "2a 2b"
+}
+
+test "of several later copies, the last is kept instead" (habit: Habit) {
+  book = book_of(wordy("1 1' 1'' 2", habit))
+  repair = Repair { fault: :repeated, steps: [:set_aside("1a'"), :set_aside("1a''")] }
+  other = keeping_other_copies(book, repair) else panic("they're whole copies")
+  expect book.after(other.steps).map(it => written(it.reading)) == "1a'' 1b'' | 2a 2b"
 }
