@@ -292,3 +292,20 @@ pub proof fn different_words_make_a_break(leaves: [Leaf], breaks: [Break]) {
     neighbors_meet(leaves, at)
   }
 }
+
+// Of all the breaks, `gaps` are those at which leaves may be absent.
+pub fn gap_before(leaves: [Leaf], at: Size, gaps: Set<Break>) -> Break? {
+  if break_at_seam(leaves, at) is some(gap) and gaps.has(gap) { return gap }
+  if at > 0 and gaps.has(jump_before(leaves, at)) { jump_before(leaves, at) } else { none }
+}
+
+pub fn gap_inside(leaves: [Leaf], at: Size, gaps: Set<Break>) -> Break? {
+  if break_in_leaf(leaves, at) is some(gap) and gaps.has(gap) { return gap }
+  opening = break_on(leaves[at], :within_leaf)
+  if gaps.has(opening) { opening } else { none }
+}
+
+pub fn gap_at_end(leaves: [Leaf], gaps: Set<Break>) -> Break? {
+  gap = try break_at_end(leaves)
+  if gaps.has(gap) { gap } else { none }
+}

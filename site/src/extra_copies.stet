@@ -1,7 +1,7 @@
 // Finds the copies in a gathering that has one or two leaves too many. The count says that they're
 // likely, so one opening word is enough, and they needn't be at a break.
 import ./breaks { break_at_end }
-import ./gatherings { Count }
+import ./counts { Count }
 import ./leaves { Leaf }
 import ./repair { Candidate, Repair, link }
 import ./repeats { has_sure_twin, setting_aside }

@@ -1,6 +1,6 @@
 // Finds the scans from a skipped opening to where the operator went back for it. If the front at
 // that opening has no catchword, no break shows where they start, so this works from their end.
-import ./gatherings { Count }
+import ./counts { Count }
 import ./leaves { Leaf }
 import ./repair { Candidate, link }
 import ./repeats { setting_aside }

@@ -1,6 +1,6 @@
 import ./advice { book_of }
 import ./breaks { find_breaks }
-import ./gatherings { gather }
+import ./layout { gather }
 import ./notation { wordy }
 
 // The diagnosis of each break, where every failing catchword is taken for a gap.

@@ -2,9 +2,9 @@
 import ./backward_runs { find_backward_runs }
 import ./book { Book, Step, leaf_names_differ }
 import ./breaks { Break, break_at_seam, break_in_leaf, break_on, flaws_in, is_at }
+import ./counts { Count }
 import ./extra_copies { find_extra_copies }
 import ./first_attempts { find_first_attempts }
-import ./gatherings { Count }
 import ./latecomers { find_latecomers, was_declined }
 import ./leaves { Leaf }
 import ./numbered_copies { Copies, find_numbered_copies }

@@ -1,7 +1,7 @@
 // Finds leaves that were scanned twice.
 import ./book { Step }
 import ./breaks { break_at_end, break_at_seam, break_in_leaf, links_around }
-import ./gatherings { Count }
+import ./counts { Count }
 import ./leaves { Leaf, Page }
 import ./repair { Candidate, Repair, link }
 import ./repairing { bears_words, has_stand_in, have_words }

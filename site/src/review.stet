@@ -4,16 +4,18 @@ import ./book { Book, no_leaf_has_a_cover, no_scan_is_added, stays_or_is_set_asi
 import ./breaks {
   Break, different_words_make_a_break, find_breaks, lies_between, loose_end_of, touches,
 }
+import ./counts { Count, count_leaves }
 import ./covers { Cover, place_covers }
 import ./gaps {
   Finding, Reason, Verdict, diagnose, is_drawn, is_in, is_misspelling, is_vouched_for,
   starts_above_one,
 }
-import ./gatherings { Count, Gathering, breaks_at_marks, count_leaves, drawn_in, gather }
+import ./gatherings { Gathering, drawn_in }
 import ./jumps {
   Jump, every_jump_has_a_break, find_jumps, is_between, is_in_a_jump, own_breaks,
   own_breaks_are_in_the_book,
 }
+import ./layout { breaks_at_marks, gather }
 import ./leaves {
   Leaf, Page, is_side_of, names_are_scans, names_in, pages_in, scans_are_named, scans_of,
 }
