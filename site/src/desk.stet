@@ -4,8 +4,8 @@ import storage
 import extra/undo
 import ./book { Step }
 import ./breaks { Break }
+import ./highlights { highlights_of }
 import ./manuscript { Judgment, Manuscript, Ruling }
-import ./marks { marks_of }
 import ./reports { rescan_list }
 import ./review { Case }
 import ./sample { sample }
@@ -28,7 +28,7 @@ pub live manuscript = @store.value
 pub live checked = review.review(@manuscript)
 pub live queue = @checked.queue
 pub live rescans = rescan_list(@checked)
-pub live marks = marks_of(@checked)
+pub live highlights = highlights_of(@checked)
 pub live numbered_scans = @manuscript.scans.all.filter(scan => scan.folio is not none)
 pub live is_right_to_left = @checked.book.reads_right_to_left()
 pub live has_own_work = not @manuscript.scans.all.is_empty() and @manuscript.scans != sample().scans

@@ -2,7 +2,7 @@
 import unicode
 import ./desk
 import ./gatherings { Gathering, Slot }
-import ./marks { Mark }
+import ./highlights { Highlight }
 
 // How far apart the tips of the leaves are, and the folds of the sheets.
 pub data Shape { leaf_gap: F64, fold_gap: F64, tip: F64, inner_fold: F64 }
@@ -59,11 +59,11 @@ fn presence_of(slot: Slot) -> Presence {
 }
 
 pub view LeafLine(gathering: Gathering, at: Int, shape: Shape, children: view()) {
-  mark: Mark? = desk.marks.on(gathering.slots[at], desk.current_position)
+  highlight: Highlight? = desk.highlights.on(gathering.slots[at], desk.current_position)
 
   <g
-    class="leaf {presence_of(gathering.slots[at]).name} tone-{mark?.tone.name else "none"}"
-    class.current={mark?.case == desk.current_position}
+    class="leaf {presence_of(gathering.slots[at]).name} tone-{highlight?.tone.name else "none"}"
+    class.current={highlight?.case == desk.current_position}
   >
     <path d={outline(gathering, at, shape)}/>
     children()

@@ -3,8 +3,8 @@ import ./book { Book }
 import ./breaks { Break, break_at_seam, gap_at_end, gap_before, gap_inside, links_around }
 import ./gatherings { Basis, Gathering, Slot, drawn_in, drawn_on, fits }
 import ./leaves { Leaf, names_in, scans_are_named }
-import ./sheet_marks { Marks, Stretch, covered_by, marks_in, stretches }
-import ./shortfall { Opening, share_out }
+import ./sheet_marks { SheetMarks, Stretch, covered_by, marks_in, stretches }
+import ./shortfall { Vacancy, share_out }
 
 // `gaps` are the breaks at which leaves may be absent. The `judged` ones may have been filled
 // since, and nothing is absent at the `excused` ones.
@@ -42,7 +42,7 @@ pub fn gather(
 
 // If a gathering starts at a side b with a gap before it, the side a that was scanned with it is on
 // the last leaf of the gathering before, unless that's complete without it.
-fn parted_at_marks(leaves: [Leaf], marks: Marks, gaps: Set<Break>) -> List<Leaf> {
+fn parted_at_marks(leaves: [Leaf], marks: SheetMarks, gaps: Set<Break>) -> List<Leaf> {
   claim names_in(result) == names_in(leaves)
 
   var parted = List<Leaf>(), is_after_full = false
@@ -75,7 +75,7 @@ fn with_first_parted(leaves: [Leaf]) -> List<Leaf> {
 }
 
 // The break that a leaf would have, if it's marked on its side b alone.
-fn break_at_mark(leaf: Leaf, marks: Marks) -> Break? {
+fn break_at_mark(leaf: Leaf, marks: SheetMarks) -> Break? {
   (from, back) = (leaf.name(), (try leaf.second).scan)
   if leaf.is_turned or back.side != :verso or marks.has(from) or not marks.has(back.name) {
     return none
@@ -128,12 +128,12 @@ fn lay_out(
 
   (size, room) = (2 * stretch.sheets, stretch.room())
   if stretch.is_counted() {
-    var (present, openings) = survey(leaves, stretch, gaps, room, is_start_explained)
-    openings.append(
-      edge_openings(leaves, stretch, gaps, excused, present.size, openings.is_empty())
+    var (present, vacancies) = survey(leaves, stretch, gaps, room, is_start_explained)
+    vacancies.append(
+      edge_vacancies(leaves, stretch, gaps, excused, present.size, vacancies.is_empty())
     )
-    openings.sort_by(opening => opening.before)
-    return (:counted, [filled(present, openings, share_out(openings, present.size, size))])
+    vacancies.sort_by(vacancy => vacancy.before)
+    return (:counted, [filled(present, vacancies, share_out(vacancies, present.size, size))])
   }
 
   // One or two single leaves may have been tipped in. Any more, and a mark has been left out.
@@ -141,8 +141,8 @@ fn lay_out(
     return (:overfull, [survey(leaves, stretch, gaps, 0, is_start_explained).0])
   }
 
-  (present, openings) = survey(leaves, stretch, gaps, leaves.size, is_start_explained)
-  slots = filled(present, openings, openings.map(opening => opening.least))
+  (present, vacancies) = survey(leaves, stretch, gaps, leaves.size, is_start_explained)
+  slots = filled(present, vacancies, vacancies.map(vacancy => vacancy.least))
   (:assumed, in_groups(slots, size))
 }
 
@@ -176,19 +176,19 @@ fn survey(
   gaps: Set<Break>,
   room: Int,
   is_start_explained: Bool,
-) -> (List<Slot>, List<Opening>) {
+) -> (List<Slot>, List<Vacancy>) {
   require 0 <= stretch.start < stretch.end <= leaves.size
   claim drawn_on(result.0) == names_in(leaves[stretch.start..stretch.end])
   claim every slot in result.0 { slot is :scanned(_, _) }
   claim 0 <= result.0.size - (stretch.end - stretch.start) <= max(room, 0)
-  claim every opening in result.1 { opening.least >= 0 }
+  claim every vacancy in result.1 { vacancy.least >= 0 }
   claim if stretch.end == leaves.size and gap_at_end(leaves, gaps) is not none {
     not result.1.is_empty()
   }
 
-  claim every opening in result.1 { opening.gap is some(gap) and gaps.has(gap) }
+  claim every vacancy in result.1 { vacancy.gap is some(gap) and gaps.has(gap) }
 
-  var present = List<Slot>(), openings = List<Opening>(), splits = 0
+  var present = List<Slot>(), vacancies = List<Vacancy>(), splits = 0
   for at in stretch.start..stretch.end {
     invariant 0 <= splits <= max(room, 0) and present.size == at - stretch.start + splits
     invariant drawn_on(present) == names_in(leaves[stretch.start..at])
@@ -197,7 +197,7 @@ fn survey(
     if gap_before(leaves, at, gaps) is some(gap)
         and (gap.kind != :jump or not stretch.is_counted()) {
       least = if at == stretch.start and is_start_explained { 0 } else { 1 }
-      openings.push(Opening { before: present.size, gap, least })
+      vacancies.push(Vacancy { before: present.size, gap, least })
     }
 
     is_whole = leaves[at].second is not none
@@ -210,10 +210,10 @@ fn survey(
   }
 
   if stretch.end == leaves.size and gap_at_end(leaves, gaps) is some(gap) {
-    openings.push(Opening { before: present.size, gap, least: 1 })
+    vacancies.push(Vacancy { before: present.size, gap, least: 1 })
   }
 
-  (present, openings)
+  (present, vacancies)
 }
 
 fn slot_of(leaf: Leaf) -> Slot {
@@ -227,24 +227,24 @@ fn slot_of(leaf: Leaf) -> Slot {
 
 // Leaves may also be absent from a gathering's end, or from the very start of the book. If no
 // catchword fails anywhere, the shortfall is itself a break, unless it's the book that ends early.
-fn edge_openings(
+fn edge_vacancies(
   leaves: [Leaf],
   stretch: Stretch,
   gaps: Set<Break>,
   excused: [Break],
   count: Int,
   has_no_gap: Bool,
-) -> List<Opening> {
+) -> List<Vacancy> {
   require 0 <= stretch.start < stretch.end <= leaves.size
-  claim every opening in result { opening.least == 0 }
+  claim every vacancy in result { vacancy.least == 0 }
 
   // There's always somewhere for a shortfall to go.
   claim if has_no_gap and (stretch.end < leaves.size or gap_at_end(leaves, gaps) is none) {
     not result.is_empty()
   }
 
-  claim every opening in result {
-    if opening.gap is some(gap) { is_known(gap, names_in(leaves), gaps) }
+  claim every vacancy in result {
+    if vacancy.gap is some(gap) { is_known(gap, names_in(leaves), gaps) }
   }
 
   proof scans_are_named(leaves, stretch.start)
@@ -256,23 +256,23 @@ fn edge_openings(
   }
 
   if stretch.end == leaves.size and could_hide_a_gap(leaves, stretch, excused) {
-    return [Opening { before: count, gap: short }]
+    return [Vacancy { before: count, gap: short }]
   }
 
   // A booklet whose only gap is at its end hasn't lost its first leaves as well.
   stops_early =
     stretch.end == leaves.size and gaps.size == 1 and gap_at_end(leaves, gaps) is not none
-  var openings = List<Opening>()
-  if stretch.start == 0 and not stops_early { openings.push(Opening { before: 0, gap: short }) }
+  var vacancies = List<Vacancy>()
+  if stretch.start == 0 and not stops_early { vacancies.push(Vacancy { before: 0, gap: short }) }
   if stretch.end == leaves.size {
-    if gap_at_end(leaves, gaps) is none { openings.push(Opening { before: count, gap: none }) }
+    if gap_at_end(leaves, gaps) is none { vacancies.push(Vacancy { before: count, gap: none }) }
   } else if break_at_seam(leaves, stretch.end) is some(gap) and gaps.has(gap) {
-    openings.push(Opening { before: count, gap })
+    vacancies.push(Vacancy { before: count, gap })
   } else if has_no_gap and stretch.start > 0 {
-    openings.push(Opening { before: count, gap: short })
+    vacancies.push(Vacancy { before: count, gap: short })
   }
 
-  openings
+  vacancies
 }
 
 fn could_hide_a_gap(leaves: [Leaf], stretch: Stretch, excused: [Break]) -> Bool {
@@ -280,20 +280,20 @@ fn could_hide_a_gap(leaves: [Leaf], stretch: Stretch, excused: [Break]) -> Bool 
   links.has(:unchecked) and not links.has(:differs)
 }
 
-fn filled(present: [Slot], openings: [Opening], counts: [Int]) -> List<Slot> {
-  proved require counts.size == openings.size and counts.all(count => count >= 0)
+fn filled(present: [Slot], vacancies: [Vacancy], counts: [Int]) -> List<Slot> {
+  proved require counts.size == vacancies.size and counts.all(count => count >= 0)
   claim result.size == present.size + counts.sum()
   claim drawn_on(result) == drawn_on(present)
   claim every slot in result {
     if slot is :missing(gap) {
-      present.has(slot) or openings.any(opening => opening.gap == gap)
+      present.has(slot) or vacancies.any(vacancy => vacancy.gap == gap)
     }
   }
 
   var slots = present.list()
-  for index, opening in reverse openings {
-    slot: Slot = if opening.gap is some(gap) { :missing(gap) } else { :unused }
-    for _ in 0..counts[index] { slots.insert(opening.before, slot) }
+  for index, vacancy in reverse vacancies {
+    slot: Slot = if vacancy.gap is some(gap) { :missing(gap) } else { :unused }
+    for _ in 0..counts[index] { slots.insert(vacancy.before, slot) }
   }
 
   slots

@@ -61,7 +61,7 @@ pub view Overview(on.choose) {
   </div>
 }
 
-fn cases_in(gathering: Gathering) -> List<Int> { desk.marks.cases_on(gathering.slots) }
+fn cases_in(gathering: Gathering) -> List<Int> { desk.highlights.cases_on(gathering.slots) }
 
 // Pressing a gathering again goes round its cases.
 fn next_of(cases: [Int]) -> Int {

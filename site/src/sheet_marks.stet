@@ -10,9 +10,9 @@ import ./scans { Sheets }
 const usual_sheets = 5
 
 // The number of sheets on each scan that starts a gathering, by the scan's name.
-pub type Marks = Map<Text, Sheets>
+pub type SheetMarks = Map<Text, Sheets>
 
-fn mark_of(leaf: Leaf, marks: Marks) -> Sheets? {
+fn mark_of(leaf: Leaf, marks: SheetMarks) -> Sheets? {
   marks.get(leaf.name()) else marks.get(try leaf.second?.scan.name)
 }
 
@@ -26,7 +26,7 @@ pub fn Stretch.is_counted(self) -> Bool { @is_marked and @room() >= 0 }
 
 pub spec fn covered_by(stretches: [Stretch]) -> Int { stretches.last()?.end else 0 }
 
-pub fn stretches(leaves: [Leaf], marks: Marks) -> List<Stretch> {
+pub fn stretches(leaves: [Leaf], marks: SheetMarks) -> List<Stretch> {
   // Each starts where the one before it ends, and the last ends with the book.
   claim every at, it in result {
     0 <= it.start < it.end <= leaves.size and it.start == covered_by(result[..at])
@@ -57,8 +57,8 @@ pub fn stretches(leaves: [Leaf], marks: Marks) -> List<Stretch> {
 
 // A mark may have been typed on a copy that has since been set aside, or on a leaf that others have
 // since been put before.
-pub fn marks_in(book: Book, gaps: Set<Break>, judged: [Break]) -> Marks {
-  var marks = Marks()
+pub fn marks_in(book: Book, gaps: Set<Break>, judged: [Break]) -> SheetMarks {
+  var marks = SheetMarks()
   for leaf in book.reading {
     for page in leaf.pages() {
       if page.scan.sheets is some(sheets) { marks[page.scan.name] = sheets }
@@ -104,7 +104,12 @@ fn starts_of_new_leaves(leaves: [Leaf], former_gaps: [Break], at: Size) -> List<
 
 // The first gathering starts with the leaves that were moved before its mark, as far as it has
 // room. Leaves that were typed there may not be part of it, so it takes them all or none.
-fn take_in_first_leaves(edit marks: Marks, book: Book, gaps: Set<Break>, former_gaps: [Break]) {
+fn take_in_first_leaves(
+  edit marks: SheetMarks,
+  book: Book,
+  gaps: Set<Break>,
+  former_gaps: [Break],
+) {
   (leaves, all) = (book.reading, stretches(book.reading, marks))
   [lead, own, ..] = all else return
   if lead.is_marked and (lead.sheets != own.sheets or lead.room() <= 0) { return }
@@ -162,7 +167,7 @@ fn first_short(leaves: [Leaf], judged: [Break]) -> Size? {
     .first()
 }
 
-fn move_mark(edit marks: Marks, leaves: [Leaf], from: Size, to: Size) {
+fn move_mark(edit marks: SheetMarks, leaves: [Leaf], from: Size, to: Size) {
   if from == to { return }
   sheets = mark_of(leaves[from], marks) else panic("a gathering starts there")
   marks.retain((name, _) => not leaves[from].has_scan(name))
@@ -179,7 +184,13 @@ fn gap_as_scanned(leaves: [Leaf], at: Size) -> Break? {
 // The leaves from `start` to `end` have been put into a gap, and a mark follows them. Its gathering
 // starts with the ones that the gathering before has no room for, or with one that has its mark
 // too.
-fn take_in_new_leaves(edit marks: Marks, leaves: [Leaf], gaps: Set<Break>, start: Int, end: Int) {
+fn take_in_new_leaves(
+  edit marks: SheetMarks,
+  leaves: [Leaf],
+  gaps: Set<Break>,
+  start: Int,
+  end: Int,
+) {
   [.., earlier, own] = stretches(leaves, marks).filter(it => it.start <= end) else return
   if own.start != end or not earlier.is_marked { return }
   is_same_gathering = earlier.start >= start

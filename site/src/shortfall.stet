@@ -3,26 +3,26 @@ import ./breaks { Break }
 
 // A place for absent leaves, `before` the scanned leaf with that index. The one with no gap is the
 // end of the text. `least` is 1 if a catchword shows that something is absent here.
-pub data Opening { before: Int, gap: Break?, least: Int = 0 }
+pub data Vacancy { before: Int, gap: Break?, least: Int = 0 }
 
-// Returns how many leaves are absent at each opening, by the account that takes the fewest
+// Returns how many leaves are absent at each vacancy, by the account that takes the fewest
 // accidents.
-pub fn share_out(openings: [Opening], present: Int, size: Int) -> List<Int> {
-  proved require present <= size and not openings.is_empty() and openings.all(it => it.least >= 0)
-  claim result.size == openings.size and result.all(count => count >= 0)
+pub fn share_out(vacancies: [Vacancy], present: Int, size: Int) -> List<Int> {
+  proved require present <= size and not vacancies.is_empty() and vacancies.all(it => it.least >= 0)
+  claim result.size == vacancies.size and result.all(count => count >= 0)
   claim present + result.sum() == size
 
   var spare = size - present, least = List<Int>()
-  for opening in openings {
+  for vacancy in vacancies {
     invariant spare >= 0 and present + least.sum() + spare == size
 
-    count = min(opening.least, spare)
+    count = min(vacancy.least, spare)
     spare -= count
     least.push(count)
   }
 
   ways = ways_to_add(spare, least)
-  ways.min_by(counts => unlikelihood(openings, counts, size)) else panic("there's always one way")
+  ways.min_by(counts => unlikelihood(vacancies, counts, size)) else panic("there's always one way")
 }
 
 fn ways_to_add(spare: Int, counts: [Int]) -> List<List<Int>> {
@@ -47,16 +47,16 @@ const half_sheet = 2
 const early_end = 3
 const unexplained = 1
 
-fn unlikelihood(openings: [Opening], counts: [Int], size: Int) -> Int {
+fn unlikelihood(vacancies: [Vacancy], counts: [Int], size: Int) -> Int {
   var total = 0, absent = List<Int>()
-  for index, opening in openings {
+  for index, vacancy in vacancies {
     count = counts[index]
-    gap = opening.gap else {
+    gap = vacancy.gap else {
       if count > 0 { total += early_end }
       continue
     }
 
-    first_slot = opening.before + absent.size
+    first_slot = vacancy.before + absent.size
     for offset in 0..count { absent.push(first_slot + offset) }
     total += unexplained * if gap.kind == :short_gathering { count } else { Int(count == 0) }
   }
