@@ -2,7 +2,7 @@
 import ./book { Book }
 import ./breaks { Break, links_around }
 import ./leaves { Leaf }
-import ./sheet_marks { Stretch, marks_in, stretches }
+import ./sheet_marks { Stretch, place_marks, stretches }
 
 // The leaves of a gathering that has its sheets typed. It has `extra` leaves more than those sheets
 // can hold, and `has_break` if a catchword fails in it or at either end. If it has too many, an
@@ -16,12 +16,14 @@ pub fn count_leaves(
   judged: [Break],
   excused: [Break],
 ) -> List<Count> {
-  stretches(book.reading, marks_in(book, gaps, judged)).filter(it => it.is_marked).map(it => Count {
-    start: it.start,
-    end: it.end,
-    extra: -it.room(),
-    has_break: has_failing_link(book.reading, it, excused),
-  })
+  stretches(book.reading, place_marks(book, gaps, judged))
+    .filter(it => it.is_marked)
+    .map(it => Count {
+      start: it.start,
+      end: it.end,
+      extra: -it.room(),
+      has_break: has_failing_link(book.reading, it, excused),
+    })
 }
 
 fn has_failing_link(leaves: [Leaf], stretch: Stretch, excused: [Break]) -> Bool {

@@ -3,7 +3,7 @@ import ./book { Book }
 import ./breaks { Break, break_at_seam, gap_at_end, gap_before, gap_inside, links_around }
 import ./gatherings { Basis, Gathering, Slot, drawn_in, drawn_on, fits }
 import ./leaves { Leaf, names_in, scans_are_named }
-import ./sheet_marks { SheetMarks, Stretch, covered_by, marks_in, stretches }
+import ./sheet_marks { SheetMarks, Stretch, covered_by, place_marks, stretches }
 import ./shortfall { Vacancy, share_out }
 
 // `gaps` are the breaks at which leaves may be absent. The `judged` ones may have been filled
@@ -19,7 +19,7 @@ pub fn gather(
   // The break at which a leaf is absent was either given, or is between two of the book's scans.
   claim every gathering in result { are_explained(gathering.slots, names_in(book.reading), gaps) }
 
-  marks = marks_in(book, gaps, judged)
+  marks = place_marks(book, gaps, judged)
   leaves = parted_at_marks(book.reading, marks, gaps)
   var gatherings = List<Gathering>()
   all = stretches(leaves, marks)
@@ -97,7 +97,7 @@ pub fn breaks_at_marks(
     any leaf in book.reading { leaf.has_scan(found.from) and leaf.has_scan(found.to) }
   }
 
-  (leaves, marks) = (book.reading, marks_in(book, gaps, judged))
+  (leaves, marks) = (book.reading, place_marks(book, gaps, judged))
   shortfalls.filter_map(short => {
     next = try leaves.get((try leaves.find_where(leaf => leaf.has_scan(short.to))) + 1)
     if next.inner_link() == :unchecked { break_at_mark(next, marks) } else { none }

@@ -1,5 +1,5 @@
-// Decides which leaf each gathering starts with. That's where Sheets was typed, unless the leaves
-// have been rearranged or added to since.
+// Decides which leaf each gathering starts with. That's where Sheets was typed, unless that scan
+// has been set aside, or the gathering's real first leaves have been put before it.
 import ./book { Book }
 import ./breaks { Break, break_at_seam, gap_before, gap_inside, jump_before }
 import ./leaves { Leaf, Page }
@@ -55,9 +55,27 @@ pub fn stretches(leaves: [Leaf], marks: SheetMarks) -> List<Stretch> {
   found
 }
 
-// A mark may have been typed on a copy that has since been set aside, or on a leaf that others have
-// since been put before.
-pub fn marks_in(book: Book, gaps: Set<Break>, judged: [Break]) -> SheetMarks {
+pub fn place_marks(book: Book, gaps: Set<Break>, judged: [Break]) -> SheetMarks {
+  var marks = marks_as_typed(book)
+  all = stretches(book.reading, marks)
+  clues = Clues { book, gaps, former_gaps: judged + gaps_as_scanned(book.paired) }
+  var earlier: Stretch = all.first() else return marks
+  for index in 1..all.size {
+    own = all[index]
+
+    // Which leaves join a gathering depends on what's before them: the book's start, or a
+    // gathering.
+    at_front = if index == 1 { clues.start_at_front(earlier, all[1..]) } else { none }
+    start = at_front else clues.start_after(earlier, own) else own.start
+    move_mark(edit marks, book.reading, own, start)
+    earlier = Stretch { ..own, start }
+  }
+
+  marks
+}
+
+// One that was typed on a repeat goes to the copy that stays.
+fn marks_as_typed(book: Book) -> SheetMarks {
   var marks = SheetMarks()
   for leaf in book.reading {
     for page in leaf.pages() {
@@ -73,24 +91,34 @@ pub fn marks_in(book: Book, gaps: Set<Break>, judged: [Break]) -> SheetMarks {
     }
   }
 
-  as_scanned = List.filled_by(book.paired.size, at => gap_as_scanned(book.paired, at))
-  former_gaps = judged + as_scanned.filter_map(gap => gap)
-  take_in_first_leaves(edit marks, book, gaps, former_gaps)
-  for at, leaf in book.reading {
-    if mark_of(leaf, marks) is none { continue }
-    for start in starts_of_new_leaves(book.reading, former_gaps, at) {
-      take_in_new_leaves(edit marks, book.reading, gaps, start, at)
-    }
-  }
-
   marks
+}
+
+fn move_mark(edit marks: SheetMarks, leaves: [Leaf], own: Stretch, start: Int) {
+  if start == own.start { return }
+  marks.retain((name, _) => not leaves[own.start].has_scan(name))
+  marks[leaves[start].name()] = own.sheets
+}
+
+// `gaps` are those that the reading order has now. `former_gaps` are those that it had when it was
+// scanned or judged, and leaves may have been put into them since.
+data Clues { book: read Book, gaps: read Set<Break>, former_gaps: List<Break> }
+
+// Where a catchword fails between two leaves, or the numbers rise by more than one.
+fn gaps_as_scanned(leaves: [Leaf]) -> List<Break> {
+  List.filled_by(leaves.size, at => at).filter_map(at => {
+    if break_at_seam(leaves, at) is some(gap) { return some(gap) }
+    rise = (try leaves[at].number()) - (try leaves.get(at - 1)?.number())
+    if rise > 1 { jump_before(leaves, at) } else { none }
+  })
 }
 
 // Where the leaves start that have been put before this one, to fill a gap or because they were
 // scanned backwards with it.
-fn starts_of_new_leaves(leaves: [Leaf], former_gaps: [Break], at: Size) -> List<Int> {
+fn Clues.starts_of_new_leaves(self, at: Size) -> List<Int> {
+  leaves = @book.reading
   var starts = List<Int>()
-  for gap in former_gaps {
+  for gap in @former_gaps {
     if gap.kind is not :between_leaves | :jump or not leaves[at].has_scan(gap.to) { continue }
     starts.push((leaves.find_where(it => it.has_scan(gap.from)) else continue) + 1)
   }
@@ -102,51 +130,82 @@ fn starts_of_new_leaves(leaves: [Leaf], former_gaps: [Break], at: Size) -> List<
   starts
 }
 
-// The first gathering starts with the leaves that were moved before its mark, as far as it has
-// room. Leaves that were typed there may not be part of it, so it takes them all or none.
-fn take_in_first_leaves(
-  edit marks: SheetMarks,
-  book: Book,
-  gaps: Set<Break>,
-  former_gaps: [Break],
-) {
-  (leaves, all) = (book.reading, stretches(book.reading, marks))
-  [lead, own, ..] = all else return
-  if lead.is_marked and (lead.sheets != own.sheets or lead.room() <= 0) { return }
-  room = room_in(leaves, former_gaps, all[1..])
-  var first = own.start, left = room
-  while first > 0 and is_scanned_after(book, leaves[first - 1], leaves[own.start]) {
-    left -= 1 + Int(gap_before(leaves, first, gaps) is not none)
-    if left < 0 { break }
-    first -= 1
+// After another gathering, one starts with the new leaves that the `earlier` has no room for, or
+// with a new leaf that has its mark too.
+fn Clues.start_after(self, earlier: Stretch, own: Stretch) -> Int? {
+  if not earlier.is_marked { return none }
+  for new_from in @starts_of_new_leaves(own.start) {
+    is_marked_twice = earlier.start >= new_from
+      and could_be_start_of(earlier, own)
+      and own.start - earlier.start <= own.room()
+
+    // Each gap that the earlier still has takes up at least a leaf of its room.
+    room = earlier.room() - @count_gaps_before(earlier.start + 1, new_from)
+    start = if is_marked_twice { earlier.start } else { own.start + room }
+    if new_from <= start < own.start { return start }
   }
 
-  // A gap at its end is the next gathering's, if that's short.
-  is_next_full = all.size > 2 and room_in(leaves, former_gaps, all[2..]) <= room - own.room()
-  has_gap = (is_next_full and gap_before(leaves, own.end, gaps) is not none)
-    or List.filled_by(own.end - own.start, offset => own.start + offset).any(at => {
-      gap_inside(leaves, at, gaps) is not none
-        or (at > own.start and gap_before(leaves, at, gaps) is not none)
-    })
-
-  if not has_gap
-      and own.start <= room
-      and List.filled_by(first, at => at + 1).all(at => runs_on_into(leaves, at, gaps))
-      and (not lead.is_marked or first_short(leaves[..=own.start], former_gaps) == own.start) {
-    first = 0
-  }
-
-  // Leaves that have a mark of their own stay a gathering, unless they all join.
-  if first == 0 or not lead.is_marked { move_mark(edit marks, leaves, own.start, first) }
+  none
 }
 
-// The room in the first of these stretches, once the next has taken the new leaves at its end.
-fn room_in(leaves: [Leaf], former_gaps: [Break], all: [Stretch]) -> Int {
-  [own, next, ..] = all else return all[0].room()
-  start = starts_of_new_leaves(leaves, former_gaps, next.start).min() else next.start
-  new_leaves = next.start - max(start, own.start + 1)
-  if new_leaves <= 0 { return own.room() }
-  own.room() + room_in(leaves, former_gaps, all[1..]).clamp(0, new_leaves)
+// Whether two marks could be of one gathering, typed on its first leaf and on its first scan.
+fn could_be_start_of(earlier: Stretch, own: Stretch) -> Bool {
+  earlier.sheets == own.sheets and earlier.room() > 0
+}
+
+// Counts the gaps that are just before any of the leaves from `start` to `end`.
+fn Clues.count_gaps_before(self, start: Int, end: Int) -> Int {
+  var count = 0
+  for at in start..end {
+    count += Int(gap_before(@book.reading, at, @gaps) is not none)
+  }
+
+  count
+}
+
+// At the front of the book, a gathering starts with the `lead`ing leaves that were moved there, as
+// far as it has room. Those that were typed there may not be part of it, so it takes all or none.
+// It's the first of `all`.
+fn Clues.start_at_front(self, lead: Stretch, all: [Stretch]) -> Int? {
+  own = all[0]
+  if lead.is_marked and not could_be_start_of(lead, own) { return none }
+  room = @room_for_new_leaves(all)
+  moved_from = @start_of_moved_leaves(own, room)
+  all_join = own.start <= room
+    and not @has_own_gap(all)
+    and @runs_on_up_to(moved_from)
+    and (not lead.is_marked or @was_judged_short(own))
+
+  if all_join or moved_from == 0 { return 0 }
+
+  // Leaves that have a mark of their own stay a gathering, unless they all join.
+  if lead.is_marked { none } else { moved_from }
+}
+
+// The room in the first of `all`, counting the places of the leaves that it hands on.
+fn Clues.room_for_new_leaves(self, all: [Stretch]) -> Int { all[0].room() + @handed_on(all) }
+
+// How many of the last leaves of the first of `all` will go to the next gathering. That takes those
+// that were put before its own mark, as far as it has room.
+fn Clues.handed_on(self, all: [Stretch]) -> Int {
+  [own, next, ..] = all else return 0
+  new_from = @starts_of_new_leaves(next.start).min() else return 0
+  new_leaves = next.start - max(new_from, own.start + 1)
+  if new_leaves <= 0 { 0 } else { @room_for_new_leaves(all[1..]).clamp(0, new_leaves) }
+}
+
+// Works back from the mark over the leaves that were scanned after it. Each takes up a leaf of the
+// `room`, and so does each gap among them.
+fn Clues.start_of_moved_leaves(self, own: Stretch, room: Int) -> Int {
+  leaves = @book.reading
+  var start = own.start, left = room
+  while start > 0 and is_scanned_after(@book, leaves[start - 1], leaves[own.start]) {
+    left -= 1 + Int(gap_before(leaves, start, @gaps) is not none)
+    if left < 0 { break }
+    start -= 1
+  }
+
+  start
 }
 
 fn is_scanned_after(book: Book, leaf: Leaf, other: Leaf) -> Bool {
@@ -154,58 +213,39 @@ fn is_scanned_after(book: Book, leaf: Leaf, other: Leaf) -> Bool {
     == leaf.name()
 }
 
-fn runs_on_into(leaves: [Leaf], at: Size, gaps: Set<Break>) -> Bool {
-  is_checked = leaves[at - 1].link_to(leaves[at]) != :unchecked
-  (is_checked and gap_before(leaves, at, gaps) is none) or course_after(leaves, at - 1) == :run_on
-}
-
-// The leaf that a gathering started from when it was judged to be short. Any before it came later.
-fn first_short(leaves: [Leaf], judged: [Break]) -> Size? {
-  judged
-    .filter(gap => gap.kind == :short_gathering)
-    .filter_map(gap => leaves.find_where(leaf => leaf.has_scan(gap.from)))
-    .first()
-}
-
-fn move_mark(edit marks: SheetMarks, leaves: [Leaf], from: Size, to: Size) {
-  if from == to { return }
-  sheets = mark_of(leaves[from], marks) else panic("a gathering starts there")
-  marks.retain((name, _) => not leaves[from].has_scan(name))
-  marks[leaves[to].name()] = sheets
-}
-
-// A catchword fails before this leaf, or its number is more than one after the last.
-fn gap_as_scanned(leaves: [Leaf], at: Size) -> Break? {
-  if break_at_seam(leaves, at) is some(gap) { return gap }
-  rise = (try leaves[at].number()) - (try leaves.get(at - 1)?.number())
-  if rise > 1 { jump_before(leaves, at) } else { none }
-}
-
-// The leaves from `start` to `end` have been put into a gap, and a mark follows them. Its gathering
-// starts with the ones that the gathering before has no room for, or with one that has its mark
-// too.
-fn take_in_new_leaves(
-  edit marks: SheetMarks,
-  leaves: [Leaf],
-  gaps: Set<Break>,
-  start: Int,
-  end: Int,
-) {
-  [.., earlier, own] = stretches(leaves, marks).filter(it => it.start <= end) else return
-  if own.start != end or not earlier.is_marked { return }
-  is_same_gathering = earlier.start >= start
-    and earlier.sheets == own.sheets
-    and end - earlier.start <= own.room()
-    and earlier.room() > 0
-
-  // Each gap that it still has takes up at least a leaf of its room.
-  var room = earlier.room()
-  for at in earlier.start + 1..start {
-    if gap_before(leaves, at, gaps) is not none { room -= 1 }
+// Whether the first of `all` has a gap that would explain its being short.
+fn Clues.has_own_gap(self, all: [Stretch]) -> Bool {
+  (leaves, own) = (@book.reading, all[0])
+  for at in own.start..own.end {
+    if gap_inside(leaves, at, @gaps) is not none { return true }
+    if at > own.start and gap_before(leaves, at, @gaps) is not none { return true }
   }
 
-  first = if is_same_gathering { earlier.start } else { end + room }
-  if start <= first < end { move_mark(edit marks, leaves, end, first) }
+  if all.size == 1 or gap_before(leaves, own.end, @gaps) is none { return false }
+
+  // A gap at its end is the next gathering's, if that's still short with what it's handed.
+  left_in_next = @room_for_new_leaves(all[1..]) - @handed_on(all)
+  left_in_next <= 0
+}
+
+// Whether a catchword or the numbers carry each leaf into the next, from the first to this one.
+fn Clues.runs_on_up_to(self, last: Int) -> Bool {
+  leaves = @book.reading
+  List.filled_by(last, at => at + 1).all(at => {
+    is_checked = leaves[at - 1].link_to(leaves[at]) != :unchecked
+    (is_checked and gap_before(leaves, at, @gaps) is none)
+      or course_after(leaves, at - 1) == :run_on
+  })
+}
+
+// Whether it started from its mark when it was judged to be short, so the leaves before came later.
+fn Clues.was_judged_short(self, own: Stretch) -> Bool {
+  leaves = @book.reading[..=own.start]
+  starts = @former_gaps
+    .filter(gap => gap.kind == :short_gathering)
+    .filter_map(gap => leaves.find_where(leaf => leaf.has_scan(gap.from)))
+
+  starts.first() == own.start
 }
 
 // The scan that stands for a page that's set aside. Several fronts may open with the same word, and
