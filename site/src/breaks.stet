@@ -1,6 +1,7 @@
 // Finds the places where a reading order looks wrong.
 import json { Json }
 import ./leaves { Leaf, Page, pages_in }
+import ./likeness { are_copies_by_words, is_copy }
 import ./scans { Side, renamed }
 import ./words { Match, have_different_words }
 
@@ -144,8 +145,8 @@ fn is_seen_twice(leaves: [Leaf], at: Size) -> Bool {
   if is_stray_copy(leaves, at) { return true }
   if at == 0 { return false }
   (before, leaf) = (leaves[at - 1], leaves[at])
-  if leaf.last_page().has_words_of(before.last_page())
-      and leaf.first_page().repeats(before.first_page()) {
+  if is_copy(leaf.last_page(), before.last_page(), by: :catchword)
+      and is_copy(leaf.first_page(), before.first_page(), by: :one_word) {
     return true
   }
 
@@ -163,11 +164,11 @@ fn is_stray_copy(leaves: [Leaf], at: Size) -> Bool {
   if is_called_for(leaves, at) { return false }
   (front, back) = (leaves[at].first_page(), leaves[at].last_page())
   for other, leaf in leaves {
-    if not leaf.first_page().surely_repeats(front) { continue }
+    if not is_copy(leaf.first_page(), front, by: :several_words) { continue }
     if leaf.last_page().is_numbered_apart_from(back) { continue }
-    if other < at and leaf.last_page().repeats(back) { return true }
-    could_be_same =
-      leaf.last_page().has_words_of(back) or (leaf.last_page().is_blank() and back.is_blank())
+    if other < at and is_copy(leaf.last_page(), back, by: :one_word) { return true }
+    could_be_same = is_copy(leaf.last_page(), back, by: :catchword)
+      or (leaf.last_page().is_blank() and back.is_blank())
     if could_be_same and (other == at - 1 or is_called_for(leaves, other)) { return true }
   }
 
@@ -180,12 +181,15 @@ fn is_called_for(leaves: [Leaf], at: Size) -> Bool {
 
 // Whether the scanning went back by some openings, between the two scans of the leaf at `at`.
 fn goes_back(leaves: [Leaf], at: Size, openings: Int) -> Bool {
-  if not leaves[at].last_page().has_words_of(leaves[at - openings].last_page()) { return false }
-  for again in at + 1..at + openings {
-    if not leaves[again].repeats(leaves[again - openings]) { return false }
+  if not is_copy(leaves[at].last_page(), leaves[at - openings].last_page(), by: :catchword) {
+    return false
   }
 
-  leaves[at].first_page().repeats(leaves[at + openings].first_page())
+  for again in at + 1..at + openings {
+    if not are_copies_by_words(leaves[again], leaves[again - openings]) { return false }
+  }
+
+  is_copy(leaves[at].first_page(), leaves[at + openings].first_page(), by: :one_word)
 }
 
 // Whether the break is in this leaf, or at the seam on either side of it.

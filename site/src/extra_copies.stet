@@ -3,8 +3,9 @@
 import ./breaks { break_at_end }
 import ./counts { Count }
 import ./leaves { Leaf }
+import ./likeness { are_copies_by_words }
 import ./repair { Candidate, Repair, link }
-import ./repeats { has_sure_twin, setting_aside }
+import ./repeats { has_sure_copy, setting_aside }
 
 // Finds as many copies as there are leaves too many, or else none. Where there's a choice, those
 // with several words go first, then those that no catchword calls for, and then the later ones.
@@ -13,14 +14,17 @@ pub fn find_extra_copies(leaves: [Leaf], count: Count, declined: [Repair]) -> Li
 
   if count.extra is not 1 | 2 { return [] }
   own = List.filled_by(count.end - count.start, offset => count.start + offset)
-  copies = own.filter(at => has_copy(leaves, at, own.filter(it => it != at)))
-  sure = copies.filter(at => has_sure_twin(leaves, at))
+  copies = own.filter(at => is_copied_among(leaves, at, own.filter(it => it != at)))
+  sure = copies.filter(at => has_sure_copy(leaves, at))
 
   // A copy that the cataloger has kept is still one of the extra leaves.
   kept = own.filter(at => declined.any(it => it.steps.has(:set_aside(leaves[at].name()))))
   choices = choices_of(copies, count.extra)
-    .filter(choice => choice.all(at => has_copy(leaves, at, own.filter(it => not choice.has(it)))))
-    .map(choice => choice.filter(at => not kept.has(at) and not has_copy(leaves, at, kept)))
+    .filter(choice => {
+      others = own.filter(at => not choice.has(at))
+      choice.all(at => is_copied_among(leaves, at, others))
+    })
+    .map(choice => choice.filter(at => not kept.has(at) and not is_copied_among(leaves, at, kept)))
     .filter(choice => runs_in(choice).all(((start, end)) => can_go(leaves, start, end)))
 
   spares = choices.max_by(choice => merit_of(leaves, choice, sure)) else return []
@@ -37,8 +41,8 @@ fn merit_of(leaves: [Leaf], choice: [Int], sure: [Int]) -> (Int, Int, Int, Int) 
   )
 }
 
-fn has_copy(leaves: [Leaf], at: Int, among: [Int]) -> Bool {
-  among.any(other => leaves[at].repeats(leaves[other]))
+fn is_copied_among(leaves: [Leaf], at: Int, among: [Int]) -> Bool {
+  among.any(other => are_copies_by_words(leaves[at], leaves[other]))
 }
 
 // Every way to choose one of the positions, or two.

@@ -2,6 +2,7 @@
 // that opening has no catchword, no break shows where they start, so this works from their end.
 import ./counts { Count }
 import ./leaves { Leaf }
+import ./likeness { are_copies_by_words, is_copy }
 import ./repair { Candidate, link }
 import ./repeats { setting_aside }
 import ./scans { Side }
@@ -31,7 +32,7 @@ fn is_broken(leaves: [Leaf], seam: Int) -> Bool {
 // No catchword fails if the operator only went back from the book's last page.
 fn ends_text(leaves: [Leaf], seam: Int) -> Bool {
   back = leaves[seam - 1].last_page()
-  back.catchword.is_blank() and leaves[leaves.size - 1].last_page().stands_for(back)
+  back.catchword.is_blank() and is_copy(leaves[leaves.size - 1].last_page(), back, by: :number)
 }
 
 // Returns the leaf at which an opening was skipped, and the later one that has its front again. The
@@ -43,9 +44,12 @@ fn attempt_before(leaves: [Leaf], end: Int) -> (Int, Int)? {
     for start in origin..end {
       again = resumed + start - origin
       (early, late) = (leaves[start], leaves.get(again) else break)
-      if early.second is none or not early.first_page().repeats(late.first_page()) { break }
+      if early.second is none or not is_copy(early.first_page(), late.first_page(), by: :one_word) {
+        break
+      }
+
       if found is none and is_done_again(leaves, start, end, again) { found = (start, again) }
-      if not early.repeats(late) { break }
+      if not are_copies_by_words(early, late) { break }
 
       // Every leaf came again as it was, so nothing was skipped.
       if start == end - 1 { return none }
@@ -64,8 +68,10 @@ fn is_done_again(leaves: [Leaf], start: Int, end: Int, again: Int) -> Bool {
 
   for at in start..end {
     late = leaves.get(again + 1 + at - start) else return false
-    if not late.last_page().stands_for(leaves[at].last_page()) { return false }
-    if at > start and not late.first_page().repeats(leaves[at].first_page()) { return false }
+    if not is_copy(late.last_page(), leaves[at].last_page(), by: :number) { return false }
+    if at > start and not is_copy(late.first_page(), leaves[at].first_page(), by: :one_word) {
+      return false
+    }
   }
 
   true
@@ -75,7 +81,7 @@ fn is_done_again(leaves: [Leaf], start: Int, end: Int, again: Int) -> Bool {
 // book. So if that's all that they share, their gathering has to have leaves too many.
 fn is_likely(leaves: [Leaf], counts: [Count], start: Int, end: Int, again: Int) -> Bool {
   (early, late) = (leaves[start], leaves[again])
-  if early.first_page().surely_repeats(late.first_page()) { return true }
+  if is_copy(early.first_page(), late.first_page(), by: :several_words) { return true }
   if early.number() is not none and early.number() == late.number() { return true }
 
   // Sheets that were typed in the first attempt, or in both, spoil the count.

@@ -2,6 +2,7 @@
 import ./book { Step }
 import ./gatherings { Gathering }
 import ./leaves { Leaf, Page }
+import ./likeness { are_copies_by_number, has_copy, is_copy }
 import ./repair { Repair }
 import ./repeats { is_scanned_again }
 import ./review { Case, Review }
@@ -34,9 +35,9 @@ pub fn twins(leaves: [Leaf], repair: Repair) -> List<Text> {
   var names = List<Text>()
   for at, leaf in leaves {
     if spares.has(at) { continue }
-    is_copy = spares.any(spare => leaf.is_numbered_copy_of(leaves[spare]))
+    is_numbered_copy = spares.any(spare => are_copies_by_number(leaf, leaves[spare]))
     for page in leaf.pages() {
-      if (is_copy and not page.is_blank())
+      if (is_numbered_copy and not page.is_blank())
           or spares.any(spare => is_scanned_again(leaves, spares, page, at, spare))
           or spares.any(spare => is_back_of_next(leaves, page, at, spare)) {
         names.push(page.scan.name)
@@ -50,9 +51,9 @@ pub fn twins(leaves: [Leaf], repair: Repair) -> List<Text> {
 // Whether the spare has this page with the front of the leaf before, as when an opening is skipped.
 fn is_back_of_next(leaves: [Leaf], page: Page, at: Int, spare: Int) -> Bool {
   at > spare + 1
-    and leaves[spare].last_page().has_words_of(page)
-    and leaves[spare].first_page().repeats(leaves[at - 1].first_page())
-    and not leaves[at - 1].has_words_of(page)
+    and is_copy(leaves[spare].last_page(), page, by: :catchword)
+    and is_copy(leaves[spare].first_page(), leaves[at - 1].first_page(), by: :one_word)
+    and not has_copy(leaves[at - 1], page, by: :catchword)
 }
 
 // The scans to point at in a diagram. There are none if it has absent leaves to point at instead.

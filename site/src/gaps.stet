@@ -3,6 +3,7 @@ import json { Json }
 import ./breaks { Break, Kind }
 import ./gatherings { Gathering, Slot, drawn_in, drawn_scans_have_slots }
 import ./leaves { Leaf, Page, has_page }
+import ./likeness { is_copy }
 import ./numbering { Course }
 import ./words { look_alike }
 
@@ -159,7 +160,7 @@ pub fn leaf_with_next_back(leaves: [Leaf], gap: Break) -> Size? {
   at = try leaves.find_where(leaf => leaf.has_scan(gap.from))
   (leaf, next) = (leaves[at], try leaves.get(at + 1))
   if leaf.second is none or next.second is none { return none }
-  if leaf.last_page().has_words_of(next.last_page()) { at } else { none }
+  if is_copy(leaf.last_page(), next.last_page(), by: :catchword) { at } else { none }
 }
 
 // The front whose own back is taken to have no scan, for a gap after such a leaf. Backs can also be
@@ -175,8 +176,8 @@ pub fn front_without_back(
   at = try leaf_with_next_back(leaves, gap)
   (leaf, back) = (leaves[at], leaves[at].last_page())
   is_likely = not back.is_bare() and leaf.inner_link() != :agrees
-  is_sure =
-    is_likely and (back.surely_repeats(leaves[at + 1].last_page()) or leaf.inner_link() == :differs)
+  has_several_words = is_copy(back, leaves[at + 1].last_page(), by: :several_words)
+  is_sure = is_likely and (has_several_words or leaf.inner_link() == :differs)
   is_taken = match course {
     :run_on => true
     :jump => is_sure

@@ -1,6 +1,7 @@
 // Works out the repair behind "Keep this copy instead".
 import ./book { Book, Step }
 import ./leaves { Leaf }
+import ./likeness { are_copies_by_number, are_copies_by_words }
 import ./repair { Repair }
 import ./repairing { repaired }
 import ./repeats { are_all_spare, loses_no_words }
@@ -35,13 +36,13 @@ pub fn keeping_other_copies(book: Book, repair: Repair) -> Repair? {
 // is just the run's length from its copy.
 fn original_of(leaves: [Leaf], spares: [Int], at: Int) -> Int? {
   spare = leaves[at]
-  is_run = spares.any(it => not leaves[it].repeats(spare))
+  is_run = spares.any(it => not are_copies_by_words(leaves[it], spare))
   List
     .filled_by(leaves.size, other => other)
-    .filter(other => leaves[other].repeats(spare) and not spares.has(other))
+    .filter(other => are_copies_by_words(leaves[other], spare) and not spares.has(other))
     .min_by(
       other => (
-        not leaves[other].is_numbered_copy_of(spare),
+        not are_copies_by_number(leaves[other], spare),
         is_run and (other - at).abs() != spares.size,
         (other - at).abs(),
         leaves[other].first_page().opening != spare.first_page().opening,

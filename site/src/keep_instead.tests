@@ -79,7 +79,7 @@ test "when leaves are scanned straight again, either copy gives the real book" (
 
     // What's typed can't tell a leaf from one that's like it, and as near to its copy.
     near = leaves[max(end - 2 * count, 0)..min(end + count, leaves.size)]
-    if near.any(leaf => near.count(other => other.repeats(leaf)) > 1) { continue }
+    if near.any(leaf => near.count(other => are_copies_by_words(other, leaf)) > 1) { continue }
     pages = sound[..2 * end] + sound[2 * (end - count)..]
     checked = review(manuscript_of(pages))
     :repair(proposal) = checked.queue.first()?.advice else continue

@@ -44,37 +44,10 @@ pub fn Page.link_to(self, next: Page) -> Match { compare(@catchword, next.openin
 
 pub fn Page.leads_to(self, next: Page) -> Bool { @link_to(next) == :agrees }
 
-// Whether the two look like scans of the same page.
-pub fn Page.repeats(self, other: Page) -> Bool {
-  compare(@opening, other.opening) == :agrees and @has_words_of(other)
-}
-
-// One common word opens many pages, so it takes more to match two with nothing else to go by.
-pub fn Page.surely_repeats(self, other: Page) -> Bool {
-  @repeats(other) and @opening.has_several_words() and other.opening.has_several_words()
-}
-
 pub fn Page.is_blank(self) -> Bool { @opening.is_blank() and @catchword.is_blank() }
 
 // Whether a catchword is all that was typed for this page, as it often is for a back.
 pub fn Page.is_bare(self) -> Bool { @opening.is_blank() and not @catchword.is_blank() }
-
-// Many pages end with the same catchword, so for bare ones this alone doesn't show a repeat.
-pub fn Page.has_words_of(self, other: Page) -> Bool {
-  @is_typed_like(other) and not @is_numbered_apart_from(other)
-}
-
-// The same, whatever their numbers.
-pub fn Page.is_typed_like(self, other: Page) -> Bool {
-  @catchword == other.catchword
-    and (compare(@opening, other.opening) == :agrees or (@is_bare() and other.is_bare()))
-}
-
-// Whether the other could be set aside while this one is kept. With no words, that takes a number.
-pub fn Page.stands_for(self, other: Page) -> Bool {
-  @has_words_of(other)
-    or (@is_blank() and other.is_blank() and @number is not none and @number == other.number)
-}
 
 // `first` and `second` are in the order of scanning. There's no second if only one side was
 // scanned.
@@ -112,38 +85,6 @@ pub fn Leaf.first_page(self) -> read Page {
 
 pub fn Leaf.last_page(self) -> read Page {
   if not @is_turned and @second is some(second) { second } else { @first }
-}
-
-pub fn Leaf.has_twin_of(self, page: Page) -> Bool {
-  @first_page().repeats(page) or @last_page().repeats(page)
-}
-
-pub fn Leaf.has_words_of(self, page: Page) -> Bool {
-  @first_page().has_words_of(page) or @last_page().has_words_of(page)
-}
-
-pub fn Leaf.page_typed_like(self, page: Page) -> read Page? {
-  if @first.is_typed_like(page) { return @first }
-  if @second is some(second) and second.is_typed_like(page) { second } else { none }
-}
-
-// Whether the two have the same number and the same words, however few. A blank back may have a
-// number of its own, if it was an opening that was scanned twice.
-pub fn Leaf.is_numbered_copy_of(self, other: Leaf) -> Bool {
-  @number() is not none
-    and @number() == other.number()
-    and @missing_side() == other.missing_side()
-    and @first_page().stands_for(other.first_page())
-    and (@last_page().has_words_of(other.last_page())
-      or (@last_page().is_blank() and other.last_page().is_blank()))
-    and not (@first_page().is_blank() and @last_page().is_blank())
-}
-
-// Whether the two look like scans of the same leaf, the same way round.
-pub fn Leaf.repeats(self, other: Leaf) -> Bool {
-  @missing_side() == other.missing_side()
-    and @first_page().repeats(other.first_page())
-    and @last_page().has_words_of(other.last_page())
 }
 
 pub fn Leaf.missing_side(self) -> Side? {

@@ -1,6 +1,7 @@
 // Finds leaves that come straight again, singly or in a run, with the same numbers and the same
 // words. One word is enough for them, and they needn't be at a break.
 import ./leaves { Leaf }
+import ./likeness { are_copies_by_number }
 import ./repair { Candidate, Repair }
 import ./repeats { setting_aside }
 
@@ -30,7 +31,7 @@ pub fn find_numbered_copies(leaves: [Leaf], declined: [Repair]) -> List<Copies> 
 // Where the last whole copy ends, of the run of this `length`.
 fn end_of_copies(leaves: [Leaf], start: Int, length: Int) -> Int {
   var end = start + length
-  while end < leaves.size and leaves[end].is_numbered_copy_of(leaves[end - length]) { end += 1 }
+  while end < leaves.size and are_copies_by_number(leaves[end], leaves[end - length]) { end += 1 }
 
   end - (end - start) % length
 }

@@ -3,6 +3,7 @@
 // scans may have been corrected or removed by then.
 import ./book { Book, stays_or_is_set_aside }
 import ./leaves { Leaf, Page, is_side_of }
+import ./likeness { has_copy, likeness }
 import ./repair { Repair }
 import ./words { compare }
 
@@ -37,10 +38,10 @@ pub spec fn bears_words(leaf: Leaf, page: Page) -> Bool {
   reads_alike(leaf.first, page) or (leaf.second is some(second) and reads_alike(second, page))
 }
 
-fn stands_for(leaf: Leaf, page: Page) -> Bool {
+fn stands_in(leaf: Leaf, page: Page) -> Bool {
   claim result == bears_words(leaf, page)
 
-  leaf.first_page().stands_for(page) or leaf.last_page().stands_for(page)
+  has_copy(leaf, page, by: :number)
 }
 
 pub spec fn have_words(leaves: [Leaf], page: Page) -> Bool {
@@ -50,7 +51,7 @@ pub spec fn have_words(leaves: [Leaf], page: Page) -> Bool {
 pub fn has_stand_in(leaves: [Leaf], page: Page) -> Bool {
   claim result == have_words(leaves, page)
 
-  leaves.any(leaf => stands_for(leaf, page))
+  leaves.any(leaf => stands_in(leaf, page))
 }
 
 // The later reading order has the words of each page that has been set aside since the earlier one,
@@ -104,7 +105,7 @@ fn is_told_apart(spare: Leaf, removed: [Leaf], reading: [Leaf]) -> Bool {
   [spare.first_page(), spare.last_page()].any(page => {
     var alike = List<(Int, Bool)>()
     for at, leaf in reading {
-      other = leaf.page_typed_like(page) else continue
+      other = side_typed_like(leaf, page) else continue
       if removed.any(it => it.name() == leaf.name()) { continue }
       if other.number == page.number { return false }
       alike.push(((at - own).abs(), other.is_numbered_apart_from(page)))
@@ -131,3 +132,11 @@ pub proof fn words_stay_or_are_set_aside(before: Book, after: Book, page: Page) 
     stays_or_is_set_aside(before, after, leaf)
   }
 }
+
+// Whatever its number is.
+fn side_typed_like(leaf: Leaf, page: Page) -> read Page? {
+  if is_typed_like(leaf.first, page) { return leaf.first }
+  if leaf.second is some(second) and is_typed_like(second, page) { second } else { none }
+}
+
+fn is_typed_like(page: Page, other: Page) -> Bool { likeness(page, other) is not :unlike | :number }

@@ -6,6 +6,7 @@ import ./cataloger { agree, cases, open_list, order }
 import ./focus { pages_of }
 import ./keep_instead { keeping_other_copies }
 import ./likely_books { Typist, make_slip, manuscript_of, spoiled_book }
+import ./likeness { is_copy }
 import ./manuscript { Manuscript, Ruling }
 import ./notation { scanned, written }
 import ./review { review }
@@ -109,6 +110,7 @@ test "whatever is corrected, removed or reopened, the reading order has every sc
     make(edit manuscript, change)
     book = review(manuscript).book
     kept = pages_of(book.reading)
-    expect pages_of(book.set_aside).all(spare => kept.any(page => page.has_words_of(spare)))
+    expect pages_of(book.set_aside)
+      .all(spare => kept.any(page => is_copy(page, spare, by: :catchword)))
   }
 }

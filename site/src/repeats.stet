@@ -3,6 +3,7 @@ import ./book { Step }
 import ./breaks { break_at_end, break_at_seam, break_in_leaf, links_around }
 import ./counts { Count }
 import ./leaves { Leaf, Page }
+import ./likeness { are_copies_by_words, has_copy, is_copy }
 import ./repair { Candidate, Repair, link }
 import ./repairing { bears_words, has_stand_in, have_words }
 import ./words { Key }
@@ -57,7 +58,7 @@ fn is_safer(leaves: [Leaf], earlier: Candidate, run: Candidate) -> Bool {
   (earlier_start, earlier_end) == (start - 1, end - 1)
     and link(leaves, start - 1, start) == :agrees
     and leaves[end - 1].last_page().is_bare()
-    and leaves[end - 1].repeats(leaves[start - 1])
+    and are_copies_by_words(leaves[end - 1], leaves[start - 1])
 }
 
 // A run goes on until the text joins up without it, for as long as each of its pages has its
@@ -67,8 +68,9 @@ fn end_of_run(leaves: [Leaf], index: Index, start: Int) -> Int {
   for at in start..leaves.size {
     for page in leaves[at].pages() {
       holders = holders_of(index, page)
-      if holders.any(it => it < start and leaves[it].has_words_of(page)) { continue }
-      limit = min(limit, holders.last_where(it => leaves[it].has_words_of(page)) else at)
+      if holders.any(it => it < start and has_copy(leaves[it], page, by: :catchword)) { continue }
+      limit =
+        min(limit, holders.last_where(it => has_copy(leaves[it], page, by: :catchword)) else at)
     }
 
     if at >= limit { return at }
@@ -92,7 +94,7 @@ fn past_chance_join(leaves: [Leaf], index: Index, start: Int, end: Int) -> Int {
 
     if List
         .filled_by(later - end, at => at)
-        .all(at => leaves[end + at].repeats(leaves[original + at])) {
+        .all(at => are_copies_by_words(leaves[end + at], leaves[original + at])) {
       return later
     }
   }
@@ -122,16 +124,14 @@ fn end_by_counts(
 // In a gathering that has just its number of leaves, one opening word isn't enough for a repeat.
 pub fn is_needed(leaves: [Leaf], counts: [Count], at: Int) -> Bool {
   counts.any(it => it.extra == 0 and not it.has_break and it.start <= at < it.end)
-    and not has_sure_twin(leaves, at)
+    and not has_sure_copy(leaves, at)
 }
 
-pub fn has_sure_twin(leaves: [Leaf], at: Int) -> Bool {
+pub fn has_sure_copy(leaves: [Leaf], at: Int) -> Bool {
   for page in leaves[at].pages() {
     for other, leaf in leaves {
       if other == at { continue }
-      if leaf.first_page().surely_repeats(page) or leaf.last_page().surely_repeats(page) {
-        return true
-      }
+      if has_copy(leaf, page, by: :several_words) { return true }
     }
   }
 
@@ -155,10 +155,10 @@ fn end_of_evidence(leaves: [Leaf], index: Index, start: Int, end: Int) -> Int {
 // Whether a page of the leaf `at` is on the `other` leaf too. For a bare back, a front has to have
 // been scanned twice with it: its own, or the one that faces it, of which one copy is `spare`.
 pub fn is_scanned_again(leaves: [Leaf], spare: [Int], page: Page, at: Int, other: Int) -> Bool {
-  if not leaves[other].has_words_of(page) { return false }
-  if leaves[at].pages().any(side => leaves[other].has_twin_of(side)) { return true }
+  if not has_copy(leaves[other], page, by: :catchword) { return false }
+  if leaves[at].pages().any(side => has_copy(leaves[other], side, by: :one_word)) { return true }
   max(at, other) + 1 < leaves.size
-    and leaves[at + 1].first_page().repeats(leaves[other + 1].first_page())
+    and is_copy(leaves[at + 1].first_page(), leaves[other + 1].first_page(), by: :one_word)
     and (spare.has(at + 1) or spare.has(other + 1))
 }
 

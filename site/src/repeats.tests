@@ -36,7 +36,7 @@ test "a repeated opening, or a single side, is set aside" (habit: Habit) {
 
 test "a leaf with a page of its own is never set aside, nor are blank leaves" (habit: Habit) {
   expect repeats_in("1 2 2a' 5b 6", habit) is none
-  expect not Page(blank("1")).repeats(Page(blank("2")))
+  expect not is_copy(Page(blank("1")), Page(blank("2")), by: :one_word)
 }
 
 test "a bare back isn't taken for a repeat on the word of its catchword alone" {

@@ -3,6 +3,7 @@
 import ./book { Book }
 import ./breaks { Break, break_at_seam, gap_before, gap_inside, jump_before }
 import ./leaves { Leaf, Page }
+import ./likeness { are_copies_by_number, are_copies_by_words, has_copy, is_copy }
 import ./numbering { course_after }
 import ./scans { Sheets }
 
@@ -255,13 +256,13 @@ fn heir_of(book: Book, spare: Leaf, page: Page) -> Text? {
   own = leaves.find_where(leaf => leaf.name() == spare.name()) else panic("every leaf was paired")
   at = try List
     .filled_by(leaves.size, at => at)
-    .filter(at => leaves[at].has_words_of(page) or is_copy(leaves[at], spare))
+    .filter(at => has_copy(leaves[at], page, by: :catchword) or is_whole_copy(leaves[at], spare))
     .filter(at => book.set_aside.all(other => other.name() != leaves[at].name()))
-    .min_by(at => (not is_copy(leaves[at], spare), (at - own).abs()))
+    .min_by(at => (not is_whole_copy(leaves[at], spare), (at - own).abs()))
 
-  leaves[at].pages().first_where(it => it.stands_for(page))?.scan.name
+  leaves[at].pages().first_where(it => is_copy(it, page, by: :number))?.scan.name
 }
 
-fn is_copy(leaf: Leaf, spare: Leaf) -> Bool {
-  leaf.repeats(spare) or leaf.is_numbered_copy_of(spare)
+fn is_whole_copy(leaf: Leaf, spare: Leaf) -> Bool {
+  are_copies_by_words(leaf, spare) or are_copies_by_number(leaf, spare)
 }
