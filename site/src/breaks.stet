@@ -163,6 +163,7 @@ fn is_seen_twice(leaves: [Leaf], at: Size) -> Bool {
 fn is_stray_copy(leaves: [Leaf], at: Size) -> Bool {
   if is_called_for(leaves, at) { return false }
   (front, back) = (leaves[at].first_page(), leaves[at].last_page())
+  if not front.opening.has_several_words() { return false }  // This saves searching the book.
   for other, leaf in leaves {
     if not is_copy(leaf.first_page(), front, by: :several_words) { continue }
     if leaf.last_page().is_numbered_apart_from(back) { continue }
