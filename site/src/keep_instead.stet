@@ -1,7 +1,6 @@
 // Works out the repair behind "Keep this copy instead".
 import ./book { Book, Step }
-import ./leaves { Leaf }
-import ./likeness { are_copies_by_number, are_copies_by_words }
+import ./nearest_copies { original_of }
 import ./repair { Repair }
 import ./repairing { repaired }
 import ./repeats { are_all_spare, loses_no_words }
@@ -29,23 +28,4 @@ pub fn keeping_other_copies(book: Book, repair: Repair) -> Repair? {
 
   other = Repair { fault: :repeated, steps }
   if are_all_spare(leaves, steps) and repaired(book, other) is not none { other } else { none }
-}
-
-// The leaf that one of the `spares` is a copy of. A common word makes others look like it too, so
-// it's one that has its number, or else the nearest. In a run that came straight again, each leaf
-// is just the run's length from its copy.
-fn original_of(leaves: [Leaf], spares: [Int], at: Int) -> Int? {
-  spare = leaves[at]
-  is_run = spares.any(it => not are_copies_by_words(leaves[it], spare))
-  List
-    .filled_by(leaves.size, other => other)
-    .filter(other => are_copies_by_words(leaves[other], spare) and not spares.has(other))
-    .min_by(
-      other => (
-        not are_copies_by_number(leaves[other], spare),
-        is_run and (other - at).abs() != spares.size,
-        (other - at).abs(),
-        leaves[other].first_page().opening != spare.first_page().opening,
-      )
-    )
 }

@@ -8,6 +8,7 @@ import ./focus { pages_of }
 import ./likely_books {
   Slip, TruePage, Typist, make_slip, manuscript_of, real_order, sound_book, spoiled_book,
 }
+import ./likeness { are_copies_by_words }
 import ./manuscript { Judgment, Ruling }
 import ./notation { Habit, scanned, with_folios, wordy, written }
 import ./repeats { find_repeats }

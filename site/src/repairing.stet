@@ -3,7 +3,8 @@
 // scans may have been corrected or removed by then.
 import ./book { Book, stays_or_is_set_aside }
 import ./leaves { Leaf, Page, is_side_of }
-import ./likeness { has_copy, likeness }
+import ./likeness { has_copy }
+import ./nearest_copies { is_told_apart }
 import ./repair { Repair }
 import ./words { compare }
 
@@ -97,24 +98,6 @@ pub fn repaired(book: Book, repair: Repair) -> Book? {
   next
 }
 
-// A common word may also be on some far page that has no number. That doesn't make a page a repeat,
-// if the numbers tell it from the nearest one that's typed like it.
-fn is_told_apart(spare: Leaf, removed: [Leaf], reading: [Leaf]) -> Bool {
-  if spare.number() is none { return false }
-  own = reading.find_where(leaf => leaf.name() == spare.name()) else return false
-  [spare.first_page(), spare.last_page()].any(page => {
-    var alike = List<(Int, Bool)>()
-    for at, leaf in reading {
-      other = side_typed_like(leaf, page) else continue
-      if removed.any(it => it.name() == leaf.name()) { continue }
-      if other.number == page.number { return false }
-      alike.push(((at - own).abs(), other.is_numbered_apart_from(page)))
-    }
-
-    alike.min() is some((_, true))
-  })
-}
-
 // Looking at the few leaves that were `removed` saves searching the whole book for most pages.
 fn is_lost(page: Page, is_newly_aside: Bool, removed: [Leaf], reading: [Leaf]) -> Bool {
   claim result == ((is_newly_aside or have_words(removed, page)) and not have_words(reading, page))
@@ -132,11 +115,3 @@ pub proof fn words_stay_or_are_set_aside(before: Book, after: Book, page: Page) 
     stays_or_is_set_aside(before, after, leaf)
   }
 }
-
-// Whatever its number is.
-fn side_typed_like(leaf: Leaf, page: Page) -> read Page? {
-  if is_typed_like(leaf.first, page) { return leaf.first }
-  if leaf.second is some(second) and is_typed_like(second, page) { second } else { none }
-}
-
-fn is_typed_like(page: Page, other: Page) -> Bool { likeness(page, other) is not :unlike | :number }

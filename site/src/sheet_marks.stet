@@ -2,8 +2,8 @@
 // has been set aside, or the gathering's real first leaves have been put before it.
 import ./book { Book }
 import ./breaks { Break, break_at_seam, gap_before, gap_inside, jump_before }
-import ./leaves { Leaf, Page }
-import ./likeness { are_copies_by_number, are_copies_by_words, has_copy, is_copy }
+import ./leaves { Leaf }
+import ./nearest_copies { heir_of }
 import ./numbering { course_after }
 import ./scans { Sheets }
 
@@ -247,22 +247,4 @@ fn Clues.was_judged_short(self, own: Stretch) -> Bool {
     .filter_map(gap => leaves.find_where(leaf => leaf.has_scan(gap.from)))
 
   starts.first() == own.start
-}
-
-// The scan that stands for a page that's set aside. Several fronts may open with the same word, and
-// then it's the one on a copy of the whole leaf, or else the one that was scanned nearest to it.
-fn heir_of(book: Book, spare: Leaf, page: Page) -> Text? {
-  leaves = book.paired
-  own = leaves.find_where(leaf => leaf.name() == spare.name()) else panic("every leaf was paired")
-  at = try List
-    .filled_by(leaves.size, at => at)
-    .filter(at => has_copy(leaves[at], page, by: :catchword) or is_whole_copy(leaves[at], spare))
-    .filter(at => book.set_aside.all(other => other.name() != leaves[at].name()))
-    .min_by(at => (not is_whole_copy(leaves[at], spare), (at - own).abs()))
-
-  leaves[at].pages().first_where(it => is_copy(it, page, by: :number))?.scan.name
-}
-
-fn is_whole_copy(leaf: Leaf, spare: Leaf) -> Bool {
-  are_copies_by_words(leaf, spare) or are_copies_by_number(leaf, spare)
 }
