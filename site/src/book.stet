@@ -2,7 +2,9 @@
 // that can rearrange them.
 import json { Json }
 import ./covers { Cover, covers_are_added_once, place_covers, with_covers }
-import ./leaves { Leaf, names_in, pair, scans_of, sides_of }
+import ./leaves { Leaf, names_in, scans_of }
+import ./pairing { pair }
+import ./reports { set_aside }
 import ./scans { Scan, ScanList, renamed }
 
 part proofs/book

@@ -1,6 +1,6 @@
 import ./advice { scans_in }
-import ./leaves { pair }
 import ./notation { Habit, wordy }
+import ./pairing { pair }
 
 fn breaks_in(notation: Str, habit: Habit) -> List<Text> {
   find_breaks(pair(scans_in(wordy(notation, habit)).all))

@@ -1,5 +1,5 @@
-// Pairs scans into leaves. From here on it's leaves that are turned, moved and set aside, and never
-// single scans, which is what keeps the two sides of a leaf together.
+// Pages and leaves. It's leaves that are turned, moved and set aside, and never single scans, which
+// is what keeps the two sides of a leaf together.
 import ./scans { Folio, FolioNumber, Scan, Side }
 import ./words { Key, Match, compare }
 
@@ -26,7 +26,8 @@ pub fn Page.new(scan: Scan) -> Page {
   }
 }
 
-fn Page.paired_with(self, other: Page) -> Page {
+// The page, once it's known to be on one leaf with the other.
+pub fn Page.paired_with(self, other: Page) -> Page {
   Page { ..self, number: @number else other.number }
 }
 
@@ -157,95 +158,4 @@ pub spec fn is_side_of(page: Page, leaf: Leaf) -> Bool { page == leaf.first or p
 
 pub spec fn has_page(leaves: [Leaf], page: Page) -> Bool {
   any leaf in leaves { is_side_of(page, leaf) }
-}
-
-pub fn pair(scans: [Scan]) -> List<Leaf> {
-  proved require scans.all(scan => scan.is_page())
-  claim scans_of(result) == scans
-  claim every leaf in result { not leaf.is_turned }
-  claim every leaf in result {
-    if leaf.second is some(second) { second.scan.side != leaf.first.scan.side }
-  }
-
-  // A scan with no folio of its own has its leaf's number.
-  claim every leaf in result {
-    leaf.first.number == leaf.number()
-      and if leaf.second is some(second) and second.scan.folio is none {
-        second.number == leaf.number()
-      }
-  }
-
-  // A recto that's left by itself isn't followed by a verso.
-  claim every at in 1..result.size {
-    if result[at - 1].second is none and result[at - 1].first.scan.side == :recto {
-      result[at].first.scan.side == :recto
-    }
-  }
-
-  pages = scans.map(scan => Page(scan))
-  var leaves = List<Leaf>(), at = 0, run_end = 0
-  while at < pages.size {
-    invariant 0 <= at <= scans.size and scans_of(leaves) == scans[..at]
-    invariant if leaves.last() is some(last) and last.second is none and at < scans.size {
-      last.first.scan.side == :verso or scans[at].side == :recto
-    }
-
-    if at >= run_end { run_end = at + scanned_backwards(pages[at..]) }
-    if starts_with_whole_leaf(pages[at..], is_backwards: at < run_end) {
-      (first, second) = (pages[at], pages[at + 1])
-      leaves.push(Leaf { first: first.paired_with(second), second: second.paired_with(first) })
-      at += 2
-    } else {
-      leaves.push(Leaf { first: pages[at], second: none })
-      at += 1
-    }
-  }
-
-  leaves
-}
-
-fn starts_with_whole_leaf(pages: [Page], is_backwards: Bool) -> Bool {
-  [first, second, ..] = pages else return false
-  if first.scan.side == second.scan.side { return false }
-  first.scan.side == :recto or is_backwards or is_back_first(first, second, pages[2..])
-}
-
-// How many of these pages were scanned from the wrong end, if they start with such a run. Sides b,
-// a, b, a can also be a back by itself and then ordinary leaves. So this finds where reading each
-// back with the front that follows it, from the far end, saves the most failing catchwords.
-fn scanned_backwards(pages: [Page]) -> Int {
-  var best = (0, 0), saved = 0, is_joined = false
-  for end in 2..=pages.size by 2 {
-    (back, front) = (pages[end - 2], pages[end - 1])
-    if back.scan.side != :verso or front.scan.side != :recto { break }
-    saved -= Int(front.link_to(back) == :differs)
-    if end == 2 { continue }
-    join = back.link_to(pages[end - 3])
-    saved += Int(back.link_to(front) == :differs) - Int(join == :differs)
-    is_joined = is_joined or join == :agrees
-    next = pages.get(end)
-    leads_on = next is some(page) and page.scan.side == :recto and pages[0].leads_to(page)
-    if not is_joined and not leads_on { continue }
-
-    // A run that no back follows leaves no side by itself, so it wins a tie. If a back does follow,
-    // this front may rather be where the text goes on after the run.
-    if next?.scan.side != Side.verso {
-      merit = saved + Int(pages[0].link_to(pages[1]) == :differs)
-      if merit >= max(best.0, 1) { best = (merit, end) }
-    } else {
-      merit = saved - Int(pages[0].leads_to(front))
-      if merit > best.0 { best = (merit, end) }
-    }
-  }
-
-  best.1
-}
-
-// A verso and then a recto usually belong to two leaves. They're one leaf, scanned back first, if
-// the words say so, or if the recto would otherwise be left without a verso too.
-fn is_back_first(verso: Page, recto: Page, later: [Page]) -> Bool {
-  if verso.leads_to(recto) { return false }
-  recto.leads_to(verso)
-    or later.first()?.scan.side != Side.verso
-    or later.get(1) is some(next_recto) and verso.leads_to(next_recto)
 }
