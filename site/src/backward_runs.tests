@@ -8,8 +8,8 @@ import ./likely_books {
   Foliation, Typist, manuscript_of, real_order, sound_book, true_page, with_rare_words_at_jumps,
   write_folios,
 }
+import ./manuscript { finding_of }
 import ./notation { Habit, numbered, scanned }
-import ./review { finding_of }
 
 const four_backwards = "1*3 5b 5a 4b 4a 3b 3a 2b 2a 6."
 

@@ -1,5 +1,5 @@
 // Counts the leaves of each gathering that has its sheets typed.
-import ./book { Book }
+import ./assessment { Assessment }
 import ./breaks { Break, links_around }
 import ./leaves { Leaf }
 import ./sheet_marks { Stretch, place_marks, stretches }
@@ -10,20 +10,14 @@ import ./sheet_marks { Stretch, place_marks, stretches }
 pub data Count { start: Int, end: Int, extra: Int, has_break: Bool }
 
 // Counts the book as it stands, since the counts help to decide which repairs are proposed.
-pub fn count_leaves(
-  book: Book,
-  gaps: Set<Break>,
-  judged: [Break],
-  excused: [Break],
-) -> List<Count> {
-  stretches(book.reading, place_marks(book, gaps, judged))
-    .filter(it => it.is_marked)
-    .map(it => Count {
-      start: it.start,
-      end: it.end,
-      extra: -it.room(),
-      has_break: has_failing_link(book.reading, it, excused),
-    })
+pub fn count_leaves(assessed: Assessment) -> List<Count> {
+  leaves = assessed.book.reading
+  stretches(leaves, place_marks(assessed)).filter(it => it.is_marked).map(it => Count {
+    start: it.start,
+    end: it.end,
+    extra: -it.room(),
+    has_break: has_failing_link(leaves, it, assessed.excused),
+  })
 }
 
 fn has_failing_link(leaves: [Leaf], stretch: Stretch, excused: [Break]) -> Bool {

@@ -6,9 +6,9 @@ import ./book { Step }
 import ./cataloger { agree, cases, drawn, open_list, order, rescans }
 import ./gaps { Finding }
 import ./likely_books { Typist, manuscript_of, spoiled_book }
-import ./manuscript { Judgment }
+import ./manuscript { Judgment, finding_of }
 import ./notation { Habit, UpToThree, scanned }
-import ./review { finding_of, review }
+import ./review { review }
 
 test "the last two leaves were scanned twice, and the copies are set aside" with test_tabs {
   tab = open_list(scanned("1*2 2 3 4. 3 4."))

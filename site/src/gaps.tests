@@ -1,14 +1,11 @@
 import ./advice { book_of }
 import ./breaks { find_breaks }
-import ./layout { gather }
+import ./layout { gathered }
 import ./notation { wordy }
 
-// The diagnosis of each break, where every failing catchword is taken for a gap.
 fn diagnoses(list: Str) -> List<Reason> {
   book = book_of(list)
-  breaks = find_breaks(book.reading)
-  gatherings = gather(book, Set.of(breaks.filter(it => it.from != it.to)))
-  breaks.map(gap => diagnose(book.reading, gatherings, gap))
+  find_breaks(book.reading).map(gap => diagnose(book.reading, gathered(book), gap))
 }
 
 test "one half of a sheet is a skipped leaf, and both halves are an old loss" {

@@ -2,7 +2,8 @@
 import ./breaks { Break }
 import ./focus { scans_in_question }
 import ./gatherings { Slot }
-import ./review { Review, finding_of }
+import ./manuscript { finding_of }
+import ./review { Review }
 import ./wording { Tone, tone_of, tone_of_verdict }
 
 // `case` is a position in the queue. There's none for a gap that has been judged.

@@ -1,26 +1,21 @@
 // Lays the leaves out in gatherings of folded sheets, and works out where absent leaves would be.
-import ./book { Book }
+import ./assessment { Assessment }
 import ./breaks { Break, break_at_seam, gap_at_end, gap_before, gap_inside, links_around }
 import ./gatherings { Basis, Gathering, Slot, drawn_in, drawn_on, fits }
 import ./leaves { Leaf, names_in, scans_are_named }
 import ./sheet_marks { SheetMarks, Stretch, covered_by, place_marks, stretches }
 import ./shortfall { Vacancy, share_out }
 
-// `gaps` are the breaks at which leaves may be absent. The `judged` ones may have been filled
-// since, and nothing is absent at the `excused` ones.
-pub fn gather(
-  book: Book,
-  gaps: Set<Break>,
-  judged: [Break] = [],
-  excused: [Break] = [],
-) -> List<Gathering> {
-  claim drawn_in(result) == names_in(book.reading)
+pub fn gather(assessed: Assessment) -> List<Gathering> {
+  claim drawn_in(result) == names_in(assessed.book.reading)
 
   // The break at which a leaf is absent was either given, or is between two of the book's scans.
-  claim every gathering in result { are_explained(gathering.slots, names_in(book.reading), gaps) }
+  claim every gathering in result {
+    are_explained(gathering.slots, names_in(assessed.book.reading), assessed.gaps)
+  }
 
-  marks = place_marks(book, gaps, judged)
-  leaves = parted_at_marks(book.reading, marks, gaps)
+  marks = place_marks(assessed)
+  leaves = parted_at_marks(assessed.book.reading, marks, assessed.gaps)
   var gatherings = List<Gathering>()
   all = stretches(leaves, marks)
   for index, stretch in all {
@@ -28,7 +23,7 @@ pub fn gather(
 
     // A gap between two gatherings may already have been put down to the earlier one.
     is_start_explained = gatherings.last()?.slots.last() is some(:missing(_))
-    (basis, groups) = lay_out(leaves, stretch, gaps, excused, is_start_explained)
+    (basis, groups) = lay_out(leaves, stretch, assessed, is_start_explained)
     spec earlier = drawn_in(gatherings)
     for at, slots in groups {
       invariant drawn_in(gatherings) == earlier + groups[..at].flat_map(it => drawn_on(it))
@@ -86,18 +81,13 @@ fn break_at_mark(leaf: Leaf, marks: SheetMarks) -> Break? {
 
 // Where a front has no catchword, an opening that was skipped between two gatherings only shows as
 // a shortfall in one and a mark on a side b in the next.
-pub fn breaks_at_marks(
-  book: Book,
-  shortfalls: [Break],
-  gaps: Set<Break>,
-  judged: [Break],
-) -> List<Break> {
+pub fn breaks_at_marks(assessed: Assessment, shortfalls: [Break]) -> List<Break> {
   claim every found in result { found.kind == :within_leaf }
   claim every found in result {
-    any leaf in book.reading { leaf.has_scan(found.from) and leaf.has_scan(found.to) }
+    any leaf in assessed.book.reading { leaf.has_scan(found.from) and leaf.has_scan(found.to) }
   }
 
-  (leaves, marks) = (book.reading, place_marks(book, gaps, judged))
+  (leaves, marks) = (assessed.book.reading, place_marks(assessed))
   shortfalls.filter_map(short => {
     next = try leaves.get((try leaves.find_where(leaf => leaf.has_scan(short.to))) + 1)
     if next.inner_link() == :unchecked { break_at_mark(next, marks) } else { none }
@@ -117,21 +107,18 @@ pub spec fn are_explained(slots: [Slot], names: [Text], gaps: Set<Break>) -> Boo
 fn lay_out(
   leaves: [Leaf],
   stretch: Stretch,
-  gaps: Set<Break>,
-  excused: [Break],
+  assessed: Assessment,
   is_start_explained: Bool,
 ) -> (Basis, List<List<Slot>>) {
   require 0 <= stretch.start < stretch.end <= leaves.size
   claim every slots in result.1 { fits(slots.size, stretch.sheets, result.0) }
-  claim every slots in result.1 { are_explained(slots, names_in(leaves), gaps) }
+  claim every slots in result.1 { are_explained(slots, names_in(leaves), assessed.gaps) }
   claim result.1.flat_map(slots => drawn_on(slots)) == names_in(leaves[stretch.start..stretch.end])
 
-  (size, room) = (2 * stretch.sheets, stretch.room())
+  (gaps, size, room) = (assessed.gaps, 2 * stretch.sheets, stretch.room())
   if stretch.is_counted() {
     var (present, vacancies) = survey(leaves, stretch, gaps, room, is_start_explained)
-    vacancies.append(
-      edge_vacancies(leaves, stretch, gaps, excused, present.size, vacancies.is_empty())
-    )
+    vacancies.append(edge_vacancies(leaves, stretch, assessed, present.size, vacancies.is_empty()))
     vacancies.sort_by(vacancy => vacancy.before)
     return (:counted, [filled(present, vacancies, share_out(vacancies, present.size, size))])
   }
@@ -230,8 +217,7 @@ fn slot_of(leaf: Leaf) -> Slot {
 fn edge_vacancies(
   leaves: [Leaf],
   stretch: Stretch,
-  gaps: Set<Break>,
-  excused: [Break],
+  assessed: Assessment,
   count: Int,
   has_no_gap: Bool,
 ) -> List<Vacancy> {
@@ -239,12 +225,12 @@ fn edge_vacancies(
   claim every vacancy in result { vacancy.least == 0 }
 
   // There's always somewhere for a shortfall to go.
-  claim if has_no_gap and (stretch.end < leaves.size or gap_at_end(leaves, gaps) is none) {
+  claim if has_no_gap and (stretch.end < leaves.size or gap_at_end(leaves, assessed.gaps) is none) {
     not result.is_empty()
   }
 
   claim every vacancy in result {
-    if vacancy.gap is some(gap) { is_known(gap, names_in(leaves), gaps) }
+    if vacancy.gap is some(gap) { is_known(gap, names_in(leaves), assessed.gaps) }
   }
 
   proof scans_are_named(leaves, stretch.start)
@@ -255,11 +241,12 @@ fn edge_vacancies(
     to: leaves[stretch.end - 1].last_page().scan.name,
   }
 
-  if stretch.end == leaves.size and could_hide_a_gap(leaves, stretch, excused) {
+  if stretch.end == leaves.size and could_hide_a_gap(leaves, stretch, assessed.excused) {
     return [Vacancy { before: count, gap: short }]
   }
 
   // A booklet whose only gap is at its end hasn't lost its first leaves as well.
+  gaps = assessed.gaps
   stops_early =
     stretch.end == leaves.size and gaps.size == 1 and gap_at_end(leaves, gaps) is not none
   var vacancies = List<Vacancy>()

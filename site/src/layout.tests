@@ -1,9 +1,13 @@
 import ./advice { book_of, scans_in }
+import ./book { Book }
 import ./breaks { find_breaks }
 import ./notation { UpToFour, wordy }
 
-fn gathered(book: Book) -> List<Gathering> {
-  gather(book, Set.of(find_breaks(book.reading).filter(it => it.from != it.to)))
+// Every failing catchword is taken for a gap, whatever its spelling, except on the last page.
+pub fn gathered(book: Book) -> List<Gathering> {
+  breaks = find_breaks(book.reading)
+  gaps = Set.of(breaks.filter(it => it.from != it.to))
+  gather(Assessment { book, judgments: [], breaks, gaps, excused: [] })
 }
 
 // A missing leaf is drawn as "?", or as "!" if no catchword shows it, and an unused one as ".".

@@ -2,7 +2,8 @@
 // The reading order and the queue are worked out from these afresh after every change.
 import json { Json }
 import ./book { Step }
-import ./gaps { Finding }
+import ./breaks { Break }
+import ./gaps { Finding, Verdict }
 import ./repair { Repair }
 import ./scans { Scan, ScanList }
 
@@ -76,4 +77,23 @@ pub fn Manuscript.correct(edit self, at: Size, scan: Scan) {
 // Judgments that have a name that's free were about a scan that has been removed.
 fn Manuscript.forget(edit self, name: Str) {
   @judgments.retain(it => not it.ruling.scans().has(name))
+}
+
+pub fn finding_of(judgment: Judgment) -> Finding? {
+  if judgment.ruling is :settled(finding) { finding } else { none }
+}
+
+pub fn verdict_on(judgments: [Judgment], gap: Break) -> Verdict? {
+  claim (result is none) == judgments.all(it => finding_of(it)?.gap != gap)
+  claim if result is some(verdict) {
+    any judgment in judgments {
+      judgment.ruling is :settled(it) and it.gap == gap and it.verdict == verdict
+    }
+  }
+
+  for judgment in judgments {
+    if judgment.ruling is :settled(finding) and finding.gap == gap { return finding.verdict }
+  }
+
+  none
 }

@@ -8,9 +8,10 @@ import ./gaps { Verdict }
 import ./likely_books {
   Foliation, Typist, manuscript_of, real_order, sound_book, with_rare_words_at_jumps, write_folios,
 }
+import ./manuscript { finding_of }
 import ./notation { Habit, numbered, scanned }
 import ./reports { rescan_list }
-import ./review { finding_of, review }
+import ./review { review }
 import ./scans { Scan }
 
 const went_back_too_little = "1*2 2a 3b 3 4 5*2 6 7 8."

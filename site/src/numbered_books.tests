@@ -8,9 +8,9 @@ import ./leaves { Leaf }
 import ./likely_books {
   Foliation, Typist, folio, manuscript_of, sound_book, spoiled_book, write_folios,
 }
-import ./manuscript { Judgment }
+import ./manuscript { Judgment, finding_of }
 import ./reports { rescan_list }
-import ./review { Review, finding_of, review }
+import ./review { Review, review }
 import ./scans { Scan }
 
 // Two numbered leaves with none between, by their positions.

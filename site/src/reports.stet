@@ -8,9 +8,9 @@ import ./covers { Cover, covers_at, no_covers_add_nothing, with_covers }
 import ./explanation { numbered }
 import ./gaps { Verdict, front_without_back, is_misspelling, page_named, starts_above_one }
 import ./leaves { Leaf, Page, has_page, scans_of }
-import ./manuscript { Judgment }
+import ./manuscript { Judgment, finding_of }
 import ./numbering { course_in, folios_around, folios_before }
-import ./review { Review, finding_of }
+import ./review { Review }
 import ./scans { Scan, ScanList }
 import ./wording { describe_ruling, place_of }
 

@@ -1,15 +1,13 @@
 // Replays the cataloger's judgments on the scans, and works out what's left to judge.
 import ./absences { draw_jumps }
+import ./assessment { Assessment, assess }
 import ./book { Book, no_leaf_has_a_cover, no_scan_is_added, stays_or_is_set_aside }
 import ./breaks {
   Break, different_words_make_a_break, find_breaks, lies_between, loose_end_of, touches,
 }
 import ./counts { Count, count_leaves }
 import ./covers { Cover, place_covers }
-import ./gaps {
-  Finding, Reason, Verdict, diagnose, is_drawn, is_in, is_misspelling, is_vouched_for,
-  starts_above_one,
-}
+import ./gaps { Finding, Reason, Verdict, diagnose, is_drawn, is_in, starts_above_one }
 import ./gatherings { Gathering, drawn_in }
 import ./jumps {
   Jump, every_jump_has_a_break, find_jumps, is_between, is_in_a_jump, own_breaks,
@@ -19,7 +17,7 @@ import ./layout { breaks_at_marks, gather }
 import ./leaves {
   Leaf, Page, is_side_of, names_are_scans, names_in, pages_in, scans_are_named, scans_of,
 }
-import ./manuscript { Judgment, Manuscript, Ruling }
+import ./manuscript { Judgment, Manuscript, Ruling, finding_of, verdict_on }
 import ./numbering { course_at, is_at_jump, is_jump }
 import ./proposals { Proposal, answers_for_spares, is_sound, propose }
 import ./repair { Repair }
@@ -74,15 +72,11 @@ pub fn review(manuscript: Manuscript) -> Review {
 
   // A break leaves the queue only by being mended or judged, unless it's just that some words come
   // twice, and the count of leaves answers that.
-  spec all_breaks = find_breaks(result.book.reading)
-  spec all_excused = excused_among(all_breaks, result.book.reading, manuscript.judgments)
-  spec all_counts = counts_of(result.book, all_breaks, all_excused, manuscript.judgments)
-  claim every found in all_breaks {
+  spec all = assess(result.book, manuscript.judgments)
+  claim every found in find_breaks(result.book.reading) {
     verdict_on(manuscript.judgments, found) is not none
       or result.queue.any(case => case.covers(found))
-      or is_left_to_count(
-        found, result.book.reading, all_breaks, all_excused, all_counts, result.gatherings,
-      )
+      or is_left_to_count(found, all, count_leaves(all), result.gatherings)
   }
 
   // So wherever a catchword isn't the next scan's opening, there's a case or a verdict.
@@ -195,10 +189,9 @@ pub fn review(manuscript: Manuscript) -> Review {
   }
 
   (book, applied, applied_at) = replay(manuscript)
-  breaks = find_breaks(book.reading)
-  proof different_words_make_a_break(book.reading, breaks)
-  excused = excused_among(breaks, book.reading, manuscript.judgments)
-  counts = counts_of(book, breaks, excused, manuscript.judgments)
+  assessed = assess(book, manuscript.judgments)
+  proof different_words_make_a_break(book.reading, assessed.breaks)
+  counts = count_leaves(assessed)
   proposals = propose(book, declined(applied), counts, accepted(applied))
     .filter(it => not it.breaks.is_empty())
   proposed = as_proposed(book, proposals)
@@ -207,8 +200,8 @@ pub fn review(manuscript: Manuscript) -> Review {
   proof drawn_unless_proposed(book, proposals, gatherings)
   proof drawn_breaks_are_in_the_book(book, proposals, gatherings)
   proof proposed_aside_is_spare(book, proposals)
-  open = still_open(book.reading, breaks, excused, counts, gatherings, manuscript.judgments)
-  (surpluses, due) = find_surpluses(gatherings, book.reading, breaks, excused, proposals, open)
+  open = still_open(assessed, counts, gatherings)
+  (surpluses, due) = find_surpluses(gatherings, assessed, proposals, open)
   jumps = own_breaks(find_jumps(book.reading))
 
   // A jump that the proposed repairs would shift or take away waits for them.
@@ -237,7 +230,7 @@ pub fn review(manuscript: Manuscript) -> Review {
   prove proposals.is_empty() or queue.any(case => case.advice is :repair(_))
   prove unjudged.is_empty() or queue.any(case => case.covers(unjudged[0]))
   prove if queue.is_empty() { unjudged.is_empty() and proposals.is_empty() }
-  standing = breaks + shortfalls + surpluses + jumps
+  standing = assessed.breaks + shortfalls + surpluses + jumps
   in_force = applied.filter(judgment => is_about(judgment, standing))
   positions = applied_at.filter(at => is_about(manuscript.judgments[at], standing))
   proof filtering_keeps_positions(applied, applied_at, manuscript.judgments, standing)
@@ -350,25 +343,6 @@ fn replay(manuscript: Manuscript) -> (Book, List<Judgment>, List<Size>) {
   (book, applied, positions)
 }
 
-pub fn finding_of(judgment: Judgment) -> Finding? {
-  if judgment.ruling is :settled(finding) { finding } else { none }
-}
-
-pub fn verdict_on(judgments: [Judgment], gap: Break) -> Verdict? {
-  claim (result is none) == judgments.all(it => finding_of(it)?.gap != gap)
-  claim if result is some(verdict) {
-    any judgment in judgments {
-      judgment.ruling is :settled(it) and it.gap == gap and it.verdict == verdict
-    }
-  }
-
-  for judgment in judgments {
-    if judgment.ruling is :settled(finding) and finding.gap == gap { return finding.verdict }
-  }
-
-  none
-}
-
 fn declined(judgments: [Judgment]) -> List<Repair> {
   judgments.filter_map(it => if it.ruling is :declined(repair) { repair } else { none })
 }
@@ -382,58 +356,16 @@ fn is_about(judgment: Judgment, breaks: [Break]) -> Bool {
   judgment.ruling is not :settled(finding) or breaks.has(finding.gap)
 }
 
-fn judged_breaks(judgments: [Judgment]) -> List<Break> {
-  judgments.filter_map(judgment => finding_of(judgment)?.gap)
-}
-
-// The breaks at which leaves may be absent.
-fn gaps_among(breaks: [Break], leaves: [Leaf], judgments: [Judgment]) -> List<Break> {
-  breaks.filter(gap => {
-    if gap.kind is not :between_leaves | :within_leaf | :past_the_end | :jump { return false }
-    if verdict_on(judgments, gap) is some(verdict) { return verdict != :no_fault }
-    if gap.kind == :jump {
-      not is_vouched_for(leaves, gap)
-    } else {
-      not is_misspelling(leaves, gap)
-    }
-  })
-}
-
-// The breaks that are put down to spelling, or judged to have nothing missing.
-fn excused_among(breaks: [Break], leaves: [Leaf], judgments: [Judgment]) -> List<Break> {
-  claim every found in breaks {
-    if verdict_on(judgments, found) == Verdict.no_fault { result.has(found) }
-  }
-
-  breaks.filter(found => {
-    if verdict_on(judgments, found) is some(verdict) { return verdict == :no_fault }
-    found.kind is :between_leaves | :within_leaf and is_misspelling(leaves, found)
-  })
-}
-
-fn counts_of(book: Book, breaks: [Break], excused: [Break], judgments: [Judgment]) -> List<Count> {
-  gaps = Set.of(gaps_among(breaks, book.reading, judgments))
-  count_leaves(book, gaps, judged_breaks(judgments), excused)
-}
-
-fn still_open(
-  leaves: [Leaf],
-  breaks: [Break],
-  excused: [Break],
-  counts: [Count],
-  gatherings: [Gathering],
-  judgments: [Judgment],
-) -> List<Break> {
-  claim every found in result { breaks.has(found) }
-  claim every found in breaks {
+fn still_open(assessed: Assessment, counts: [Count], gatherings: [Gathering]) -> List<Break> {
+  claim every found in result { assessed.breaks.has(found) }
+  claim every found in assessed.breaks {
     result.has(found)
-      or verdict_on(judgments, found) is not none
-      or is_left_to_count(found, leaves, breaks, excused, counts, gatherings)
+      or verdict_on(assessed.judgments, found) is not none
+      or is_left_to_count(found, assessed, counts, gatherings)
   }
 
-  breaks.filter(found => {
-    verdict_on(judgments, found) is none
-      and not is_left_to_count(found, leaves, breaks, excused, counts, gatherings)
+  assessed.breaks.filter(found => {
+    not assessed.is_judged(found) and not is_left_to_count(found, assessed, counts, gatherings)
   })
 }
 
@@ -441,18 +373,17 @@ fn still_open(
 // part of the one case about its count.
 fn is_left_to_count(
   found: Break,
-  leaves: [Leaf],
-  breaks: [Break],
-  excused: [Break],
+  assessed: Assessment,
   counts: [Count],
   gatherings: [Gathering],
 ) -> Bool {
   claim if result { found.kind == :seen_twice }
 
   if found.kind != :seen_twice { return false }
+  leaves = assessed.book.reading
   at = leaves.find_where(leaf => leaf.has_scan(found.from)) else panic("a break names its leaf")
   is_needed(leaves, counts, at)
-    or gatherings.any(it => it.has_break(found) and has_surplus(it, leaves, breaks, excused))
+    or gatherings.any(it => it.has_break(found) and has_surplus(it, assessed))
 }
 
 // Returns the gatherings, and the breaks that only their counts show.
@@ -465,21 +396,18 @@ fn gather_as_proposed(
   claim every found in result.1 { is_drawn(result.0, found) }
   claim drawn_in(result.0) == names_in(proposed.reading)
 
-  breaks = find_breaks(proposed.reading)
-  gaps = gaps_among(breaks + own_breaks(jumps), proposed.reading, judgments)
-  excused = excused_among(breaks, proposed.reading, judgments)
-  judged = judged_breaks(judgments)
+  assessed = assess(proposed, judgments, jumps)
   open_jumps = jumps.map(jump => {
     Jump { ..jump, gaps: jump.gaps.filter(gap => verdict_on(judgments, gap) != Verdict.no_fault) }
   })
 
-  var gatherings = gather(proposed, Set.of(gaps), judged, excused)
-  draw_jumps(edit gatherings, proposed.reading, open_jumps, Set.of(gaps))
-  at_marks = breaks_at_marks(proposed, shortfalls_of(gatherings), Set.of(gaps), judged)
+  var gatherings = gather(assessed)
+  draw_jumps(edit gatherings, proposed.reading, open_jumps, assessed.gaps)
+  at_marks = breaks_at_marks(assessed, shortfalls_of(gatherings))
   more_gaps = at_marks.filter(gap => verdict_on(judgments, gap) != Verdict.no_fault)
   if not more_gaps.is_empty() {
-    gatherings = gather(proposed, Set.of(gaps + more_gaps), judged, excused)
-    draw_jumps(edit gatherings, proposed.reading, open_jumps, Set.of(gaps))
+    gatherings = gather(Assessment { ..assessed, gaps: Set.of(assessed.gaps.keys() + more_gaps) })
+    draw_jumps(edit gatherings, proposed.reading, open_jumps, assessed.gaps)
   }
 
   shortfalls = at_marks + shortfalls_of(gatherings)

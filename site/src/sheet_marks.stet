@@ -1,5 +1,6 @@
 // Decides which leaf each gathering starts with. That's where Sheets was typed, unless that scan
 // has been set aside, or the gathering's real first leaves have been put before it.
+import ./assessment { Assessment }
 import ./book { Book }
 import ./breaks { Break, break_at_seam, gap_before, gap_inside, jump_before }
 import ./leaves { Leaf }
@@ -56,10 +57,12 @@ pub fn stretches(leaves: [Leaf], marks: SheetMarks) -> List<Stretch> {
   found
 }
 
-pub fn place_marks(book: Book, gaps: Set<Break>, judged: [Break]) -> SheetMarks {
+pub fn place_marks(assessed: Assessment) -> SheetMarks {
+  book = assessed.book
   var marks = marks_as_typed(book)
   all = stretches(book.reading, marks)
-  clues = Clues { book, gaps, former_gaps: judged + gaps_as_scanned(book.paired) }
+  former_gaps = assessed.ever_judged() + gaps_as_scanned(book.paired)
+  clues = Clues { book, gaps: assessed.gaps, former_gaps }
   var earlier: Stretch = all.first() else return marks
   for index in 1..all.size {
     own = all[index]

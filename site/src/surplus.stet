@@ -1,22 +1,18 @@
 // Gatherings that have one or two leaves too many, where no failing catchword would explain that.
+import ./assessment { Assessment }
 import ./breaks { Break, links_around }
 import ./gaps { is_drawn }
-import ./gatherings { Gathering, drawn_in, held_scans_are_drawn }
+import ./gatherings { Gathering, held_scans_are_drawn }
 import ./leaves { Leaf }
 import ./proposals { Proposal }
 
-// One in which a catchword fails has a case already, unless that break is `excused`.
-pub fn has_surplus(
-  gathering: Gathering,
-  leaves: [Leaf],
-  breaks: [Break],
-  excused: [Break],
-) -> Bool {
-  gathering.basis == :overfull and not breaks.any(it => {
+// One in which a catchword fails has a case already, unless that break is excused.
+pub fn has_surplus(gathering: Gathering, assessed: Assessment) -> Bool {
+  gathering.basis == :overfull and not assessed.breaks.any(it => {
     it.kind != :seen_twice
       and gathering.has_break(it)
-      and not excused.has(it)
-      and is_at_failing_catchword(leaves, it, excused)
+      and not assessed.excused.has(it)
+      and is_at_failing_catchword(assessed.book.reading, it, assessed.excused)
   })
 }
 
@@ -29,9 +25,7 @@ fn is_at_failing_catchword(leaves: [Leaf], found: Break, excused: [Break] = []) 
 // for one of the `proposals` or the `open` breaks.
 pub fn find_surpluses(
   gatherings: [Gathering],
-  leaves: [Leaf],
-  breaks: [Break],
-  excused: [Break],
+  assessed: Assessment,
   proposals: [Proposal],
   open: [Break],
 ) -> (List<Break>, List<Break>) {
@@ -43,20 +37,20 @@ pub fn find_surpluses(
   claim every gathering in gatherings {
     if gathering.basis == :overfull and proposals.is_empty() and open.is_empty() {
       result.1.any(it => gathering.has_break(it))
-        or breaks.any(
-          it => it.kind != :seen_twice and gathering.has_break(it) and not excused.has(it)
+        or assessed.breaks.any(
+          it => it.kind != :seen_twice and gathering.has_break(it) and not assessed.excused.has(it)
         )
     }
   }
 
   var all = List<Break>(), due = List<Break>()
   for at, gathering in gatherings {
-    if not has_surplus(gathering, leaves, breaks, excused) { continue }
+    if not has_surplus(gathering, assessed) { continue }
     found = surplus_of(gathering)
     proof held_scans_are_drawn(gatherings, at, found.from)
     proof held_scans_are_drawn(gatherings, at, found.to)  // Both of its ends are drawn.
     all.push(found)
-    if not is_unsettled(gathering, leaves, proposals, open) { due.push(found) }
+    if not is_unsettled(gathering, assessed.book.reading, proposals, open) { due.push(found) }
   }
 
   (all, due)
