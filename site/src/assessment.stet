@@ -53,6 +53,11 @@ pub fn Assessment.is_judged(self, found: Break) -> Bool {
   verdict_on(@judgments, found) is not none
 }
 
+// Leaves out the breaks that were judged to have nothing missing.
+pub fn Assessment.without_dismissed(self, breaks: [Break]) -> List<Break> {
+  breaks.filter(found => verdict_on(@judgments, found) != Verdict.no_fault)
+}
+
 // Every break that has had a verdict, even one that's gone since.
 pub fn Assessment.ever_judged(self) -> List<Break> {
   @judgments.filter_map(judgment => finding_of(judgment)?.gap)

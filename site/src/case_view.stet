@@ -9,8 +9,8 @@ import ./gaps { Finding, Reason, Verdict, can_be }
 import ./keep_instead { keeping_other_copies }
 import ./manuscript { Ruling }
 import ./proposals { Proposal }
+import ./queue { Case }
 import ./repair { Repair }
-import ./review { Case }
 import ./strip { Strip }
 import ./wording
 

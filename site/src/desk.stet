@@ -6,8 +6,9 @@ import ./book { Step }
 import ./breaks { Break }
 import ./highlights { highlights_of }
 import ./manuscript { Judgment, Manuscript, Ruling }
+import ./queue { Case }
 import ./reports { rescan_list }
-import ./review { Case }
+import ./review
 import ./sample { sample }
 import ./scans { Mistake, Scan }
 

@@ -7,8 +7,9 @@ import ./keep_instead { keeping_other_copies }
 import ./leaves { Leaf }
 import ./numbering { folios_around, folios_before }
 import ./proposals { Proposal }
+import ./queue { Case }
 import ./repair { Repair }
-import ./review { Case, Review }
+import ./review { Review }
 import ./wording { describe_repair, place_of, spans_set_aside }
 
 pub fn explain(review: Review, case: Case) -> Text {

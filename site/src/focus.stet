@@ -3,9 +3,10 @@ import ./book { Step }
 import ./gatherings { Gathering }
 import ./leaves { Leaf, Page }
 import ./likeness { are_copies_by_number, has_copy, is_copy }
+import ./queue { Case }
 import ./repair { Repair }
 import ./repeats { is_scanned_again }
-import ./review { Case, Review }
+import ./review { Review }
 
 pub fn pages_of(leaves: [Leaf]) -> List<Page> { leaves.flat_map(leaf => leaf.pages()) }
 

@@ -1,52 +1,30 @@
 // Replays the cataloger's judgments on the scans, and works out what's left to judge.
-import ./absences { draw_jumps }
 import ./assessment { Assessment, assess }
-import ./book { Book, no_leaf_has_a_cover, no_scan_is_added, stays_or_is_set_aside }
-import ./breaks {
-  Break, different_words_make_a_break, find_breaks, lies_between, loose_end_of, touches,
-}
+import ./book { Book, no_leaf_has_a_cover }
+import ./breaks { Break, different_words_make_a_break, find_breaks, lies_between, loose_end_of }
 import ./counts { Count, count_leaves }
 import ./covers { Cover, place_covers }
-import ./gaps { Finding, Reason, Verdict, diagnose, is_drawn, is_in, starts_above_one }
+import ./gaps { is_drawn }
 import ./gatherings { Gathering, drawn_in }
 import ./jumps {
-  Jump, every_jump_has_a_break, find_jumps, is_between, is_in_a_jump, own_breaks,
+  every_jump_has_a_break, find_jumps, is_between, is_in_a_jump, own_breaks,
   own_breaks_are_in_the_book,
 }
-import ./layout { breaks_at_marks, gather }
-import ./leaves {
-  Leaf, Page, is_side_of, names_are_scans, names_in, pages_in, scans_are_named, scans_of,
+import ./leaves { Leaf, names_in, pages_in, scans_of }
+import ./manuscript { Judgment, Manuscript, finding_of, verdict_on }
+import ./numbering { is_at_jump, is_jump }
+import ./preview {
+  drawn_breaks_are_in_the_book, drawn_unless_proposed, is_spare, preview_of,
+  proposed_aside_is_spare,
 }
-import ./manuscript { Judgment, Manuscript, Ruling, finding_of, verdict_on }
-import ./numbering { course_at, is_at_jump, is_jump }
-import ./proposals { Proposal, answers_for_spares, is_sound, propose }
-import ./repair { Repair }
-import ./repairing { bears_words, have_words, keeps_words, repaired, words_stay_or_are_set_aside }
+import ./proposals { is_sound, propose }
+import ./queue { Case, make_queue }
 import ./repeats { is_needed, loses_no_words }
+import ./replay { are_at, has_words_of_repeats, replay }
 import ./surplus { find_surpluses, has_surplus }
 import ./words { have_different_words }
 
 part proofs/review
-
-pub type Advice = repair(Proposal) | judge(Reason)
-
-// An item in the queue. One slip can cause several breaks, which are then judged together, and
-// `first` is the earliest that's still open, or else a judged one that the repair would mend.
-pub data Case { first: Break, advice: Advice }
-
-pub fn Case.covers(self, found: Break) -> Bool {
-  @first == found or (@advice is :repair(proposal) and proposal.breaks.has(found))
-}
-
-fn Case.is_by_number(self) -> Bool { @advice is :repair(proposal) and proposal.is_by_number }
-
-// The ruling that agrees with the advice.
-pub fn Case.advised(self) -> Ruling {
-  match @advice {
-    :repair(proposal) => :accepted(proposal.repair)
-    :judge(reason) => :settled(Finding { gap: @first, verdict: reason.verdict })
-  }
-}
 
 // `book` has only the repairs that were accepted. The gatherings are those of the book as it would
 // be with the proposed repairs too, since a repeated or misplaced leaf would spoil their counts.
@@ -188,15 +166,15 @@ pub fn review(manuscript: Manuscript) -> Review {
     }
   }
 
-  (book, applied, applied_at) = replay(manuscript)
+  replayed = replay(manuscript)
+  book = replayed.book
   assessed = assess(book, manuscript.judgments)
   proof different_words_make_a_break(book.reading, assessed.breaks)
   counts = count_leaves(assessed)
-  proposals = propose(book, declined(applied), counts, accepted(applied))
+  proposals = propose(book, replayed.declined(), counts, replayed.accepted())
     .filter(it => not it.breaks.is_empty())
-  proposed = as_proposed(book, proposals)
-  jumps_left = find_jumps(proposed.reading)
-  (gatherings, shortfalls) = gather_as_proposed(proposed, jumps_left, applied)
+  preview = preview_of(assessed, proposals)
+  (gatherings, shortfalls) = (preview.gatherings, preview.shortfalls)
   proof drawn_unless_proposed(book, proposals, gatherings)
   proof drawn_breaks_are_in_the_book(book, proposals, gatherings)
   proof proposed_aside_is_spare(book, proposals)
@@ -205,9 +183,9 @@ pub fn review(manuscript: Manuscript) -> Review {
   jumps = own_breaks(find_jumps(book.reading))
 
   // A jump that the proposed repairs would shift or take away waits for them.
-  lasting = own_breaks(jumps_left).filter(found => jumps.has(found))
+  lasting = own_breaks(preview.jumps).filter(found => jumps.has(found))
   prove if proposals.is_empty() { jumps.all(found => lasting.has(found)) }
-  proof own_breaks_are_in_the_book(proposed.reading, jumps_left)
+  proof own_breaks_are_in_the_book(preview.proposed.reading, preview.jumps)
   proof own_breaks_are_in_the_book(book.reading, find_jumps(book.reading))
   miscounts =
     (shortfalls + due + lasting).filter(found => verdict_on(manuscript.judgments, found) is none)
@@ -226,14 +204,12 @@ pub fn review(manuscript: Manuscript) -> Review {
     jumps_are_judged(book.reading, manuscript.judgments)
   }
 
-  queue = cases(book, proposed, gatherings, proposals, unjudged)
+  queue = make_queue(book, preview, unjudged)
   prove proposals.is_empty() or queue.any(case => case.advice is :repair(_))
   prove unjudged.is_empty() or queue.any(case => case.covers(unjudged[0]))
   prove if queue.is_empty() { unjudged.is_empty() and proposals.is_empty() }
   standing = assessed.breaks + shortfalls + surpluses + jumps
-  in_force = applied.filter(judgment => is_about(judgment, standing))
-  positions = applied_at.filter(at => is_about(manuscript.judgments[at], standing))
-  proof filtering_keeps_positions(applied, applied_at, manuscript.judgments, standing)
+  (in_force, positions) = replayed.in_force(standing, manuscript.judgments)
   covers = place_covers(manuscript.scans.all, book.reading)
   Review { book, covers, gatherings, queue, in_force, positions }
 }
@@ -253,12 +229,6 @@ pub proof fn no_case_names_a_cover(
   }
 
   no_leaf_has_a_cover(manuscript.scans, checked.book, name)
-}
-
-spec fn are_at(chosen: [Judgment], positions: [Size], all: [Judgment]) -> Bool {
-  positions.size == chosen.size
-    and (every index, at in positions { at < all.size and all[at] == chosen[index] })
-    and (every index in 1..positions.size { positions[index - 1] < positions[index] })
 }
 
 spec fn are_surpluses_judged(gatherings: [Gathering], judgments: [Judgment]) -> Bool {
@@ -283,77 +253,6 @@ spec fn are_jumps_judged(leaves: [Leaf], judgments: [Judgment]) -> Bool {
       }
     }
   }
-}
-
-// The leaf could be set aside without any words being lost.
-pub spec fn is_spare(book: Book, leaf: Leaf) -> Bool {
-  any repair: Repair {
-    repair.steps.has(:set_aside(leaf.name())) and repaired(book, repair) is not none
-  }
-}
-
-// Each page that's set aside has its words in the reading order, unless the cataloger has set it or
-// its other copy aside by hand.
-pub spec fn has_words_of_repeats(book: Book, judgments: [Judgment]) -> Bool {
-  every spare in book.set_aside {
-    every page: Page {
-      if is_side_of(page, spare) and not is_aside_by_hand(judgments, spare) {
-        have_words(book.reading, page) or any other in book.set_aside {
-          bears_words(other, page) and is_aside_by_hand(judgments, other)
-        }
-      }
-    }
-  }
-}
-
-spec fn is_aside_by_hand(judgments: [Judgment], leaf: Leaf) -> Bool {
-  any judgment in judgments { judgment.ruling == :by_hand(:set_aside(leaf.name())) }
-}
-
-// Returns the book, the judgments that could be applied to it, and their positions. One whose
-// leaves have gone, or a repeat whose other copy has, is passed over but not forgotten. It applies
-// again if they come back.
-fn replay(manuscript: Manuscript) -> (Book, List<Judgment>, List<Size>) {
-  claim are_at(result.1, result.2, manuscript.judgments)
-  claim scans_of(result.0.paired) == manuscript.scans.pages()
-  claim if manuscript.judgments.is_empty() { result.0.reading == result.0.paired }
-  claim has_words_of_repeats(result.0, result.1)
-  claim every judgment in result.1 { manuscript.judgments.has(judgment) }
-  claim every judgment in manuscript.judgments {
-    judgment.ruling is not :settled(_) or result.1.has(judgment)
-  }
-
-  var book = Book(manuscript.scans), applied = List<Judgment>(), positions = List<Size>()
-  for at, judgment in manuscript.judgments {
-    invariant are_at(applied, positions, manuscript.judgments) and positions.all(it => it < at)
-    invariant has_words_of_repeats(book, applied)
-
-    spec before = book
-    match judgment.ruling {
-      :accepted(repair) => book = repaired(book, repair) else continue
-      :by_hand(step) => book = book.after([step]) else continue
-      :declined(_) | :settled(_) => {}
-    }
-
-    proof judgment_keeps_words(before, book, applied, judgment)
-    applied.push(judgment)
-    positions.push(at)
-  }
-
-  (book, applied, positions)
-}
-
-fn declined(judgments: [Judgment]) -> List<Repair> {
-  judgments.filter_map(it => if it.ruling is :declined(repair) { repair } else { none })
-}
-
-fn accepted(judgments: [Judgment]) -> List<Repair> {
-  judgments.filter_map(it => if it.ruling is :accepted(repair) { repair } else { none })
-}
-
-// A verdict lapses while its break is gone, as it is once the missing scans have been added.
-fn is_about(judgment: Judgment, breaks: [Break]) -> Bool {
-  judgment.ruling is not :settled(finding) or breaks.has(finding.gap)
 }
 
 fn still_open(assessed: Assessment, counts: [Count], gatherings: [Gathering]) -> List<Break> {
@@ -384,167 +283,4 @@ fn is_left_to_count(
   at = leaves.find_where(leaf => leaf.has_scan(found.from)) else panic("a break names its leaf")
   is_needed(leaves, counts, at)
     or gatherings.any(it => it.has_break(found) and has_surplus(it, assessed))
-}
-
-// Returns the gatherings, and the breaks that only their counts show.
-fn gather_as_proposed(
-  proposed: Book,
-  jumps: [Jump],
-  judgments: [Judgment],
-) -> (List<Gathering>, List<Break>) {
-  claim every found in result.1 { found.kind is :short_gathering | :within_leaf }
-  claim every found in result.1 { is_drawn(result.0, found) }
-  claim drawn_in(result.0) == names_in(proposed.reading)
-
-  assessed = assess(proposed, judgments, jumps)
-  open_jumps = jumps.map(jump => {
-    Jump { ..jump, gaps: jump.gaps.filter(gap => verdict_on(judgments, gap) != Verdict.no_fault) }
-  })
-
-  var gatherings = gather(assessed)
-  draw_jumps(edit gatherings, proposed.reading, open_jumps, assessed.gaps)
-  at_marks = breaks_at_marks(assessed, shortfalls_of(gatherings))
-  more_gaps = at_marks.filter(gap => verdict_on(judgments, gap) != Verdict.no_fault)
-  if not more_gaps.is_empty() {
-    gatherings = gather(Assessment { ..assessed, gaps: Set.of(assessed.gaps.keys() + more_gaps) })
-    draw_jumps(edit gatherings, proposed.reading, open_jumps, assessed.gaps)
-  }
-
-  shortfalls = at_marks + shortfalls_of(gatherings)
-  prove every at in 0..proposed.reading.size {
-    every name: Text {
-      if proposed.reading[at].has_scan(name) { names_in(proposed.reading).has(name) }
-    }
-  } by {
-    scans_are_named(proposed.reading, at)
-  }
-
-  (gatherings, shortfalls)
-}
-
-spec fn is_proposed_aside(proposals: [Proposal], leaf: Leaf) -> Bool {
-  any proposal in proposals { proposal.repair.steps.has(:set_aside(leaf.name())) }
-}
-
-spec fn shows_as_proposed(names: [Text], book: Book, proposals: [Proposal]) -> Bool {
-  (every name: Text {
-    names.count_of(name) <= Int(names_in(book.reading).has(name))
-  })
-    and (every leaf in book.reading {
-      every name: Text {
-        if leaf.has_scan(name) and not is_proposed_aside(proposals, leaf) { names.has(name) }
-      }
-    })
-}
-
-fn as_proposed(book: Book, proposals: [Proposal]) -> Book {
-  claim shows_as_proposed(names_in(result.reading), book, proposals)
-  claim if proposals.is_empty() { result == book }
-
-  var proposed = book
-  for proposal in proposals {
-    // Only the leaves that a proposal names have been set aside.
-    invariant every at in book.set_aside.size..proposed.set_aside.size {
-      is_proposed_aside(proposals, proposed.set_aside[at])
-    }
-
-    proposed = proposed.after(proposal.repair.steps) else continue
-  }
-
-  proof only_spares_go(book, proposed, proposals)
-  proposed
-}
-
-fn shortfalls_of(gatherings: [Gathering]) -> List<Break> {
-  claim every found in result { found.kind == :short_gathering }
-  claim every found in result {
-    any gathering in gatherings { gathering.slots.has(:missing(found)) }
-  }
-
-  gatherings.filter_map(gathering => {
-    for slot in gathering.slots {
-      if slot is :missing(gap) and gap.kind == :short_gathering { return some(gap) }
-    }
-
-    none
-  })
-}
-
-fn cases(
-  book: Book,
-  proposed: Book,
-  gatherings: [Gathering],
-  proposals: [Proposal],
-  open: [Break],
-) -> List<Case> {
-  proved require every found in open { is_in(book.reading, found) }
-  proved require every found in open {
-    is_drawn(gatherings, found) or proposals.any(it => it.breaks.has(found))
-  }
-
-  claim every case in result {
-    if case.advice is :judge(_) { is_drawn(gatherings, case.first) }
-  }
-
-  claim every found in open { result.any(case => case.covers(found)) }
-
-  claim every case in result {
-    if case.advice is :judge(reason) and is_at_jump(book.reading, case.first) {
-      reason.verdict != :lost
-    }
-  }
-
-  claim every case in result {
-    if case.advice is :judge(reason) and starts_above_one(book.reading, gatherings, case.first) {
-      reason.verdict != :lost
-    }
-  }
-
-  // No verdict is proposed for a break that a repair would mend.
-  claim every case in result {
-    if case.advice is :judge(_) { proposals.all(it => not it.breaks.has(case.first)) }
-  }
-
-  claim every case in result {
-    if case.advice is :repair(proposal) { proposals.has(proposal) }
-  }
-
-  claim every proposal in proposals {
-    proposal.breaks.is_empty() or result.any(case => case.advice is :repair(_))
-  }
-
-  var queue = List<Case>()
-  for found in open {
-    if queue.any(case => case.covers(found)) { continue }
-    advice: Advice = match proposals.first_where(proposal => proposal.breaks.has(found)) {
-      some(proposal) => :repair(proposal)
-      none => :judge(
-        diagnose(book.reading, gatherings, found, course_at(book.reading, proposed.reading, found))
-      )
-    }
-
-    queue.push(Case { first: found, advice })
-  }
-
-  // Verdicts don't stand in the way of a repair that has come to light since they were given.
-  for proposal in proposals {
-    // A leaf that fills a gap is asked about at that gap.
-    first = proposal.breaks.min_by(found => found != proposal.fills) else continue
-    if not queue.any(case => case.covers(first)) {
-      queue.push(Case { first, advice: :repair(proposal) })
-    }
-  }
-
-  prove every found in open { queue.any(case => case.covers(found)) }
-
-  by_number_first(queue)
-}
-
-// No failing catchword gives these repairs a place in the queue, and verdicts may depend on them.
-fn by_number_first(queue: [Case]) -> List<Case> {
-  claim result.size == queue.size
-  claim every case in result { queue.has(case) }
-  claim every case in queue { result.has(case) }
-
-  queue.filter(case => case.is_by_number()) + queue.filter(case => not case.is_by_number())
 }

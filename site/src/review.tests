@@ -4,7 +4,9 @@ import ./advice { agree_to_all, agree_to_first, book_of, decline_first, rule, sc
 import ./excerpt { scans_near_gap, scans_near_repair }
 import ./explanation { explain }
 import ./focus { gatherings_in_question }
+import ./gaps { Finding, Verdict }
 import ./likely_books { Foliation, Typist, folio, manuscript_of, spoiled_book, write_folios }
+import ./manuscript { Ruling }
 import ./notation { Habit, wordy, written }
 import ./reports
 import ./scans { Scan }

@@ -4,8 +4,8 @@ import ./breaks { Break, Kind }
 import ./gaps { Reason, Verdict }
 import ./leaves { Leaf }
 import ./manuscript { Ruling }
+import ./queue { Case }
 import ./repair { Fault, Repair }
-import ./review { Case }
 
 // The color of a case. It says what would have to be done about it.
 pub type Tone = rescan | rearrange | loss | calm
