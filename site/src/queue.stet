@@ -52,6 +52,8 @@ pub fn make_queue(book: Book, preview: Preview, open: [Break]) -> List<Case> {
     }
   }
 
+  claim if result.is_empty() { open.is_empty() }
+
   // No verdict is proposed for a break that a repair would mend.
   claim every case in result {
     if case.advice is :judge(_) { preview.proposals.all(it => not it.breaks.has(case.first)) }

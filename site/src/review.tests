@@ -1,12 +1,13 @@
 import csv
 import random
 import ./advice { agree_to_all, agree_to_first, book_of, decline_first, rule, scans_in, typed_in }
+import ./breaks { find_breaks }
 import ./excerpt { scans_near_gap, scans_near_repair }
 import ./explanation { explain }
 import ./focus { gatherings_in_question }
 import ./gaps { Finding, Verdict }
 import ./likely_books { Foliation, Typist, folio, manuscript_of, spoiled_book, write_folios }
-import ./manuscript { Ruling }
+import ./manuscript { Ruling, finding_of }
 import ./notation { Habit, wordy, written }
 import ./reports
 import ./scans { Scan }

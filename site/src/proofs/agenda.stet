@@ -1,4 +1,4 @@
-part of review
+part of agenda
 
 proof fn jumps_are_judged(leaves: [Leaf], judgments: [Judgment]) {
   require every found in find_breaks(leaves) {
