@@ -4,12 +4,13 @@ import ./breaks { break_at_end }
 import ./counts { Count }
 import ./leaves { Leaf }
 import ./likeness { are_copies_by_words }
-import ./repair { Candidate, Repair, link }
+import ./precedents { Precedents }
+import ./repair { Candidate, link }
 import ./repeats { has_sure_copy, setting_aside }
 
 // Finds as many copies as there are leaves too many, or else none. Where there's a choice, those
 // with several words go first, then those that no catchword calls for, and then the later ones.
-pub fn find_extra_copies(leaves: [Leaf], count: Count, declined: [Repair]) -> List<Candidate> {
+pub fn find_extra_copies(leaves: [Leaf], count: Count, precedents: Precedents) -> List<Candidate> {
   claim every it in result { it.undoes_spares(leaves) }
 
   if count.extra is not 1 | 2 { return [] }
@@ -18,7 +19,7 @@ pub fn find_extra_copies(leaves: [Leaf], count: Count, declined: [Repair]) -> Li
   sure = copies.filter(at => has_sure_copy(leaves, at))
 
   // A copy that the cataloger has kept is still one of the extra leaves.
-  kept = own.filter(at => declined.any(it => it.steps.has(:set_aside(leaves[at].name()))))
+  kept = own.filter(at => precedents.was_kept(leaves[at]))
   choices = choices_of(copies, count.extra)
     .filter(choice => {
       others = own.filter(at => not choice.has(at))

@@ -1,6 +1,7 @@
 // Finds leaves that were scanned after the end of the text, in any order, and together fill a gap.
 import ./book { Step }
 import ./leaves { Leaf }
+import ./precedents { Precedents }
 import ./repair { Candidate, Repair, link }
 import ./strays { Filler, loose_seams, moving }
 import ./words { Match }
@@ -24,20 +25,11 @@ pub fn find_latecomers(leaves: [Leaf]) -> List<Filler> {
   })
 }
 
-// The steps change as other leaves leave from among these, so this goes by the joins that they'd
-// make with the gap's two sides.
-pub fn was_declined(leaves: [Leaf], filler: Filler, declined: [Repair]) -> Bool {
+// Whether the join that these leaves would make with either side of their gap was declined.
+pub fn is_ruled_out(leaves: [Leaf], filler: Filler, precedents: Precedents) -> Bool {
   (first, last) = (filler.leaves[0], filler.leaves[filler.leaves.size - 1])
-  declined.any(
-    it => puts_after(it, leaves[filler.gap - 1], leaves[first])
-      or puts_after(it, leaves[last], leaves[filler.gap])
-  )
-}
-
-fn puts_after(repair: Repair, before: Leaf, next: Leaf) -> Bool {
-  repair.steps.any(
-    step => step is :move(moved, _, after) and moved == next.name() and after == before.name()
-  )
+  precedents.were_kept_apart(leaves[filler.gap - 1], leaves[first])
+    or precedents.were_kept_apart(leaves[last], leaves[filler.gap])
 }
 
 // The text ends with the last leaf that has no catchword. If it breaks off instead, that's at the

@@ -2,13 +2,14 @@
 // words. One word is enough for them, and they needn't be at a break.
 import ./leaves { Leaf }
 import ./likeness { are_copies_by_number }
-import ./repair { Candidate, Repair }
+import ./precedents { Precedents }
+import ./repair { Candidate }
 import ./repeats { setting_aside }
 
 // `kept` has the positions of the copies that stay.
 pub data Copies { spares: Candidate, kept: List<Int> }
 
-pub fn find_numbered_copies(leaves: [Leaf], declined: [Repair]) -> List<Copies> {
+pub fn find_numbered_copies(leaves: [Leaf], precedents: Precedents) -> List<Copies> {
   claim every it in result { it.spares.undoes_spares(leaves) }
 
   var found = List<Copies>(), last_with = Map<Int, Int>(), done = 0
@@ -20,7 +21,7 @@ pub fn find_numbered_copies(leaves: [Leaf], declined: [Repair]) -> List<Copies> 
     (length, end) = (at - start, end_of_copies(leaves, start, at - start))
     if end == at { continue }
     done = end
-    if not leaves[start..end].any(it => was_kept(it, declined)) {
+    if not leaves[start..end].any(it => precedents.was_kept(it)) {
       found.push(copies_among(leaves, start, end, length))
     }
   }
@@ -34,11 +35,6 @@ fn end_of_copies(leaves: [Leaf], start: Int, length: Int) -> Int {
   while end < leaves.size and are_copies_by_number(leaves[end], leaves[end - length]) { end += 1 }
 
   end - (end - start) % length
-}
-
-// A repeat that was declined mustn't come back as the other copy's.
-fn was_kept(leaf: Leaf, declined: [Repair]) -> Bool {
-  declined.any(repair => repair.steps.has(:set_aside(leaf.name())))
 }
 
 // If the backs have no opening words, it may be openings that were scanned twice, and then only the

@@ -1,5 +1,6 @@
 // Finds leaves whose folio numbers are out of order, and the places where those numbers belong.
 import ./leaves { Leaf }
+import ./precedents { Precedents }
 import ./repair { Candidate, Repair, link, name_at }
 import ./strays { moving }
 
@@ -9,8 +10,7 @@ pub data Stray { at: Size, move: Candidate } where move.repair.fault == :misplac
 // A leaf `may_move` if it's whole and no other has its number.
 data Numbered { at: Size, number: Int, may_move: Bool }
 
-// `made` are the repairs that have been accepted.
-pub fn find_out_of_order(leaves: [Leaf], declined: [Repair], made: [Repair]) -> List<Stray> {
+pub fn find_out_of_order(leaves: [Leaf], precedents: Precedents) -> List<Stray> {
   claim every it in result { it.move.sets_nothing_aside() }
 
   numbered = numbered_in(leaves)
@@ -26,10 +26,10 @@ pub fn find_out_of_order(leaves: [Leaf], declined: [Repair], made: [Repair]) -> 
     exchange = exchange_for(leaves, leaf.at, seam)
     name = leaves[leaf.at].name()
     repair = Repair { fault: :misplaced, steps: [:move(name, name, name_at(leaves, seam - 1))] }
-    if declined.has(repair) or declined.has(exchange.repair) { continue }
+    if precedents.was_declined(repair) or precedents.was_declined(exchange.repair) { continue }
 
     // If catchwords have taken the leaf back from there, they have the last word.
-    if made.has(repair) and is_joined(leaves, leaf.at) { continue }
+    if precedents.was_accepted(repair) and is_joined(leaves, leaf.at) { continue }
 
     // This saves trying hopeless moves. The count leaves out a break past the end.
     if exchange.breaks_mended(leaves) < -1 { continue }

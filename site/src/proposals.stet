@@ -5,10 +5,11 @@ import ./breaks { Break, break_at_seam, break_in_leaf, break_on, flaws_in, is_at
 import ./counts { Count }
 import ./extra_copies { find_extra_copies }
 import ./first_attempts { find_first_attempts }
-import ./latecomers { find_latecomers, was_declined }
+import ./latecomers { find_latecomers, is_ruled_out }
 import ./leaves { Leaf }
 import ./numbered_copies { Copies, find_numbered_copies }
 import ./out_of_order { Stray, find_out_of_order }
+import ./precedents { Precedents }
 import ./progress { is_better, is_progress }
 import ./repair { Candidate, Repair }
 import ./repairing { repaired }
@@ -52,12 +53,11 @@ pub spec fn answers_for_spares(leaves: [Leaf], proposal: Proposal) -> Bool {
 
 // Gaps are filled first. Of the other repairs, those that mend the most are chosen first, and then
 // those that the numbers call for. No two touch the same seam, so each can be accepted or declined
-// without the others. `made` are the repairs that have been accepted.
+// without the others.
 pub fn propose(
   book: Book,
-  declined: [Repair],
+  precedents: Precedents = Precedents {},
   counts: [Count] = [],
-  made: [Repair] = [],
 ) -> List<Proposal> {
   claim every proposal in result { is_sound(book, proposal) }
   claim every proposal in result { answers_for_spares(book.reading, proposal) }
@@ -74,13 +74,13 @@ pub fn propose(
   late = find_latecomers(leaves)
   fillers = choose_fillers(
     leaves,
-    late.filter(it => not was_declined(leaves, it, declined)),
-    declined,
+    late.filter(it => not is_ruled_out(leaves, it, precedents)),
+    precedents,
     repeats,
   )
 
   // Late leaves that were declined mustn't come back as part of another move.
-  refused_gaps = late.filter(it => was_declined(leaves, it, declined)).map(it => it.gap)
+  refused_gaps = late.filter(it => is_ruled_out(leaves, it, precedents)).map(it => it.gap)
   moves = find_misplaced(leaves).filter(it => not it.seams.any(seam => refused_gaps.has(seam)))
   candidates = repeats + find_backward_runs(leaves) + find_reversed(leaves) + moves
   merits = candidates.map(it => (it.breaks_mended(leaves), it.links_gained(leaves)))
@@ -88,7 +88,10 @@ pub fn propose(
   var chosen = proposing_fillers(book, fillers)
   for index in merits.sorted_indexes((a, b) => a > b) {
     candidate = candidates[index]
-    if declined.has(candidate.repair) or candidate.seams.any(seam => taken.has(seam)) { continue }
+    if precedents.was_declined(candidate.repair) or candidate.seams.any(seam => taken.has(seam)) {
+      continue
+    }
+
     if fillers.any(filler => is_in_the_way(candidate, filler)) { continue }
     proposal = proposing(book, candidate, none) else continue
     if candidate.repair.fault == :repeated {
@@ -104,7 +107,7 @@ pub fn propose(
   }
 
   cut = Set.of(chosen.flat_map(it => it.seams))
-  chosen.append(propose_by_number(book, declined, made, cut, spares))
+  chosen.append(propose_by_number(book, precedents, cut, spares))
   for count in counts {
     invariant every it in chosen { is_fit(book, it) }
 
@@ -112,7 +115,7 @@ pub fn propose(
 
     // Another repair in the gathering may account for its extra leaves.
     if chosen.any(it => it.seams.any(seam => count.start <= seam <= count.end)) { continue }
-    for candidate in find_extra_copies(leaves, count, declined) {
+    for candidate in find_extra_copies(leaves, count, precedents) {
       if proposing_copies(book, candidate) is some(proposal) { chosen.push(proposal) }
     }
   }
@@ -146,15 +149,14 @@ fn proposing_fillers(book: Book, fillers: [Filler]) -> List<Proposal> {
 
 fn propose_by_number(
   book: Book,
-  declined: [Repair],
-  made: [Repair],
+  precedents: Precedents,
   take taken: Set<Int>,
   spares: [Step],
 ) -> List<Proposal> {
   claim every proposal in result { is_fit(book, proposal) }
 
   var chosen = List<Proposal>()
-  for copies in find_numbered_copies(book.reading, declined) {
+  for copies in find_numbered_copies(book.reading, precedents) {
     if copies.spares.seams.any(seam => taken.has(seam)) { continue }
 
     // The run that would stay may itself be proposed as a repeat.
@@ -163,7 +165,7 @@ fn propose_by_number(
     for seam in copies.spares.seams { taken.add(seam) }
   }
 
-  for stray in find_out_of_order(book.reading, declined, made) {
+  for stray in find_out_of_order(book.reading, precedents) {
     if stray.move.seams.any(seam => taken.has(seam)) { continue }
     chosen.push(proposing_stray(book, stray) else continue)
     for seam in stray.move.seams { taken.add(seam) }
@@ -238,7 +240,7 @@ fn proposing(
 fn choose_fillers(
   leaves: [Leaf],
   late: [Filler],
-  declined: [Repair],
+  precedents: Precedents,
   repeats: [Candidate],
 ) -> List<Filler> {
   proved require every it in late { it.move.sets_nothing_aside() }
@@ -246,7 +248,10 @@ fn choose_fillers(
 
   var cut = Set<Int>(), filled = Set<Int>(), moved = Set<Int>(), chosen = List<Filler>()
   for filler in late + find_fillers(leaves) {
-    if declined.has(filler.move.repair) or filler.leaves.any(at => moved.has(at)) { continue }
+    if precedents.was_declined(filler.move.repair) or filler.leaves.any(at => moved.has(at)) {
+      continue
+    }
+
     if cut.has(filler.gap) or filler.move.seams.any(seam => filled.has(seam)) { continue }
 
     // A stray copy of a leaf makes a false gap, which that leaf's own neighbor fits.

@@ -8,7 +8,7 @@ import ./repair { link }
 // Says what's proposed, and which leaves result if it's all accepted.
 fn outcome(notation: Str, habit: Habit) -> Text {
   book = book_of(wordy(notation, habit))
-  repairs = propose(book, []).map(proposal => proposal.repair)
+  repairs = propose(book).map(proposal => proposal.repair)
   repaired = book.after(repairs.flat_map(repair => repair.steps)) else panic("a repair is unusable")
   "{repairs.map(repair => Text(repair.fault.name)).join(", ")}: {written(repaired.reading)}"
 }
@@ -34,7 +34,7 @@ test "a misplaced leaf goes back, from anywhere in the book" (habit: Habit) {
 }
 
 test "it's the one stray leaf that moves, and not the leaves that it passes" (habit: Habit) {
-  proposals = propose(book_of(wordy("1 4 2 3 5", habit)), [])
+  proposals = propose(book_of(wordy("1 4 2 3 5", habit)))
   expect proposals.map(it => it.repair.steps) == [[:move("4a", "4a", "3a")]]
   expect proposals[0].breaks.map(it => it.from) == ["1b", "4b", "3b"]
 }
@@ -54,7 +54,7 @@ test "two copies of a page are never both proposed as repeats" (habit: Habit) {
 
 test "a repair that was declined isn't proposed again" {
   book = book_of(wordy("1 2b:a 2a:b 3"))
-  expect propose(book, [propose(book, [])[0].repair]) == []
+  expect propose(book, Precedents { declined: [propose(book)[0].repair] }) == []
 }
 
 type LeafPosition = Int where 0 <= it < 8
@@ -107,7 +107,7 @@ test "every proposal leaves fewer breaks, or trades one for the ending, and keep
 ) {
   list = wordy(spoiled(slips.first_items(6)), habit)
   book = book_of(if has_ending { list.replace("w9a", "") } else { list })
-  for proposal in propose(book, []) {
+  for proposal in propose(book) {
     repaired = book.after(proposal.repair.steps) else panic("a repair is unusable")
     left = find_breaks(repaired.reading).count(it => it.kind != :seen_twice)
     found = find_breaks(book.reading).size
@@ -165,7 +165,7 @@ test "no proposal leaves more flaws, counting one past the end, and all can be m
 ) {
   var rng = random.new(seed)
   book = Book(manuscript_of(spoiled_book(edit rng, typist)).scans)
-  proposals = propose(book, [])
+  proposals = propose(book)
   for proposal in proposals {
     next = book.after(proposal.repair.steps) else panic("a repair is unusable")
     expect flaws_shown(next) <= flaws_shown(book)
@@ -176,13 +176,13 @@ test "no proposal leaves more flaws, counting one past the end, and all can be m
 
 test "leaves at the end are moved even if they join on to each other by chance" {
   list = scanned("1 3 4 6 7 9 10. 8 5 2").replace("w9a", "w5a").replace("w6a", "w2a")
-  expect propose(book_of(list), []).map(it => it.repair.steps)
+  expect propose(book_of(list)).map(it => it.repair.steps)
     == [[:move("019", "019", "001")], [:move("017", "017", "005")], [:move("015", "015", "009")]]
 }
 
 test "a leaf that's in its place isn't moved to a gap that it happens to fit" {
   list = scanned("1 3 4 5 6 7.").replace("w2a", "w5a").replace("w3a", "w6a")
-  expect propose(book_of(list), []) == []
+  expect propose(book_of(list)) == []
 }
 
 test "a gap is filled though a repeat is beside it, or beside its leaf" (habit: Habit) {
@@ -196,7 +196,7 @@ test "a leaf that was caught up on twice fills its gap once" (habit: Habit) {
 
 test "a declined swap isn't proposed again as a move of the other leaf" (habit: Habit) {
   book = book_of(wordy("1 3 2 4", habit))
-  expect propose(book, [propose(book, [])[0].repair]) == []
+  expect propose(book, Precedents { declined: [propose(book)[0].repair] }) == []
 }
 
 test "a leaf before a gap isn't turned just because its catchword is its own first word" {
@@ -214,7 +214,7 @@ test "a leaf with no flaw of its own is only turned if that joins it to a neighb
 ) {
   var rng = random.new(seed)
   book = Book(manuscript_of(spoiled_book(edit rng, typist)).scans)
-  for proposal in propose(book, []) {
+  for proposal in propose(book) {
     [:turn(name)] = proposal.repair.steps else continue
     if book.reading.any(leaf => leaf.name() == name and flaw_of(leaf) is not none) { continue }
     turned = book.after(proposal.repair.steps) else panic("a repair is unusable")

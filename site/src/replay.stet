@@ -3,7 +3,7 @@ import ./book { Book }
 import ./breaks { Break }
 import ./leaves { Leaf, Page, is_side_of, scans_of }
 import ./manuscript { Judgment, Manuscript }
-import ./repair { Repair }
+import ./precedents { Precedents }
 import ./repairing { bears_words, have_words, keeps_words, repaired, words_stay_or_are_set_aside }
 
 part proofs/replay
@@ -43,12 +43,11 @@ pub fn replay(manuscript: Manuscript) -> Replay {
   Replay { book, applied, positions }
 }
 
-pub fn Replay.declined(self) -> List<Repair> {
-  @applied.filter_map(it => if it.ruling is :declined(repair) { repair } else { none })
-}
-
-pub fn Replay.accepted(self) -> List<Repair> {
-  @applied.filter_map(it => if it.ruling is :accepted(repair) { repair } else { none })
+pub fn Replay.precedents(self) -> Precedents {
+  Precedents {
+    declined: @applied.filter_map(it => if it.ruling is :declined(repair) { repair } else { none }),
+    accepted: @applied.filter_map(it => if it.ruling is :accepted(repair) { repair } else { none }),
+  }
 }
 
 // Returns the judgments that are in force while these breaks are `standing`, and their positions

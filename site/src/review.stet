@@ -68,7 +68,7 @@ pub fn review(manuscript: Manuscript) -> Review {
   replayed = replay(manuscript)
   assessed = assess(replayed.book, manuscript.judgments)
   counts = count_leaves(assessed)
-  proposals = propose(replayed.book, replayed.declined(), counts, replayed.accepted())
+  proposals = propose(replayed.book, replayed.precedents(), counts)
   preview = preview_of(assessed, proposals.filter(it => not it.breaks.is_empty()))
   agenda = make_agenda(assessed, counts, preview)
   queue = make_queue(replayed.book, preview, agenda.open)
