@@ -22,12 +22,12 @@ pub fn explain(review: Review, case: Case) -> Text {
 fn explain_repair(review: Review, proposal: Proposal) -> Text {
   repair = proposal.repair
   evidence = match repair.fault {
-    :repeated if proposal.is_by_number and has_several_numbers(review.book.reading, repair) => "The same words are on {listing(twins(review.book.reading, repair))}, with the same folio numbers."
-    :repeated if proposal.is_by_number => "The same words are on {listing(twins(review.book.reading, repair))}, and the two leaves have "
+    :repeated if proposal.ground == :numbers and has_several_numbers(review.book.reading, repair) => "The same words are on {listing(twins(review.book.reading, repair))}, with the same folio numbers."
+    :repeated if proposal.ground == :numbers => "The same words are on {listing(twins(review.book.reading, repair))}, and the two leaves have "
       + "the same folio number, {folio_reworked(review.book.reading, repair)}."
     :repeated => "The same words are on {listing(twins(review.book.reading, repair))}."
     :reversed => "The back of this leaf seems to have been scanned before its front."
-    :misplaced if proposal.is_by_number => "This leaf's folio number, {folio_reworked(review.book.reading, repair)}, is out of order, and "
+    :misplaced if proposal.ground == :numbers => "This leaf's folio number, {folio_reworked(review.book.reading, repair)}, is out of order, and "
       + "the catchwords fit no worse where that number belongs."
     :misplaced => "The catchwords fail where this stands, and call for it somewhere else."
     :exchanged => "Each leaf fits the other's place, as when a sheet is folded the wrong way."

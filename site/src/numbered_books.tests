@@ -147,7 +147,7 @@ test "a leaf or an opening that's skipped between two numbers is never given up 
   if review(manuscript).queue.any(
     it => it.advice is :repair(proposal)
       and proposal.repair.fault != :repeated
-      and not proposal.is_by_number
+      and proposal.ground != :numbers
   ) {
     return
   }

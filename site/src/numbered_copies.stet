@@ -6,13 +6,10 @@ import ./precedents { Precedents }
 import ./repair { Candidate }
 import ./repeats { setting_aside }
 
-// `kept` has the positions of the copies that stay.
-pub data Copies { spares: Candidate, kept: List<Int> }
+pub fn find_numbered_copies(leaves: [Leaf], precedents: Precedents) -> List<Candidate> {
+  claim every it in result { it.undoes_spares(leaves) }
 
-pub fn find_numbered_copies(leaves: [Leaf], precedents: Precedents) -> List<Copies> {
-  claim every it in result { it.spares.undoes_spares(leaves) }
-
-  var found = List<Copies>(), last_with = Map<Int, Int>(), done = 0
+  var found = List<Candidate>(), last_with = Map<Int, Int>(), done = 0
   for at, leaf in leaves {
     number = leaf.number() else continue
     start: Int = last_with.get(number) else at
@@ -39,12 +36,12 @@ fn end_of_copies(leaves: [Leaf], start: Int, length: Int) -> Int {
 
 // If the backs have no opening words, it may be openings that were scanned twice, and then only the
 // last copy has all its own backs.
-fn copies_among(leaves: [Leaf], start: Int, end: Int, length: Int) -> Copies {
+fn copies_among(leaves: [Leaf], start: Int, end: Int, length: Int) -> Candidate {
   (spares, kept) = if leaves[start + length - 1].last_page().opening.is_blank() {
     (setting_aside(leaves, start, end - length), end - length)
   } else {
     (setting_aside(leaves, start + length, end), start)
   }
 
-  Copies { spares, kept: List.filled_by(length, offset => kept + offset) }
+  Candidate { ..spares, numbered: List.filled_by(length, offset => kept + offset) }
 }

@@ -4,19 +4,16 @@ import ./precedents { Precedents }
 import ./repair { Candidate, Repair, link, name_at }
 import ./strays { moving }
 
-// The position of a leaf, and the move that would put it in order.
-pub data Stray { at: Size, move: Candidate } where move.repair.fault == :misplaced
-
 // A leaf `may_move` if it's whole and no other has its number.
 data Numbered { at: Size, number: Int, may_move: Bool }
 
-pub fn find_out_of_order(leaves: [Leaf], precedents: Precedents) -> List<Stray> {
-  claim every it in result { it.move.sets_nothing_aside() }
+pub fn find_out_of_order(leaves: [Leaf], precedents: Precedents) -> List<Candidate> {
+  claim every it in result { it.sets_nothing_aside() }
 
   numbered = numbered_in(leaves)
   if numbered == numbered.sorted_by(it => it.number) { return [] }
   rising = longest_rise(leaves, numbered)
-  var found = List<Stray>()
+  var found = List<Candidate>()
   for leaf in numbered {
     if not leaf.may_move or rising.has(leaf) { continue }
     seam = places_for(leaves, rising, leaf.number)
@@ -26,6 +23,8 @@ pub fn find_out_of_order(leaves: [Leaf], precedents: Precedents) -> List<Stray> 
     exchange = exchange_for(leaves, leaf.at, seam)
     name = leaves[leaf.at].name()
     repair = Repair { fault: :misplaced, steps: [:move(name, name, name_at(leaves, seam - 1))] }
+
+    // Catchwords may have called for the same order, as a move of the other leaves.
     if precedents.was_declined(repair) or precedents.was_declined(exchange.repair) { continue }
 
     // If catchwords have taken the leaf back from there, they have the last word.
@@ -33,7 +32,7 @@ pub fn find_out_of_order(leaves: [Leaf], precedents: Precedents) -> List<Stray> 
 
     // This saves trying hopeless moves. The count leaves out a break past the end.
     if exchange.breaks_mended(leaves) < -1 { continue }
-    found.push(Stray { at: leaf.at, move: Candidate { ..exchange, repair } })
+    found.push(Candidate { ..exchange, repair, numbered: [leaf.at] })
   }
 
   found

@@ -14,14 +14,13 @@ pub spec fn is_better(before: [Leaf], after: [Leaf]) -> Bool {
         or (break_at_end(after) is not none and break_at_end(before) is none)))
 }
 
-// A leaf that fills a gap may part from two neighbors that it joined by chance, so it only has to
-// leave no more flaws. The gap may be in the text, or in the folio numbers.
-pub fn is_progress(before: [Leaf], after: [Leaf], fills_gap: Bool) -> Bool {
-  claim result == (is_better(before, after) or (fills_gap and flaws_in(after) == flaws_in(before)))
+// A repair that `may_tie` only has to leave no more flaws.
+pub fn is_progress(before: [Leaf], after: [Leaf], may_tie: Bool) -> Bool {
+  claim result == (is_better(before, after) or (may_tie and flaws_in(after) == flaws_in(before)))
 
   (flaws, left) = (count_flaws(before), count_flaws(after))
   if left != flaws { return left < flaws }
-  fills_gap
+  may_tie
     or after.size < before.size
     or after.count(is_back_first) < before.count(is_back_first)
     or (break_at_end(after) is not none and break_at_end(before) is none)

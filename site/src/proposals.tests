@@ -3,6 +3,7 @@ import ./advice { book_of }
 import ./breaks { Kind, break_at_end, find_breaks, flaw_of }
 import ./likely_books { Typist, manuscript_of, spoiled_book }
 import ./notation { Habit, scanned, wordy, written }
+import ./progress { is_progress }
 import ./repair { link }
 
 // Says what's proposed, and which leaves result if it's all accepted.

@@ -1,6 +1,6 @@
 // Makes a case of each repair that's proposed, and of each open break that no repair would mend.
 import ./book { Book }
-import ./breaks { Break }
+import ./breaks { Break, break_at_seam }
 import ./gaps { Finding, Reason, diagnose, is_drawn, is_in, starts_above_one }
 import ./manuscript { Ruling }
 import ./numbering { course_at, is_at_jump }
@@ -17,7 +17,7 @@ pub fn Case.covers(self, found: Break) -> Bool {
   @first == found or (@advice is :repair(proposal) and proposal.breaks.has(found))
 }
 
-fn Case.is_by_number(self) -> Bool { @advice is :repair(proposal) and proposal.is_by_number }
+fn Case.is_by_number(self) -> Bool { @advice is :repair(proposal) and proposal.ground == :numbers }
 
 // The ruling that agrees with the advice.
 pub fn Case.advised(self) -> Ruling {
@@ -84,7 +84,8 @@ pub fn make_queue(book: Book, preview: Preview, open: [Break]) -> List<Case> {
   // Verdicts don't stand in the way of a repair that has come to light since they were given.
   for proposal in preview.proposals {
     // A leaf that fills a gap is asked about at that gap.
-    first = proposal.breaks.min_by(found => found != proposal.fills) else continue
+    filled = if proposal.ground is :gap(seam) { break_at_seam(book.reading, seam) } else { none }
+    first = proposal.breaks.min_by(found => found != filled) else continue
     if not queue.any(case => case.covers(first)) {
       queue.push(Case { first, advice: :repair(proposal) })
     }

@@ -17,12 +17,15 @@ pub fn Repair.renamed(self, from: Str, to: Str) -> Repair {
 }
 
 // A repair that might be proposed. It undoes the links at some `seams` and inside the `reworked`
-// leaves, which are those that it turns or sets aside, and it makes `new_links` in their place.
+// leaves, which are those that it turns or sets aside, and it makes `new_links` in their place. If
+// folio numbers call for it, they're those of the `numbered` leaves: the one that's out of order,
+// or the copies that stay.
 pub data Candidate {
   repair: Repair,
   seams: List<Int>,
   reworked: List<Int> = [],
   new_links: List<Match>,
+  numbered: List<Int> = [],
 }
 
 // The link that two leaves would have if one followed the other. Past either end of the book,
