@@ -1,9 +1,9 @@
 // Draws the leaves that a jump in the folio numbers accounts for, in the slots that its gatherings
 // have no scans for. A shortfall that's left with no slot is no longer a case.
 import ./breaks { Break }
-import ./gatherings { Gathering, Slot, drawn_in, has_shortfall, move_absent }
+import ./gatherings { Gathering, Slot, drawn_in, has_shortfall, locate_gathering, move_absent }
 import ./jumps { Jump, jump_after }
-import ./leaves { Leaf }
+import ./leaves { Leaf, locate_leaf }
 
 // How many slots the numbers give to each gap, in the gathering at each position.
 type Claimed = Map<(Int, Break), Int>
@@ -24,7 +24,7 @@ pub fn draw_jumps(
   var claimed = Claimed()
   for jump in jumps {
     last_gap = jump.gaps.last() else continue
-    host = position_of(gatherings, last_gap.to)
+    host = locate_gathering(gatherings, last_gap.to)
     var left = to_draw(gatherings, leaves, jump)
     for at in reached_by(gatherings, leaves, jump) {
       for gap in jump.gaps {
@@ -48,7 +48,7 @@ pub fn draw_jumps(
 // Whether the slots that are drawn at a gap can be taken for the leaves to rescan. They can't if
 // the numbers jump over more leaves, or if those may be somewhere else.
 pub fn is_placed(gatherings: [Gathering], leaves: [Leaf], gap: Break) -> Bool {
-  at = leaves.find_where(leaf => leaf.has_scan(gap.from)) else panic("a gap names its leaf")
+  at = locate_leaf(leaves, gap.from)
   jump = jump_after(leaves, at) else return true
   drawn = gatherings.sum(it => jump.gaps.sum(own => it.slots_missing_at(own).size))
   (not jump.is_own or jump.span.last == jump.span.first + 1)
@@ -63,16 +63,12 @@ fn reached_by(gatherings: [Gathering], leaves: [Leaf], jump: Jump) -> List<Int> 
   is_stuck = jump.span.first > 0
     and first.first.scan.sheets is none
     and first.second?.scan.sheets is not none
-  start = position_of(gatherings, leaves[jump.span.first - Int(is_stuck)].name())
-  end = position_of(gatherings, leaves[jump.span.last].name()) + 1
+  start = locate_gathering(gatherings, leaves[jump.span.first - Int(is_stuck)].name())
+  end = locate_gathering(gatherings, leaves[jump.span.last].name()) + 1
   List
     .filled_by(end - start, offset => start + offset)
     .filter(at => gatherings[at].basis == :counted)
     .sorted_by(at => not jump.gaps.any(gap => adjoins(gatherings[at], gap)))
-}
-
-fn position_of(gatherings: [Gathering], scan: Str) -> Size {
-  gatherings.find_where(it => it.holds(scan)) else panic("every scan has a slot")
 }
 
 fn adjoins(gathering: Gathering, gap: Break) -> Bool {

@@ -9,7 +9,7 @@ import ./jumps {
   every_jump_has_a_break, find_jumps, is_between, is_in_a_jump, own_breaks,
   own_breaks_are_in_the_book,
 }
-import ./leaves { Leaf }
+import ./leaves { Leaf, locate_leaf }
 import ./manuscript { Judgment, verdict_on }
 import ./numbering { is_jump }
 import ./preview { Preview, drawn_breaks_are_in_the_book, drawn_unless_proposed }
@@ -100,7 +100,7 @@ pub fn is_left_to_count(
 
   if found.kind != :seen_twice { return false }
   leaves = assessed.book.reading
-  at = leaves.find_where(leaf => leaf.has_scan(found.from)) else panic("a break names its leaf")
+  at = locate_leaf(leaves, found.from)
   is_needed(leaves, counts, at)
     or gatherings.any(it => it.has_break(found) and has_surplus(it, assessed))
 }

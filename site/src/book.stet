@@ -2,7 +2,7 @@
 // that can rearrange them.
 import json { Json }
 import ./covers { Cover, covers_are_added_once, place_covers, with_covers }
-import ./leaves { Leaf, names_in, scans_of }
+import ./leaves { Leaf, find_leaf, find_leaf_named, names_in, scans_of }
 import ./pairing { pair }
 import ./reports { set_aside }
 import ./scans { Scan, ScanList, renamed }
@@ -142,26 +142,26 @@ fn Book.apply(edit self, step: Step) {
   }
 
   match step {
-    :turn(name) => @turn(@position_of(name))
-    :set_aside(name) => @put_aside(@position_of(name))
+    :turn(name) => @turn(@leaf_named(name))
+    :set_aside(name) => @put_aside(@leaf_named(name))
     :move(first, last, after) => {
-      (from, to) = (@position_with(first), @position_with(last) + 1)
-      place = if after is some(name) { @position_with(name) + 1 } else { 0 }
+      (from, to) = (@leaf_with(first), @leaf_with(last) + 1)
+      place = if after is some(name) { @leaf_with(name) + 1 } else { 0 }
       if to <= from or from < place <= to { fail CannotApply {} }
       if place <= from { @exchange(place, from, to) } else { @exchange(from, to, place) }
     }
   }
 }
 
-fn Book.position_of(self, name: Str) -> Size {
-  @reading.find_where(leaf => leaf.name() == name) else fail CannotApply {}
+fn Book.leaf_named(self, name: Str) -> Size {
+  find_leaf_named(@reading, name) else fail CannotApply {}
 }
 
 // A lone back's leaf takes the name of a front that's inserted, and should stay where it was moved.
-fn Book.position_with(self, scan: Str) -> Size {
+fn Book.leaf_with(self, scan: Str) -> Size {
   claim if succeeds { @has_scan(scan) }
 
-  @reading.find_where(leaf => leaf.has_scan(scan)) else fail CannotApply {}
+  find_leaf(@reading, scan) else fail CannotApply {}
 }
 
 fn Book.turn(edit self, at: Size) {

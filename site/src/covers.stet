@@ -1,6 +1,6 @@
 // Covers and color charts, which aren't pages of the book. They're left out when the scans are
 // paired into leaves, and only join the reading order once that has been worked out.
-import ./leaves { Leaf, scans_of, sides_of }
+import ./leaves { Leaf, find_leaf, scans_of, sides_of }
 import ./scans { Scan }
 
 // A cover or a chart. Its `seam` is how many leaves of the reading order come before it.
@@ -54,9 +54,7 @@ fn seam_of(scans: [Scan], at: Size, reading: [Leaf]) -> Size {
 
   if not scans[at..].any(scan => scan.is_page()) { return reading.size }
   for scan in reverse scans[..at] {
-    if scan.is_page() and reading.find_where(leaf => leaf.has_scan(scan.name)) is some(leaf_at) {
-      return leaf_at + 1
-    }
+    if scan.is_page() and find_leaf(reading, scan.name) is some(leaf_at) { return leaf_at + 1 }
   }
 
   0

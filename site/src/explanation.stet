@@ -1,10 +1,10 @@
 // Says why the page proposes what it does.
 import ./breaks { Break, break_in_leaf }
 import ./focus { twins }
-import ./gaps { Reason, gathering_of, leaf_with_next_back, page_named }
-import ./gatherings { Gathering }
+import ./gaps { Reason, leaf_with_next_back, page_named }
+import ./gatherings { Gathering, gathering_of }
 import ./keep_instead { keeping_other_copies }
-import ./leaves { Leaf }
+import ./leaves { Leaf, locate_leaf }
 import ./numbering { folios_around, folios_before }
 import ./proposals { Proposal }
 import ./queue { Case }
@@ -48,8 +48,7 @@ fn has_several_numbers(leaves: [Leaf], repair: Repair) -> Bool {
 
 fn folio_reworked(leaves: [Leaf], repair: Repair) -> Text {
   [name, ..] = repair.steps[0].scans() else panic("a step names its leaf")
-  leaves.first_where(leaf => leaf.name() == name)?.folio()?.typed
-    else panic("that leaf is numbered")
+  leaves[locate_leaf(leaves, name)].folio()?.typed else panic("that leaf is numbered")
 }
 
 fn symptom(review: Review, gap: Break, reason: Reason) -> Text {

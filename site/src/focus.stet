@@ -1,7 +1,7 @@
 // Works out which scans and gatherings a case is about.
 import ./book { Step }
 import ./gatherings { Gathering }
-import ./leaves { Leaf, Page }
+import ./leaves { Leaf, Page, find_leaf_named }
 import ./likeness { are_copies_by_number, has_copy, is_copy }
 import ./queue { Case }
 import ./repair { Repair }
@@ -17,13 +17,13 @@ pub fn pages_reworked(leaves: [Leaf], repair: Repair) -> List<Page> {
 
 fn leaves_in(leaves: [Leaf], step: Step) -> [Leaf] {
   match step {
-    :turn(name) | :set_aside(name) => leaves[position(leaves, name)..=position(leaves, name)]
-    :move(first, last, _) => leaves[position(leaves, first)..=position(leaves, last)]
+    :turn(name) | :set_aside(name) => leaves[locate_named(leaves, name)..][..1]
+    :move(first, last, _) => leaves[locate_named(leaves, first)..=locate_named(leaves, last)]
   }
 }
 
-fn position(leaves: [Leaf], name: Str) -> Size {
-  leaves.find_where(leaf => leaf.name() == name) else panic("a proposal names its own leaves")
+fn locate_named(leaves: [Leaf], name: Str) -> Size {
+  find_leaf_named(leaves, name) else panic("a proposal names its own leaves")
 }
 
 // The scans that stay, of the pages that a repair would set aside as repeats.

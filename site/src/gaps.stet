@@ -1,8 +1,8 @@
 // Tells scanning slips from old losses, for the breaks that no rearranging would mend.
 import json { Json }
 import ./breaks { Break, Kind }
-import ./gatherings { Gathering, Slot, drawn_in, drawn_scans_have_slots }
-import ./leaves { Leaf, Page, has_page }
+import ./gatherings { Gathering, Slot, drawn_in, drawn_scans_have_slots, gathering_of }
+import ./leaves { Leaf, Page, find_leaf, find_leaf_named, has_page }
 import ./likeness { is_copy }
 import ./numbering { Course }
 import ./words { look_alike }
@@ -71,7 +71,7 @@ pub fn is_misspelling(leaves: [Leaf], gap: Break) -> Bool {
 // Whether a jump between two leaves is at a link that could be checked. It's only put there if all
 // of its links could be.
 pub fn is_vouched_for(leaves: [Leaf], gap: Break) -> Bool {
-  at = leaves.find_where(leaf => leaf.has_scan(gap.from)) else return false
+  at = find_leaf(leaves, gap.from) else return false
   gap.kind == :jump and at + 1 < leaves.size and leaves[at].link_to(leaves[at + 1]) != :unchecked
 }
 
@@ -157,7 +157,7 @@ pub fn diagnose(
 // leaf's. That happens if two leaves are turned at once, and the scanning goes back too little.
 pub fn leaf_with_next_back(leaves: [Leaf], gap: Break) -> Size? {
   if gap.kind is not :between_leaves | :within_leaf { return none }
-  at = try leaves.find_where(leaf => leaf.has_scan(gap.from))
+  at = try find_leaf(leaves, gap.from)
   (leaf, next) = (leaves[at], try leaves.get(at + 1))
   if leaf.second is none or next.second is none { return none }
   if is_copy(leaf.last_page(), next.last_page(), by: :catchword) { at } else { none }
@@ -209,14 +209,9 @@ fn heeding(course: Course, by_sheets: Reason) -> Reason {
 
 // Whether a catchword carries straight over the side that's missing.
 fn does_text_run_on(leaves: [Leaf], gap: Break) -> Bool {
-  at = leaves.find_where(leaf => leaf.name() == gap.from) else panic("a lone side names its leaf")
+  at = find_leaf_named(leaves, gap.from) else panic("a lone side names its leaf")
   next = if gap.kind == :no_back { at + 1 } else { at }
   0 < next < leaves.size and leaves[next - 1].last_page().leads_to(leaves[next].first_page())
-}
-
-pub fn gathering_of(gatherings: [Gathering], scan: Str) -> read Gathering {
-  gatherings.first_where(it => it.holds(scan))
-    else panic("every scan in the reading order has a slot")
 }
 
 fn is_complete(gathering: Gathering) -> Bool {

@@ -46,6 +46,15 @@ pub fn Gathering.holds(self, scan: Str) -> Bool { @slots.any(slot => slot.holds(
 
 pub fn Gathering.has_break(self, found: Break) -> Bool { @holds(found.from) and @holds(found.to) }
 
+pub fn locate_gathering(gatherings: [Gathering], scan: Str) -> Size {
+  gatherings.find_where(it => it.holds(scan)) else panic("every scan has a slot")
+}
+
+pub fn gathering_of(gatherings: [Gathering], scan: Str) -> read Gathering {
+  gatherings.first_where(it => it.holds(scan))
+    else panic("every scan in the reading order has a slot")
+}
+
 // Takes a slot that has no scan, and puts it `before` another as a leaf that's absent at `gap`.
 pub fn move_absent(
   edit gatherings: List<Gathering>,

@@ -1,5 +1,6 @@
 // Works out the repair behind "Keep this copy instead".
 import ./book { Book, Step }
+import ./leaves { find_leaf_named }
 import ./nearest_copies { original_of }
 import ./repair { Repair }
 import ./repairing { repaired }
@@ -16,7 +17,7 @@ pub fn keeping_other_copies(book: Book, repair: Repair) -> Repair? {
   var spares = List<Int>(), steps = List<Step>(), replaced_by = Map<Text, Text>()
   for step in repair.steps {
     :set_aside(name) = step else return none
-    spares.push(try leaves.find_where(leaf => leaf.name() == name))
+    spares.push(try find_leaf_named(leaves, name))
   }
 
   for at in spares {

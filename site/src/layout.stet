@@ -2,7 +2,7 @@
 import ./assessment { Assessment }
 import ./breaks { Break, break_at_seam, gap_at_end, gap_before, gap_inside, links_around }
 import ./gatherings { Basis, Gathering, Slot, drawn_in, drawn_on, fits }
-import ./leaves { Leaf, names_in, scans_are_named }
+import ./leaves { Leaf, find_leaf, names_in, scans_are_named }
 import ./sheet_marks { SheetMarks, Stretch, covered_by, place_marks, stretches }
 import ./shortfall { Vacancy, share_out }
 
@@ -89,7 +89,7 @@ pub fn breaks_at_marks(assessed: Assessment, shortfalls: [Break]) -> List<Break>
 
   (leaves, marks) = (assessed.book.reading, place_marks(assessed))
   shortfalls.filter_map(short => {
-    next = try leaves.get((try leaves.find_where(leaf => leaf.has_scan(short.to))) + 1)
+    next = try leaves.get((try find_leaf(leaves, short.to)) + 1)
     if next.inner_link() == :unchecked { break_at_mark(next, marks) } else { none }
   })
 }

@@ -3,7 +3,7 @@ import icons { Icon }
 import widgets/dialog
 import ./book { Step }
 import ./desk
-import ./leaves { Leaf }
+import ./leaves { Leaf, find_leaf_named }
 import ./place_picker { Place, PlacePicker }
 
 fn scans_on(leaf: Leaf) -> Text { leaf.pages().map(page => page.scan.name).join(" and ") }
@@ -26,7 +26,7 @@ pub view LeafDialog(name: Str, on.close) {
   }
 
   leaves = desk.checked.book.reading
-  leaf = leaves.first_where(it => it.name() == name) else return
+  leaf = leaves[find_leaf_named(leaves, name) else return]
 
   <dialog.Dialog aria-label="Rearrange a leaf" on.close={on.close()}>
     <h2>"The leaf with {scans_on(leaf)}"</h2>

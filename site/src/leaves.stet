@@ -113,6 +113,19 @@ pub fn Leaf.link_to(self, next: Leaf) -> Match {
   @last_page().link_to(next.first_page())
 }
 
+// The position of the leaf that has this scan, on either side.
+pub fn find_leaf(leaves: [Leaf], scan: Str) -> Size? { leaves.find_where(it => it.has_scan(scan)) }
+
+// The same, for a scan that's known to be there, as one of a break in these leaves is.
+pub fn locate_leaf(leaves: [Leaf], scan: Str) -> Size {
+  find_leaf(leaves, scan) else panic("no leaf has this scan")
+}
+
+// The position of the leaf that goes by this name, as it does in a step.
+pub fn find_leaf_named(leaves: [Leaf], name: Str) -> Size? {
+  leaves.find_where(it => it.name() == name)
+}
+
 // The scans of some leaves, in the order in which they're read. The claims are written in its
 // terms.
 pub spec fn scans_of(leaves: [Leaf]) -> [Scan] { leaves.flat_map(leaf => sides_of(leaf)) }

@@ -8,7 +8,7 @@
 // - `is_told_apart` asks whether the numbers disprove a repeat, so it has to see the pages with
 //   other numbers, which the first two pass over.
 import ./book { Book }
-import ./leaves { Leaf, Page }
+import ./leaves { Leaf, Page, find_leaf_named }
 import ./likeness { are_copies_by_number, are_copies_by_words, has_copy, is_copy, likeness }
 
 // The leaf that the one of the `spares` at this position is a copy of. One that has its number
@@ -32,7 +32,7 @@ pub fn original_of(leaves: [Leaf], spares: [Int], at: Int) -> Int? {
 // The scan that stands for a page that's set aside. One on a copy of the whole leaf comes first.
 pub fn heir_of(book: Book, spare: Leaf, page: Page) -> Text? {
   leaves = book.paired
-  own = leaves.find_where(leaf => leaf.name() == spare.name()) else panic("every leaf was paired")
+  own = find_leaf_named(leaves, spare.name()) else panic("every leaf was paired")
   at = try List
     .filled_by(leaves.size, at => at)
     .filter(at => has_copy(leaves[at], page, by: :catchword) or are_copies(leaves[at], spare))
@@ -51,7 +51,7 @@ fn are_copies(leaf: Leaf, other: Leaf) -> Bool {
 // first, and the leaves that are `removed` with it don't count.
 pub fn is_told_apart(spare: Leaf, removed: [Leaf], reading: [Leaf]) -> Bool {
   if spare.number() is none { return false }
-  own = reading.find_where(leaf => leaf.name() == spare.name()) else return false
+  own = find_leaf_named(reading, spare.name()) else return false
   [spare.first_page(), spare.last_page()].any(page => {
     var alike = List<(Int, Bool)>()
     for at, leaf in reading {

@@ -1,6 +1,6 @@
 // What the folio numbers say about a reading order.
 import ./breaks { Break }
-import ./leaves { Leaf }
+import ./leaves { Leaf, find_leaf, locate_leaf }
 import ./scans
 
 // They're `silent` where there are none, and where they neither run on nor jump.
@@ -135,13 +135,13 @@ fn course_through(leaves: [Leaf], first: Size, last: Size) -> Course {
 }
 
 pub fn course_in(leaves: [Leaf], gap: Break) -> Course {
-  from = leaves.find_where(leaf => leaf.has_scan(gap.from)) else return :silent
+  from = find_leaf(leaves, gap.from) else return :silent
   match gap.kind {
     :between_leaves | :jump => course_after(leaves, from)
     :within_leaf => course_inside(leaves, from)
     :back_first if leaves[from].inner_link() == :differs => course_inside(leaves, from)
     :short_gathering => {
-      to = leaves.find_where(leaf => leaf.has_scan(gap.to)) else return :silent
+      to = find_leaf(leaves, gap.to) else return :silent
       course_through(leaves, from, to)
     }
     else => :silent
@@ -162,7 +162,7 @@ pub fn course_at(leaves: [Leaf], proposed: [Leaf], gap: Break) -> Course {
 
 // The nearest numbers around a gap, as in "between 6 and 8", or else nothing.
 pub fn folios_around(leaves: [Leaf], gap: Break) -> Text {
-  (from, to) = (position_of(leaves, gap.from), position_of(leaves, gap.to))
+  (from, to) = (locate_leaf(leaves, gap.from), locate_leaf(leaves, gap.to))
 
   // Whether the leaves that the gap names have their own numbers before it and after it.
   (is_from_before, is_to_after) = match gap.kind {
@@ -185,10 +185,6 @@ pub fn folios_around(leaves: [Leaf], gap: Break) -> Text {
 
 // For what's absent before a gap's first leaf, which has to be numbered.
 pub fn folios_before(leaves: [Leaf], gap: Break) -> Text {
-  folio = leaves[position_of(leaves, gap.from)].folio() else panic("that leaf is numbered")
+  folio = leaves[locate_leaf(leaves, gap.from)].folio() else panic("that leaf is numbered")
   "before {folio.typed}"
-}
-
-fn position_of(leaves: [Leaf], scan: Str) -> Size {
-  leaves.find_where(leaf => leaf.has_scan(scan)) else panic("a gap names scans of its own order")
 }

@@ -7,7 +7,7 @@ import ./breaks { Break, Kind }
 import ./covers { Cover, covers_at, no_covers_add_nothing, with_covers }
 import ./explanation { numbered }
 import ./gaps { Verdict, front_without_back, is_misspelling, page_named, starts_above_one }
-import ./leaves { Leaf, Page, has_page, scans_of }
+import ./leaves { Leaf, Page, find_leaf, has_page, locate_leaf, scans_of }
 import ./manuscript { Judgment, finding_of }
 import ./numbering { course_in, folios_around, folios_before }
 import ./review { Review }
@@ -262,12 +262,12 @@ fn skipped_gaps(review: Review) -> List<Skipped> {
     }
   }
 
-  found.sorted_by(it => position_of(review.book.reading, it.gap))
+  found.sorted_by(it => rank_in_order(review.book.reading, it.gap))
 }
 
 // A gap in a leaf comes before one that follows that leaf.
-fn position_of(leaves: [Leaf], gap: Break) -> (Int, Bool) {
-  at = leaves.find_where(leaf => leaf.has_scan(gap.from)) else 0
+fn rank_in_order(leaves: [Leaf], gap: Break) -> (Int, Bool) {
+  at = find_leaf(leaves, gap.from) else 0
   (at, gap.kind is :between_leaves | :jump | :past_the_end)
 }
 
@@ -320,7 +320,7 @@ fn rescan_of_back(leaves: [Leaf], front: Scan, note: Str) -> Rescan {
 
 // A new leaf goes after both scans of the leaf before it, even if that one has been turned over.
 fn place_in_list(paired: [Leaf], gap: Break, is_start: Bool) -> Text? {
-  at = paired.find_where(leaf => leaf.has_scan(gap.from)) else panic("every scan has a leaf")
+  at = locate_leaf(paired, gap.from)
   match (gap.kind, is_start) {
     (:within_leaf, _) => paired[at].name()
     (:no_front, _) | (:short_gathering, true) => paired.get(at - 1)?.last_page().scan.name

@@ -3,7 +3,7 @@
 import ./assessment { Assessment }
 import ./book { Book }
 import ./breaks { Break, break_at_seam, gap_before, gap_inside, jump_before }
-import ./leaves { Leaf }
+import ./leaves { Leaf, find_leaf }
 import ./nearest_copies { heir_of }
 import ./numbering { course_after }
 import ./scans { Sheets }
@@ -124,7 +124,7 @@ fn Clues.starts_of_new_leaves(self, at: Size) -> List<Int> {
   var starts = List<Int>()
   for gap in @former_gaps {
     if gap.kind is not :between_leaves | :jump or not leaves[at].has_scan(gap.to) { continue }
-    starts.push((leaves.find_where(it => it.has_scan(gap.from)) else continue) + 1)
+    starts.push((find_leaf(leaves, gap.from) else continue) + 1)
   }
 
   if leaves[at].is_turned {
@@ -247,7 +247,7 @@ fn Clues.was_judged_short(self, own: Stretch) -> Bool {
   leaves = @book.reading[..=own.start]
   starts = @former_gaps
     .filter(gap => gap.kind == :short_gathering)
-    .filter_map(gap => leaves.find_where(leaf => leaf.has_scan(gap.from)))
+    .filter_map(gap => find_leaf(leaves, gap.from))
 
   starts.first() == own.start
 }

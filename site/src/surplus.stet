@@ -3,7 +3,7 @@ import ./assessment { Assessment }
 import ./breaks { Break, links_around }
 import ./gaps { is_drawn }
 import ./gatherings { Gathering, held_scans_are_drawn }
-import ./leaves { Leaf }
+import ./leaves { Leaf, find_leaf }
 import ./proposals { Proposal }
 
 // One in which a catchword fails has a case already, unless that break is excused.
@@ -17,7 +17,7 @@ pub fn has_surplus(gathering: Gathering, assessed: Assessment) -> Bool {
 }
 
 fn is_at_failing_catchword(leaves: [Leaf], found: Break, excused: [Break] = []) -> Bool {
-  leaves.find_where(leaf => leaf.has_scan(found.from)) is some(at)
+  find_leaf(leaves, found.from) is some(at)
     and links_around(leaves, at, at + 1, excused).has(:differs)
 }
 

@@ -2,7 +2,7 @@
 import ./book { Step }
 import ./breaks { Break, Kind }
 import ./gaps { Reason, Verdict }
-import ./leaves { Leaf }
+import ./leaves { Leaf, find_leaf_named }
 import ./manuscript { Ruling }
 import ./queue { Case }
 import ./repair { Fault, Repair }
@@ -120,7 +120,7 @@ pub fn place_of(gap: Break) -> Text {
 
 // Names the scans of the leaves from `first` to `last`, as in "011–012".
 fn span(leaves: [Leaf], first: Str, last: Str) -> Text {
-  leaf = leaves.first_where(it => it.name() == last) else return first
+  leaf = leaves[find_leaf_named(leaves, last) else return first]
   end = leaf.second?.scan.name else last
   if end == first { first } else { "{first}–{end}" }
 }
