@@ -35,7 +35,7 @@ pub spec fn Assessment.is_complete(self) -> Bool {
 }
 
 fn is_gap(found: Break, leaves: [Leaf], judgments: [Judgment]) -> Bool {
-  if found.kind is not :between_leaves | :within_leaf | :past_the_end | :jump { return false }
+  if not found.kind.can_be_gap() { return false }
   if verdict_on(judgments, found) is some(verdict) { return verdict != :no_fault }
   not if found.kind == :jump {
     is_vouched_for(leaves, found)
@@ -46,7 +46,7 @@ fn is_gap(found: Break, leaves: [Leaf], judgments: [Judgment]) -> Bool {
 
 fn is_excused(found: Break, leaves: [Leaf], judgments: [Judgment]) -> Bool {
   if verdict_on(judgments, found) is some(verdict) { return verdict == :no_fault }
-  found.kind is :between_leaves | :within_leaf and is_misspelling(leaves, found)
+  found.kind.is_mismatch() and is_misspelling(leaves, found)
 }
 
 pub fn Assessment.is_judged(self, found: Break) -> Bool {

@@ -20,6 +20,29 @@ pub type Kind =
   | jump  // The folio numbers jump, though no catchword fails. Inside a leaf, that's `within_leaf`.
   | out_of_order  // A leaf's number belongs elsewhere. This is only ever part of a repair.
 
+// A break is about one leaf, the seam after a leaf, or a whole gathering.
+pub type Extent = leaf | seam | gathering
+
+pub table Kind.extent(self) -> Extent {
+  :between_leaves or :jump or :past_the_end   => :seam
+  :short_gathering or :long_gathering         => :gathering
+  :within_leaf or :no_front or :no_back       => :leaf
+  :back_first or :seen_twice or :out_of_order => :leaf
+}
+
+// Whether it's between two leaves, or else between two scans that may not be of one leaf.
+pub fn Kind.is_between_pages(self) -> Bool { self is :between_leaves | :jump | :within_leaf }
+
+// Whether whole leaves could be absent there.
+pub fn Kind.can_be_gap(self) -> Bool { @is_between_pages() or self == :past_the_end }
+
+// Whether the text breaks off after the break's first scan, and whether it resumes with its second.
+pub fn Kind.breaks_off(self) -> Bool { @can_be_gap() or self == :no_back }
+pub fn Kind.resumes(self) -> Bool { @is_between_pages() or self == :no_front }
+
+// Whether it's one scan's catchword that doesn't open the next.
+pub fn Kind.is_mismatch(self) -> Bool { self is :between_leaves | :within_leaf }
+
 // A break lies between two scans. They're the same scan if its other side is missing, or if it's
 // the last.
 pub data Break { kind: Kind, from: Text, to: Text }

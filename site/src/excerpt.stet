@@ -46,10 +46,7 @@ pub fn scans_near_gap(leaves: [Leaf], gap: Break) -> Set<Text> {
     names = leaf.pages().map(page => page.scan.name)
     if not names.has(gap.from) and not names.has(gap.to) { continue }
     for name in names { scans.add(name) }
-    if gap.kind is :between_leaves | :short_gathering | :long_gathering | :past_the_end | :jump {
-      continue
-    }
-
+    if gap.kind.extent() != :leaf { continue }
     if leaves.get(at - 1) is some(before) { scans.add(before.last_page().scan.name) }
     if leaves.get(at + 1) is some(after) { scans.add(after.first_page().scan.name) }
   }

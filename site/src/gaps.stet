@@ -156,7 +156,7 @@ pub fn diagnose(
 // The position of the leaf that a break is in or after, if its back is typed just like the next
 // leaf's. That happens if two leaves are turned at once, and the scanning goes back too little.
 pub fn leaf_with_next_back(leaves: [Leaf], gap: Break) -> Size? {
-  if gap.kind is not :between_leaves | :within_leaf { return none }
+  if not gap.kind.is_mismatch() { return none }
   at = try find_leaf(leaves, gap.from)
   (leaf, next) = (leaves[at], try leaves.get(at + 1))
   if leaf.second is none or next.second is none { return none }

@@ -16,9 +16,7 @@ pub fn highlights_of(review: Review) -> Highlights {
   for finding in review.in_force.filter_map(judgment => finding_of(judgment)) {
     highlight = Highlight { tone: tone_of_verdict(finding.verdict), case: none }
     highlights.on_gaps[finding.gap] = highlight
-    is_in_leaf = finding.gap.kind is not :between_leaves | :short_gathering | :long_gathering
-      | :past_the_end | :jump
-    if finding.verdict == :skipped and is_in_leaf {
+    if finding.verdict == :skipped and finding.gap.kind.extent() == :leaf {
       highlights.add([finding.gap.from, finding.gap.to], highlight)
     }
   }

@@ -268,7 +268,7 @@ fn skipped_gaps(review: Review) -> List<Skipped> {
 // A gap in a leaf comes before one that follows that leaf.
 fn rank_in_order(leaves: [Leaf], gap: Break) -> (Int, Bool) {
   at = find_leaf(leaves, gap.from) else 0
-  (at, gap.kind is :between_leaves | :jump | :past_the_end)
+  (at, gap.kind.extent() == :seam)
 }
 
 fn rescan_of(review: Review, gap: Break, note: Str) -> Rescan {
@@ -283,16 +283,8 @@ fn rescan_of(review: Review, gap: Break, note: Str) -> Rescan {
     kind: gap.kind.name,
     what: wanted(review, gap),
     place: place_of(gap),
-    starts_with: if gap.kind is :between_leaves | :jump | :within_leaf | :no_back | :past_the_end {
-      before.catchword
-    } else {
-      ""
-    },
-    leads_to: if gap.kind is :between_leaves | :jump | :within_leaf | :no_front {
-      after.opening
-    } else {
-      ""
-    },
+    starts_with: if gap.kind.breaks_off() { before.catchword } else { "" },
+    leads_to: if gap.kind.resumes() { after.opening } else { "" },
     note,
     folios: if is_start { folios_before(leaves, gap) } else { folios_around(leaves, gap) },
     insert_after: place_in_list(review.book.paired, gap, is_start),
