@@ -1,7 +1,7 @@
 // Sorts the breaks of a reading order by whether leaves may be absent at them.
 import ./book { Book }
-import ./breaks { Break, find_breaks }
-import ./gaps { Verdict, is_misspelling, is_vouched_for }
+import ./breaks { Break, find_breaks, is_misspelling }
+import ./gaps { Verdict, is_vouched_for }
 import ./jumps { Jump, own_breaks }
 import ./leaves { Leaf }
 import ./manuscript { Judgment, finding_of, verdict_on }

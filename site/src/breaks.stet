@@ -1,9 +1,9 @@
 // Finds the places where a reading order looks wrong.
 import json { Json }
-import ./leaves { Leaf, Page, pages_in }
+import ./leaves { Leaf, Page, page_named, pages_in }
 import ./likeness { are_copies_by_words, is_copy }
 import ./scans { Side, renamed }
-import ./words { Match, have_different_words }
+import ./words { Match, have_different_words, look_alike }
 
 part proofs/breaks
 
@@ -122,6 +122,11 @@ pub fn break_in_leaf(leaves: [Leaf], at: Size) -> Break? {
   leaf = leaves[at]
   kind = flaw_of(leaf) else if is_seen_twice(leaves, at) { Kind.seen_twice } else { return none }
   Break { kind, from: leaf.first_page().scan.name, to: leaf.last_page().scan.name }
+}
+
+pub fn is_misspelling(leaves: [Leaf], gap: Break) -> Bool {
+  gap.kind != :past_the_end
+    and look_alike(page_named(leaves, gap.from).catchword, page_named(leaves, gap.to).opening)
 }
 
 // What's wrong with a leaf, whatever its neighbors are.

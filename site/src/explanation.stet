@@ -1,10 +1,11 @@
 // Says why the page proposes what it does.
 import ./breaks { Break, break_in_leaf }
 import ./focus { twins }
-import ./gaps { Reason, leaf_with_next_back, page_named }
+import ./gaps { Reason }
 import ./gatherings { Gathering, gathering_of }
 import ./keep_instead { keeping_other_copies }
-import ./leaves { Leaf, locate_leaf }
+import ./leaves { Leaf, locate_leaf, page_named }
+import ./missing_backs { leaf_with_next_back }
 import ./numbering { folios_around, folios_before }
 import ./proposals { Proposal }
 import ./queue { Case }

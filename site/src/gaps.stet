@@ -1,11 +1,10 @@
 // Tells scanning slips from old losses, for the breaks that no rearranging would mend.
 import json { Json }
-import ./breaks { Break, Kind }
+import ./breaks { Break, Kind, is_misspelling }
 import ./gatherings { Gathering, Slot, drawn_in, drawn_scans_have_slots, gathering_of }
-import ./leaves { Leaf, Page, find_leaf, find_leaf_named, has_page }
-import ./likeness { is_copy }
+import ./leaves { Leaf, find_leaf, find_leaf_named }
+import ./missing_backs { front_without_back, leaf_with_next_back }
 import ./numbering { Course }
-import ./words { look_alike }
 
 // A gap was `skipped` in scanning, was `lost` before the book was scanned, or is no gap at all.
 pub type Verdict = skipped | lost | no_fault
@@ -50,22 +49,6 @@ pub table Reason  | verdict: Verdict {
   text_runs_on    | :no_fault
   left_as_scanned | :no_fault
   extra_leaves    | :no_fault
-}
-
-pub fn page_named(leaves: [Leaf], name: Str) -> read Page {
-  claim result.scan.name == name and has_page(leaves, result)
-
-  for leaf in leaves {
-    if leaf.first.scan.name == name { return leaf.first }
-    if leaf.second is some(second) and second.scan.name == name { return second }
-  }
-
-  panic("no leaf has this scan")
-}
-
-pub fn is_misspelling(leaves: [Leaf], gap: Break) -> Bool {
-  gap.kind != :past_the_end
-    and look_alike(page_named(leaves, gap.from).catchword, page_named(leaves, gap.to).opening)
 }
 
 // Whether a jump between two leaves is at a link that could be checked. It's only put there if all
@@ -119,6 +102,7 @@ pub fn diagnose(
 
   proof drawn_scans_have_slots(gatherings, gap.from)
   proof drawn_scans_have_slots(gatherings, gap.to)
+  if front_without_back(leaves, gatherings, gap, course) is not none { return :back_skipped }
   match gap.kind {
     :back_first if course == :jump => :numbers_jump
     :back_first | :seen_twice | :out_of_order => :left_as_scanned
@@ -131,12 +115,10 @@ pub fn diagnose(
     :within_leaf => {
       if is_misspelling(leaves, gap) { return :spelling }
       if course == :jump { return :jump_in_leaf }
-      if leaf_with_next_back(leaves, gap) is not none { return :back_skipped }
-      if is_complete(gathering_of(gatherings, gap.from)) { :no_room } else { :opening_skipped }
+      if gathering_of(gatherings, gap.from).is_complete() { :no_room } else { :opening_skipped }
     }
     :between_leaves => {
       if is_misspelling(leaves, gap) { return :spelling }
-      if front_without_back(leaves, gatherings, gap, course) is not none { return :back_skipped }
       if course == :jump { :numbers_jump } else { heeding(course, weigh_sheets(gatherings, gap)) }
     }
     :jump => if is_vouched_for(leaves, gap) { :passed_over } else { :numbers_jump }
@@ -151,42 +133,6 @@ pub fn diagnose(
     }
     :past_the_end => weigh_sheets(gatherings, gap)
   }
-}
-
-// The position of the leaf that a break is in or after, if its back is typed just like the next
-// leaf's. That happens if two leaves are turned at once, and the scanning goes back too little.
-pub fn leaf_with_next_back(leaves: [Leaf], gap: Break) -> Size? {
-  if not gap.kind.is_mismatch() { return none }
-  at = try find_leaf(leaves, gap.from)
-  (leaf, next) = (leaves[at], try leaves.get(at + 1))
-  if leaf.second is none or next.second is none { return none }
-  if is_copy(leaf.last_page(), next.last_page(), by: :catchword) { at } else { none }
-}
-
-// The front whose own back is taken to have no scan, for a gap after such a leaf. Backs can also be
-// alike by chance, on either side of an absent leaf. So the likelier it is that one's absent, the
-// more words it takes.
-pub fn front_without_back(
-  leaves: [Leaf],
-  gatherings: [Gathering],
-  gap: Break,
-  course: Course,
-) -> read Page? {
-  if gap.kind != :between_leaves { return none }
-  at = try leaf_with_next_back(leaves, gap)
-  (leaf, back) = (leaves[at], leaves[at].last_page())
-  is_likely = not back.is_bare() and leaf.inner_link() != :agrees
-  has_several_words = is_copy(back, leaves[at + 1].last_page(), by: :several_words)
-  is_sure = is_likely and (has_several_words or leaf.inner_link() == :differs)
-  is_taken = match course {
-    :run_on => true
-    :jump => is_sure
-    :silent if is_in_full(gatherings, gap.from) and is_in_full(gatherings, gap.to) => true
-    :silent if gatherings.any(it => it.basis == :counted and it.slots.has(:missing(gap))) => is_sure
-    :silent => is_likely
-  }
-
-  if is_taken { leaf.first_page() } else { none }
 }
 
 // Whether the gap is the first gathering's shortfall, and the leaf that it starts from has a number
@@ -214,14 +160,6 @@ fn does_text_run_on(leaves: [Leaf], gap: Break) -> Bool {
   0 < next < leaves.size and leaves[next - 1].last_page().leads_to(leaves[next].first_page())
 }
 
-fn is_complete(gathering: Gathering) -> Bool {
-  gathering.basis == :counted and gathering.slots.all(slot => slot is :scanned(some(_), some(_)))
-}
-
-fn is_in_full(gatherings: [Gathering], scan: Str) -> Bool {
-  gatherings.first_where(it => it.holds(scan)) is some(gathering) and is_complete(gathering)
-}
-
 // A sheet falls out whole, but whoever turns the pages has no reason to skip just its two halves.
 fn weigh_sheets(gatherings: [Gathering], gap: Break) -> Reason {
   (before, after) = (gathering_of(gatherings, gap.from), gathering_of(gatherings, gap.to))
@@ -232,7 +170,7 @@ fn weigh_sheets(gatherings: [Gathering], gap: Break) -> Reason {
 
   if partners.is_empty() {
     if gap.kind == :past_the_end { return :text_goes_on }
-    if not is_complete(before) or not is_complete(after) { return :unclear }
+    if not before.is_complete() or not after.is_complete() { return :unclear }
     return if before.number == after.number { :no_room } else { :whole_gathering }
   }
 

@@ -42,6 +42,10 @@ pub fn Gathering.slots_missing_at(self, gap: Break) -> List<Int> {
   List.filled_by(@slots.size, at => at).filter(at => @slots[at] == :missing(gap))
 }
 
+pub fn Gathering.is_complete(self) -> Bool {
+  @basis == :counted and @slots.all(slot => slot is :scanned(some(_), some(_)))
+}
+
 pub fn Gathering.holds(self, scan: Str) -> Bool { @slots.any(slot => slot.holds(scan)) }
 
 pub fn Gathering.has_break(self, found: Break) -> Bool { @holds(found.from) and @holds(found.to) }

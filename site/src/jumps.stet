@@ -1,6 +1,5 @@
 // Finds where the folio numbers jump, and the breaks that stand for each jump.
-import ./breaks { Break, find_breaks, break_on, is_back_first, jump_before }
-import ./gaps { is_misspelling }
+import ./breaks { Break, break_on, find_breaks, is_back_first, is_misspelling, jump_before }
 import ./leaves { Leaf, names_in }
 import ./numbering { Span, is_jump, span_after }
 import ./words { Match }

@@ -126,6 +126,17 @@ pub fn find_leaf_named(leaves: [Leaf], name: Str) -> Size? {
   leaves.find_where(it => it.name() == name)
 }
 
+pub fn page_named(leaves: [Leaf], name: Str) -> read Page {
+  claim result.scan.name == name and has_page(leaves, result)
+
+  for leaf in leaves {
+    if leaf.first.scan.name == name { return leaf.first }
+    if leaf.second is some(second) and second.scan.name == name { return second }
+  }
+
+  panic("no leaf has this scan")
+}
+
 // The scans of some leaves, in the order in which they're read. The claims are written in its
 // terms.
 pub spec fn scans_of(leaves: [Leaf]) -> [Scan] { leaves.flat_map(leaf => sides_of(leaf)) }

@@ -4,7 +4,7 @@ import ./advice {
   agree_to_all, decline_first, order_of, queue_for, queue_of, reviewed, scans_in, typed_in,
 }
 import ./cataloger { agree, cases, open_list, order }
-import ./gaps { page_named }
+import ./leaves { page_named }
 import ./likely_books { Typist, expect_real_book, sound_book, write_folios }
 import ./notation { Habit, fronts_only, numbered, numbered_as_scanned, scanned, with_folios }
 import ./review { review }

@@ -6,9 +6,10 @@ import ./book { no_leaf_has_a_cover }
 import ./breaks { Break, Kind }
 import ./covers { Cover, covers_at, no_covers_add_nothing, with_covers }
 import ./explanation { numbered }
-import ./gaps { Verdict, front_without_back, is_misspelling, page_named, starts_above_one }
-import ./leaves { Leaf, Page, find_leaf, has_page, locate_leaf, scans_of }
+import ./gaps { Verdict, starts_above_one }
+import ./leaves { Leaf, Page, find_leaf, has_page, locate_leaf, page_named, scans_of }
 import ./manuscript { Judgment, finding_of }
+import ./missing_backs { front_without_back }
 import ./numbering { course_in, folios_around, folios_before }
 import ./review { Review }
 import ./scans { Scan, ScanList }
@@ -275,10 +276,22 @@ fn rescan_of(review: Review, gap: Break, note: Str) -> Rescan {
   claim asks_for(result, review, gap) and result.note == note
 
   leaves = review.book.reading
-  if front_to_rescan(review, gap) is some(front) { return rescan_of_back(leaves, front.scan, note) }
+  is_start = starts_above_one(leaves, review.gatherings, gap)
+  folios = if is_start { folios_before(leaves, gap) } else { folios_around(leaves, gap) }
+  if front_to_rescan(review, gap)?.scan is some(front) {
+    return Rescan {
+      kind: gap.kind.name,
+      what: "The back of {front.name}",
+      place: "after {front.name}",
+      starts_with: front.catchword,
+      leads_to: "",
+      note,
+      folios,
+      insert_after: front.name,
+    }
+  }
 
   (before, after) = (page_named(leaves, gap.from).scan, page_named(leaves, gap.to).scan)
-  is_start = starts_above_one(leaves, review.gatherings, gap)
   Rescan {
     kind: gap.kind.name,
     what: wanted(review, gap),
@@ -286,28 +299,17 @@ fn rescan_of(review: Review, gap: Break, note: Str) -> Rescan {
     starts_with: if gap.kind.breaks_off() { before.catchword } else { "" },
     leads_to: if gap.kind.resumes() { after.opening } else { "" },
     note,
-    folios: if is_start { folios_before(leaves, gap) } else { folios_around(leaves, gap) },
+    folios,
     insert_after: place_in_list(review.book.paired, gap, is_start),
   }
 }
 
+// A gap inside a leaf asks for the front's own back anyway. New scans go into the order as it
+// stands, so an entry goes by its numbers, and not by those of any order that's proposed.
 fn front_to_rescan(review: Review, gap: Break) -> read Page? {
+  if gap.kind != :between_leaves { return none }
   leaves = review.book.reading
-  if is_misspelling(leaves, gap) { return none }
   front_without_back(leaves, review.gatherings, gap, course_in(leaves, gap))
-}
-
-fn rescan_of_back(leaves: [Leaf], front: Scan, note: Str) -> Rescan {
-  Rescan {
-    kind: Kind.no_back.name,
-    what: "The back of {front.name}",
-    place: "after {front.name}",
-    starts_with: front.catchword,
-    leads_to: "",
-    note,
-    folios: folios_around(leaves, Break { kind: :no_back, from: front.name, to: front.name }),
-    insert_after: front.name,
-  }
 }
 
 // A new leaf goes after both scans of the leaf before it, even if that one has been turned over.

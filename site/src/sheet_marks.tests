@@ -3,8 +3,9 @@ import random
 import test_tabs { css }
 import ./advice { agree_to_all, queue_for, reviewed, rule, typed_in }
 import ./cataloger { add_scan, agree, cases, open_list, rescans }
-import ./gaps { Finding, page_named }
+import ./gaps { Finding }
 import ./gatherings { Basis }
+import ./leaves { page_named }
 import ./manuscript { Manuscript, Ruling }
 import ./notation { Habit, UpToThree, fronts_only, numbered, scanned, wordy }
 import ./review { review }
