@@ -1,7 +1,7 @@
 // Collects the breaks that call for a judgment. Failing catchwords show some, and the counts of
 // leaves and the folio numbers show others.
 import ./assessment { Assessment }
-import ./breaks { Break, find_breaks }
+import ./breaks { Break, find_breaks, touches }
 import ./counts { Count }
 import ./gaps { is_drawn, is_in }
 import ./gatherings { Gathering }
@@ -24,7 +24,7 @@ part proofs/agenda
 pub data Agenda { standing: List<Break>, open: List<Break> }
 
 pub fn make_agenda(assessed: Assessment, counts: [Count], preview: Preview) -> Agenda {
-  proved require assessed.is_complete() and preview.is_of(assessed.book)
+  proved require assessed.is_exhaustive() and preview.is_of(assessed.book)
   proved require every it in preview.proposals { answers_for_spares(assessed.book.reading, it) }
 
   spec order = assessed.book.reading
@@ -58,11 +58,24 @@ pub fn make_agenda(assessed: Assessment, counts: [Count], preview: Preview) -> A
     find_surpluses(preview.gatherings, assessed, preview.proposals, by_words)
   (jumps, due_jumps) = breaks_at_jumps(assessed, preview)
   due = preview.shortfalls + due_surpluses + due_jumps
-  open = by_words + due.filter(found => not assessed.is_judged(found))
 
   // The preview draws the same scans as the book has, but for those that a proposal sets aside.
   proof drawn_unless_proposed(assessed.book, preview.proposals, preview.gatherings)
   proof drawn_breaks_are_in_the_book(assessed.book, preview.proposals, preview.gatherings)
+
+  prove every found in by_words {
+    touches(found, order, found.from) and touches(found, order, found.to)
+  }
+
+  prove every found in due { is_drawn(preview.gatherings, found) and is_in(order, found) }
+  open = by_words + due.filter(found => not assessed.is_judged(found))
+  prove if open.is_empty() {
+    due.all(found => verdict_on(assessed.judgments, found) is not none)
+  }
+
+  prove if open.is_empty() and preview.proposals.is_empty() {
+    every found in jumps { verdict_on(assessed.judgments, found) is not none }
+  }
 
   // With nothing left to do, each jump's break has a verdict, whether it's a catchword's or its
   // own.
@@ -121,12 +134,9 @@ fn breaks_at_jumps(assessed: Assessment, preview: Preview) -> (List<Break>, List
   claim if preview.proposals.is_empty() { result.0.all(found => result.1.has(found)) }
 
   jumps = find_jumps(assessed.book.reading)
-
-  // Either order's jumps are between scans of that order.
   proof own_breaks_are_in_the_book(assessed.book.reading, jumps)
-  proof own_breaks_are_in_the_book(preview.proposed.reading, preview.jumps)
   all = own_breaks(jumps)
-  due = own_breaks(preview.jumps).filter(found => all.has(found))
+  due = preview.at_jumps.filter(found => all.has(found))
   (all, due)
 }
 

@@ -18,7 +18,9 @@ pub data Assessment {
 
 // The breaks that only some `jumps` show can be gaps too, though they aren't among its `breaks`.
 pub fn assess(book: Book, judgments: [Judgment], jumps: [Jump] = []) -> Assessment {
-  claim result.book == book and result.judgments == judgments and result.is_complete()
+  claim identical(result.book, book) and identical(result.judgments, judgments)
+  claim result.is_exhaustive()
+  claim every gap in result.gaps { gap.kind != :short_gathering }
 
   leaves = book.reading
   breaks = find_breaks(leaves)
@@ -28,10 +30,12 @@ pub fn assess(book: Book, judgments: [Judgment], jumps: [Jump] = []) -> Assessme
 }
 
 // It has every break, and excuses each that was judged to have nothing missing.
-pub spec fn Assessment.is_complete(self) -> Bool {
-  @breaks == find_breaks(@book.reading) and every found in @breaks {
-    if verdict_on(@judgments, found) == Verdict.no_fault { @excused.has(found) }
-  }
+pub spec fn Assessment.is_exhaustive(self) -> Bool {
+  find_breaks(@book.reading) returns _
+    and @breaks == find_breaks(@book.reading)
+    and every found in @breaks {
+      if verdict_on(@judgments, found) == Verdict.no_fault { @excused.has(found) }
+    }
 }
 
 fn is_gap(found: Break, leaves: [Leaf], judgments: [Judgment]) -> Bool {

@@ -5,8 +5,8 @@ import ./assessment { Assessment, assess }
 import ./book { Book, no_scan_is_added, stays_or_is_set_aside }
 import ./breaks { Break, touches }
 import ./gaps { is_drawn, is_in }
-import ./gatherings { Gathering, drawn_in }
-import ./jumps { Jump, find_jumps }
+import ./gatherings { Gathering, drawn_in, has_shortfall }
+import ./jumps { Jump, find_jumps, own_breaks, own_breaks_are_in_the_book }
 import ./layout { breaks_at_marks, gather }
 import ./leaves { Leaf, names_are_scans, names_in, scans_are_named }
 import ./proposals { Proposal, answers_for_spares, is_sound }
@@ -15,34 +15,50 @@ import ./repairing { repaired }
 
 part proofs/preview
 
-// `jumps` are those that the repairs would leave, and `shortfalls` are the breaks that only the
-// gatherings' counts show.
+// `shortfalls` are the breaks that only the gatherings' counts show, and `at_jumps` are those that
+// only the folio numbers would still show.
 pub data Preview {
   proposals: List<Proposal>,
   proposed: Book,
-  jumps: List<Jump>,
   gatherings: List<Gathering>,
   shortfalls: List<Break>,
+  at_jumps: List<Break>,
 }
 
 pub fn preview_of(assessed: Assessment, take proposals: List<Proposal>) -> Preview {
+  proved require every proposal in proposals { is_sound(assessed.book, proposal) }
   claim result.proposals == proposals and result.is_of(assessed.book)
+
+  // A scan only lacks a slot if a repair is proposed, and its leaf could be spared.
+  claim every leaf in assessed.book.reading {
+    every name: Text {
+      if leaf.has_scan(name) and not drawn_in(result.gatherings).has(name) {
+        is_spare(assessed.book, leaf) and not proposals.is_empty()
+      }
+    }
+  }
 
   proposed = as_proposed(assessed.book, proposals)
   jumps = find_jumps(proposed.reading)
   (gatherings, shortfalls) = draw(assess(proposed, assessed.judgments, jumps), jumps)
-  Preview { proposals, proposed, jumps, gatherings, shortfalls }
+
+  // A jump's break is between two scans of that order, so both are drawn. And a sound proposal only
+  // sets aside what can be spared.
+  proof own_breaks_are_in_the_book(proposed.reading, jumps)
+  proof proposed_aside_is_spare(assessed.book, proposals)
+  Preview { proposals, proposed, gatherings, shortfalls, at_jumps: own_breaks(jumps) }
 }
 
 // It draws this book's scans, apart from some that the proposals set aside.
 pub spec fn Preview.is_of(self, book: Book) -> Bool {
   shows_as_proposed(drawn_in(@gatherings), book, @proposals)
-    and drawn_in(@gatherings) == names_in(@proposed.reading)
-    and (not @proposals.is_empty() or @proposed == book)
-    and @jumps == find_jumps(@proposed.reading)
-    and every found in @shortfalls {
+    and (not @proposals.is_empty() or @at_jumps == own_breaks(find_jumps(book.reading)))
+    and (every found in @shortfalls {
       found.kind is :short_gathering | :within_leaf and is_drawn(@gatherings, found)
-    }
+    })
+    and (every found in @at_jumps {
+      found.kind is :jump | :within_leaf and is_drawn(@gatherings, found)
+    })
 }
 
 pub spec fn shows_as_proposed(names: [Text], book: Book, proposals: [Proposal]) -> Bool {
@@ -62,6 +78,8 @@ pub spec fn is_proposed_aside(proposals: [Proposal], leaf: Leaf) -> Bool {
 
 // The leaf could be set aside without any words being lost.
 pub spec fn is_spare(book: Book, leaf: Leaf) -> Bool {
+  opaque
+
   any repair: Repair {
     repair.steps.has(:set_aside(leaf.name())) and repaired(book, repair) is not none
   }
@@ -87,6 +105,7 @@ fn as_proposed(book: Book, proposals: [Proposal]) -> Book {
 
 // Returns the gatherings, and the breaks that only their counts show.
 fn draw(assessed: Assessment, jumps: [Jump]) -> (List<Gathering>, List<Break>) {
+  proved require every gap in assessed.gaps { gap.kind != :short_gathering }
   claim every found in result.1 { found.kind is :short_gathering | :within_leaf }
   claim every found in result.1 { is_drawn(result.0, found) }
   claim drawn_in(result.0) == names_in(assessed.book.reading)
@@ -104,9 +123,7 @@ fn draw(assessed: Assessment, jumps: [Jump]) -> (List<Gathering>, List<Break>) {
     draw_jumps(edit gatherings, leaves, open_jumps, assessed.gaps)
   }
 
-  shortfalls = at_marks + shortfalls_of(gatherings)
-
-  // The breaks at marks are on the book's leaves, so their scans are drawn.
+  // The breaks at marks are on the book's leaves, and the others are between scans that are drawn.
   prove every at in 0..leaves.size {
     every name: Text {
       if leaves[at].has_scan(name) { names_in(leaves).has(name) }
@@ -115,6 +132,12 @@ fn draw(assessed: Assessment, jumps: [Jump]) -> (List<Gathering>, List<Break>) {
     scans_are_named(leaves, at)
   }
 
+  prove every found in at_marks { is_drawn(gatherings, found) }
+  prove every gap: Break {
+    if has_shortfall(gatherings, gap) { is_drawn(gatherings, gap) }
+  }
+
+  shortfalls = at_marks + shortfalls_of(gatherings)
   (gatherings, shortfalls)
 }
 
@@ -161,12 +184,5 @@ pub proof fn drawn_breaks_are_in_the_book(
   } by {
     names_are_scans(book.reading, found.from)
     names_are_scans(book.reading, found.to)
-  }
-}
-
-pub proof fn proposed_aside_is_spare(book: Book, proposals: [Proposal]) {
-  require every proposal in proposals { is_sound(book, proposal) }
-  claim every leaf in book.reading {
-    if is_proposed_aside(proposals, leaf) { is_spare(book, leaf) }
   }
 }

@@ -28,6 +28,7 @@ pub fn Case.advised(self) -> Ruling {
 }
 
 pub fn make_queue(book: Book, preview: Preview, open: [Break]) -> List<Case> {
+  proved require every proposal in preview.proposals { not proposal.breaks.is_empty() }
   proved require every found in open { is_in(book.reading, found) }
   proved require every found in open {
     is_drawn(preview.gatherings, found) or preview.proposals.any(it => it.breaks.has(found))
@@ -52,7 +53,7 @@ pub fn make_queue(book: Book, preview: Preview, open: [Break]) -> List<Case> {
     }
   }
 
-  claim if result.is_empty() { open.is_empty() }
+  claim if result.is_empty() { open.is_empty() and preview.proposals.is_empty() }
 
   // No verdict is proposed for a break that a repair would mend.
   claim every case in result {
@@ -63,9 +64,7 @@ pub fn make_queue(book: Book, preview: Preview, open: [Break]) -> List<Case> {
     if case.advice is :repair(proposal) { preview.proposals.has(proposal) }
   }
 
-  claim every proposal in preview.proposals {
-    proposal.breaks.is_empty() or result.any(case => case.advice is :repair(_))
-  }
+  claim preview.proposals.is_empty() or result.any(case => case.advice is :repair(_))
 
   var queue = List<Case>()
   for found in open {

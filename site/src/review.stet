@@ -1,21 +1,21 @@
 // Works out all that the page shows from a manuscript's scans and judgments, in stages.
 import ./agenda { are_jumps_judged, are_surpluses_judged, make_agenda }
 import ./assessment { assess }
-import ./book { Book, no_leaf_has_a_cover }
+import ./book { Book, names_own_scans, no_leaf_has_a_cover }
 import ./breaks { different_words_make_a_break }
 import ./counts { count_leaves }
 import ./covers { Cover, place_covers }
 import ./gatherings { Gathering }
 import ./leaves { scans_of }
 import ./manuscript { Judgment, Manuscript }
-import ./preview { preview_of, proposed_aside_is_spare }
+import ./preview { preview_of }
 import ./promises {
   each_gap_is_drawn, each_scan_is_drawn, is_ending_judged, no_break_is_passed_over,
   no_catchword_is_passed_over, no_loss_at_a_jump, no_loss_before_a_number_above_one,
   no_more_is_drawn, repairs_are_sound, repeats_lose_no_words, verdicts_lapse,
   verdicts_on_jumps_lapse, verdicts_stand,
 }
-import ./proposals { propose }
+import ./proposals { is_sound, propose }
 import ./queue { Case, make_queue }
 import ./replay { are_at, has_words_of_repeats, replay }
 
@@ -75,9 +75,8 @@ pub fn review(manuscript: Manuscript) -> Review {
   (in_force, positions) = replayed.in_force(agenda.standing, manuscript.judgments)
   covers = place_covers(manuscript.scans.all, replayed.book.reading)
 
-  // Two claims speak of pages and of spare leaves, where the stages speak of breaks and proposals.
+  // The stages speak of breaks, and the claim about catchwords speaks of pages.
   proof different_words_make_a_break(replayed.book.reading, assessed.breaks)
-  proof proposed_aside_is_spare(replayed.book, preview.proposals)
   Review {
     book: take replayed.book,
     covers,
@@ -103,4 +102,10 @@ pub proof fn no_case_names_a_cover(
   }
 
   no_leaf_has_a_cover(manuscript.scans, checked.book, name)
+
+  // A repair that can be carried out only names the book's own scans.
+  if case.advice is :repair(proposal) {
+    prove is_sound(checked.book, proposal)
+    prove proposal.repair.steps.all(step => names_own_scans(checked.book, step))
+  }
 }

@@ -122,25 +122,24 @@ fn tried(book: Book, candidate: Candidate, ground: Ground) -> Proposal? {
   // chance. So such a repair only has to leave no more flaws.
   may_tie = ground is :gap(_) | :numbers
   if not is_progress(book.reading, next.reading, may_tie) { return none }
-  breaks = breaks_answered(book.reading, candidate)
+
+  // Copies that no catchword shows have no break yet, so the first is given one.
+  var breaks = candidate.breaks(book.reading)
+  if breaks.is_empty() and candidate.repair.fault == :repeated {
+    breaks.push(break_on(book.reading[candidate.reworked[0]], :seen_twice))
+  }
+
+  breaks.append(breaks_by_number(book.reading, candidate))
   Proposal { repair: candidate.repair, breaks, seams: candidate.seams, ground }
 }
 
-// The breaks that a repair's case stands for. No catchword need fail at a repeat or at a leaf whose
-// number is out of order, so those are given breaks of their own.
-fn breaks_answered(leaves: [Leaf], candidate: Candidate) -> List<Break> {
-  claim every found in candidate.breaks(leaves) { result.has(found) }
-
-  var breaks = candidate.breaks(leaves)
+// The breaks of the leaves whose numbers call for a repair, where no catchword need fail.
+fn breaks_by_number(leaves: [Leaf], candidate: Candidate) -> List<Break> {
   if candidate.repair.fault != :repeated {
-    return breaks + candidate.numbered.map(at => break_on(leaves[at], :out_of_order))
-  }
-
-  if breaks.is_empty() {
-    breaks.push(break_on(leaves[candidate.reworked[0]], :seen_twice))
+    return candidate.numbered.map(at => break_on(leaves[at], :out_of_order))
   }
 
   // The copy that's kept may be the one whose words were seen to come twice.
   on_kept = candidate.numbered.filter_map(at => break_in_leaf(leaves, at))
-  breaks + on_kept.filter(found => found.kind == :seen_twice)
+  on_kept.filter(found => found.kind == :seen_twice)
 }

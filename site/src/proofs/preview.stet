@@ -31,3 +31,10 @@ proof fn only_spares_go(book: Book, proposed: Book, proposals: [Proposal]) {
     stays_or_is_set_aside(book, proposed, leaf)
   }
 }
+
+proof fn proposed_aside_is_spare(book: Book, proposals: [Proposal]) {
+  require every proposal in proposals { is_sound(book, proposal) }
+  claim every leaf in book.reading {
+    if is_proposed_aside(proposals, leaf) { is_spare(book, leaf) }
+  }
+}
