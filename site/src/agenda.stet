@@ -59,26 +59,18 @@ pub fn make_agenda(assessed: Assessment, counts: [Count], preview: Preview) -> A
   (jumps, due_jumps) = breaks_at_jumps(assessed, preview)
   due = preview.shortfalls + due_surpluses + due_jumps
 
-  // The preview draws the same scans as the book has, but for those that a proposal sets aside.
+  // The book's own breaks are drawn, unless a proposal sets their scans aside.
   proof drawn_unless_proposed(assessed.book, preview.proposals, preview.gatherings)
-  proof drawn_breaks_are_in_the_book(assessed.book, preview.proposals, preview.gatherings)
-
   prove every found in by_words {
     touches(found, order, found.from) and touches(found, order, found.to)
   }
 
+  // The others were found in the drawing, which has no scans but the book's.
+  proof drawn_breaks_are_in_the_book(assessed.book, preview.proposals, preview.gatherings)
   prove every found in due { is_drawn(preview.gatherings, found) and is_in(order, found) }
   open = by_words + due.filter(found => not assessed.is_judged(found))
-  prove if open.is_empty() {
-    due.all(found => verdict_on(assessed.judgments, found) is not none)
-  }
 
-  prove if open.is_empty() and preview.proposals.is_empty() {
-    every found in jumps { verdict_on(assessed.judgments, found) is not none }
-  }
-
-  // With nothing left to do, each jump's break has a verdict, whether it's a catchword's or its
-  // own.
+  // With nothing left to do, each jump's break has a verdict, be it a catchword's or its own.
   prove if open.is_empty() and preview.proposals.is_empty() {
     are_jumps_judged(order, assessed.judgments)
   } by {
@@ -134,6 +126,8 @@ fn breaks_at_jumps(assessed: Assessment, preview: Preview) -> (List<Break>, List
   claim if preview.proposals.is_empty() { result.0.all(found => result.1.has(found)) }
 
   jumps = find_jumps(assessed.book.reading)
+
+  // A jump's own break lies inside that jump.
   proof own_breaks_are_in_the_book(assessed.book.reading, jumps)
   all = own_breaks(jumps)
   due = preview.at_jumps.filter(found => all.has(found))

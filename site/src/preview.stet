@@ -132,11 +132,6 @@ fn draw(assessed: Assessment, jumps: [Jump]) -> (List<Gathering>, List<Break>) {
     scans_are_named(leaves, at)
   }
 
-  prove every found in at_marks { is_drawn(gatherings, found) }
-  prove every gap: Break {
-    if has_shortfall(gatherings, gap) { is_drawn(gatherings, gap) }
-  }
-
   shortfalls = at_marks + shortfalls_of(gatherings)
   (gatherings, shortfalls)
 }
