@@ -3,38 +3,44 @@
 import ./leaves { Leaf, Page }
 import ./words { compare }
 
-// From the weakest to the strongest, so a copy by `one_word` is a copy by `catchword` too. From
-// `number` on, the two have the same catchword, and their folio numbers don't tell them apart.
+// From the strictest to the loosest, so a copy by `one_word` is a copy by `catchword` too. In each,
+// the two have the same catchword, and their folio numbers don't tell them apart.
 pub type Likeness =
-  | unlike
-  | numbered_apart  // They're typed alike, but have different numbers, so they're no copies.
-  | number  // Both are blank, with one number. One may stand in for the other, but that's all.
-  | catchword  // Both are bare. That's enough beside a front that's a copy, but not by itself.
-  | one_word  // They open alike. That's enough at a break, or where the count has leaves too many.
   | several_words  // Both have several opening words, which is enough with nothing else to go by.
+  | one_word  // They open alike. That's enough at a break, or where the count has leaves too many.
+  | catchword  // Both may be bare. That's enough beside a front that's a copy, but not by itself.
+  | number  // Both may be blank, with one number. That only lets one stand in for the other.
 
-// Whether the two pages are at least as alike as that.
-pub fn is_copy(page: Page, other: Page, by: Likeness) -> Bool {
-  Int(likeness(page, other)) >= Int(by)
-}
-
-pub fn likeness(page: Page, other: Page) -> Likeness {
-  if page.catchword != other.catchword { return :unlike }
-  openings = compare(page.opening, other.opening)
-  if openings == :differs { return :unlike }
-  if page.is_blank() and other.is_blank() {
-    return if page.number is not none and page.number == other.number { :number } else { :unlike }
+// Whether two pages are that alike. It's inline because searches ask it of every pair of leaves.
+pub inline fn is_copy(page: Page, other: Page, by: Likeness) -> Bool {
+  is_alike = match by {
+    :several_words => have_same_words(page, other)
+      and page.opening.has_several_words()
+      and other.opening.has_several_words()
+    :one_word => have_same_words(page, other)
+    :catchword => are_typed_alike(page, other)
+    :number => are_typed_alike(page, other) or are_blank_with_one_number(page, other)
   }
 
-  if page.opening.is_blank() != other.opening.is_blank() { return :unlike }
-  if page.is_numbered_apart_from(other) { return :numbered_apart }
-  if openings == :unchecked { return :catchword }
-  has_several = page.opening.has_several_words() and other.opening.has_several_words()
-  if has_several { :several_words } else { :one_word }
+  is_alike and not page.is_numbered_apart_from(other)
+}
+
+fn have_same_words(page: Page, other: Page) -> Bool {
+  compare(page.opening, other.opening) == :agrees and page.catchword == other.catchword
+}
+
+// This alone doesn't make a copy, since their numbers may differ.
+pub fn are_typed_alike(page: Page, other: Page) -> Bool {
+  page.catchword == other.catchword
+    and (compare(page.opening, other.opening) == :agrees or (page.is_bare() and other.is_bare()))
+}
+
+fn are_blank_with_one_number(page: Page, other: Page) -> Bool {
+  page.is_blank() and other.is_blank() and page.number is not none and page.number == other.number
 }
 
 // The same, for either side of a leaf.
-pub fn has_copy(leaf: Leaf, page: Page, by: Likeness) -> Bool {
+pub inline fn has_copy(leaf: Leaf, page: Page, by: Likeness) -> Bool {
   is_copy(leaf.first, page, by) or (leaf.second is some(second) and is_copy(second, page, by))
 }
 

@@ -1,10 +1,13 @@
 import ./advice { book_of, scans_in }
 
-// Each page is written as its cells from Opening words on.
-fn likeness_of(cells: Str, other: Str) -> Likeness {
+// The strictest likeness of two pages, each written as its cells from Opening words on.
+fn likeness_of(cells: Str, other: Str) -> Likeness? {
   scans = scans_in("1|a|{cells}\n2|a|{other}").all
-  expect likeness(Page(scans[0]), Page(scans[1])) == likeness(Page(scans[1]), Page(scans[0]))
-  likeness(Page(scans[0]), Page(scans[1]))
+  (one, two) = (Page(scans[0]), Page(scans[1]))
+  held = Likeness.all.filter(by => is_copy(one, two, by))
+  expect held == Likeness.all.filter(by => is_copy(two, one, by))
+  expect held == Likeness.all.last_items(held.size)
+  held.first()
 }
 
 test likeness_of {
@@ -13,11 +16,11 @@ test likeness_of {
   "said|||2", "said|"                  => :one_word
   "|then", "|then"                     => :catchword
   "|||2", "|||2"                       => :number
-  "said he|then||2", "said he|then||3" => :numbered_apart
-  "said he|then", "said she|then"      => :unlike
-  "said he|then", "said he|"           => :unlike
-  "said|then", "|then"                 => :unlike
-  "|", "|"                             => :unlike
+  "said he|then||2", "said he|then||3" => none
+  "said he|then", "said she|then"      => none
+  "said he|then", "said he|"           => none
+  "said|then", "|then"                 => none
+  "|", "|"                             => none
 }
 
 test "leaves with blank backs are only copies by number, and those with no number only by words" {

@@ -9,7 +9,7 @@
 //   other numbers, which the first two pass over.
 import ./book { Book }
 import ./leaves { Leaf, Page, find_leaf_named }
-import ./likeness { are_copies_by_number, are_copies_by_words, has_copy, is_copy, likeness }
+import ./likeness { are_copies_by_number, are_copies_by_words, are_typed_alike, has_copy, is_copy }
 
 // The leaf that the one of the `spares` at this position is a copy of. One that has its number
 // comes first. In a run that came straight again, each leaf is just the run's length from its copy.
@@ -67,8 +67,6 @@ pub fn is_told_apart(spare: Leaf, removed: [Leaf], reading: [Leaf]) -> Bool {
 
 // Whatever its number is.
 fn side_typed_like(leaf: Leaf, page: Page) -> read Page? {
-  if is_typed_like(leaf.first, page) { return leaf.first }
-  if leaf.second is some(second) and is_typed_like(second, page) { second } else { none }
+  if are_typed_alike(leaf.first, page) { return leaf.first }
+  if leaf.second is some(second) and are_typed_alike(second, page) { second } else { none }
 }
-
-fn is_typed_like(page: Page, other: Page) -> Bool { likeness(page, other) is not :unlike | :number }

@@ -67,8 +67,7 @@ pub fn place_marks(assessed: Assessment) -> SheetMarks {
   for index in 1..all.size {
     own = all[index]
 
-    // Which leaves join a gathering depends on what's before them: the book's start, or a
-    // gathering.
+    // Leaves at the front of the book have no gathering before them whose count could place them.
     at_front = if index == 1 { clues.start_at_front(earlier, all[1..]) } else { none }
     start = at_front else clues.start_after(earlier, own) else own.start
     move_mark(edit marks, book.reading, own, start)
@@ -167,9 +166,9 @@ fn Clues.count_gaps_before(self, start: Int, end: Int) -> Int {
   count
 }
 
-// At the front of the book, a gathering starts with the `lead`ing leaves that were moved there, as
-// far as it has room. Those that were typed there may not be part of it, so it takes all or none.
-// It's the first of `all`.
+// The first of `all` has only the `lead` before it. It starts with the leaves that were moved
+// there, as far as it has room. Those that were typed there may not be part of it, so it takes all
+// or none.
 fn Clues.start_at_front(self, lead: Stretch, all: [Stretch]) -> Int? {
   own = all[0]
   if lead.is_marked and not could_be_start_of(lead, own) { return none }
@@ -186,7 +185,7 @@ fn Clues.start_at_front(self, lead: Stretch, all: [Stretch]) -> Int? {
   if lead.is_marked { none } else { moved_from }
 }
 
-// The room in the first of `all`, counting the places of the leaves that it hands on.
+// The room in the first of `all`, once it has handed on the leaves that aren't its own.
 fn Clues.room_for_new_leaves(self, all: [Stretch]) -> Int { all[0].room() + @handed_on(all) }
 
 // How many of the last leaves of the first of `all` will go to the next gathering. That takes those
