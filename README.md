@@ -1,162 +1,320 @@
 # Is a Leaf Missing
 
-A web page that checks the scans of a manuscript. Scribes wrote each page's first word at the foot
-of the page before. Where that *catchword* fails, or the folio numbers jump, the page proposes a
-skipped, repeated, reversed or misplaced leaf, or an old loss, and a cataloger judges it beside a
-diagram of the folded sheets. A reading order and a rescan list come out. There's no server, and the
+This web page checks the scans of a manuscript for leaves that were skipped, repeated, reversed or
+misplaced, and tells such slips from old losses. A cataloger types a few words from each scan and
+judges what the page proposes. A reading order and a rescan list come out. There's no server, and the
 work stays in the browser.
 
-It's written in Stet, whose pages are experimental. It has only been tried in Chromium.
+- A **leaf** is one piece of the book with a page on each side. Its front is side a, and its back is
+  side b.
+- A **catchword** is the next page's first word, which the scribe wrote at the foot of a page. It
+  *fails* if the next scan opens with another word, and then there's a *break*.
+- A **gathering** is a few sheets that are folded one inside another, so each sheet makes two leaves.
+  If both are absent, the sheet probably fell out long ago, which is an *old loss*. If just one is,
+  it was probably skipped.
+
+## Using it
+
+The page is written in Stet, whose pages are experimental. It has only been tried in Chromium.
 
     stet run --watch    # serves it at http://127.0.0.1:8080
     stet test           # runs the tests, some of them in Chromium
     stet prove          # proves the claims
     stet release        # writes the site to site/dist
 
-## Limits
+It opens on a made-up sample with eight cases. Press **Check your own list**, paste this in, and press
+**Check 8 scans**. It has a line for each scan, in the order of scanning, and is of a booklet of two
+sheets.
 
-- **One opening word isn't enough for a repeat in a full gathering.** That's one with its sheets typed,
-  just its number of leaves, and no failing catchword in it or at either end. There it takes a page on
-  which two or more opening words are the same, or leaves that come straight again with the same folio
-  numbers. So if one of its leaves was skipped and another was scanned twice, and each page is typed
-  with one word and no number, both slips can go unseen. A run of repeats that starts or ends at a
-  failing catchword may still take in such a gathering.
-- **Elsewhere one word is enough for neighboring leaves,** so two real ones that are typed as just
-  قال can be proposed as a repeat, unless they have different numbers.
-- **"Keep this copy instead" goes by nearness.** It replaces a leaf that's typed like the copy and has
-  its number, or else the nearest that's typed like it. A run that came straight again replaces the
-  run beside it. So a real leaf can still be replaced, if it's typed like the copy and is as near. The
-  case says beforehand which scans would be set aside.
-- **A failing catchword stands in for the count,** unless it's put down to spelling or judged "Nothing
-  missing". A gathering that has one inside it gets no case for leaves too many, and a last gathering
-  that has one in it or at either end gets none for being short.
-- **A missing back only shows by a failing catchword,** where the next back was scanned in its place
-  and again in its own. So it goes unseen at the last leaf, unless fronts have catchwords. If they
-  do, two fail, and there are two cases and two entries, which both go once the back is inserted.
+```
+Scan|Side|Opening words|Catchword|Sheets
+001|a|In the name|and|2
+002|b|and the king|said
+003|a|said the lion|then
+004|b|then the ox|when
+005|a|said the lion|then
+006|b|then the ox|when
+007|a|so the jackal|until
+008|b|until the end
+```
+
+Under **Breaks** there's one case, "Repeated leaf", because 005 and 006 have the words of 003 and 004.
+Press **Set the repeat aside**. That brings up a second case, "Skipped leaf", because the catchword
+"when" on 004 doesn't open 007, and the gathering has only three of its four leaves. Press **Skipped:
+rescan**.
+
+The **Reading order** is now 001, 002, 003, 004, 007 and 008, with 005 and 006 set aside. The **Rescan
+list** has one entry.
+
+| Scan again | Where | It should start with | It should lead to |
+|-|-|-|-|
+| Both sides of leaf 3 of gathering 1 | between 004 and 007 | when | so the jackal |
+
+Both results download as CSV. When the new scans arrive, insert them from their entry, and it goes.
+
+You can also give another verdict than the one that's proposed, add a note to a judgment, and reopen
+any judgment. One repair can bring the next case to light, so judge the repairs before the gaps. Under
+**Reading order**, a leaf can be turned, moved or set aside by hand. A list can be opened from a UTF-8
+file too, or typed into a form one scan at a time. The page keeps one manuscript, so save your work to
+a file before starting another. Press `?` to see the keys.
+
+## What's proved, and what's only tested
+
+These are proved for every list and every series of judgments, apart from the parts that are said to
+be only tested. They go by what was typed, and by how the scans were paired into leaves. So they don't
+promise that the order is the real book's, or that every missing leaf is found. [Limits](#limits) says
+where it goes wrong.
+
+### The reading order
+
+- **Every scan appears once,** in the reading order or among the set-aside scans, and no other scan
+  does. That includes covers and charts, which take the places that are given
+  [below](#covers-and-color-charts). That their Page is blank is only tested.
+- **The two scans that are paired as a leaf always stay together,** with no chart between them, and a
+  side a is always paired with a side b that comes next. Whether a side b and then a side a are one
+  leaf is a guess from their words, which is only tested. A wrong pairing can part a real leaf's sides.
+- **Each line has its scan's words and folio just as they are in the list of scans.** Reading that
+  list from text, so that each line becomes a scan or is reported, is only tested.
+- **No page is rearranged before the first judgment.**
+
+### Comparing words
+
+- **Vowel marks never matter.** That the page knows all of Unicode's is only tested.
+- **A catchword fails exactly when one of its words differs from the opening's,** as far as the
+  shorter goes. Words in plain Arabic letters or a to z are compared as they were typed, given that
+  Unicode's normalizing leaves them alone. That it does is only tested, and so are other letters,
+  punctuation and case.
+
+### What comes into the queue
+
+A break counts as judged once it has a verdict, even if its words or numbers are corrected later.
+
+- **Every failing catchword has a case until it's mended or judged.** Beside a side with no scan, the
+  case is about that side.
+- **The queue is never empty while the last page has a catchword,** unless that has been judged.
+- **Nor while a gathering is drawn with more leaves than its sheets can hold,** unless its count has a
+  verdict, or a break in it has one other than "Nothing missing". That the right gathering is drawn
+  so is only tested.
+- **Nor while the folio numbers jump,** unless there's a verdict on those two leaves or between them.
+  Which link the jump is put at, and that its gathering gets no second case, are only tested.
+- **No gap, repair or place to insert names a cover or a chart.** That no explanation mentions one,
+  and that adding some changes no case or entry, is only tested.
+
+### What's proposed
+
+- **An old loss is only proposed where the sheets are counted or the numbers run on,** and is never
+  proposed or recorded for a break inside a leaf, a missing side or leaves too many. Which gatherings
+  are counted, and whether the numbers run on at that gap, is only tested.
+- **It's never proposed where the numbers jump,** at a gap, in a short gathering or at its end.
+- **Nor in the case for a short first gathering that starts from a leaf numbered above 1.** That
+  there's such a case, that this leaf is the gathering's first, and that a rescan is proposed instead,
+  are only tested.
+- **A back that's there twice doesn't hide a missing one.** Where a catchword fails in or after a leaf
+  whose back has the next back's words, neither a full count nor numbers that run on lead to "Nothing
+  missing" or an old loss. Spelling, or a sheet that the count lacks, still can. Finding such a leaf,
+  asking for its back and naming the two scans are only tested.
+- **Agreeing to a repeat never sets aside the only scan that has those words,** whichever copy is kept
+  and whatever is changed later, unless you set the other aside by hand. That's checked on every
+  change, and the check is proved. The scan that stays has the same catchword, and the same opening
+  words as far as the shorter goes. If either has a folio typed on it, their numbers don't differ, and
+  scans with no words have the same number. It isn't proved that they show the same page. That "Keep
+  this copy instead" sets aside just the scans that its case names is only tested.
+- **A proposed repair can be carried out, and never leaves more flaws.** A flaw is a failing catchword,
+  even on the last page, or a leaf that lacks a side or is back first. Each repair is tried before
+  it's proposed, and that check is proved. It leaves fewer flaws, unless it sets a repeat aside, turns
+  a leaf that was back first, fills a gap, is called for by the numbers, or trades a flaw inside the
+  book for one on the last page. A link that can't be checked isn't a flaw, nor are words that come
+  twice, so a wrong repair can still hide a gap. "Keep this copy instead" can be carried out too, but
+  its flaws aren't counted.
+- **Each page of the reading order has one slot in the diagrams,** and no other scan has one. They
+  show the book as proposed, so a repeat may have none while a repair is waiting. Every sheet has a
+  slot for each half, and both scans of a break that's up for a verdict have one.
+
+### Judgments and the rescan list
+
+- **The rescan list has an entry for each standing verdict of "skipped", and no others.** Each has
+  that verdict's note, names its gap and the words on either side, and inserts its new scans beside
+  the gap's first scan in the typed list. One for a missing back names its front instead, and inserts
+  after that. One for a short first gathering that starts from a leaf numbered above 1 is "before"
+  that number, and inserts before that leaf. The list's order, its leaf numbers, its other Folios, and
+  that new first leaves follow the front covers, are only tested.
+- **A verdict stands while the reading order has its break, and lapses when that's gone.** Both are
+  only tested for a break that a count shows. So is the lapsing for a break inside a leaf, and the
+  standing for a jump.
+- **Reopen takes away the chosen judgment, and no other.** That each button chooses its own row is
+  only tested.
+- **A new scan starts with no judgments,** and adding it drops only those that had its name.
+
+### The rest is tested
+
+That covers which repair or verdict is proposed, that agreeing takes effect, which gathering a page is
+in, where absent leaves are drawn, renaming, the CSV files, saving, undo, all that's on the screen, and
+that the page never stops with an internal error. The compiler checks that work is only saved through
+two functions. It's tested that one leaves unreadable work alone, and that the other follows a yes.
+
+Generated tests make up books in which a few words open many pages and some cells are blank. They
+number them in six ways, put charts anywhere, and scan them with each kind of slip that's described
+below. A sound book has no cases, and following the advice empties the queue even for a jumbled list.
+Where openings have a second word, the advice for one slip never costs a real page. It puts that slip
+right if no cell is blank, the words at it are rare, and the last page is still last. The largest list
+that's tested has 1,783 scans. None of it has been tried on a real manuscript.
+
+## The rules
+
+What the page proposes is only what's likeliest. A single leaf can be cut out too, and a common word
+can fit by chance, so that a slip goes unseen or gets the wrong repair. Typing a few opening words
+helps.
+
+### The list
+
+- The cells are Scan, Side, Opening words, Catchword, Sheets and Folio, separated by tabs, bars,
+  commas or semicolons. A side is a or b, r or v, أ or ب, or و or ظ. The words may be left blank, and
+  a back that has only its catchword is called *bare*.
+- The first line may be a heading, with Side or الوجه in its second cell and no digit in its first.
+  Its other cells aren't read, so a fifth column is Sheets even if it's headed Folio.
+- **Sheets** goes on the first scan of each gathering, and is the number of sheets that it was made
+  of, from 1 to 12. Without it, breaks are still found, but only folio numbers can show an old loss.
+- **Folio** is the number that's written on the leaf, if any, from 1 to 9999 in any script's digits.
+  It's shown and downloaded as it was typed. A leaf's number is the first that's typed on its scans,
+  so a different one on its back raises no case, though it shows a skipped opening.
+- Words are compared whole, for as many as both the catchword and the opening have. Tatweel,
+  punctuation and letter case are ignored, and so are Hebrew and Syriac points, and a madda that isn't
+  on an alef. Hamza and dots do count, even those that Unicode shares among scripts, such as Syriac's
+  seyame. So الى and إلى make a break, but it's put down to spelling.
+
+### Leaves and sides
+
+Sides are paired by their places in the list. A side with no scan is a scanning slip, and so is a break
+between the two sides of a leaf.
+
+- **Two leaves that were turned at once** look like one, and move together until the two facing pages
+  between them, called an *opening*, are inserted.
+- **Single pages that were scanned late** don't join their leaves, whether they come at the end of the
+  job or the operator went back for just that page. They're asked for again, and have to be inserted
+  at their gap.
+- **Sides b, a, b, a were scanned backwards** if a back's catchword opens the front that was scanned
+  before it, or the first one's opens the front after them all, and if fewer catchwords fail than in
+  the order of scanning. One case then turns them over, last leaf first, but where a catchword in the
+  run fails or is blank, each part gets its own repair. Otherwise the first is a back by itself, and
+  the others are paired as they come. A side a that's by itself just before the run is paired with its
+  first back.
+- **A back is missing** if a catchword fails at a leaf whose back is typed just like the next leaf's,
+  unless that's put down to spelling. It gets a rescan even in a complete gathering, or where the
+  numbers run on.
   - Backs can be alike by chance on either side of an absent leaf. So where the count or the numbers
     show that one's absent, it takes several opening words on the backs, or a failing catchword on the
     front. Where they show nothing either way, it takes one word. With less, it's an ordinary gap.
-  - Once the back is inserted, a spare back that's bare stays in the order, and its front is asked for.
-- **It takes catchwords to show that leaves were scanned backwards.** Sides b, a, b, a are read that
-  way if a back's catchword opens the front that was scanned before it, or the first one's opens the
-  front after them all, and if fewer catchwords fail than in the order of scanning. Otherwise the first
-  is a back by itself, and the others are paired as they come. A side a that's by itself just before
-  the run is paired with its first back. Where a catchword in the run fails or is blank, each part gets
-  its own repair.
-- **A first attempt is only found if it's all done again.** After a skipped opening, the operator has
-  to go back to its front or further, and scan on through everything that came after it. Two openings
-  that are skipped together take a catchword on the front. If the two scans of that front share just
-  one word and no number, a gathering whose sheets are typed has to have leaves too many, unless
-  **Sheets** was typed in the first attempt too. With no sheets, a skipped leaf can be taken for such a
-  repeat, if its neighbors open with one word and a catchword fits by chance as well.
-- **Sparse numbers show that leaves are absent, but not where.** The link at which a jump is put, and
-  the leaves that are drawn as absent, are then guesses, so go by the rescan list's Folios. Every
-  failing catchword between the two numbers gets a rescan, even one at an old loss. A skipped leaf
-  and an extra one between the same two numbers cancel out, and the gap is then called an old loss.
-  A leaf with no number is never moved by the numbers.
-- **Numbers raise no case before the first of them or after the last,** since a second volume may
-  start anywhere. So a book's skipped first leaves only show if its first gathering comes up short.
-  If its first leaf has no number, and its sheets suggest a loss, that's called an old loss.
-- **Numbering that starts again is read as one series.** Where it falls back, verdicts are proposed as
-  if there were no numbers. A skipped leaf makes no jump if the other series has its number, and that
-  other leaf may be proposed for its place. A leaf whose number is in both series is never moved by
-  it. It's safest to type just one series.
-- **Single pages that are rescanned at the end of the job don't join their leaves.** Sides are
-  paired by their places in the list, so a late side or opening stays apart, and is asked for again.
-  It has to be inserted at its gap.
-- **A late leaf that fits a gap on just one side stays apart** too, unless its number places it.
-- **Setting the kept copy aside by hand doesn't bring its repeat back.** Both stay aside, so a
-  rescan is proposed for that leaf until one is put back.
-- **Unfinished typing isn't saved.** A note before its judgment, or a list before it's checked, is
-  lost on a reload, and opening a file replaces that list. A browser that's killed can lose the last
-  minute's work.
+  - It goes unseen at the last leaf, unless fronts have catchwords. Where they do, two fail, and there
+    are two cases and two entries, which both go once the back is inserted.
+  - A spare back that's bare then stays in the order, and its front is asked for.
 
-## Using it
+### Repeats
 
-It opens on a made-up sample with eight cases. **Check your own list** takes a pasted list or a
-UTF-8 file, with a line for each scan, in the order of scanning. Or start empty, and type the scans
-into a form.
+Pages whose words are on other scans too are proposed as a repeat. If no catchword calls for either
+copy, it's the later that's set aside. How much it takes depends on what else there is to go by.
 
-| Scan | Side | Opening words | Catchword | Sheets | Folio |
-|-|-|-|-|-|-|
-| 001 | a | بسم الله الرحمن | قَالَ | 5 | ١ |
-| 002 | b | قال دبشليم | اضرب | | |
-
-- Cells are separated by tabs, bars, commas or semicolons. A side is a or b, r or v, أ or ب, or و
-  or ظ. The words may be left blank. The first line may be a heading, with Side or الوجه in its
-  second cell and no digit in its first.
-- **A cover or a color chart** has the side x or X. Its opening words are just a description, such as
-  "Front cover", which may be blank. It can't have a catchword, sheets or a folio.
-- **Sheets** goes on the first scan of each gathering, and is the number of folded sheets that it
-  was made of, from 1 to 12. Without it, breaks are still found, but only folio numbers can show an
-  old loss.
-- **Folio** is the number that's written on the leaf, from 1 to 9999 in any script's digits, or is
-  left blank. A leaf's number is the first that's typed on its scans. It's shown and downloaded as it
-  was typed, and each entry of the rescan list has the nearest numbers around its gap.
-
-Under **Breaks**, agree with each proposal or give another verdict, with a note if you like. Any
-judgment can be reopened. Under **Reading order**, a leaf can be turned, moved or set aside by hand.
-Both results download as CSV, and new scans can be inserted from the **Rescan list**. The page keeps
-one manuscript at a time, so save your work to a file before starting another. `?` lists the keys.
-
-If the work that the browser has saved can't be read, the page says so and offers it for download as
-it is. Nothing can be judged or typed in until you agree to replace it.
-
-## How it decides
-
-| What it sees | What it proposes |
+| Where | What it takes |
 |-|-|
-| Pages whose words are on other scans too | Set the repeat aside, or keep it in place of the first |
-| A leaf whose front and back come again on two later leaves, as do the leaves after it, up to where the scanning went back | Set that first attempt aside |
-| Catchwords that would agree if leaves were turned, moved or exchanged | That repair, even if its breaks were judged before it came to light |
-| Leaves that are each back first, and whose catchwords agree from the far end | Turn them over, last leaf first, in one case |
-| A whole leaf that fits just one gap on both sides, even a gap that's been judged | Move it there, unless that move was declined |
-| Leaves at the end that together fill just one gap on both sides, in whatever order they were scanned | The same, in one case |
+| At a failing catchword, or for neighboring leaves | One opening word, so two real leaves that are typed as just قال can be taken for a repeat |
+| In a *full* gathering, which has its sheets typed, just its number of leaves, and no failing catchword in it or at either end | A page with two or more opening words the same. A run of repeats that starts or ends at a failing catchword may still take it in |
+| In a gathering with one or two leaves too many and no failing catchword | One opening word, wherever in it the copies are, if they account for all of the extra leaves |
+| Anywhere, for a leaf or a run that comes straight again with the same folio numbers | One word. If the backs have no words, the earlier is set aside |
+| Anywhere else | Opening words on both sides, and at least two on the front |
+
+- With less, a repeat goes unseen. With one word a page and no numbers, a whole book can be listed
+  twice, and a skipped leaf and a repeated one can cancel out in a full gathering. They cancel out too
+  if the copies are typed differently, and the skipped leaf then isn't asked for.
+- **With bare backs,** a leaf or an opening is a repeat if its front matches by its opening words and
+  its back by its catchword. One catchword can't show that a single back was scanned twice, so that's
+  queued as a back with no front. If two backs in a row have the same catchword, a repeated opening
+  looks like a repeated leaf, and the earlier scans are set aside, which is right either way. A scan
+  with no words is only a repeat if folio numbers show it, but its leaf may be asked about.
+- **Scans with different numbers are never copies.** A scan with no number of its own has its leaf's,
+  but only when it's compared with one that has its own, since a repeated opening pairs a back with
+  the next leaf's front. A numbered page is taken to repeat a page that has its number, or else the
+  nearest that's typed like it.
+- **A first attempt is set aside** if the operator skipped an opening, went back to its front or
+  further, and scanned on through everything that came after it. Two openings that are skipped
+  together take a catchword on the front. If the two scans of that front share just one word and no
+  number, a gathering whose sheets are typed has to have leaves too many, unless **Sheets** was typed
+  in the first attempt too. With no sheets, a skipped leaf can be taken for such a repeat, if its
+  neighbors open with one word and a catchword fits by chance as well.
+- **"Keep this copy instead"** replaces a leaf that's typed like the copy and has its number, or else
+  the nearest that's typed like it. A run that came straight again replaces the run beside it. A real
+  leaf that's as like and as near can be replaced, so the case says which scans would go.
+- **A repeat lapses,** and comes back into the reading order, while the copy that was kept is removed,
+  or either is corrected so that their words or their numbers differ. Setting that copy aside by hand
+  is taken as meant, so both stay aside, and a rescan is proposed until one is put back.
+
+### Turning and moving
+
+If catchwords would agree once some leaves were turned, moved or exchanged, that repair is proposed,
+even if its breaks were judged before it came to light. So is one that only uncovers as many flaws as
+it mends, in the cases listed [above](#whats-proposed). Otherwise a reversed last leaf would hide that
+the ending is missing.
+
+- A leaf with no flaw of its own is only turned if that joins it to a neighbor.
+- **A whole leaf that fits just one gap on both sides** is moved there, unless that move was declined.
+  One that fits on just one side stays apart, unless its number places it. One that joins on to both
+  of its neighbors stays too, unless it's among the leaves that are being moved from the end.
+- **Leaves at the end that together fill just one gap** are moved in one case, in whatever order they
+  were scanned, unless one is joined to a neighbor that fits no gap. They're at the end if they follow
+  the last leaf that has words but no catchword on its back, or else the last catchword that leads
+  nowhere.
+- **Shuffled leaves,** where no one move mends two catchwords, are put in order in one case. That
+  takes a catchword at each join, and a leaf that's in its place on either side of them.
+- **A whole leaf whose number is out of order,** and on no other leaf, is moved to where that number
+  belongs, unless that leaves more flaws or catchwords have taken it back from there. The numbers that
+  are out of order are the fewest without which the rest would rise. Among leaves with no numbers, its
+  place is counted from the nearest number on either side.
+
+### Gaps and counts
+
+| What the page sees | What it proposes |
+|-|-|
 | A gap whose leaf is joined to one that was scanned | A skipped leaf |
 | Gaps that take both halves of a sheet, or one between two complete gatherings | An old loss |
-| A break between the two sides of a leaf, or a side with no scan | A scanning slip |
-| A failing catchword at a leaf whose back is typed just like the next leaf's, unless it's put down to spelling | A rescan of that leaf's own back, even in a complete gathering or where the numbers run on |
 | A break inside a complete gathering, or words that differ only in dots or hamza | Nothing missing |
 | A gap that the count of leaves can't settle | A rescan, so that someone looks at the book |
 | A catchword on the back of the last leaf | As for any gap, but a rescan if the last gathering is complete or uncounted |
-| A short last gathering in which no catchword fails, but a link in it or into it can't be checked | A rescan, though the book may just end early |
-| One or two leaves too many for a gathering in which no catchword fails | The repeat, if that many are typed like others in it, or else nothing missing |
+| A short last gathering, with a link in it or into it that can't be checked | A rescan, though the book may just end early |
+| One or two leaves too many that no repeat accounts for, or whose repeat was declined | Nothing missing, in one case that can't be an old loss |
 
-In the last two rows, a catchword that's put down to spelling or judged "Nothing missing" counts as
-one that agrees.
+- **A failing catchword stands in for the count,** unless it's put down to spelling or judged "Nothing
+  missing". A gathering that has one inside it gets no case for leaves too many, and a last gathering
+  that has one in it or at either end gets none for being short.
+- The case for leaves too many waits until any repair in the gathering, and any failing catchword at
+  either end, has been judged. Three or more raise no case, and mean that a **Sheets** was left out.
+- Where a page has no catchword, a gap only shows if its gathering comes up short or the numbers jump.
+  The last screen says how many links could be checked.
+- If a book's only gathering ends on a catchword and has no other gap, its absent leaves come after
+  the last scan, and a rescan is proposed. A side with no scan isn't such a gap, nor is a catchword
+  that's put down to spelling or judged "Nothing missing".
 
-These are likelihoods, and a single leaf can be cut out too. Where a page has no catchword, a gap
-only shows if its gathering comes up short or the folio numbers jump. The last screen says how many
-links could be checked. One repair can bring the next to light, so judge the repairs before the gaps.
+### Where a gathering starts
 
-A common word can fit by chance. A slip at such a word may go unseen, or get the wrong repair, and
-pages that are typed with just that word can look like repeats. Typing a few opening words helps.
+A gathering starts at its **Sheets**, which can stay where it was typed in these cases.
 
-A list may give only each front's opening words and each back's catchword. A leaf or an opening is
-then a repeat if both of its scans match, the front by its opening words and the back by its
-catchword. One catchword can't show that a single back was scanned twice, so that's queued as a back
-with no front. A scan with no words at all is only a repeat if folio numbers show it, but its leaf may
-be asked about.
-
-Where no catchword fails, a copy of any leaf is found if the two are typed alike, with opening words
-on both sides and at least two on the front. With less than that, it can go unseen unless its
-gathering has leaves too many. If no catchword calls for either, it's the later that's proposed as
-the repeat.
-
-Where a gathering has one or two leaves too many and no catchword fails, one opening word is enough,
-wherever in it the copies are. If they don't account for all of the extra leaves, or the repeat is
-declined, there's one case about the count, which can't be an old loss. It waits until any repair in
-the gathering, and any catchword that fails at either end, has been judged. Three or more leaves too
-many mean that a mark was left out.
+- **Its first leaves were skipped.** Once they fill that gap, it starts with those that the gathering
+  before has no room for. But if they're inserted before the gap is judged, move **Sheets** to them.
+- **It was scanned backwards,** and **Sheets** is on its first scan.
+- **Leaves come before the first Sheets.** Those that were moved there join that gathering, as far as
+  it has room. Those that were typed or inserted there join it if they run on into it by catchword or
+  by number, they all fit, and it has no gap of its own. A gap at its end is its own, unless the next
+  gathering is short. If the same **Sheets** is typed on them too, they only join if they all fit, and
+  were either moved there or inserted once the gathering had been judged to be short. Leaves that
+  don't join it are the first gathering.
+- **It's on a side b,** since two leaves were turned at once. Each scan is then drawn and counted in
+  its own gathering, unless the earlier one is complete without its scan. Where the side a has no
+  catchword, this shows the skipped opening if the earlier gathering comes up short.
 
 ### Folio numbers
 
 Each numbered leaf is compared with the next numbered one in the reading order. The numbers *run on*
 if they rise by just as much as the leaves do. They *jump* if they rise by more, and some number
-between them is on no leaf of that order. These rows outrank the table above, apart from its row
-for two backs that are typed alike.
+between them is on no leaf of that order. These rows outrank those for gaps and counts.
 
-| What it sees | What it proposes |
+| What the page sees | What it proposes |
 |-|-|
 | A gap between leaves, where the numbers run on | An old loss in place of a rescan, even with no sheets typed |
 | A short gathering, with numbers that run on through it and into the next | An old loss |
@@ -164,240 +322,116 @@ for two backs that are typed alike.
 | A failing catchword where they jump, unless it's put down to spelling | A rescan, even for a whole sheet or gathering |
 | A jump with no such catchword | A rescan, at the last link between the two numbered scans that can't be checked |
 | The same, where every link could be checked | Nothing missing, just before the second leaf |
-| A leaf or a run of leaves that comes straight again, each with the same number and the same words, even one | A repeat. If their backs have no words, the earlier is set aside |
-| A whole leaf whose number is out of order, and on no other leaf | Move it to where that number belongs, unless that leaves more flaws |
 
-- A gathering gets no second case for leaves that a jump accounts for. It does get one if it lacks
-  more than that, or once the jump is judged "Nothing missing".
-- Scans with different numbers are never taken for copies. A scan with no number of its own has its
-  leaf's, but only when it's compared with one that has its own. That's because an opening that's
-  scanned twice pairs a back with the next leaf's front.
-- A numbered page is taken to repeat a page that has its number, or else the nearest that's typed
-  like it. So a repeat lapses when the two are numbered apart, even if a far page has that word too.
-- A rescan entry only names its leaves if the diagram can place all that the numbers jump over. For
-  a whole gathering, its Folios start from that gathering's first leaf.
-- If a short first gathering has an entry of its own, and its first leaf has a number above 1, the
-  Folios are "before" that number, and the new scans go in before that leaf. If leaves come before the
-  first **Sheets** and don't join it, it's they that are the first gathering.
-- The numbers that are out of order are the fewest without which the rest would rise. Among leaves
-  with no numbers, a leaf's place is counted from the nearest number on either side. If catchwords
-  take a leaf back from where its number put it, it stays there.
 - Repairs that the numbers call for come first in the queue, and jumps come last. While a repair is
   waiting, the numbers only run on if they would after it too, and a jump in either order is enough
   for a rescan at a failing catchword.
+- A gathering gets no second case for leaves that a jump accounts for. It does get one if it lacks
+  more than that, or once the jump is judged "Nothing missing".
+- **Sparse numbers show that leaves are absent, but not where.** The link at which the jump is put and
+  the leaves that are drawn as absent are then guesses, and every failing catchword between the two
+  numbers gets a rescan, even one at an old loss. A skipped leaf and an extra one between them cancel
+  out, and the gap is then called an old loss. A leaf with no number is never moved by the numbers.
+- **Numbers raise no case before the first of them or after the last,** since a second volume may
+  start anywhere. So a book's skipped first leaves only show if its first gathering comes up short. If
+  its first leaf has no number, and its sheets suggest a loss, that's called an old loss.
+- **Numbering that starts again is read as one series,** so it's safest to type just one. Where it
+  falls back, verdicts are proposed as if there were no numbers. A skipped leaf makes no jump if the
+  other series has its number, and that other leaf may be proposed for its place. A leaf whose number
+  is in both series is never moved by it.
 
 ### Covers and color charts
 
-These aren't pages of the book. They have no place in the diagram, aren't counted as leaves or links,
-and are never compared with anything, so no case or rescan entry names one. They're corrected, removed
-and saved like any scan, but can't be rearranged.
+A cover or a chart has the side x or X, and any description for its opening words. It can't have a
+catchword, sheets or a folio. It isn't drawn, counted or compared. It's corrected, removed and saved
+like any scan, but can't be rearranged or set aside.
 
-In the reading order, each has a row with a blank Page and its description. Those that were scanned
-before any page stay first, and those after every page stay last. Any other follows the leaf that was
-scanned before it, and goes along when that leaf is moved. Several in one place keep their order.
+In the reading order, each has a row with a blank Page, and several in one place keep their order.
+Those that were scanned before any page stay first, and those after every page stay last. Any other
+follows the leaf that was scanned before it or around it, and goes along when that leaf is moved. If
+that leaf is set aside, it follows the last one that was scanned before it and is still in the order,
+or comes first if there's none. So if the last leaf was scanned again after the back cover, keeping
+that copy puts the cover before it.
 
-- One that was scanned between the two sides of a leaf follows that leaf, so the sides stay together.
-- One is never set aside. If its leaf is, it follows the last leaf that was scanned before it and is
-  still in the reading order, or comes before every leaf if there's none.
-- New scans from the rescan list go in before any cover or chart at their gap, but after those that
-  were scanned before any page.
+### The results, and your work
 
-### Other decisions
-
-The brief left these open, and they were decided as follows.
-
-- Hamza and dots are spelling, and not vowel marks, so الى and إلى make a break. Tatweel,
-  punctuation and letter case are ignored, and so are Hebrew and Syriac points, and a madda that
-  isn't on an alef. Dots that Unicode shares among scripts, such as Syriac's seyame, do count.
-- Words are compared whole, for as many as both the catchword and the opening have.
-- When two leaves are turned at once, the scans on each side look like one leaf. They move together
-  until the pages between them are inserted. If **Sheets** is on the side b, each is drawn and
-  counted in its own gathering, unless the earlier one is complete without its scan. Where the side
-  a has no catchword, that mark shows the skipped opening if the earlier gathering comes up short.
-- If a book's only gathering ends on a catchword and has no other gap, its absent leaves come after
-  the last scan, and a rescan is proposed. A side with no scan isn't such a gap, nor is a catchword
-  that's put down to spelling or judged "Nothing missing".
-- If a gathering's first leaves were skipped, **Sheets** can stay where it was typed. Once they fill
-  that gap, the gathering starts with those that the one before has no room for. If they're inserted
-  before the gap is judged, **Sheets** has to be moved to them. It can stay on the first scan of a
-  gathering that was scanned backwards, too.
-- Leaves that are moved before the first **Sheets** join that gathering, as far as it has room. Leaves
-  that were typed or inserted there join it if they run on into it by catchword or by number, they all
-  fit, and it has no gap of its own. A gap at its end is its own, unless the next gathering is short.
-  - If the same **Sheets** is typed on them too, they only join if they all fit, and were either moved
-    there or inserted once the gathering had been judged to be short.
-- A leaf that joins on to both of its neighbors isn't moved to a gap that it happens to fit, unless
-  it's among the leaves that are being moved from the end.
-- Leaves are at the end if they follow the last leaf that has words but no catchword on its back. If
-  the text breaks off instead, they follow the last catchword that leads nowhere. They aren't moved
-  together while one of them is joined to a neighbor that fits no gap.
-- A leaf with no flaw of its own is only turned if that joins it to a neighbor.
-- Leaves that are shuffled, so that no one move mends two catchwords, are put in order in one case.
-  That takes a catchword at each join, and a leaf that's in its place on either side of them.
 - Page numbers in the reading order count the leaves that were scanned, and aren't a foliation.
-- A judgment lapses while its scans or its break are gone, and follows a scan that's renamed. A scan
-  that's added has no judgments, even if it has the name of one that was removed. Undo keeps them.
-- A repeat lapses too, and comes back into the reading order, while the copy that was kept is
-  removed, or either is corrected so that their words or their numbers differ. Setting that copy
-  aside by hand is taken as meant, and leaves both aside.
-- With bare backs, two backs in a row may have the same catchword, and then a repeated opening
-  can't be told from a repeated leaf. The earlier scans are set aside, which is right either way.
-- A repair is still proposed if it only uncovers as many flaws as it mends, in the cases listed
-  below. Otherwise a reversed last leaf, for one, would hide that the ending is missing.
+- **An entry's Folios** are the nearest numbers around its gap, and are the thing to go by. For a
+  whole gathering they start from its first leaf, but for a short first gathering whose first leaf has
+  a number above 1, they're "before" that number. An entry only names its leaves if the diagram can
+  place all that the numbers jump over.
+- **New scans go in at the entry's gap in the typed list,** before any cover or chart there, but after
+  those that were scanned before any page. If a leaf on either side of the gap has been moved, they may
+  have to be moved too. For a short gathering the place is only a guess.
 - In a downloaded file, a cell that a spreadsheet would run as a formula gets a `'` in front.
+- A judgment lapses while its scans or its break are gone, and follows a scan that's renamed. A scan
+  that's added has no judgments, even if it has the name of one that was removed, though Undo keeps
+  them. So removing a scan and typing it in again also undoes, with no warning, a move that put
+  another leaf after it.
+- If the work that the browser has saved can't be read, the page says so and offers it for download as
+  it is. Nothing can be judged or typed in until you agree to replace it.
 
-## The rules it keeps
+## Limits
 
-These are proved, for every list and every series of judgments, apart from the parts that are said to
-be only tested. Three gaps are common to them.
+Most limits are beside their rules above. These are the others.
 
-- The rules go by what was typed, and by how the scans were paired into leaves. They don't promise
-  that the order is the real book's, or that every missing leaf is found. REVIEWS.md has lists on
-  which the page goes wrong, and says which have been put right.
-- A break counts as judged once it has a verdict, even if its words or numbers are corrected later.
-- That the page never stops with an internal error is only tested.
+**These can lead to a false old loss,** which keeps a leaf off the rescan list. So look in the book
+before you agree to one.
 
-### The reading order
+- If the scans stop early, and a leaf was also skipped just before the last gathering or at its start,
+  the unscanned ending can be called a lost sheet. That happens even in a numbered book.
+- If the operator skipped a gathering's first leaf and went back for it, setting the repeat aside can
+  count that leaf in the gathering before. That one then has too many, and this one gets a lost leaf
+  if the book is numbered, or else a rescan.
+- If a misplaced leaf was scanned at the end of a gathering that has leaves too many, moving it makes
+  the next gathering start too early. The wrong gathering is then blamed, or its size "isn't known". A
+  repeat can stay in the order, and leaves that were skipped in it can be called lost, or not missing.
+- The book's skipped first leaf isn't asked for if its gathering has another gap, since both absent
+  leaves are drawn at that gap. In a numbered book the entry then names a leaf that was scanned. With
+  no numbers, the two can be called a lost sheet.
+- A flyleaf that's listed before a numbered book turns the rescan of its skipped first leaf into an
+  old loss. The same goes for a later gathering's first leaf, if no catchword calls for it and the
+  numbers only begin there.
+- An old loss stands once it's judged, even if folio numbers that are typed later jump over it. Reopen
+  it to get the rescan.
 
-- **Every scan appears once,** in the reading order or among the set-aside scans, and no other scan
-  does. That includes covers and charts. That each typed line becomes a scan, or is reported, is only
-  tested. (book.stet, review.stet, reports.stet)
-- **The two sides of a leaf always move together.** That's proved of the scans that the page pairs as
-  a leaf: they stay next to each other, with no chart between them. The pairing itself can be wrong,
-  and a real leaf's sides can then be parted. A side a is always paired with a side b that comes next.
-  Whether a side b and then a side a are one leaf is a guess from their words, so it's only tested
-  that leaves that were scanned backwards stay whole. (book.stet, leaves.stet)
-- **Covers and charts take the places in the reading order that are given above,** and several in one
-  place keep their order. That their Page is blank is only tested. (covers.stet, review.stet,
-  reports.stet)
-- **The original spelling is kept.** Each line of the reading order has its scan's words and folio
-  exactly as they are in the list of scans. Reading that list from text is only tested. (reports.stet)
-- **No page is rearranged before the first judgment.** (review.stet)
+**These don't.**
 
-### Comparing words
-
-- **Vowel marks never matter.** Adding or removing one anywhere leaves the letters that are compared
-  as they were. That the page's list of marks is complete is only tested, against Unicode's.
-  (words.stet)
-- **Different words differ.** A catchword and an opening are compared word by word, as far as the
-  shorter goes, and the catchword fails exactly when two of those words differ. Words in plain Arabic
-  letters or a to z are compared just as they were typed, given that Unicode's normalizing leaves them
-  alone. That it does is only tested, and so are other letters, punctuation and case. (words.stet,
-  leaves.stet)
-
-### What comes into the queue
-
-- **No failing catchword is passed over.** Wherever a page's catchword isn't the next one's opening,
-  there's a case in the queue until it's mended or judged. Beside a side with no scan, the case is
-  about that side. (breaks.stet, review.stet)
-- **A book doesn't end on a catchword unnoticed.** The queue is never empty while the last page of
-  the reading order has a catchword, unless that break has been judged. (breaks.stet, review.stet)
-- **One or two leaves too many don't go unnoticed.** The queue is never empty while a gathering is
-  drawn with more leaves than its sheets can hold, unless its count has a verdict, or a break in it
-  has one other than "Nothing missing". That the right gathering is drawn so is only tested. Three or
-  more leaves too many raise no case about the count. (review.stet, surplus.stet)
-- **A jump in the numbers doesn't go unnoticed.** The queue is never empty while the numbers jump,
-  unless a verdict has been given on those two leaves or between them. Any verdict counts, even one
-  from before the numbers were typed. Which link a jump is put at, and that its gathering gets no
-  second case, are only tested. (numbering.stet, jumps.stet, review.stet)
-- **No case or rescan entry names a cover or a chart.** That's proved of the scans at a gap, the
-  scans that a proposed repair names, and an entry's place to insert. That the explanations don't
-  mention one, and that adding some changes no case or entry, is only tested. (book.stet, review.stet,
-  reports.stet)
-
-### What's proposed
-
-- **An old loss is only proposed where the sheets are counted or the numbers run on.** It's never
-  proposed or recorded for a break inside a leaf, a missing side or leaves too many. Deciding which
-  gatherings are counted, and whether the numbers run on at that gap, is only tested. (gaps.stet)
-- **An old loss is never proposed for a gap at which the numbers jump,** nor for a short gathering if
-  they jump inside it or at its end. (numbering.stet, gaps.stet, review.stet)
-- **Nor is one proposed in the case for a short first gathering,** if the leaf that the case starts
-  from has a number above 1. That this is the gathering's first leaf, and that a rescan is proposed
-  instead, are only tested. It isn't proved that there's such a case, and there may be none if the
-  gathering has another gap. (gaps.stet, review.stet)
-- **A back that's there twice doesn't hide a missing one.** Where a catchword fails in or after a leaf
-  whose back has the same words as the next leaf's, neither a full count nor numbers that run on lead
-  to "Nothing missing" or an old loss. Spelling, or a sheet that the count lacks, still can. Finding
-  such a leaf, asking for its back and naming the two scans are only tested. (gaps.stet)
-- **Agreeing to a repeat never sets aside the only scan that has those words.** The reading order
-  keeps a scan with the same catchword, and the same opening words as far as the shorter opening goes,
-  unless the cataloger has set such a scan aside by hand. That holds whichever copy is kept, and
-  whatever is corrected, removed or reopened later. It's checked on every change, and the check is
-  proved. (repeats.stet, repairing.stet, review.stet)
-  - If either scan has a folio typed on it, the two never have different numbers. Scans with no
-    words have the same number.
-  - It isn't proved that they show the same page. So a real page can be set aside if another is typed
-    like it.
-  - That "Keep this copy instead" sets aside just the scans that its case names is only tested.
-- **A proposed repair can be carried out, and never leaves more flaws.** A flaw is a catchword that
-  fails, even on the last page, or a leaf that lacks a side or is back first. Each repair is tried
-  before it's proposed, and that check is proved. That the right repairs are proposed, and that
-  agreeing to one takes effect, is only tested. (progress.stet, proposals.stet, review.stet)
-  - It leaves fewer flaws, unless it sets a repeat aside, turns a leaf that was back first, fills a
-    gap, is called for by the numbers, or trades a flaw inside the book for one on the last page.
-  - A link that can't be checked isn't a flaw, nor are words that come twice, so a wrong repair can
-    still hide a gap.
-  - "Keep this copy instead" can be carried out too, but its flaws aren't counted.
-- **Each page of the reading order has one slot in the diagrams,** and no other scan has one. They
-  show the book as proposed, so a repeat may have none while a repair is still to be judged. Every
-  sheet has a slot for each half, and both scans of a break that's up for a verdict have one. Which
-  gathering a page is drawn in is only tested. (gatherings.stet, gaps.stet, review.stet)
-
-### Judgments and the rescan list
-
-- **The rescan list has an entry for each standing verdict of "skipped", and no others.** Each names
-  its own gap, and has that verdict's note and the words on either side. One for a missing back names
-  that back's front instead, and inserts after it. The list's order, its leaf numbers and its Folios
-  are only tested, apart from the next rule. (reports.stet, review.stet)
-- **A short first gathering's entry is "before" its first number,** if that's above 1, and inserts its
-  new scans before that leaf. That's proved of the leaf that the entry starts from. That this is the
-  gathering's first, and which leaves join that gathering, are only tested. (reports.stet)
-- **An entry inserts its new scans beside the gap's first scan in the typed list.** If a leaf on
-  either side of the gap has been moved, they may have to be moved too. For a short gathering the
-  place is only a guess. That new first leaves follow the front covers is only tested. (reports.stet)
-- **A verdict stands while the reading order has its break, and lapses when that's gone.** This is only
-  tested for a break that's shown by a gathering's count. For a break inside a leaf, the lapsing is
-  only tested, and for a jump in the numbers, the standing is. (review.stet)
-- **Reopen takes away the judgment that was chosen, and no other,** even if another says the same.
-  That each button reopens its own row is only tested. (review.stet, manuscript.stet)
-- **A new scan starts with no judgments,** and adding it drops none but those that had its name. That
-  judgments follow a scan that's renamed is only tested. (manuscript.stet)
-
-### Checked or tested, but not proved
-
-**Saved work that can't be read is never overwritten until you agree.** The compiler checks that the
-page only saves through two functions. It's only tested that one leaves such work alone, and that
-the other follows a yes. (app.stet)
-
-The rest is only tested: which repair or verdict is proposed, where absent leaves are drawn, the CSV
-files, saving, undo, and all that's on the screen. Generated tests check that any one repeated,
-reversed or misplaced leaf in a sound book is put right, and that following the advice empties the
-queue for a jumbled list. They also stop the scans at any leaf, put any leaves at the end in any order,
-add or copy leaves in a gathering, cut the last one short, shuffle the inner leaves, skip a gathering's
-first leaves, scan any run backwards, go back too little or far enough after a skipped opening, keep
-the other copy of a repeat, skip any opening that a catchword or a mark would show, and compare repeats
-with and without the backs' opening words.
-
-Others make up books in which four words open many pages and some cells are blank, and scan them
-with slips of ten kinds. A sound book has no cases. Where openings have a second word, the advice
-for one slip never costs a real page. It puts that slip right if no cell is blank, the words at it
-are rare, and the last page is still last. Those books are also numbered in six ways, and checked
-against a plain reading of the rules about the numbers. Numbered leaves with no catchwords are put in
-order however they're shuffled, and any that are skipped are drawn in their own slots. Charts are put
-anywhere in them, and change nothing but their own rows. The largest list that's tested has 1,783
-scans, of which 595 are covers and charts. None of it has been tried on a real manuscript.
+- A blank endleaf hides a missing ending, because the last catchword has no words to fail against.
+  There's no way to say that a page is blank, and not just untyped.
+- Three leaves in a row that were each scanned twice are called a misplaced leaf. The order comes out
+  right, but the next case names scans that stay, and the download says that one was moved.
+- A note on "No, leave it" isn't in the download.
+- Unfinished typing isn't saved. A note before its judgment, or a list before it's checked, is lost on
+  a reload. Opening a file replaces that list, but keeps the title of a file that was opened before
+  it. A browser that's killed can lose the last minute's work.
+- The key `y` does nothing on an Arabic keyboard layout.
 
 ## The code
 
-In site/src, the rules have no vars or views. They build on each other in this order: `words`, `scans`,
-`typed_list`, `leaves`, `covers`, `book`, `breaks`, `repairing` and `progress`, then `shortfall`,
-`gatherings`, `numbering`, `gaps`, `jumps` and `absences` for counts and losses, `repeats`,
-`first_attempts`, `extra_copies`, `numbered_copies`, `strays`, `backward_runs`, `latecomers`,
-`out_of_order` and `proposals` for repairs, and `surplus`, `review` and `reports`. Some of their lemmas
-are in site/src/proofs. The state is in `desk`, and the page starts in `app`.
+It's all in site/src. Start at `review`, which works out everything from the scans and the judgments,
+in stages. `promises` spells out what it claims. The rules have no vars or views.
 
-It uses Stet's look, data_table, CodeField, uploads, undo, icons, dialog, tabs, menus, combobox,
+| Job | Modules |
+|-|-|
+| The list and its words | `words`, `scans`, `typed_list`, `manuscript` |
+| Leaves and their order | `leaves`, `pairing`, `book`, `covers`, `breaks` |
+| What's a copy of what | `likeness`, `nearest_copies` |
+| The stages of `review` | `replay`, `assessment`, `counts`, `proposals`, `preview`, `agenda`, `queue` |
+| Finding repairs | `repeats`, `first_attempts`, `numbered_copies`, `extra_copies`, `keep_instead`, `strays`, `backward_runs`, `latecomers`, `out_of_order` |
+| Checking and choosing them | `repair`, `repairing`, `progress`, `precedents`, `selection` |
+| Gatherings | `gatherings` for the slots, `sheet_marks` for where each starts, `layout`, `shortfall`, `absences` |
+| Verdicts | `gaps`, `missing_backs`, `numbering`, `jumps`, `surplus` |
+| What's said and shown | `reports`, `wording`, `explanation`, `focus`, `excerpt`, `highlights` |
+
+Some lemmas are in site/src/proofs. The state is in `desk`, the page starts in `app`, and the other
+modules are its views and its sample.
+
+A test file is named for its module, or else for the slip or the job that it follows. The tests write
+their lists in one notation, which notation.tests explains. They share the helpers in advice.tests for
+the rules, cataloger.tests for the page, and likely_books.tests for made-up books.
+
+The page uses Stet's look, data_table, CodeField, uploads, undo, icons, dialog, tabs, menus, combobox,
 tooltips and shortcuts. These parts might have fitted, and were left.
 
 - **sortable** draws every row and doesn't suit a table, and a book has hundreds of leaves.

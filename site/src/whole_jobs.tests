@@ -1,5 +1,5 @@
 // Jobs on the page in which several rules meet.
-import test_tabs { BrowserTab, css, role, wait }
+import test_tabs { BrowserTab, css, open_tab, role, wait }
 import ./cataloger { agree, cases, drawn, open_list, order, rescan_folios, rescans }
 import ./notation { numbered, scanned, with_folios }
 
@@ -87,4 +87,32 @@ test "a backward run, a first attempt and a skipped leaf in one book are three c
     == "001 002 006 005 004 003 007 008 009 010 013 014 015 016 017 018 019 020 021 022 023 024"
   expect rescans(tab) == ["Both sides of leaf 2 of gathering 3|between 020 and 021|w10a|w11a"]
   expect rescan_folios(tab) == ["between 9 and 11"]
+}
+
+const booklet = """
+  Scan|Side|Opening words|Catchword|Sheets
+  001|a|In the name|and|2
+  002|b|and the king|said
+  003|a|said the lion|then
+  004|b|then the ox|when
+  005|a|said the lion|then
+  006|b|then the ox|when
+  007|a|so the jackal|until
+  008|b|until the end
+  """
+
+test "the booklet in README.md goes as it says" {
+  tab = open_tab("/")
+  tab.click("Check your own list")
+  tab.paste("List of scans", booklet)
+  tab.click("Check 8 scans")
+  wait(1s)
+  expect cases(tab) == ["Repeated leaf: set 005–006 aside"]
+  tab.click("Set the repeat aside")
+  wait(1s)
+  expect cases(tab) == ["Skipped leaf: between 004 and 007"]
+  tab.click("Skipped: rescan")
+  expect cases(tab) == [] and order(tab) == "001 002 003 004 007 008"
+  expect rescans(tab)
+    == ["Both sides of leaf 3 of gathering 1|between 004 and 007|when|so the jackal"]
 }
