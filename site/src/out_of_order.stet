@@ -9,6 +9,7 @@ data Numbered { at: Size, number: Int, may_move: Bool }
 
 pub fn find_out_of_order(leaves: [Leaf], precedents: Precedents) -> List<Candidate> {
   claim every it in result { it.sets_nothing_aside() }
+  claim every it in result { it.repair.fault == :misplaced }
 
   numbered = numbered_in(leaves)
   if numbered == numbered.sorted_by(it => it.number) { return [] }
